@@ -1,0 +1,107 @@
+// The business calendar, which says what kind of night each date has.
+import time { Date }
+
+pub table Kind  | label: Str        | plural: Str              | meaning: Str {
+  ordinary      | "Ordinary"        | "ordinary nights"        | "Any other business day"
+  after_weekend | "After a weekend" | "nights after a weekend" | "The first business day of the week"
+  after_holiday | "After a holiday" | "nights after a holiday" | "The first business day after a holiday"
+  month_end     | "Month end"       | "month ends"             | "The last business day of the month"
+  closed        | "Closed day"      | "closed days"            | "A weekend or a holiday"
+}
+
+pub data Calendar {
+  // Monday is 1, and Sunday is 7.
+  workdays: List<Int> = [1, 2, 3, 4, 5],
+  holidays: Map<Date, Text> = Map(),
+  // A month that has no date here ends on its last business day.
+  month_ends: List<Date> = [],
+}
+
+pub fn day_before(date: Date) -> Date {
+  claim result.day_number() == date.day_number() - 1
+
+  Date.from_day_number(date.day_number() - 1)
+}
+
+pub fn day_after(date: Date) -> Date {
+  claim result.day_number() == date.day_number() + 1
+
+  Date.from_day_number(date.day_number() + 1)
+}
+
+fn Calendar.is_workday(self, date: Date) -> Bool { @workdays.has(date.weekday()) }
+
+pub fn Calendar.is_open(self, date: Date) -> Bool { @is_workday(date) and not @holidays.has(date) }
+
+fn Calendar.names_month_end(self, date: Date) -> Bool {
+  @month_ends.any(named => named.year == date.year and named.month == date.month)
+}
+
+fn Calendar.is_last_business_day(self, date: Date) -> Bool {
+  claim result
+    == (@is_open(date) and every day in date.day + 1..=31 {
+      if Date.of(date.year, date.month, day) is some(later) { not @is_open(later) }
+    })
+
+  for day in date.day + 1..=time.days_in_month(date.year, date.month) {
+    if @is_open(Date { ..date, day }) { return false }
+  }
+
+  @is_open(date)
+}
+
+fn Calendar.is_month_end(self, date: Date) -> Bool {
+  if @names_month_end(date) { @month_ends.has(date) } else { @is_last_business_day(date) }
+}
+
+// A holiday that falls on a weekend leaves no extra work behind, so it doesn't count.
+fn Calendar.follows_holiday(self, date: Date) -> Bool {
+  var earlier = date
+  for _ in 0..7 {
+    earlier = day_before(earlier)
+    if @is_workday(earlier) { return @holidays.has(earlier) }
+  }
+
+  false
+}
+
+// A month end is a month end first, even if it also follows a holiday or a weekend.
+pub fn Calendar.kind_of(self, date: Date) -> Kind {
+  claim if @names_month_end(date) {
+    (result == :month_end) == @month_ends.has(date)
+  } else {
+    (result == :month_end) == @is_last_business_day(date)
+  }
+
+  claim if result != :month_end { (result == :closed) == not @is_open(date) }
+
+  if @is_month_end(date) { return :month_end }
+  if not @is_open(date) { return :closed }
+  if @follows_holiday(date) { return :after_holiday }
+  if @is_workday(day_before(date)) { :ordinary } else { :after_weekend }
+}
+
+// Reads one date to a line, followed by a holiday's name or by the words "month end". It also
+// returns the numbers of the lines that it couldn't read.
+pub fn read_calendar(text: Str, workdays: [Int]) -> (Calendar, List<Int>) {
+  var calendar = Calendar { workdays: workdays.list() }
+  var bad_lines = List<Int>()
+  for index, line in text.lines() {
+    words = line.replace(",", " ").replace(";", " ").replace("\"", " ").words().list()
+    first = words.first() else continue
+    if first.starts_with("#") or (index == 0 and first.lower_ascii() == "date") { continue }
+    date = Date.parse(first) else {
+      bad_lines.push(index + 1)
+      continue
+    }
+
+    name = words[1..].map(word => Text(word)).join(" ")
+    if name.lower_ascii() is "month end" | "month-end" | "month_end" {
+      calendar.month_ends.push(date)
+    } else {
+      calendar.holidays[date] = if name.is_empty() { "Holiday" } else { name }
+    }
+  }
+
+  (calendar, bad_lines)
+}
