@@ -1,0 +1,129 @@
+// Reads pasted run times. Each line gives a run or a problem, so nothing is dropped in silence.
+import csv
+import zone { Zone }
+import ./runs { Run, settle }
+
+// Anything longer is far likelier to be a mistyped date than an overnight job.
+const longest_run = 48h
+
+pub type Fault =
+  | bad_quotes
+  | no_job
+  | no_time
+  | bad_time(Text)
+  | skipped_time(Text)
+  | repeated_hour
+  | backward
+  | too_long
+  | bad_status(Text)
+  | duplicate(of_line: Int)
+
+pub data Problem { key line: Int, fault: Fault }
+pub data Reading { runs: List<Run> = [], problems: List<Problem> = [] }
+
+pub fn Fault.explanation(self) -> Text {
+  match self {
+    :bad_quotes => "Its quotation marks don't pair up."
+    :no_job => "It doesn't name a job."
+    :no_time => "It needs both a start and an end."
+    :bad_time(text) => "“{text}” isn't a time like 2026-03-09 22:15."
+    :skipped_time(text) => "The clocks went forward past “{text}”, so that time never happened."
+    :repeated_hour =>
+      "The clocks went back and showed that time twice. Add its UTC offset, as in 01:30+01:00."
+    :backward => "It ends before it starts. An end after midnight needs the next day's date."
+    :too_long => "It lasts more than two days, so a date is probably wrong."
+    :bad_status(text) => "“{text}” isn't a known status. Use ok or failed."
+    :duplicate(of_line) => "It repeats the job and the start on line {of_line}."
+  }
+}
+
+// With no header, the columns are taken to be in this order.
+data Columns { job: Int = 0, start: Int = 1, end: Int = 2, status: Int? = 3 }
+
+fn plain_name(cell: Str) -> Text { cell.lower_ascii().replace("_", " ").replace("-", " ") }
+
+fn read_header(cells: [Text]) -> Columns? {
+  names = cells.map(cell => plain_name(cell))
+  Columns {
+    job: try names.find_where(name => name is "job" | "job name" | "jobname" | "name" | "task"),
+    start: try names.find_where(name => name is "start" | "started" | "start time" | "started at"),
+    end: try names.find_where(
+      name => name is "end" | "ended" | "end time" | "ended at" | "finished"
+    ),
+    status: names.find_where(name => name is "status" | "result" | "outcome" | "state"),
+  }
+}
+
+fn is_failure(status: Str) -> Bool fails Fault {
+  match plain_name(status) {
+    "" | "ok" | "ended ok" | "success" | "succeeded" | "complete" | "completed" | "done" => false
+    "failed" | "fail" | "failure" | "ended not ok" | "error" | "abend" | "killed" => true
+    else => fail Fault.bad_status(status)
+  }
+}
+
+// Returns each instant that the text could mean. A time with no offset is on the bank's clock.
+fn read_time(text: Str, bank_zone: Zone) -> List<Moment> fails Fault {
+  if text.is_empty() { fail Fault.no_time }
+  parsed = zone.parse_iso8601(text) else fail Fault.bad_time(text)
+
+  // A bare date would be read as midnight, and exports use the years 1 and 9999 for "never".
+  has_time_of_day = text.has(':') or text.has('T')
+  if not has_time_of_day or parsed.local_time().date.year is not 1971..=2999 {
+    fail Fault.bad_time(text)
+  }
+
+  match parsed.moment_in(bank_zone) {
+    :unique(instant) => [instant.round_down(1s)]
+    :ambiguous(first, second) => [first.round_down(1s), second.round_down(1s)]
+    :skipped(_, _) => fail Fault.skipped_time(text)
+  }
+}
+
+fn read_run(cells: [Text], columns: Columns, bank_zone: Zone) -> Run fails Fault {
+  job = cells.get(columns.job) else ""
+  if job.is_empty() { fail Fault.no_job }
+  starts = read_time(cells.get(columns.start) else "", bank_zone)
+  ends = read_time(cells.get(columns.end) else "", bank_zone)
+  (start, end) = settle(starts, ends) catch unsettled {
+    fail if unsettled == :backward { Fault.backward } else { Fault.repeated_hour }
+  }
+
+  if end - start > longest_run { fail Fault.too_long }
+  status = if columns.status is some(column) { cells.get(column) else "" } else { "" }
+  Run { job, start, end, has_failed: is_failure(status) }
+}
+
+// Lines are split one at a time, so that a stray quotation mark can't swallow the lines after it.
+fn split_cells(line: Str, separator: csv.Separator) -> List<Text> fails Fault {
+  repaired = csv.repair(line, separator, csv.Leniency { trim_around_quotes: true })
+  rows = csv.rows(repaired, separator) catch _ { fail Fault.bad_quotes }
+  rows.flatten().map(cell => Text(cell.trim()))
+}
+
+pub fn read_runs(text: Str, bank_zone: Zone) -> Reading {
+  separator = csv.guess_separator(text)
+  var reading = Reading {}, columns = Columns {}
+  var first_lines = Map<(Text, Moment), Int>()
+  for index, line in text.lines() {
+    {
+      cells = split_cells(line, separator)
+      if cells.all(cell => cell.is_empty()) { continue }
+
+      // A paste of several exports has a header at the top of each.
+      if read_header(cells) is some(named) {
+        columns = named
+        continue
+      }
+
+      run = read_run(cells, columns, bank_zone)
+      if first_lines.get((run.job, run.start)) is some(first) { fail Fault.duplicate(first) }
+      first_lines[(run.job, run.start)] = index + 1
+      reading.runs.push(run)
+    } catch fault {
+      reading.problems.push(Problem { line: index + 1, fault })
+    }
+  }
+
+  reading
+}

@@ -1,0 +1,76 @@
+import ./helpers { london, utc }
+
+fn read(text: Str) -> Reading { read_runs(text, london().zone) }
+fn minutes(line: Str) -> List<Int> { read(line).runs.map(run => run.seconds() / 60) }
+fn faults(text: Str) -> List<Fault> { read(text).problems.map(problem => problem.fault) }
+
+const ledger = Run { job: "Ledger", start: utc("2026-07-01 22:00"), end: utc("2026-07-01 23:30") }
+
+test "columns are found by name, or else by position" {
+  text = each(
+    "Ledger,2026-07-01 23:00,2026-07-02 00:30",
+    "Ledger, 2026-07-01T22:00:00Z, 2026-07-01T19:30:00-04:00, OK\r\n\r\n",
+    "Status\tEnd_Time\tHost\tJob Name\tStart_Time\nEnded OK\t2026-07-02 00:30\tx\tLedger\t2026-07-01 23:00",
+    "\u{feff}job;start;end;note\n\"Ledger\";2026-07-01 23:00:00.250;2026-07-02 00:30;slow\n;;;",
+  )
+  expect read(text) == Reading { runs: [ledger] }
+}
+
+test "a run across a clock change has its true length" {
+  expect minutes("A,2026-03-29 00:30,2026-03-29 02:30") == [60]
+  expect minutes("A,2026-10-25 00:30,2026-10-25 02:30") == [180]
+  expect minutes("A,2026-10-25 01:50,2026-10-25 01:10") == [20]
+  expect minutes("A,2026-10-25 01:10+01:00,2026-10-25 01:50+00:00") == [100]
+}
+
+test "a time that never happened, or happened twice, is not guessed at" {
+  expect faults("A,2026-03-29 00:30,2026-03-29 01:30") == [:skipped_time("2026-03-29 01:30")]
+  expect faults("A,2026-10-25 00:30,2026-10-25 01:30") == [:repeated_hour]
+}
+
+test "whatever a clock showed, a run that's accepted has its true length" {
+  start = utc(each("2026-03-28 23:00", "2026-10-24 22:00")) + 15m * each(0..16)
+  length_quarters = each(1..12)
+  end = start + 15m * length_quarters
+  bank_zone = london().zone
+  plain = "A,{bank_zone.format("%F %R", start)},{bank_zone.format("%F %R", end)}"
+  exact = "A,{bank_zone.format("%F %R%:z", start)},{bank_zone.format("%F %R%:z", end)}"
+  expect minutes(exact) == [15 * length_quarters]
+  expect minutes(plain) == minutes(exact) or faults(plain) == [:repeated_hour]
+}
+
+test "each bad line is reported by its number, and the good ones are kept" {
+  reading = read("""
+    job,start,end,status
+    A,2026-01-05 20:00,2026-01-05 21:00,ABEND
+
+    "B,2026-01-05 20:00,2026-01-05 21:00
+    ,2026-01-05 20:00,2026-01-05 21:00
+    B,2026-01-05 20:00
+    B,2026-01-05,2026-01-06
+    B,2026-01-05 20:00,9999-12-31 23:59
+    B,2026-01-05 23:00,2026-01-05 01:00
+    B,2026-01-05 20:00,2026-02-05 21:00
+    B,2026-01-05 20:00,2026-01-05 21:00,running
+    A,2026-01-05 20:00,2026-01-05 21:00,ok
+    job,start,end,status
+    A,2026-01-05 21:05,2026-01-05 22:00,ok
+    """)
+  expect reading.runs.map(run => run.has_failed) == [true, false]
+  expect reading.problems.map(problem => (problem.line, problem.fault)) == [
+    (4, :bad_quotes),
+    (5, :no_job),
+    (6, :no_time),
+    (7, :bad_time("2026-01-05")),
+    (8, :bad_time("9999-12-31 23:59")),
+    (9, :backward),
+    (10, :too_long),
+    (11, :bad_status("running")),
+    (12, :duplicate(2)),
+  ]
+}
+
+test "no text makes the reader panic" (text: Text) {
+  reading = read(text)
+  expect reading.runs.size + reading.problems.size <= text.lines().size
+}
