@@ -7,14 +7,16 @@ import ./calendar { day_after, day_before }
 pub data Hours { zone: Zone, opens: TimeOfDay, cutover: TimeOfDay } where opens < cutover
 
 // Returns the business date of a batch that starts when the clock shows `shown`.
-pub fn batch_date(shown: LocalTime, cutover: TimeOfDay) -> Date {
+pub fn business_date(shown: LocalTime, cutover: TimeOfDay) -> Date {
   claim if shown.time >= cutover { result == shown.date }
   claim if shown.time < cutover { result.day_number() == shown.date.day_number() - 1 }
 
   if shown.time < cutover { day_before(shown.date) } else { shown.date }
 }
 
-pub fn Hours.batch_date(self, start: Moment) -> Date { batch_date(@zone.to_local(start), @cutover) }
+pub fn Hours.batch_date(self, start: Moment) -> Date {
+  business_date(@zone.to_local(start), @cutover)
+}
 
 // Every batch is due the next morning, even on a Friday, so that all margins measure one thing.
 pub fn Hours.deadline(self, date: Date) -> Moment {

@@ -1,0 +1,81 @@
+import random
+import ./helpers { london, on }
+import ./reading { read_runs }
+
+fn nights(text: Str) -> List<Night> {
+  reading = read_runs(text, london().zone)
+  expect reading.problems.is_empty()
+  gather_nights(reading.runs, Calendar {}, london())
+}
+
+fn outline(text: Str) -> List<Text> {
+  nights(text).map(night => "{night.date} {night.jobs.map(job => job.name).join(" ")}")
+}
+
+const turn_of_month = """
+  A,2026-03-31 21:00,2026-03-31 23:50
+  B,2026-03-31 23:50,2026-04-01 05:00
+  C,2026-04-01 00:10,2026-04-01 01:00
+  A,2026-04-01 21:00,2026-04-01 22:00
+  """
+
+test "a run after midnight belongs to the night before, even in a new month" {
+  expect outline(turn_of_month) == ["2026-03-31 A B C", "2026-04-01 A"]
+  expect nights(turn_of_month).map(night => night.kind) == [:month_end, :ordinary]
+}
+
+test "the margin runs from the job that ends last, and not the one that starts last" {
+  night = nights(turn_of_month)[0]
+  expect night.margin() == 2 * 3600 and night.seconds() == 8 * 3600
+}
+
+test "the order of the lines doesn't matter" (seed: u8) {
+  var lines = turn_of_month.lines().map(line => Text(line)), rng = random.new(seed)
+  rng.shuffle(edit lines)
+  expect nights(lines.join("\n")) == nights(turn_of_month)
+}
+
+test "a batch that's held up until after midnight keeps its date" {
+  expect outline("A,2026-03-11 00:20,2026-03-11 01:00") == ["2026-03-10 A"]
+}
+
+test "a batch that runs past the cutover keeps its last jobs, but not the next batch" {
+  text = """
+    A,2026-03-10 21:00,2026-03-10 22:00
+    B,2026-03-10 22:00,2026-03-11 11:40,failed
+    B,2026-03-11 12:30,2026-03-11 19:00
+    C,2026-03-11 19:00,2026-03-11 20:30
+    A,2026-03-11 21:00,2026-03-11 22:00
+    B,2026-03-11 22:00,2026-03-11 23:00
+    """
+  expect outline(text) == ["2026-03-10 A B C", "2026-03-11 A B"]
+  expect nights(text)[0].is_late() and nights(text)[0].margin() == -(13 * 3600 + 1800)
+}
+
+test "a job that failed last night is not retried by running tonight" {
+  text = "A,2026-03-10 21:00,2026-03-10 22:00,failed\nA,2026-03-11 21:00,2026-03-11 22:00"
+  expect nights(text).map(night => night.is_finished()) == [false, true]
+  expect nights(text)[0].jobs[0].seconds() is none and nights(text)[0].jobs[0].retries() == 0
+}
+
+test "a retry adds to the night, but not to the job's own time" {
+  night = nights("""
+    A,2026-03-10 21:00,2026-03-10 21:20,failed
+    A,2026-03-10 21:30,2026-03-10 21:35,failed
+    A,2026-03-10 22:00,2026-03-10 23:00,ok
+    """)[0]
+  expect night.jobs[0].seconds() == 3600 and night.jobs[0].retries() == 2
+  expect night.seconds() == 7200 and night.is_finished()
+}
+
+test "a clock change alters neither a night's length nor its margin" {
+  spring = nights("A,2026-03-28 22:00,2026-03-29 00:30\nB,2026-03-29 00:30,2026-03-29 00:45")[0]
+  expect spring.date == on("2026-03-28") and spring.margin() == 5 * 3600 + 900
+  autumn = nights("A,2026-10-24 22:00,2026-10-25 03:00")[0]
+  expect autumn.seconds() == 6 * 3600 and autumn.margin() == 4 * 3600
+}
+
+test "a batch that ends on the stroke of opening is not late" {
+  expect not nights("A,2026-03-10 21:00,2026-03-11 07:00:00")[0].is_late()
+  expect nights("A,2026-03-10 21:00,2026-03-11 07:00:01")[0].is_late()
+}
