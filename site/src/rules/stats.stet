@@ -1,0 +1,30 @@
+// Medians are used throughout, so that one terrible night can't move what counts as usual.
+
+// For an even count, this is halfway between the middle two, rounded down.
+pub fn median(values: [Int]) -> Int {
+  require not values.is_empty()
+  claim (any value in values { value <= result }) and (any value in values { value >= result })
+
+  in_order = values.sorted()
+  low = in_order[(values.size - 1) / 2]
+  high = in_order[values.size / 2]
+  low + (high - low) / 2
+}
+
+// Returns how far a typical value is from the median.
+pub fn scatter(values: [Int]) -> Int {
+  require not values.is_empty()
+
+  middle = median(values)
+  median(values.map(value => (value - middle).abs()))
+}
+
+expect median([7]) == 7 and median([9, 1, 500]) == 9 and median([-4, 10, 1, -9]) == -2
+expect scatter([10, 12, 14, 15, 900]) == 2
+
+test "half of the values are on each side of the median" (first: i32, rest: List<i32>) {
+  values = [Int(first)] + rest.map(value => Int(value))
+  middle = median(values)
+  expect 2 * values.count(value => value <= middle) >= values.size
+  expect 2 * values.count(value => value >= middle) >= values.size
+}
