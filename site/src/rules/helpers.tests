@@ -1,3 +1,4 @@
+import random
 import time { Date, TimeOfDay }
 import tzdata
 import ./hours { Hours }
@@ -15,4 +16,21 @@ pub fn london() -> Hours {
     opens: TimeOfDay.parse("07:00") else panic("that's a time"),
     cutover: TimeOfDay.parse("12:00") else panic("that's a time"),
   }
+}
+
+// Adds normal noise, whose deviation is `percent` of each value.
+pub fn noisy(values: [Int], percent: Int, seed: Int) -> List<Int> {
+  var rng = random.new(seed), result = List<Int>()
+  for value in values {
+    result.push(
+      (F64(value) * (1.0 + F64(percent) / 100.0 * rng.normal())).to_int_clamped(0, 1 << 30)
+    )
+  }
+
+  result
+}
+
+// Each pair is a number of nights, and the minutes that each of them takes.
+pub fn levels(stretches: [(Int, Int)]) -> List<Int> {
+  stretches.flat_map(((nights, minutes)) => List.filled(nights, minutes * 60))
 }

@@ -1,0 +1,104 @@
+// Finds the places where a series of durations jumps from one level to another.
+import ./stats { median }
+
+// A level has to hold for this many nights to be a level at all.
+pub const shortest_level = 5
+
+// A jump is measured over this many nights on each side, which is too few for creep to add up in.
+const window = 12
+
+// `at` is the position of the first night at the new level. `threshold` is the smallest jump that
+// would have stood out from the nights around it.
+pub data Step { at: Int, before: Int, after: Int, threshold: Int }
+
+pub fn Step.jump(self) -> Int { @after - @before }
+
+// A change is worth reporting from a tenth of the level, but always from ten minutes, and never
+// under one.
+pub fn least_change(level: Int) -> Int { (level.abs() / 10).clamp(60, 600) }
+
+fn distances(values: [Int], level: Int) -> List<Int> { values.map(value => (value - level).abs()) }
+
+// Returns the total distance of the values from a straight line through them.
+fn misfit_of_line(values: [Int]) -> Int {
+  half = values.size / 2
+  rise = median(List.filled_by(values.size - half, i => values[i + half] - values[i]))
+  leveled = List.filled_by(values.size, i => values[i] - rise * i / half)
+  distances(leveled, median(leveled)).sum()
+}
+
+// Returns the position at which a change between these two levels fits the values best.
+fn best_cut(values: [Int], before: Int, after: Int) -> Int {
+  var best = 0, saving = 0, best_saving = 0
+  for i, value in values {
+    saving += (value - after).abs() - (value - before).abs()
+    if saving > best_saving { (best, best_saving) = (i + 1, saving) }
+  }
+
+  best
+}
+
+// Estimates how far a typical night is from its level, from the differences between neighbors,
+// which steps and creep hardly affect. Two nights differ by about 1.4 times that distance.
+fn noise_of(values: [Int]) -> Int {
+  median(List.filled_by(values.size - 1, i => (values[i + 1] - values[i]).abs())) * 5 / 7
+}
+
+// `gain` is how much closer two levels come to the nights than one level does.
+data Candidate { step: Step, gain: Int }
+
+fn candidate_at(values: [Int], at: Int, noise: Int) -> Candidate? {
+  earlier = values[..at].last_items(window)
+  later = values[at..].first_items(window)
+  around = values[at - earlier.size..at + later.size]
+  (before, after) = (median(earlier), median(later))
+  jump = (after - before).abs()
+  if jump < least_change(before) or best_cut(around, before, after) != earlier.size { return none }
+
+  // The median of a few nights is less sure than that of a full window, so it has to show more.
+  misfits = distances(earlier, before) + distances(later, after)
+  factor = if around.size < 2 * window { 7 } else { 5 }
+  threshold = max(least_change(before), factor * max(noise, median(misfits)))
+  if jump < threshold { return none }
+
+  // Steep creep also leaves two different medians, but a line fits it better than a step does.
+  if misfits.sum() + jump / 2 > misfit_of_line(around) { return none }
+  gain = distances(around, median(around)).sum() - misfits.sum()
+  Candidate { step: Step { at, before, after, threshold }, gain }
+}
+
+fn clearest_step(values: [Int]) -> Step? {
+  if values.size < 2 * shortest_level { return none }
+  noise = noise_of(values)
+  var candidates = List<Candidate>()
+  for at in shortest_level..=values.size - shortest_level {
+    if candidate_at(values, at, noise) is some(found) { candidates.push(found) }
+  }
+
+  candidates.max_by(found => found.gain)?.step
+}
+
+// Cuts the series at its clearest step, and then searches the two sides in the same way.
+pub fn find_steps(values: [Int]) -> List<Step> {
+  var steps = List<Step>()
+  var unsearched: List<(Int, Int)> = [(0, values.size)]
+  while unsearched.pop() is some((from, to)) {
+    step = clearest_step(values[from..to]) else continue
+    at = from + step.at
+    unsearched.extend([(from, at), (at, to)])
+    steps.push(Step { ..step, at })
+  }
+
+  steps.sort_by(step => step.at)
+  remeasure(steps, values)
+}
+
+// A step that was found early may have been measured across one that was found later.
+fn remeasure(steps: [Step], values: [Int]) -> List<Step> {
+  cuts = [0] + steps.map(step => step.at) + [values.size]
+  List.filled_by(steps.size, i => Step {
+    ..steps[i],
+    before: median(values[cuts[i]..cuts[i + 1]].last_items(window)),
+    after: median(values[cuts[i + 1]..cuts[i + 2]].first_items(window)),
+  })
+}
