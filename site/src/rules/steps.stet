@@ -40,7 +40,7 @@ fn best_cut(values: [Int], before: Int, after: Int) -> Int {
 
 // Estimates how far a typical night is from its level, from the differences between neighbors,
 // which steps and creep hardly affect. Two nights differ by about 1.4 times that distance.
-fn noise_of(values: [Int]) -> Int {
+pub fn noise_of(values: [Int]) -> Int {
   median(List.filled_by(values.size - 1, i => (values[i + 1] - values[i]).abs())) * 5 / 7
 }
 

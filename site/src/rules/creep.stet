@@ -1,0 +1,116 @@
+// Finds slow creep, by fitting a ramp to what's left of a series once its steps are allowed for.
+// The ramp can begin and end partway, since a job that has crept since the autumn would otherwise
+// be hidden by its own quiet spring.
+import ./stats { median }
+import ./steps { least_change, noise_of, shortest_level }
+
+const shortest_ramp = 6
+const ramp_positions = 12
+
+// How many standard errors a rise has to be. It's high because many ramps are tried.
+const least_certainty = 5.0
+
+// `from` and `to` are the positions of the ramp's first and last nights.
+pub data Ramp { from: Int, to: Int, rise: Int }
+
+// `levels` has the fitted value for each night.
+pub data Fit { ramp: Ramp?, levels: List<Int> }
+
+// The nights between two steps. Each stretch has its own level, and they all share the ramp.
+data Stretch { days: List<Int>, values: List<F64> }
+
+// Pulls each freak night in toward its neighbors, so that it can't tilt the fit.
+fn tamed(values: [Int]) -> List<F64> {
+  noise = noise_of(values)
+  width = 2 * (values.size / 8).clamp(1, 4) + 1
+  List.filled_by(values.size, i => {
+    first = (i - width / 2).clamp(0, values.size - width)
+    nearby = median(values[first..first + width])
+    limit = max(6 * noise, least_change(nearby))
+    F64(values[i].clamp(nearby - limit, nearby + limit))
+  })
+}
+
+fn mean(values: [F64]) -> F64 { values.sum() / F64(values.size) }
+
+// Returns how far along the ramp each night is, from 0 to 1, less the stretch's average.
+fn Stretch.progress(self, first_day: Int, last_day: Int) -> List<F64> {
+  along =
+    @days.map(day => F64(day.clamp(first_day, last_day) - first_day) / F64(last_day - first_day))
+  average = mean(along)
+  along.map(fraction => fraction - average)
+}
+
+data Trial { ramp: Ramp, error: F64, certainty: F64 }
+
+// This is a least-squares fit.
+fn try_ramp(stretches: [Stretch], days: [Int], from: Int, to: Int) -> Trial {
+  var xx = 0.0, xy = 0.0, yy = 0.0
+  for stretch in stretches {
+    level = mean(stretch.values)
+    for i, x in stretch.progress(days[from], days[to]) {
+      y = stretch.values[i] - level
+      xx += x * x
+      xy += x * y
+      yy += y * y
+    }
+  }
+
+  // Times are whole seconds, so even a perfect fit is given an error of one second a night.
+  count = F64(days.size)
+  rise = xy / xx
+  error = max(yy - rise * xy, count)
+  certainty = rise.abs() * (xx * F64(days.size - stretches.size - 1) / error).sqrt()
+
+  // A later start or an earlier end has to earn its place, and saying that creep has stopped is the
+  // more dangerous mistake.
+  start_cost = if from > 0 { 6.0 } else { 0.0 }
+  end_cost = if to < days.size - 1 { 12.0 } else { 0.0 }
+  Trial {
+    ramp: Ramp { from, to, rise: whole(rise) },
+    error: error * (1.0 + (start_cost + end_cost) / count),
+    certainty,
+  }
+}
+
+fn whole(seconds: F64) -> Int { seconds.round().to_int() else panic("a fit is finite") }
+
+// Creep isn't said to have stopped until enough nights have passed without it.
+fn is_worth_trying(from: Int, to: Int, nights: Int) -> Bool {
+  nights_after = nights - 1 - to
+  to - from + 1 >= shortest_ramp and (nights_after == 0 or nights_after >= shortest_level)
+}
+
+fn best_ramp(stretches: [Stretch], days: [Int], level: Int) -> Ramp? {
+  var trials = List<Trial>()
+  for start in 0..ramp_positions {
+    for end in start + 1..=ramp_positions {
+      from = (days.size - 1) * start / ramp_positions
+      to = (days.size - 1) * end / ramp_positions
+      if is_worth_trying(from, to, days.size) { trials.push(try_ramp(stretches, days, from, to)) }
+    }
+  }
+
+  trials.sort_with((a, b) => a.error < b.error)
+  best = try trials.first()
+  if best.certainty < least_certainty or best.ramp.rise.abs() < least_change(level) { return none }
+  best.ramp
+}
+
+fn Stretch.levels(self, found: Ramp?, days: [Int]) -> List<Int> {
+  level = mean(@values)
+  ramp = found else return List.filled(@days.size, whole(level))
+  @progress(days[ramp.from], days[ramp.to]).map(x => whole(level + x * F64(ramp.rise)))
+}
+
+// `days` are day numbers in rising order, and `steps` are the positions at which the level jumps.
+pub fn fit_creep(days: [Int], values: [Int], steps: [Int]) -> Fit {
+  cuts = [0] + steps.list() + [values.size]
+  stretches = List.filled_by(cuts.size - 1, i => Stretch {
+    days: days[cuts[i]..cuts[i + 1]].list(),
+    values: tamed(values[cuts[i]..cuts[i + 1]]),
+  })
+
+  ramp = best_ramp(stretches, days, median(values))
+  Fit { ramp, levels: stretches.flat_map(stretch => stretch.levels(ramp, days)) }
+}

@@ -1,0 +1,77 @@
+// What happened to one duration over the nights of one kind.
+import time { Date }
+import ./calendar { Kind }
+import ./creep { fit_creep }
+import ./shifts { sort_out }
+import ./steps { Step, find_steps }
+import ./verdicts { Measure }
+
+pub const fewest_for_trend = 10
+
+// The change came after the night of `last_unchanged`, and was first seen on `date`.
+pub data Shift { key date: Date, last_unchanged: Date, before: Int, after: Int }
+
+// It covers `first` to `last`, including both.
+pub data Spell { key first: Date, last: Date, excess: Int }
+
+pub data Creep { from: Date, to: Date, rise: Int, is_ongoing: Bool }
+
+pub fn Creep.per_month(self) -> Int { @rise * 365 / (12 * time.days_between(@from, @to)) }
+
+// `levels` has the underlying level on each night, without the noise.
+pub data Trend { shifts: List<Shift>, spells: List<Spell>, creep: Creep?, levels: List<Int> }
+  where not levels.is_empty()
+
+pub fn Trend.first_level(self) -> Int { @levels[0] }
+pub fn Trend.last_level(self) -> Int { @levels[@levels.size - 1] }
+pub fn Trend.has_changed(self) -> Bool { not @shifts.is_empty() or @creep is not none }
+
+// There's no trend if there are too few nights.
+pub data Series { key kind: Kind, measures: List<Measure>, trend: Trend? }
+
+fn shift_at(step: Step, measures: [Measure]) -> Shift {
+  Shift {
+    date: measures[step.at].date,
+    last_unchanged: measures[step.at - 1].date,
+    before: step.before,
+    after: step.after,
+  }
+}
+
+fn trend_of(measures: [Measure]) -> Trend {
+  values = measures.map(measure => measure.seconds)
+  found = find_steps(values)
+  changes = sort_out(found, values)
+  days = measures.map(measure => Int(measure.date.day_number()))
+  fit = fit_creep(days, values, found.map(step => step.at))
+  Trend {
+    shifts: changes.shifts.map(step => shift_at(step, measures)),
+    spells: changes.spells.map(spell => Spell {
+      first: measures[spell.start.at].date,
+      last: measures[spell.end.at - 1].date,
+      excess: spell.start.jump(),
+    }),
+    creep: fit.ramp.map(ramp => Creep {
+      from: measures[ramp.from].date,
+      to: measures[ramp.to].date,
+      rise: ramp.rise,
+      is_ongoing: ramp.to == measures.size - 1,
+    }),
+    levels: fit.levels,
+  }
+}
+
+// `history` is in order of date, with no date twice.
+pub fn series_of(kind: Kind, history: [Measure]) -> Series {
+  claim result.kind == kind and result.measures == history.filter(measure => measure.kind == kind)
+  claim (result.trend is none) == (history.count(measure => measure.kind == kind) < 10)
+
+  measures = history.filter(measure => measure.kind == kind)
+  trend = if measures.size < fewest_for_trend { none } else { some(trend_of(measures)) }
+  Series { kind, measures, trend }
+}
+
+// Returns a series for each kind of night that `history` has.
+pub fn series_by_kind(history: [Measure]) -> List<Series> {
+  Kind.all.map(kind => series_of(kind, history)).filter(series => not series.measures.is_empty())
+}

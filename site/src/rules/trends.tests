@@ -1,0 +1,82 @@
+import ./helpers { levels, noisy }
+
+fn day(number: Int) -> Date { Date.from_day_number(20_000 + number) }
+
+fn daily(values: [Int], every_days: Int = 1) -> List<Measure> {
+  List.filled_by(values.size, i => Measure {
+    date: day(i * every_days),
+    kind: :ordinary,
+    seconds: values[i],
+  })
+}
+
+fn trend(values: [Int]) -> Trend { trend_of(daily(values)) }
+fn creep_in(values: [Int]) -> Creep { trend(values).creep else panic("there's creep") }
+
+fn rising(nights: Int, from: Int, by: Int) -> List<Int> {
+  List.filled_by(nights, i => from + by * i)
+}
+
+test "steady creep is measured exactly" {
+  found = trend(rising(101, 3000, 12))
+  expect found.creep == Creep { from: day(0), to: day(100), rise: 1200, is_ongoing: true }
+  expect found.levels == rising(101, 3000, 12) and found.shifts.is_empty()
+  expect found.creep?.per_month() == 365
+}
+
+test "creep is found under noise and freak nights" {
+  var values = noisy(rising(200, 3000, 6), 5, each(0..20))
+  (values[3], values[198]) = (20_000, 0)
+  found = creep_in(values)
+  expect 1050 < found.rise < 1350 and found.is_ongoing
+}
+
+test "a year of month ends is enough to show creep" {
+  found = trend_of(daily(noisy(rising(12, 6000, 300), 3, each(0..20)), every_days: 30)).creep
+  expect found is some(creeping) and creeping.is_ongoing and 250 < creeping.per_month() < 400
+}
+
+test "creep that began late, or that stopped, is dated" {
+  late = creep_in(levels([(90, 50)]) + rising(31, 3000, 30))
+  expect late == Creep { from: day(90), to: day(120), rise: 900, is_ongoing: true }
+  stopped = creep_in(rising(60, 3000, 10) + levels([(61, 60)]))
+  expect stopped == Creep { from: day(0), to: day(60), rise: 600, is_ongoing: false }
+}
+
+test "a shift is not counted again as creep" {
+  found = trend(levels([(40, 30), (60, 45)]))
+  expect found.shifts
+    == [Shift { date: day(40), last_unchanged: day(39), before: 1800, after: 2700 }]
+  expect found.creep is none and (found.first_level(), found.last_level()) == (1800, 2700)
+}
+
+test "a shift on top of creep leaves both" {
+  found = trend(rising(60, 3000, 10) + rising(61, 5400, 10))
+  expect found.shifts.map(shift => shift.date) == [day(60)] and found.creep?.rise == 1200
+}
+
+test "a spell is dated by its first and last nights" {
+  found = trend(levels([(30, 30), (10, 45), (30, 30)]))
+  expect found.spells == [Spell { first: day(30), last: day(39), excess: 900 }]
+  expect not found.has_changed()
+}
+
+test "noise alone is no change" {
+  expect not trend(noisy(levels([(each(12, 50, 200), 60)]), each(4, 15), each(0..30))).has_changed()
+}
+
+test "long month ends don't disturb the ordinary nights" {
+  var history = daily(levels([(90, 30)]))
+  for i in 0..9 {
+    history[81 + i] = Measure { date: day(81 + i), kind: :month_end, seconds: 9000 }
+  }
+
+  found = series_by_kind(history)
+  expect found.map(series => (series.kind, series.trend?.has_changed()))
+    == [(Kind.ordinary, some(false)), (Kind.month_end, none)]
+}
+
+test "any series has a level for each night" (first: [i16; 10], rest: List<i16>) {
+  values = (first.list() + rest).map(value => Int(value))
+  expect trend(values).levels.size == values.size
+}
