@@ -1,0 +1,127 @@
+// Puts the rules together, and works out everything that the page shows about a source.
+import time { Date }
+import ./calendar { Calendar, read_calendar }
+import ./hours { Hours }
+import ./nights { Night, gather_nights }
+import ./reading { read_runs }
+import ./source { Source }
+import ./trends { Series, series_by_kind }
+import ./verdicts { Measure, Verdict, judge }
+
+// These are in the order that they need attention.
+pub table Finding | label: Str {
+  creeping        | "Creeping"
+  slower          | "Slower"
+  faster          | "Faster"
+  steady          | "Steady"
+  too_few         | "No verdict"
+}
+
+pub fn Finding.is_worse(self) -> Bool { self is :creeping | :slower }
+
+pub fn finding_of(series: Series) -> Finding {
+  trend = series.trend else return :too_few
+  if trend.creep is some(creep) and creep.is_ongoing and creep.rise > 0 { return :creeping }
+  if not trend.has_changed() { return :steady }
+  change = trend.shifts.sum(shift => shift.after - shift.before) + (trend.creep?.rise else 0)
+  if change > 0 { :slower } else { :faster }
+}
+
+// `history` has each night on which the job finished, and `series` has the same nights by kind.
+pub data Job { key name: Text, history: List<Measure>, series: List<Series>, retries: Int }
+
+// A job is summed up by a kind of night on which it got worse, or failing that one on which it
+// changed. Among those, the kind with the most nights dates a change best.
+pub fn Job.main_series(self) -> read Series? {
+  @series.max_by(series => {
+    finding = finding_of(series)
+    (finding.is_worse(), finding == :faster, series.measures.size)
+  })
+}
+
+pub fn Job.finding(self) -> Finding { finding_of(@main_series() else return :too_few) }
+
+// Returns how much longer the job takes than it did at first.
+pub fn Job.change(self) -> Int? {
+  trend = try @main_series()?.trend
+  trend.last_level() - trend.first_level()
+}
+
+fn measure_of(night: Night, seconds: Int) -> Measure {
+  Measure { date: night.date, kind: night.kind, seconds }
+}
+
+fn job_named(name: Str, nights: [Night]) -> Job {
+  history = nights.filter_map(night => measure_of(night, try night.job(name)?.seconds()))
+  retries = nights.sum(night => night.job(name)?.retries() else 0)
+  Job { name, series: series_by_kind(history), history, retries }
+}
+
+// The jobs that need attention come first, and the rest are in the order that they were first run.
+fn jobs_of(nights: [Night]) -> List<Job> {
+  var names = Set<Text>()
+  for night in nights {
+    for job in night.jobs { names.add(job.name) }
+  }
+
+  var jobs = List<Job>()
+  for name in names { jobs.push(job_named(name, nights)) }
+  jobs.sort_by(
+    job => (Int(job.finding()), if job.finding().is_worse() { -(job.change() else 0) } else { 0 })
+  )
+  jobs
+}
+
+// `lengths` and `margins` only have the nights that finished.
+pub data Year {
+  hours: Hours,
+  calendar: Calendar,
+  nights: List<Night>,
+  jobs: List<Job>,
+  lengths: List<Measure>,
+  margins: List<Series>,
+  lines_left_out: Int,
+} where not nights.is_empty()
+
+// Returns none if the source's hours are wrong, or if it has no run that can be read.
+pub fn Year.from_source(given: Source) -> Year? {
+  bank_hours = given.hours() catch _ { return none }
+  (business_days, bad_dates) = read_calendar(given.calendar, given.workdays)
+  pasted = read_runs(given.runs, bank_hours.zone)
+  all_nights = gather_nights(pasted.runs, business_days, bank_hours)
+  if all_nights.is_empty() { return none }
+  finished = all_nights.filter(night => night.is_finished())
+  Year {
+    jobs: jobs_of(all_nights),
+    lengths: finished.map(night => measure_of(night, night.seconds())),
+    margins: series_by_kind(finished.map(night => measure_of(night, night.margin()))),
+    lines_left_out: pasted.problems.size + bad_dates.size,
+    hours: bank_hours,
+    calendar: business_days,
+    nights: all_nights,
+  }
+}
+
+pub fn Year.first_date(self) -> Date { @nights[0].date }
+pub fn Year.last_date(self) -> Date { @nights[@nights.size - 1].date }
+pub fn Year.job(self, name: Str) -> read Job? { @jobs.first_where(job => job.name == name) }
+
+// Returns none for a night that didn't finish.
+pub fn Year.verdict(self, night: Night) -> Verdict? {
+  claim if result is some(verdict) {
+    every peer in verdict.peers { peer.kind == night.kind }
+  }
+
+  if not night.is_finished() { return none }
+  judge(measure_of(night, night.seconds()), @lengths)
+}
+
+// Returns none if the job didn't finish that night.
+pub fn Year.job_verdict(self, night: Night, name: Str) -> Verdict? {
+  claim if result is some(verdict) {
+    every peer in verdict.peers { peer.kind == night.kind }
+  }
+
+  seconds = try night.job(name)?.seconds()
+  judge(measure_of(night, seconds), (try @job(name)).history)
+}

@@ -1,0 +1,54 @@
+import ./helpers { on }
+
+// Returns the lines of a job that starts at 20:00 on each date in the first half of 2026.
+fn nightly(job: Str, minutes: fn(Date) -> Int) -> Text {
+  on("2026-01-01")
+    .through(on("2026-06-30"))
+    .map(date => {
+      start = date.start_of_day() + 20h
+      "{job},{start},{start + 1m * minutes(date)}\n"
+    })
+    .join("")
+}
+
+fn year_of(runs: Str) -> Year { Year.from_source(Source { runs }) else panic("it has runs") }
+
+test "the jobs that got worse come first" {
+  year = year_of(
+    nightly("Level", _ => 30)
+      + nightly("Tuned", date => if date < on("2026-03-04") { 60 } else { 30 })
+      + nightly("Small step", date => if date < on("2026-03-04") { 30 } else { 40 })
+      + nightly("Big step", date => if date < on("2026-03-04") { 30 } else { 90 })
+      + nightly("Growing", date => 30 + date.day_of_year() / 5)
+      + "Once,2026-01-05 20:00,2026-01-05 20:10"
+  )
+  expect year.jobs.map(job => "{job.name}: {job.finding().label}") == [
+    "Growing: Creeping",
+    "Big step: Slower",
+    "Small step: Slower",
+    "Tuned: Faster",
+    "Level: Steady",
+    "Once: No verdict",
+  ]
+  expect year.job("Big step")?.change() == 3600
+}
+
+test "a job that only got worse on one kind of night is still found" {
+  year = year_of(nightly("A", date => if date.weekday() == 1 and date.month > 3 { 90 } else { 30 }))
+  expect year.jobs[0].finding() == :slower and year.jobs[0].main_series()?.kind == :after_weekend
+}
+
+test "a night that didn't finish is neither judged nor compared with" {
+  year = year_of(nightly("A", _ => 30) + "B,2026-06-24 21:00,2026-06-24 21:05,failed")
+  expect year.nights.filter(night => year.verdict(night) is none).map(night => night.date)
+    == [on("2026-06-24")]
+  expect year.lengths.size == 180 and year.margins.sum(series => series.measures.size) == 180
+  expect year.job("B")?.finding() == :too_few
+}
+
+test "there's no year without a run, or with hours that make no sense" {
+  runs = "A,2026-01-05 20:00,2026-01-05 20:10"
+  expect Year.from_source(Source { runs: "job,start,end" }) is none
+  expect Year.from_source(Source { runs, zone: "Mars/Olympus" }) is none
+  expect Year.from_source(Source { runs, opens: source.at_hour(12) }) is none
+}
