@@ -1,11 +1,12 @@
 // Finds slow creep, by fitting a ramp to what's left of a series once its steps are allowed for.
 // The ramp can begin and end partway, since a job that has crept since the autumn would otherwise
 // be hidden by its own quiet spring.
-import ./stats { median }
+import ./stats { median, scatter }
 import ./steps { least_change, noise_of, shortest_level }
 
 const shortest_ramp = 6
 const ramp_positions = 12
+const refinements = 3
 
 // How many standard errors a rise has to be. It's high because many ramps are tried.
 const least_certainty = 5.0
@@ -103,14 +104,34 @@ fn Stretch.levels(self, found: Ramp?, days: [Int]) -> List<Int> {
   @progress(days[ramp.from], days[ramp.to]).map(x => whole(level + x * F64(ramp.rise)))
 }
 
+fn fit_once(days: [Int], values: [F64], cuts: [Int], level: Int) -> Fit {
+  stretches = List.filled_by(cuts.size - 1, i => Stretch {
+    days: days[cuts[i]..cuts[i + 1]].list(),
+    values: values[cuts[i]..cuts[i + 1]].list(),
+  })
+
+  ramp = best_ramp(stretches, days, level)
+  Fit { ramp, levels: stretches.flat_map(stretch => stretch.levels(ramp, days)) }
+}
+
+// In a short, steep series, a freak night can pass for normal until there's a line to hold it to.
+fn pulled_toward(levels: [Int], values: [Int]) -> List<F64> {
+  misses = List.filled_by(values.size, i => values[i] - levels[i])
+  limit = max(3 * scatter(misses), 60)
+  List.filled_by(values.size, i => F64(levels[i] + misses[i].clamp(-limit, limit)))
+}
+
 // `days` are day numbers in rising order, and `steps` are the positions at which the level jumps.
 pub fn fit_creep(days: [Int], values: [Int], steps: [Int]) -> Fit {
   cuts = [0] + steps.list() + [values.size]
-  stretches = List.filled_by(cuts.size - 1, i => Stretch {
-    days: days[cuts[i]..cuts[i + 1]].list(),
-    values: tamed(values[cuts[i]..cuts[i + 1]]),
-  })
+  level = median(values)
+  first_guess = List.filled_by(cuts.size - 1, i => tamed(values[cuts[i]..cuts[i + 1]])).flatten()
+  var fit = fit_once(days, first_guess, cuts, level)
+  for _ in 0..refinements {
+    if fit.ramp is not none {
+      fit = fit_once(days, pulled_toward(fit.levels, values), cuts, level)
+    }
+  }
 
-  ramp = best_ramp(stretches, days, median(values))
-  Fit { ramp, levels: stretches.flat_map(stretch => stretch.levels(ramp, days)) }
+  fit
 }

@@ -36,6 +36,11 @@ test "a year of month ends is enough to show creep" {
   expect found is some(creeping) and creeping.is_ongoing and 250 < creeping.per_month() < 400
 }
 
+test "one disaster among twelve month ends doesn't drag the latest level with it" {
+  margins = [117, 100, 105, 90, 86, 68, 35, 50, 29, 29, -82, 25].map(minutes => minutes * 60)
+  expect 0 < trend_of(daily(margins, every_days: 30)).last_level() < 25 * 60
+}
+
 test "creep that began late, or that stopped, is dated" {
   late = creep_in(levels([(90, 50)]) + rising(31, 3000, 30))
   expect late == Creep { from: day(90), to: day(120), rise: 900, is_ongoing: true }
