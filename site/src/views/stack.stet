@@ -1,0 +1,115 @@
+// The year, with each night as a thin row on one time axis.
+import ../drawing/bars { Axis, axis_of, shapes_of }
+import ../drawing/rows { Layout, Order, lay_out }
+import ../rules/nights { Night }
+import ../state
+import ../words { clock_text, short_month_text }
+
+live axis = axis_of(state.shown.nights)
+live layout = lay_out(state.shown.nights.map(night => night.kind), state.order, none)
+
+pub view Stack() {
+  <section class="stack-card" aria-label="The year, night by night">
+    <div class="toolbar">
+      <div class="segmented" role="group" aria-label="Order of the nights">
+        for order in Order.all {
+          <button aria-pressed={state.order == order} on.click={state.set_order(order)}>
+            {order.label}
+          </button>
+        }
+      </div>
+    </div>
+    <TimeAxis/>
+    <div class="nights" style.height="{@layout.height}px">
+      <div class="dawn" style.width="{@axis.percent(0)}%"></div>
+      <Rows/>
+      <MonthLabels/>
+      for heading in @layout.headings {
+        <h3 style.top="{heading.top}px">
+          {heading.kind.label} <small>{heading.count.with_noun("night", "nights")}</small>
+        </h3>
+      }
+    </div>
+    <Legend/>
+  </section>
+}
+
+view TimeAxis() {
+  <div class="time-axis">
+    for tick in @axis.ticks(0) {
+      shown_time = clock_text(state.shown.hours.opens.plus(1s * tick))
+      <span class.opening={tick == 0} style.left="{@axis.percent(tick)}%">
+        if tick == 0 { "Opens {shown_time}" } else { {shown_time} }
+      </span>
+    }
+  </div>
+}
+
+view Rows() {
+  // The elements stay in order of date whatever the layout, so that they can slide to a new place.
+  live places = @layout.rows.sorted_by(row => row.night)
+
+  <div class="rows" aria-hidden="true">
+    for tick in @axis.ticks(0) { <hr style.left="{@axis.percent(tick)}%"/> }
+    for i, night in state.shown.nights {
+      row = @places.get(i) else continue
+      <svg
+        class="night"
+        data-date="{night.date}"
+        viewBox="{@axis.from} 0 {@axis.to - @axis.from} 1"
+        preserveAspectRatio="none"
+        style.top="{row.top}px"
+        style.height="{if row.height > 2 { row.height - 1 } else { row.height }}px"
+      >
+        <Bars night={night}/>
+      </svg>
+    }
+  </div>
+}
+
+view Bars(night: Night) {
+  for shape in shapes_of(night, state.tones) {
+    <path class="tone-{shape.tone.name}" d={shape.path}/>
+  }
+}
+
+// Returns the top of each month's first row and its name, leaving out any that would overlap.
+fn month_labels(placed: Layout, nights: [Night]) -> List<(Int, Text)> {
+  var labels = List<(Int, Text)>()
+  for at, row in placed.rows {
+    date = nights[row.night].date
+    is_new = at == 0 or nights[placed.rows[at - 1].night].date.year_month() != date.year_month()
+    has_room = if labels.last() is some((top, _)) { row.top - top >= 16 } else { true }
+    if is_new and has_room { labels.push((row.top, short_month_text(date))) }
+  }
+
+  labels
+}
+
+view MonthLabels() {
+  for i, (top, name) in month_labels(@layout, state.shown.nights) key i {
+    <span class="month" style.top="{top}px">{name}</span>
+  }
+  if state.order == :by_date {
+    for row in @layout.rows {
+      kind = state.shown.nights[row.night].kind
+      if kind is :month_end | :after_holiday {
+        <i class="kind-mark kind-{kind.name}" style.top="{row.top}px"></i>
+      }
+    }
+  }
+}
+
+view Legend() {
+  <ul class="legend">
+    for job in state.shown.jobs if job.finding().is_worse() {
+      <li><i class="swatch tone-{state.tone(job.name).name}"></i>{job.name}</li>
+    }
+    <li><i class="swatch tone-cool_2"></i>"Jobs that aren't getting worse"</li>
+    <li><i class="swatch tone-failed"></i>"Failed attempt"</li>
+    if state.order == :by_date {
+      <li><i class="dot kind-month_end"></i>"Month end"</li>
+      <li><i class="dot kind-after_holiday"></i>"After a holiday"</li>
+    }
+  </ul>
+}
