@@ -18,6 +18,9 @@ pub data Row { key night: Int, top: Int, height: Int }
 pub data Heading { key kind: Kind, top: Int, count: Int }
 pub data Lens { night: Int, height: Int }
 
+// The lens has a line for the date, a lane for each job, and a little room below them.
+pub fn lens_height(jobs: Int) -> Int { 32 + 19 * jobs + 8 }
+
 // The rows are in order from top to bottom.
 pub data Layout { rows: List<Row> = [], headings: List<Heading> = [], height: Int = 0 }
 

@@ -8,6 +8,8 @@
 
 .toolbar { display: flex; flex-wrap: wrap; align-items: center; gap: 0.5rem 1rem }
 
+.hint { margin: 0; color: var(--muted-foreground); font-size: 0.85rem }
+
 .time-axis {
   position: sticky;
   top: 0;
@@ -35,6 +37,7 @@
 .rows { position: absolute; inset: 0; overflow: hidden }
 hr { position: absolute; height: 100%; margin: 0; border: 0; border-left: 1px solid #ffffff12 }
 .night { position: absolute; left: 0; width: 100%; shape-rendering: crispEdges }
+.night.open { visibility: hidden }
 path { fill: var(--tone) }
 
 /* Animating a transform would give each row its own layer, and Chromium runs out of room for them. */

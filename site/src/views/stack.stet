@@ -1,12 +1,11 @@
 // The year, with each night as a thin row on one time axis.
-import ../drawing/bars { Axis, axis_of, shapes_of }
-import ../drawing/rows { Layout, Order, lay_out }
+import ../drawing/bars { shapes_of }
+import ../drawing/rows { Layout, Order }
 import ../rules/nights { Night }
 import ../state
 import ../words { clock_text, short_month_text }
-
-live axis = axis_of(state.shown.nights)
-live layout = lay_out(state.shown.nights.map(night => night.kind), state.order, none)
+import ./lens { Lens }
+import ./scrubber { Scrubber }
 
 pub view Stack() {
   <section class="stack-card" aria-label="The year, night by night">
@@ -18,16 +17,24 @@ pub view Stack() {
           </button>
         }
       </div>
+      <p class="hint">
+        "Pick a night to magnify it. "
+        <span class="wide-only">"Drag, or use ↑ and ↓, to move through the year."</span>
+      </p>
     </div>
     <TimeAxis/>
-    <div class="nights" style.height="{@layout.height}px">
-      <div class="dawn" style.width="{@axis.percent(0)}%"></div>
+    <div class="nights" style.height="{state.layout.height}px">
+      <div class="dawn" style.width="{state.axis.percent(0)}%"></div>
       <Rows/>
       <MonthLabels/>
-      for heading in @layout.headings {
+      for heading in state.layout.headings {
         <h3 style.top="{heading.top}px">
           {heading.kind.label} <small>{heading.count.with_noun("night", "nights")}</small>
         </h3>
+      }
+      <Scrubber/>
+      if state.open_night is some(night) and state.layout.row_of(night) is some(row) {
+        <Lens night={state.shown.nights[night]} row={row}/>
       }
     </div>
     <Legend/>
@@ -36,9 +43,9 @@ pub view Stack() {
 
 view TimeAxis() {
   <div class="time-axis">
-    for tick in @axis.ticks(0) {
+    for tick in state.axis.ticks(0) {
       shown_time = clock_text(state.shown.hours.opens.plus(1s * tick))
-      <span class.opening={tick == 0} style.left="{@axis.percent(tick)}%">
+      <span class.opening={tick == 0} style.left="{state.axis.percent(tick)}%">
         if tick == 0 { "Opens {shown_time}" } else { {shown_time} }
       </span>
     }
@@ -47,16 +54,17 @@ view TimeAxis() {
 
 view Rows() {
   // The elements stay in order of date whatever the layout, so that they can slide to a new place.
-  live places = @layout.rows.sorted_by(row => row.night)
+  live places = state.layout.rows.sorted_by(row => row.night)
 
   <div class="rows" aria-hidden="true">
-    for tick in @axis.ticks(0) { <hr style.left="{@axis.percent(tick)}%"/> }
+    for tick in state.axis.ticks(0) { <hr style.left="{state.axis.percent(tick)}%"/> }
     for i, night in state.shown.nights {
       row = @places.get(i) else continue
       <svg
         class="night"
+        class.open={state.open_night == i}
         data-date="{night.date}"
-        viewBox="{@axis.from} 0 {@axis.to - @axis.from} 1"
+        viewBox="{state.axis.from} 0 {state.axis.to - state.axis.from} 1"
         preserveAspectRatio="none"
         style.top="{row.top}px"
         style.height="{if row.height > 2 { row.height - 1 } else { row.height }}px"
@@ -87,11 +95,11 @@ fn month_labels(placed: Layout, nights: [Night]) -> List<(Int, Text)> {
 }
 
 view MonthLabels() {
-  for i, (top, name) in month_labels(@layout, state.shown.nights) key i {
+  for i, (top, name) in month_labels(state.layout, state.shown.nights) key i {
     <span class="month" style.top="{top}px">{name}</span>
   }
   if state.order == :by_date {
-    for row in @layout.rows {
+    for row in state.layout.rows {
       kind = state.shown.nights[row.night].kind
       if kind is :month_end | :after_holiday {
         <i class="kind-mark kind-{kind.name}" style.top="{row.top}px"></i>
