@@ -13,6 +13,7 @@
 }
 
 html, body { background: var(--sky) }
+::placeholder { color: #7984a8 }
 
 .page {
   --background: var(--sky);
@@ -71,6 +72,8 @@ html, body { background: var(--sky) }
 
 .masthead h1 { display: flex; align-items: center; gap: 0.5rem; margin: 0; font-size: 1.15rem }
 .masthead h1 svg { color: var(--dawn) }
+.masthead .source { margin: 0; color: var(--muted-foreground) }
+.masthead .end { margin-left: auto }
 
 .workbench {
   display: grid;

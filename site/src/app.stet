@@ -1,16 +1,18 @@
-import icons { Icon }
+import widgets/toasts
 import widgets/tooltips
 import ./state
+import ./views/editor { Editor }
+import ./views/masthead { Masthead }
 import ./views/stack { Stack }
 
 view Page() {
   <div class="page dark" on.keydown.escape={state.close()}>
-    <header class="masthead">
-      <h1><Icon name={icons.moon_star}/>"Overnight Batch Year"</h1>
-    </header>
+    <Masthead/>
     <main>
       <div class="workbench"><Stack/></div>
     </main>
+    if editor.is_open { <Editor/> }
+    <toasts.ToastList/>
     <tooltips.Tooltips/>
   </div>
 }

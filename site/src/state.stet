@@ -1,14 +1,27 @@
 // Which year the page is showing, and what's picked out in it.
+import storage
 import time { Date }
 import ./drawing/bars { Tone, axis_of, tone_of }
 import ./drawing/rows { Lens, Order, lay_out, lens_height }
+import ./rules/source { Source }
 import ./rules/year { Year }
 import ./sample { sample_source }
 
 pub var order = Order.by_date
 var open_date: Date? = none
 
-pub live shown: Year = Year.from_source(sample_source()) else panic("the sample has runs")
+live saved = storage.slot("source", Source {})
+live prefers_sample = storage.slot("prefers_sample", false)
+
+// The operator's own source has no runs until they've pasted some.
+pub live own_source: Source = @saved.value
+pub live has_own = not @own_source.runs.is_empty()
+
+live own_year = Year.from_source(@own_source)
+live sample_year = Year.from_source(sample_source()) else panic("the sample has runs")
+pub live is_sample = @prefers_sample.value or @own_year is none
+pub live shown: Year = if not @is_sample and @own_year is some(own) { own } else { @sample_year }
+
 pub live tones: Map<Text, Tone> = Map.of(@shown.jobs, job => (job.name, tone_of(@shown, job.name)))
 pub live axis = axis_of(@shown.nights)
 
@@ -22,6 +35,16 @@ pub live layout = lay_out(@shown.nights.map(night => night.kind), @order, @lens)
 
 pub fn tone(job: Str) -> Tone { @tones.get(job) else :cool_1 }
 pub fn set_order(chosen: Order) { @order = chosen }
+
+pub fn show_sample(is_wanted: Bool) {
+  @prefers_sample.set(is_wanted)
+  close()
+}
+
+pub fn use_source(given: Source) {
+  @saved.set(given)
+  show_sample(false)
+}
 
 pub fn open(night: Int) { @open_date = @shown.nights.get(night)?.date }
 pub fn close() { @open_date = none }
