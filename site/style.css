@@ -10,12 +10,6 @@
   --rule: #252f52;
   --dawn: #ffd9a0;
   --alarm: #ff6b78;
-}
-
-html, body { background: var(--sky) }
-::placeholder { color: #7984a8 }
-
-.page {
   --background: var(--sky);
   --card: var(--panel);
   --border: var(--rule);
@@ -24,6 +18,12 @@ html, body { background: var(--sky) }
   --secondary: #1e2848;
   --accent: #27335a;
   --muted-foreground: #a3adcc;
+}
+
+html, body { background: var(--sky) }
+::placeholder { color: #7984a8 }
+
+.page {
   max-width: 92rem;
   margin-inline: auto;
   padding: 0 clamp(0.75rem, 2.5vw, 2rem) 3rem;
@@ -52,7 +52,7 @@ html, body { background: var(--sky) }
 .legend {
   display: flex;
   flex-wrap: wrap;
-  gap: 0.25rem 1rem;
+  gap: 0.26rem 1rem;
   margin: 0.9rem 0 0;
   padding: 0;
   list-style: none;
@@ -77,9 +77,29 @@ html, body { background: var(--sky) }
 
 .workbench {
   display: grid;
-  grid-template-columns: minmax(0, 1fr) 25rem;
+  grid-template-columns: minmax(0, 1fr) 26rem;
   align-items: start;
-  gap: 1.25rem;
+  gap: 1.26rem;
+}
+
+.panel {
+  display: grid;
+  grid-template-columns: minmax(0, 1fr);
+  gap: 0.8rem;
+  padding: 1rem 1.1rem;
+  border: 1px solid var(--rule);
+  border-radius: 12px;
+  background: var(--panel);
+}
+
+.panel h2 { margin: 0; font: 600 1.35rem/1.3 var(--font-heading) }
+
+.panel tr { --row-background: var(--panel) }
+.panel th { background: var(--panel) }
+.compact :is(th, td) { height: auto; padding: 0.26rem 0.4rem; font-size: 0.85rem }
+
+@media (min-width: 62.01rem) {
+  .workbench > .panel { position: sticky; top: 0.75rem; max-height: calc(100dvh - 1.5rem); overflow-y: auto }
 }
 
 @media (max-width: 62rem) {

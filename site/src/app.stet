@@ -3,13 +3,17 @@ import widgets/tooltips
 import ./state
 import ./views/editor { Editor }
 import ./views/masthead { Masthead }
+import ./views/night_panel { NightPanel }
 import ./views/stack { Stack }
 
 view Page() {
   <div class="page dark" on.keydown.escape={state.close()}>
     <Masthead/>
     <main>
-      <div class="workbench"><Stack/></div>
+      <div class="workbench">
+        <Stack/>
+        if state.open_night is some(night) { <NightPanel night={state.shown.nights[night]}/> }
+      </div>
     </main>
     if editor.is_open { <Editor/> }
     <toasts.ToastList/>

@@ -1,5 +1,5 @@
 import test_tabs { BrowserTab, css, open_tab }
-import ./helpers { fill_editor, open_with }
+import ./helpers { open_with }
 
 with test_tabs
 
@@ -22,8 +22,21 @@ fn open_editor() -> BrowserTab {
   tab
 }
 
+fn fill_editor(tab: BrowserTab, runs: Str, holidays: Str = "") {
+  tab.type("Time zone", "Europe/London")
+  tab.type("Holidays", holidays)
+  tab.type("Run times", runs)
+}
+
+fn paste(runs: Str) -> BrowserTab {
+  tab = open_editor()
+  fill_editor(tab, runs)
+  tab.click("Stack the nights")
+  tab
+}
+
 test "pasted nights are stacked, and are still there after a reload" {
-  tab = open_with(two_nights)
+  tab = paste(two_nights)
   expect caption(tab) == own_caption and tab.count(css(".night")) == 2
   tab.reload()
   expect caption(tab) == own_caption
@@ -41,7 +54,7 @@ test "a look at the sample keeps the operator's nights" {
 }
 
 test "forgetting removes the nights from the browser, and can be undone" {
-  tab = open_with(two_nights)
+  tab = paste(two_nights)
   expect (tab.stored(:local, "source") else "").contains("Ledger")
   tab.click("Forget your nights")
   expect caption(tab) == sample_caption
@@ -127,6 +140,6 @@ test "nights that are too large to save are still shown" {
 test "a second tab follows the first, even with a night open" {
   first = open_tab("/")
   first.press_in("Night to magnify", "end")
-  _ = open_with(two_nights)
+  _ = paste(two_nights)
   expect caption(first) == own_caption and first.count(css(".lens")) == 0
 }

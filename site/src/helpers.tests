@@ -1,17 +1,24 @@
 // Helpers for the page tests.
-import test_tabs { BrowserTab, open_tab }
+import json
+import test_tabs { BrowserTab, css, open_blank_tab }
+import ./rules/source { Source }
 
-pub fn fill_editor(tab: BrowserTab, runs: Str, holidays: Str = "") {
-  tab.type("Time zone", "Europe/London")
-  tab.type("Holidays", holidays)
-  tab.type("Run times", runs)
+// Opens the page on these runs, as if they had been pasted on an earlier visit. The bank is in
+// London, and opens at 07:00.
+pub fn open_with(runs: Str, holidays: Str = "") -> BrowserTab {
+  tab = open_blank_tab()
+  tab.store(:local, "source", json.encode(Source {
+    runs,
+    calendar: holidays,
+    zone: "Europe/London",
+  }))
+
+  tab.visit("/")
+  tab
 }
 
-// Opens the page on these runs, for a bank in London that opens at 07:00.
-pub fn open_with(runs: Str, holidays: Str = "") -> BrowserTab {
-  tab = open_tab("/")
-  tab.click("Paste your own nights")
-  fill_editor(tab, runs, holidays)
-  tab.click("Stack the nights")
-  tab
+// Returns each row of the table inside `parent`, with its cells joined by bars.
+pub fn table_rows(tab: BrowserTab, parent: Str) -> List<Text> {
+  width = tab.count(css("{parent} thead th"))
+  tab.texts(css("{parent} tbody :is(td, th)")).chunks(width).list().map(cells => cells.join(" | "))
 }

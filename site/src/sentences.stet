@@ -1,8 +1,43 @@
 // What the page says about nights, jobs and margins.
+import ./rules/hours { Hours }
 import ./rules/nights { Night }
-import ./words { margin_text }
+import ./rules/verdicts { Pace, Verdict, fewest_peers }
+import ./words { length_text, margin_text }
 
 pub fn outcome_text(night: Night) -> Text {
   if night.is_finished() { return margin_text(night.margin()) }
   if night.is_late() { "didn't finish, {margin_text(night.margin())}" } else { "didn't finish" }
+}
+
+pub table pace_label(pace: Pace?) -> Str {
+  some(:long)  => "Long"
+  some(:usual) => "Usual"
+  some(:short) => "Short"
+  none         => "No verdict"
+}
+
+pub fn verdict_text(night: Night, judged: Verdict?) -> Text {
+  verdict = judged else {
+    failed = night.jobs.filter(job => not job.is_finished()).map(job => job.name)
+    return "{failed.join(" and ")} failed and never finished, so this night isn't compared with others."
+  }
+
+  (count, peers) = (verdict.peers.size, night.kind.plural)
+  comparison = verdict.comparison
+    else return "It takes {fewest_peers} earlier {peers} to judge this one, and it has {count}."
+  difference = length_text(night.seconds() - comparison.usual)
+  usual = "the median of the {count} {peers} before it, which is {length_text(comparison.usual)}"
+  match comparison.pace {
+    :long => "It took {difference} longer than {usual}."
+    :short => "It took {difference} less than {usual}."
+    :usual => "It was within {length_text(comparison.tolerance)} of {usual}."
+  }
+}
+
+// Returns none unless the clocks changed between the batch's start and opening time.
+pub fn clock_change_text(night: Night, bank: Hours) -> Text? {
+  change = bank.seconds_put_forward(night.start, max(night.end, night.deadline))
+  if change == 0 { return none }
+  direction = if change > 0 { "forward" } else { "back" }
+  "The clocks went {direction} {length_text(change)} this night. Every length is the time that really passed, and the axis shows the clock after the change."
 }

@@ -102,7 +102,7 @@ fn split_cells(line: Str, separator: csv.Separator) -> List<Text> fails Fault {
 }
 
 pub fn read_runs(text: Str, bank_zone: Zone) -> Reading {
-  separator = csv.guess_separator(text)
+  separator = csv.guess_separator(text.first_bytes(4096))
   var reading = Reading {}, columns = Columns {}
   var first_lines = Map<(Text, Moment), Int>()
   for index, line in text.lines() {

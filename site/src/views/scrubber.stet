@@ -60,8 +60,16 @@ pub view Scrubber() {
   }
 
   fn release(event: PointerEvent) {
+    chosen = if event.touch {
+      row_at(event.y)?.night
+    } else if @drag is none {
+      none
+    } else {
+      state.open_night
+    }
+
     (@drag, @pointer_y) = (none, none)
-    if event.touch { state.open(row_at(event.y)?.night else return) }
+    if chosen is some(night) { state.show_night(state.shown.nights[night].date) }
   }
 
   <div
