@@ -1,8 +1,8 @@
 // Finds slow creep, by fitting a ramp to what's left of a series once its steps are allowed for.
 // The ramp can begin and end partway, since a job that has crept since the autumn would otherwise
 // be hidden by its own quiet spring.
-import ./stats { median, scatter }
-import ./steps { least_change, noise_of, shortest_level }
+import ./stats { median, noise_of, scatter }
+import ./steps { least_change, shortest_level }
 
 const shortest_ramp = 6
 const ramp_positions = 12

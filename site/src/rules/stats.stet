@@ -19,8 +19,17 @@ pub fn scatter(values: [Int]) -> Int {
   median(values.map(value => (value - middle).abs()))
 }
 
+// Estimates how far a typical night is from its level, from the differences between neighbors,
+// which steps and creep hardly affect. Two nights differ by about 1.4 times that distance.
+pub fn noise_of(values: [Int]) -> Int {
+  require values.size >= 2
+
+  median(List.filled_by(values.size - 1, i => (values[i + 1] - values[i]).abs())) * 5 / 7
+}
+
 expect median([7]) == 7 and median([9, 1, 500]) == 9 and median([-4, 10, 1, -9]) == -2
 expect scatter([10, 12, 14, 15, 900]) == 2
+expect noise_of([0, 7, 14, 21, 500, 507]) == 5
 
 test "half of the values are on each side of the median" (first: i32, rest: List<i32>) {
   values = [Int(first)] + rest.map(value => Int(value))

@@ -1,5 +1,5 @@
 // Finds the places where a series of durations jumps from one level to another.
-import ./stats { median }
+import ./stats { median, noise_of }
 
 // A level has to hold for this many nights to be a level at all.
 pub const shortest_level = 5
@@ -36,12 +36,6 @@ fn best_cut(values: [Int], before: Int, after: Int) -> Int {
   }
 
   best
-}
-
-// Estimates how far a typical night is from its level, from the differences between neighbors,
-// which steps and creep hardly affect. Two nights differ by about 1.4 times that distance.
-pub fn noise_of(values: [Int]) -> Int {
-  median(List.filled_by(values.size - 1, i => (values[i + 1] - values[i]).abs())) * 5 / 7
 }
 
 // `gain` is how much closer two levels come to the nights than one level does.

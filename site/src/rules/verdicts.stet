@@ -2,7 +2,7 @@
 // and for a single job.
 import time { Date }
 import ./calendar { Kind }
-import ./stats { median, scatter }
+import ./stats { median, noise_of, scatter }
 
 pub const fewest_peers = 5
 pub const most_peers = 20
@@ -27,8 +27,11 @@ pub fn peers_of(night: Measure, history: [Measure]) -> List<Measure> {
   earlier.last_items(most_peers).list()
 }
 
-// The floors keep a very regular job from being flagged over a few seconds.
-fn tolerance_of(usual: Int, peers: [Int]) -> Int { max(5 * scatter(peers), max(usual / 20, 180)) }
+// Creep spreads the peers out, and would excuse itself if only their scatter were used. The floors
+// keep a very regular job from being flagged over a few seconds.
+fn tolerance_of(usual: Int, peers: [Int]) -> Int {
+  max(5 * min(scatter(peers), noise_of(peers)), max(usual / 20, 180))
+}
 
 fn compare(seconds: Int, peers: [Int]) -> Comparison? {
   claim (result is none) == (peers.size < 5)

@@ -33,8 +33,13 @@ test "only the latest twenty peers count" {
 }
 
 test "the tolerance grows with the peers' scatter, but not with one disaster" {
-  expect compare(0, [3000, 3300, 3600, 3900, 90_000])?.tolerance == 1500
+  expect compare(0, [3000, 3900, 90_000, 3300, 3600])?.tolerance == 1500
   expect compare(0, [60, 60, 60, 60, 60])?.tolerance == 180
   expect compare(240, [60, 60, 60, 60, 60])?.pace == :usual
   expect compare(241, [60, 60, 60, 60, 60])?.pace == :long
+}
+
+test "creep among the peers doesn't excuse more of it" {
+  creeping = List.filled_by(11, month => 25_000 + 700 * month)
+  expect compare(32_700, creeping) == Comparison { usual: 28_500, tolerance: 2500, pace: :long }
 }
