@@ -2,22 +2,23 @@
 
 @palette { color: #6c8cff; gray: cool }
 
+/* The page is dark on every screen. The light colors are for paper. */
 :root {
   --font-size: 14px;
   --font-heading: "Iowan Old Style", "Palatino Linotype", Palatino, Georgia, serif;
-  --sky: #0a0f1f;
-  --panel: #111830;
-  --rule: #252f52;
-  --dawn: #ffd9a0;
-  --alarm: #ff6b78;
+  --sky: light-dark(#fff, #0a0f1f);
+  --panel: light-dark(#fff, #111830);
+  --rule: light-dark(#d5d9e6, #252f52);
+  --dawn: light-dark(#8a5200, #ffd9a0);
+  --alarm: light-dark(#b3172a, #ff6b78);
   --background: var(--sky);
   --card: var(--panel);
   --border: var(--rule);
-  --popover: #161e3a;
-  --muted: #19223f;
-  --secondary: #1e2848;
-  --accent: #27335a;
-  --muted-foreground: #a3adcc;
+  --popover: light-dark(#fff, #161e3a);
+  --muted: light-dark(#f6f7fb, #19223f);
+  --secondary: light-dark(#f0f2f8, #1e2848);
+  --accent: light-dark(#e4e7f2, #27335a);
+  --muted-foreground: light-dark(#565e78, #a3adcc);
 }
 
 html, body { background: var(--sky) }
@@ -74,6 +75,11 @@ html, body { background: var(--sky) }
 .masthead h1 svg { color: var(--dawn) }
 .masthead .source { margin: 0; color: var(--muted-foreground) }
 .masthead .end { margin-left: auto }
+
+.chapter { margin-top: 2.75rem }
+.chapter > hgroup { max-width: 52rem; margin-bottom: 1rem }
+.chapter > hgroup h2 { font: 600 1.6rem/1.3 var(--font-heading) }
+.named { display: inline-flex; align-items: center; gap: 0.5rem }
 
 .workbench {
   display: grid;

@@ -2,6 +2,8 @@ import widgets/toasts
 import widgets/tooltips
 import ./state
 import ./views/editor { Editor }
+import ./views/headline { Headline }
+import ./views/margin_chapter { Margins }
 import ./views/masthead { Masthead }
 import ./views/night_panel { NightPanel }
 import ./views/stack { Stack }
@@ -10,10 +12,12 @@ view Page() {
   <div class="page dark" on.keydown.escape={state.close()}>
     <Masthead/>
     <main>
+      <Headline/>
       <div class="workbench">
         <Stack/>
         if state.open_night is some(night) { <NightPanel night={state.shown.nights[night]}/> }
       </div>
+      <Margins/>
     </main>
     if editor.is_open { <Editor/> }
     <toasts.ToastList/>

@@ -1,6 +1,8 @@
 // Helpers for the page tests.
 import json
 import test_tabs { BrowserTab, css, open_blank_tab }
+import zone
+import ./rules/helpers { utc }
 import ./rules/source { Source }
 
 // Opens the page on these runs, as if they had been pasted on an earlier visit. The bank is in
@@ -21,4 +23,15 @@ pub fn open_with(runs: Str, holidays: Str = "") -> BrowserTab {
 pub fn table_rows(tab: BrowserTab, parent: Str) -> List<Text> {
   width = tab.count(css("{parent} thead th"))
   tab.texts(css("{parent} tbody :is(td, th)")).chunks(width).list().map(cells => cells.join(" | "))
+}
+
+// Returns a line for each Wednesday from 7 January to 24 June 2026, none of which is a month end.
+// There are 25, and `minutes` is given each one's position. The job starts at `hour`, London time.
+pub fn wednesdays(job: Str, hour: Int, minutes: fn(Int) -> Int) -> Text {
+  List
+    .filled_by(25, week => {
+      start = utc("2026-01-07 00:00") + 168h * week + 1h * hour
+      "{job},{zone.format("%F %R", start)},{zone.format("%F %R", start + 1m * minutes(week))}\n"
+    })
+    .join("")
 }

@@ -1,8 +1,10 @@
 // What the page says about nights, jobs and margins.
 import ./rules/hours { Hours }
+import ./rules/margins { Outlook, outlook_of }
 import ./rules/nights { Night }
+import ./rules/trends { Series, fewest_for_trend }
 import ./rules/verdicts { Pace, Verdict, fewest_peers }
-import ./words { length_text, margin_text }
+import ./words { length_text, margin_text, month_text, signed_text }
 
 pub fn outcome_text(night: Night) -> Text {
   if night.is_finished() { return margin_text(night.margin()) }
@@ -40,4 +42,38 @@ pub fn clock_change_text(night: Night, bank: Hours) -> Text? {
   if change == 0 { return none }
   direction = if change > 0 { "forward" } else { "back" }
   "The clocks went {direction} {length_text(change)} this night. Every length is the time that really passed, and the axis shows the clock after the change."
+}
+
+pub fn outlook_text(outlook: Outlook) -> Text {
+  match outlook {
+    :too_few => "No verdict"
+    :holding => "Holding"
+    :shrinking => "Lasts over two years"
+    :runs_out(date) => "Runs out in {month_text(date)}"
+    :gone => "Already gone"
+  }
+}
+
+pub fn headline(pressing: Series?) -> Text {
+  too_few = "There are too few like nights to show a trend."
+  series = pressing else return too_few
+  trend = series.trend else return too_few
+  nights = series.kind.plural
+  match outlook_of(series) {
+    :gone => "There's no margin left on {nights}."
+    :runs_out(date) => "At this pace, {nights} run out of margin in {month_text(date)}."
+    else => "The margin is tightest on {nights}, at {length_text(trend.last_level())}."
+  }
+}
+
+pub fn margin_story(pressing: Series?) -> Text {
+  trend = pressing?.trend else return "It takes {fewest_for_trend} finished nights of one kind."
+  if not trend.has_changed() { return "It shows no lasting change." }
+  change =
+    "It has gone from {signed_text(trend.first_level())} to {signed_text(trend.last_level())}"
+  if trend.ongoing_rate() is some(rate) and rate < 0 {
+    "{change}, and is shrinking by {length_text(rate)} a month."
+  } else {
+    "{change}, and isn't creeping down now."
+  }
 }

@@ -1,0 +1,70 @@
+import test_tabs { BrowserTab, css }
+import ./helpers { open_with, table_rows, wednesdays }
+
+with test_tabs
+
+fn headline(tab: BrowserTab) -> Text { tab.texts(css(".headline h2")).join("") }
+
+// The margin starts at four hours and loses seven minutes a week, which is a minute a day. On 24
+// June, 72 minutes are left. The one month end is late, after a retry.
+fn open_creeping() -> BrowserTab {
+  open_with(
+    wednesdays("Ledger", 22, week => 300 + 7 * week) + """
+      Ledger,2026-03-31 22:00,2026-03-31 23:00,failed
+      Ledger,2026-03-31 23:30,2026-04-01 07:20,ok
+      """
+  )
+}
+
+test "a shrinking margin is measured, and carried forward" {
+  tab = open_creeping()
+  expect headline(tab) == "At this pace, ordinary nights run out of margin in September 2026."
+  expect tab.has_text(
+    css(".headline p"),
+    "from 4 h to 1 h 12 min, and is shrinking by 30 min a month.",
+  )
+  expect tab.texts(css(".headline dd")) == ["26", "1", "1", "1"]
+  expect table_rows(tab, ".margins") == [
+    "Ordinary | 25 | 4 h | 1 h 12 min | −30 min | 1 h 12 min | Runs out in September 2026",
+    "Month end | 1 | – | – | – | −20 min | No verdict",
+  ]
+}
+
+// The chart spans 260 days from 3 January, and 290 minutes down from 4 h 15 min.
+test "the chart draws the margins where the table says they are, and a dot opens its night" {
+  tab = open_creeping()
+  expect tab.texts(css(".margins .rule")) == ["0", "1 h", "2 h", "3 h", "4 h"]
+  expect tab.attribute(css(".margins .kind-month_end .dots"), "d") == "M33.46 94.83h0"
+  trend = tab.attribute(css(".margins .trend"), "d") else ""
+  expect trend.starts_with("M1.54 5.17L") and trend.ends_with("L66.15 63.1")
+  expect ["x1", "y1", "x2", "y2"].map(name => tab.attribute(css(".margins line"), name) else "")
+    == ["66.15", "63.1", "93.85", "87.93"]
+
+  plot = tab.bounding_box(css(".margins .plot"))
+  tab.point_at(css(".margins .plot"), plot.width * 0.335, plot.height * 0.95)
+  expect tab.texts(css(".readout")) == ["Tue 31 Mar 2026 · Month end · −20 min"]
+  tab.pointer_down()
+  tab.pointer_up()
+  expect tab.texts(css(".lens strong")) == ["Tue 31 Mar 2026"]
+}
+
+test "a margin that dropped once is not said to be running out" {
+  tab = open_with(wednesdays("Ledger", 22, week => if week < 12 { 300 } else { 500 }))
+  expect headline(tab) == "The margin is tightest on ordinary nights, at 40 min."
+  expect tab.has_text(css(".headline p"), "from 4 h to 40 min, and isn't creeping down now.")
+  expect tab.count(css(".margins line")) == 0
+}
+
+test "a batch that's always late has no margin" {
+  tab = open_with(wednesdays("Ledger", 22, _ => 570))
+  expect headline(tab) == "There's no margin left on ordinary nights."
+  expect table_rows(tab, ".margins")
+    == ["Ordinary | 25 | −30 min | −30 min | – | −30 min | Already gone"]
+}
+
+test "with no finished night, there's no verdict and no chart" {
+  tab = open_with("Ledger,2026-03-10 22:00,2026-03-10 23:00,failed")
+  expect headline(tab) == "There are too few like nights to show a trend."
+  expect tab.has_text(css(".margins"), "No night finished")
+    and tab.count(css(".margins .plot")) == 0
+}
