@@ -3,6 +3,7 @@ import widgets/tooltips
 import ./state
 import ./views/editor { Editor }
 import ./views/headline { Headline }
+import ./views/job_chapter { Jobs }
 import ./views/margin_chapter { Margins }
 import ./views/masthead { Masthead }
 import ./views/night_panel { NightPanel }
@@ -18,6 +19,7 @@ view Page() {
         if state.open_night is some(night) { <NightPanel night={state.shown.nights[night]}/> }
       </div>
       <Margins/>
+      <Jobs/>
     </main>
     if editor.is_open { <Editor/> }
     <toasts.ToastList/>

@@ -35,3 +35,17 @@ pub fn wednesdays(job: Str, hour: Int, minutes: fn(Int) -> Int) -> Text {
     })
     .join("")
 }
+
+// Each of these jobs has a different story. Week 12 is 1 April.
+pub fn storied_runs() -> Text {
+  wednesdays("Backup", 13, _ => 20)
+    + wednesdays("Fraud", 14, week => if week < 8 { 50 } else { 35 })
+    + wednesdays("Payments", 15, week => if 10 <= week < 18 { 55 } else { 30 })
+    + wednesdays("Cards", 17, week => if week < 12 { 40 } else { 60 })
+    + wednesdays("Interest", 19, week => 60 + 7 * week)
+    + """
+      Cards,2026-01-14 16:10,2026-01-14 16:40,failed
+      Cards,2026-01-30 17:00,2026-01-30 18:10,ok
+      Fees,2026-01-30 18:10,2026-01-30 18:20,failed
+      """
+}

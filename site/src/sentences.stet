@@ -2,9 +2,9 @@
 import ./rules/hours { Hours }
 import ./rules/margins { Outlook, outlook_of }
 import ./rules/nights { Night }
-import ./rules/trends { Series, fewest_for_trend }
+import ./rules/trends { Creep, Series, Shift, Spell, fewest_for_trend }
 import ./rules/verdicts { Pace, Verdict, fewest_peers }
-import ./words { length_text, margin_text, month_text, signed_text }
+import ./words { date_text, length_text, margin_text, month_text, signed_text }
 
 pub fn outcome_text(night: Night) -> Text {
   if night.is_finished() { return margin_text(night.margin()) }
@@ -69,11 +69,44 @@ pub fn headline(pressing: Series?) -> Text {
 pub fn margin_story(pressing: Series?) -> Text {
   trend = pressing?.trend else return "It takes {fewest_for_trend} finished nights of one kind."
   if not trend.has_changed() { return "It shows no lasting change." }
-  change =
-    "It has gone from {signed_text(trend.first_level())} to {signed_text(trend.last_level())}"
+  change = "The trend has gone from {signed_text(trend.first_level())} to {signed_text(trend.last_level())}"
   if trend.ongoing_rate() is some(rate) and rate < 0 {
     "{change}, and is shrinking by {length_text(rate)} a month."
   } else {
     "{change}, and isn't creeping down now."
+  }
+}
+
+fn shift_text(shift: Shift) -> Text {
+  (before, after) = (length_text(shift.before), length_text(shift.after))
+  "Shifted for good from {before} to {after}, first seen on {date_text(shift.date)}."
+}
+
+fn creep_text(creep: Creep) -> Text {
+  direction = if creep.rise > 0 { "up" } else { "down" }
+  since = month_text(creep.from)
+  if creep.is_ongoing {
+    return "Creeping {direction} by {length_text(creep.per_month())} a month since {since}."
+  }
+
+  "Crept {direction} by {length_text(creep.rise)} from {since} to {month_text(creep.to)}, and then leveled off."
+}
+
+fn spell_text(spell: Spell) -> Text {
+  excess = "{length_text(spell.excess)} {if spell.excess > 0 { "longer" } else { "shorter" }}"
+  "Ran {excess} from {date_text(spell.first)} to {date_text(spell.last)}, and then went back."
+}
+
+// Tells what happened to a job on one kind of night.
+pub fn job_story(series: Series) -> Text {
+  trend = series.trend
+    else return "It takes {fewest_for_trend} nights to show a trend, and this has {series.measures.size}."
+  var story = trend.shifts.map(shift => shift_text(shift))
+  if trend.creep is some(creep) { story.push(creep_text(creep)) }
+  story.append(trend.spells.map(spell => spell_text(spell)))
+  if story.is_empty() {
+    "No lasting change. It takes about {length_text(trend.last_level())}."
+  } else {
+    story.join(" ")
   }
 }

@@ -4,11 +4,12 @@ import time { Date }
 import ./drawing/bars { Tone, axis_of, tone_of }
 import ./drawing/rows { Lens, Order, lay_out, lens_height }
 import ./rules/source { Source }
-import ./rules/year { Year }
+import ./rules/year { Job, Year }
 import ./sample { sample_source }
 
 pub var order = Order.by_date
 var open_date: Date? = none
+var charted_name: Text? = none
 
 live saved = storage.slot("source", Source {})
 live prefers_sample = storage.slot("prefers_sample", false)
@@ -25,6 +26,9 @@ pub live shown: Year = if not @is_sample and @own_year is some(own) { own } else
 pub live tones: Map<Text, Tone> = Map.of(@shown.jobs, job => (job.name, tone_of(@shown, job.name)))
 pub live axis = axis_of(@shown.nights)
 
+// Until a job is chosen, the chart shows the one that most needs attention.
+pub live charted: Job = @shown.job(@charted_name else "") else @shown.jobs[0]
+
 // This is the position of the night that's magnified.
 pub live open_night: Int? = @shown.nights.find_where(night => night.date == @open_date)
 
@@ -34,6 +38,7 @@ live lens =
 pub live layout = lay_out(@shown.nights.map(night => night.kind), @order, @lens)
 
 pub fn tone(job: Str) -> Tone { @tones.get(job) else :cool_1 }
+pub fn chart(job: Str) { @charted_name = job }
 pub fn set_order(chosen: Order) { @order = chosen }
 
 pub fn show_sample(is_wanted: Bool) {

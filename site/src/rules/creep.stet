@@ -99,8 +99,8 @@ fn best_ramp(stretches: [Stretch], days: [Int], level: Int) -> Ramp? {
 }
 
 fn Stretch.levels(self, found: Ramp?, days: [Int]) -> List<Int> {
+  ramp = found else return List.filled(@days.size, median(@values.map(value => whole(value))))
   level = mean(@values)
-  ramp = found else return List.filled(@days.size, whole(level))
   @progress(days[ramp.from], days[ramp.to]).map(x => whole(level + x * F64(ramp.rise)))
 }
 

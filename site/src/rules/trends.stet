@@ -8,8 +8,8 @@ import ./verdicts { Measure }
 
 pub const fewest_for_trend = 10
 
-// The change came after the night of `last_unchanged`, and was first seen on `date`.
-pub data Shift { key date: Date, last_unchanged: Date, before: Int, after: Int }
+// `date` is the first night of this kind that was at the new level.
+pub data Shift { key date: Date, before: Int, after: Int }
 
 // It covers `first` to `last`, including both.
 pub data Spell { key first: Date, last: Date, excess: Int }
@@ -35,12 +35,7 @@ pub fn Trend.ongoing_rate(self) -> Int? {
 pub data Series { key kind: Kind, measures: List<Measure>, trend: Trend? }
 
 fn shift_at(step: Step, measures: [Measure]) -> Shift {
-  Shift {
-    date: measures[step.at].date,
-    last_unchanged: measures[step.at - 1].date,
-    before: step.before,
-    after: step.after,
-  }
+  Shift { date: measures[step.at].date, before: step.before, after: step.after }
 }
 
 fn trend_of(measures: [Measure]) -> Trend {

@@ -50,8 +50,7 @@ test "creep that began late, or that stopped, is dated" {
 
 test "a shift is not counted again as creep" {
   found = trend(levels([(40, 30), (60, 45)]))
-  expect found.shifts
-    == [Shift { date: day(40), last_unchanged: day(39), before: 1800, after: 2700 }]
+  expect found.shifts == [Shift { date: day(40), before: 1800, after: 2700 }]
   expect found.creep is none and (found.first_level(), found.last_level()) == (1800, 2700)
 }
 
@@ -64,6 +63,14 @@ test "a spell is dated by its first and last nights" {
   found = trend(levels([(30, 30), (10, 45), (30, 30)]))
   expect found.spells == [Spell { first: day(30), last: day(39), excess: 900 }]
   expect not found.has_changed()
+}
+
+test "a few bad nights don't raise a steady job's level" {
+  expect trend(levels([(5, 30), (4, 90), (5, 30)])).last_level() == 1800
+
+  // Six nights are too few to be told as a spell.
+  found = trend(levels([(10, 30), (6, 55), (9, 30)]))
+  expect found.last_level() == 1800 and not found.has_changed()
 }
 
 test "noise alone is no change" {

@@ -94,8 +94,8 @@ view MarginTable() {
   live columns = [
     data_table.column("kind", "Kind of night"),
     data_table.column("nights", "Nights", numeric: true),
-    data_table.column("first", "At first", numeric: true),
-    data_table.column("latest", "Now", numeric: true),
+    data_table.column("first", "Trend at first", numeric: true),
+    data_table.column("latest", "Trend now", numeric: true),
     data_table.column("rate", "Creep a month", numeric: true),
     data_table.column("tightest", "Tightest night", numeric: true),
     data_table.column("outlook", "Outlook", sortable: false),

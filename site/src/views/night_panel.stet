@@ -127,9 +127,9 @@ fn row_for(night: Night, job: JobNight) -> JobRow {
 view JobTable(night: Night) {
   live rows = night.jobs.map(job => row_for(night, job))
   live columns = [
-    data_table.column("name", "Job", width: 124),
-    data_table.column("took", "Took", width: 80, numeric: true),
-    data_table.column("usual", "Usual", width: 80, numeric: true),
+    data_table.column("name", "Job", width: 140),
+    data_table.column("took", "Took", width: 78, numeric: true),
+    data_table.column("usual", "Usual", width: 78, numeric: true),
     data_table.column("pace", "Verdict", width: 76),
   ]
   live table = data_table.table(@rows, row => row.name, @columns, is_paged: false)

@@ -1,0 +1,56 @@
+import test_tabs { BrowserTab, css }
+import ./helpers { open_with, storied_runs, table_rows, wednesdays }
+
+with test_tabs
+
+fn stories(tab: BrowserTab) -> List<Text> { tab.texts(css(".stories dd")) }
+fn choose(tab: BrowserTab, job: Str) { tab.click(css(".jobs button", text: job)) }
+
+test "each job has its finding, with the worst first" {
+  expect table_rows(open_with(storied_runs()), ".jobs") == [
+    "Interest | Creeping | 1 h | 3 h 48 min | 0",
+    "Cards | Slower | 40 min | 1 h | 1",
+    "Fraud | Faster | 50 min | 35 min | 0",
+    "Backup | Steady | 20 min | 20 min | 0",
+    "Payments | Steady | 30 min | 30 min | 0",
+    "Fees | No verdict | – | – | 0",
+  ]
+}
+
+test "a chosen job's story is told for each kind of night" {
+  tab = open_with(storied_runs())
+  expect stories(tab) == ["Creeping up by 30 min a month since January 2026."]
+  choose(tab, "Cards")
+  expect tab.texts(css(".stories dt")) == ["Ordinary", "Month end"]
+  expect stories(tab) == [
+    "Shifted for good from 40 min to 1 h, first seen on 1 Apr 2026.",
+    "It takes 10 nights to show a trend, and this has 1.",
+  ]
+
+  // The shift is halfway through the 24 weeks.
+  expect tab.texts(css(".jobs .shift")) == ["1 Apr 2026"]
+  plot = tab.bounding_box(css(".jobs .plot"))
+  expect (tab.bounding_box(css(".jobs .shift")).x - plot.x - plot.width / 2.0).abs() < 1.0
+
+  choose(tab, "Payments")
+  expect stories(tab) == ["Ran 25 min longer from 18 Mar 2026 to 6 May 2026, and then went back."]
+  expect tab.count(css(".jobs .shift")) == 0
+  choose(tab, "Backup")
+  expect stories(tab) == ["No lasting change. It takes about 20 min."]
+  choose(tab, "Fees")
+  expect tab.is_visible("This job never finished, so it has no times to show.")
+}
+
+test "creep that has stopped is not called creeping" {
+  tab = open_with(wednesdays("Ledger", 20, week => 60 + 3 * min(week, 12)))
+  expect stories(tab)
+    == ["Crept up by 36 min from January 2026 to April 2026, and then leveled off."]
+  expect table_rows(tab, ".jobs") == ["Ledger | Slower | 1 h | 1 h 36 min | 0"]
+}
+
+test "a job in a long list can be found by name" {
+  tab = open_with(List.filled_by(30, n => "Job {n},2026-03-10 22:00,2026-03-10 22:30").join("\n"))
+  tab.type("Find a job", "9")
+  test_tabs.wait(1s)
+  expect tab.texts(css(".jobs td button")) == ["Job 19", "Job 29", "Job 9"]
+}
