@@ -24,6 +24,11 @@ test "a slow spell that ended is not a shift, and nor is its end" {
   expect changes.spells.map(spell => (spell.start.at, spell.end.at)) == [(50, 50 + length)]
 }
 
+test "a spell that barely stands out from the noise leaves no shift behind" {
+  expect shifts_in(noisy(levels([(80, 60), (each(8, 10, 20), 78), (100, 60)]), 6, each(0..20)))
+    == []
+}
+
 test "a step that has only just been undone is not for good" {
   expect shifts_in(levels([(50, 30), (50, 50), (3, 30)])) == []
   expect shifts_in(levels([(50, 30), (50, 50), (2, 30)])) == [50]

@@ -38,10 +38,20 @@ fn best_cut(values: [Int], before: Int, after: Int) -> Int {
   best
 }
 
+type Search = first_look | other_edge
+
+// This is how many times the noise a jump has to be. A few nights are less sure than a full window,
+// and less is asked of a jump that's already expected.
+table noise_factor(search: Search, has_full_window: Bool) -> Int {
+  :first_look | true => 5
+  :first_look | false => 7
+  :other_edge | _ => 3
+}
+
 // `gain` is how much closer two levels come to the nights than one level does.
 data Candidate { step: Step, gain: Int }
 
-fn candidate_at(values: [Int], at: Int, noise: Int) -> Candidate? {
+fn candidate_at(values: [Int], at: Int, noise: Int, search: Search) -> Candidate? {
   earlier = values[..at].last_items(window)
   later = values[at..].first_items(window)
   around = values[at - earlier.size..at + later.size]
@@ -49,9 +59,8 @@ fn candidate_at(values: [Int], at: Int, noise: Int) -> Candidate? {
   jump = (after - before).abs()
   if jump < least_change(before) or best_cut(around, before, after) != earlier.size { return none }
 
-  // The median of a few nights is less sure than that of a full window, so it has to show more.
   misfits = distances(earlier, before) + distances(later, after)
-  factor = if around.size < 2 * window { 7 } else { 5 }
+  factor = noise_factor(search, around.size == 2 * window)
   threshold = max(least_change(before), factor * max(noise, median(misfits)))
   if jump < threshold { return none }
 
@@ -61,12 +70,12 @@ fn candidate_at(values: [Int], at: Int, noise: Int) -> Candidate? {
   Candidate { step: Step { at, before, after, threshold }, gain }
 }
 
-fn clearest_step(values: [Int]) -> Step? {
+fn clearest_step(values: [Int], search: Search) -> Step? {
   if values.size < 2 * shortest_level { return none }
   noise = noise_of(values)
   var candidates = List<Candidate>()
   for at in shortest_level..=values.size - shortest_level {
-    if candidate_at(values, at, noise) is some(found) { candidates.push(found) }
+    if candidate_at(values, at, noise, search) is some(found) { candidates.push(found) }
   }
 
   candidates.max_by(found => found.gain)?.step
@@ -77,19 +86,42 @@ pub fn find_steps(values: [Int]) -> List<Step> {
   var steps = List<Step>()
   var unsearched: List<(Int, Int)> = [(0, values.size)]
   while unsearched.pop() is some((from, to)) {
-    step = clearest_step(values[from..to]) else continue
+    step = clearest_step(values[from..to], :first_look) else continue
     at = from + step.at
     unsearched.extend([(from, at), (at, to)])
     steps.push(Step { ..step, at })
   }
 
   steps.sort_by(step => step.at)
-  remeasure(steps, values)
+  steps.append(other_edges(steps, values))
+  remeasure(steps.sorted_by(step => step.at), values)
 }
+
+fn mirrors(step: Step, other: Step) -> Bool {
+  (step.jump() > 0) != (other.jump() > 0) and 2 * step.jump().abs() >= other.jump().abs()
+}
+
+// If noise hid one edge of a spell, the other would pass for a lasting shift. So the nights on each
+// side of a step get a second look, for a jump in the opposite direction.
+fn other_edges(steps: [Step], values: [Int]) -> List<Step> {
+  if steps.is_empty() { return [] }
+  cuts = cuts_at(steps, values)
+  var edges = List<Step>()
+  for i in 0..=steps.size {
+    edge = clearest_step(values[cuts[i]..cuts[i + 1]], :other_edge) else continue
+    neighbors = steps[max(0, i - 1)..min(i + 1, steps.size)]
+    neighbor = neighbors.first_where(step => mirrors(edge, step)) else continue
+    edges.push(Step { ..edge, at: cuts[i] + edge.at, threshold: neighbor.threshold })
+  }
+
+  edges
+}
+
+fn cuts_at(steps: [Step], values: [Int]) -> List<Int> { [0] + steps.map(step => step.at) + [values.size] }
 
 // A step that was found early may have been measured across one that was found later.
 fn remeasure(steps: [Step], values: [Int]) -> List<Step> {
-  cuts = [0] + steps.map(step => step.at) + [values.size]
+  cuts = cuts_at(steps, values)
   List.filled_by(steps.size, i => Step {
     ..steps[i],
     before: median(values[cuts[i]..cuts[i + 1]].last_items(window)),
