@@ -35,6 +35,8 @@ html, body { background: var(--sky) }
 .tone-cool_1 { --tone: #41589f }
 .tone-cool_2 { --tone: #5a79c4 }
 .tone-cool_3 { --tone: #3a76a6 }
+.tone-dim { --tone: #18203d }
+.tone-lit { --tone: #7fe0b2 }
 .tone-warm_1 { --tone: #ffc247 }
 .tone-warm_2 { --tone: #f6efb4 }
 .tone-warm_3 { --tone: #f58f4e }

@@ -2,6 +2,7 @@ import widgets/toasts
 import widgets/tooltips
 import ./state
 import ./views/editor { Editor }
+import ./views/findings { Findings }
 import ./views/headline { Headline }
 import ./views/job_chapter { Jobs }
 import ./views/margin_chapter { Margins }
@@ -16,7 +17,11 @@ view Page() {
       <Headline/>
       <div class="workbench">
         <Stack/>
-        if state.open_night is some(night) { <NightPanel night={state.shown.nights[night]}/> }
+        if state.open_night is some(night) {
+          <NightPanel night={state.shown.nights[night]}/>
+        } else {
+          <Findings/>
+        }
       </div>
       <Margins/>
       <Jobs/>

@@ -1,7 +1,7 @@
 // Which year the page is showing, and what's picked out in it.
 import storage
 import time { Date }
-import ./drawing/bars { Tone, axis_of, tone_of }
+import ./drawing/bars { Tone, axis_of, tones_of }
 import ./drawing/rows { Lens, Order, lay_out, lens_height }
 import ./rules/source { Source }
 import ./rules/year { Job, Year }
@@ -10,6 +10,7 @@ import ./sample { sample_source }
 pub var order = Order.by_date
 var open_date: Date? = none
 var charted_name: Text? = none
+var is_lined_up = false
 
 live saved = storage.slot("source", Source {})
 live prefers_sample = storage.slot("prefers_sample", false)
@@ -23,7 +24,10 @@ live sample_year = Year.from_source(sample_source()) else panic("the sample has 
 pub live is_sample = @prefers_sample.value or @own_year is none
 pub live shown: Year = if not @is_sample and @own_year is some(own) { own } else { @sample_year }
 
-pub live tones: Map<Text, Tone> = Map.of(@shown.jobs, job => (job.name, tone_of(@shown, job.name)))
+// This is the job that the stack is lined up on, if any.
+pub live spotlight: Job? = if @is_lined_up { @shown.job(@charted_name else "") } else { none }
+pub live tones = tones_of(@shown, @spotlight?.name)
+live usual_tones = tones_of(@shown, none)
 pub live axis = axis_of(@shown.nights)
 
 // Until a job is chosen, the chart shows the one that most needs attention.
@@ -37,8 +41,8 @@ live lens =
 
 pub live layout = lay_out(@shown.nights.map(night => night.kind), @order, @lens)
 
-pub fn tone(job: Str) -> Tone { @tones.get(job) else :cool_1 }
-pub fn chart(job: Str) { @charted_name = job }
+pub fn tone(job: Str) -> Tone { @usual_tones.get(job) else :cool_1 }
+pub fn chart(job: Str) { (@charted_name, @is_lined_up) = (some(job), false) }
 pub fn set_order(chosen: Order) { @order = chosen }
 
 pub fn show_sample(is_wanted: Bool) {
@@ -51,14 +55,21 @@ pub fn use_source(given: Source) {
   show_sample(false)
 }
 
-pub fn open(night: Int) { @open_date = @shown.nights.get(night)?.date }
-pub fn close() { @open_date = none }
+pub fn line_up(job: Str) {
+  (@charted_name, @is_lined_up, @order, @open_date) = (some(job), true, :by_kind, none)
+}
+
+// The lens is drawn in clock time, so opening a night ends a line-up.
+fn open_on(date: Date?) { (@open_date, @is_lined_up) = (date, false) }
+
+pub fn open(night: Int) { open_on(@shown.nights.get(night)?.date) }
+pub fn close() { open_on(none) }
 
 // Opens a night, and scrolls to it if it's out of sight.
 pub action show_night(date: Date) {
   restart if running
 
-  @open_date = date
+  open_on(date)
   await next_draw()
   Window.scroll_into_view("lens")
 }

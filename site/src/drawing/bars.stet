@@ -26,15 +26,36 @@ pub fn Axis.ticks(self, origin: Int) -> List<Int> {
 }
 
 // Warm colors are kept for the jobs that got worse, so that the picture points at them.
-pub type Tone = cool_1 | cool_2 | cool_3 | warm_1 | warm_2 | warm_3 | warm_4 | failed
+pub type Tone = dim | cool_1 | cool_2 | cool_3 | lit | warm_1 | warm_2 | warm_3 | warm_4 | failed
 
 const cool_tones: List<Tone> = [:cool_1, :cool_2, :cool_3]
 const warm_tones: List<Tone> = [:warm_1, :warm_2, :warm_3, :warm_4]
 
-pub fn tone_of(analyzed: Year, job: Str) -> Tone {
+fn tone_of(analyzed: Year, job: Str) -> Tone {
   rank = analyzed.jobs.find_where(other => other.name == job) else panic("the job is the year's")
   tones = if analyzed.jobs[rank].finding().is_worse() { warm_tones } else { cool_tones }
   tones[rank % tones.size]
+}
+
+// With one job in the spotlight, all the others are dimmed.
+pub fn tones_of(analyzed: Year, spotlight: Text?) -> Map<Text, Tone> {
+  Map.of(analyzed.jobs, job => {
+    tone: Tone = if spotlight is not none and spotlight != job.name {
+      :dim
+    } else if spotlight is not none and not job.finding().is_worse() {
+      :lit
+    } else {
+      tone_of(analyzed, job.name)
+    }
+
+    (job.name, tone)
+  })
+}
+
+// Returns the offset at which a job's good attempt began, or none if it had none that night.
+pub fn job_offset(night: Night, job: Str) -> Int? {
+  good = try night.job(job)?.attempts.first_where(run => not run.has_failed)
+  offset_of(night, good.start)
 }
 
 // All of a night's bars of one tone are a single SVG path, one unit high, which keeps a year of
@@ -51,7 +72,8 @@ pub fn shapes_of(night: Night, tones: Map<Text, Tone>) -> List<Shape> {
   for job in night.jobs {
     tone = tones.get(job.name) else continue
     for run in job.attempts {
-      paths.get_or_insert(if run.has_failed { :failed } else { tone }, "").add(bar_path(night, run))
+      paths.get_or_insert(if run.has_failed and tone != :dim { :failed } else { tone }, "")
+        .add(bar_path(night, run))
     }
   }
 

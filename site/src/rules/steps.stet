@@ -43,9 +43,9 @@ type Search = first_look | other_edge
 // This is how many times the noise a jump has to be. A few nights are less sure than a full window,
 // and less is asked of a jump that's already expected.
 table noise_factor(search: Search, has_full_window: Bool) -> Int {
-  :first_look | true => 5
+  :first_look | true  => 5
   :first_look | false => 7
-  :other_edge | _ => 3
+  :other_edge | _     => 3
 }
 
 // `gain` is how much closer two levels come to the nights than one level does.
@@ -117,7 +117,9 @@ fn other_edges(steps: [Step], values: [Int]) -> List<Step> {
   edges
 }
 
-fn cuts_at(steps: [Step], values: [Int]) -> List<Int> { [0] + steps.map(step => step.at) + [values.size] }
+fn cuts_at(steps: [Step], values: [Int]) -> List<Int> {
+  [0] + steps.map(step => step.at) + [values.size]
+}
 
 // A step that was found early may have been measured across one that was found later.
 fn remeasure(steps: [Step], values: [Int]) -> List<Step> {

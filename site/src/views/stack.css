@@ -71,3 +71,20 @@ h3 small { margin-left: 0.5rem; color: var(--muted-foreground); font-weight: 400
   border-radius: 50%;
   background: var(--tone);
 }
+
+/* Opening time is in a different place on each row of a line-up, so it isn't drawn. */
+.lined-up { background: none }
+.lined-up .dawn { display: none }
+
+.shift-mark { position: absolute; inset-inline: 0; border-top: 1px dashed #fff }
+
+.shift-mark span {
+  position: absolute;
+  right: 0;
+  bottom: 3px;
+  padding: 0.1rem 0.5rem;
+  border-radius: 6px;
+  background: var(--popover);
+  font-size: 0.8rem;
+  font-weight: 600;
+}

@@ -1,0 +1,67 @@
+import test_tabs { BrowserTab, css, wait }
+import ./helpers { open_with, storied_runs, wednesdays }
+
+with test_tabs
+
+fn pick(tab: BrowserTab, job: Str) {
+  tab.click(css(".findings b", text: job))
+  wait(1s)
+}
+
+test "the jobs that changed are listed, and a passing spell isn't" {
+  tab = open_with(storied_runs())
+  expect tab.texts(css(".findings .job .title > :not(i)")) == [
+    "Interest", "Creeping", "+2 h 48 min", "Cards", "Slower", "+20 min", "Fraud", "Faster",
+    "−15 min",
+  ]
+  expect tab.has_text(css(".findings"), "1 job has too few like nights for a verdict.")
+  expect tab.texts(css(".legend li"))[..2] == ["Interest", "Cards"]
+}
+
+test "a late or unfinished night is listed, and opens in the stack" {
+  tab = open_with(storied_runs() + "\nLedger,2026-02-03 22:00,2026-02-04 07:05")
+  expect tab.texts(css(".findings .troubled .change")) == ["5 min late", "didn't finish"]
+  tab.click(css(".findings .change", text: "5 min late"))
+  expect tab.texts(css(".lens strong")) == ["Tue 3 Feb 2026"] and tab.is_focused("Night to magnify")
+}
+
+test "a quiet year says so" {
+  tab = open_with(wednesdays("Ledger", 22, _ => 60))
+  expect tab.is_visible("No job shows a lasting change.")
+  expect tab.is_visible("Every night finished before opening time.")
+}
+
+test "lining up on a job puts all its starts in one place, and marks its shift" {
+  tab = open_with(
+    wednesdays("Cards", 20, week => if week < 12 { 40 } else { 60 }) + """
+      Early,2026-06-25 18:00,2026-06-25 19:00
+      Cards,2026-06-25 22:00,2026-06-25 23:00
+      """
+  )
+  starts = tab.bounding_boxes(css(".rows .tone-warm_1")).map(bar => bar.x.round())
+  expect starts.size == 26 and starts[25] > starts[0]
+
+  tab.set_reduced_motion(true)
+  pick(tab, "Cards")
+  expect tab.bounding_boxes(css(".rows .tone-warm_1")).all(bar => bar.x.round() == starts[0])
+  expect tab.count(css(".rows .tone-dim")) == 1
+    and tab.texts(css(".time-axis .opening")) == ["Starts"]
+  expect tab.texts(css(".shift-mark")) == ["+20 min from 1 Apr 2026"]
+  expect tab.bounding_box(css(".shift-mark")).y
+    == tab.bounding_box(css(`[data-date="2026-04-01"]`)).y
+}
+
+test "each way out of a line-up goes back to clock time" {
+  tab = open_with(storied_runs())
+  pick(tab, "Fraud")
+  expect tab.texts(css(".opening")) == ["Starts"] and tab.texts(css("#job-detail h3")) == ["Fraud"]
+  match each(0..5) {
+    0 => pick(tab, "Fraud")
+    1 => tab.click("Back to clock time")
+    2 => tab.press("escape")
+    3 => tab.press_in("Night to magnify", "down")
+    else => tab.click(css(".jobs button", text: "Backup"))
+  }
+
+  expect tab.texts(css(".opening")) == ["Opens 07:00"] and tab.count(css(".tone-dim")) == 0
+}
