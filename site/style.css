@@ -55,7 +55,7 @@ html, body { background: var(--sky) }
 .legend {
   display: flex;
   flex-wrap: wrap;
-  gap: 0.26rem 1rem;
+  gap: 0.25rem 1rem;
   margin: 0.9rem 0 0;
   padding: 0;
   list-style: none;
@@ -87,12 +87,13 @@ html, body { background: var(--sky) }
   display: grid;
   grid-template-columns: minmax(0, 1fr) 26rem;
   align-items: start;
-  gap: 1.26rem;
+  gap: 1.25rem;
 }
 
 .panel {
   display: grid;
   grid-template-columns: minmax(0, 1fr);
+  grid-auto-rows: max-content;
   gap: 0.8rem;
   padding: 1rem 1.1rem;
   border: 1px solid var(--rule);
@@ -103,13 +104,30 @@ html, body { background: var(--sky) }
 .panel h2 { margin: 0; font: 600 1.35rem/1.3 var(--font-heading) }
 
 .panel tr { --row-background: var(--panel) }
+.panel tbody tr:hover { --row-background: var(--muted) }
+.panel tbody tr:has([aria-current]) { --row-background: var(--accent) }
 .panel th { background: var(--panel) }
-.compact :is(th, td) { height: auto; padding: 0.26rem 0.4rem; font-size: 0.85rem }
+.compact :is(th, td) { height: auto; padding: 0.25rem 0.4rem; font-size: 0.85rem }
 
 @media (min-width: 62.01rem) {
   .workbench > .panel { position: sticky; top: 0.75rem; max-height: calc(100dvh - 1.5rem); overflow-y: auto }
 }
 
+/* With no room beside the stack, the open night stays in view along the bottom of the window. */
 @media (max-width: 62rem) {
-  .workbench { grid-template-columns: minmax(0, 1fr) }
+  .workbench { display: flex; flex-direction: column; align-items: stretch }
+
+  .workbench > .night-panel {
+    position: sticky;
+    bottom: 0;
+    z-index: 5;
+    max-height: 36dvh;
+    overflow-y: auto;
+    box-shadow: 0 -8px 24px #000;
+  }
+}
+
+@media (max-width: 36rem) {
+  .panel { padding-inline: 0.6rem }
+  .masthead .end { margin-left: 0 }
 }

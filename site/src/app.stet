@@ -7,6 +7,7 @@ import ./views/headline { Headline }
 import ./views/job_chapter { Jobs }
 import ./views/margin_chapter { Margins }
 import ./views/masthead { Masthead }
+import ./views/method { Method }
 import ./views/night_panel { NightPanel }
 import ./views/stack { Stack }
 
@@ -25,6 +26,7 @@ view Page() {
       </div>
       <Margins/>
       <Jobs/>
+      <Method/>
     </main>
     if editor.is_open { <Editor/> }
     <toasts.ToastList/>

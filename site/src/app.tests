@@ -1,4 +1,4 @@
-import test_tabs { BrowserTab, css, open_blank_tab, open_tab }
+import test_tabs { BrowserTab, css, open_blank_tab, open_tab, wait }
 
 with test_tabs
 
@@ -64,4 +64,15 @@ test "the keys follow the order that the nights are drawn in" {
   expect open_date(tab) == ["Tue 6 Jan 2026"]
   tab.press("end")
   expect open_date(tab) == ["Sat 26 Dec 2026"]
+}
+
+test "on a phone, the page fits, and the open night's controls are in view with it" {
+  tab = open_tab("/")
+  tab.resize(390, 800)
+  expect not tab.overflows_horizontally(css("html"))
+  tab.click(css(".findings .change", text: "didn't finish"))
+  wait(1s)
+  (lens, panel) = (tab.bounding_box(css(".lens")), tab.bounding_box(css(".night-panel")))
+  expect lens.y >= 0.0 and not lens.overlaps(panel) and panel.y + panel.height <= 801.0
+  expect not tab.overflows_horizontally(css("html"))
 }

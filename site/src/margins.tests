@@ -34,6 +34,7 @@ test "a shrinking margin is measured, and carried forward" {
 test "the chart draws the margins where the table says they are, and a dot opens its night" {
   tab = open_creeping()
   expect tab.texts(css(".margins .rule")) == ["0", "1 h", "2 h", "3 h", "4 h"]
+  expect tab.texts(css(".margins .date-tick")).join(" ") == "Feb 2026 Mar Apr May Jun Jul Aug Sep"
   expect tab.attribute(css(".margins .kind-month_end .dots"), "d") == "M33.46 94.83h0"
   trend = tab.attribute(css(".margins .trend"), "d") else ""
   expect trend.starts_with("M1.54 5.17L") and trend.ends_with("L66.15 63.1")

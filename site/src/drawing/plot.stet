@@ -41,13 +41,15 @@ pub fn Frame.value_ticks(self) -> List<Int> {
   List.filled_by(@high / @step - first + 1, i => (first + i) * @step)
 }
 
-// Returns the first days of up to eight months, evenly spaced.
-pub fn Frame.month_ticks(self) -> List<Date> {
-  (first, last) = (Date.from_day_number(@first_day), Date.from_day_number(@last_day))
-  starts = first.year_month().through(last.year_month()).map(month => month.first_day())
-  inside = starts.filter(date => date >= first)
-  stride = max(1, inside.size.ceil_div(8))
-  List.filled_by(inside.size.ceil_div(stride), i => inside[i * stride])
+pub fn Frame.is_weeks_long(self) -> Bool { @last_day - @first_day < 70 }
+
+// Returns up to eight evenly spaced dates that have room for a label. They're the first days of
+// months, unless the chart is only weeks long.
+pub fn Frame.date_ticks(self) -> List<Date> {
+  dates = Date.from_day_number(@first_day).through(Date.from_day_number(@last_day))
+  choices = dates.filter(date => (date.day == 1 or @is_weeks_long()) and @x(date) < 96.0)
+  stride = max(1, choices.size.ceil_div(8))
+  List.filled_by(choices.size.ceil_div(stride), i => choices[i * stride])
 }
 
 // A stroke with no length and a round cap is a dot, which stays round however the chart stretches.
@@ -86,5 +88,5 @@ test "a frame has room for every night, and for zero" (nights: List<(u16, i16)>,
   )
   expect frame.value_ticks().has(0)
     and frame.value_ticks().size <= 8
-    and frame.month_ticks().size <= 8
+    and 1 <= frame.date_ticks().size <= 8
 }

@@ -26,6 +26,11 @@ pub fn Trend.first_level(self) -> Int { @levels[0] }
 pub fn Trend.last_level(self) -> Int { @levels[@levels.size - 1] }
 pub fn Trend.has_changed(self) -> Bool { not @shifts.is_empty() or @creep is not none }
 
+// Returns the seconds that the shifts and the creep add up to.
+pub fn Trend.lasting_change(self) -> Int {
+  @shifts.sum(shift => shift.after - shift.before) + (@creep?.rise else 0)
+}
+
 // Returns the seconds that the level moves each month, or none if it isn't creeping any more.
 pub fn Trend.ongoing_rate(self) -> Int? {
   if @creep is some(found) and found.is_ongoing { found.per_month() } else { none }

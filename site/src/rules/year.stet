@@ -23,8 +23,7 @@ pub fn finding_of(series: Series) -> Finding {
   trend = series.trend else return :too_few
   if trend.creep is some(creep) and creep.is_ongoing and creep.rise > 0 { return :creeping }
   if not trend.has_changed() { return :steady }
-  change = trend.shifts.sum(shift => shift.after - shift.before) + (trend.creep?.rise else 0)
-  if change > 0 { :slower } else { :faster }
+  if trend.lasting_change() > 0 { :slower } else { :faster }
 }
 
 // `history` has each night on which the job finished, and `series` has the same nights by kind.
@@ -41,11 +40,7 @@ pub fn Job.main_series(self) -> read Series? {
 
 pub fn Job.finding(self) -> Finding { finding_of(@main_series() else return :too_few) }
 
-// Returns how much longer the job takes than it did at first.
-pub fn Job.change(self) -> Int? {
-  trend = try @main_series()?.trend
-  trend.last_level() - trend.first_level()
-}
+pub fn Job.change(self) -> Int? { @main_series()?.trend?.lasting_change() }
 
 fn measure_of(night: Night, seconds: Int) -> Measure {
   Measure { date: night.date, kind: night.kind, seconds }

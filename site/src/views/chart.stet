@@ -1,4 +1,5 @@
 // A dot for each night, and a line through each kind of night that has enough of them.
+import time { Date }
 import ../drawing/plot { Frame }
 import ../rules/trends { Series }
 import ../rules/verdicts { Measure }
@@ -12,15 +13,7 @@ pub view Chart(label: Str, frame: Frame, series: [Series], children: view()) {
   live hovered = if @pointer is some(at) { frame.dot_near(@measures, at) } else { none }
 
   <div class="chart">
-    <div
-      class="plot"
-      class.can-open={@hovered is not none}
-      role="img"
-      aria-label={label}
-      on.pointermove={@pointer = event}
-      on.pointerleave={@pointer = none}
-      on.click={state.show_night(frame.dot_near(@measures, event)?.date else return)}
-    >
+    <div class="plot" role="img" aria-label={label}>
       <Scales frame={frame}/>
       children()
       <svg viewBox="0 0 100 100" preserveAspectRatio="none">
@@ -36,6 +29,16 @@ pub view Chart(label: Str, frame: Frame, series: [Series], children: view()) {
         }
       </svg>
       if @hovered is some(measure) { <Readout frame={frame} measure={measure}/> }
+
+      // A dot is a shortcut for the pointer. The keys reach every night through the stack.
+      <div
+        class="surface"
+        class.can-open={@hovered is not none}
+        role="presentation"
+        on.pointermove={@pointer = event}
+        on.pointerleave={@pointer = none}
+        on.click={state.show_night(frame.dot_near(@measures, event)?.date else return)}
+      ></div>
     </div>
   </div>
 }
@@ -48,11 +51,24 @@ view Scales(frame: Frame) {
       </span>
     </div>
   }
-  for i, date in frame.month_ticks() key i {
-    <span class="month-tick" style.left="{frame.x(date)}%">
-      {short_month_text(date)}
-      if i == 0 or date.year != frame.month_ticks()[i - 1].year { <br/>"{date.year}" }
+
+  ticks = frame.date_ticks()
+
+  for i, date in ticks key i {
+    (upper, lower) = tick_label(frame, date)
+    <span class="date-tick" style.left="{frame.x(date)}%">
+      {upper}
+      if i == 0 or lower != tick_label(frame, ticks[i - 1]).1 { <br/>{lower} }
     </span>
+  }
+}
+
+// A label has two lines, and the lower one is only drawn where it changes.
+fn tick_label(frame: Frame, date: Date) -> (Text, Text) {
+  if frame.is_weeks_long() {
+    ("{date.day}", short_month_text(date))
+  } else {
+    (short_month_text(date), "{date.year}")
   }
 }
 

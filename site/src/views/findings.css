@@ -13,4 +13,4 @@ button.troubled { padding-block: 0.3rem }
 .title { display: flex; align-items: center; gap: 0.5rem }
 .title b { overflow-wrap: anywhere }
 .change { margin-left: auto; font-weight: 600; white-space: nowrap }
-small { padding-left: 1.4rem; color: var(--muted-foreground); font-size: 0.85rem }
+small { padding-left: 1.4rem; color: var(--muted-foreground); font-size: 0.85rem; text-wrap: balance }

@@ -10,10 +10,7 @@ pub view Headline() {
   <section class="headline">
     <hgroup>
       <h2>{headline(@pressing)}</h2>
-      <p>
-        {margin_story(@pressing)}
-        " Each row below is one night's batch, on its way to opening time."
-      </p>
+      <p>{margin_story(@pressing)}</p>
     </hgroup>
     <dl>
       <Total label="Nights" count={nights.size}/>

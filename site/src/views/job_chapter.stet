@@ -59,7 +59,7 @@ view JobTable() {
     data_table.column("finding", "Finding"),
     data_table.column("first", "At first", numeric: true),
     data_table.column("latest", "Now", numeric: true),
-    data_table.column("retries", "Retries", numeric: true),
+    data_table.column("retries", "Retries", numeric: true, cell_class: "wide-only"),
   ]
   live table = data_table.table(@rows, row => row.name, @columns)
   is_long = @rows.size > 25
@@ -84,7 +84,7 @@ view JobTable() {
       }
     }
   </data_table.Table>
-  if is_long { <data_table.Footer table={@table}/> }
+  if @table.page_count > 1 { <data_table.Footer table={@table}/> }
 }
 
 view JobDetail(job: Job) {

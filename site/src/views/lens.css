@@ -38,3 +38,7 @@ header span:not(.danger) { color: var(--dawn) }
 
 .lane span.first { text-align: right }
 .lane small { color: var(--muted-foreground); font-size: inherit }
+
+@media (max-width: 62rem) {
+  .lens { scroll-margin-bottom: 39dvh }
+}

@@ -127,12 +127,12 @@ fn row_for(night: Night, job: JobNight) -> JobRow {
 view JobTable(night: Night) {
   live rows = night.jobs.map(job => row_for(night, job))
   live columns = [
-    data_table.column("name", "Job", width: 140),
-    data_table.column("took", "Took", width: 78, numeric: true),
-    data_table.column("usual", "Usual", width: 78, numeric: true),
-    data_table.column("pace", "Verdict", width: 76),
+    data_table.column("name", "Job"),
+    data_table.column("took", "Took", numeric: true),
+    data_table.column("usual", "Usual", numeric: true),
+    data_table.column("pace", "Verdict", sortable: false),
   ]
-  live table = data_table.table(@rows, row => row.name, @columns, is_paged: false)
+  live table = data_table.table(@rows, row => row.name, @columns)
 
   <data_table.Table table={@table} label="This night's jobs" cards={false} class="compact">
     view cell(row, field) {
@@ -148,4 +148,5 @@ view JobTable(night: Night) {
       }
     }
   </data_table.Table>
+  if @table.page_count > 1 { <data_table.Footer table={@table}/> }
 }

@@ -17,6 +17,7 @@
   height: 1.9rem;
   margin: 0.3rem 0 0 var(--gutter);
   background: #070b18;
+  box-shadow: calc(-1 * var(--gutter)) 0 #070b18;
   color: var(--muted-foreground);
   font-size: 0.75rem;
 }
@@ -87,4 +88,9 @@ h3 small { margin-left: 0.5rem; color: var(--muted-foreground); font-weight: 400
   background: var(--popover);
   font-size: 0.8rem;
   font-weight: 600;
+}
+
+@media (max-width: 36rem) {
+  .stack-card { --gutter: 2.2rem; padding-inline: 0.6rem }
+  .time-axis span:has(+ .opening), .time-axis .opening + span { display: none }
 }

@@ -62,8 +62,8 @@ view Hint() {
     <button class="small" on.click={state.close()}>"Back to clock time"</button>
   } else {
     <p class="hint">
-      "Pick a night to magnify it. "
-      <span class="wide-only">"Drag, or use ↑ and ↓, to move through the year."</span>
+      "Each row is one night. Pick one to magnify it. "
+      <span class="wide-only">"Drag, or use ↑ and ↓, to move along."</span>
     </p>
   }
 }
@@ -161,7 +161,7 @@ view Legend() {
     for job in state.shown.jobs if job.finding().is_worse() {
       <li><i class="swatch tone-{state.tone(job.name).name}"></i>{job.name}</li>
     }
-    <li><i class="swatch tone-cool_2"></i>"Jobs that aren't getting worse"</li>
+    <li><i class="swatch tone-cool_2"></i>"Other jobs"</li>
     <li><i class="swatch tone-failed"></i>"Failed attempt"</li>
     if state.order == :by_date {
       <li><i class="dot kind-month_end"></i>"Month end"</li>

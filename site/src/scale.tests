@@ -1,0 +1,32 @@
+import test_tabs { css }
+import time { Date }
+import zone
+import ./helpers { open_with }
+
+with test_tabs
+
+// Job 7 takes ten minutes longer from 1 July.
+fn busy_year(jobs: Int) -> Text {
+  first_evening = Date { year: 2026, month: 1, day: 1 }.start_of_day() + 20h
+  var text = ""
+  for day in 0..365 {
+    for job in 0..jobs {
+      start = first_evening + 24h * day + 5m * job
+      length = 20m + 1s * (day * job % 60) + if job == 7 and day >= 181 { 10m } else { 0s }
+      text.add("Job {job},{zone.format("%FT%TZ", start)},{zone.format("%FT%TZ", start + length)}\n")
+    }
+  }
+
+  text
+}
+
+test "a hundred jobs a night for a year" {
+  set_time_limit(120s)
+  tab = open_with(busy_year(100))
+  expect tab.texts(css(".headline dd")) == ["365", "0", "0", "1"]
+  expect tab.has_text(css(".findings"), "first seen on 1 Jul 2026")
+  tab.press_in("Night to magnify", "end")
+  expect tab.count(css(".lane")) == 100
+  tab.click("Edit your nights")
+  expect tab.texts(css("dialog footer p")) == ["36,500 runs read."]
+}
