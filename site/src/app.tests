@@ -1,4 +1,5 @@
 import test_tabs { BrowserTab, css, open_blank_tab, open_tab, wait }
+import ./helpers { open_with, storied_runs }
 
 with test_tabs
 
@@ -75,4 +76,14 @@ test "on a phone, the page fits, and the open night's controls are in view with 
   (lens, panel) = (tab.bounding_box(css(".lens")), tab.bounding_box(css(".night-panel")))
   expect lens.y >= 0.0 and not lens.overlaps(panel) and panel.y + panel.height <= 801.0
   expect not tab.overflows_horizontally(css("html"))
+}
+
+test "the stack says where a new year begins" {
+  tab = open_with("A,2025-12-30 22:00,2025-12-30 23:00\nA,2026-01-06 22:00,2026-01-06 23:00")
+  expect tab.texts(css(".month")) == ["Dec", "2026"]
+}
+
+test "nothing that's clicked or typed at random breaks the page" {
+  set_time_limit(120s)
+  open_with(storied_runs()).run_random_steps(80)
 }

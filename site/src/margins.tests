@@ -51,9 +51,16 @@ test "the chart draws the margins where the table says they are, and a dot opens
 
 test "a margin that dropped once is not said to be running out" {
   tab = open_with(wednesdays("Ledger", 22, week => if week < 12 { 300 } else { 500 }))
-  expect headline(tab) == "The margin is tightest on ordinary nights, at 40 min."
+  expect headline(tab) == "On ordinary nights, the margin stands at 40 min."
   expect tab.has_text(css(".headline p"), "from 4 h to 40 min, and isn't creeping down now.")
   expect tab.count(css(".margins line")) == 0
+}
+
+test "a calm headline doesn't speak for month ends that are too few to judge" {
+  tab = open_with(wednesdays("Ledger", 22, _ => 60) + "Ledger,2026-03-31 22:00,2026-04-01 06:55")
+  expect headline(tab) == "On ordinary nights, the margin stands at 8 h."
+  expect tab.texts(css(".headline p"))
+    == ["It shows no lasting change. There are too few month ends to tell."]
 }
 
 test "a batch that's always late has no margin" {

@@ -62,7 +62,7 @@ pub fn headline(pressing: Series?) -> Text {
   match outlook_of(series) {
     :gone => "There's no margin left on {nights}."
     :runs_out(date) => "At this pace, {nights} run out of margin in {month_text(date)}."
-    else => "The margin is tightest on {nights}, at {length_text(trend.last_level())}."
+    else => "On {nights}, the margin stands at {length_text(trend.last_level())}."
   }
 }
 
@@ -75,6 +75,14 @@ pub fn margin_story(pressing: Series?) -> Text {
   } else {
     "{change}, and isn't creeping down now."
   }
+}
+
+// The headline can only speak for the kinds of night that have a trend, and the others may well be
+// tighter. This names them.
+pub fn unjudged_text(margins: [Series]) -> Text? {
+  kinds = margins.filter(series => series.trend is none).map(series => Text(series.kind.plural))
+  if kinds.is_empty() or kinds.size == margins.size { return none }
+  "There are too few {kinds.join(" or ")} to tell."
 }
 
 fn shift_text(shift: Shift) -> Text {

@@ -1,6 +1,6 @@
 // The one thing that an operator most needs to know, and the year's totals.
 import ../rules/margins { most_pressing }
-import ../sentences { headline, margin_story }
+import ../sentences { headline, margin_story, unjudged_text }
 import ../state
 
 pub view Headline() {
@@ -10,7 +10,10 @@ pub view Headline() {
   <section class="headline">
     <hgroup>
       <h2>{headline(@pressing)}</h2>
-      <p>{margin_story(@pressing)}</p>
+      <p>
+        {margin_story(@pressing)}
+        if unjudged_text(state.shown.margins) is some(caveat) { " {caveat}" }
+      </p>
     </hgroup>
     <dl>
       <Total label="Nights" count={nights.size}/>

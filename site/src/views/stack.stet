@@ -136,7 +136,13 @@ fn month_labels(placed: Layout, nights: [Night]) -> List<(Int, Text)> {
     date = nights[row.night].date
     is_new = at == 0 or nights[placed.rows[at - 1].night].date.year_month() != date.year_month()
     has_room = if labels.last() is some((top, _)) { row.top - top >= 16 } else { true }
-    if is_new and has_room { labels.push((row.top, short_month_text(date))) }
+    name = if date.month == 1 and date.year > nights[0].date.year {
+      "{date.year}"
+    } else {
+      short_month_text(date)
+    }
+
+    if is_new and has_room { labels.push((row.top, name)) }
   }
 
   labels
