@@ -14,6 +14,7 @@
   --background: var(--sky);
   --card: var(--panel);
   --border: var(--rule);
+  --input: light-dark(#6f7892, #7f8bb3);
   --popover: light-dark(#fff, #161e3a);
   --muted: light-dark(#f6f7fb, #19223f);
   --secondary: light-dark(#f0f2f8, #1e2848);
