@@ -21,6 +21,7 @@ test "the jobs that changed are listed, and a passing spell isn't" {
 test "a late or unfinished night is listed, and opens in the stack" {
   tab = open_with(storied_runs() + "\nLedger,2026-02-03 22:00,2026-02-04 07:05")
   expect tab.texts(css(".findings .troubled .change")) == ["5 min late", "didn't finish"]
+  expect tab.texts(css(".headline dd")) == ["27", "1", "1", "2"]
   tab.click(css(".findings .change", text: "5 min late"))
   expect tab.texts(css(".lens strong")) == ["Tue 3 Feb 2026"] and tab.is_focused("Night to magnify")
 }
@@ -49,6 +50,19 @@ test "lining up on a job puts all its starts in one place, and marks its shift" 
   expect tab.texts(css(".shift-mark")) == ["+20 min from 1 Apr 2026"]
   expect tab.bounding_box(css(".shift-mark")).y
     == tab.bounding_box(css(`[data-date="2026-04-01"]`)).y
+}
+
+test "a retried night is lined up on the attempt that succeeded" {
+  tab = open_with(
+    wednesdays("Cards", 20, week => if week < 12 { 40 } else { 60 }) + """
+      Cards,2026-06-25 20:00,2026-06-25 20:30,failed
+      Cards,2026-06-25 21:00,2026-06-25 22:00,ok
+      """
+  )
+  tab.set_reduced_motion(true)
+  pick(tab, "Cards")
+  starts = tab.bounding_boxes(css(".rows .tone-warm_1")).map(bar => bar.x.round())
+  expect starts.size == 26 and starts.all(x => x == starts[0])
 }
 
 test "each way out of a line-up goes back to clock time" {

@@ -27,6 +27,9 @@ test "a chosen job's story is told for each kind of night" {
     "It takes 10 nights to show a trend, and this has 1.",
   ]
 
+  // The chart is 73 min 45 s high, and the month end took 70 minutes on its day 25 of 172.
+  expect tab.attribute(css(".jobs .kind-month_end .dots"), "d") == "M14.53 5.08h0"
+
   // The shift is halfway through the 24 weeks.
   expect tab.texts(css(".jobs .shift")) == ["1 Apr 2026"]
   plot = tab.bounding_box(css(".jobs .plot"))

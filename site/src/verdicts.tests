@@ -39,6 +39,14 @@ test "five hours is usual at month end, long on an ordinary night, and unjudged 
   expect table_rows(tab, ".night-panel") == ["Ledger | 5 h 10 min | 5 h 4 min | Usual"]
   expect tab.attribute(css(".peers i:first-of-type"), "data-tip") == "Fri 30 Jan 2026: 5 h"
 
+  // The band reaches 912 seconds to each side of the median, and the peers are 120 seconds apart.
+  strip = tab.bounding_box(css(".peers .band"))
+  expect tab.bounding_boxes(css(".peers i, .peers b")).map(mark => {
+    (
+      (mark.x + mark.width / 2.0 - strip.x - strip.width / 2.0) * 1824.0 / strip.width / 60.0
+    ).round()
+  }) == [-4.0, -2.0, 0.0, 2.0, 4.0, 6.0]
+
   tab.click("Night above")
   expect heading(tab) == ["Wed 24 Jun 2026", "Ordinary"]
   expect verdict(tab)

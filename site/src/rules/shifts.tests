@@ -34,6 +34,11 @@ test "a step that has only just been undone is not for good" {
   expect shifts_in(levels([(50, 30), (50, 50), (2, 30)])) == [50]
 }
 
+test "a step that faded back to just above its old level is not for good" {
+  fading = List.filled_by(40, night => 3000 - 29 * night)
+  expect shifts_in(levels([(50, 30), (20, 50)]) + fading + levels([(30, 31)])) == []
+}
+
 test "it takes five nights on each side" {
   expect shifts_in(levels([(5, 30), (5, 60)])) == [5]
   expect shifts_in(levels([(4, 30), (5, 60)])) == []
