@@ -1,5 +1,5 @@
 // Tells the steps that lasted from those that were undone.
-import ./steps { Step, shortest_level }
+import ./steps { Step, least_change, shortest_level }
 
 // A stretch at another level, after which the series went back to where it had been.
 pub data Spell { start: Step, end: Step }
@@ -21,7 +21,7 @@ fn has_lasted(step: Step, values: [Int]) -> Bool {
   if not (shortest_level <= step.at <= values.size - shortest_level) { return false }
   since = values[step.at..]
   latest = values[values.size - shortest_level..]
-  step.jump().abs() >= 60
+  step.jump().abs() >= least_change(step.before)
     and 5 * since.count(value => is_clear_of_old_level(step, value)) >= 4 * since.size
     and latest.count(value => is_clear_of_old_level(step, value)) >= 3
 }

@@ -71,6 +71,8 @@ pub fn judge(night: Measure, history: [Measure]) -> Verdict {
   spec alike = history.count(other => other.kind == night.kind and other.date < night.date)
   claim (result.comparison is none) == (alike < 5)
   claim every peer in result.peers { peer.kind == night.kind }
+  claim result.peers == peers_of(night, history)
+  claim result.comparison == compare(night.seconds, result.peers.map(peer => peer.seconds))
 
   peers = peers_of(night, history)
   Verdict { comparison: compare(night.seconds, peers.map(peer => peer.seconds)), peers }
