@@ -18,7 +18,7 @@
   --popover: light-dark(#fff, #161e3a);
   --muted: light-dark(#f6f7fb, #19223f);
   --secondary: light-dark(#f0f2f8, #1e2848);
-  --accent: light-dark(#e4e7f2, #27335a);
+  --accent: light-dark(#e4e7f2, #202a4d);
   --muted-foreground: light-dark(#565e78, #a3adcc);
 }
 
@@ -111,7 +111,12 @@ html, body { background: var(--sky) }
 .compact :is(th, td) { height: auto; padding: 0.25rem 0.4rem; font-size: 0.85rem }
 
 @media (min-width: 62.01rem) {
-  .workbench > .panel { position: sticky; top: 0.75rem; max-height: calc(100dvh - 1.5rem); overflow-y: auto }
+  .workbench > .panel {
+    position: sticky;
+    top: 0.75rem;
+    max-height: calc(100dvh - 1.5rem);
+    overflow-y: auto;
+  }
 }
 
 /* With no room beside the stack, the open night stays in view along the bottom of the window. */

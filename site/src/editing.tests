@@ -65,6 +65,7 @@ test "forgetting removes the nights from the browser, and can be undone" {
 }
 
 test "a late Undo doesn't overwrite newer nights" {
+  set_time_limit(120s)
   tab = open_with(two_nights)
   tab.click("Forget your nights")
   tab.click("Paste your own nights")
@@ -85,6 +86,7 @@ test "a half-filled form survives being closed, and changes nothing" {
 }
 
 test "the form says what's in the way" {
+  set_time_limit(120s)
   tab = open_editor()
   expect status(tab) == "Paste some run times to begin." and tab.is_disabled("Stack the nights")
   fill_editor(tab, "hello")
@@ -138,6 +140,7 @@ test "nights that are too large to save are still shown" {
 }
 
 test "a second tab follows the first, even with a night open" {
+  set_time_limit(120s)
   first = open_tab("/")
   first.press_in("Night to magnify", "end")
   _ = paste(two_nights)

@@ -24,7 +24,7 @@ test "a hundred jobs a night for a year" {
   set_time_limit(120s)
   tab = open_with(busy_year(100))
   expect tab.texts(css(".headline dd")) == ["365", "0", "0", "1"]
-  expect tab.has_text(css(".findings"), "first seen on 1 Jul 2026")
+  expect tab.has_text(css(".findings"), "first seen on 1\u{a0}Jul\u{a0}2026")
   tab.press_in("Night to magnify", "end")
   expect tab.count(css(".lane")) == 100
   tab.click("Edit your nights")

@@ -41,7 +41,8 @@ pub fn clock_change_text(night: Night, bank: Hours) -> Text? {
   change = bank.seconds_put_forward(night.start, max(night.end, night.deadline))
   if change == 0 { return none }
   direction = if change > 0 { "forward" } else { "back" }
-  "The clocks went {direction} {length_text(change)} this night. Every length is the time that really passed, and the axis shows the clock after the change."
+  "The clocks went {direction} {length_text(change)} this night. "
+    + "Every length is the time that really passed, and the axis shows the clock after the change."
 }
 
 pub fn outlook_text(outlook: Outlook) -> Text {
@@ -87,7 +88,8 @@ pub fn unjudged_text(margins: [Series]) -> Text? {
 
 fn shift_text(shift: Shift) -> Text {
   (before, after) = (length_text(shift.before), length_text(shift.after))
-  "Shifted for good from {before} to {after}, first seen on {date_text(shift.date)}."
+  unbroken_date = date_text(shift.date).replace(" ", "\u{a0}")
+  "Shifted for good from {before} to {after}, first seen on {unbroken_date}."
 }
 
 fn creep_text(creep: Creep) -> Text {

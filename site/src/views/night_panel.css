@@ -2,12 +2,25 @@ header { display: flex; align-items: start; gap: 0.1rem }
 hgroup { margin-right: auto }
 .kind { display: flex; align-items: center; gap: 0.4rem; margin: 0 }
 
-.figures { display: flex; flex-wrap: wrap; justify-content: space-between; gap: 0.5rem 1rem; margin: 0 }
+.figures {
+  display: flex;
+  flex-wrap: wrap;
+  justify-content: space-between;
+  gap: 0.5rem 1rem;
+  margin: 0;
+}
+
 .figures dt { color: var(--muted-foreground); font-size: 0.8rem }
 .figures dd { margin: 0; font-size: 1.05rem; font-weight: 600; font-variant-numeric: tabular-nums }
 
 .verdict { margin: 0 }
-.clock-change { margin: 0; padding-left: 0.7rem; border-left: 2px solid var(--dawn); font-size: 0.85rem }
+
+.clock-change {
+  margin: 0;
+  padding-left: 0.7rem;
+  border-left: 2px solid var(--dawn);
+  font-size: 0.85rem;
+}
 
 .peers { margin: 0 }
 .peers div { position: relative; height: 1.6rem; margin-inline: 0.4rem }
