@@ -5,14 +5,14 @@ import zone
 import ./rules/helpers { utc }
 import ./rules/source { Source }
 
-// Opens the page on these runs, as if they had been pasted on an earlier visit. The bank is in
-// London, and opens at 07:00.
-pub fn open_with(runs: Str, holidays: Str = "") -> BrowserTab {
+// Opens the page on these runs, as if they had been pasted on an earlier visit. The bank opens at
+// 07:00.
+pub fn open_with(runs: Str, holidays: Str = "", bank_zone: Str = "Europe/London") -> BrowserTab {
   tab = open_blank_tab()
   tab.store(:local, "source", json.encode(Source {
     runs,
     calendar: holidays,
-    zone: "Europe/London",
+    zone: bank_zone,
   }))
 
   tab.visit("/")
@@ -25,11 +25,12 @@ pub fn table_rows(tab: BrowserTab, parent: Str) -> List<Text> {
   tab.texts(css("{parent} tbody :is(td, th)")).chunks(width).list().map(cells => cells.join(" | "))
 }
 
-// Returns a line for each Wednesday from 7 January to 24 June 2026, none of which is a month end.
-// There are 25, and `minutes` is given each one's position. The job starts at `hour`, London time.
-pub fn wednesdays(job: Str, hour: Int, minutes: fn(Int) -> Int) -> Text {
+// Returns a line for each Wednesday from 7 January 2026. The 25th is 24 June and the 36th is 9
+// September, and none up to then is a month end. `minutes` is given each one's position, and the
+// job starts at `hour` on the bank's clock.
+pub fn wednesdays(job: Str, hour: Int, minutes: fn(Int) -> Int, weeks: Int = 25) -> Text {
   List
-    .filled_by(25, week => {
+    .filled_by(weeks, week => {
       start = utc("2026-01-07 00:00") + 168h * week + 1h * hour
       "{job},{zone.format("%F %R", start)},{zone.format("%F %R", start + 1m * minutes(week))}\n"
     })

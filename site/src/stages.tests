@@ -1,0 +1,41 @@
+// Jobs that passed through several levels, as the page tells of them.
+import test_tabs { BrowserTab, css }
+import ./helpers { open_with, table_rows, wednesdays }
+
+with test_tabs
+
+// The stages share 36 Wednesdays equally. With three, the later ones begin on 1 April and 24 June.
+// With four, they begin on 11 March, 13 May and 15 July.
+fn open_stages(minutes: [Int]) -> BrowserTab {
+  runs = wednesdays("Ledger", 22, week => minutes[week * minutes.size / 36], weeks: 36)
+  open_with(runs, bank_zone: "UTC")
+}
+
+fn what_changed(tab: BrowserTab) -> List<Text> { tab.texts(css(".findings .job .title > :not(i)")) }
+fn jobs_worse(tab: BrowserTab) -> Text { tab.texts(css(".headline dd"))[3] }
+fn margin(tab: BrowserTab) -> Text { tab.texts(css(".headline p")).join("") }
+
+test "a job that was partly mended is slower by what it never won back" {
+  tab = open_stages([60, 180, 85])
+  expect table_rows(tab, ".jobs") == ["Ledger | Slower | 1 h | 1 h 25 min | 0"]
+  expect what_changed(tab) == ["Ledger", "Slower", "+25 min"] and jobs_worse(tab) == "1"
+  expect margin(tab) == "The trend has gone from 8 h to 7 h 35 min, and isn't creeping down now."
+}
+
+test "a tenth of the first level is the smallest change that counts" {
+  expect what_changed(open_stages([60, 120, 66])) == ["Ledger", "Slower", "+6 min"]
+  expect table_rows(open_stages([60, 120, 65]), ".jobs")
+    == ["Ledger | Steady | 1 h | 1 h 5 min | 0"]
+}
+
+test "a job that overshot is measured from where it began" {
+  expect what_changed(open_stages([60, 120, 50])) == ["Ledger", "Faster", "−10 min"]
+  expect what_changed(open_stages([60, 20, 90])) == ["Ledger", "Slower", "+30 min"]
+}
+
+test "a job that ended where it began is steady" {
+  tab = open_stages(each([60, 120, 90, 60], [60, 30, 45, 60], [60, 90, 120, 60]))
+  expect table_rows(tab, ".jobs") == ["Ledger | Steady | 1 h | 1 h | 0"]
+  expect what_changed(tab).is_empty() and jobs_worse(tab) == "0"
+  expect margin(tab) == "It shows no lasting change."
+}
