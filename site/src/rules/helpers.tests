@@ -2,6 +2,7 @@ import random
 import time { Date, TimeOfDay }
 import tzdata
 import ./hours { Hours }
+import ./verdicts { Measure }
 
 pub fn on(text: Str) -> Date { Date.parse(text) else panic("the test's date is real") }
 
@@ -33,4 +34,14 @@ pub fn noisy(values: [Int], percent: Int, seed: Int) -> List<Int> {
 // Each pair is a number of nights, and the minutes that each of them takes.
 pub fn levels(stretches: [(Int, Int)]) -> List<Int> {
   stretches.flat_map(((nights, minutes)) => List.filled(nights, minutes * 60))
+}
+
+pub fn day(number: Int) -> Date { Date.from_day_number(20_000 + number) }
+
+pub fn daily(values: [Int], every_days: Int = 1) -> List<Measure> {
+  List.filled_by(values.size, i => Measure {
+    date: day(i * every_days),
+    kind: :ordinary,
+    seconds: values[i],
+  })
 }

@@ -17,6 +17,10 @@ pub fn Step.jump(self) -> Int { @after - @before }
 // under one.
 pub fn least_change(level: Int) -> Int { (level.abs() / 10).clamp(60, 600) }
 
+pub spec fn is_a_change(level: Int, gap: Int) -> Bool {
+  gap >= 60 and (gap >= 600 or gap >= level.abs() / 10)
+}
+
 fn distances(values: [Int], level: Int) -> List<Int> { values.map(value => (value - level).abs()) }
 
 // Returns the total distance of the values from a straight line through them.

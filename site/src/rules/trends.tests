@@ -1,14 +1,4 @@
-import ./helpers { levels, noisy }
-
-fn day(number: Int) -> Date { Date.from_day_number(20_000 + number) }
-
-fn daily(values: [Int], every_days: Int = 1) -> List<Measure> {
-  List.filled_by(values.size, i => Measure {
-    date: day(i * every_days),
-    kind: :ordinary,
-    seconds: values[i],
-  })
-}
+import ./helpers { daily, day, levels, noisy }
 
 fn trend(values: [Int]) -> Trend { trend_of(daily(values)) }
 fn creep_in(values: [Int]) -> Creep { trend(values).creep else panic("there's creep") }

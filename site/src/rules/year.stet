@@ -5,6 +5,7 @@ import ./hours { Hours }
 import ./nights { Night, gather_nights }
 import ./reading { read_runs }
 import ./source { Source }
+import ./steps { is_a_change }
 import ./trends { Series, series_by_kind }
 import ./verdicts { Measure, Verdict, judge }
 
@@ -20,6 +21,14 @@ pub table Finding | label: Str {
 pub fn Finding.is_worse(self) -> Bool { self is :creeping | :slower }
 
 pub fn finding_of(series: Series) -> Finding {
+  claim if series.trend is some(known) and result == :slower {
+    is_a_change(known.first_level(), known.last_level() - known.first_level())
+  }
+
+  claim if series.trend is some(known) and result == :faster {
+    is_a_change(known.first_level(), known.first_level() - known.last_level())
+  }
+
   trend = series.trend else return :too_few
   if trend.creep is some(creep) and creep.is_ongoing and creep.rise > 0 { return :creeping }
   if not trend.has_changed() { return :steady }

@@ -1,0 +1,63 @@
+// Draws jobs that pass through several levels, and holds what's found to the levels that were
+// drawn.
+import ./helpers { daily, levels, noisy }
+import ./trends { Series, Trend, series_of }
+import ./year { Finding, finding_of }
+
+type Nights = Int where 8 <= it <= 20
+type Units = Int where 40 <= it <= 140
+data Stage { nights: Nights, units: Units }
+type Stages = List<Stage> where 1 <= it.size <= 6
+
+// The smallest change is a minute for a short job, a tenth for most, and ten minutes for a long
+// one.
+table Scale | seconds: Int {
+  short     | 6
+  usual     | 60
+  long      | 180
+}
+
+fn is_apart(earlier: Int, later: Int) -> Bool {
+  (later - earlier).abs() >= max(60, min(earlier / 10, 600))
+}
+
+// A stage that's too near the one before to be a step only prolongs it.
+fn values_of(stages: Stages, scale: Scale) -> List<Int> {
+  var values = List<Int>(), level = stages[0].units * scale.seconds
+  for stage in stages {
+    if is_apart(level, stage.units * scale.seconds) { level = stage.units * scale.seconds }
+    values.grow_by(stage.nights, level)
+  }
+
+  values
+}
+
+fn series(values: [Int]) -> Series { series_of(:ordinary, daily(values)) }
+fn trend(values: [Int]) -> Trend { series(values).trend else panic("there are enough nights") }
+
+// Returns what's found in each of 50 years whose nights vary by `percent`.
+fn findings(stretches: [(Int, Int)], percent: Int) -> List<Finding> {
+  List.filled_by(50, seed => finding_of(series(noisy(levels(stretches), percent, seed))))
+}
+
+test "the finding depends only on the first level and the last" (stages: Stages, scale: Scale) {
+  values = values_of(stages, scale)
+  if values.size < 10 { return }
+  (first, last) = (values[0], values[values.size - 1])
+  if is_apart(first, last) {
+    expect finding_of(series(values)) == if last > first { Finding.slower } else { :faster }
+    expect trend(values).lasting_change() == last - first
+  } else {
+    expect finding_of(series(values)) == :steady
+  }
+}
+
+test "a noisy job that was partly mended is slower" {
+  found = findings([(67, 60), (67, 90), (67, 72)], 10)
+  expect not found.has(:faster) and found.count(finding => finding == :slower) >= 48
+}
+
+test "noise doesn't pass for a change in a job that came back" {
+  found = findings([(12, 300), (12, 500), (12, 300)], 4)
+  expect found.count(finding => finding == :steady) >= 49
+}
