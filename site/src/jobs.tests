@@ -57,3 +57,9 @@ test "a job in a long list can be found by name" {
   test_tabs.wait(1s)
   expect tab.texts(css(".jobs td button")) == ["Job 19", "Job 29", "Job 9"]
 }
+
+// Stages of five nights are taken for steep creep, whose line overshoots.
+test "a level that's fitted below zero keeps its sign, and doesn't read as a rise" {
+  tab = open_with(wednesdays("Ledger", 20, week => [2, 120, 60, 45, 2][week / 5]))
+  expect tab.has_text(css(".jobs tbody"), "−5 min 28 s")
+}

@@ -76,3 +76,12 @@ test "with no finished night, there's no verdict and no chart" {
   expect tab.has_text(css(".margins"), "No night finished")
     and tab.count(css(".margins .plot")) == 0
 }
+
+test "a margin that has used up what a fix won is still said to be shrinking" {
+  tab = open_with(
+    wednesdays("Ledger", 22, week => 300 + 7 * week - if week < 18 { 0 } else { 245 }, weeks: 36),
+    bank_zone: "UTC",
+  )
+  expect tab.texts(css(".headline p"))
+    == ["The trend has gone from 4 h to 4 h, and is shrinking by 30 min a month."]
+}

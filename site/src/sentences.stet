@@ -2,7 +2,7 @@
 import ./rules/hours { Hours }
 import ./rules/margins { Outlook, outlook_of }
 import ./rules/nights { Night }
-import ./rules/trends { Creep, Series, Shift, Spell, fewest_for_trend }
+import ./rules/trends { Creep, Series, Shift, Spell, Trend, fewest_for_trend }
 import ./rules/verdicts { Pace, Verdict, fewest_peers }
 import ./words { date_text, length_text, margin_text, month_text, signed_text }
 
@@ -67,14 +67,19 @@ pub fn headline(pressing: Series?) -> Text {
   }
 }
 
+fn ends_text(trend: Trend) -> Text {
+  "from {signed_text(trend.first_level())} to {signed_text(trend.last_level())}"
+}
+
 pub fn margin_story(pressing: Series?) -> Text {
   trend = pressing?.trend else return "It takes {fewest_for_trend} finished nights of one kind."
-  if not trend.has_changed() { return "It shows no lasting change." }
-  change = "The trend has gone from {signed_text(trend.first_level())} to {signed_text(trend.last_level())}"
+  change = "The trend has gone {ends_text(trend)}"
   if trend.ongoing_rate() is some(rate) and rate < 0 {
     "{change}, and is shrinking by {length_text(rate)} a month."
-  } else {
+  } else if trend.has_changed() {
     "{change}, and isn't creeping down now."
+  } else {
+    "It shows no lasting change."
   }
 }
 
@@ -113,6 +118,7 @@ pub fn job_story(series: Series) -> Text {
     else return "It takes {fewest_for_trend} nights to show a trend, and this has {series.measures.size}."
   var story = trend.shifts.map(shift => shift_text(shift))
   if trend.creep is some(creep) { story.push(creep_text(creep)) }
+  if story.is_empty() and trend.has_changed() { story.push("It has gone {ends_text(trend)}.") }
   story.append(trend.spells.map(spell => spell_text(spell)))
   if story.is_empty() {
     "No lasting change. It takes about {length_text(trend.last_level())}."

@@ -39,3 +39,9 @@ test "a job that ended where it began is steady" {
   expect what_changed(tab).is_empty() and jobs_worse(tab) == "0"
   expect margin(tab) == "It shows no lasting change."
 }
+
+test "a change with no shift to date it is still told" {
+  tab = open_stages([60, 120, 65, 130, 70])
+  expect what_changed(tab) == ["Ledger", "Slower", "+10 min"]
+  expect tab.has_text(css(".stories"), "It has gone from 1 h to 1 h 10 min.")
+}

@@ -61,3 +61,10 @@ test "noise doesn't pass for a change in a job that came back" {
   found = findings([(12, 300), (12, 500), (12, 300)], 4)
   expect found.count(finding => finding == :steady) >= 49
 }
+
+test "a slow week that has only just ended doesn't count toward the change" {
+  seed = each(0..10)
+  expect not trend(noisy(levels([(50, 30), (8, 50), (3, 30)]), 4, seed)).has_changed()
+  slower = trend(noisy(levels([(50, 60), (50, 90), (8, 180), (3, 90)]), 4, seed))
+  expect 25 * 60 < slower.lasting_change() < 35 * 60
+}

@@ -1,4 +1,6 @@
 // Tells the steps that lasted from those that were undone.
+import ./course { Course }
+import ./stats { median }
 import ./steps { Step, least_change, shortest_level }
 
 // A stretch at another level, after which the series went back to where it had been.
@@ -58,4 +60,19 @@ pub fn sort_out(steps: [Step], values: [Int]) -> Changes {
   }
 
   changes
+}
+
+// Returns a night at the level where the series has settled. That's its last, unless the last step
+// wasn't for good and has been undone too recently for the search to see.
+pub fn settled_night(course: Course, changes: Changes) -> Int {
+  last = course.values.size - 1
+  step = course.steps.last() else return last
+  if changes.shifts.has(step) or changes.spells.any(spell => spell.end == step) { return last }
+  latest = median(course.values.last_items(shortest_level))
+  fitted = median(course.levels.last_items(shortest_level))
+  if (latest - fitted).abs() <= (latest - step.before).abs() { return last }
+
+  // Such a return can be fitted as steep creep, which bends the levels just ahead of the step.
+  earlier = List.filled_by(step.at, night => night)
+  earlier.min_by(night => (course.levels[night] - step.before).abs()) else last
 }

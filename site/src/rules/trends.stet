@@ -1,9 +1,10 @@
 // What happened to one duration over the nights of one kind.
 import time { Date }
 import ./calendar { Kind }
+import ./course { Course }
 import ./creep { fit_creep }
-import ./shifts { sort_out }
-import ./steps { Step, find_steps }
+import ./shifts { settled_night, sort_out }
+import ./steps { Step, find_steps, least_change }
 import ./verdicts { Measure }
 
 pub const fewest_for_trend = 10
@@ -18,17 +19,22 @@ pub data Creep { from: Date, to: Date, rise: Int, is_ongoing: Bool }
 
 pub fn Creep.per_month(self) -> Int { @rise * 365 / (12 * time.days_between(@from, @to)) }
 
-// `levels` has the underlying level on each night, without the noise.
-pub data Trend { shifts: List<Shift>, spells: List<Spell>, creep: Creep?, levels: List<Int> }
-  where not levels.is_empty()
+// `levels` has the underlying level on each night, without the noise, and ends at the level where
+// the series has settled. `doubt` is the gap that noise alone could put between its two ends.
+pub data Trend {
+  shifts: List<Shift>,
+  spells: List<Spell>,
+  creep: Creep?,
+  levels: List<Int>,
+  doubt: Int,
+} where not levels.is_empty()
 
 pub fn Trend.first_level(self) -> Int { @levels[0] }
 pub fn Trend.last_level(self) -> Int { @levels[@levels.size - 1] }
-pub fn Trend.has_changed(self) -> Bool { not @shifts.is_empty() or @creep is not none }
+pub fn Trend.lasting_change(self) -> Int { @last_level() - @first_level() }
 
-// Returns the seconds that the shifts and the creep add up to.
-pub fn Trend.lasting_change(self) -> Int {
-  @shifts.sum(shift => shift.after - shift.before) + (@creep?.rise else 0)
+pub fn Trend.has_changed(self) -> Bool {
+  @lasting_change().abs() >= max(least_change(@first_level()), @doubt)
 }
 
 // Returns the seconds that the level moves each month, or none if it isn't creeping any more.
@@ -49,6 +55,8 @@ fn trend_of(measures: [Measure]) -> Trend {
   changes = sort_out(found, values)
   days = measures.map(measure => Int(measure.date.day_number()))
   fit = fit_creep(days, values, found.map(step => step.at))
+  course = Course { values, steps: found, levels: fit.levels }
+  settled = settled_night(course, changes)
   Trend {
     shifts: changes.shifts.map(step => shift_at(step, measures)),
     spells: changes.spells.map(spell => Spell {
@@ -62,7 +70,8 @@ fn trend_of(measures: [Measure]) -> Trend {
       rise: ramp.rise,
       is_ongoing: ramp.to == measures.size - 1,
     }),
-    levels: fit.levels,
+    levels: fit.levels[..values.size - 1].list() + [fit.levels[settled]],
+    doubt: course.doubt(0, settled),
   }
 }
 

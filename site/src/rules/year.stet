@@ -29,6 +29,11 @@ pub fn finding_of(series: Series) -> Finding {
     is_a_change(known.first_level(), known.first_level() - known.last_level())
   }
 
+  claim if series.trend is some(known) and result == :steady {
+    gap = (known.last_level() - known.first_level()).abs()
+    not is_a_change(known.first_level(), gap) or gap < known.doubt
+  }
+
   trend = series.trend else return :too_few
   if trend.creep is some(creep) and creep.is_ongoing and creep.rise > 0 { return :creeping }
   if not trend.has_changed() { return :steady }

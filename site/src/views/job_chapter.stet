@@ -5,7 +5,7 @@ import ../drawing/plot { frame_for }
 import ../rules/year { Finding, Job, finding_of }
 import ../sentences { job_story }
 import ../state
-import ../words { date_text, length_text }
+import ../words { date_text, signed_text }
 import ./chart { Chart }
 
 pub view Jobs() {
@@ -45,7 +45,7 @@ fn row_for(job: Job) -> JobRow {
   }
 }
 
-fn length_cell(seconds: Int?) -> Text { length_text(seconds else return "–") }
+fn length_cell(seconds: Int?) -> Text { signed_text(seconds else return "–") }
 
 fn choose(job: Str) {
   state.chart(job)

@@ -1,0 +1,21 @@
+// The levels that a series passed through, and how well its nights tell two of them apart.
+import ./stats { median }
+import ./steps { Step }
+
+// `levels` has the underlying level on each night, without the noise.
+pub data Course { values: List<Int>, steps: List<Step>, levels: List<Int> }
+
+// Returns how far each night is from its level, between the steps on either side of this night.
+fn Course.misses_around(self, night: Int) -> List<Int> {
+  from = @steps.last_where(step => step.at <= night)?.at else 0
+  to = @steps.first_where(step => step.at > night)?.at else @values.size
+  List.filled_by(to - from, i => (@values[from + i] - @levels[from + i]).abs())
+}
+
+// Returns the gap that noise alone could put between the levels on these two nights, which is
+// about three standard errors.
+pub fn Course.doubt(self, earlier: Int, later: Int) -> Int {
+  (first, second) = (@misses_around(earlier), @misses_around(later))
+  spread = (1.0 / F64(first.size) + 1.0 / F64(second.size)).sqrt()
+  (6.0 * F64(median(first + second)) * spread).to_int() else panic("a stretch has nights")
+}
