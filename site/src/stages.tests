@@ -13,6 +13,7 @@ fn open_stages(minutes: [Int]) -> BrowserTab {
 
 fn what_changed(tab: BrowserTab) -> List<Text> { tab.texts(css(".findings .job .title > :not(i)")) }
 fn jobs_worse(tab: BrowserTab) -> Text { tab.texts(css(".headline dd"))[3] }
+fn story(tab: BrowserTab) -> Text { tab.texts(css(".stories dd")).join("") }
 fn margin(tab: BrowserTab) -> Text { tab.texts(css(".headline p")).join("") }
 
 test "a job that was partly mended is slower by what it never won back" {
@@ -44,4 +45,38 @@ test "a change with no shift to date it is still told" {
   tab = open_stages([60, 120, 65, 130, 70])
   expect what_changed(tab) == ["Ledger", "Slower", "+10 min"]
   expect tab.has_text(css(".stories"), "It has gone from 1 h to 1 h 10 min.")
+}
+
+test "a job that settled elsewhere has its shifts dated, and didn't go back" {
+  (minutes, told) = each(
+    (
+      [60, 180, 85],
+      "Shifted for good from 1 h to 3 h, first seen on 1 Apr 2026. "
+        + "Shifted for good from 3 h to 1 h 25 min, first seen on 24 Jun 2026.",
+    ),
+    (
+      [60, 120, 66],
+      "Shifted for good from 1 h to 2 h, first seen on 1 Apr 2026. "
+        + "Shifted for good from 2 h to 1 h 6 min, first seen on 24 Jun 2026.",
+    ),
+    ([60, 120, 50], "Shifted for good from 2 h to 50 min, first seen on 24 Jun 2026."),
+    ([60, 20, 90], "Shifted for good from 20 min to 1 h 30 min, first seen on 24 Jun 2026."),
+  )
+  expect story(open_stages(minutes)) == told
+}
+
+test "a job that came back to within the smallest change went back" {
+  expect story(open_stages([60, 120, 65]))
+    == "Ran 1 h longer from 1 Apr 2026 to 17 Jun 2026, and then went back."
+}
+
+test "a spell in stages is one spell, and none of them is a shift" {
+  (minutes, excess) = each(
+    ([60, 120, 90, 60], "1 h longer"),
+    ([60, 30, 45, 60], "30 min shorter"),
+    ([60, 90, 120, 60], "1 h longer"),
+  )
+  tab = open_stages(minutes)
+  expect story(tab) == "Ran up to {excess} from 11 Mar 2026 to 8 Jul 2026, and then went back."
+  expect tab.count(css(".jobs .shift")) == 0
 }
