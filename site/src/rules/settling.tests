@@ -1,6 +1,8 @@
 // Draws jobs that pass through several levels, and holds what's found to the levels that were
 // drawn.
-import ./helpers { daily, levels, noisy }
+import time { Date }
+import ../sentences { job_story }
+import ./helpers { daily, day, levels, noisy }
 import ./trends { Series, Trend, series_of }
 import ./year { Finding, finding_of }
 
@@ -35,6 +37,8 @@ fn values_of(stages: Stages, scale: Scale) -> List<Int> {
 fn series(values: [Int]) -> Series { series_of(:ordinary, daily(values)) }
 fn trend(values: [Int]) -> Trend { series(values).trend else panic("there are enough nights") }
 
+fn night_of(date: Date) -> Int { Int(date.day_number()) - Int(day(0).day_number()) }
+
 // Returns what's found in each of 50 years whose nights vary by `percent`.
 fn findings(stretches: [(Int, Int)], percent: Int) -> List<Finding> {
   List.filled_by(50, seed => finding_of(series(noisy(levels(stretches), percent, seed))))
@@ -50,6 +54,41 @@ test "the finding depends only on the first level and the last" (stages: Stages,
   } else {
     expect finding_of(series(values)) == :steady
   }
+}
+
+test "a spell ends on the first night that's back at the level before it" (
+  stages: Stages,
+  scale: Scale,
+) {
+  values = values_of(stages, scale)
+  if values.size < 10 { return }
+  for spell in trend(values).spells {
+    (first, last) = (night_of(spell.first), night_of(spell.last))
+    expect values[first..last + 1].all(value => is_apart(values[first - 1], value))
+    expect not is_apart(values[first - 1], values[last + 1])
+  }
+}
+
+test "a job never came back from a shift" (stages: Stages, scale: Scale) {
+  values = values_of(stages, scale)
+  if values.size < 10 { return }
+  for shift in trend(values).shifts {
+    expect values[night_of(shift.date)..].all(value => is_apart(shift.before, value))
+  }
+}
+
+test "whatever a job did before it came back is one spell" (stages: Stages, scale: Scale) {
+  home = 90 * scale.seconds
+  away = values_of(stages, scale).filter(value => is_apart(home, value) and is_apart(value, home))
+  if away.is_empty() { return }
+  found = trend(List.filled(8, home) + away + List.filled(8, home))
+  expect found.shifts.is_empty()
+  expect found.spells.map(spell => (spell.first, spell.last)) == [(day(8), day(7 + away.size))]
+}
+
+test "a noisy job that plainly settled elsewhere isn't said to have gone back" {
+  values = noisy(levels([(60, 60), (60, each(90, 120, 180)), (60, 72)]), each(4, 10), each(0..10))
+  expect not job_story(series(values)).contains("went back")
 }
 
 test "a noisy job that was partly mended is slower" {
