@@ -108,8 +108,11 @@ fn creep_text(creep: Creep) -> Text {
 }
 
 fn spell_text(spell: Spell) -> Text {
-  excess = "{length_text(spell.excess)} {if spell.excess > 0 { "longer" } else { "shorter" }}"
-  "Ran {excess} from {date_text(spell.first)} to {date_text(spell.last)}, and then went back."
+  amount = "{if spell.had_stages { "up to " } else { "" }}{length_text(spell.excess)}"
+  direction = if spell.excess > 0 { "longer" } else { "shorter" }
+  ran = "Ran {amount} {direction} from {date_text(spell.first)} to {date_text(spell.last)}"
+  if spell.went_back { return "{ran}, and then went back." }
+  "{ran}. The nights vary too much to tell whether a change is left."
 }
 
 // Tells what happened to a job on one kind of night.

@@ -80,3 +80,13 @@ test "a spell in stages is one spell, and none of them is a shift" {
   expect story(tab) == "Ran up to {excess} from 11 Mar 2026 to 8 Jul 2026, and then went back."
   expect tab.count(css(".jobs .shift")) == 0
 }
+
+// The stages' medians are 60 and 68 minutes, and a typical night is five minutes from those.
+test "where noise hides what a spell left, the job is steady but isn't said to have gone back" {
+  minutes = List.filled_by(36, week => [60, 120, 68][week / 12] + [-5, 0, 5][week % 3])
+  tab = open_stages(minutes)
+  expect table_rows(tab, ".jobs") == ["Ledger | Steady | 1 h | 1 h 8 min | 0"]
+  expect story(tab)
+    == "Ran 1 h longer from 1 Apr 2026 to 17 Jun 2026. "
+      + "The nights vary too much to tell whether a change is left."
+}

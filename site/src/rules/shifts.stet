@@ -1,16 +1,33 @@
 // Tells the steps that lasted from those that were undone.
 import ./course { Course }
 import ./stats { median }
-import ./steps { Step, least_change, shortest_level }
+import ./steps { Step, is_a_change, least_change, shortest_level }
 
-// A stretch at another level, after which the series went back to where it had been.
-pub data Spell { start: Step, end: Step }
+// A stretch at other levels, each of which begins with one of `stages`. It ends where the series
+// can't be told from its level before. If noise leaves room for doubt, `went_back` is false.
+pub data Spell { stages: List<Step>, end: Step, went_back: Bool } where not stages.is_empty()
+
+pub fn Spell.start(self) -> Step { @stages[0] }
+
+// Returns the furthest that it got from the level before.
+pub fn Spell.excess(self) -> Int {
+  @stages.map(step => step.after - @start().before).max_by(gap => gap.abs()) else 0
+}
 
 pub data Changes { shifts: List<Step> = [], spells: List<Spell> = [] }
 
-fn is_undone_by(step: Step, next: Step) -> Bool {
-  remainder = (step.jump() + next.jump()).abs()
-  (step.jump() > 0) != (next.jump() > 0) and remainder < max(step.threshold, step.jump().abs() / 4)
+// Returns the spell that the first of `steps` begins, or none if the series never came back.
+fn spell_from(steps: [Step], course: Course) -> Spell? {
+  eve = steps[0].at - 1
+  least = least_change(course.levels[eve])
+  for i in 1..steps.size {
+    remainder = (course.levels[steps[i].at] - course.levels[eve]).abs()
+    if remainder < max(least, course.doubt(eve, steps[i].at)) {
+      return Spell { stages: steps[..i].list(), end: steps[i], went_back: remainder < least }
+    }
+  }
+
+  none
 }
 
 fn is_clear_of_old_level(step: Step, value: Int) -> Bool {
@@ -45,16 +62,23 @@ spec fn count_moved(step: Step, values: [Int]) -> Int {
   })
 }
 
-pub fn sort_out(steps: [Step], values: [Int]) -> Changes {
-  claim every shift in result.shifts { is_for_good(shift, values) }
+spec fn is_back(spell: Spell, levels: [Int]) -> Bool {
+  before = levels.get(spell.stages[0].at - 1) else return false
+  after = levels.get(spell.end.at) else return false
+  not is_a_change(before, (after - before).abs())
+}
+
+pub fn sort_out(course: Course) -> Changes {
+  claim every shift in result.shifts { is_for_good(shift, course.values) }
+  claim every spell in result.spells { spell.went_back == is_back(spell, course.levels) }
 
   var changes = Changes {}, i = 0
-  while i < steps.size {
-    if i + 1 < steps.size and is_undone_by(steps[i], steps[i + 1]) {
-      changes.spells.push(Spell { start: steps[i], end: steps[i + 1] })
-      i += 2
+  while i < course.steps.size {
+    if spell_from(course.steps[i..], course) is some(spell) {
+      i += spell.stages.size + 1
+      changes.spells.push(spell)
     } else {
-      if has_lasted(steps[i], values) { changes.shifts.push(steps[i]) }
+      if has_lasted(course.steps[i], course.values) { changes.shifts.push(course.steps[i]) }
       i += 1
     }
   }

@@ -1,7 +1,13 @@
+import ./creep { fit_creep }
 import ./helpers { levels, noisy }
 import ./steps { find_steps }
 
-fn changes_in(values: [Int]) -> Changes { sort_out(find_steps(values), values) }
+fn changes_in(values: [Int]) -> Changes {
+  steps = find_steps(values)
+  fit = fit_creep(List.filled_by(values.size, day => day), values, steps.map(step => step.at))
+  sort_out(Course { values, steps, levels: fit.levels })
+}
+
 fn shifts_in(values: [Int]) -> List<Int> { changes_in(values).shifts.map(shift => shift.at) }
 
 test "a shift is found on its very night, with the levels on each side" {
@@ -21,7 +27,7 @@ test "a slow spell that ended is not a shift, and nor is its end" {
   length = each(7, 12, 40, 140)
   changes = changes_in(noisy(levels([(50, 30), (length, 50), (15, 30)]), 4, each(0..10)))
   expect changes.shifts.is_empty()
-  expect changes.spells.map(spell => (spell.start.at, spell.end.at)) == [(50, 50 + length)]
+  expect changes.spells.map(spell => (spell.start().at, spell.end.at)) == [(50, 50 + length)]
 }
 
 test "a spell that barely stands out from the noise leaves no shift behind" {

@@ -12,8 +12,9 @@ pub const fewest_for_trend = 10
 // `date` is the first night of this kind that was at the new level.
 pub data Shift { key date: Date, before: Int, after: Int }
 
-// It covers `first` to `last`, including both.
-pub data Spell { key first: Date, last: Date, excess: Int }
+// It covers `first` to `last`, including both. `excess` is the furthest that it got from the level
+// before. If `went_back` is false, it ended near that level, but noise hides how near.
+pub data Spell { key first: Date, last: Date, excess: Int, had_stages: Bool, went_back: Bool }
 
 pub data Creep { from: Date, to: Date, rise: Int, is_ongoing: Bool }
 
@@ -52,17 +53,19 @@ fn shift_at(step: Step, measures: [Measure]) -> Shift {
 fn trend_of(measures: [Measure]) -> Trend {
   values = measures.map(measure => measure.seconds)
   found = find_steps(values)
-  changes = sort_out(found, values)
   days = measures.map(measure => Int(measure.date.day_number()))
   fit = fit_creep(days, values, found.map(step => step.at))
   course = Course { values, steps: found, levels: fit.levels }
+  changes = sort_out(course)
   settled = settled_night(course, changes)
   Trend {
     shifts: changes.shifts.map(step => shift_at(step, measures)),
     spells: changes.spells.map(spell => Spell {
-      first: measures[spell.start.at].date,
+      first: measures[spell.start().at].date,
       last: measures[spell.end.at - 1].date,
-      excess: spell.start.jump(),
+      excess: spell.excess(),
+      had_stages: spell.stages.size > 1,
+      went_back: spell.went_back,
     }),
     creep: fit.ramp.map(ramp => Creep {
       from: measures[ramp.from].date,

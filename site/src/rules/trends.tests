@@ -51,7 +51,8 @@ test "a shift on top of creep leaves both" {
 
 test "a spell is dated by its first and last nights" {
   found = trend(levels([(30, 30), (10, 45), (30, 30)]))
-  expect found.spells == [Spell { first: day(30), last: day(39), excess: 900 }]
+  expect found.spells
+    == [Spell { first: day(30), last: day(39), excess: 900, had_stages: false, went_back: true }]
   expect not found.has_changed()
 }
 
@@ -81,4 +82,11 @@ test "long month ends don't disturb the ordinary nights" {
 test "any series has a level for each night" (first: [i16; 10], rest: List<i16>) {
   values = (first.list() + rest).map(value => Int(value))
   expect trend(values).levels.size == values.size
+}
+
+test "a short spell on top of creep is still a spell" {
+  found = trend(rising(60, 3000, 10) + rising(12, 5400, 10) + rising(60, 3720, 10))
+  expect found.shifts.is_empty() and found.ongoing_rate() is not none
+  expect found.spells.map(spell => (spell.first, spell.last, spell.went_back))
+    == [(day(60), day(71), true)]
 }
