@@ -90,3 +90,8 @@ test "where noise hides what a spell left, the job is steady but isn't said to h
     == "Ran 1 h longer from 1 Apr 2026 to 17 Jun 2026. "
       + "The nights vary too much to tell whether a change is left."
 }
+
+test "a bad release that lasted six nights doesn't hide what it left behind" {
+  tab = open_stages([60, 60, 180, 85, 85, 85])
+  expect table_rows(tab, ".jobs") == ["Ledger | Slower | 1 h | 1 h 25 min | 0"]
+}
