@@ -3,6 +3,7 @@
 import time { Date }
 import ../sentences { job_story }
 import ./helpers { daily, day, levels, noisy }
+import ./steps { shortest_level }
 import ./trends { Series, Trend, series_of }
 import ./year { Finding, finding_of }
 
@@ -106,4 +107,13 @@ test "a slow week that has only just ended doesn't count toward the change" {
   expect not trend(noisy(levels([(50, 30), (8, 50), (3, 30)]), 4, seed)).has_changed()
   slower = trend(noisy(levels([(50, 60), (50, 90), (8, 180), (3, 90)]), 4, seed))
   expect 25 * 60 < slower.lasting_change() < 35 * 60
+}
+
+test "no level in between, however briefly it held, hides a change" (during: Units, after: Units) {
+  (first, middle, last) = (90 * 60, during * 60, after * 60)
+  if not (is_apart(first, middle) and is_apart(middle, last) and is_apart(first, last)) { return }
+  for nights in shortest_level..=14 {
+    found = finding_of(series(levels([(12, 90), (nights, during), (18, after)])))
+    expect found == if last > first { Finding.slower } else { :faster }
+  }
 }
