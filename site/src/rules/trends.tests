@@ -59,7 +59,6 @@ test "a spell is dated by its first and last nights" {
 test "a few bad nights don't raise a steady job's level" {
   expect trend(levels([(5, 30), (4, 90), (5, 30)])).last_level() == 1800
 
-  // Six nights are too few to be told as a spell.
   found = trend(levels([(10, 30), (6, 55), (9, 30)]))
   expect found.last_level() == 1800 and not found.has_changed()
 }
