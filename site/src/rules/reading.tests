@@ -74,3 +74,37 @@ test "no text makes the reader panic" (text: Text) {
   reading = read(text)
   expect reading.runs.size + reading.problems.size <= text.lines().size
 }
+
+table Heading | text: Str {
+  status      | "status"
+  state       | "State"
+  job_status  | "Job Status"
+  run_status  | "RUN_STATUS"
+  exit_status | "last-exit-status"
+  one_word    | "JobStatus"
+  status_code | "Status Code"
+  remark      | "remark"
+}
+
+table Entry | text: Str {
+  blank     | ""
+  ok        | "ok"
+  failed    | "failed"
+  abend     | "ABEND"
+  other     | "x"
+}
+
+test "a failure in any column is read as one, or else the reader says more" (
+  columns: List<(Heading, Entry)>,
+  marked: Heading,
+  place: u8,
+) {
+  var extra = columns.first_items(3).list()
+  extra.insert(Int(place) % (extra.size + 1), (marked, :failed))
+  reading = read("""
+    job,start,end,{extra.map(column => column.0.text).join(",")}
+    A,2026-01-05 20:00,2026-01-05 21:00,{extra.map(column => column.1.text).join(",")}
+    """)
+  has_more_to_say = reading != Reading { runs: reading.runs }
+  expect reading.runs.any(run => run.has_failed) or has_more_to_say
+}
