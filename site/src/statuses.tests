@@ -32,7 +32,7 @@ test "a column whose name ends in status is the status" {
   expect notices(tab).is_empty()
   tab.click("Stack the nights")
   expect retries(tab) == "1"
-  expect tab.texts(css(".findings .troubled")) == ["Wed 11 Mar 2026didn't finish"]
+  expect tab.texts(css(".findings .troubled")) == ["Wed 11 Mar 2026 didn't finish"]
   expect ledger_on_first_night(tab) == "1 h, after 1 failure"
 }
 
@@ -45,4 +45,13 @@ test "with no status column, the editor says that the lines count as successes" 
   tab.click("Stack the nights")
   expect retries(tab) == "0" and tab.count(css(".alert")) == 0
   expect ledger_on_first_night(tab) == "1 h 20 min"
+}
+
+test "a failure outside the status column isn't passed over in silence" {
+  set_time_limit(120s)
+  tab = editor_with("job,start,end,Result,Exit Status\n{attempts.replace(",failed", ",,failed")}")
+  expect notices(tab) == [
+    "Line 2 counts as a success by its status, though another column says that it failed. So does 1 more.",
+  ]
+  expect not tab.is_disabled("Stack the nights")
 }

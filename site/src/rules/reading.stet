@@ -19,7 +19,17 @@ pub type Fault =
   | duplicate(of_line: Int)
 
 pub data Problem { key line: Int, fault: Fault }
-pub data Reading { runs: List<Run> = [], problems: List<Problem> = [] }
+
+pub data Reading {
+  runs: List<Run> = [],
+  problems: List<Problem> = [],
+
+  // Some run was under a header with no status column, and so counts as a success.
+  lacks_status: Bool = false,
+
+  // These lines count as successes by their status, though another of their columns says otherwise.
+  disputed_lines: List<Int> = [],
+}
 
 pub fn Fault.explanation(self) -> Text {
   match self {
@@ -50,16 +60,23 @@ fn read_header(cells: [Text]) -> Columns? {
     end: try names.find_where(
       name => name is "end" | "ended" | "end time" | "ended at" | "finished"
     ),
-    status: names.find_where(name => name is "status" | "result" | "outcome" | "state"),
+    status: names.find_where(name => name is "status" | "result" | "outcome" | "state")
+      else names.find_where(name => " {name.trim()}".ends_with(" status")),
   }
 }
 
-fn is_failure(status: Str) -> Bool fails Fault {
+// Returns none if this isn't a known status.
+fn is_failure(status: Str) -> Bool? {
   match plain_name(status) {
     "" | "ok" | "ended ok" | "success" | "succeeded" | "complete" | "completed" | "done" => false
     "failed" | "fail" | "failure" | "ended not ok" | "error" | "abend" | "killed" => true
-    else => fail Fault.bad_status(status)
+    else => none
   }
+}
+
+// A job may well be named "Error", so its name doesn't count.
+fn mentions_failure(cells: [Text], columns: Columns) -> Bool {
+  any i in 0..cells.size { i != columns.job and is_failure(cells[i]) == true }
 }
 
 // Returns each instant that the text could mean. A time with no offset is on the bank's clock.
@@ -91,7 +108,7 @@ fn read_run(cells: [Text], columns: Columns, bank_zone: Zone) -> Run fails Fault
 
   if end - start > longest_run { fail Fault.too_long }
   status = if columns.status is some(column) { cells.get(column) else "" } else { "" }
-  Run { job, start, end, has_failed: is_failure(status) }
+  Run { job, start, end, has_failed: is_failure(status) else fail Fault.bad_status(status) }
 }
 
 // Lines are split one at a time, so that a stray quotation mark can't swallow the lines after it.
@@ -119,6 +136,12 @@ pub fn read_runs(text: Str, bank_zone: Zone) -> Reading {
       run = read_run(cells, columns, bank_zone)
       if first_lines.get((run.job, run.start)) is some(first) { fail Fault.duplicate(first) }
       first_lines[(run.job, run.start)] = index + 1
+      if columns.status is none {
+        reading.lacks_status = true
+      } else if not run.has_failed and mentions_failure(cells, columns) {
+        reading.disputed_lines.push(index + 1)
+      }
+
       reading.runs.push(run)
     } catch fault {
       reading.problems.push(Problem { line: index + 1, fault })

@@ -13,7 +13,39 @@ test "columns are found by name, or else by position" {
     "Status\tEnd_Time\tHost\tJob Name\tStart_Time\nEnded OK\t2026-07-02 00:30\tx\tLedger\t2026-07-01 23:00",
     "\u{feff}job;start;end;note\n\"Ledger\";2026-07-01 23:00:00.250;2026-07-02 00:30;slow\n;;;",
   )
-  expect read(text) == Reading { runs: [ledger] }
+  expect read(text) == Reading { runs: [ledger], lacks_status: text.contains(";note") }
+}
+
+const hour = "A,2026-01-05 20:00,2026-01-05 21:00"
+
+fn failures(text: Str) -> List<Bool> { read(text).runs.map(run => run.has_failed) }
+
+test "a known name is the status, or else the first name whose last word is status" {
+  name = each("Job Status", "RUN_STATUS", "last-exit-status", "Job  Status_")
+  expect failures("job,start,end,{name},Other Status\n{hour},failed,ok") == [true]
+  expect failures("job,start,end,{name},Result\n{hour},ok,failed") == [true]
+  expect faults("job,start,end,{name}\n{hour},running") == [:bad_status("running")]
+}
+
+test "a header's lack of a status is noted just when a run is read under it" {
+  expect read(
+    "job,start,end,{each("JobStatus", "Status Code", "Substatus")}\n{hour},x"
+  ).lacks_status
+  expect read("job,start,end\n{hour}\njob,start,end,status\nB{hour},ok").lacks_status
+  expect not read("job,start,end\nA,soon,later\njob,start,end,status\n{hour},ok").lacks_status
+  expect not read(hour).lacks_status
+}
+
+test "a success that another column calls a failure is noted" {
+  reading = read("""
+    job,start,end,State,Exit Status
+    A,2026-01-05 20:00,2026-01-05 21:00,completed,failed
+    B,2026-01-05 20:00,2026-01-05 21:00,failed,failed
+    Error,2026-01-05 20:00,2026-01-05 21:00,completed,ok
+    C,2026-01-05 20:00,2026-01-05 21:00,,ABEND
+    """)
+  expect reading.runs.map(run => run.has_failed) == [false, true, false, false]
+  expect reading.disputed_lines == [2, 5] and not reading.lacks_status
 }
 
 test "a run across a clock change has its true length" {

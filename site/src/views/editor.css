@@ -21,6 +21,7 @@ label textarea {
 fieldset { display: flex; flex-flow: row wrap; gap: 0.3rem 0.9rem }
 .times { display: grid; grid-template-columns: 1fr 1fr; gap: 0.75rem }
 
+.notice { margin: 0; font-size: 0.85rem }
 .problems p { margin: 0 0 0.2rem; overflow-wrap: anywhere; font-size: 0.85rem }
 .problems { color: var(--alarm) }
 

@@ -134,6 +134,7 @@ view RunsField() {
       "One attempt to a line, split by commas, tabs or semicolons. A time is on the bank's clock, "
       "unless it ends in Z or an offset. The status can be left out."
     </small>
+    <StatusNotices/>
     <div class="problems">
       if @file_problem is some(message) { <p>{message}</p> }
       for problem in @pasted.problems.first_items(problems_listed) {
@@ -144,6 +145,22 @@ view RunsField() {
       }
     </div>
   </uploads.DropZone>
+}
+
+// These leave no line out.
+view StatusNotices() {
+  if @pasted.lacks_status {
+    <p class="notice alert warning" role="status">
+      "Found no status column in a header, so the lines under it all count as successes."
+    </p>
+  }
+  if @pasted.disputed_lines.first() is some(line) {
+    others = @pasted.disputed_lines.size - 1
+    <p class="notice alert warning" role="status">
+      "Line {line} counts as a success by its status, though another column says that it failed."
+      if others > 0 { " So {if others == 1 { "does" } else { "do" }} {others.with_commas()} more." }
+    </p>
+  }
 }
 
 view CalendarFields() {
