@@ -1,5 +1,4 @@
-// Draws jobs that pass through several levels, and holds what's found to the levels that were
-// drawn.
+// Draws jobs that pass through several levels, and holds what's found to those levels.
 import time { Date }
 import ../sentences { job_story }
 import ./helpers { daily, day, levels, noisy }
@@ -12,8 +11,7 @@ type Units = Int where 40 <= it <= 140
 data Stage { nights: Nights, units: Units }
 type Stages = List<Stage> where 1 <= it.size <= 6
 
-// The smallest change is a minute for a short job, a tenth for most, and ten minutes for a long
-// one.
+// The smallest change is a minute for short jobs, a tenth for most, and ten minutes for long ones.
 table Scale | seconds: Int {
   short     | 6
   usual     | 60

@@ -17,6 +17,7 @@ pub fn Step.jump(self) -> Int { @after - @before }
 // under one.
 pub fn least_change(level: Int) -> Int { (level.abs() / 10).clamp(60, 600) }
 
+// This is what claims mean by a change, in seconds.
 pub spec fn is_a_change(level: Int, gap: Int) -> Bool {
   gap >= 60 and (gap >= 600 or gap >= level.abs() / 10)
 }
