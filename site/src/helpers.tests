@@ -9,11 +9,7 @@ import ./rules/source { Source }
 // 07:00.
 pub fn open_with(runs: Str, holidays: Str = "", bank_zone: Str = "Europe/London") -> BrowserTab {
   tab = open_blank_tab()
-  tab.store(:local, "source", json.encode(Source {
-    runs,
-    calendar: holidays,
-    zone: bank_zone,
-  }))
+  tab.store(:local, "source", json.encode(Source { runs, calendar: holidays, zone: bank_zone }))
 
   tab.visit("/")
   tab

@@ -158,7 +158,9 @@ view StatusNotices() {
     others = @pasted.disputed_lines.size - 1
     <p class="notice alert warning" role="status">
       "Line {line} counts as a success by its status, though another column says that it failed."
-      if others > 0 { " So {if others == 1 { "does" } else { "do" }} {others.with_commas()} more." }
+      if others > 0 {
+        " So {if others == 1 { "does" } else { "do" }} {others.with_commas()} more."
+      }
     </p>
   }
 }
