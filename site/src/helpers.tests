@@ -1,8 +1,9 @@
 // Helpers for the page tests.
 import json
 import test_tabs { BrowserTab, css, open_blank_tab }
+import time { Date }
 import zone
-import ./rules/helpers { utc }
+import ./rules/helpers { on, utc }
 import ./rules/source { Source }
 
 // Opens the page on these runs, as if they had been pasted on an earlier visit. The bank opens at
@@ -29,6 +30,18 @@ pub fn wednesdays(job: Str, hour: Int, minutes: fn(Int) -> Int, weeks: Int = 25)
     .filled_by(weeks, week => {
       start = utc("2026-01-07 00:00") + 168h * week + 1h * hour
       "{job},{zone.format("%F %R", start)},{zone.format("%F %R", start + 1m * minutes(week))}\n"
+    })
+    .join("")
+}
+
+// Returns a line for each of the 261 weekdays of 2026. The job starts at 22:00 UTC.
+pub fn weekdays(job: Str, minutes: fn(Date) -> Int) -> Text {
+  on("2026-01-01")
+    .through(on("2026-12-31"))
+    .filter(date => date.weekday() <= 5)
+    .map(date => {
+      start = date.start_of_day() + 22h
+      "{job},{start},{start + 1m * minutes(date)}\n"
     })
     .join("")
 }
