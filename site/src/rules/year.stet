@@ -41,7 +41,24 @@ pub fn finding_of(series: Series) -> Finding {
 }
 
 // `history` has each night on which the job finished, and `series` has the same nights by kind.
-pub data Job { key name: Text, history: List<Measure>, series: List<Series>, retries: Int }
+pub type Job {
+  pub readonly key name: Text,
+  pub readonly history: List<Measure>,
+  pub readonly series: List<Series>,
+  pub readonly retries: Int,
+}
+  // "At first" and "Now" are never shorter than the shortest night of that kind, or longer than the
+  // longest.
+  claim every one in @series {
+    if one.trend is some(trend) {
+      is_among(trend.first_level(), one.measures) and is_among(trend.last_level(), one.measures)
+    }
+  }
+
+spec fn is_among(level: Int, nights: [Measure]) -> Bool {
+  (any night in nights { night.seconds <= level })
+    and (any night in nights { night.seconds >= level })
+}
 
 // A job is summed up by a kind of night on which it got worse, or failing that one on which it
 // changed. Among those, the kind with the most nights dates a change best.
