@@ -59,7 +59,7 @@ test "a job in a long list can be found by name" {
 }
 
 // Stages of five nights are taken for steep creep, whose line overshoots.
-test "a level that's fitted below zero keeps its sign, and doesn't read as a rise" {
+test "a level that's fitted below zero is held to the shortest night" {
   tab = open_with(wednesdays("Ledger", 20, week => [2, 120, 60, 45, 2][week / 5]))
-  expect tab.has_text(css(".jobs tbody"), "−5 min 28 s")
+  expect table_rows(tab, ".jobs") == ["Ledger | Steady | 2 min | 2 min | 0"]
 }

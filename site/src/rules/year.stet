@@ -6,7 +6,7 @@ import ./nights { Night, gather_nights }
 import ./reading { read_runs }
 import ./source { Source }
 import ./steps { is_a_change }
-import ./trends { Series, series_by_kind }
+import ./trends { Series, Trend, series_by_kind }
 import ./verdicts { Measure, Verdict, judge }
 
 // These are in the order that they need attention.
@@ -77,10 +77,21 @@ fn measure_of(night: Night, seconds: Int) -> Measure {
   Measure { date: night.date, kind: night.kind, seconds }
 }
 
+// A fitted line can run past every night, to a time that the job never took.
+fn held_to_its_nights(series: Series) -> Series {
+  trend = series.trend else return series
+  values = series.measures.map(measure => measure.seconds)
+  shortest = values.min() else panic("a trend has nights")
+  longest = values.max() else panic("a trend has nights")
+  levels = trend.levels.map(level => level.clamp(shortest, longest))
+  Series { ..series, trend: Trend { ..trend, levels } }
+}
+
 fn job_named(name: Str, nights: [Night]) -> Job {
   history = nights.filter_map(night => measure_of(night, try night.job(name)?.seconds()))
   retries = nights.sum(night => night.job(name)?.retries() else 0)
-  Job { name, series: series_by_kind(history), history, retries }
+  series = series_by_kind(history).map(one => held_to_its_nights(one))
+  Job { name, series, history, retries }
 }
 
 // The jobs that need attention come first, and the rest are in the order that they were first run.
