@@ -1,0 +1,111 @@
+// Draws jobs that jump away from a level and back, and holds what's found to that level.
+import ./helpers { daily, day, levels, noisy }
+import ./margins { outlook_of }
+import ./trends { Series, Trend, series_of }
+import ./year { finding_of }
+
+type Level = Int where 120 <= it <= 18_000
+type Seconds = Int where 1 <= it <= 28_800
+type Beside = Int where 1 <= it <= 30
+type Brief = List<Seconds> where 1 <= it.size <= 4
+
+fn smallest_change(level: Int) -> Int { max(60, min(level / 10, 600)) }
+
+// A time that's too near the level is moved just far enough to be a change.
+fn away_from(level: Int, seconds: Int) -> Int {
+  least = smallest_change(level)
+  if (seconds - level).abs() >= least { return seconds }
+  if seconds < level { level - least } else { level + least }
+}
+
+fn series(values: [Int]) -> Series { series_of(:ordinary, daily(values)) }
+fn trend(values: [Int]) -> Trend { series(values).trend else panic("there are enough nights") }
+
+// The job starts nine hours before opening time.
+fn margins(values: [Int]) -> List<Int> { values.map(seconds => 32_400 - seconds) }
+
+fn expect_nothing_lasted(values: [Int]) {
+  expect finding_of(series(values)) == :steady
+  expect outlook_of(series(margins(values))) == :holding
+  for nights in [values.list(), margins(values)] {
+    found = trend(nights)
+    expect found.creep is none and found.shifts.is_empty()
+    expect (found.first_level(), found.last_level()) == (nights[0], nights[nights.size - 1])
+  }
+}
+
+// Returns how many of 50 years, whose nights vary by 4%, are steady with no creep and no shift.
+fn quiet_years(stretches: [(Int, Int)]) -> Int {
+  List
+    .filled_by(50, seed => trend(noisy(levels(stretches), 4, seed)))
+    .count(found => found.creep is none and found.shifts.is_empty() and not found.has_changed())
+}
+
+test "a spell of under five nights leaves nothing behind" (
+  level: Level,
+  before: Beside,
+  during: Brief,
+  after: Beside,
+) {
+  away = during.map(seconds => away_from(level, seconds))
+  values = List.filled(before, Int(level)) + away + List.filled(after, Int(level))
+  if values.size >= 10 { expect_nothing_lasted(values) }
+}
+
+test "nor does it anywhere in a year of month ends" {
+  (length, minutes) = (each(1..=4), each(20, 54, 66, 180))
+  for before in 1..12 - length {
+    expect_nothing_lasted(levels([(before, 60), (length, minutes), (12 - before - length, 60)]))
+  }
+}
+
+test "nor do two of them, however few nights are between" {
+  (first, second, minutes) = (each(1..=4), each(1..=4), each(20, 180))
+  for before in 1..11 - first - second {
+    for between in 1..12 - first - second - before {
+      after = 12 - before - first - between - second
+      expect_nothing_lasted(levels([
+        (before, 60),
+        (first, 180),
+        (between, 60),
+        (second, minutes),
+        (after, 60),
+      ]))
+    }
+  }
+}
+
+test "a brief spell is over if it ends less than the smallest change from its level" {
+  before = each(1..=9)
+  expect_nothing_lasted(levels([(before, 60), (2, 180), (10 - before, each(55, 65))]))
+  expect trend(levels([(5, 60), (2, 180), (5, 66)])).has_changed()
+}
+
+test "a brief spell is over even if the latest night is slow again" {
+  expect not trend(levels([(7, 60), (3, 180), (1, 60), (1, 180)])).has_changed()
+}
+
+test "the nights between slow ones aren't taken for the spells" {
+  expect trend(levels([(1, 180), (2, 60), (1, 180), (8, 60)])).last_level() == 3600
+  weekly = trend(levels([(1, 180), (3, 60)]).repeat(20) + levels([(1, 180)]))
+  expect (weekly.first_level(), weekly.last_level()) == (3600, 3600)
+}
+
+test "a brief spell doesn't hide a shift, or move it" {
+  found = trend(levels([(6, 60), (3, 90), (2, each(30, 180)), (1, 90)]))
+  expect found.shifts.map(shift => shift.date) == [day(6)] and found.creep is none
+  expect (found.first_level(), found.last_level()) == (3600, 5400)
+}
+
+test "a brief spell doesn't hide creep, or steepen it" {
+  (from, length) = (each(1..=8), each(1..=3))
+  found =
+    trend(List.filled_by(12, i => 3600 + 60 * i + if from <= i < from + length { 7200 } else { 0 }))
+  expect found.ongoing_rate() == 60 * 365 / 12 and found.shifts.is_empty()
+  expect (found.first_level(), found.last_level()) == (3600, 4260)
+}
+
+test "a brief spell is seen through noise" {
+  (before, length) = each((1, 2), (9, 2), (7, 4), (3, 3))
+  expect quiet_years([(before, 60), (length, each(20, 180)), (12 - before - length, 60)]) >= 48
+}
