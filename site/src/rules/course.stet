@@ -2,13 +2,14 @@
 import ./stats { median }
 import ./steps { Step }
 
-// `levels` has the underlying level on each night, without the noise.
-pub data Course { values: List<Int>, steps: List<Step>, levels: List<Int> }
+// `levels` has the underlying level on each night, without the noise. It's measured afresh from
+// each of `cuts`, which include the steps.
+pub data Course { values: List<Int>, steps: List<Step>, cuts: List<Int>, levels: List<Int> }
 
-// Returns how far each night is from its level, between the steps on either side of this night.
+// Returns how far each night is from its level, between the cuts on either side of this night.
 fn Course.misses_around(self, night: Int) -> List<Int> {
-  from = @steps.last_where(step => step.at <= night)?.at else 0
-  to = @steps.first_where(step => step.at > night)?.at else @values.size
+  from = @cuts.last_where(cut => cut <= night) else 0
+  to = @cuts.first_where(cut => cut > night) else @values.size
   List.filled_by(to - from, i => (@values[from + i] - @levels[from + i]).abs())
 }
 

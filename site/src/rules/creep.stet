@@ -22,6 +22,7 @@ data Stretch { days: List<Int>, values: List<F64> }
 
 // Pulls each freak night in toward its neighbors, so that it can't tilt the fit.
 fn tamed(values: [Int]) -> List<F64> {
+  if values.size < 3 { return values.map(value => F64(value)) }
   noise = noise_of(values)
   width = 2 * (values.size / 8).clamp(1, 4) + 1
   List.filled_by(values.size, i => {
@@ -44,8 +45,8 @@ fn Stretch.progress(self, first_day: Int, last_day: Int) -> List<F64> {
 
 data Trial { ramp: Ramp, error: F64, certainty: F64 }
 
-// This is a least-squares fit.
-fn try_ramp(stretches: [Stretch], days: [Int], from: Int, to: Int) -> Trial {
+// This is a least-squares fit. There's none if the stretches are too short to show a slope.
+fn try_ramp(stretches: [Stretch], days: [Int], from: Int, to: Int) -> Trial? {
   var xx = 0.0, xy = 0.0, yy = 0.0
   for stretch in stretches {
     level = mean(stretch.values)
@@ -57,11 +58,14 @@ fn try_ramp(stretches: [Stretch], days: [Int], from: Int, to: Int) -> Trial {
     }
   }
 
+  spare_nights = days.size - stretches.size - 1
+  if xx == 0.0 or spare_nights < 1 { return none }
+
   // Times are whole seconds, so even a perfect fit is given an error of one second a night.
   count = F64(days.size)
   rise = xy / xx
   error = max(yy - rise * xy, count)
-  certainty = rise.abs() * (xx * F64(days.size - stretches.size - 1) / error).sqrt()
+  certainty = rise.abs() * (xx * F64(spare_nights) / error).sqrt()
 
   // A later start or an earlier end has to earn its place, and saying that creep has stopped is the
   // more dangerous mistake.
@@ -88,7 +92,8 @@ fn best_ramp(stretches: [Stretch], days: [Int], level: Int) -> Ramp? {
     for end in start + 1..=ramp_positions {
       from = (days.size - 1) * start / ramp_positions
       to = (days.size - 1) * end / ramp_positions
-      if is_worth_trying(from, to, days.size) { trials.push(try_ramp(stretches, days, from, to)) }
+      if not is_worth_trying(from, to, days.size) { continue }
+      trials.push(try_ramp(stretches, days, from, to) else continue)
     }
   }
 
@@ -104,13 +109,21 @@ fn Stretch.levels(self, found: Ramp?, days: [Int]) -> List<Int> {
   @progress(days[ramp.from], days[ramp.to]).map(x => whole(level + x * F64(ramp.rise)))
 }
 
+fn extent(values: [F64]) -> F64 {
+  var low = values[0], high = values[0]
+  for value in values { (low, high) = (min(low, value), max(high, value)) }
+  high - low
+}
+
 fn fit_once(days: [Int], values: [F64], cuts: [Int], level: Int) -> Fit {
   stretches = List.filled_by(cuts.size - 1, i => Stretch {
     days: days[cuts[i]..cuts[i + 1]].list(),
     values: values[cuts[i]..cuts[i + 1]].list(),
   })
 
-  ramp = best_ramp(stretches, days, level)
+  // A ramp can overshoot, and make the smallest change out of nights that never differ by as much.
+  is_flat = extent(values) < F64(least_change(level))
+  ramp = if is_flat { none } else { best_ramp(stretches, days, level) }
   Fit { ramp, levels: stretches.flat_map(stretch => stretch.levels(ramp, days)) }
 }
 
@@ -121,9 +134,9 @@ fn pulled_toward(levels: [Int], values: [Int]) -> List<F64> {
   List.filled_by(values.size, i => F64(levels[i] + misses[i].clamp(-limit, limit)))
 }
 
-// `days` are day numbers in rising order, and `steps` are the positions at which the level jumps.
-pub fn fit_creep(days: [Int], values: [Int], steps: [Int]) -> Fit {
-  cuts = [0] + steps.list() + [values.size]
+// `days` are day numbers in rising order, and the level is measured afresh from each of `starts`.
+pub fn fit_creep(days: [Int], values: [Int], starts: [Int]) -> Fit {
+  cuts = [0] + starts.list() + [values.size]
   level = median(values)
   first_guess = List.filled_by(cuts.size - 1, i => tamed(values[cuts[i]..cuts[i + 1]])).flatten()
   var fit = fit_once(days, first_guess, cuts, level)

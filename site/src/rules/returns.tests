@@ -24,14 +24,25 @@ fn trend(values: [Int]) -> Trend { series(values).trend else panic("there are en
 // The job starts nine hours before opening time.
 fn margins(values: [Int]) -> List<Int> { values.map(seconds => 32_400 - seconds) }
 
+fn expect_level(nights: [Int]) {
+  found = trend(nights)
+  expect found.creep is none and found.shifts.is_empty() and not found.has_changed()
+
+  // A night that's off the level by less than the smallest change is blended into it.
+  (first, last) = (nights[0], nights[nights.size - 1])
+  least = smallest_change(first)
+  if nights.all(night => night == first or night == last or (night - first).abs() >= least) {
+    expect (found.first_level(), found.last_level()) == (first, last)
+  } else {
+    expect (found.first_level() - first).abs() < least and (found.last_level() - last).abs() < least
+  }
+}
+
 fn expect_nothing_lasted(values: [Int]) {
   expect finding_of(series(values)) == :steady
   expect outlook_of(series(margins(values))) == :holding
-  for nights in [values.list(), margins(values)] {
-    found = trend(nights)
-    expect found.creep is none and found.shifts.is_empty()
-    expect (found.first_level(), found.last_level()) == (nights[0], nights[nights.size - 1])
-  }
+  expect_level(values)
+  expect_level(margins(values))
 }
 
 // Returns how many of 50 years, whose nights vary by 4%, are steady with no creep and no shift.
@@ -50,6 +61,13 @@ test "a spell of under five nights leaves nothing behind" (
   away = during.map(seconds => away_from(level, seconds))
   values = List.filled(before, Int(level)) + away + List.filled(after, Int(level))
   if values.size >= 10 { expect_nothing_lasted(values) }
+}
+
+test "nor does one that's a change for the job, but partly too small for its margin" {
+  expect_nothing_lasted(levels([(5, 2)]) + [356, 403, 1003, 1, 120])
+  expect_nothing_lasted(List.filled(14, 601) + [1201, 2, 1, 601, 601])
+  expect_nothing_lasted(List.filled(5, 601) + [2, 1, 901, 601, 601])
+  expect_nothing_lasted([601, 1201, 2, 1, 2] + List.filled(7, 601))
 }
 
 test "nor does it anywhere in a year of month ends" {

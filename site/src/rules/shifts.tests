@@ -5,7 +5,7 @@ import ./steps { find_steps }
 fn changes_in(values: [Int]) -> Changes {
   steps = find_steps(values)
   fit = fit_creep(List.filled_by(values.size, day => day), values, steps.map(step => step.at))
-  sort_out(Course { values, steps, levels: fit.levels })
+  sort_out(Course { values, steps, cuts: steps.map(step => step.at), levels: fit.levels })
 }
 
 fn shifts_in(values: [Int]) -> List<Int> { changes_in(values).shifts.map(shift => shift.at) }

@@ -24,12 +24,26 @@ pub fn scatter(values: [Int]) -> Int {
 pub fn noise_of(values: [Int]) -> Int {
   require values.size >= 2
 
-  median(List.filled_by(values.size - 1, i => (values[i + 1] - values[i]).abs())) * 5 / 7
+  median(gaps_in(values)) * 5 / 7
+}
+
+fn gaps_in(values: [Int]) -> List<Int> {
+  List.filled_by(values.size - 1, i => (values[i + 1] - values[i]).abs())
+}
+
+// This is the noise too, but it stays low when spells make up to three in four of the gaps between
+// neighbors. In plain noise, the smallest quarter of them reach about two thirds of it.
+pub fn low_noise_of(values: [Int]) -> Int {
+  require values.size >= 2
+
+  gaps = gaps_in(values).sorted()
+  min(noise_of(values), 4 * gaps[gaps.size / 4])
 }
 
 expect median([7]) == 7 and median([9, 1, 500]) == 9 and median([-4, 10, 1, -9]) == -2
 expect scatter([10, 12, 14, 15, 900]) == 2
 expect noise_of([0, 7, 14, 21, 500, 507]) == 5
+expect low_noise_of([0, 7, 14, 21, 500, 507]) == 5 and low_noise_of([0, 0, 0, 90, 0, 70, 0]) == 0
 
 test "half of the values are on each side of the median" (first: i32, rest: List<i32>) {
   values = [Int(first)] + rest.map(value => Int(value))

@@ -5,7 +5,7 @@ import ./stats { median, noise_of }
 pub const shortest_level = 5
 
 // A jump is measured over this many nights on each side, which is too few for creep to add up in.
-const window = 12
+pub const window = 12
 
 // `at` is the position of the first night at the new level. `threshold` is the smallest jump that
 // would have stood out from the nights around it.

@@ -2,8 +2,9 @@
 import time { Date }
 import ./calendar { Kind }
 import ./course { Course }
-import ./creep { fit_creep }
+import ./creep { Fit, Ramp, fit_creep }
 import ./shifts { settled_night, sort_out }
+import ./spells { Point, without_spells }
 import ./steps { Step, find_steps, least_change }
 import ./verdicts { Measure }
 
@@ -46,36 +47,83 @@ pub fn Trend.ongoing_rate(self) -> Int? {
 // There's no trend if there are too few nights.
 pub data Series { key kind: Kind, measures: List<Measure>, trend: Trend? }
 
-fn shift_at(step: Step, measures: [Measure]) -> Shift {
-  Shift { date: measures[step.at].date, before: step.before, after: step.after }
+fn shift_at(step: Step, points: [Point]) -> Shift {
+  Shift { date: points[step.at].date, before: step.before, after: step.after }
 }
 
-fn trend_of(measures: [Measure]) -> Trend {
-  values = measures.map(measure => measure.seconds)
+fn positions(count: Int) -> List<Int> { List.filled_by(count, i => i) }
+
+// A stand-in says nothing about creep, so it's left out, and gets the level of the night before.
+fn fit_to(points: [Point], cuts: [Int]) -> Fit {
+  real = positions(points.size).filter(i => not points[i].is_stand_in)
+  fit = fit_creep(
+    real.map(i => Int(points[i].date.day_number())),
+    real.map(i => points[i].seconds),
+    positions(real.size).filter(k => k > 0 and cuts.any(cut => real[k - 1] < cut <= real[k])),
+  )
+  Fit {
+    ramp: fit.ramp.map(ramp => Ramp { ..ramp, from: real[ramp.from], to: real[ramp.to] }),
+    levels: List.filled_by(points.size, i => fit.levels[real.partition_point(at => at <= i) - 1]),
+  }
+}
+
+fn estimate(points: [Point]) -> Trend {
+  values = points.map(point => point.seconds)
   found = find_steps(values)
-  days = measures.map(measure => Int(measure.date.day_number()))
-  fit = fit_creep(days, values, found.map(step => step.at))
-  course = Course { values, steps: found, levels: fit.levels }
+  cuts =
+    positions(points.size).filter(i => points[i].starts_afresh or found.any(step => step.at == i))
+  fit = fit_to(points, cuts)
+  course = Course { values, steps: found, cuts, levels: fit.levels }
   changes = sort_out(course)
   settled = settled_night(course, changes)
   Trend {
-    shifts: changes.shifts.map(step => shift_at(step, measures)),
+    shifts: changes.shifts.map(step => shift_at(step, points)),
     spells: changes.spells.map(spell => Spell {
-      first: measures[spell.start().at].date,
-      last: measures[spell.end.at - 1].date,
+      first: points[spell.start().at].date,
+      last: points[spell.end.at - 1].date,
       excess: spell.excess(),
       had_stages: spell.stages.size > 1,
       went_back: spell.went_back,
     }),
     creep: fit.ramp.map(ramp => Creep {
-      from: measures[ramp.from].date,
-      to: measures[ramp.to].date,
+      from: points[ramp.from].date,
+      to: points[ramp.to].date,
       rise: ramp.rise,
-      is_ongoing: ramp.to == measures.size - 1,
+      is_ongoing: ramp.to == points.size - 1,
     }),
     levels: fit.levels[..values.size - 1].list() + [fit.levels[settled]],
     doubt: course.doubt(0, settled),
   }
+}
+
+// Returns whether both show the same creep and shifts, as near as the other's noise can tell.
+fn Trend.creeps_like(self, other: Trend) -> Bool {
+  (creep, others) = (@creep else return false, other.creep else return false)
+  (creep.rise > 0, creep.is_ongoing) == (others.rise > 0, others.is_ongoing)
+    and @shifts.map(shift => shift.date) == other.shifts.map(shift => shift.date)
+    and (@first_level() - other.first_level()).abs() <= other.doubt
+    and (@last_level() - other.last_level()).abs() <= other.doubt
+}
+
+// Spells are told from all the nights, and all else comes from those outside the spells that are
+// over. But creep that's the same either way is measured on all the nights.
+fn trend_of(measures: [Measure]) -> Trend {
+  points = measures.map(measure => Point { date: measure.date, seconds: measure.seconds })
+  as_run = estimate(points)
+  rest = without_spells(points)
+  if rest == points { return as_run }
+  lasting = estimate(rest)
+  if as_run.creeps_like(lasting) { return as_run }
+  levels = List.filled_by(points.size, i => {
+    date = points[i].date
+    if as_run.spells.any(spell => spell.first <= date <= spell.last) {
+      as_run.levels[i]
+    } else {
+      lasting.levels[rest.partition_point(point => point.date <= date) - 1]
+    }
+  })
+
+  Trend { ..lasting, spells: as_run.spells, levels }
 }
 
 // `history` is in order of date, with no date twice.
