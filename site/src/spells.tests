@@ -1,6 +1,6 @@
 // Jobs whose time jumped for a while and then went back, as the page tells of them.
 import test_tabs { BrowserTab, css }
-import ./helpers { open_with, table_rows, weekdays }
+import ./helpers { open_with, table_rows, wednesdays, weekdays }
 import ./rules/helpers as dates { on }
 
 with test_tabs
@@ -13,6 +13,10 @@ fn open_spell(first: Str, last: Str, during: Int, usual: Int = 60) -> BrowserTab
 
 // The kinds come in the order of ordinary nights, nights after a weekend and month ends.
 fn stories(tab: BrowserTab) -> List<Text> { tab.texts(css(".stories dd")) }
+
+fn tells_of_change(story: Str) -> Bool { story.contains("Cre") or story.contains("Shifted") }
+fn headline(tab: BrowserTab) -> Text { tab.texts(css(".headline h2")).join("") }
+fn jobs_worse(tab: BrowserTab) -> Text { tab.texts(css(".headline dd"))[3] }
 
 const steady_story = "No lasting change. It takes about 1 h."
 
@@ -45,4 +49,36 @@ test "a spell over a few month ends is no creep, and doesn't use up their margin
   tab = open_spell(first, last, during)
   expect table_rows(tab, ".margins")[2] == "Month end | 12 | 8 h | 8 h | – | {tightest} | Holding"
   expect stories(tab)[2] == steady_story
+}
+
+test "a job whose spell is over is steady on every kind of night" {
+  (first, last, during, told) = each(
+    ("2026-10-01", "2026-11-30", 180, "2 h longer from 1 Oct 2026 to 27 Nov 2026"),
+    ("2026-02-02", "2026-03-31", 180, "2 h longer from 3 Feb 2026 to 27 Mar 2026"),
+    ("2026-10-01", "2026-11-30", 20, "40 min shorter from 1 Oct 2026 to 27 Nov 2026"),
+  )
+  tab = open_spell(first, last, during)
+  expect table_rows(tab, ".jobs") == ["Ledger | Steady | 1 h | 1 h | 0"] and jobs_worse(tab) == "0"
+  expect stories(tab) == ["Ran {told}, and then went back.", steady_story, steady_story]
+  tightest = if during == 180 { "6 h" } else { "8 h" }
+  expect table_rows(tab, ".margins")
+    == ["Ordinary | 199", "After a weekend | 50", "Month end | 12"].map(
+      kind => "{kind} | 8 h | 8 h | – | {tightest} | Holding"
+    )
+  expect headline(tab) == "On ordinary nights, the margin stands at 8 h."
+}
+
+test "three nights on each side are enough to show that a long spell is over" {
+  before = each(3, 23)
+  runs =
+    wednesdays("Ledger", 22, week => if before <= week < before + 10 { 180 } else { 60 }, weeks: 36)
+  tab = open_with(runs, bank_zone: "UTC")
+  expect table_rows(tab, ".jobs") == ["Ledger | Steady | 1 h | 1 h | 0"]
+  expect stories(tab) == [steady_story]
+  expect tab.texts(css(".headline p")) == ["It shows no lasting change."]
+}
+
+test "a spell after the year's fourth Monday doesn't make the job worse" {
+  tab = open_spell("2026-01-29", "2026-03-11", 300, usual: 10)
+  expect jobs_worse(tab) == "0" and not tells_of_change(stories(tab)[1])
 }
