@@ -9,6 +9,11 @@ type Seconds = Int where 1 <= it <= 28_800
 type Beside = Int where 1 <= it <= 30
 type Brief = List<Seconds> where 1 <= it.size <= 4
 
+type BesideLong = Int where 3 <= it <= 30
+type Nights = Int where 5 <= it <= 20
+data Stage { nights: Nights, seconds: Seconds }
+type Stages = List<Stage> where 1 <= it.size <= 3
+
 fn smallest_change(level: Int) -> Int { max(60, min(level / 10, 600)) }
 
 // A time that's too near the level is moved just far enough to be a change.
@@ -126,4 +131,72 @@ test "a brief spell doesn't hide creep, or steepen it" {
 test "a brief spell is seen through noise" {
   (before, length) = each((1, 2), (9, 2), (7, 4), (3, 3))
   expect quiet_years([(before, 60), (length, each(20, 180)), (12 - before - length, 60)]) >= 48
+}
+
+test "a longer spell, in any stages, leaves nothing behind" (
+  level: Level,
+  before: BesideLong,
+  during: Stages,
+  after: BesideLong,
+) {
+  away = during.flat_map(stage => List.filled(stage.nights, away_from(level, stage.seconds)))
+  expect_nothing_lasted(List.filled(before, Int(level)) + away + List.filled(after, Int(level)))
+}
+
+test "nor does it with three or four nights on a side" {
+  (before, after, minutes) = (each(3, 4, 23), each(3, 4, 23), each(20, 51, 66, 180))
+  for length in [5, 6, 10, 33] {
+    expect_nothing_lasted(levels([(before, 60), (length, minutes), (after, 60)]))
+  }
+}
+
+test "nor does one that crept while it lasted" {
+  (beside, slope) = (each(3, 20), each(-120, 120))
+  away = List.filled_by(20, i => 10_800 + slope * i)
+  expect_nothing_lasted(levels([(beside, 60)]) + away + levels([(beside, 60)]))
+}
+
+test "nor does a long spell with another beside it" {
+  (first, between, second) = (each(2, 10), each(1, 3, 4, 20), each(1, 4, 10))
+  expect_nothing_lasted(levels([(3, 60), (first, 180), (between, 60), (second, 180), (3, 60)]))
+}
+
+test "a long spell is over if it ends less than the smallest change from its level" {
+  (before, after) = each((3, 23), (23, 3), (3, 3))
+  expect_nothing_lasted(levels([(before, 60), (10, each(70, 180)), (after, each(55, 65))]))
+  expect trend(levels([(23, 60), (10, 180), (5, 66)])).has_changed()
+}
+
+test "a long spell is over even if the latest night is slow again" {
+  found = trend(levels([(each(3, 20), 60), (30, 180), (3, 60), (1, 180)]))
+  expect found.shifts.is_empty() and found.creep is none and not found.has_changed()
+}
+
+test "a long spell doesn't hide a later shift, or move it" {
+  found = trend(levels([(3, 60), (10, 180), (3, 60), (20, 90)]))
+  expect found.shifts.map(shift => (shift.date, shift.before)) == [(day(16), 3600)]
+  expect found.creep is none and (found.first_level(), found.last_level()) == (3600, 5400)
+}
+
+test "a long spell doesn't hide creep, or steepen it" {
+  from = each(3, 20, 37)
+  found =
+    trend(List.filled_by(48, i => 3600 + 24 * i + if from <= i < from + 8 { 7200 } else { 0 }))
+  expect found.ongoing_rate() == 24 * 365 / 12 and found.shifts.is_empty()
+  expect (found.first_level(), found.last_level()) == (3600, 4728)
+}
+
+test "creep that was mended is still creep, since it never jumped away" {
+  rising = List.filled_by(30, i => 3600 + 120 * i)
+  expect trend(levels([(10, 60)]) + rising + levels([(10, 60)])).creep is not none
+}
+
+test "a long spell is seen through noise" {
+  (before, after) = each((3, 23), (23, 3), (36, 4))
+  expect quiet_years([(before, 60), (10, each(20, 180)), (after, 60)]) >= 48
+}
+
+test "the wider swings of a job that has grown aren't taken for spells" {
+  found = trend(noisy(levels([(120, 10), (80, 300)]), each(4, 10), each(0..15)))
+  expect found.creep is none and found.shifts.map(shift => shift.date) == [day(120)]
 }
