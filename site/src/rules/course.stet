@@ -1,5 +1,5 @@
 // The levels that a series passed through, and how well its nights tell two of them apart.
-import ./stats { median }
+import ./stats { doubt_between, median }
 import ./steps { Step }
 
 // `levels` has the underlying level on each night, without the noise. It's measured afresh from
@@ -13,10 +13,8 @@ fn Course.misses_around(self, night: Int) -> List<Int> {
   List.filled_by(to - from, i => (@values[from + i] - @levels[from + i]).abs())
 }
 
-// Returns the gap that noise alone could put between the levels on these two nights, which is
-// about three standard errors.
+// Returns the gap that noise alone could put between the levels on these two nights.
 pub fn Course.doubt(self, earlier: Int, later: Int) -> Int {
   (first, second) = (@misses_around(earlier), @misses_around(later))
-  spread = (1.0 / F64(first.size) + 1.0 / F64(second.size)).sqrt()
-  (6.0 * F64(median(first + second)) * spread).to_int() else panic("a stretch has nights")
+  doubt_between(first.size, second.size, median(first + second))
 }

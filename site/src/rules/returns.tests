@@ -75,6 +75,10 @@ test "nor does one that's a change for the job, but partly too small for its mar
   expect_nothing_lasted([601, 1201, 2, 1, 2] + List.filled(7, 601))
 }
 
+test "nor does one with a stage that the job is also back from" {
+  expect_nothing_lasted([550, 610, 1] + List.filled(8, 550))
+}
+
 test "nor does it anywhere in a year of month ends" {
   (length, minutes) = (each(1..=4), each(20, 54, 66, 180))
   for before in 1..12 - length {
@@ -120,6 +124,11 @@ test "a brief spell doesn't hide a shift, or move it" {
   expect (found.first_level(), found.last_level()) == (3600, 5400)
 }
 
+test "a slow night just before a shift doesn't bring its date forward" {
+  found = trend(levels([(20, 60), (1, 90), (2, 60), (each(6, 100), 90)]))
+  expect found.shifts.map(shift => shift.date) == [day(23)]
+}
+
 test "a brief spell doesn't hide creep, or steepen it" {
   (from, length) = (each(1..=8), each(1..=3))
   found =
@@ -141,6 +150,13 @@ test "a longer spell, in any stages, leaves nothing behind" (
 ) {
   away = during.flat_map(stage => List.filled(stage.nights, away_from(level, stage.seconds)))
   expect_nothing_lasted(List.filled(before, Int(level)) + away + List.filled(after, Int(level)))
+}
+
+test "nor does one whose stages are each too small a change for its margin" {
+  expect_nothing_lasted(levels([(each(3, 30), 60), (6, 68), (6, 76), (3, 60)]))
+  expect_nothing_lasted(
+    List.filled(5, 601) + List.filled(7, 1) + List.filled(6, 2) + List.filled(8, 601)
+  )
 }
 
 test "nor does it with three or four nights on a side" {
@@ -187,7 +203,8 @@ test "a long spell doesn't hide creep, or steepen it" {
 }
 
 test "creep that was mended is still creep, since it never jumped away" {
-  rising = List.filled_by(30, i => 3600 + 120 * i)
+  slope = each(120, 240)
+  rising = List.filled_by(30, i => 3600 + slope * i)
   expect trend(levels([(10, 60)]) + rising + levels([(10, 60)])).creep is not none
 }
 
@@ -199,4 +216,10 @@ test "a long spell is seen through noise" {
 test "the wider swings of a job that has grown aren't taken for spells" {
   found = trend(noisy(levels([(120, 10), (80, 300)]), each(4, 10), each(0..15)))
   expect found.creep is none and found.shifts.map(shift => shift.date) == [day(120)]
+}
+
+test "times that flicker by a minute, since they were rounded, aren't taken for spells" {
+  rising = noisy(List.filled_by(200, i => 900 + i), 4, each(0..15))
+  found = trend(rising.map(seconds => (seconds + 30) / 60 * 60))
+  expect found.ongoing_rate() is not none and found.shifts.is_empty()
 }

@@ -1,14 +1,13 @@
 // Finds the spells that are over, by the jumps at their two ends, so that a trend can leave them
 // out. The search for steps misses many of them, since it needs five nights at each level.
 import time { Date }
-import ./stats { low_noise_of, median }
+import ./stats { doubt_between, low_noise_of, median }
 import ./steps { least_change, shortest_level, window }
 
-// The level next to a spell is the median of up to this many nights.
+// A spell is brief if it lasts under five nights, and then one night on each side shows that it's
+// over. A long one takes `nights_beside`.
+type Length = brief | long
 const nights_beside = 3
-
-// A jump of a minute will do, since a job's can be under its margin's smallest change.
-const least_jump = 60
 
 // This is how many times the noise a jump has to be.
 const jump_factor = 6
@@ -25,20 +24,29 @@ pub data Point { date: Date, seconds: Int, is_stand_in: Bool = false, starts_afr
 data Span { from: Int, to: Int, noise: Int }
 
 fn Span.size(self) -> Int { @to - @from }
+fn Span.covers(self, other: Span) -> Bool { @from <= other.from and other.to <= @to }
+fn Span.is_clear_of(self, other: Span) -> Bool { other.to < @from or @to < other.from }
 
 fn Span.stands_out(self, gap: Int, least: Int) -> Bool {
   gap.abs() >= max(least, jump_factor * @noise)
 }
 
-data Nights { values: List<Int>, noise: Int }
+data Nights { values: List<Int>, noise: Int, sought: Length }
 
-fn Nights.new(points: [Point], noise: Int) -> Nights {
-  Nights { values: points.map(point => point.seconds), noise }
+fn Nights.new(points: [Point], noise: Int, sought: Length) -> Nights {
+  Nights { values: points.map(point => point.seconds), noise, sought }
+}
+
+// Half the smallest change will do, since a spell needn't come all the way back. For a brief spell
+// it's half the least that any job has, since a margin's smallest change can be far above its job's.
+// Asking so little of a long one would take creep that was later mended for a spell.
+fn Nights.least_jump(self, level: Int) -> Int {
+  least_change(if @sought == :brief { 0 } else { level }) / 2
 }
 
 fn Nights.jumps_at(self, night: Int) -> Bool {
   before = @values[night - 1]
-  (@values[night] - before).abs() >= max(least_jump, jump_factor * @noise)
+  (@values[night] - before).abs() >= max(@least_jump(before), jump_factor * @noise)
 }
 
 // Returns the nights before this one, back to the last jump among them.
@@ -71,6 +79,8 @@ fn Nights.span(self, from: Int, to: Int) -> Span {
 data Level { seconds: Int, reach: Int, from: Int }
 
 fn Level.holds(self, value: Int) -> Bool { (value - @seconds).abs() < @reach }
+fn Level.is_close(self, value: Int) -> Bool { 2 * (value - @seconds).abs() < @reach }
+fn Level.holds_all(self, values: [Int]) -> Bool { values.all(value => @holds(value)) }
 
 fn Nights.level_left_at(self, from: Int) -> Level? {
   if not @jumps_at(from) { return none }
@@ -86,9 +96,7 @@ fn Nights.spell_to(self, level: Level, to: Int) -> Span? {
   if not level.holds(@values[to]) { return none }
   spell = @span(level.from, to)
   jumps = [@values[level.from] - level.seconds, @values[to] - @values[to - 1]]
-
-  // The jump back can be the smaller one, since it needn't come all the way.
-  if jumps.all(jump => spell.stands_out(jump, least_jump / 2)) { spell } else { none }
+  if jumps.all(jump => spell.stands_out(jump, @least_jump(level.seconds))) { spell } else { none }
 }
 
 // A spell can pass close by its level on the way, so it ends at the return that comes nearest.
@@ -102,16 +110,18 @@ fn Nights.brief_spell_from(self, from: Int) -> Span? {
   spells.min_by(spell => (@values[spell.to] - level.seconds).abs())
 }
 
-// Returns how much a chain of spells from one level accounts for. Every night that it covers
-// counts, and those at the level count a little more.
+// Returns how sure the level is that a chain of spells left. One that held for five nights is sure.
+// Otherwise every night that the chain covers counts, and those at the level a little more.
 fn Nights.weight(self, chain: [Span]) -> Int {
+  runs = chain.map(spell => max(@run_before(spell.from).size, @run_from(spell.to).size))
+  if runs.any(nights => nights >= shortest_level) { return 5 * @values.size }
   (from, to) = (chain[0].from, chain[chain.size - 1].to)
   covered = @run_before(from).size + (to - from) + @run_from(to).size
   5 * covered - chain.sum(spell => spell.size())
 }
 
 // The nights between two spells look like a spell themselves, from the other level. So spells are
-// chained by their level, and the chain that accounts for most has the first pick.
+// chained by their level, and the surest level has the first pick. In a tie, the shorter spell does.
 fn Nights.brief_spells(self) -> List<Span> {
   var chains = List<List<Span>>()
   for night in 1..@values.size {
@@ -123,16 +133,24 @@ fn Nights.brief_spells(self) -> List<Span> {
     }
   }
 
+  weighed = chains.flat_map(chain => {
+    weight = @weight(chain)
+    chain.map(spell => (weight, spell))
+  })
+
   var found = List<Span>()
-  for spell in chains.sorted_by(chain => -@weight(chain)).flatten() {
-    if found.all(other => other.to < spell.from or spell.to < other.from) { found.push(spell) }
+  for (_, spell) in weighed.sorted_by(((weight, spell)) => (-weight, spell.size())) {
+    if found.all(other => spell.is_clear_of(other) or spell.covers(other)) {
+      found.retain(other => not spell.covers(other))
+      found.push(spell)
+    }
   }
 
   found
 }
 
 fn replace_brief_spells(edit points: List<Point>, noise: Int) {
-  nights = Nights(points, noise)
+  nights = Nights(points, noise, :brief)
   for spell in nights.brief_spells() {
     before = nights.run_before(spell.from).last_items(nights_beside).list()
     after = nights.run_from(spell.to).first_items(nights_beside).list()
@@ -149,9 +167,83 @@ fn replace_brief_spells(edit points: List<Point>, noise: Int) {
   }
 }
 
+// It ends at the first jump back that holds for long enough. There's none if the nights drift back.
+fn Nights.long_spell_from(self, from: Int) -> Span? {
+  if not (nights_beside <= from < @values.size - 1) { return none }
+  level = try @level_left_at(from)
+
+  // A small jump that's followed by another like it is the start of creep.
+  (jump, next) = (@values[from] - level.seconds, @values[from + 1] - @values[from])
+  if jump.abs() < min(least_change(level.seconds), 2 * next.abs()) { return none }
+  if not level.holds_all(@values[from - nights_beside..from]) { return none }
+  for to in from + 1..=@values.size - nights_beside {
+    if not level.holds_all(@values[to..to + nights_beside]) { continue }
+    spell = @spell_to(level, to) else {
+      if level.is_close(@values[to]) { return none }
+      continue
+    }
+
+    is_mostly_away = 2 * @values[from..to].count(value => level.is_close(value)) < spell.size()
+    return if spell.size() >= shortest_level and is_mostly_away { spell } else { none }
+  }
+
+  none
+}
+
+// The levels on the two sides of a long spell, and the gap that noise alone could put between them.
+// The search for steps can see both sides only if they `are_settled`.
+data Sides { before: Int, after: Int, doubt: Int, are_settled: Bool }
+
+// Creep pulls a median away from the spell's edge, so this takes only as many nights as bring the
+// doubt down to half the smallest change.
+fn Nights.sides_of(self, spell: Span) -> Sides {
+  (earlier, later) = (@run_before(spell.from), @run_from(spell.to))
+  least = least_change(@values[spell.from - 1])
+  enough = max(nights_beside, 2 * (12 * spell.noise / least).pow(2))
+  (before, after) = (earlier.last_items(enough), later.first_items(enough))
+  Sides {
+    before: median(before),
+    after: median(after),
+    doubt: doubt_between(before.size, after.size, spell.noise),
+    are_settled: min(earlier.size, later.size) >= shortest_level,
+  }
+}
+
+fn Sides.gap(self) -> Int { (@after - @before).abs() }
+
+// Between settled sides, the steps are the better judge of a gap that noise might explain.
+fn Sides.are_level(self) -> Bool {
+  @gap() < least_change(@before) or (not @are_settled and @gap() < @doubt)
+}
+
+fn drop_long_spells(edit points: List<Point>, noise: Int) {
+  nights = Nights(points, noise, :long)
+  var kept = List<Point>(), night = 0
+  while night < points.size {
+    if nights.long_spell_from(night) is some(spell) {
+      sides = nights.sides_of(spell)
+      if sides.are_level() {
+        night = spell.to
+        if sides.are_settled or spell.stands_out(sides.gap(), least_change(sides.before) / 2) {
+          points[night].starts_afresh = true
+        }
+      }
+    }
+
+    kept.push(points[night])
+    night += 1
+  }
+
+  points = kept
+}
+
+// Long spells go first, or the three nights beside one could be taken for a brief spell. They get a
+// second look, since a brief spell can also break up those three nights.
 pub fn without_spells(points: [Point]) -> List<Point> {
   noise = low_noise_of(points.map(point => point.seconds))
   var rest = points.list()
+  drop_long_spells(edit rest, noise)
   replace_brief_spells(edit rest, noise)
+  drop_long_spells(edit rest, noise)
   rest
 }

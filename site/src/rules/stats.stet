@@ -37,13 +37,24 @@ pub fn low_noise_of(values: [Int]) -> Int {
   require values.size >= 2
 
   gaps = gaps_in(values).sorted()
+
+  // Times that were rounded to the minute are often equal, and show their noise by flickering.
+  if 4 * gaps.count(gap => gap == 60) >= gaps.size { return max(30, noise_of(values)) }
   min(noise_of(values), 4 * gaps[gaps.size / 4])
+}
+
+// Returns the gap that noise alone could put between the medians of this many nights, which is
+// about three standard errors.
+pub fn doubt_between(first_count: Int, second_count: Int, noise: Int) -> Int {
+  spread = (1.0 / F64(first_count) + 1.0 / F64(second_count)).sqrt()
+  (6.0 * F64(noise) * spread).to_int() else panic("each side has nights")
 }
 
 expect median([7]) == 7 and median([9, 1, 500]) == 9 and median([-4, 10, 1, -9]) == -2
 expect scatter([10, 12, 14, 15, 900]) == 2
 expect noise_of([0, 7, 14, 21, 500, 507]) == 5
-expect low_noise_of([0, 7, 14, 21, 500, 507]) == 5 and low_noise_of([0, 0, 0, 90, 0, 70, 0]) == 0
+expect low_noise_of([0, 7, 14, 21, 500, 507]) == 5 and low_noise_of([0, 0, 0, 900, 0, 700, 0]) == 0
+expect low_noise_of([600, 600, 600, 660, 600, 600]) == 30
 
 test "half of the values are on each side of the median" (first: i32, rest: List<i32>) {
   values = [Int(first)] + rest.map(value => Int(value))

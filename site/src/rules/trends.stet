@@ -96,11 +96,11 @@ fn estimate(points: [Point]) -> Trend {
   }
 }
 
-// Returns whether both show the same creep and shifts, as near as the other's noise can tell.
+// Returns whether this shows the other's creep, as near as noise can tell, and no more shifts.
 fn Trend.creeps_like(self, other: Trend) -> Bool {
   (creep, others) = (@creep else return false, other.creep else return false)
   (creep.rise > 0, creep.is_ongoing) == (others.rise > 0, others.is_ongoing)
-    and @shifts.map(shift => shift.date) == other.shifts.map(shift => shift.date)
+    and @shifts.size <= other.shifts.size
     and (@first_level() - other.first_level()).abs() <= other.doubt
     and (@last_level() - other.last_level()).abs() <= other.doubt
 }
@@ -113,7 +113,10 @@ fn trend_of(measures: [Measure]) -> Trend {
   rest = without_spells(points)
   if rest == points { return as_run }
   lasting = estimate(rest)
-  if as_run.creeps_like(lasting) { return as_run }
+  shifts_are_outside = as_run.shifts.all(
+    shift => rest.any(point => point.date == shift.date and not point.is_stand_in)
+  )
+  if shifts_are_outside and as_run.creeps_like(lasting) { return as_run }
   levels = List.filled_by(points.size, i => {
     date = points[i].date
     if as_run.spells.any(spell => spell.first <= date <= spell.last) {
