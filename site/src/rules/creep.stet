@@ -109,10 +109,11 @@ fn Stretch.levels(self, found: Ramp?, days: [Int]) -> List<Int> {
   @progress(days[ramp.from], days[ramp.to]).map(x => whole(level + x * F64(ramp.rise)))
 }
 
-fn extent(values: [F64]) -> F64 {
-  var low = values[0], high = values[0]
-  for value in values { (low, high) = (min(low, value), max(high, value)) }
-  high - low
+// A ramp can overshoot, and make the smallest change out of nights that are never that far from
+// either end.
+fn is_flat(values: [F64], level: Int) -> Bool {
+  (first, last) = (values[0], values[values.size - 1])
+  values.all(value => max((value - first).abs(), (value - last).abs()) < F64(least_change(level)))
 }
 
 fn fit_once(days: [Int], values: [F64], cuts: [Int], level: Int) -> Fit {
@@ -121,9 +122,7 @@ fn fit_once(days: [Int], values: [F64], cuts: [Int], level: Int) -> Fit {
     values: values[cuts[i]..cuts[i + 1]].list(),
   })
 
-  // A ramp can overshoot, and make the smallest change out of nights that never differ by as much.
-  is_flat = extent(values) < F64(least_change(level))
-  ramp = if is_flat { none } else { best_ramp(stretches, days, level) }
+  ramp = if is_flat(values, level) { none } else { best_ramp(stretches, days, level) }
   Fit { ramp, levels: stretches.flat_map(stretch => stretch.levels(ramp, days)) }
 }
 

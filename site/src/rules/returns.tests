@@ -137,6 +137,12 @@ test "a brief spell doesn't hide creep, or steepen it" {
   expect (found.first_level(), found.last_level()) == (3600, 4260)
 }
 
+// These are the month ends of the sample's general ledger.
+test "a wobble under the smallest change isn't a spell, and doesn't hide a late rise" {
+  values = [3411, 3511, 3507, 3510, 3469, 3474, 3481, 3457, 4340, 4704, 4471, 4252]
+  expect finding_of(series(values)) == :creeping
+}
+
 test "a brief spell is seen through noise" {
   (before, length) = each((1, 2), (9, 2), (7, 4), (3, 3))
   expect quiet_years([(before, 60), (length, each(20, 180)), (12 - before - length, 60)]) >= 48
@@ -154,6 +160,8 @@ test "a longer spell, in any stages, leaves nothing behind" (
 
 test "nor does one whose stages are each too small a change for its margin" {
   expect_nothing_lasted(levels([(each(3, 30), 60), (6, 68), (6, 76), (3, 60)]))
+  expect_nothing_lasted(levels([(3, 60), (5, 68), (5, 58), (3, 60)]))
+  expect_nothing_lasted(levels([(3, 60), (5, 58), (7, 68), (5, 63), (3, 60)]))
   expect_nothing_lasted(
     List.filled(5, 601) + List.filled(7, 1) + List.filled(6, 2) + List.filled(8, 601)
   )

@@ -1,7 +1,7 @@
 // Finds the spells that are over, by the jumps at their two ends, so that a trend can leave them
 // out. The search for steps misses many of them, since it needs five nights at each level.
 import time { Date }
-import ./stats { doubt_between, low_noise_of, median }
+import ./stats { doubt_between, extent, low_noise_of, median }
 import ./steps { least_change, shortest_level, window }
 
 // A spell is brief if it lasts under five nights, and then one night on each side shows that it's
@@ -104,6 +104,8 @@ fn Nights.brief_spell_from(self, from: Int) -> Span? {
   level = try @level_left_at(from)
   var spells = List<Span>()
   for to in from + 1..min(from + shortest_level, @values.size) {
+    // Its jumps can be small, but together they have to make the smallest change.
+    if extent(@values[from - 1..to]) < least_change(level.seconds) { continue }
     spells.push(@spell_to(level, to) else continue)
   }
 

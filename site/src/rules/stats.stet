@@ -19,6 +19,11 @@ pub fn scatter(values: [Int]) -> Int {
   median(values.map(value => (value - middle).abs()))
 }
 
+// Returns the gap between the lowest value and the highest.
+pub fn extent(values: [Int]) -> Int {
+  (values.max() else panic("there are values")) - (values.min() else panic("there are values"))
+}
+
 // Estimates how far a typical night is from its level, from the differences between neighbors,
 // which steps and creep hardly affect. Two nights differ by about 1.4 times that distance.
 pub fn noise_of(values: [Int]) -> Int {
