@@ -1,5 +1,5 @@
 // Jobs whose time jumped for a while and then went back, as the page tells of them.
-import test_tabs { BrowserTab, css }
+import test_tabs { BrowserTab, css, open_tab }
 import ./helpers { open_with, table_rows, wednesdays, weekdays }
 import ./rules/helpers as dates { on }
 
@@ -81,4 +81,32 @@ test "three nights on each side are enough to show that a long spell is over" {
 test "a spell after the year's fourth Monday doesn't make the job worse" {
   tab = open_spell("2026-01-29", "2026-03-11", 300, usual: 10)
   expect jobs_worse(tab) == "0" and not tells_of_change(stories(tab)[1])
+}
+
+test "a spell that left the job slower still has its shifts dated" {
+  runs = weekdays("Ledger", date => match date.month {
+    1 => 60
+    2 | 3 => 180
+    else => 85
+  })
+
+  tab = open_with(runs, bank_zone: "UTC")
+  expect tab.texts(css(".findings .job .title > :not(i)")) == ["Ledger", "Slower", "+25 min"]
+  expect stories(tab)[0]
+    == "Shifted for good from 1 h to 3 h, first seen on 3 Feb 2026. "
+      + "Shifted for good from 3 h to 1 h 25 min, first seen on 1 Apr 2026."
+}
+
+test "month ends that climb and don't come back are still creeping" {
+  month_ends = ["2026-09-30", "2026-10-30", "2026-11-30", "2026-12-31"].map(date => on(date))
+  runs = weekdays("Ledger", date => month_ends.find(date).map(i => 90 + 30 * i) else 60)
+  tab = open_with(runs, bank_zone: "UTC")
+  expect table_rows(tab, ".jobs") == ["Ledger | Creeping | 1 h | 2 h 42 min | 0"]
+  expect headline(tab) == "At this pace, month ends run out of margin in July 2028."
+}
+
+test "the sample's one bad month end doesn't move its headline" {
+  tab = open_tab("/")
+  expect headline(tab) == "At this pace, month ends run out of margin in March 2027."
+  expect tab.has_text(css(".headline p"), "from 2 h 18 min to 23 min, and is shrinking by 10 min")
 }
