@@ -14,6 +14,10 @@ type Nights = Int where 5 <= it <= 20
 data Stage { nights: Nights, seconds: Seconds }
 type Stages = List<Stage> where 1 <= it.size <= 3
 
+type Gap = Int where 1 <= it <= 12
+data Pair { at_level: Gap, away: Gap }
+type Pairs = List<Pair> where 1 <= it.size <= 5
+
 fn smallest_change(level: Int) -> Int { max(60, min(level / 10, 600)) }
 
 // A time that's too near the level is moved just far enough to be a change.
@@ -183,6 +187,27 @@ test "nor does one that crept while it lasted" {
 test "nor does a long spell with another beside it" {
   (first, between, second) = (each(2, 10), each(1, 3, 4, 20), each(1, 4, 10))
   expect_nothing_lasted(levels([(3, 60), (first, 180), (between, 60), (second, 180), (3, 60)]))
+}
+
+// Every brief spell has a night on each side, and every long one has three.
+test "nor does any run of spells" (pairs: Pairs, last: Gap) {
+  var values = List<Int>(), needed = 1
+  for pair in pairs {
+    beside = if pair.away < 5 { 1 } else { 3 }
+    values.append(levels([(max(pair.at_level, max(needed, beside)), 60), (pair.away, 180)]))
+    needed = beside
+  }
+
+  values.append(levels([(max(last, needed), 60)]))
+
+  // Where three in four nights jump, that's noise.
+  if values.size >= 10 and 8 * pairs.size < 3 * (values.size - 2) { expect_nothing_lasted(values) }
+}
+
+test "the nights between a brief spell and a later shift aren't taken for a long spell" {
+  found = trend(levels([(each(1, 10), 60), (4, 180), (20, 60), (30, 180)]))
+  expect found.shifts.map(shift => shift.date) == [day(found.levels.size - 30)]
+  expect found.first_level() == 3600
 }
 
 test "a long spell is over if it ends less than the smallest change from its level" {
