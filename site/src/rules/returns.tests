@@ -200,8 +200,11 @@ test "nor does any run of spells" (pairs: Pairs, last: Gap) {
 
   values.append(levels([(max(last, needed), 60)]))
 
-  // Where three in four nights jump, that's noise.
-  if values.size >= 10 and 8 * pairs.size < 3 * (values.size - 2) { expect_nothing_lasted(values) }
+  // If the level never holds for long, many spells are just as well read as the level themselves.
+  if pairs.size > 2 and last < 5 and pairs.all(pair => pair.at_level < 5) { return }
+
+  // Where most nights jump, that can't be told from noise.
+  if values.size >= 10 and 4 * pairs.size < values.size { expect_nothing_lasted(values) }
 }
 
 test "the nights between a brief spell and a later shift aren't taken for a long spell" {
@@ -219,6 +222,10 @@ test "a long spell is over if it ends less than the smallest change from its lev
 test "a long spell is over even if the latest night is slow again" {
   found = trend(levels([(each(3, 20), 60), (30, 180), (3, 60), (1, 180)]))
   expect found.shifts.is_empty() and found.creep is none and not found.has_changed()
+}
+
+test "a slow night among the three after a long spell doesn't keep it open" {
+  expect_nothing_lasted(levels([(20, 60), (10, 180), (2, 60), (1, 90), (2, 60)]))
 }
 
 test "a long spell doesn't hide a later shift, or move it" {

@@ -99,7 +99,8 @@ fn Nights.spell_to(self, level: Level, to: Int) -> Span? {
   if jumps.all(jump => spell.stands_out(jump, @least_jump(level.seconds))) { spell } else { none }
 }
 
-// A spell can pass close by its level on the way, so it ends at the return that comes nearest.
+// A spell can pass close by its level on the way, so it ends at the return that comes nearest. Among
+// those that noise can't tell apart, that's the first.
 fn Nights.brief_spell_from(self, from: Int) -> Span? {
   level = try @level_left_at(from)
   var spells = List<Span>()
@@ -109,7 +110,7 @@ fn Nights.brief_spell_from(self, from: Int) -> Span? {
     spells.push(@spell_to(level, to) else continue)
   }
 
-  spells.min_by(spell => (@values[spell.to] - level.seconds).abs())
+  spells.min_by(spell => (@values[spell.to] - level.seconds).abs() / (jump_factor * @noise + 1))
 }
 
 // Returns how sure the level is that a chain of spells left. One that held for five nights is sure.
@@ -218,25 +219,33 @@ fn Sides.are_level(self) -> Bool {
   @gap() < least_change(@before) or (not @are_settled and @gap() < @doubt)
 }
 
-fn drop_long_spells(edit points: List<Point>, noise: Int) {
-  nights = Nights(points, noise, :long)
-  var kept = List<Point>(), night = 0
-  while night < points.size {
-    if nights.long_spell_from(night) is some(spell) {
-      sides = nights.sides_of(spell)
-      if sides.are_level() {
-        night = spell.to
-        if sides.are_settled or spell.stands_out(sides.gap(), least_change(sides.before) / 2) {
-          points[night].starts_afresh = true
-        }
-      }
+// The jump back from one spell never begins another, so this steps over the brief ones too.
+fn Nights.long_spells(self) -> List<Span> {
+  var found = List<Span>(), night = 1
+  while night < @values.size {
+    if @long_spell_from(night) is some(spell) and @sides_of(spell).are_level() {
+      found.push(spell)
+      night = spell.to
+    } else if @brief_spell_from(night) is some(spell) {
+      night = spell.to
     }
 
-    kept.push(points[night])
     night += 1
   }
 
-  points = kept
+  found
+}
+
+fn drop_long_spells(edit points: List<Point>, noise: Int) {
+  nights = Nights(points, noise, :long)
+  for spell in reverse nights.long_spells() {
+    sides = nights.sides_of(spell)
+    if sides.are_settled or spell.stands_out(sides.gap(), least_change(sides.before) / 2) {
+      points[spell.to].starts_afresh = true
+    }
+
+    points.remove_range(spell.from, spell.to)
+  }
 }
 
 // Long spells go first, or the three nights beside one could be taken for a brief spell. They get a
