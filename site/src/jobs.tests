@@ -58,8 +58,14 @@ test "a job in a long list can be found by name" {
   expect tab.texts(css(".jobs td button")) == ["Job 19", "Job 29", "Job 9"]
 }
 
-// Stages of five nights are taken for steep creep, whose line overshoots.
-test "a level that's fitted below zero is held to the shortest night" {
+test "a spell in stages of five nights isn't taken for steep creep" {
   tab = open_with(wednesdays("Ledger", 20, week => [2, 120, 60, 45, 2][week / 5]))
   expect table_rows(tab, ".jobs") == ["Ledger | Steady | 2 min | 2 min | 0"]
+}
+
+// This spell left a change behind, and its early start is taken for creep, whose line overshoots.
+test "a level that's fitted below zero is held to the shortest night" {
+  minutes = List.filled(4, 10) + List.filled(6, 300) + List.filled(15, 40)
+  tab = open_with(wednesdays("Ledger", 20, week => minutes[week]))
+  expect table_rows(tab, ".jobs") == ["Ledger | Slower | 10 min | 40 min | 0"]
 }
