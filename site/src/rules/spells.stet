@@ -38,8 +38,8 @@ fn Nights.new(points: [Point], noise: Int, sought: Length) -> Nights {
 }
 
 // Half the smallest change will do, since a spell needn't come all the way back. For a brief spell
-// it's half the least that any job has, since a margin's smallest change can be far above its job's.
-// Asking so little of a long one would take creep that was later mended for a spell.
+// it's half the least that any job has, since a margin's smallest change can be far above its
+// job's. Asking so little of a long one would take creep that was later mended for a spell.
 fn Nights.least_jump(self, level: Int) -> Int {
   least_change(if @sought == :brief { 0 } else { level }) / 2
 }
@@ -99,8 +99,8 @@ fn Nights.spell_to(self, level: Level, to: Int) -> Span? {
   if jumps.all(jump => spell.stands_out(jump, @least_jump(level.seconds))) { spell } else { none }
 }
 
-// A spell can pass close by its level on the way, so it ends at the return that comes nearest. Among
-// those that noise can't tell apart, that's the first.
+// A spell can pass close by its level on the way, so it ends at the return that comes nearest.
+// Among those that noise can't tell apart, that's the first.
 fn Nights.brief_spell_from(self, from: Int) -> Span? {
   level = try @level_left_at(from)
   var spells = List<Span>()
@@ -124,7 +124,8 @@ fn Nights.weight(self, chain: [Span]) -> Int {
 }
 
 // The nights between two spells look like a spell themselves, from the other level. So spells are
-// chained by their level, and the surest level has the first pick. In a tie, the shorter spell does.
+// chained by their level, and the surest level has the first pick. In a tie, the shorter spell
+// does.
 fn Nights.brief_spells(self) -> List<Span> {
   var chains = List<List<Span>>()
   for night in 1..@values.size {
