@@ -31,9 +31,15 @@ pub fn day_after(date: Date) -> Date {
 
 fn Calendar.is_workday(self, date: Date) -> Bool { @workdays.has(date.weekday()) }
 
-pub fn Calendar.is_open(self, date: Date) -> Bool { @is_workday(date) and not @holidays.has(date) }
+pub fn Calendar.is_open(self, date: Date) -> Bool {
+  claim result == (@workdays.has(date.weekday()) and not @holidays.has(date))
+
+  @is_workday(date) and not @holidays.has(date)
+}
 
 fn Calendar.names_month_end(self, date: Date) -> Bool {
+  claim result == any named in @month_ends { named.year_month() == date.year_month() }
+
   @month_ends.any(named => named.year == date.year and named.month == date.month)
 }
 
@@ -54,10 +60,28 @@ fn Calendar.is_month_end(self, date: Date) -> Bool {
   if @names_month_end(date) { @month_ends.has(date) } else { @is_last_business_day(date) }
 }
 
+spec fn days_before(date: Date, days: Int) -> Date {
+  time.date_of_epoch_day(date.day_number() - days)
+}
+
+// The bank lost a workday to a holiday this many days ago, and has had no workday since.
+spec fn Calendar.lost_its_last_workday(self, date: Date, days_ago: Int) -> Bool {
+  holiday = days_before(date, days_ago)
+  @holidays.has(holiday)
+    and @workdays.has(holiday.weekday())
+    and every since in 1..days_ago { not @workdays.has(days_before(date, since).weekday()) }
+}
+
 // A holiday that falls on a weekend leaves no extra work behind, so it doesn't count.
 fn Calendar.follows_holiday(self, date: Date) -> Bool {
+  claim result == any days_ago in 1..=7 { @lost_its_last_workday(date, days_ago) }
+
   var earlier = date
-  for _ in 0..7 {
+  for days_ago in 0..7 {
+    invariant earlier == days_before(date, days_ago)
+    invariant earlier.day_number() == date.day_number() - days_ago
+    invariant every since in 1..=days_ago { not @workdays.has(days_before(date, since).weekday()) }
+
     earlier = day_before(earlier)
     if @is_workday(earlier) { return @holidays.has(earlier) }
   }
@@ -74,6 +98,16 @@ pub fn Calendar.kind_of(self, date: Date) -> Kind {
   }
 
   claim if result != :month_end { (result == :closed) == not @is_open(date) }
+  claim if result is not :month_end | :closed {
+    (result == :after_holiday) == any days_ago in 1..=7 { @lost_its_last_workday(date, days_ago) }
+  }
+
+  claim if result is :after_weekend | :ordinary {
+    (result == :after_weekend) == not @workdays.has(days_before(date, 1).weekday())
+  }
+
+  // A night that has a closed day's work to catch up on is never among the ordinary ones.
+  claim if result == :ordinary { @is_open(days_before(date, 1)) }
 
   if @is_month_end(date) { return :month_end }
   if not @is_open(date) { return :closed }

@@ -35,6 +35,11 @@ test "a holiday's backlog waits over the weekend" {
   expect kind("2026-04-06", "2026-04-05 Easter Sunday") == :after_weekend
 }
 
+test "a bank that works one day a week catches up a whole week after its holiday" {
+  expect kind("2026-03-16", "2026-03-09", workdays: [1]) == :after_holiday
+  expect kind("2026-03-23", "2026-03-09", workdays: [1]) == :after_weekend
+}
+
 test "the week can run from Sunday to Thursday, or never stop" {
   expect kind("2026-03-08", workdays: [7, 1, 2, 3, 4]) == :after_weekend
   expect kind("2026-03-13", workdays: [7, 1, 2, 3, 4]) == :closed
