@@ -52,6 +52,13 @@ test "a batch that runs past the cutover keeps its last jobs, but not the next b
   expect nights(text)[0].is_late() and nights(text)[0].margin() == -(13 * 3600 + 1800)
 }
 
+test "a late batch can pause for two hours, and not a second more" {
+  late = "A,2026-03-10 21:00,2026-03-11 11:00"
+  expect outline("{late}\nB,2026-03-11 13:00:00,2026-03-11 14:00") == ["2026-03-10 A B"]
+  expect outline("{late}\nB,2026-03-11 13:00:01,2026-03-11 14:00")
+    == ["2026-03-10 A", "2026-03-11 B"]
+}
+
 test "a job that failed last night is not retried by running tonight" {
   text = "A,2026-03-10 21:00,2026-03-10 22:00,failed\nA,2026-03-11 21:00,2026-03-11 22:00"
   expect nights(text).map(night => night.is_finished()) == [false, true]
