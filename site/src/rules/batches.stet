@@ -59,6 +59,10 @@ spec fn none_is_cut_short(batches: [Batch]) -> Bool {
 pub fn gather_batches(runs: [DatedRun]) -> List<Batch> {
   require runs.is_sorted_by(dated => dated.date.day_number())
   claim result.flat_map(batch => batch.runs) == runs
+  claim every dated in runs {
+    any batch in result { batch.runs.has(dated) }
+  }
+
   claim every batch in result { is_well_dated(batch) }
 
   // No date has two batches, so midnight can't cut one in half.

@@ -115,13 +115,44 @@ pub fn Calendar.kind_of(self, date: Date) -> Kind {
   if @is_workday(day_before(date)) { :ordinary } else { :after_weekend }
 }
 
+fn words_of(line: Str) -> List<Text> {
+  line.replace(",", " ").replace(";", " ").replace("\"", " ").words().list().map(word => Text(word))
+}
+
+// Returns the word that should be this line's date, or none for a blank line, a comment or a
+// header.
+spec fn date_word(lines: [Str], index: Int) -> Text? {
+  first = try words_of(try lines.get(index)).first()
+  if first.starts_with("#") or (index == 0 and first.lower_ascii() == "date") {
+    none
+  } else {
+    first
+  }
+}
+
+spec fn accounts_for(calendar: Calendar, is_reported: Bool, word: Text?) -> Bool {
+  written = word else return not is_reported
+  date = Date.parse(written) else return is_reported
+  not is_reported and (calendar.holidays.has(date) or calendar.month_ends.has(date))
+}
+
 // Reads one date to a line, followed by a holiday's name or by the words "month end". It also
 // returns the numbers of the lines that it couldn't read.
 pub fn read_calendar(text: Str, workdays: [Int]) -> (Calendar, List<Int>) {
+  claim result.0.workdays == workdays
+  claim every i in 0..text.lines().size {
+    accounts_for(result.0, result.1.has(i + 1), date_word(text.lines(), i))
+  }
+
   var calendar = Calendar { workdays: workdays.list() }
   var bad_lines = List<Int>()
   for index, line in text.lines() {
-    words = line.replace(",", " ").replace(";", " ").replace("\"", " ").words().list()
+    invariant every number in bad_lines { number <= index }
+    invariant every i in 0..index {
+      accounts_for(calendar, bad_lines.has(i + 1), date_word(text.lines(), i))
+    }
+
+    words = words_of(line)
     first = words.first() else continue
     if first.starts_with("#") or (index == 0 and first.lower_ascii() == "date") { continue }
     date = Date.parse(first) else {
@@ -129,7 +160,7 @@ pub fn read_calendar(text: Str, workdays: [Int]) -> (Calendar, List<Int>) {
       continue
     }
 
-    name = words[1..].map(word => Text(word)).join(" ")
+    name = words[1..].join(" ")
     if name.lower_ascii() is "month end" | "month-end" | "month_end" {
       calendar.month_ends.push(date)
     } else {

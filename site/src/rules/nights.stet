@@ -3,7 +3,7 @@ import time { Date }
 import ./batches { Batch, DatedRun, gather_batches }
 import ./calendar { Calendar, Kind }
 import ./hours { Hours }
-import ./runs { Run }
+import ./runs { Run, seconds_between }
 
 // All that one job did on one night, in the order that it started.
 pub data JobNight { key name: Text, attempts: List<Run> }
@@ -30,10 +30,21 @@ pub data Night {
   jobs: List<JobNight>,
 }
 
-pub fn Night.seconds(self) -> Int { (@end - @start).seconds() }
+pub fn Night.seconds(self) -> Int {
+  claim result == seconds_between(@start, @end)
+
+  (@end - @start).seconds()
+}
 
 // This is negative if the batch was still running at opening time.
-pub fn Night.margin(self) -> Int { (@deadline - @end).seconds() }
+pub fn Night.margin(self) -> Int {
+  claim result == seconds_between(@end, @deadline)
+
+  // A late night never shows time to spare, however little it was late by.
+  claim (result < 0) == @is_late()
+
+  (@deadline - @end).seconds()
+}
 
 pub fn Night.is_late(self) -> Bool { @end > @deadline }
 
@@ -42,8 +53,45 @@ pub fn Night.is_finished(self) -> Bool { @jobs.all(job => job.is_finished()) }
 
 pub fn Night.job(self, name: Str) -> read JobNight? { @jobs.first_where(job => job.name == name) }
 
+spec fn Night.has_run(self, run: Run) -> Bool {
+  any job in @jobs { job.name == run.job and job.attempts.has(run) }
+}
+
+// It starts as its first run starts, and ends as its last one ends.
+spec fn Night.spans_its_runs(self) -> Bool {
+  (every job in @jobs {
+    every run in job.attempts { @start <= run.start and run.end <= @end }
+  })
+    and (any job in @jobs {
+      any run in job.attempts { run.start == @start }
+    })
+    and (any job in @jobs {
+      any run in job.attempts { run.end == @end }
+    })
+}
+
+// Its kind, its deadline and its two ends are right for its date and its runs.
+pub spec fn Night.is_measured_by(self, calendar: Calendar, hours: Hours) -> Bool {
+  @kind == calendar.kind_of(@date) and @deadline == hours.deadline(@date) and @spans_its_runs()
+}
+
+// Each of the batch's jobs is there once, with just its own attempts, in the batch's order.
+spec fn Night.is_made_from(self, batch: Batch) -> Bool {
+  runs = batch.runs.map(dated => dated.run)
+  @date == batch.date
+    and (every run in runs { @has_run(run) })
+    and (every job in @jobs {
+      job.attempts.size > 0 and job.attempts == runs.filter(run => run.job == job.name)
+    })
+    and every i, job in @jobs {
+      every j in 0..i { @jobs[j].name != job.name }
+    }
+}
+
 fn night_of(batch: Batch, calendar: Calendar, hours: Hours) -> Night {
   claim result.date == batch.date and result.kind == calendar.kind_of(batch.date)
+  claim result.is_made_from(batch)
+  claim result.is_measured_by(calendar, hours)
 
   // The margin is never flattered by a job that started early and ended last.
   claim every dated in batch.runs {
@@ -61,9 +109,45 @@ fn night_of(batch: Batch, calendar: Calendar, hours: Hours) -> Night {
   }
 }
 
-// The runs can be in any order, and the nights are returned by date.
-pub fn gather_nights(runs: [Run], calendar: Calendar, hours: Hours) -> List<Night> {
+fn dated_in_order(runs: [Run], hours: Hours) -> List<DatedRun> {
+  claim is_permutation(result.map(dated => dated.run), runs)
+  claim every dated in result { hours.is_during(dated.date, dated.run.start) }
+  claim result.is_sorted_by(dated => (dated.date.day_number(), dated.run.start))
+
   var dated = runs.map(run => DatedRun { run, date: hours.batch_date(run.start) })
   dated.sort_by(it => (it.date.day_number(), it.run.start, it.run.job[..]))
-  gather_batches(dated).map(batch => night_of(batch, calendar, hours))
+  dated
+}
+
+// The runs can be in any order, and the nights are returned by date.
+pub fn gather_nights(runs: [Run], calendar: Calendar, hours: Hours) -> List<Night> {
+  spec batches = gather_batches(dated_in_order(runs, hours))
+  claim result.size == batches.size and every i, night in result { night.is_made_from(batches[i]) }
+  claim every night in result { night.is_measured_by(calendar, hours) }
+  claim every i in 1..result.size { result[i - 1].date < result[i].date }
+
+  // No run goes missing.
+  claim every run in runs {
+    any night in result { night.has_run(run) }
+  }
+
+  in_order = dated_in_order(runs, hours)
+  nights = gather_batches(in_order).map(batch => night_of(batch, calendar, hours))
+  prove every run in runs {
+    any dated in in_order { dated.run == run }
+  }
+
+  prove every dated in in_order {
+    any batch in batches { batch.runs.has(dated) }
+  }
+
+  prove every i, batch in batches {
+    every dated in batch.runs { nights[i].has_run(dated.run) }
+  }
+
+  prove every dated in in_order {
+    any night in nights { night.has_run(dated.run) }
+  }
+
+  nights
 }

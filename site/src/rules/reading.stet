@@ -98,6 +98,16 @@ fn read_time(text: Str, bank_zone: Zone) -> List<Moment> fails Fault {
 }
 
 fn read_run(cells: [Text], columns: Columns, bank_zone: Zone) -> Run fails Fault {
+  claim if succeeds {
+    cells.get(columns.job) == result.job and result.end - result.start <= 48h
+  }
+
+  claim if succeeds {
+    could_start = read_time(cells.get(columns.start) else "", bank_zone)
+    could_end = read_time(cells.get(columns.end) else "", bank_zone)
+    (result.start, result.end) == settle(could_start, could_end)
+  }
+
   job = cells.get(columns.job) else ""
   if job.is_empty() { fail Fault.no_job }
   starts = read_time(cells.get(columns.start) else "", bank_zone)
@@ -118,11 +128,77 @@ fn split_cells(line: Str, separator: csv.Separator) -> List<Text> fails Fault {
   rows.flatten().map(cell => Text(cell.trim()))
 }
 
+// Every line is meant as a run, unless it's blank or a header.
+spec fn is_meant_as_run(line: Str, separator: csv.Separator) -> Bool {
+  if split_cells(line, separator) returns cells {
+    (any cell in cells { not cell.is_empty() }) and read_header(cells) is none
+  }
+}
+
+// These are the columns that the last header among the lines names.
+spec fn columns_after(lines: [Str], separator: csv.Separator) -> Columns {
+  last = lines.last() else return Columns {}
+  if split_cells(last, separator) returns cells and read_header(cells) is some(named) {
+    return named
+  }
+
+  columns_after(lines[..lines.size - 1], separator)
+}
+
+// Returns none if this line can't be read as a run.
+spec fn run_on_line(lines: [Str], index: Int, separator: csv.Separator, bank_zone: Zone) -> Run? {
+  cells = split_cells(try lines.get(index), separator) catch _ { return none }
+  read_run(cells, columns_after(lines[..index], separator), bank_zone) catch _ { return none }
+}
+
+// A line that can be read is only left out if it repeats the job and the start of a run that's
+// kept.
+spec fn accounts_for(runs: [Run], problems: [Problem], line: Int, found: Run?) -> Bool {
+  is_reported = any problem in problems { problem.line == line }
+  run = found else return is_reported
+  runs.has(run)
+    or (is_reported and any kept in runs { kept.job == run.job and kept.start == run.start })
+}
+
 pub fn read_runs(text: Str, bank_zone: Zone) -> Reading {
+  spec guessed = csv.guess_separator(text.first_bytes(4096))
+
+  // Each line that's meant as a run gives one run or one problem, and no other line gives either.
+  claim result.runs.size + result.problems.size
+    == text.lines().count(line => is_meant_as_run(line, guessed))
+  claim every i, line in text.lines() {
+    if is_meant_as_run(line, guessed) {
+      accounts_for(
+        result.runs,
+        result.problems,
+        i + 1,
+        run_on_line(text.lines(), i, guessed, bank_zone),
+      )
+    }
+  }
+
   separator = csv.guess_separator(text.first_bytes(4096))
   var reading = Reading {}, columns = Columns {}
   var first_lines = Map<(Text, Moment), Int>()
   for index, line in text.lines() {
+    invariant reading.runs.size + reading.problems.size
+      == text.lines()[..index].count(earlier => is_meant_as_run(earlier, guessed))
+    invariant columns == columns_after(text.lines()[..index], guessed)
+    invariant every seen, _ in first_lines {
+      any kept in reading.runs { kept.job == seen.0 and kept.start == seen.1 }
+    }
+
+    invariant every i in 0..index {
+      if is_meant_as_run(text.lines()[i], guessed) {
+        accounts_for(
+          reading.runs,
+          reading.problems,
+          i + 1,
+          run_on_line(text.lines(), i, guessed, bank_zone),
+        )
+      }
+    }
+
     {
       cells = split_cells(line, separator)
       if cells.all(cell => cell.is_empty()) { continue }

@@ -102,6 +102,11 @@ test "each bad line is reported by its number, and the good ones are kept" {
   ]
 }
 
+test "a run can last 48 hours, and not a second more" {
+  expect minutes("A,2026-01-05 20:00,2026-01-07 20:00:00") == [48 * 60]
+  expect faults("A,2026-01-05 20:00,2026-01-07 20:00:01") == [:too_long]
+}
+
 test "no text makes the reader panic" (text: Text) {
   reading = read(text)
   expect reading.runs.size + reading.problems.size <= text.lines().size

@@ -3,7 +3,16 @@
 
 pub data Run { job: Text, start: Moment, end: Moment, has_failed: Bool = false } where start <= end
 
-pub fn Run.seconds(self) -> Int { (@end - @start).seconds() }
+// This is what claims mean by the time that really passed, which is rounded down to the second.
+pub spec fn seconds_between(from: Moment, to: Moment) -> Int {
+  (to.micros() - from.micros()).floor_div(1_000_000)
+}
+
+pub fn Run.seconds(self) -> Int {
+  claim result == seconds_between(@start, @end)
+
+  (@end - @start).seconds()
+}
 
 pub type Unsettled = backward | ambiguous
 
