@@ -8,10 +8,20 @@ import ./runs { Run, seconds_between }
 // All that one job did on one night, in the order that it started.
 pub data JobNight { key name: Text, attempts: List<Run> }
 
+pub spec fn JobNight.ended_well(self) -> Bool {
+  @attempts.size > 0 and not @attempts[@attempts.size - 1].has_failed
+}
+
 pub fn JobNight.is_finished(self) -> Bool { @attempts.last() is some(last) and not last.has_failed }
 
 // Failed attempts are left out, so that a retry isn't mistaken for a slower job.
 pub fn JobNight.seconds(self) -> Int? {
+  claim (result is not none) == @ended_well()
+  claim if result is some(total) {
+    total
+      == @attempts.filter(run => not run.has_failed).sum(run => seconds_between(run.start, run.end))
+  }
+
   if not @is_finished() { return none }
   @attempts.filter(run => not run.has_failed).sum(run => run.seconds())
 }
@@ -49,9 +59,26 @@ pub fn Night.margin(self) -> Int {
 pub fn Night.is_late(self) -> Bool { @end > @deadline }
 
 // A batch that died halfway ends early, which mustn't be taken for a good night.
-pub fn Night.is_finished(self) -> Bool { @jobs.all(job => job.is_finished()) }
+pub fn Night.is_finished(self) -> Bool {
+  claim result == every job in @jobs { job.ended_well() }
+
+  @jobs.all(job => job.is_finished())
+}
 
 pub fn Night.job(self, name: Str) -> read JobNight? { @jobs.first_where(job => job.name == name) }
+
+// Returns none if the job didn't run that night, or didn't finish.
+pub fn Night.job_seconds(self, name: Str) -> Int? {
+  claim if result is not none {
+    any job in @jobs { job.name == name and job.seconds() == result }
+  }
+
+  claim if result is none and (any job in @jobs { job.name == name }) {
+    any job in @jobs { job.name == name and not job.ended_well() }
+  }
+
+  @job(name)?.seconds()
+}
 
 spec fn Night.has_run(self, run: Run) -> Bool {
   any job in @jobs { job.name == run.job and job.attempts.has(run) }

@@ -23,6 +23,8 @@ pub table BadHours | explanation: Str {
 }
 
 pub fn Source.hours(self) -> Hours fails BadHours {
+  claim if succeeds { result.opens == @opens and result.cutover == @cutover }
+
   bank_zone = tzdata.load(@zone.trim()) else fail BadHours.unknown_zone
   if @opens >= @cutover { fail BadHours.opens_too_late }
   Hours { zone: bank_zone, opens: @opens, cutover: @cutover }

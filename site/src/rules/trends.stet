@@ -139,7 +139,21 @@ pub fn series_of(kind: Kind, history: [Measure]) -> Series {
   Series { kind, measures, trend }
 }
 
+// Each kind of night in `history` has a series, of just those nights, with a trend if there are
+// ten.
+pub spec fn are_drawn_from(all_series: [Series], history: [Measure]) -> Bool {
+  (every night in history {
+    any series in all_series { series.kind == night.kind }
+  })
+    and every series in all_series {
+      series.measures == history.filter(night => night.kind == series.kind)
+        and (series.trend is none) == (series.measures.size < 10)
+    }
+}
+
 // Returns a series for each kind of night that `history` has.
 pub fn series_by_kind(history: [Measure]) -> List<Series> {
+  claim are_drawn_from(result, history)
+
   Kind.all.map(kind => series_of(kind, history)).filter(series => not series.measures.is_empty())
 }

@@ -6,7 +6,7 @@ import ./nights { Night, gather_nights }
 import ./reading { read_runs }
 import ./source { Source }
 import ./steps { is_a_change }
-import ./trends { Series, Trend, series_by_kind }
+import ./trends { Series, Trend, are_drawn_from, series_by_kind }
 import ./verdicts { Measure, Verdict, judge }
 
 // These are in the order that they need attention.
@@ -47,6 +47,8 @@ pub type Job {
   pub readonly series: List<Series>,
   pub readonly retries: Int,
 }
+  claim are_drawn_from(@series, @history)
+
   // "At first" and "Now" are never shorter than the shortest night of that kind, or longer than the
   // longest.
   claim every one in @series {
@@ -87,8 +89,31 @@ fn held_to_its_nights(series: Series) -> Series {
   Series { ..series, trend: Trend { ..trend, levels } }
 }
 
+// These are a job's times on just the nights when it finished, whatever the other jobs did.
+spec fn times_of(name: Str, nights: [Night]) -> [Measure] {
+  nights.filter_map(night => if night.job_seconds(name) is some(seconds) {
+    some(Measure { date: night.date, kind: night.kind, seconds })
+  } else {
+    none
+  })
+}
+
+spec fn finished_lengths(nights: [Night]) -> [Measure] {
+  nights
+    .filter(night => night.is_finished())
+    .map(night => Measure { date: night.date, kind: night.kind, seconds: night.seconds() })
+}
+
+spec fn finished_margins(nights: [Night]) -> [Measure] {
+  nights
+    .filter(night => night.is_finished())
+    .map(night => Measure { date: night.date, kind: night.kind, seconds: night.margin() })
+}
+
 fn job_named(name: Str, nights: [Night]) -> Job {
-  history = nights.filter_map(night => measure_of(night, try night.job(name)?.seconds()))
+  claim result.name == name and result.history == times_of(name, nights)
+
+  history = nights.filter_map(night => measure_of(night, try night.job_seconds(name)))
   retries = nights.sum(night => night.job(name)?.retries() else 0)
   series = series_by_kind(history).map(one => held_to_its_nights(one))
   Job { name, series, history, retries }
@@ -96,32 +121,76 @@ fn job_named(name: Str, nights: [Night]) -> Job {
 
 // The jobs that need attention come first, and the rest are in the order that they were first run.
 fn jobs_of(nights: [Night]) -> List<Job> {
+  claim every job in result { job.history == times_of(job.name, nights) }
+  claim every night in nights {
+    every ran in night.jobs {
+      any job in result { job.name == ran.name }
+    }
+  }
+
   var names = Set<Text>()
-  for night in nights {
+  for done, night in nights {
+    invariant every earlier in nights[..done] {
+      every ran in earlier.jobs { names.has(ran.name) }
+    }
+
     for job in night.jobs { names.add(job.name) }
   }
 
   var jobs = List<Job>()
-  for name in names { jobs.push(job_named(name, nights)) }
+  for name in names {
+    invariant every known in names {
+      _rest.has(known) or any job in jobs { job.name == known }
+    }
+
+    jobs.push(job_named(name, nights))
+  }
+
   jobs.sort_by(
     job => (Int(job.finding()), if job.finding().is_worse() { -(job.change() else 0) } else { 0 })
   )
   jobs
 }
 
-// `lengths` and `margins` only have the nights that finished.
-pub data Year {
-  hours: Hours,
-  calendar: Calendar,
-  nights: List<Night>,
-  jobs: List<Job>,
-  lengths: List<Measure>,
-  margins: List<Series>,
-  lines_left_out: Int,
+pub type Year {
+  pub readonly hours: Hours,
+  pub readonly calendar: Calendar,
+  pub readonly nights: List<Night>,
+  pub readonly jobs: List<Job>,
+  pub readonly lengths: List<Measure>,
+  pub readonly margins: List<Series>,
+  pub readonly lines_left_out: Int,
 } where not nights.is_empty()
+  claim every night in @nights { night.is_measured_by(@calendar, @hours) }
+  claim every i in 1..@nights.size { @nights[i - 1].date < @nights[i].date }
+
+  // Lengths and margins come from all the nights that finished, and from no others.
+  claim @lengths == finished_lengths(@nights)
+  claim are_drawn_from(@margins, finished_margins(@nights))
+
+  // Every job that ran is here, with just the nights on which it finished.
+  claim every night in @nights {
+    every ran in night.jobs {
+      any job in @jobs { job.name == ran.name }
+    }
+  }
+  claim every job in @jobs { job.history == times_of(job.name, @nights) }
 
 // Returns none if the source's hours are wrong, or if it has no run that can be read.
 pub fn Year.from_source(given: Source) -> Year? {
+  claim if given.hours() returns known {
+    (result is none) == read_runs(given.runs, known.zone).runs.is_empty()
+  }
+
+  claim if result is some(year) {
+    runs_read = read_runs(given.runs, year.hours.zone)
+    dates_read = read_calendar(given.calendar, given.workdays)
+    identical(year.hours, given.hours())
+      and identical(year.calendar, dates_read.0)
+      and year.nights == gather_nights(runs_read.runs, year.calendar, year.hours)
+      and year.lines_left_out == runs_read.problems.size + dates_read.1.size
+  }
+
   bank_hours = given.hours() catch _ { return none }
   (business_days, bad_dates) = read_calendar(given.calendar, given.workdays)
   pasted = read_runs(given.runs, bank_hours.zone)
@@ -149,6 +218,19 @@ pub fn Year.verdict(self, night: Night) -> Verdict? {
     every peer in verdict.peers { peer.kind == night.kind }
   }
 
+  claim (result is not none) == night.is_finished()
+  claim if result is some(verdict) {
+    verdict
+      == judge(Measure { date: night.date, kind: night.kind, seconds: night.seconds() }, @lengths)
+  }
+
+  // A batch that died halfway never sets the standard for another night.
+  claim if result is some(verdict) {
+    every peer in verdict.peers {
+      any other in @nights { other.date == peer.date and other.is_finished() }
+    }
+  }
+
   if not night.is_finished() { return none }
   judge(measure_of(night, night.seconds()), @lengths)
 }
@@ -159,6 +241,15 @@ pub fn Year.job_verdict(self, night: Night, name: Str) -> Verdict? {
     every peer in verdict.peers { peer.kind == night.kind }
   }
 
-  seconds = try night.job(name)?.seconds()
+  claim if @nights.has(night) { (result is none) == (night.job_seconds(name) is none) }
+  claim if result is some(verdict) {
+    night.job_seconds(name) is some(took) and any job in @jobs {
+      job.name == name
+        and verdict
+          == judge(Measure { date: night.date, kind: night.kind, seconds: took }, job.history)
+    }
+  }
+
+  seconds = try night.job_seconds(name)
   judge(measure_of(night, seconds), (try @job(name)).history)
 }

@@ -13,6 +13,10 @@ fn nightly(job: Str, minutes: fn(Date) -> Int) -> Text {
 
 fn year_of(runs: Str) -> Year { Year.from_source(Source { runs }) else panic("it has runs") }
 
+fn latest_peers(verdict: Verdict?) -> List<Date> {
+  (verdict else panic("it has a verdict")).peers.last_items(2).map(peer => peer.date)
+}
+
 test "the jobs that got worse come first" {
   year = year_of(
     nightly("Level", _ => 30)
@@ -44,6 +48,16 @@ test "a night that didn't finish is neither judged nor compared with" {
     == [on("2026-06-24")]
   expect year.lengths.size == 180 and year.margins.sum(series => series.measures.size) == 180
   expect year.job("B")?.finding() == :too_few
+}
+
+test "a job's peers leave out the nights when it failed, but not those when another job did" {
+  year = year_of(
+    nightly("A", _ => 30)
+      + "A,2026-06-23 21:00,2026-06-23 21:05,failed\nB,2026-06-24 21:00,2026-06-24 21:05,failed"
+  )
+  night = year.nights.first_where(one => one.date == on("2026-06-25")) else panic("it ran then")
+  expect latest_peers(year.job_verdict(night, "A")) == [on("2026-06-19"), on("2026-06-24")]
+  expect latest_peers(year.verdict(night)) == [on("2026-06-18"), on("2026-06-19")]
 }
 
 test "there's no year without a run, or with hours that make no sense" {
