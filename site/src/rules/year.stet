@@ -21,6 +21,15 @@ pub table Finding | label: Str {
 pub fn Finding.is_worse(self) -> Bool { self is :creeping | :slower }
 
 pub fn finding_of(series: Series) -> Finding {
+  claim (result == :too_few) == (series.trend is none)
+  claim (result == :creeping)
+    == (series.trend?.creep is some(found) and found.is_ongoing and found.rise > 0)
+
+  // Noise alone never makes it Slower or Faster.
+  claim if series.trend is some(known) and result is :slower | :faster {
+    (known.last_level() - known.first_level()).abs() >= known.doubt
+  }
+
   claim if series.trend is some(known) and result == :slower {
     is_a_change(known.first_level(), known.last_level() - known.first_level())
   }
@@ -62,18 +71,68 @@ spec fn is_among(level: Int, nights: [Measure]) -> Bool {
     and (any night in nights { night.seconds >= level })
 }
 
+spec fn concern(series: Series) -> Int {
+  match finding_of(series) {
+    :creeping | :slower => 3
+    :faster => 2
+    :steady => 1
+    :too_few => 0
+  }
+}
+
 // A job is summed up by a kind of night on which it got worse, or failing that one on which it
 // changed. Among those, the kind with the most nights dates a change best.
 pub fn Job.main_series(self) -> read Series? {
+  claim (result is none) == @series.is_empty()
+  claim if result is some(chosen) {
+    @series.has(chosen) and every other in @series {
+      concern(other) < concern(chosen)
+        or (concern(other) == concern(chosen) and other.measures.size <= chosen.measures.size)
+    }
+  }
+
   @series.max_by(series => {
     finding = finding_of(series)
     (finding.is_worse(), finding == :faster, series.measures.size)
   })
 }
 
-pub fn Job.finding(self) -> Finding { finding_of(@main_series() else return :too_few) }
+pub fn Job.finding(self) -> Finding {
+  claim if @main_series() is some(chosen) { result == finding_of(chosen) }
 
-pub fn Job.change(self) -> Int? { @main_series()?.trend?.lasting_change() }
+  // A job that got worse on one kind of night can't hide behind the others.
+  claim (result is :creeping | :slower)
+    == any one in @series { finding_of(one) is :creeping | :slower }
+
+  // It has no verdict just when it never finished on ten nights of one kind.
+  claim (result == :too_few)
+    == every night in @history { @history.count(other => other.kind == night.kind) < 10 }
+
+  prove every one in @series {
+    if one.trend is not none {
+      @history.has(one.measures[0]) and one.measures[0].kind == one.kind
+    }
+  }
+
+  prove every one in @series {
+    every night in @history {
+      if night.kind == one.kind {
+        @history.count(other => other.kind == night.kind) == one.measures.size
+      }
+    }
+  }
+
+  finding_of(@main_series() else return :too_few)
+}
+
+pub fn Job.change(self) -> Int? {
+  claim match @main_series()?.trend {
+    some(trend) => result is some(gap) and gap == trend.last_level() - trend.first_level()
+    none => result is none
+  }
+
+  @main_series()?.trend?.lasting_change()
+}
 
 fn measure_of(night: Night, seconds: Int) -> Measure {
   Measure { date: night.date, kind: night.kind, seconds }

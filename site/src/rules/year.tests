@@ -42,6 +42,18 @@ test "a job that only got worse on one kind of night is still found" {
   expect year.jobs[0].finding() == :slower and year.jobs[0].main_series()?.kind == :after_weekend
 }
 
+test "getting worse on a few nights outweighs getting faster on the rest" {
+  year = year_of(nightly("A", date => if date.month <= 3 {
+    60
+  } else if date.weekday() == 1 {
+    90
+  } else {
+    30
+  }))
+
+  expect year.jobs[0].finding() == :slower and year.jobs[0].change() == 1800
+}
+
 test "a night that didn't finish is neither judged nor compared with" {
   year = year_of(nightly("A", _ => 30) + "B,2026-06-24 21:00,2026-06-24 21:05,failed")
   expect year.nights.filter(night => year.verdict(night) is none).map(night => night.date)
