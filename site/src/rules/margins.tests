@@ -38,3 +38,16 @@ test "the margin that runs out first is the most pressing" {
   expect most_pressing([unknown, tight, later, sooner])?.kind == :month_end
   expect most_pressing([unknown, daily(levels([(30, 50)]), :month_end), tight])?.kind == :ordinary
 }
+
+test "a margin that has already gone is more pressing than one that's about to" {
+  gone = daily(levels([(30, 0)]), :month_end)
+  expect most_pressing([daily(falling_from(31)), gone])?.kind == :month_end
+}
+
+// It loses 30 seconds a night, and has `seconds` left on 31 January.
+fn falling_to(seconds: Int) -> Series { daily(List.filled_by(31, i => seconds + 30 * (30 - i))) }
+
+test "creep is carried forward for 730 days, and not for 731" {
+  expect outlook_of(falling_to(30 * 730)) == :runs_out(on("2028-01-31"))
+  expect outlook_of(falling_to(30 * 731)) == :shrinking
+}
