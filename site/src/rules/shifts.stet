@@ -18,6 +18,12 @@ pub data Changes { shifts: List<Step> = [], spells: List<Spell> = [] }
 
 // Returns the spell that the first of `steps` begins, or none if the series never came back.
 fn spell_from(steps: [Step], course: Course) -> Spell? {
+  claim if result is some(spell) {
+    spell.stages.size < steps.size
+      and spell.stages == steps[..spell.stages.size]
+      and spell.end == steps[spell.stages.size]
+  }
+
   eve = steps[0].at - 1
   least = least_change(course.levels[eve])
   for i in 1..steps.size {
@@ -37,6 +43,8 @@ fn is_clear_of_old_level(step: Step, value: Int) -> Bool {
 
 // The search only proposes a step. This decides whether it was for good.
 fn has_lasted(step: Step, values: [Int]) -> Bool {
+  claim result == is_for_good(step, values)
+
   if not (shortest_level <= step.at <= values.size - shortest_level) { return false }
   since = values[step.at..]
   latest = values[values.size - shortest_level..]
@@ -45,20 +53,20 @@ fn has_lasted(step: Step, values: [Int]) -> Bool {
     and latest.count(value => is_clear_of_old_level(step, value)) >= 3
 }
 
-// There are five nights on each side of it. Four in five of all the nights since, and most of the
-// latest five, are on the new side of the old level.
-spec fn is_for_good(step: Step, values: [Int]) -> Bool {
+// It's at least the smallest change, with five nights on each side. Four in five of all the nights
+// since, and most of the latest five, are on the new side of the old level and clear of it.
+pub spec fn is_for_good(step: Step, values: [Int]) -> Bool {
   5 <= step.at <= values.size - 5
-    and (step.after - step.before).abs() >= 60
+    and is_a_change(step.before, (step.after - step.before).abs())
     and 5 * count_moved(step, values[step.at..]) >= 4 * (values.size - step.at)
     and count_moved(step, values[values.size - 5..]) >= 3
 }
 
 spec fn count_moved(step: Step, values: [Int]) -> Int {
   values.count(value => if step.after > step.before {
-    value > step.before
+    value > step.before and 2 * (value - step.before) > step.threshold
   } else {
-    value < step.before
+    value < step.before and 2 * (step.before - value) > step.threshold
   })
 }
 
@@ -68,12 +76,37 @@ spec fn is_back(spell: Spell, levels: [Int]) -> Bool {
   not is_a_change(before, (after - before).abs())
 }
 
+// The later step leads to a level that can't be told from the one before the earlier step.
+spec fn undoes(later: Step, earlier: Step, course: Course) -> Bool {
+  before = course.levels.get(earlier.at - 1) else return false
+  after = course.levels.get(later.at) else return false
+  gap = (after - before).abs()
+  not is_a_change(before, gap) or gap < course.doubt(earlier.at - 1, later.at)
+}
+
+pub spec fn Changes.tells_of(self, step: Step) -> Bool {
+  @shifts.has(step) or any spell in @spells { spell.stages[0].at <= step.at <= spell.end.at }
+}
+
 pub fn sort_out(course: Course) -> Changes {
+  require course.steps.is_sorted_by(step => step.at)
   claim every shift in result.shifts { is_for_good(shift, course.values) }
   claim every spell in result.spells { spell.went_back == is_back(spell, course.levels) }
 
+  // A step that lasted is a shift, unless it's part of a spell. Only a return makes a spell.
+  claim every step in course.steps {
+    if is_for_good(step, course.values) { result.tells_of(step) }
+  }
+
+  claim every spell in result.spells { undoes(spell.end, spell.stages[0], course) }
+
   var changes = Changes {}, i = 0
   while i < course.steps.size {
+    invariant 0 <= i <= course.steps.size
+    invariant every step in course.steps[..i] {
+      if is_for_good(step, course.values) { changes.tells_of(step) }
+    }
+
     if spell_from(course.steps[i..], course) is some(spell) {
       i += spell.stages.size + 1
       changes.spells.push(spell)

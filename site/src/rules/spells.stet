@@ -19,6 +19,12 @@ const stray_factor = 10
 // the night still counts toward how long its level has held.
 pub data Point { date: Date, seconds: Int, is_stand_in: Bool = false, starts_afresh: Bool = false }
 
+pub spec fn are_by_date(points: [Point]) -> Bool {
+  every later in 0..points.size {
+    every earlier in 0..later { points[earlier].date < points[later].date }
+  }
+}
+
 // `from` is the position of a spell's first night, and `to` that of the first night back. `noise`
 // is that of the nights around it.
 data Span { from: Int, to: Int, noise: Int }

@@ -15,7 +15,11 @@ pub fn Step.jump(self) -> Int { @after - @before }
 
 // A change is worth reporting from a tenth of the level, but always from ten minutes, and never
 // under one.
-pub fn least_change(level: Int) -> Int { (level.abs() / 10).clamp(60, 600) }
+pub fn least_change(level: Int) -> Int {
+  claim is_a_change(level, result) and not is_a_change(level, result - 1)
+
+  (level.abs() / 10).clamp(60, 600)
+}
 
 // This is what claims mean by a change, in seconds.
 pub spec fn is_a_change(level: Int, gap: Int) -> Bool {
@@ -96,6 +100,8 @@ fn clearest_step(values: [Int], search: Search) -> Step? {
 
 // Cuts the series at its clearest step, and then searches the two sides in the same way.
 pub fn find_steps(values: [Int]) -> List<Step> {
+  claim result.is_sorted_by(step => step.at)
+
   var steps = List<Step>()
   var unsearched: List<(Int, Int)> = [(0, values.size)]
   while unsearched.pop() is some((from, to)) {

@@ -3,15 +3,16 @@ import time { Date }
 import ./calendar { Kind }
 import ./course { Course }
 import ./creep { Fit, Ramp, fit_creep }
-import ./shifts { settled_night, sort_out }
-import ./spells { Point, without_spells }
-import ./steps { Step, find_steps, least_change }
+import ./shifts { is_for_good, settled_night, sort_out }
+import ./spells { Point, are_by_date, without_spells }
+import ./steps { Step, find_steps, is_a_change, least_change }
 import ./verdicts { Measure }
 
 pub const fewest_for_trend = 10
 
 // `date` is the first night of this kind that was at the new level.
-pub data Shift { key date: Date, before: Int, after: Int }
+pub type Shift { pub readonly key date: Date, pub readonly before: Int, pub readonly after: Int }
+  claim is_a_change(@before, (@after - @before).abs())
 
 // It covers `first` to `last`, including both. `excess` is the furthest that it got from the level
 // before. If `went_back` is false, it ended near that level, but noise hides how near.
@@ -48,6 +49,8 @@ pub fn Trend.ongoing_rate(self) -> Int? {
 pub data Series { key kind: Kind, measures: List<Measure>, trend: Trend? }
 
 fn shift_at(step: Step, points: [Point]) -> Shift {
+  proved require is_a_change(step.before, (step.after - step.before).abs())
+
   Shift { date: points[step.at].date, before: step.before, after: step.after }
 }
 
@@ -67,7 +70,23 @@ fn fit_to(points: [Point], cuts: [Int]) -> Fit {
   }
 }
 
+// The step is dated as a shift, or else it begins, ends or falls inside a spell that's told.
+spec fn Trend.tells_of(self, step: Step, points: [Point]) -> Bool {
+  eve = points.get(step.at - 1) else return false
+  first = points.get(step.at) else return false
+  (any shift in @shifts {
+    (shift.date, shift.before, shift.after) == (first.date, step.before, step.after)
+  }) or any spell in @spells { spell.first <= first.date and eve.date <= spell.last }
+}
+
 fn estimate(points: [Point]) -> Trend {
+  spec times = points.map(point => point.seconds)
+  claim if are_by_date(points) {
+    every step in find_steps(times) {
+      if is_for_good(step, times) { result.tells_of(step, points) }
+    }
+  }
+
   values = points.map(point => point.seconds)
   found = find_steps(values)
   cuts =
@@ -76,7 +95,7 @@ fn estimate(points: [Point]) -> Trend {
   course = Course { values, steps: found, cuts, levels: fit.levels }
   changes = sort_out(course)
   settled = settled_night(course, changes)
-  Trend {
+  trend = Trend {
     shifts: changes.shifts.map(step => shift_at(step, points)),
     spells: changes.spells.map(spell => Spell {
       first: points[spell.start().at].date,
@@ -94,6 +113,19 @@ fn estimate(points: [Point]) -> Trend {
     levels: fit.levels[..values.size - 1].list() + [fit.levels[settled]],
     doubt: course.doubt(0, settled),
   }
+
+  prove every step in course.steps {
+    if is_for_good(step, times) { changes.tells_of(step) }
+  }
+
+  prove every i, spell in changes.spells {
+    0 <= spell.stages[0].at < points.size
+      and 0 < spell.end.at <= points.size
+      and trend.spells[i].first == points[spell.stages[0].at].date
+      and trend.spells[i].last == points[spell.end.at - 1].date
+  }
+
+  trend
 }
 
 // Returns whether this shows the other's creep, as near as noise can tell, and no more shifts.
