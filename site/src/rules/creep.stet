@@ -111,9 +111,10 @@ fn Stretch.levels(self, found: Ramp?, days: [Int]) -> List<Int> {
 
 // A ramp can overshoot, and make the smallest change out of nights that are never that far from
 // either end.
-fn is_flat(values: [F64], level: Int) -> Bool {
+fn is_flat(values: [F64]) -> Bool {
   (first, last) = (values[0], values[values.size - 1])
-  values.all(value => max((value - first).abs(), (value - last).abs()) < F64(least_change(level)))
+  least = F64(least_change(whole(first)))
+  values.all(value => max((value - first).abs(), (value - last).abs()) < least)
 }
 
 fn fit_once(days: [Int], values: [F64], cuts: [Int], level: Int) -> Fit {
@@ -122,7 +123,7 @@ fn fit_once(days: [Int], values: [F64], cuts: [Int], level: Int) -> Fit {
     values: values[cuts[i]..cuts[i + 1]].list(),
   })
 
-  ramp = if is_flat(values, level) { none } else { best_ramp(stretches, days, level) }
+  ramp = if is_flat(values) { none } else { best_ramp(stretches, days, level) }
   Fit { ramp, levels: stretches.flat_map(stretch => stretch.levels(ramp, days)) }
 }
 

@@ -35,3 +35,20 @@ test "a step that lasted is reported" (
   moved = change.applied_to(level)
   expect_shift(List.filled(before, Int(level)) + List.filled(after, moved), before, level, moved)
 }
+
+test "one that's a second short of the smallest change is not" (
+  level: Level,
+  is_up: Bool,
+  before: Nights,
+  after: Nights,
+) {
+  gap = smallest_change(level) - 1
+  moved = if is_up { level + gap } else { level - gap }
+  series = series_of(:ordinary, daily(List.filled(before, Int(level)) + List.filled(after, moved)))
+  expect finding_of(series) == :steady and series.trend?.shifts.is_empty() == true
+}
+
+test "a drop is held to a tenth of the level that it left, and not of the one that it reached" {
+  series = series_of(:ordinary, daily(List.filled(20, 6000) + List.filled(40, each(5410, 5430))))
+  expect finding_of(series) == :steady and series.trend?.creep is none
+}
