@@ -1,6 +1,10 @@
 // Finds the spells that are over, by the jumps at their two ends, so that a trend can leave them
 // out. The search for steps misses many of them, since it needs five nights at each level.
 import time { Date }
+import ./lasting {
+  are_alike, is_a_jump, is_a_spell, is_at, is_cut_from, is_in_a_spell, is_level_before, is_over,
+  loses_only_spells, times,
+}
 import ./stats { doubt_between, extent, low_noise_of, median }
 import ./steps { least_change, shortest_level, window }
 
@@ -57,6 +61,8 @@ fn Nights.jumps_at(self, night: Int) -> Bool {
 
 // Returns the nights before this one, back to the last jump among them.
 fn Nights.run_before(self, night: Int) -> [Int] {
+  claim 0 < result.size <= night <= @values.size and result == @values[night - result.size..night]
+
   var from = night - 1
   while from > 0 and not @jumps_at(from) { from -= 1 }
   @values[from..night]
@@ -88,7 +94,20 @@ fn Level.holds(self, value: Int) -> Bool { (value - @seconds).abs() < @reach }
 fn Level.is_close(self, value: Int) -> Bool { 2 * (value - @seconds).abs() < @reach }
 fn Level.holds_all(self, values: [Int]) -> Bool { values.all(value => @holds(value)) }
 
+spec fn Nights.leave(self, level: Level) -> Bool {
+  is_a_jump(@values, level.from, @noise)
+    and is_level_before(@values, level.from, level.seconds)
+    and (@values[level.from - 1] - level.seconds).abs() < level.reach
+    and is_at(level.seconds, level.seconds + level.reach - 1, @values[level.from], @noise)
+}
+
+spec fn Nights.have_spell(self, spell: Span) -> Bool {
+  0 < spell.from < spell.to < @values.size and is_a_spell(@values, spell.from, spell.to, @noise)
+}
+
 fn Nights.level_left_at(self, from: Int) -> Level? {
+  claim if result is some(left) { left.from == from and @leave(left) }
+
   if not @jumps_at(from) { return none }
   seconds = median(@run_before(from).last_items(nights_beside))
   jump = (@values[from] - seconds).abs()
@@ -99,6 +118,13 @@ fn Nights.level_left_at(self, from: Int) -> Level? {
 
 // Returns the spell that ends on this night, if the nights jump back to the level there.
 fn Nights.spell_to(self, level: Level, to: Int) -> Span? {
+  claim if result is some(found) {
+    found.from == level.from
+      and found.to == to
+      and is_a_jump(@values, to, @noise)
+      and (@values[to] - level.seconds).abs() < level.reach
+  }
+
   if not level.holds(@values[to]) { return none }
   spell = @span(level.from, to)
   jumps = [@values[level.from] - level.seconds, @values[to] - @values[to - 1]]
@@ -108,9 +134,15 @@ fn Nights.spell_to(self, level: Level, to: Int) -> Span? {
 // A spell can pass close by its level on the way, so it ends at the return that comes nearest.
 // Among those that noise can't tell apart, that's the first.
 fn Nights.brief_spell_from(self, from: Int) -> Span? {
+  claim if result is some(found) { found.from == from and @have_spell(found) }
+
   level = try @level_left_at(from)
   var spells = List<Span>()
   for to in from + 1..min(from + shortest_level, @values.size) {
+    invariant every spell in spells {
+      spell.from == from and is_over(@values, from, spell.to, level.seconds, @noise)
+    }
+
     // Its jumps can be small, but together they have to make the smallest change.
     if extent(@values[from - 1..to]) < least_change(level.seconds) { continue }
     spells.push(@spell_to(level, to) else continue)
@@ -133,8 +165,14 @@ fn Nights.weight(self, chain: [Span]) -> Int {
 // chained by their level, and the surest level has the first pick. In a tie, the shorter spell
 // does.
 fn Nights.brief_spells(self) -> List<Span> {
+  claim every spell in result { @have_spell(spell) }
+
   var chains = List<List<Span>>()
   for night in 1..@values.size {
+    invariant every chain in chains {
+      every link in chain { @have_spell(link) }
+    }
+
     spell = @brief_spell_from(night) else continue
     last_jump = night - @run_before(night).size
     match chains.find_last_where(chain => last_jump <= chain[chain.size - 1].to < night) {
@@ -159,26 +197,55 @@ fn Nights.brief_spells(self) -> List<Span> {
   found
 }
 
-fn replace_brief_spells(edit points: List<Point>, noise: Int) {
+fn put_stand_ins(edit points: List<Point>, spell: Span, level: Int) {
+  claim points.size == old points.size and every i, was in old points {
+    points[i]
+      == if spell.from <= i < spell.to {
+        Point { ..was, seconds: level, is_stand_in: true }
+      } else {
+        was
+      }
+  }
+
+  for edit point in points[spell.from..spell.to] {
+    point.seconds = level
+    point.is_stand_in = true
+  }
+}
+
+fn replace_brief_spells(take points: List<Point>, noise: Int) -> List<Point> {
+  claim loses_only_spells(old points, result, noise)
+  claim is_cut_from(result, old points)
+
   nights = Nights(points, noise, :brief)
   for spell in nights.brief_spells() {
+    invariant points.size == nights.values.size
+    invariant every i in 0..points.size {
+      are_alike(points[i], (old points)[i]) or (points[i].is_stand_in and 0 < i < points.size - 1)
+    }
+
+    invariant every i in 0..points.size {
+      are_alike(points[i], (old points)[i]) or is_in_a_spell(nights.values, i, noise)
+    }
+
     before = nights.run_before(spell.from).last_items(nights_beside).list()
     after = nights.run_from(spell.to).first_items(nights_beside).list()
     level = median(before + after)
-    for edit point in points[spell.from..spell.to] {
-      point.seconds = level
-      point.is_stand_in = true
-    }
+    put_stand_ins(edit points, spell, level)
 
     // What a spell left behind would otherwise be fitted as creep.
     if spell.stands_out(after[0] - before[before.size - 1], least_change(level) / 2) {
       points[spell.to].starts_afresh = true
     }
   }
+
+  points
 }
 
 // It ends at the first jump back that holds for long enough. There's none if the nights drift back.
 fn Nights.long_spell_from(self, from: Int) -> Span? {
+  claim if result is some(found) { found.from == from and @have_spell(found) }
+
   if not (nights_beside <= from < @values.size - 1) { return none }
   level = try @level_left_at(from)
 
@@ -193,6 +260,7 @@ fn Nights.long_spell_from(self, from: Int) -> Span? {
       continue
     }
 
+    prove is_over(@values, from, to, level.seconds, @noise)
     is_mostly_away = 2 * @values[from..to].count(value => level.is_close(value)) < spell.size()
     return if spell.size() >= shortest_level and is_mostly_away { spell } else { none }
   }
@@ -228,8 +296,13 @@ fn Sides.are_level(self) -> Bool {
 
 // The jump back from one spell never begins another, so this steps over the brief ones too.
 fn Nights.long_spells(self) -> List<Span> {
+  claim every spell in result { @have_spell(spell) }
+  claim every i in 1..result.size { result[i - 1].to < result[i].from }
+
   var found = List<Span>(), night = 1
   while night < @values.size {
+    invariant every earlier in found { @have_spell(earlier) and earlier.to < night }
+
     if @long_spell_from(night) is some(spell) and @sides_of(spell).are_level() {
       found.push(spell)
       night = spell.to
@@ -243,25 +316,62 @@ fn Nights.long_spells(self) -> List<Span> {
   found
 }
 
-fn drop_long_spells(edit points: List<Point>, noise: Int) {
+fn cut_out(edit points: List<Point>, spell: Span, starts_afresh: Bool) {
+  spec gone = spell.to - spell.from
+  claim 0 <= spell.from <= spell.to <= old points.size and points.size == old points.size - gone
+  claim every i, kept in points {
+    are_alike(kept, (old points)[if i < spell.from { i } else { i + gone }])
+  }
+
+  claim every i in spell.to..old points.size { are_alike(points[i - gone], (old points)[i]) }
+
+  if starts_afresh { points[spell.to].starts_afresh = true }
+  points.remove_range(spell.from, spell.to)
+}
+
+fn drop_long_spells(take points: List<Point>, noise: Int) -> List<Point> {
+  claim loses_only_spells(old points, result, noise)
+  claim is_cut_from(result, old points)
+
   nights = Nights(points, noise, :long)
-  for spell in reverse nights.long_spells() {
-    sides = nights.sides_of(spell)
-    if sides.are_settled or spell.stands_out(sides.gap(), least_change(sides.before) / 2) {
-      points[spell.to].starts_afresh = true
+  spells = nights.long_spells()
+  for at, spell in reverse spells {
+    spec untouched = if at < spells.size { spells[at].from } else { nights.values.size }
+
+    invariant untouched <= points.size
+      and every i in 0..untouched { are_alike(points[i], (old points)[i]) }
+    invariant is_cut_from(points, old points)
+    invariant every i in untouched..nights.values.size {
+      is_in_a_spell(times(old points), i, noise)
+        or any k in untouched..points.size { are_alike(points[k], (old points)[i]) }
     }
 
-    points.remove_range(spell.from, spell.to)
+    sides = nights.sides_of(spell)
+    starts_afresh =
+      sides.are_settled or spell.stands_out(sides.gap(), least_change(sides.before) / 2)
+    prove every i in spell.from..spell.to { is_in_a_spell(times(old points), i, noise) }
+    cut_out(edit points, spell, starts_afresh)
+    prove every i in 0..spell.from { are_alike(points[i], (old points)[i]) }
+    prove every i in spell.to..untouched { are_alike(points[i - spell.size()], (old points)[i]) }
   }
+
+  points
 }
 
 // Long spells go first, or the three nights beside one could be taken for a brief spell. They get a
 // second look, since a brief spell can also break up those three nights.
 pub fn without_spells(points: [Point]) -> List<Point> {
+  spec typical = low_noise_of(points.map(point => point.seconds))
+  spec first_look = drop_long_spells(points.list(), typical)
+  spec second_look = replace_brief_spells(first_look, typical)
+
+  // Each look leaves out only spells that are over, among the nights that the one before it left.
+  claim loses_only_spells(points, first_look, typical)
+  claim loses_only_spells(first_look, second_look, typical)
+  claim loses_only_spells(second_look, result, typical)
+  claim is_cut_from(result, points)
+
   noise = low_noise_of(points.map(point => point.seconds))
-  var rest = points.list()
-  drop_long_spells(edit rest, noise)
-  replace_brief_spells(edit rest, noise)
-  drop_long_spells(edit rest, noise)
-  rest
+  rest = drop_long_spells(points.list(), noise)
+  drop_long_spells(replace_brief_spells(rest, noise), noise)
 }
