@@ -1,5 +1,6 @@
 // What claims mean by a spell that's over, and by a change that lasts. None of this is shared with
 // the code that looks for spells.
+import time { Date }
 import ./spells { Point }
 import ./steps { is_a_change }
 
@@ -66,4 +67,56 @@ pub spec fn is_cut_from(rest: [Point], points: [Point]) -> Bool {
     and every kept in rest {
       kept.is_stand_in or any night in points { are_alike(kept, night) }
     }
+}
+
+// A gap between two times, which the nights cross on `date`.
+pub data Change { date: Date, before: Int, after: Int }
+pub type Side = before | between | after
+
+pub spec fn Change.side_of(self, seconds: Int) -> Side {
+  if @before < @after {
+    if seconds <= @before { :before } else if seconds >= @after { :after } else { :between }
+  } else {
+    if seconds >= @before { :before } else if seconds <= @after { :after } else { :between }
+  }
+}
+
+// The gap is at least the smallest change and ten times the noise. No night is inside it, and none
+// crosses back. On either side, the nights may do anything.
+pub spec fn Change.divides(self, values: [Int], noise: Int) -> Bool {
+  gap = (@after - @before).abs()
+  is_a_change(@before, gap)
+    and gap >= 10 * noise
+    and (every i in 0..values.size { @side_of(values[i]) != :between })
+    and every later in 0..values.size {
+      every earlier in 0..later {
+        @side_of(values[earlier]) != :after or @side_of(values[later]) == :after
+      }
+    }
+}
+
+// The nights cross the gap once, on its date, and that night is no stand-in.
+pub spec fn Change.lasts_in(self, points: [Point], noise: Int) -> Bool {
+  @divides(times(points), noise) and any night in 1..points.size { @is_crossed_at(points, night) }
+}
+
+pub spec fn Change.is_crossed_at(self, points: [Point], night: Int) -> Bool {
+  0 < night < points.size
+    and @side_of(points[night - 1].seconds) == :before
+    and @side_of(points[night].seconds) == :after
+    and points[night].date == @date
+    and not points[night].is_stand_in
+}
+
+// No lasting change comes between this night's time and `seconds`.
+pub spec fn is_on_its_side(values: [Int], night: Int, seconds: Int, noise: Int) -> Bool {
+  0 <= night < values.size and every change: Change {
+    if change.divides(values, noise) { change.side_of(seconds) == change.side_of(values[night]) }
+  }
+}
+
+// The nights just before and after this stretch are on the same side of the gap.
+pub spec fn Change.is_outside(self, points: [Point], from: Int, to: Int) -> Bool {
+  0 < from <= to < points.size
+    and @side_of(points[from - 1].seconds) == @side_of(points[to].seconds)
 }

@@ -8,11 +8,11 @@ type Nights = Int where 5 <= it <= 40
 
 // `extra` is how far a change goes past the smallest one.
 type Extra = Int where 0 <= it <= 7200
-data Change { is_up: Bool, extra: Extra }
+data Move { is_up: Bool, extra: Extra }
 
 fn smallest_change(level: Int) -> Int { max(60, min(level / 10, 600)) }
 
-fn Change.applied_to(self, level: Int) -> Int {
+fn Move.applied_to(self, level: Int) -> Int {
   gap = smallest_change(level) + @extra
   if @is_up { level + gap } else { max(1, level - gap) }
 }
@@ -26,12 +26,7 @@ fn expect_shift(values: [Int], night: Int, before: Int, after: Int) {
   expect finding_of(series) == if after > before { Finding.slower } else { Finding.faster }
 }
 
-test "a step that lasted is reported" (
-  level: Level,
-  change: Change,
-  before: Nights,
-  after: Nights,
-) {
+test "a step that lasted is reported" (level: Level, change: Move, before: Nights, after: Nights) {
   moved = change.applied_to(level)
   expect_shift(List.filled(before, Int(level)) + List.filled(after, moved), before, level, moved)
 }
@@ -51,4 +46,33 @@ test "one that's a second short of the smallest change is not" (
 test "a drop is held to a tenth of the level that it left, and not of the one that it reached" {
   series = series_of(:ordinary, daily(List.filled(20, 6000) + List.filled(40, each(5410, 5430))))
   expect finding_of(series) == :steady and series.trend?.creep is none
+}
+
+type Length = Int where 1 <= it <= 15
+data Detour { change: Move, before: Nights, length: Length, after: Nights }
+
+fn Detour.nights_at(self, level: Int) -> List<Int> {
+  List.filled(@before, level)
+    + List.filled(@length, @change.applied_to(level))
+    + List.filled(@after, level)
+}
+
+test "a step that lasted isn't lost with a spell before it" (
+  level: Level,
+  spell: Detour,
+  change: Move,
+  after: Nights,
+) {
+  (earlier, moved) = (spell.nights_at(level), change.applied_to(level))
+  expect_shift(earlier + List.filled(after, moved), earlier.size, level, moved)
+}
+
+// The spell goes further the same way, since one that went back could be read as the step's end.
+test "or with one after it" (level: Level, before: Nights, extra: Extra, spell: Detour) {
+  change = Move { is_up: spell.change.is_up, extra }
+  moved = change.applied_to(level)
+
+  // A job that's down to under a minute has no room for a shorter spell.
+  if not change.is_up and moved <= 60 { return }
+  expect_shift(List.filled(before, Int(level)) + spell.nights_at(moved), before, level, moved)
 }

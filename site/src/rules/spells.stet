@@ -2,8 +2,8 @@
 // out. The search for steps misses many of them, since it needs five nights at each level.
 import time { Date }
 import ./lasting {
-  are_alike, is_a_jump, is_a_spell, is_at, is_cut_from, is_in_a_spell, is_level_before, is_over,
-  loses_only_spells, times,
+  Change, are_alike, is_on_its_side, is_a_jump, is_a_spell, is_at, is_cut_from, is_in_a_spell,
+  is_level_before, is_over, loses_only_spells, times,
 }
 import ./stats { doubt_between, extent, low_noise_of, median }
 import ./steps { least_change, shortest_level, window }
@@ -55,6 +55,8 @@ fn Nights.least_jump(self, level: Int) -> Int {
 }
 
 fn Nights.jumps_at(self, night: Int) -> Bool {
+  claim result or is_on_its_side(@values, night, @values[night - 1], @noise)
+
   before = @values[night - 1]
   (@values[night] - before).abs() >= max(@least_jump(before), jump_factor * @noise)
 }
@@ -62,16 +64,34 @@ fn Nights.jumps_at(self, night: Int) -> Bool {
 // Returns the nights before this one, back to the last jump among them.
 fn Nights.run_before(self, night: Int) -> [Int] {
   claim 0 < result.size <= night <= @values.size and result == @values[night - result.size..night]
+  claim every seconds in result { is_on_its_side(@values, night - 1, seconds, @noise) }
 
   var from = night - 1
-  while from > 0 and not @jumps_at(from) { from -= 1 }
+  while from > 0 and not @jumps_at(from) {
+    invariant if 0 < night <= @values.size {
+      every i in from..night { is_on_its_side(@values, night - 1, @values[i], @noise) }
+    }
+
+    from -= 1
+  }
+
   @values[from..night]
 }
 
 // Returns this night and those after it, up to the next jump.
 fn Nights.run_from(self, night: Int) -> [Int] {
+  claim every seconds in result { is_on_its_side(@values, night, seconds, @noise) }
+
   var to = night + 1
-  while to < @values.size and not @jumps_at(to) { to += 1 }
+  while to < @values.size and not @jumps_at(to) {
+    invariant if 0 <= night < @values.size {
+      to <= @values.size
+        and every i in night..to { is_on_its_side(@values, night, @values[i], @noise) }
+    }
+
+    to += 1
+  }
+
   @values[night..to]
 }
 
@@ -96,13 +116,16 @@ fn Level.holds_all(self, values: [Int]) -> Bool { values.all(value => @holds(val
 
 spec fn Nights.leave(self, level: Level) -> Bool {
   is_a_jump(@values, level.from, @noise)
+    and is_on_its_side(@values, level.from - 1, level.seconds, @noise)
     and is_level_before(@values, level.from, level.seconds)
     and (@values[level.from - 1] - level.seconds).abs() < level.reach
     and is_at(level.seconds, level.seconds + level.reach - 1, @values[level.from], @noise)
 }
 
 spec fn Nights.have_spell(self, spell: Span) -> Bool {
-  0 < spell.from < spell.to < @values.size and is_a_spell(@values, spell.from, spell.to, @noise)
+  0 < spell.from < spell.to < @values.size
+    and is_a_spell(@values, spell.from, spell.to, @noise)
+    and is_on_its_side(@values, spell.from - 1, @values[spell.to], @noise)
 }
 
 fn Nights.level_left_at(self, from: Int) -> Level? {
@@ -142,6 +165,8 @@ fn Nights.brief_spell_from(self, from: Int) -> Span? {
     invariant every spell in spells {
       spell.from == from and is_over(@values, from, spell.to, level.seconds, @noise)
     }
+
+    invariant every spell in spells { is_on_its_side(@values, from - 1, @values[spell.to], @noise) }
 
     // Its jumps can be small, but together they have to make the smallest change.
     if extent(@values[from - 1..to]) < least_change(level.seconds) { continue }
@@ -216,10 +241,22 @@ fn put_stand_ins(edit points: List<Point>, spell: Span, level: Int) {
 fn replace_brief_spells(take points: List<Point>, noise: Int) -> List<Point> {
   claim loses_only_spells(old points, result, noise)
   claim is_cut_from(result, old points)
+  claim every change: Change {
+    if change.lasts_in(old points, noise) { change.lasts_in(result, noise) }
+  }
 
   nights = Nights(points, noise, :brief)
   for spell in nights.brief_spells() {
     invariant points.size == nights.values.size
+    invariant every i in 0..points.size {
+      is_on_its_side(nights.values, i, points[i].seconds, noise)
+    }
+
+    invariant every i in 0..points.size {
+      are_alike(points[i], (old points)[i])
+        or (i > 0 and is_on_its_side(nights.values, i - 1, nights.values[i], noise))
+    }
+
     invariant every i in 0..points.size {
       are_alike(points[i], (old points)[i]) or (points[i].is_stand_in and 0 < i < points.size - 1)
     }
@@ -231,6 +268,8 @@ fn replace_brief_spells(take points: List<Point>, noise: Int) -> List<Point> {
     before = nights.run_before(spell.from).last_items(nights_beside).list()
     after = nights.run_from(spell.to).first_items(nights_beside).list()
     level = median(before + after)
+    prove is_on_its_side(nights.values, spell.from - 1, level, noise)
+    prove every i in spell.from - 1..=spell.to { is_on_its_side(nights.values, i, level, noise) }
     put_stand_ins(edit points, spell, level)
 
     // What a spell left behind would otherwise be fitted as creep.
@@ -325,6 +364,15 @@ fn cut_out(edit points: List<Point>, spell: Span, starts_afresh: Bool) {
 
   claim every i in spell.to..old points.size { are_alike(points[i - gone], (old points)[i]) }
 
+  claim every change: Change {
+    every noise: Int {
+      if change.lasts_in(old points, noise)
+          and change.is_outside(old points, spell.from, spell.to) {
+        change.lasts_in(points, noise)
+      }
+    }
+  }
+
   if starts_afresh { points[spell.to].starts_afresh = true }
   points.remove_range(spell.from, spell.to)
 }
@@ -332,6 +380,9 @@ fn cut_out(edit points: List<Point>, spell: Span, starts_afresh: Bool) {
 fn drop_long_spells(take points: List<Point>, noise: Int) -> List<Point> {
   claim loses_only_spells(old points, result, noise)
   claim is_cut_from(result, old points)
+  claim every change: Change {
+    if change.lasts_in(old points, noise) { change.lasts_in(result, noise) }
+  }
 
   nights = Nights(points, noise, :long)
   spells = nights.long_spells()
@@ -341,6 +392,10 @@ fn drop_long_spells(take points: List<Point>, noise: Int) -> List<Point> {
     invariant untouched <= points.size
       and every i in 0..untouched { are_alike(points[i], (old points)[i]) }
     invariant is_cut_from(points, old points)
+    invariant every change: Change {
+      if change.lasts_in(old points, noise) { change.lasts_in(points, noise) }
+    }
+
     invariant every i in untouched..nights.values.size {
       is_in_a_spell(times(old points), i, noise)
         or any k in untouched..points.size { are_alike(points[k], (old points)[i]) }
@@ -370,6 +425,11 @@ pub fn without_spells(points: [Point]) -> List<Point> {
   claim loses_only_spells(first_look, second_look, typical)
   claim loses_only_spells(second_look, result, typical)
   claim is_cut_from(result, points)
+
+  // A lasting change is never dropped with a spell, or moved to another date.
+  claim every change: Change {
+    if change.lasts_in(points, typical) { change.lasts_in(result, typical) }
+  }
 
   noise = low_noise_of(points.map(point => point.seconds))
   rest = drop_long_spells(points.list(), noise)
