@@ -1,5 +1,5 @@
 // Draws jobs that change for good, and expects each change to be reported on its very night.
-import ./helpers { daily, day }
+import ./helpers { daily, day, noisy }
 import ./trends { series_of }
 import ./year { Finding, finding_of }
 
@@ -75,4 +75,15 @@ test "or with one after it" (level: Level, before: Nights, extra: Extra, spell: 
   // A job that's down to under a minute has no room for a shorter spell.
   if not change.is_up and moved <= 60 { return }
   expect_shift(List.filled(before, Int(level)) + spell.nights_at(moved), before, level, moved)
+}
+
+// With its one slow night left in, the step passes for part of the creep.
+test "a step on top of creep is dated, though a spell beside it leaves the creep much the same" {
+  values = List.filled_by(
+    48,
+    i => 3600 + 1500 * i / 48 + if i == 22 { 4000 } else if i >= 24 { 450 } else { 0 },
+  )
+  trend =
+    series_of(:ordinary, daily(noisy(values, 2, 9))).trend else panic("there are enough nights")
+  expect trend.shifts.map(shift => shift.date) == [day(24)] and trend.ongoing_rate() is not none
 }

@@ -138,7 +138,8 @@ fn Trend.creeps_like(self, other: Trend) -> Bool {
 }
 
 // Spells are told from all the nights, and all else comes from those outside the spells that are
-// over. But creep that's the same either way is measured on all the nights.
+// over. But creep that's the same either way is measured on all the nights. Shifts never are,
+// since a spell beside one can hide it.
 fn trend_of(measures: [Measure]) -> Trend {
   points = measures.map(measure => Point { date: measure.date, seconds: measure.seconds })
   as_run = estimate(points)
@@ -148,7 +149,10 @@ fn trend_of(measures: [Measure]) -> Trend {
   shifts_are_outside = as_run.shifts.all(
     shift => rest.any(point => point.date == shift.date and not point.is_stand_in)
   )
-  if shifts_are_outside and as_run.creeps_like(lasting) { return as_run }
+  if shifts_are_outside and as_run.creeps_like(lasting) {
+    return Trend { ..as_run, shifts: lasting.shifts }
+  }
+
   levels = List.filled_by(points.size, i => {
     date = points[i].date
     if as_run.spells.any(spell => spell.first <= date <= spell.last) {
