@@ -241,6 +241,7 @@ fn put_stand_ins(edit points: List<Point>, spell: Span, level: Int) {
 fn replace_brief_spells(take points: List<Point>, noise: Int) -> List<Point> {
   claim loses_only_spells(old points, result, noise)
   claim is_cut_from(result, old points)
+  claim if are_by_date(old points) { are_by_date(result) }
   claim every change: Change {
     if change.lasts_in(old points, noise) { change.lasts_in(result, noise) }
   }
@@ -248,6 +249,7 @@ fn replace_brief_spells(take points: List<Point>, noise: Int) -> List<Point> {
   nights = Nights(points, noise, :brief)
   for spell in nights.brief_spells() {
     invariant points.size == nights.values.size
+    invariant every i in 0..points.size { points[i].date == (old points)[i].date }
     invariant every i in 0..points.size {
       is_on_its_side(nights.values, i, points[i].seconds, noise)
     }
@@ -380,6 +382,7 @@ fn cut_out(edit points: List<Point>, spell: Span, starts_afresh: Bool) {
 fn drop_long_spells(take points: List<Point>, noise: Int) -> List<Point> {
   claim loses_only_spells(old points, result, noise)
   claim is_cut_from(result, old points)
+  claim if are_by_date(old points) { are_by_date(result) }
   claim every change: Change {
     if change.lasts_in(old points, noise) { change.lasts_in(result, noise) }
   }
@@ -392,6 +395,7 @@ fn drop_long_spells(take points: List<Point>, noise: Int) -> List<Point> {
     invariant untouched <= points.size
       and every i in 0..untouched { are_alike(points[i], (old points)[i]) }
     invariant is_cut_from(points, old points)
+    invariant if are_by_date(old points) { are_by_date(points) }
     invariant every change: Change {
       if change.lasts_in(old points, noise) { change.lasts_in(points, noise) }
     }
@@ -425,6 +429,7 @@ pub fn without_spells(points: [Point]) -> List<Point> {
   claim loses_only_spells(first_look, second_look, typical)
   claim loses_only_spells(second_look, result, typical)
   claim is_cut_from(result, points)
+  claim if are_by_date(points) { are_by_date(result) }
 
   // A lasting change is never dropped with a spell, or moved to another date.
   claim every change: Change {

@@ -87,6 +87,10 @@ fn estimate(points: [Point]) -> Trend {
     }
   }
 
+  claim if result.creep is some(creep) and are_by_date(points) {
+    creep.is_ongoing == (creep.to == points.last()?.date)
+  }
+
   values = points.map(point => point.seconds)
   found = find_steps(values)
   cuts =
@@ -137,11 +141,25 @@ fn Trend.creeps_like(self, other: Trend) -> Bool {
     and (@last_level() - other.last_level()).abs() <= other.doubt
 }
 
+fn points_of(measures: [Measure]) -> List<Point> {
+  measures.map(measure => Point { date: measure.date, seconds: measure.seconds })
+}
+
 // Spells are told from all the nights, and all else comes from those outside the spells that are
 // over. But creep that's the same either way is measured on all the nights. Shifts never are,
 // since a spell beside one can hide it.
 fn trend_of(measures: [Measure]) -> Trend {
-  points = measures.map(measure => Point { date: measure.date, seconds: measure.seconds })
+  spec nights = points_of(measures)
+  spec outside_spells = estimate(without_spells(nights))
+  claim result.shifts == outside_spells.shifts
+  claim result.creep == outside_spells.creep or result.creeps_like(outside_spells)
+
+  // Creep is still going on just when it lasts to the latest night.
+  claim if result.creep is some(creep) and are_by_date(nights) {
+    creep.is_ongoing == (creep.to == measures.last()?.date)
+  }
+
+  points = points_of(measures)
   as_run = estimate(points)
   rest = without_spells(points)
   if rest == points { return as_run }
@@ -169,6 +187,7 @@ fn trend_of(measures: [Measure]) -> Trend {
 pub fn series_of(kind: Kind, history: [Measure]) -> Series {
   claim result.kind == kind and result.measures == history.filter(measure => measure.kind == kind)
   claim (result.trend is none) == (history.count(measure => measure.kind == kind) < 10)
+  claim if result.trend is some(found) { found == trend_of(result.measures) }
 
   measures = history.filter(measure => measure.kind == kind)
   trend = if measures.size < fewest_for_trend { none } else { some(trend_of(measures)) }

@@ -140,6 +140,10 @@ fn measure_of(night: Night, seconds: Int) -> Measure {
 
 // A fitted line can run past every night, to a time that the job never took.
 fn held_to_its_nights(series: Series) -> Series {
+  claim if series.trend is some(fitted) {
+    result.trend is some(held) and held == Trend { ..fitted, levels: held.levels }
+  }
+
   trend = series.trend else return series
   values = series.measures.map(measure => measure.seconds)
   shortest = values.min() else panic("a trend has nights")
