@@ -5,10 +5,18 @@ pub fn median(values: [Int]) -> Int {
   require not values.is_empty()
   claim (any value in values { value <= result }) and (any value in values { value >= result })
 
+  // At least half of the values are on each side of it, or at it.
+  claim 2 * values.count(value => value <= result) >= values.size
+  claim 2 * values.count(value => value >= result) >= values.size
+
   in_order = values.sorted()
   low = in_order[(values.size - 1) / 2]
   high = in_order[values.size / 2]
-  low + (high - low) / 2
+  middle = low + (high - low) / 2
+  spec (lower, upper) = (in_order[..(values.size + 1) / 2], in_order[values.size / 2..])
+  prove lower.count(value => value <= middle) == lower.size
+  prove upper.count(value => value >= middle) == upper.size
+  middle
 }
 
 // Returns how far a typical value is from the median.

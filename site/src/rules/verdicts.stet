@@ -40,6 +40,11 @@ fn compare(seconds: Int, peers: [Int]) -> Comparison? {
       and (found.pace == :short) == (seconds < found.usual - found.tolerance)
   }
 
+  // What's usual is the peers' median, and the tolerance is never under a twentieth of that.
+  claim if result is some(found) {
+    found.usual == median(peers) and found.tolerance >= found.usual / 20
+  }
+
   // Nothing is called long unless it's minutes longer than a peer, and likewise for short.
   claim if result?.pace == :long {
     any peer in peers { seconds > peer + 180 }
