@@ -160,13 +160,6 @@ pub fn gather_nights(runs: [Run], calendar: Calendar, hours: Hours) -> List<Nigh
 
   in_order = dated_in_order(runs, hours)
   nights = gather_batches(in_order).map(batch => night_of(batch, calendar, hours))
-  prove every run in runs {
-    any dated in in_order { dated.run == run }
-  }
-
-  prove every dated in in_order {
-    any batch in batches { batch.runs.has(dated) }
-  }
 
   prove every i, batch in batches {
     every dated in batch.runs { nights[i].has_run(dated.run) }

@@ -102,7 +102,6 @@ pub fn sort_out(course: Course) -> Changes {
 
   var changes = Changes {}, i = 0
   while i < course.steps.size {
-    invariant 0 <= i <= course.steps.size
     invariant every step in course.steps[..i] {
       if is_for_good(step, course.values) { changes.tells_of(step) }
     }

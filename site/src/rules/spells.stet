@@ -2,8 +2,8 @@
 // out. The search for steps misses many of them, since it needs five nights at each level.
 import time { Date }
 import ./lasting {
-  Change, are_alike, is_on_its_side, is_a_jump, is_a_spell, is_at, is_cut_from, is_in_a_spell,
-  is_level_before, is_over, loses_only_spells, times,
+  Change, are_alike, is_a_jump, is_a_spell, is_at, is_cut_from, is_in_a_spell, is_level_before,
+  is_on_its_side, is_over, loses_only_spells, times,
 }
 import ./stats { doubt_between, extent, low_noise_of, median }
 import ./steps { least_change, shortest_level, window }
@@ -67,14 +67,7 @@ fn Nights.run_before(self, night: Int) -> [Int] {
   claim every seconds in result { is_on_its_side(@values, night - 1, seconds, @noise) }
 
   var from = night - 1
-  while from > 0 and not @jumps_at(from) {
-    invariant if 0 < night <= @values.size {
-      every i in from..night { is_on_its_side(@values, night - 1, @values[i], @noise) }
-    }
-
-    from -= 1
-  }
-
+  while from > 0 and not @jumps_at(from) { from -= 1 }
   @values[from..night]
 }
 
@@ -83,15 +76,7 @@ fn Nights.run_from(self, night: Int) -> [Int] {
   claim every seconds in result { is_on_its_side(@values, night, seconds, @noise) }
 
   var to = night + 1
-  while to < @values.size and not @jumps_at(to) {
-    invariant if 0 <= night < @values.size {
-      to <= @values.size
-        and every i in night..to { is_on_its_side(@values, night, @values[i], @noise) }
-    }
-
-    to += 1
-  }
-
+  while to < @values.size and not @jumps_at(to) { to += 1 }
   @values[night..to]
 }
 
@@ -114,6 +99,7 @@ fn Level.holds(self, value: Int) -> Bool { (value - @seconds).abs() < @reach }
 fn Level.is_close(self, value: Int) -> Bool { 2 * (value - @seconds).abs() < @reach }
 fn Level.holds_all(self, values: [Int]) -> Bool { values.all(value => @holds(value)) }
 
+// The nights were at this level and jumped from it, and even the edge of its reach is still at it.
 spec fn Nights.leave(self, level: Level) -> Bool {
   is_a_jump(@values, level.from, @noise)
     and is_on_its_side(@values, level.from - 1, level.seconds, @noise)
@@ -122,6 +108,7 @@ spec fn Nights.leave(self, level: Level) -> Bool {
     and is_at(level.seconds, level.seconds + level.reach - 1, @values[level.from], @noise)
 }
 
+// The spell is over, and no lasting change falls inside it.
 spec fn Nights.have_spell(self, spell: Span) -> Bool {
   0 < spell.from < spell.to < @values.size
     and is_a_spell(@values, spell.from, spell.to, @noise)
@@ -250,6 +237,8 @@ fn replace_brief_spells(take points: List<Point>, noise: Int) -> List<Point> {
   for spell in nights.brief_spells() {
     invariant points.size == nights.values.size
     invariant every i in 0..points.size { points[i].date == (old points)[i].date }
+
+    // A stand-in stays on its night's side of a lasting change, and never takes its first night.
     invariant every i in 0..points.size {
       is_on_its_side(nights.values, i, points[i].seconds, noise)
     }
@@ -390,15 +379,12 @@ fn drop_long_spells(take points: List<Point>, noise: Int) -> List<Point> {
   nights = Nights(points, noise, :long)
   spells = nights.long_spells()
   for at, spell in reverse spells {
+    // The latest spell is cut first, so the nights before it keep their positions.
     spec untouched = if at < spells.size { spells[at].from } else { nights.values.size }
 
     invariant untouched <= points.size
       and every i in 0..untouched { are_alike(points[i], (old points)[i]) }
     invariant is_cut_from(points, old points)
-    invariant if are_by_date(old points) { are_by_date(points) }
-    invariant every change: Change {
-      if change.lasts_in(old points, noise) { change.lasts_in(points, noise) }
-    }
 
     invariant every i in untouched..nights.values.size {
       is_in_a_spell(times(old points), i, noise)

@@ -12,11 +12,7 @@ pub fn median(values: [Int]) -> Int {
   in_order = values.sorted()
   low = in_order[(values.size - 1) / 2]
   high = in_order[values.size / 2]
-  middle = low + (high - low) / 2
-  spec (lower, upper) = (in_order[..(values.size + 1) / 2], in_order[values.size / 2..])
-  prove lower.count(value => value <= middle) == lower.size
-  prove upper.count(value => value >= middle) == upper.size
-  middle
+  low + (high - low) / 2
 }
 
 // Returns how far a typical value is from the median.

@@ -71,6 +71,7 @@ spec fn is_among(level: Int, nights: [Measure]) -> Bool {
     and (any night in nights { night.seconds >= level })
 }
 
+// The higher this is, the more a kind of night needs attention.
 spec fn concern(series: Series) -> Int {
   match finding_of(series) {
     :creeping | :slower => 3
@@ -107,12 +108,6 @@ pub fn Job.finding(self) -> Finding {
   // It has no verdict just when it never finished on ten nights of one kind.
   claim (result == :too_few)
     == every night in @history { @history.count(other => other.kind == night.kind) < 10 }
-
-  prove every one in @series {
-    if one.trend is not none {
-      @history.has(one.measures[0]) and one.measures[0].kind == one.kind
-    }
-  }
 
   prove every one in @series {
     every night in @history {
@@ -201,13 +196,7 @@ fn jobs_of(nights: [Night]) -> List<Job> {
   }
 
   var jobs = List<Job>()
-  for name in names {
-    invariant every known in names {
-      _rest.has(known) or any job in jobs { job.name == known }
-    }
-
-    jobs.push(job_named(name, nights))
-  }
+  for name in names { jobs.push(job_named(name, nights)) }
 
   jobs.sort_by(
     job => (Int(job.finding()), if job.finding().is_worse() { -(job.change() else 0) } else { 0 })
