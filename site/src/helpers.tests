@@ -46,6 +46,23 @@ pub fn weekdays(job: Str, minutes: fn(Date) -> Int) -> Text {
     .join("")
 }
 
+// These are the last weekdays of each month of 2026.
+pub fn month_end_dates() -> List<Date> {
+  dates = on("2026-01-01").through(on("2026-12-31")).filter(date => date.weekday() <= 5)
+  List.filled_by(12, i => dates.last_where(date => date.month == i + 1) else panic("it has some"))
+}
+
+// Returns a line for each of those, given its minutes. The job starts at 22:00 UTC.
+pub fn month_ends(job: Str, minutes: [Int]) -> Text {
+  dates = month_end_dates()
+  List
+    .filled_by(12, i => {
+      start = dates[i].start_of_day() + 22h
+      "{job},{start},{start + 1m * minutes[i]}\n"
+    })
+    .join("")
+}
+
 // Each of these jobs has a different story. Week 12 is 1 April.
 pub fn storied_runs() -> Text {
   wednesdays("Backup", 13, _ => 20)

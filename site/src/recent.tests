@@ -1,0 +1,149 @@
+// Jobs whose time jumped late in the year, as the page tells of them.
+import test_tabs { BrowserTab, css, open_tab }
+import time { Date }
+import ./helpers { month_end_dates, month_ends, open_with, table_rows, wednesdays, weekdays }
+import ./rules/helpers as dates { on }
+
+with test_tabs
+
+fn open_year(minutes: fn(Date) -> Int) -> BrowserTab {
+  open_with(weekdays("Ledger", minutes), bank_zone: "UTC")
+}
+
+fn open_month_ends(minutes: [Int]) -> BrowserTab {
+  open_with(month_ends("Ledger", minutes), bank_zone: "UTC")
+}
+
+// The kinds come in the order of ordinary nights, nights after a weekend and month ends.
+fn stories(tab: BrowserTab) -> List<Text> { tab.texts(css(".stories dd")) }
+
+fn headline(tab: BrowserTab) -> Text { tab.texts(css(".headline h2")).join("") }
+fn findings(tab: BrowserTab) -> List<Text> { tab.texts(css(".findings .job .title > :not(i)")) }
+
+test "a step on the last four month ends doesn't use up their margin" {
+  tab = open_year(date => if date.month < 9 { 420 } else { 480 })
+  expect headline(tab) == "On ordinary nights, the margin stands at 1 h."
+  expect table_rows(tab, ".margins")
+    == ["Ordinary | 199", "After a weekend | 50", "Month end | 12"].map(
+      kind => "{kind} | 2 h | 1 h | – | 1 h | Holding"
+    )
+  expect findings(tab) == ["Ledger", "Slower", "+1 h"]
+  expect stories(tab) == [
+    "Shifted for good from 7 h to 8 h, first seen on 1 Sep 2026.",
+    "Shifted for good from 7 h to 8 h, first seen on 7 Sep 2026.",
+    "It has gone from 7 h to 8 h.",
+  ]
+}
+
+test "a step on the last three is measured from the other month ends" {
+  tab = open_year(date => {
+    usual = if month_end_dates().has(date) { 480 } else { 420 }
+    usual + if date.month < 10 { 0 } else { 30 }
+  })
+
+  expect headline(tab) == "On month ends, the margin stands at 30 min."
+  expect table_rows(tab, ".margins") == [
+    "Ordinary | 199 | 2 h | 1 h 30 min | – | 1 h 30 min | Holding",
+    "After a weekend | 50 | 2 h | 1 h 30 min | – | 1 h 30 min | Holding",
+    "Month end | 12 | 1 h | 30 min | – | 30 min | Holding",
+  ]
+  expect stories(tab) == [
+    "Shifted for good from 7 h to 7 h 30 min, first seen on 1 Oct 2026.",
+    "Shifted for good from 7 h to 7 h 30 min, first seen on 5 Oct 2026.",
+    "It has gone from 8 h to 8 h 30 min.",
+  ]
+}
+
+test "a step in December moves the margin of four Mondays, but not that of one month end" {
+  tab = open_year(date => if date.month < 12 { 420 } else { 450 })
+  expect headline(tab) == "On ordinary nights, the margin stands at 1 h 30 min."
+  expect table_rows(tab, ".margins") == [
+    "Ordinary | 199 | 2 h | 1 h 30 min | – | 1 h 30 min | Holding",
+    "After a weekend | 50 | 2 h | 1 h 30 min | – | 1 h 30 min | Holding",
+    "Month end | 12 | 2 h | 2 h | – | 1 h 30 min | Holding",
+  ]
+  expect findings(tab) == ["Ledger", "Slower", "+30 min"]
+}
+
+test "a job that only runs on month ends is slower after a recent step up" {
+  tab = open_month_ends([60, 61, 59, 60, 62, 60, 59, 61, 91, 89, 92, 90])
+  expect table_rows(tab, ".jobs") == ["Ledger | Slower | 1 h | 1 h 30 min | 0"]
+  expect stories(tab) == ["It has gone from 1 h to 1 h 30 min."]
+}
+
+test "and faster after one down" {
+  tab = open_month_ends(List.filled(9, 90) + [60, 60, 60])
+  expect findings(tab) == ["Ledger", "Faster", "−30 min"]
+  expect stories(tab) == ["It has gone from 1 h 30 min to 1 h."]
+}
+
+test "a job that was mended in December raises no alarm" {
+  tab = open_year(date => match date.month {
+    10 | 11 => 180
+    12 => 85
+    else => 60
+  })
+
+  expect headline(tab) == "On ordinary nights, the margin stands at 7 h 35 min."
+  expect table_rows(tab, ".margins")
+    == ["Ordinary | 199", "After a weekend | 50", "Month end | 12"].map(
+      kind => "{kind} | 8 h | 7 h 35 min | – | 6 h | Holding"
+    )
+  expect findings(tab) == ["Ledger", "Slower", "+25 min"]
+  expect stories(tab) == [
+    "Shifted for good from 1 h to 3 h, first seen on 1 Oct 2026. "
+      + "Shifted for good from 3 h to 1 h 25 min, first seen on 1 Dec 2026.",
+    "Shifted for good from 1 h to 3 h, first seen on 5 Oct 2026. "
+      + "It has gone from 3 h to 1 h 25 min.",
+    "It has gone from 1 h to 1 h 25 min.",
+  ]
+}
+
+test "three nights move a job's level, and two are too few" {
+  (before, row, story) = each(
+    (33, "Ledger | Slower | 1 h | 1 h 30 min | 0", "It has gone from 1 h to 1 h 30 min."),
+    (34, "Ledger | Steady | 1 h | 1 h | 0", "No lasting change. It takes about 1 h."),
+  )
+  runs = wednesdays("Ledger", 22, week => if week < before { 60 } else { 90 }, weeks: 36)
+  tab = open_with(runs, bank_zone: "UTC")
+  expect table_rows(tab, ".jobs") == [row] and stories(tab) == [story]
+}
+
+test "month ends that really creep still run out of margin" {
+  gradual = open_month_ends(List.filled_by(12, month => 420 + 5 * month))
+  expect findings(gradual)[1] == "Creeping"
+  expect headline(gradual) == "At this pace, month ends run out of margin in January 2028."
+
+  steep = open_month_ends(List.filled(8, 60) + [90, 120, 150, 180])
+  expect findings(steep)[1] == "Creeping"
+  expect headline(steep) == "At this pace, month ends run out of margin in July 2028."
+}
+
+fn month_end_story(tab: BrowserTab, job: Str) -> Text {
+  tab.click(css(".jobs button", text: job))
+  stories(tab).last() else panic("the job has stories")
+}
+
+test "the sample's general ledger stepped up on month ends, while two other jobs crept" {
+  tab = open_tab("/")
+  expect month_end_story(tab, "General ledger") == "It has gone from 58 min to 1 h 11 min."
+  expect month_end_story(tab, "Regulatory returns").starts_with("Creeping up")
+  expect month_end_story(tab, "Interest accrual").starts_with("Creeping up")
+}
+
+test "the sample's figures don't depend on that step" {
+  tab = open_tab("/")
+  expect table_rows(tab, ".jobs")[..5] == [
+    "Interest accrual | Creeping | 56 min | 1 h 58 min | 2",
+    "Regulatory returns | Creeping | 22 min | 37 min | 1",
+    "Card settlement | Slower | 42 min | 1 h 3 min | 4",
+    "General ledger | Slower | 48 min | 1 h 4 min | 3",
+    "Fraud scoring | Faster | 50 min | 31 min | 1",
+  ]
+  expect table_rows(tab, ".margins")[..4] == [
+    "Ordinary | 188 | 3 h 44 min | 2 h 7 min | −5 min | 3 min 48 s | Lasts over two years",
+    "After a weekend | 46 | 3 h 21 min | 1 h 25 min | −10 min | 1 h 31 min | Runs out in September 2027",
+    "After a holiday | 6 | – | – | – | −25 min | No verdict",
+    "Month end | 12 | 2 h 18 min | 23 min | −10 min | −1 h 2 min | Runs out in March 2027",
+  ]
+}
