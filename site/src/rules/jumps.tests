@@ -1,0 +1,142 @@
+// Draws jobs and margins that hold a level and then jump, under five nights from the end.
+import ./helpers { daily, day, levels, noisy }
+import ./margins { outlook_of }
+import ./trends { Series, Trend, series_of }
+import ./year { Finding, finding_of }
+
+// A margin's level can be below zero.
+type Level = Int where -3600 <= it <= 30_000
+type Held = Int where 5 <= it <= 40
+
+// `extra` is how far a change goes past the smallest one.
+type Extra = Int where 0 <= it <= 7200
+data Move { is_up: Bool, extra: Extra }
+type Moves = List<Move> where 1 <= it.size <= 4
+
+fn smallest_change(level: Int) -> Int { max(60, min(level.abs() / 10, 600)) }
+
+fn Move.applied_to(self, level: Int) -> Int {
+  gap = smallest_change(level) + @extra
+  if @is_up { level + gap } else { level - gap }
+}
+
+fn series(values: [Int]) -> Series { series_of(:ordinary, daily(values, every_days: 7)) }
+fn trend(values: [Int]) -> Trend { series(values).trend else panic("there are enough nights") }
+
+fn is_a_climb(level: Int, latest: [Int]) -> Bool {
+  nights = [level] + latest.list()
+  gaps = List.filled_by(latest.size, i => nights[i + 1] - nights[i])
+  least = smallest_change(level)
+  latest.size >= 2 and (gaps.all(gap => gap >= least) or gaps.all(gap => gap <= -least))
+}
+
+// Each of `latest` is at least the smallest change from the level.
+fn level_now(level: Int, latest: [Int]) -> Int {
+  is_one_sided = latest.all(night => night > level) or latest.all(night => night < level)
+  if latest.size < 3 or not is_one_sided { return level }
+  in_order = latest.sorted()
+  middle = (in_order[1] + in_order[latest.size - 2]).floor_div(2)
+  [middle, latest[latest.size - 1]].min_by(night => (night - level).abs()) else panic("it has two")
+}
+
+// `earlier` ends with five nights or more at one level.
+fn expect_recent_step(earlier: [Int], moves: [Move]) {
+  level = earlier[earlier.size - 1]
+  latest = moves.map(move => move.applied_to(level))
+  values = earlier.list() + latest
+  if values.size < 10 or is_a_climb(level, latest) { return }
+
+  (found, first, now) = (trend(values), earlier[0], level_now(level, latest))
+  expect found.creep is none and found.shifts.all(shift => shift.date < day(7 * earlier.size))
+  expect (found.first_level(), found.last_level()) == (first, now)
+  expect outlook_of(series(values)) == if now > 0 { :holding } else { :gone }
+  expect finding_of(series(values))
+    == if (now - first).abs() < smallest_change(first) {
+      Finding.steady
+    } else if now > first {
+      :slower
+    } else {
+      :faster
+    }
+}
+
+test "a recent step is neither creep nor a shift, and three nights of it move the level" (
+  level: Level,
+  held: Held,
+  moves: Moves,
+) {
+  expect_recent_step(List.filled(held, Int(level)), moves)
+}
+
+test "that holds after a shift" (
+  level: Level,
+  before: Held,
+  shift: Move,
+  held: Held,
+  moves: Moves,
+) {
+  // A step back toward the first level can end a spell.
+  onward = moves.map(move => Move { ..move, is_up: shift.is_up })
+  earlier = List.filled(before, Int(level)) + List.filled(held, shift.applied_to(level))
+  expect_recent_step(earlier, onward)
+}
+
+type Length = Int where 1 <= it <= 12
+type Back = Int where 3 <= it <= 8
+
+test "and after a spell" (
+  level: Level,
+  before: Held,
+  spell: Move,
+  length: Length,
+  back: Back,
+  moves: Moves,
+) {
+  earlier = List.filled(before, Int(level))
+    + List.filled(length, spell.applied_to(level))
+    + List.filled(back, Int(level))
+  expect_recent_step(earlier, moves)
+}
+
+test "a margin that has held a lower level for its last nights is shown at it" (
+  level: Level,
+  held: Held,
+  extra: Extra,
+) {
+  lower = Move { is_up: false, extra }.applied_to(level)
+  for nights in max(3, 10 - held)..=6 {
+    expect trend(List.filled(held, Int(level)) + List.filled(nights, lower)).last_level() == lower
+  }
+}
+
+test "a recent step is seen through noise" {
+  (held, nights, minutes) = (each(9, 46, 196), each(1..=4), each(20, 120))
+  now = 60 * if nights >= 3 { minutes } else { 60 }
+  for seed in 0..10 {
+    found = trend(noisy(levels([(held, 60), (nights, minutes)]), 2, seed))
+    expect found.creep is none and found.shifts.is_empty()
+    expect (found.last_level() - now).abs() < now / 20 and found.has_changed() == (nights >= 3)
+  }
+}
+
+// It's slower by `slope` seconds on each of the last `nights` month ends.
+fn late_creep(nights: Int, slope: Int) -> List<Int> {
+  List.filled_by(12, i => 3600 + slope * max(0, i + nights - 11))
+}
+
+test "late creep at an even pace is never taken for a step" {
+  (nights, slope) = (each(4, 5, 6), each(120, 240, 359, 360, 361, 420, 1800))
+  expect finding_of(series(late_creep(nights, slope))) == :creeping
+}
+
+test "nor is it often, where noise makes its pace uneven" {
+  (nights, slope) = each((5, 180), (5, 360), (4, 900))
+  found = List.filled_by(50, seed => finding_of(series(noisy(late_creep(nights, slope), 2, seed))))
+  expect found.count(finding => finding == :creeping) >= 45
+}
+
+test "a bad last night or two doesn't hide the creep under them" {
+  (size, bad) = (each(12, 50, 200), each(1, 2))
+  values = List.filled_by(size, i => 3600 + 1200 * i / size + if i < size - bad { 0 } else { 3000 })
+  expect finding_of(series(values)) == :creeping
+}
