@@ -67,9 +67,8 @@ pub fn headline(pressing: Series?) -> Text {
   }
 }
 
-fn ends_text(trend: Trend) -> Text {
-  "from {signed_text(trend.first_level())} to {signed_text(trend.last_level())}"
-}
+fn move_text(from: Int, to: Int) -> Text { "from {signed_text(from)} to {signed_text(to)}" }
+fn ends_text(trend: Trend) -> Text { move_text(trend.first_level(), trend.last_level()) }
 
 pub fn margin_story(pressing: Series?) -> Text {
   trend = pressing?.trend else return "It takes {fewest_for_trend} finished nights of one kind."
@@ -121,7 +120,12 @@ pub fn job_story(series: Series) -> Text {
     else return "It takes {fewest_for_trend} nights to show a trend, and this has {series.measures.size}."
   var story = trend.shifts.map(shift => shift_text(shift))
   if trend.creep is some(creep) { story.push(creep_text(creep)) }
-  if story.is_empty() and trend.has_changed() { story.push("It has gone {ends_text(trend)}.") }
+  if story.is_empty() and trend.has_changed() {
+    story.push("It has gone {ends_text(trend)}.")
+  } else if trend.recent is some(step) and step.moved_to is some(now) {
+    story.push("It has gone {move_text(step.level, now)}.")
+  }
+
   story.append(trend.spells.map(spell => spell_text(spell)))
   if story.is_empty() {
     "No lasting change. It takes about {length_text(trend.last_level())}."

@@ -144,7 +144,7 @@ test "a brief spell doesn't hide creep, or steepen it" {
 // These are the month ends of the sample's general ledger.
 test "a wobble under the smallest change isn't a spell, and doesn't hide a late rise" {
   values = [3411, 3511, 3507, 3510, 3469, 3474, 3481, 3457, 4340, 4704, 4471, 4252]
-  expect finding_of(series(values)) == :creeping
+  expect finding_of(series(values)) == :slower and trend(values).last_level() == 4252
 }
 
 test "a brief spell is seen through noise" {

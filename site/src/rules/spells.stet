@@ -14,10 +14,10 @@ type Length = brief | long
 const nights_beside = 3
 
 // This is how many times the noise a jump has to be.
-const jump_factor = 6
+pub const jump_factor = 6
 
 // A night can be this many times the noise from a level, and still be at it.
-const stray_factor = 10
+pub const stray_factor = 10
 
 // One night, as a trend sees it. A stand-in takes the place of a night in a brief spell, so that
 // the night still counts toward how long its level has held.

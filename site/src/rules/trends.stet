@@ -3,6 +3,7 @@ import time { Date }
 import ./calendar { Kind }
 import ./course { Course }
 import ./creep { Fit, Ramp, fit_creep }
+import ./recent { RecentStep, find_recent_step }
 import ./shifts { is_for_good, settled_night, sort_out }
 import ./spells { Point, are_by_date, without_spells }
 import ./steps { Step, find_steps, is_a_change, least_change }
@@ -28,6 +29,7 @@ pub data Trend {
   shifts: List<Shift>,
   spells: List<Spell>,
   creep: Creep?,
+  recent: RecentStep?,
   levels: List<Int>,
   doubt: Int,
 } where not levels.is_empty()
@@ -79,10 +81,12 @@ spec fn Trend.tells_of(self, step: Step, points: [Point]) -> Bool {
   }) or any spell in @spells { spell.first <= first.date and eve.date <= spell.last }
 }
 
-fn estimate(points: [Point]) -> Trend {
+// Steps and creep are sought in the nights before a `recent` step. Its own nights still count
+// toward whether an earlier step has lasted.
+fn estimate(points: [Point], recent: RecentStep?) -> Trend {
   spec times = points.map(point => point.seconds)
   claim if are_by_date(points) {
-    every step in find_steps(times) {
+    every step in find_steps(times[..times.size - (recent?.nights else 0)]) {
       if is_for_good(step, times) { result.tells_of(step, points) }
     }
   }
@@ -92,13 +96,18 @@ fn estimate(points: [Point]) -> Trend {
   }
 
   values = points.map(point => point.seconds)
-  found = find_steps(values)
-  cuts =
-    positions(points.size).filter(i => points[i].starts_afresh or found.any(step => step.at == i))
-  fit = fit_to(points, cuts)
-  course = Course { values, steps: found, cuts, levels: fit.levels }
+  end = values.size - (recent?.nights else 0)
+  found = find_steps(values[..end])
+  cuts = positions(end).filter(i => points[i].starts_afresh or found.any(step => step.at == i))
+  fit = fit_to(points[..end], cuts)
+  levels = fit.levels + List.filled(values.size - end, recent?.moved_to else fit.levels[end - 1])
+  course = Course { values, steps: found, cuts: cuts + [end], levels }
   changes = sort_out(course)
-  settled = settled_night(course, changes)
+  settled = match recent {
+    some(step) => if step.moved_to is none { end - 1 } else { end }
+    none => settled_night(course, changes)
+  }
+
   trend = Trend {
     shifts: changes.shifts.map(step => shift_at(step, points)),
     spells: changes.spells.map(spell => Spell {
@@ -114,7 +123,8 @@ fn estimate(points: [Point]) -> Trend {
       rise: ramp.rise,
       is_ongoing: ramp.to == points.size - 1,
     }),
-    levels: fit.levels[..values.size - 1].list() + [fit.levels[settled]],
+    recent,
+    levels: levels[..values.size - 1].list() + [levels[settled]],
     doubt: course.doubt(0, settled),
   }
 
@@ -145,12 +155,20 @@ fn points_of(measures: [Measure]) -> List<Point> {
   measures.map(measure => Point { date: measure.date, seconds: measure.seconds })
 }
 
+// There's none on top of creep, since the nights can't show how much of the jump is a step.
+fn recent_step_in(points: [Point], rest: [Point]) -> RecentStep? {
+  step = try find_recent_step(points.map(point => point.seconds), rest.map(point => point.seconds))
+  earlier = estimate(rest[..rest.size - step.nights], none)
+  if earlier.creep is some(creep) and creep.is_ongoing { none } else { step }
+}
+
 // Spells are told from all the nights, and all else comes from those outside the spells that are
 // over. But creep that's the same either way is measured on all the nights. Shifts never are,
 // since a spell beside one can hide it.
 fn trend_of(measures: [Measure]) -> Trend {
   spec nights = points_of(measures)
-  spec outside_spells = estimate(without_spells(nights))
+  spec left = without_spells(nights)
+  spec outside_spells = estimate(left, recent_step_in(nights, left))
   claim result.shifts == outside_spells.shifts
   claim result.creep == outside_spells.creep or result.creeps_like(outside_spells)
 
@@ -160,10 +178,11 @@ fn trend_of(measures: [Measure]) -> Trend {
   }
 
   points = points_of(measures)
-  as_run = estimate(points)
   rest = without_spells(points)
+  recent = recent_step_in(points, rest)
+  as_run = estimate(points, recent)
   if rest == points { return as_run }
-  lasting = estimate(rest)
+  lasting = estimate(rest, recent)
   shifts_are_outside = as_run.shifts.all(
     shift => rest.any(point => point.date == shift.date and not point.is_stand_in)
   )
