@@ -1,7 +1,7 @@
 // Finds slow creep, by fitting a ramp to what's left of a series once its steps are allowed for.
 // The ramp can begin and end partway, since a job that has crept since the autumn would otherwise
 // be hidden by its own quiet spring.
-import ./stats { median, noise_of, scatter }
+import ./stats { are_all, median, noise_of, scatter }
 import ./steps { least_change, shortest_level }
 
 const shortest_ramp = 6
@@ -22,6 +22,12 @@ data Stretch { days: List<Int>, values: List<F64> }
 
 // Pulls each freak night in toward its neighbors, so that it can't tilt the fit.
 fn tamed(values: [Int]) -> List<F64> {
+  claim every level: Int {
+    if are_all(values, level) {
+      every value in result { identical(value, F64(level)) }
+    }
+  }
+
   if values.size < 3 { return values.map(value => F64(value)) }
   noise = noise_of(values)
   width = 2 * (values.size / 8).clamp(1, 4) + 1
@@ -112,12 +118,18 @@ fn Stretch.levels(self, found: Ramp?, days: [Int]) -> List<Int> {
 // A ramp can overshoot, and make the smallest change out of nights that are never that far from
 // either end.
 fn is_flat(values: [F64]) -> Bool {
+  claim every level: Int {
+    if every value in values { identical(value, F64(level)) } { result }
+  }
+
   (first, last) = (values[0], values[values.size - 1])
   least = F64(least_change(whole(first)))
   values.all(value => max((value - first).abs(), (value - last).abs()) < least)
 }
 
 fn fit_once(days: [Int], values: [F64], cuts: [Int], level: Int) -> Fit {
+  claim if is_flat(values) { result.ramp is none }
+
   stretches = List.filled_by(cuts.size - 1, i => Stretch {
     days: days[cuts[i]..cuts[i + 1]].list(),
     values: values[cuts[i]..cuts[i + 1]].list(),
@@ -136,11 +148,19 @@ fn pulled_toward(levels: [Int], values: [Int]) -> List<F64> {
 
 // `days` are day numbers in rising order, and the level is measured afresh from each of `starts`.
 pub fn fit_creep(days: [Int], values: [Int], starts: [Int]) -> Fit {
+  claim if are_all(values, values[0]) { result.ramp is none }
+
   cuts = [0] + starts.list() + [values.size]
   level = median(values)
   first_guess = List.filled_by(cuts.size - 1, i => tamed(values[cuts[i]..cuts[i + 1]])).flatten()
+  prove if are_all(values, values[0]) {
+    every value in first_guess { identical(value, F64(values[0])) }
+  }
+
   var fit = fit_once(days, first_guess, cuts, level)
   for _ in 0..refinements {
+    invariant if are_all(values, values[0]) { fit.ramp is none }
+
     if fit.ramp is not none {
       fit = fit_once(days, pulled_toward(fit.levels, values), cuts, level)
     }

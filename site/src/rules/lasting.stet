@@ -1,7 +1,8 @@
-// What claims mean by a spell that's over, and by a change that lasts. None of this is shared with
-// the code that looks for spells.
+// What claims mean by a spell that's over, a change that lasts and a recent step. None of this is
+// shared with the code that looks for them.
 import time { Date }
 import ./spells { Point }
+import ./stats { median }
 import ./steps { is_a_change }
 
 pub spec fn times(points: [Point]) -> [Int] { points.map(point => point.seconds) }
@@ -119,4 +120,36 @@ pub spec fn is_on_its_side(values: [Int], night: Int, seconds: Int, noise: Int) 
 pub spec fn Change.is_outside(self, points: [Point], from: Int, to: Int) -> Bool {
   0 < from <= to < points.size
     and @side_of(points[from - 1].seconds) == @side_of(points[to].seconds)
+}
+
+// One to four nights jump from the level by the smallest change, and don't keep going at that pace.
+pub spec fn step_from(level: Int, latest: [Int]) -> Bool {
+  1 <= latest.size <= 4
+    and is_a_change(level, (latest[0] - level).abs())
+    and (latest.size == 1 or any i in 1..latest.size {
+      gain = if latest[0] > level { latest[i] - latest[i - 1] } else { latest[i - 1] - latest[i] }
+      not is_a_change(level, gain)
+    })
+}
+
+// This is where the nights of a recent step put "Now", or none if they leave it at the level.
+pub spec fn now_after(level: Int, latest: [Int]) -> Int? {
+  if latest.size < 3 { return none }
+  last = latest[latest.size - 1]
+  if every night in latest { is_a_change(level, night - level) } {
+    some(min(median(latest), last))
+  } else if every night in latest { is_a_change(level, level - night) } {
+    some(max(median(latest), last))
+  } else {
+    none
+  }
+}
+
+// At least five nights take just the same time, and the rest are a recent step. `rest` is `as_run`
+// without the spells that are over, and the step's first night is in none of them.
+pub spec fn is_level_until_a_step(as_run: [Int], rest: [Int], nights: Int) -> Bool {
+  1 <= nights <= min(rest.size - 5, as_run.size)
+    and (every i in 0..rest.size - nights { rest[i] == rest[0] })
+    and rest[rest.size - nights] == as_run[as_run.size - nights]
+    and step_from(rest[0], as_run[as_run.size - nights..])
 }

@@ -1,6 +1,7 @@
 // Finds a jump that's too recent for the search for steps, which needs five nights at each level.
+import ./lasting { is_level_until_a_step, now_after, step_from }
 import ./spells { jump_factor, stray_factor }
-import ./stats { low_noise_of, median }
+import ./stats { are_all, low_noise_of, median }
 import ./steps { least_change, shortest_level, window }
 
 // The gap between two nights can be off by this many times the noise.
@@ -13,6 +14,8 @@ pub data RecentStep { nights: Int, level: Int, moved_to: Int? }
 data Ending { held: List<Int>, latest: List<Int>, level: Int, noise: Int }
 
 fn Ending.new(earlier: [Int], latest: [Int]) -> Ending {
+  claim if are_all(earlier, earlier[0]) { result.level == earlier[0] and result.noise == 0 }
+
   held = earlier.last_items(shortest_level)
   noise = max(low_noise_of(earlier), low_noise_of(earlier.last_items(window)))
   Ending { held: held.list(), latest: latest.list(), level: median(held), noise }
@@ -31,7 +34,10 @@ fn Ending.overnight(self) -> Int { @gain(@held[@held.size - 1], @latest[0]) }
 // Noise makes late creep uneven, and one of its nights can then look like a jump. That's only in
 // question if the first night made under two thirds of the whole move.
 fn Ending.is_abrupt(self) -> Bool { 3 * @overnight() >= 2 * @gain(@level, @last()) }
-fn Ending.slack(self) -> Int { if @is_abrupt() { 0 } else { gap_factor * @noise } }
+
+fn Ending.slack(self) -> Int {
+  if @is_abrupt() { 0 } else { gap_factor * @noise }
+}
 
 fn Ending.is_a_jump(self) -> Bool {
   jump = @gain(@level, @latest[0])
@@ -57,7 +63,25 @@ fn Ending.moved_to(self) -> Int? {
 // `as_run` has every night's time, and `rest` those outside the spells that are over. The level
 // comes from the rest, and a spell's jump is no step.
 pub fn find_recent_step(as_run: [Int], rest: [Int]) -> RecentStep? {
+  require rest.size <= as_run.size
+  claim if result is some(step) {
+    1 <= step.nights <= rest.size - 5
+      and step.level == median(rest[rest.size - step.nights - 5..rest.size - step.nights])
+      and step_from(step.level, as_run[as_run.size - step.nights..])
+      and step.moved_to == now_after(step.level, as_run[as_run.size - step.nights..])
+  }
+
+  claim every nights in 1..=4 {
+    if is_level_until_a_step(as_run, rest, nights) {
+      result is some(step) and step.nights == nights and step.level == rest[0]
+    }
+  }
+
   for at in max(shortest_level, rest.size - shortest_level + 1)..rest.size {
+    invariant every nights in 1..=4 {
+      if is_level_until_a_step(as_run, rest, nights) { at <= rest.size - nights }
+    }
+
     latest = as_run.last_items(rest.size - at)
     if latest[0] != rest[at] { continue }
     ending = Ending(rest[..at], latest)

@@ -15,6 +15,10 @@ pub fn median(values: [Int]) -> Int {
   low + (high - low) / 2
 }
 
+pub spec fn are_all(values: [Int], level: Int) -> Bool {
+  every value in values { value == level }
+}
+
 // Returns how far a typical value is from the median.
 pub fn scatter(values: [Int]) -> Int {
   require not values.is_empty()
@@ -44,6 +48,7 @@ fn gaps_in(values: [Int]) -> List<Int> {
 // neighbors. In plain noise, the smallest quarter of them reach about two thirds of it.
 pub fn low_noise_of(values: [Int]) -> Int {
   require values.size >= 2
+  claim result >= 0 and if are_all(values, values[0]) { result == 0 }
 
   gaps = gaps_in(values).sorted()
 

@@ -3,9 +3,11 @@ import time { Date }
 import ./calendar { Kind }
 import ./course { Course }
 import ./creep { Fit, Ramp, fit_creep }
+import ./lasting { is_level_until_a_step, now_after }
 import ./recent { RecentStep, find_recent_step }
 import ./shifts { is_for_good, settled_night, sort_out }
 import ./spells { Point, are_by_date, without_spells }
+import ./stats { are_all }
 import ./steps { Step, find_steps, is_a_change, least_change }
 import ./verdicts { Measure }
 
@@ -60,6 +62,10 @@ fn positions(count: Int) -> List<Int> { List.filled_by(count, i => i) }
 
 // A stand-in says nothing about creep, so it's left out, and gets the level of the night before.
 fn fit_to(points: [Point], cuts: [Int]) -> Fit {
+  claim result.levels.size == points.size
+  claim if result.ramp is some(ramp) { 0 <= ramp.to < points.size }
+  claim if are_all(points.map(point => point.seconds), points[0].seconds) { result.ramp is none }
+
   real = positions(points.size).filter(i => not points[i].is_stand_in)
   fit = fit_creep(
     real.map(i => Int(points[i].date.day_number())),
@@ -95,6 +101,18 @@ fn estimate(points: [Point], recent: RecentStep?) -> Trend {
     creep.is_ongoing == (creep.to == points.last()?.date)
   }
 
+  claim if are_by_date(points) {
+    every spell in result.spells { spell.last < points[points.size - 1].date }
+  }
+
+  claim result.recent == recent and result.levels.size == points.size
+  claim if recent is some(step) and step.nights > 0 {
+    not (result.creep is some(creep) and creep.is_ongoing)
+      and if step.moved_to is some(now) { result.last_level() == now }
+  }
+
+  claim if are_all(times[..times.size - (recent?.nights else 0)], times[0]) { result.creep is none }
+
   values = points.map(point => point.seconds)
   end = values.size - (recent?.nights else 0)
   found = find_steps(values[..end])
@@ -128,6 +146,7 @@ fn estimate(points: [Point], recent: RecentStep?) -> Trend {
     doubt: course.doubt(0, settled),
   }
 
+  prove course.steps == find_steps(times[..times.size - (recent?.nights else 0)])
   prove every step in course.steps {
     if is_for_good(step, times) { changes.tells_of(step) }
   }
@@ -137,6 +156,12 @@ fn estimate(points: [Point], recent: RecentStep?) -> Trend {
       and 0 < spell.end.at <= points.size
       and trend.spells[i].first == points[spell.stages[0].at].date
       and trend.spells[i].last == points[spell.end.at - 1].date
+  }
+
+  prove if are_by_date(points) {
+    every step in course.steps {
+      if changes.tells_of(step) and is_for_good(step, times) { trend.tells_of(step, points) }
+    }
   }
 
   trend
@@ -157,6 +182,16 @@ fn points_of(measures: [Measure]) -> List<Point> {
 
 // There's none on top of creep, since the nights can't show how much of the jump is a step.
 fn recent_step_in(points: [Point], rest: [Point]) -> RecentStep? {
+  spec run_times = points.map(point => point.seconds)
+  claim if result is some(step) { step.nights > 0 }
+  claim every count in 1..=4 {
+    if is_level_until_a_step(run_times, rest.map(point => point.seconds), count) {
+      result is some(step)
+        and step.nights == count
+        and step.moved_to == now_after(rest[0].seconds, run_times[run_times.size - count..])
+    }
+  }
+
   step = try find_recent_step(points.map(point => point.seconds), rest.map(point => point.seconds))
   earlier = estimate(rest[..rest.size - step.nights], none)
   if earlier.creep is some(creep) and creep.is_ongoing { none } else { step }
@@ -167,6 +202,7 @@ fn recent_step_in(points: [Point], rest: [Point]) -> RecentStep? {
 // since a spell beside one can hide it.
 fn trend_of(measures: [Measure]) -> Trend {
   spec nights = points_of(measures)
+  spec run_times = nights.map(night => night.seconds)
   spec left = without_spells(nights)
   spec outside_spells = estimate(left, recent_step_in(nights, left))
   claim result.shifts == outside_spells.shifts
@@ -177,12 +213,34 @@ fn trend_of(measures: [Measure]) -> Trend {
     creep.is_ongoing == (creep.to == measures.last()?.date)
   }
 
+  // A recent step is never carried forward, and "Now" is where its nights put it.
+  claim result.recent == recent_step_in(nights, left)
+  claim if result.recent is not none { not (result.creep is some(creep) and creep.is_ongoing) }
+  claim if result.recent?.moved_to is some(now) and are_by_date(nights) {
+    result.last_level() == now
+  }
+
+  // After level nights, a step is always seen, and there's no creep at all.
+  claim every count in 1..=4 {
+    if is_level_until_a_step(run_times, left.map(night => night.seconds), count) {
+      result.creep is none
+        and result.recent is some(step)
+        and step.moved_to == now_after(left[0].seconds, run_times[run_times.size - count..])
+    }
+  }
+
   points = points_of(measures)
   rest = without_spells(points)
   recent = recent_step_in(points, rest)
   as_run = estimate(points, recent)
   if rest == points { return as_run }
   lasting = estimate(rest, recent)
+  prove every count in 1..=4 {
+    if is_level_until_a_step(run_times, left.map(night => night.seconds), count) {
+      lasting.creep is none
+    }
+  }
+
   shifts_are_outside = as_run.shifts.all(
     shift => rest.any(point => point.date == shift.date and not point.is_stand_in)
   )
@@ -199,6 +257,7 @@ fn trend_of(measures: [Measure]) -> Trend {
     }
   })
 
+  prove if are_by_date(points) { levels[points.size - 1] == lasting.last_level() }
   Trend { ..lasting, spells: as_run.spells, levels }
 }
 
