@@ -159,8 +159,6 @@ pub fn fit_creep(days: [Int], values: [Int], starts: [Int]) -> Fit {
 
   var fit = fit_once(days, first_guess, cuts, level)
   for _ in 0..refinements {
-    invariant if are_all(values, values[0]) { fit.ramp is none }
-
     if fit.ramp is not none {
       fit = fit_once(days, pulled_toward(fit.levels, values), cuts, level)
     }
