@@ -111,6 +111,26 @@ test "a margin that has held a lower level for its last nights is shown at it" (
   }
 }
 
+type Percent = Int where 1 <= it <= 99
+
+// A change that's a step for a short job can be under the smallest one for its margin.
+test "even if the night before had gone part of the way" (
+  level: Level,
+  held: Held,
+  part: Percent,
+  extra: Extra,
+) {
+  earlier = List.filled(held + 1, Int(level)) + [level - smallest_change(level) * part / 100]
+  lower = Move { is_up: false, extra }.applied_to(level)
+  found = trend(earlier + List.filled(each(3, 4), lower))
+  expect found.creep is none and (found.first_level(), found.last_level()) == (level, lower)
+}
+
+test "a recent step counts against the one that it undoes, which isn't then for good" {
+  found = trend(levels([(20, 60), (6, 180), (2, 60)]))
+  expect found.shifts.is_empty() and found.creep is none and found.last_level() == 180 * 60
+}
+
 test "a recent step is seen through noise" {
   (held, nights, minutes) = (each(9, 46, 196), each(1..=4), each(20, 120))
   for seed in 0..10 {

@@ -4,6 +4,9 @@ import ./spells { jump_factor, stray_factor }
 import ./stats { are_all, low_noise_of, median }
 import ./steps { least_change, shortest_level, window }
 
+// One or two nights may be freaks, and are too few to move "Now".
+const fewest_to_move = 3
+
 // The gap between two nights can be off by this many times the noise.
 const gap_factor = 4
 
@@ -22,6 +25,7 @@ fn Ending.new(earlier: [Int], latest: [Int]) -> Ending {
 }
 
 fn Ending.least(self) -> Int { least_change(@level) }
+fn Ending.eve(self) -> Int { @held[@held.size - 1] }
 fn Ending.last(self) -> Int { @latest[@latest.size - 1] }
 
 // Returns how far one time is beyond another, the way that the latest nights first went.
@@ -29,11 +33,15 @@ fn Ending.gain(self, from: Int, to: Int) -> Int {
   if @latest[0] > @level { to - from } else { from - to }
 }
 
-fn Ending.overnight(self) -> Int { @gain(@held[@held.size - 1], @latest[0]) }
+fn Ending.overnight(self) -> Int { @gain(@eve(), @latest[0]) }
 
 // Noise makes late creep uneven, and one of its nights can then look like a jump. That's only in
-// question if the first night made under two thirds of the whole move.
-fn Ending.is_abrupt(self) -> Bool { 3 * @overnight() >= 2 * @gain(@level, @last()) }
+// question if the first night made under two thirds of the whole move. With under three nights to
+// go by, the move includes any drift before them.
+fn Ending.is_abrupt(self) -> Bool {
+  from = if @latest.size < fewest_to_move { @level } else { @eve() }
+  3 * @overnight() >= 2 * @gain(from, @last())
+}
 
 fn Ending.slack(self) -> Int {
   if @is_abrupt() { 0 } else { gap_factor * @noise }
@@ -55,7 +63,10 @@ fn Ending.is_a_climb(self) -> Bool {
 
 // The latest night limits the move, so that a job which has been mended isn't shown at its worst.
 fn Ending.moved_to(self) -> Int? {
-  if @latest.size < 3 or @latest.any(value => @gain(@level, value) < @least()) { return none }
+  if @latest.size < fewest_to_move or @latest.any(value => @gain(@level, value) < @least()) {
+    return none
+  }
+
   middle = median(@latest)
   if @gain(@last(), middle) > 0 { @last() } else { middle }
 }
