@@ -183,7 +183,10 @@ fn points_of(measures: [Measure]) -> List<Point> {
 // There's none on top of creep, since the nights can't show how much of the jump is a step.
 fn recent_step_in(points: [Point], rest: [Point]) -> RecentStep? {
   spec run_times = points.map(point => point.seconds)
-  claim if result is some(step) { step.nights > 0 }
+  claim if result is some(step) {
+    step.nights > 0 and result == find_recent_step(run_times, rest.map(point => point.seconds))
+  }
+
   claim every count in 1..=4 {
     if is_level_until_a_step(run_times, rest.map(point => point.seconds), count) {
       result is some(step)
