@@ -146,3 +146,17 @@ test "a second tab follows the first, even with a night open" {
   _ = paste(two_nights)
   expect caption(first) == own_caption and first.count(css(".lens")) == 0
 }
+
+// Excel still offers to save such files, as "CSV (Macintosh)".
+test "a file whose lines end in a lone carriage return is read to its end" {
+  set_time_limit(120s)
+  tab = open_editor()
+  (first, second) =
+    ("A,2026-04-01 22:00,2026-04-01 23:00,ok", "A,2026-04-02 22:00,2026-04-02 23:00")
+  tab.add_file("march.csv", "text/csv", two_nights.replace("\n", "\r").bytes)
+  tab.add_file("april.csv", "text/csv", "{first}\r{second},ok\r".bytes)
+  tab.drop_files(css(".drop-zone"), ["april.csv"])
+  expect status(tab) == "2 runs read."
+  tab.drop_files(css(".drop-zone"), ["april.csv", "march.csv"])
+  expect status(tab) == "5 runs read."
+}
