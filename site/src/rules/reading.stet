@@ -121,6 +121,11 @@ fn read_run(cells: [Text], columns: Columns, bank_zone: Zone) -> Run fails Fault
   Run { job, start, end, has_failed: is_failure(status) else fail Fault.bad_status(status) }
 }
 
+// Files from old Macs end their lines with a lone CR, which a text field shows as a new line too.
+pub fn lines_of(text: Str) -> List<Text> {
+  text.replace("\r\n", "\n").replace("\r", "\n").lines().map(line => Text(line))
+}
+
 // Lines are split one at a time, so that a stray quotation mark can't swallow the lines after it.
 fn split_cells(line: Str, separator: csv.Separator) -> List<Text> fails Fault {
   repaired = csv.repair(line, separator, csv.Leniency { trim_around_quotes: true })
@@ -136,7 +141,7 @@ spec fn is_meant_as_run(line: Str, separator: csv.Separator) -> Bool {
 }
 
 // These are the columns that the last header among the lines names.
-spec fn columns_after(lines: [Str], separator: csv.Separator) -> Columns {
+spec fn columns_after(lines: [Text], separator: csv.Separator) -> Columns {
   last = lines.last() else return Columns {}
   if split_cells(last, separator) returns cells and read_header(cells) is some(named) {
     return named
@@ -146,7 +151,7 @@ spec fn columns_after(lines: [Str], separator: csv.Separator) -> Columns {
 }
 
 // Returns none if this line can't be read as a run.
-spec fn run_on_line(lines: [Str], index: Int, separator: csv.Separator, bank_zone: Zone) -> Run? {
+spec fn run_on_line(lines: [Text], index: Int, separator: csv.Separator, bank_zone: Zone) -> Run? {
   cells = split_cells(try lines.get(index), separator) catch _ { return none }
   read_run(cells, columns_after(lines[..index], separator), bank_zone) catch _ { return none }
 }
@@ -161,40 +166,36 @@ spec fn accounts_for(runs: [Run], problems: [Problem], line: Int, found: Run?) -
 }
 
 pub fn read_runs(text: Str, bank_zone: Zone) -> Reading {
+  spec lines = lines_of(text)
   spec guessed = csv.guess_separator(text.first_bytes(4096))
 
   // Each line that's meant as a run gives one run or one problem, and no other line gives either.
   claim result.runs.size + result.problems.size
-    == text.lines().count(line => is_meant_as_run(line, guessed))
-  claim every i, line in text.lines() {
+    == lines.count(line => is_meant_as_run(line, guessed))
+  claim every i, line in lines {
     if is_meant_as_run(line, guessed) {
-      accounts_for(
-        result.runs,
-        result.problems,
-        i + 1,
-        run_on_line(text.lines(), i, guessed, bank_zone),
-      )
+      accounts_for(result.runs, result.problems, i + 1, run_on_line(lines, i, guessed, bank_zone))
     }
   }
 
   separator = csv.guess_separator(text.first_bytes(4096))
   var reading = Reading {}, columns = Columns {}
   var first_lines = Map<(Text, Moment), Int>()
-  for index, line in text.lines() {
+  for index, line in lines_of(text) {
     invariant reading.runs.size + reading.problems.size
-      == text.lines()[..index].count(earlier => is_meant_as_run(earlier, guessed))
-    invariant columns == columns_after(text.lines()[..index], guessed)
+      == lines[..index].count(earlier => is_meant_as_run(earlier, guessed))
+    invariant columns == columns_after(lines[..index], guessed)
     invariant every seen, _ in first_lines {
       any kept in reading.runs { kept.job == seen.0 and kept.start == seen.1 }
     }
 
     invariant every i in 0..index {
-      if is_meant_as_run(text.lines()[i], guessed) {
+      if is_meant_as_run(lines[i], guessed) {
         accounts_for(
           reading.runs,
           reading.problems,
           i + 1,
-          run_on_line(text.lines(), i, guessed, bank_zone),
+          run_on_line(lines, i, guessed, bank_zone),
         )
       }
     }

@@ -109,7 +109,7 @@ test "a run can last 48 hours, and not a second more" {
 
 test "no text makes the reader panic" (text: Text) {
   reading = read(text)
-  expect reading.runs.size + reading.problems.size <= text.lines().size
+  expect reading.runs.size + reading.problems.size <= lines_of(text).size
 }
 
 table Heading | text: Str {

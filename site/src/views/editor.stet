@@ -7,7 +7,7 @@ import extra/code_view { CodeField, Mark }
 import widgets/combobox { Combobox }
 import widgets/dialog
 import ../rules/calendar { read_calendar }
-import ../rules/reading { Reading, read_runs }
+import ../rules/reading { Reading, lines_of, read_runs }
 import ../rules/source { Source }
 import ../sample { sample_source }
 import ../state
@@ -104,7 +104,7 @@ pub view Editor() {
 }
 
 fn marks_for(text: Str, found: Reading) -> List<Mark> {
-  lines = text.lines()
+  lines = lines_of(text)
   found.problems.first_items(100).filter_map(problem => {
     Mark { line: try Size.of(problem.line), start: 0, end: (try lines.get(problem.line - 1)).size }
   })
