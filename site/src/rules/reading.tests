@@ -145,3 +145,13 @@ test "a failure in any column is read as one, or else the reader says more" (
   has_more_to_say = reading != Reading { runs: reading.runs }
   expect reading.runs.any(run => run.has_failed) or has_more_to_say
 }
+
+test "rows from a spreadsheet can be pasted under rows from a CSV file" {
+  pasted = "B\t2026-01-05 21:00\t2026-01-05 21:30\tfailed"
+  expect failures("job,start,end,status\n{hour},ok\n{pasted}") == [false, true]
+}
+
+test "a remark that's full of semicolons doesn't split its line" {
+  remark = "rc=8;step=2;disk=full;node=a;retry=no;queue=3"
+  expect failures("{hour},failed,{remark}\nB{hour},ok,{remark}") == [true, false]
+}
