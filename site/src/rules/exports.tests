@@ -10,23 +10,43 @@ table Ending | text: Str {
   cr         | "\r"
 }
 
-data Attempt { minutes: u8, has_failed: Bool }
-data Export { ending: Ending, has_header: Bool, attempts: List<Attempt> }
+table Separator | text: Str {
+  comma         | ","
+  tab           | "\t"
+  semicolon     | ";"
+  bar           | "|"
+}
 
-fn Export.line(self, cells: [Text]) -> Text { cells.join(",") + @ending.text }
+// A name or a remark has words with these between them, which needn't be the file's separator.
+type Phrase = List<Separator> where it.size <= 6
+
+fn text_of(phrase: Phrase) -> Text { "GL" + phrase.map(mark => "{mark.text}post").join("") }
+
+data Attempt { job: Phrase, minutes: u8, has_failed: Bool, remark: Phrase }
+data Export { separator: Separator, ending: Ending, has_header: Bool, attempts: List<Attempt> }
+
+fn Export.line(self, cells: [Text]) -> Text {
+  quoted = cells.map(cell => if cell.contains(@separator.text) { "\"{cell}\"" } else { cell })
+  quoted.join(@separator.text) + @ending.text
+}
 
 fn stamp(instant: Moment) -> Text { zone.format("%F %RZ", instant) }
 
 test "every run is read, however the files that hold them were written" (exports: List<Export>) {
   var files = List<Text>(), runs = List<Run>()
   for written in exports {
-    var file = if written.has_header { written.line(["job", "start", "end", "status"]) } else { "" }
+    var file = ""
+    if written.has_header {
+      file.add(written.line(["job", "start", "end", "status", "remark"]))
+    }
+
     for attempt in written.attempts {
       start = utc("2026-01-05 20:00") + 1h * runs.size
       end = start + 1m * attempt.minutes
       status = if attempt.has_failed { "failed" } else { "ok" }
-      file.add(written.line(["Ledger", stamp(start), stamp(end), status]))
-      runs.push(Run { job: "Ledger", start, end, has_failed: attempt.has_failed })
+      job = text_of(attempt.job)
+      file.add(written.line([job, stamp(start), stamp(end), status, text_of(attempt.remark)]))
+      runs.push(Run { job, start, end, has_failed: attempt.has_failed })
     }
 
     files.push(file)
