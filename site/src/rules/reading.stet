@@ -6,6 +6,8 @@ import ./runs { Run, settle }
 // Anything longer is far likelier to be a mistyped date than an overnight job.
 const longest_run = 48h
 
+const separators: List<csv.Separator> = [',', '\t', ';', '|']
+
 pub type Fault =
   | bad_quotes
   | no_job
@@ -126,34 +128,46 @@ pub fn lines_of(text: Str) -> List<Text> {
   text.replace("\r\n", "\n").replace("\r", "\n").lines().map(line => Text(line))
 }
 
-// Lines are split one at a time, so that a stray quotation mark can't swallow the lines after it.
-fn split_cells(line: Str, separator: csv.Separator) -> List<Text> fails Fault {
+fn split_at(line: Str, separator: csv.Separator) -> List<Text> fails Fault {
   repaired = csv.repair(line, separator, csv.Leniency { trim_around_quotes: true })
   rows = csv.rows(repaired, separator) catch _ { fail Fault.bad_quotes }
   rows.flatten().map(cell => Text(cell.trim()))
 }
 
+// The right separator gives a header or a run's two times. Failing that, it gives the most cells.
+fn fit_of(line: Str, separator: csv.Separator) -> (Bool, Int) {
+  cells = split_at(line, separator) catch _ { return (false, 0) }
+  has_times = cells.count(cell => zone.parse_iso8601(cell) is not none) >= 2
+  (has_times or read_header(cells) is not none, cells.size)
+}
+
+// Each line is split by itself, so that exports of different kinds can follow each other, and a
+// stray quotation mark can't swallow the lines after it.
+fn split_cells(line: Str) -> List<Text> fails Fault {
+  present = separators.filter(separator => line.has(separator))
+  if present is [only] { return split_at(line, only) }
+  split_at(line, present.max_by(separator => fit_of(line, separator)) else ',')
+}
+
 // Every line is meant as a run, unless it's blank or a header.
-spec fn is_meant_as_run(line: Str, separator: csv.Separator) -> Bool {
-  if split_cells(line, separator) returns cells {
+spec fn is_meant_as_run(line: Str) -> Bool {
+  if split_cells(line) returns cells {
     (any cell in cells { not cell.is_empty() }) and read_header(cells) is none
   }
 }
 
 // These are the columns that the last header among the lines names.
-spec fn columns_after(lines: [Text], separator: csv.Separator) -> Columns {
+spec fn columns_after(lines: [Text]) -> Columns {
   last = lines.last() else return Columns {}
-  if split_cells(last, separator) returns cells and read_header(cells) is some(named) {
-    return named
-  }
+  if split_cells(last) returns cells and read_header(cells) is some(named) { return named }
 
-  columns_after(lines[..lines.size - 1], separator)
+  columns_after(lines[..lines.size - 1])
 }
 
 // Returns none if this line can't be read as a run.
-spec fn run_on_line(lines: [Text], index: Int, separator: csv.Separator, bank_zone: Zone) -> Run? {
-  cells = split_cells(try lines.get(index), separator) catch _ { return none }
-  read_run(cells, columns_after(lines[..index], separator), bank_zone) catch _ { return none }
+spec fn run_on_line(lines: [Text], index: Int, bank_zone: Zone) -> Run? {
+  cells = split_cells(try lines.get(index)) catch _ { return none }
+  read_run(cells, columns_after(lines[..index]), bank_zone) catch _ { return none }
 }
 
 // A line that can be read is only left out if it repeats the job and the start of a run that's
@@ -167,41 +181,33 @@ spec fn accounts_for(runs: [Run], problems: [Problem], line: Int, found: Run?) -
 
 pub fn read_runs(text: Str, bank_zone: Zone) -> Reading {
   spec lines = lines_of(text)
-  spec guessed = csv.guess_separator(text.first_bytes(4096))
 
   // Each line that's meant as a run gives one run or one problem, and no other line gives either.
-  claim result.runs.size + result.problems.size
-    == lines.count(line => is_meant_as_run(line, guessed))
+  claim result.runs.size + result.problems.size == lines.count(line => is_meant_as_run(line))
   claim every i, line in lines {
-    if is_meant_as_run(line, guessed) {
-      accounts_for(result.runs, result.problems, i + 1, run_on_line(lines, i, guessed, bank_zone))
+    if is_meant_as_run(line) {
+      accounts_for(result.runs, result.problems, i + 1, run_on_line(lines, i, bank_zone))
     }
   }
 
-  separator = csv.guess_separator(text.first_bytes(4096))
   var reading = Reading {}, columns = Columns {}
   var first_lines = Map<(Text, Moment), Int>()
   for index, line in lines_of(text) {
     invariant reading.runs.size + reading.problems.size
-      == lines[..index].count(earlier => is_meant_as_run(earlier, guessed))
-    invariant columns == columns_after(lines[..index], guessed)
+      == lines[..index].count(earlier => is_meant_as_run(earlier))
+    invariant columns == columns_after(lines[..index])
     invariant every seen, _ in first_lines {
       any kept in reading.runs { kept.job == seen.0 and kept.start == seen.1 }
     }
 
     invariant every i in 0..index {
-      if is_meant_as_run(lines[i], guessed) {
-        accounts_for(
-          reading.runs,
-          reading.problems,
-          i + 1,
-          run_on_line(lines, i, guessed, bank_zone),
-        )
+      if is_meant_as_run(lines[i]) {
+        accounts_for(reading.runs, reading.problems, i + 1, run_on_line(lines, i, bank_zone))
       }
     }
 
     {
-      cells = split_cells(line, separator)
+      cells = split_cells(line)
       if cells.all(cell => cell.is_empty()) { continue }
 
       // A paste of several exports has a header at the top of each.
