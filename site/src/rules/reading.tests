@@ -155,3 +155,14 @@ test "a remark that's full of semicolons doesn't split its line" {
   remark = "rc=8;step=2;disk=full;node=a;retry=no;queue=3"
   expect failures("{hour},failed,{remark}\nB{hour},ok,{remark}") == [true, false]
 }
+
+test "quotation marks in the middle of a cell are part of its text" {
+  line = "{hour},failed,Table \"FEES\" is locked"
+  expect failures(each(line, line.replace(",", "\t"))) == [true]
+}
+
+test "a no-break space around a cell, as from a web page, doesn't make another job" {
+  reading =
+    read("A\u{a0}\t2026-01-05 20:00\t2026-01-05 21:00\n\u{a0}A\t2026-01-06 20:00\t2026-01-06 21:00")
+  expect reading.runs.map(run => run.job) == ["A", "A"]
+}
