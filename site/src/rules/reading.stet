@@ -1,5 +1,6 @@
 // Reads pasted run times. Each line gives a run or a problem, so nothing is dropped in silence.
 import csv
+import unicode
 import zone { Zone }
 import ./runs { Run, settle }
 
@@ -129,9 +130,10 @@ pub fn lines_of(text: Str) -> List<Text> {
 }
 
 fn split_at(line: Str, separator: csv.Separator) -> List<Text> fails Fault {
-  repaired = csv.repair(line, separator, csv.Leniency { trim_around_quotes: true })
+  repaired =
+    csv.repair(line, separator, csv.Leniency { quotes: :allow_bare, trim_around_quotes: true })
   rows = csv.rows(repaired, separator) catch _ { fail Fault.bad_quotes }
-  rows.flatten().map(cell => Text(cell.trim()))
+  rows.flatten().map(cell => Text(unicode.trim(cell)))
 }
 
 // The right separator gives a header or a run's two times. Failing that, it gives the most cells.
