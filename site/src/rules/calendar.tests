@@ -52,3 +52,14 @@ test "a calendar is read as people paste it" {
   expect calendar.holidays.values() == ["New Year's Day", "Good Friday"]
   expect bad_lines == [6, 7]
 }
+
+test "a month end is moved however its two words are set off" {
+  line = "2026-12-30{each(" - month end", ", Month end.", ",MonthEnd", "\u{a0}month\u{a0}end")}"
+  expect kind("2026-12-30", line) == :month_end and kind("2026-12-31", line) == :ordinary
+}
+
+test "a line that says more than a holiday's name is reported" {
+  line = each("2026-12-30, month end, moved", "2026-12-25, 2026-12-28", "2026-12-24 to 2026-12-28")
+  (calendar, bad_lines) = read_calendar(line, [1])
+  expect calendar.holidays.size == 0 and bad_lines.size == 1
+}
