@@ -1,5 +1,6 @@
 // The business calendar, which says what kind of night each date has.
 import time { Date }
+import unicode
 
 pub table Kind  | label: Str        | plural: Str              | meaning: Str {
   ordinary      | "Ordinary"        | "ordinary nights"        | "Any other business day"
@@ -119,6 +120,14 @@ fn words_of(line: Str) -> List<Text> {
   line.replace(",", " ").replace(";", " ").replace("\"", " ").words().list().map(word => Text(word))
 }
 
+fn letters_of(name: Str) -> List<u8> { name.lower_ascii().bytes.filter(byte => byte is 'a'..='z') }
+
+fn speaks_of_month_end(name: Str) -> Bool { letters_of(name).contains("monthend") }
+
+fn names_another_date(name: Str, date: Date) -> Bool {
+  unicode.words(name).any(word => Date.parse(word) is some(other) and other != date)
+}
+
 // Returns the word that should be this line's date, or none for a blank line, a comment or a
 // header.
 spec fn date_word(lines: [Str], index: Int) -> Text? {
@@ -142,6 +151,11 @@ pub fn read_calendar(text: Str, workdays: [Int]) -> (Calendar, List<Int>) {
   claim result.0.workdays == workdays
   claim every i in 0..text.lines().size {
     accounts_for(result.0, result.1.has(i + 1), date_word(text.lines(), i))
+  }
+
+  // The bank is never closed by a line that speaks of a month end, and no date is lost in a name.
+  claim every date, name in result.0.holidays {
+    not speaks_of_month_end(name) and not names_another_date(name, date)
   }
 
   var calendar = Calendar { workdays: workdays.list() }
