@@ -116,41 +116,64 @@ pub fn Calendar.kind_of(self, date: Date) -> Kind {
   if @is_workday(day_before(date)) { :ordinary } else { :after_weekend }
 }
 
-fn words_of(line: Str) -> List<Text> {
-  line.replace(",", " ").replace(";", " ").replace("\"", " ").words().list().map(word => Text(word))
+pub table CalendarFault | explanation: Str {
+  no_date               | "It doesn't begin with a date like 2026-04-03."
+  two_dates             | "It has a second date. Put each date on a line of its own."
+  unclear_month_end     | "To move a month end, write only “month end” after the date."
 }
 
-fn letters_of(name: Str) -> List<u8> { name.lower_ascii().bytes.filter(byte => byte is 'a'..='z') }
+pub data BadLine { line: Int, fault: CalendarFault }
 
-fn speaks_of_month_end(name: Str) -> Bool { letters_of(name).contains("monthend") }
+fn words_of(line: Str) -> List<Text> {
+  unicode.words(line.replace(",", " ").replace(";", " ").replace("\"", " ")).map(word => Text(word))
+}
+
+fn name_in(words: [Text]) -> Text {
+  if words.size > 1 { words[1..].join(" ") } else { "Holiday" }
+}
+
+// This leaves out case, spaces and punctuation.
+fn spelling_of(name: Str) -> List<u8> {
+  name.lower_ascii().bytes.filter(byte => byte is 'a'..='z' | '0'..='9')
+}
+
+fn says_only_month_end(name: Str) -> Bool { spelling_of(name) == "monthend".bytes }
+fn speaks_of_month_end(name: Str) -> Bool { spelling_of(name).contains("monthend") }
 
 fn names_another_date(name: Str, date: Date) -> Bool {
   unicode.words(name).any(word => Date.parse(word) is some(other) and other != date)
 }
 
-// Returns the word that should be this line's date, or none for a blank line, a comment or a
-// header.
-spec fn date_word(lines: [Str], index: Int) -> Text? {
-  first = try words_of(try lines.get(index)).first()
+// Returns the word that should be this line's date and the name after it, or none for a blank line,
+// a comment or a header.
+spec fn entry_on(lines: [Str], index: Int) -> (Text, Text)? {
+  words = words_of(try lines.get(index))
+  first = try words.first()
   if first.starts_with("#") or (index == 0 and first.lower_ascii() == "date") {
     none
   } else {
-    first
+    (first, name_in(words))
   }
 }
 
-spec fn accounts_for(calendar: Calendar, is_reported: Bool, word: Text?) -> Bool {
-  written = word else return not is_reported
+spec fn accounts_for(calendar: Calendar, is_reported: Bool, entry: (Text, Text)?) -> Bool {
+  (written, name) = entry else return not is_reported
   date = Date.parse(written) else return is_reported
-  not is_reported and (calendar.holidays.has(date) or calendar.month_ends.has(date))
+  if names_another_date(name, date) { return is_reported }
+  if says_only_month_end(name) { return not is_reported and calendar.month_ends.has(date) }
+  if speaks_of_month_end(name) {
+    is_reported
+  } else {
+    not is_reported and calendar.holidays.has(date)
+  }
 }
 
 // Reads one date to a line, followed by a holiday's name or by the words "month end". It also
-// returns the numbers of the lines that it couldn't read.
-pub fn read_calendar(text: Str, workdays: [Int]) -> (Calendar, List<Int>) {
+// returns the lines that it couldn't read.
+pub fn read_calendar(text: Str, workdays: [Int]) -> (Calendar, List<BadLine>) {
   claim result.0.workdays == workdays
   claim every i in 0..text.lines().size {
-    accounts_for(result.0, result.1.has(i + 1), date_word(text.lines(), i))
+    accounts_for(result.0, any bad in result.1 { bad.line == i + 1 }, entry_on(text.lines(), i))
   }
 
   // The bank is never closed by a line that speaks of a month end, and no date is lost in a name.
@@ -159,26 +182,29 @@ pub fn read_calendar(text: Str, workdays: [Int]) -> (Calendar, List<Int>) {
   }
 
   var calendar = Calendar { workdays: workdays.list() }
-  var bad_lines = List<Int>()
+  var bad_lines = List<BadLine>()
   for index, line in text.lines() {
-    invariant every number in bad_lines { number <= index }
+    invariant every bad in bad_lines { bad.line <= index }
     invariant every i in 0..index {
-      accounts_for(calendar, bad_lines.has(i + 1), date_word(text.lines(), i))
+      accounts_for(calendar, any bad in bad_lines { bad.line == i + 1 }, entry_on(text.lines(), i))
     }
 
     words = words_of(line)
     first = words.first() else continue
     if first.starts_with("#") or (index == 0 and first.lower_ascii() == "date") { continue }
-    date = Date.parse(first) else {
-      bad_lines.push(index + 1)
-      continue
-    }
-
-    name = words[1..].join(" ")
-    if name.lower_ascii() is "month end" | "month-end" | "month_end" {
-      calendar.month_ends.push(date)
-    } else {
-      calendar.holidays[date] = if name.is_empty() { "Holiday" } else { name }
+    {
+      date = Date.parse(first) else fail CalendarFault.no_date
+      name = name_in(words)
+      if names_another_date(name, date) { fail CalendarFault.two_dates }
+      if says_only_month_end(name) {
+        calendar.month_ends.push(date)
+      } else if speaks_of_month_end(name) {
+        fail CalendarFault.unclear_month_end
+      } else {
+        calendar.holidays[date] = name
+      }
+    } catch fault {
+      bad_lines.push(BadLine { line: index + 1, fault })
     }
   }
 

@@ -50,7 +50,7 @@ test "a calendar is read as people paste it" {
   text = "Date,Name\n2026-01-01,\"New Year's Day\"\n\n# Easter\n2026-04-03\tGood Friday\n2026-02-30\nsoon"
   (calendar, bad_lines) = read_calendar(text, [1])
   expect calendar.holidays.values() == ["New Year's Day", "Good Friday"]
-  expect bad_lines == [6, 7]
+  expect bad_lines == [BadLine { line: 6, fault: :no_date }, BadLine { line: 7, fault: :no_date }]
 }
 
 test "a month end is moved however its two words are set off" {
@@ -59,7 +59,15 @@ test "a month end is moved however its two words are set off" {
 }
 
 test "a line that says more than a holiday's name is reported" {
-  line = each("2026-12-30, month end, moved", "2026-12-25, 2026-12-28", "2026-12-24 to 2026-12-28")
+  (line, fault) = each(
+    ("2026-12-30, month end, moved", CalendarFault.unclear_month_end),
+    ("2026-12-25, 2026-12-28", CalendarFault.two_dates),
+    ("2026-12-24 to 2026-12-28", CalendarFault.two_dates),
+  )
   (calendar, bad_lines) = read_calendar(line, [1])
-  expect calendar.holidays.size == 0 and bad_lines.size == 1
+  expect calendar.holidays.size == 0 and bad_lines == [BadLine { line: 1, fault }]
+}
+
+test "a holiday may give its own date again, as its last day" {
+  expect kind("2026-12-25", "2026-12-25,2026-12-25,Christmas Day") == :closed
 }

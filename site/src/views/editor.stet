@@ -182,9 +182,9 @@ view CalendarFields() {
         "A month ends on its last business day, unless you mark another date “month end”."
       </small>
     </label>
-    if @bad_dates.first() is some(line) {
+    if @bad_dates.first() is some(bad) {
       <div class="problems">
-        <p><b>"Line {line}: "</b>"It doesn't begin with a date like 2026-04-03."</p>
+        <p><b>"Line {bad.line}: "</b>{bad.fault.explanation}</p>
       </div>
     }
     <fieldset>
