@@ -51,11 +51,25 @@ test "creep that has stopped is not called creeping" {
   expect table_rows(tab, ".jobs") == ["Ledger | Slower | 1 h | 1 h 36 min | 0"]
 }
 
-test "a job in a long list can be found by name" {
-  tab = open_with(List.filled_by(30, n => "Job {n},2026-03-10 22:00,2026-03-10 22:30").join("\n"))
-  tab.type("Find a job", "9")
+fn numbered_jobs(count: Int) -> Text {
+  List.filled_by(count, n => "Job {n},2026-03-10 22:00,2026-03-10 22:30").join("\n")
+}
+
+fn search_thirty_jobs(words: Str) -> BrowserTab {
+  tab = open_with(numbered_jobs(30))
+  tab.type("Find a job", words)
   test_tabs.wait(1s)
-  expect tab.texts(css(".jobs td button")) == ["Job 19", "Job 29", "Job 9"]
+  tab
+}
+
+test "a job in a long list can be found by name" {
+  expect search_thirty_jobs("9").texts(css(".jobs td button")) == ["Job 19", "Job 29", "Job 9"]
+}
+
+test "a search of the operator's jobs doesn't hide the sample's" {
+  tab = search_thirty_jobs("Job 9")
+  tab.click("See the sample")
+  expect tab.count(css(".jobs td button")) == 13
 }
 
 test "a spell in stages of five nights isn't taken for steep creep" {
