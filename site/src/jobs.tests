@@ -1,5 +1,7 @@
+import json
 import test_tabs { BrowserTab, css }
 import ./helpers { open_with, storied_runs, table_rows, wednesdays }
+import ./rules/source { Source }
 
 with test_tabs
 
@@ -70,6 +72,13 @@ test "a search of the operator's jobs doesn't hide the sample's" {
   tab = search_thirty_jobs("Job 9")
   tab.click("See the sample")
   expect tab.count(css(".jobs td button")) == 13
+}
+
+test "whatever nights take their place, jobs are only hidden by a search that's in sight" {
+  (tab, count) = (search_thirty_jobs("9"), each(1, 10, 25, 26, 40))
+  tab.store(:local, "source", json.encode(Source { runs: numbered_jobs(count) }))
+  is_searching = tab.is_visible("Find a job") and tab.value("Find a job") == "9"
+  expect tab.count(css(".jobs td button")) == if is_searching { count / 10 } else { min(count, 25) }
 }
 
 test "a spell in stages of five nights isn't taken for steep creep" {
