@@ -9,6 +9,8 @@ import ../words { date_text, signed_text }
 import ./chart { Chart }
 
 pub view Jobs() {
+  is_long = state.shown.jobs.size > 25
+
   <section class="chapter jobs">
     <hgroup>
       <h2>"Job by job"</h2>
@@ -19,7 +21,8 @@ pub view Jobs() {
       </p>
     </hgroup>
     <div class="pair">
-      <div class="panel"><JobTable/></div>
+      // The key starts the table afresh when its search box goes, so that the search goes too.
+      <div class="panel"><JobTable key={is_long} has_search={is_long}/></div>
       <JobDetail job={state.charted}/>
     </div>
   </section>
@@ -52,7 +55,7 @@ fn choose(job: Str) {
   Window.scroll_into_view("job-detail")
 }
 
-view JobTable() {
+view JobTable(has_search: Bool) {
   live rows = state.shown.jobs.map(job => row_for(job))
   live columns = [
     data_table.column("name", "Job"),
@@ -62,9 +65,8 @@ view JobTable() {
     data_table.column("retries", "Retries", numeric: true, cell_class: "wide-only"),
   ]
   live table = data_table.table(@rows, row => row.name, @columns)
-  is_long = @rows.size > 25
 
-  if is_long { <data_table.Search table={@table} label="Find a job"/> }
+  if has_search { <data_table.Search table={@table} label="Find a job"/> }
   <data_table.Table table={@table} label="Jobs" cards={false} class="compact">
     view cell(row, field) {
       match field {
