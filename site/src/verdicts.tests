@@ -1,4 +1,4 @@
-import test_tabs { BrowserTab, css }
+import test_tabs { BrowserTab, css, role, wait }
 import ./helpers { open_with, table_rows }
 
 with test_tabs
@@ -110,4 +110,19 @@ test "the nights that the clocks change show the time that really passed" {
   tab.press("up")
   expect figures(tab)[1] == "3 h"
     and tab.has_text(css(".clock-change"), "The clocks went forward 1 h")
+}
+
+test "the keys alone show when each attempt ran" {
+  tab = open_last("""
+    Cards,2026-04-07 23:00,2026-04-08 00:00,failed
+    Cards,2026-04-08 01:00,2026-04-08 03:00,ok
+    """)
+  for times in [
+    "23:00:00 BST to 00:00:00 BST, failed after 1 h",
+    "01:00:00 BST to 03:00:00 BST, 2 h",
+  ] {
+    tab.press("tab")
+    wait(1s)
+    expect tab.texts(role(:tooltip)) == [times]
+  }
 }
