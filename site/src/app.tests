@@ -88,3 +88,11 @@ test "nothing that's clicked or typed at random breaks the page" {
   set_time_limit(120s)
   open_with(storied_runs()).run_random_steps(80)
 }
+
+// A peer's dot is left out, since it only repeats what the keys show on that peer's own night.
+test "whatever has a tooltip can be reached by the keys" {
+  tab = open_tab("/")
+  tab.press_in("Night to magnify", "end")
+  expect tab.count(css("[data-tip]:not(.peers *)")) > 0
+  expect tab.count(css("[data-tip]:not(.peers *, button, [tabindex='0'])")) == 0
+}
