@@ -48,6 +48,7 @@ view Lane(night: Night, job: JobNight) {
       <i
         class.tone-failed={run.has_failed}
         role="img"
+        tabindex="0"
         aria-label={attempt_text(run)}
         data-tip={attempt_text(run)}
         style.left="{percent_at(night, run.start).round_to(2)}%"

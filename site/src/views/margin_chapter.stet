@@ -109,7 +109,7 @@ view MarginTable() {
   >
     view cell(row, field) {
       match field {
-        "kind" => <span class="named" data-tip={row.kind.meaning}>
+        "kind" => <span class="named" tabindex="0" data-tip={row.kind.meaning}>
           <i class="dot kind-{row.kind.name}"></i>{row.kind.label}
         </span>
         "nights" => "{row.nights}"
