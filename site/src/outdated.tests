@@ -1,0 +1,55 @@
+// What the headline says when some kind of night has stopped running, or has stopped finishing.
+import test_tabs { BrowserTab, css }
+import time { Date }
+import ./helpers { open_with, wednesdays }
+import ./rules/helpers as dates { on }
+
+with test_tabs
+
+fn headline(tab: BrowserTab) -> List<Text> { tab.texts(css(".headline hgroup > *")) }
+
+// Returns a line for each of these dates. The job starts at 22:00 UTC.
+fn runs_on(days: [Date], job: Str, status: Str, minutes: fn(Date) -> Int) -> Text {
+  days
+    .map(date => {
+      start = date.start_of_day() + 22h
+      "{job},{start},{start + 1m * minutes(date)},{status}\n"
+    })
+    .join("")
+}
+
+fn weekly(weekday: Int, first: Str, last: Str) -> List<Date> {
+  on(first).through(on(last)).filter(date => date.weekday() == weekday)
+}
+
+test "a calm headline says so if it's from before the nights stopped finishing" {
+  tab = open_with(
+    wednesdays("Ledger", 22, week => if week < 25 { 300 } else { 600 }, weeks: 36)
+      + runs_on(weekly(3, "2026-07-01", "2026-09-09"), "Ping", "failed", _ => 1),
+    bank_zone: "UTC",
+  )
+  expect tab.texts(css(".headline dd"))[1] == "11"
+  expect headline(tab) == [
+    "On ordinary nights, the margin stands at 4 h.",
+    "It shows no lasting change. The trend is out of date for ordinary nights (last finished 24 Jun 2026).",
+  ]
+}
+
+test "so does a forecast for a batch that was retired months ago" {
+  saturdays = weekly(6, "2026-01-01", "2026-04-30")
+  tab = open_with(
+    wednesdays("Ledger", 22, _ => 60, weeks: 36)
+      + runs_on(saturdays, "Archive", "ok", date => 360 + date.day_of_year()),
+    bank_zone: "UTC",
+  )
+  expect headline(tab)[0] == "At this pace, closed days run out of margin in June 2026."
+  expect headline(tab)[1]
+    .ends_with("a month. The trend is out of date for closed days (last finished 25 Apr 2026).")
+}
+
+test "a kind of night that never finished is named too" {
+  tab = open_with(
+    wednesdays("Ledger", 22, _ => 60) + "Ledger,2026-03-31 22:00,2026-04-01 09:00,failed"
+  )
+  expect headline(tab)[1] == "It shows no lasting change. There are too few month ends to tell."
+}
