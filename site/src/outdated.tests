@@ -53,3 +53,21 @@ test "a kind of night that never finished is named too" {
   )
   expect headline(tab)[1] == "It shows no lasting change. There are too few month ends to tell."
 }
+
+// Wednesdays run to 9 September. The last of the 36 Saturdays fail, or else are not run.
+test "a kind of night is named just when it has no trend, or one that's out of date" {
+  (weeks_lost, goes_on_failing) = (each(0, 2, 3, 5, 6, 20, 27, 36), each(true, false))
+  saturdays = weekly(6, "2026-01-01", "2026-09-05")
+  (good, lost) = (saturdays[..36 - weeks_lost], saturdays[36 - weeks_lost..])
+  tab = open_with(
+    wednesdays("Ledger", 22, _ => 300, weeks: 36)
+      + runs_on(good, "Archive", "ok", _ => 60)
+      + if goes_on_failing { runs_on(lost, "Archive", "failed", _ => 600) } else { "" },
+    bank_zone: "UTC",
+  )
+
+  // With five weeks lost, the last good night is 39 days before the end, and with six it's 46.
+  is_in_doubt = if goes_on_failing { weeks_lost >= 3 } else { 6 <= weeks_lost < 36 }
+  expect headline(tab)[1].contains("closed days") == is_in_doubt
+  expect not headline(tab)[1].contains("ordinary nights")
+}
