@@ -1,6 +1,7 @@
 // What the page says about nights, jobs and margins.
+import ./rules/calendar { Kind }
 import ./rules/hours { Hours }
-import ./rules/margins { Outlook, outlook_of }
+import ./rules/margins { Outlook, out_of_date_since, outlook_of }
 import ./rules/nights { Night }
 import ./rules/trends { Creep, Series, Shift, Spell, Trend, fewest_for_trend }
 import ./rules/verdicts { Pace, Verdict, fewest_peers }
@@ -84,10 +85,20 @@ pub fn margin_story(pressing: Series?) -> Text {
 
 // The headline can only speak for the kinds of night that have a trend, and the others may well be
 // tighter. This names them.
-pub fn unjudged_text(margins: [Series]) -> Text? {
-  kinds = margins.filter(series => series.trend is none).map(series => Text(series.kind.plural))
-  if kinds.is_empty() or kinds.size == margins.size { return none }
-  "There are too few {kinds.join(" or ")} to tell."
+pub fn unjudged_text(margins: [Series], nights: [Night]) -> Text? {
+  judged = margins.filter(series => series.trend is not none).map(series => series.kind)
+  others = Kind.all.filter(kind => nights.any(night => night.kind == kind) and not judged.has(kind))
+  if others.is_empty() or judged.is_empty() { return none }
+  "There are too few {others.map(kind => Text(kind.plural)).join(" or ")} to tell."
+}
+
+pub fn out_of_date_text(margins: [Series], nights: [Night]) -> Text? {
+  kinds = margins.filter_map(series => {
+    last_finished = try out_of_date_since(series, nights)
+    "{series.kind.plural} (last finished {date_text(last_finished)})"
+  })
+
+  if kinds.is_empty() { none } else { "The trend is out of date for {kinds.join(" and ")}." }
 }
 
 fn shift_text(shift: Shift) -> Text {

@@ -1,9 +1,14 @@
 // Where the margin before opening time is heading, for one kind of night.
 import time { Date }
+import ./nights { Night }
 import ./trends { Creep, Series, Trend }
 
 // A line isn't followed further than this, since a year of nights says little about later ones.
 const horizon_days = 730
+
+// Month ends are at most five weeks apart, and three nights are enough to move a trend.
+const longest_silence_days = 45
+const fewest_unfinished = 3
 
 pub type Outlook = too_few | holding | shrinking | runs_out(Date) | gone
 
@@ -89,4 +94,15 @@ pub fn most_pressing(margins: [Series]) -> read Series? {
       :too_few => (3, 0)
     }
   })
+}
+
+// A trend only knows the nights that finished. If it's out of date, because its kind has stopped
+// running or keeps failing, this returns the last of them. `nights` is the whole year, by date.
+pub fn out_of_date_since(margins: Series, nights: [Night]) -> Date? {
+  if margins.trend is none { return none }
+  last_finished = (try margins.measures.last()).date
+  later = nights.filter(night => night.date > last_finished)
+  is_silent = time.days_between(last_finished, (try later.last()).date) > longest_silence_days
+  is_failing = later.count(night => night.kind == margins.kind) >= fewest_unfinished
+  if is_silent or is_failing { last_finished } else { none }
 }

@@ -1,6 +1,6 @@
 // The one thing that an operator most needs to know, and the year's totals.
 import ../rules/margins { most_pressing }
-import ../sentences { headline, margin_story, unjudged_text }
+import ../sentences { headline, margin_story, out_of_date_text, unjudged_text }
 import ../state
 
 pub view Headline() {
@@ -12,7 +12,8 @@ pub view Headline() {
       <h2>{headline(@pressing)}</h2>
       <p>
         {margin_story(@pressing)}
-        if unjudged_text(state.shown.margins) is some(caveat) { " {caveat}" }
+        if out_of_date_text(state.shown.margins, nights) is some(caveat) { " {caveat}" }
+        if unjudged_text(state.shown.margins, nights) is some(caveat) { " {caveat}" }
       </p>
     </hgroup>
     <dl>
