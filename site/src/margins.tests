@@ -1,5 +1,8 @@
-import test_tabs { BrowserTab, css }
+import json
+import test_tabs { BrowserTab, css, open_tab }
 import ./helpers { open_with, table_rows, wednesdays }
+import ./rules/source { Source }
+import ./sample { sample_source }
 
 with test_tabs
 
@@ -84,4 +87,14 @@ test "a margin that has used up what a fix won is still said to be shrinking" {
   )
   expect tab.texts(css(".headline p"))
     == ["The trend has gone from 4 h to 4 h, and is shrinking by 30 min a month."]
+}
+
+// The last month end then has only the jobs that were done by midnight, and hours to spare.
+test "an export that stops at midnight on New Year's Eve doesn't hide the month ends' creep" {
+  whole = sample_source()
+  runs = whole.runs.lines().filter(line => not line.contains("2027-01-01")).join("\n")
+  tab = open_tab("/")
+  tab.store(:local, "source", json.encode(Source { ..whole, runs }))
+  expect tab.has_text(css(".source"), "Your nights")
+  expect headline(tab) == "At this pace, month ends run out of margin in March 2027."
 }
