@@ -31,6 +31,27 @@ test "one disaster among twelve month ends doesn't drag the latest level with it
   expect 0 < trend_of(daily(margins, every_days: 30)).last_level() < 25 * 60
 }
 
+type Growth = Int where 1200 <= it <= 3600
+
+test "one freak night, wherever it is, doesn't hide steady creep" (growth: Growth, position: u8) {
+  (nights, freak) = (each(12, 25, 50), each(600, 14_400))
+  var values = rising(nights, 3600, growth / nights)
+  values[Int(position) % nights] = freak
+  expect trend(values).ongoing_rate() is some(rate) and rate > 0
+}
+
+test "nor does it often hide that of twelve month ends which vary a little" {
+  (night, freak) = (each(0..12), each(600, 14_400))
+  var seen = 0
+  for seed in 0..20 {
+    var values = noisy(rising(12, 3600, 120), 2, seed)
+    values[night] = freak
+    if (trend(values).ongoing_rate() else 0) > 0 { seen += 1 }
+  }
+
+  expect seen >= 18
+}
+
 test "creep that began late, or that stopped, is dated" {
   late = creep_in(levels([(90, 50)]) + rising(31, 3000, 30))
   expect late == Creep { from: day(90), to: day(120), rise: 900, is_ongoing: true }
