@@ -2,7 +2,7 @@
 // The ramp can begin and end partway, since a job that has crept since the autumn would otherwise
 // be hidden by its own quiet spring.
 import ./stats { are_all, median, noise_of, scatter }
-import ./steps { least_change, shortest_level }
+import ./steps { least_change, shortest_level, window }
 
 const shortest_ramp = 6
 const ramp_positions = 12
@@ -146,8 +146,7 @@ fn pulled_toward(levels: [Int], values: [Int]) -> List<F64> {
   List.filled_by(values.size, i => F64(levels[i] + misses[i].clamp(-limit, limit)))
 }
 
-// `days` are day numbers in rising order, and the level is measured afresh from each of `starts`.
-pub fn fit_creep(days: [Int], values: [Int], starts: [Int]) -> Fit {
+fn refined_fit(days: [Int], values: [Int], starts: [Int]) -> Fit {
   claim if are_all(values, values[0]) { result.ramp is none }
 
   cuts = [0] + starts.list() + [values.size]
@@ -165,4 +164,40 @@ pub fn fit_creep(days: [Int], values: [Int], starts: [Int]) -> Fit {
   }
 
   fit
+}
+
+fn Fit.is_ongoing(self) -> Bool { @ramp is some(found) and found.to == @levels.size - 1 }
+
+// Returns the time of an end night, or the median of the three nearest if it's a freak. `beside`
+// has the nights next to it, nearest first.
+fn unless_freak(seconds: Int, beside: [Int]) -> Int {
+  claim if are_all(beside, seconds) { result == seconds }
+
+  nearby = median(beside.first_items(3))
+  noise = max(noise_of(beside), noise_of(beside.first_items(window)))
+  if (seconds - nearby).abs() > max(6 * noise, least_change(nearby)) { nearby } else { seconds }
+}
+
+fn without_freak_ends(values: [Int]) -> List<Int> {
+  claim result.size == values.size and if are_all(values, values[0]) { result == values }
+
+  var mended = values.list()
+  if values.size < shortest_ramp { return mended }
+  last = values.size - 1
+  mended[0] = unless_freak(values[0], values[1..])
+  mended[last] = unless_freak(values[last], values[..last].reversed())
+  mended
+}
+
+// `days` are day numbers in rising order, and the level is measured afresh from each of `starts`.
+pub fn fit_creep(days: [Int], values: [Int], starts: [Int]) -> Fit {
+  claim if are_all(values, values[0]) { result.ramp is none }
+
+  fit = refined_fit(days, values, starts)
+  mended = without_freak_ends(values)
+  if fit.is_ongoing() or mended == values { return fit }
+
+  // A freak at either end pulls so hard on a line that it can hide creep, even once it's tamed.
+  second_look = refined_fit(days, mended, starts)
+  if second_look.is_ongoing() { second_look } else { fit }
 }
