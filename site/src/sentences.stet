@@ -107,14 +107,17 @@ fn shift_text(shift: Shift) -> Text {
   "Shifted for good from {before} to {after}, first seen on {unbroken_date}."
 }
 
-fn creep_text(creep: Creep) -> Text {
-  direction = if creep.rise > 0 { "up" } else { "down" }
-  since = month_text(creep.from)
-  if creep.is_ongoing {
-    return "Creeping {direction} by {length_text(creep.per_month())} a month since {since}."
-  }
+fn direction_of(creep: Creep) -> Str {
+  if creep.rise > 0 { "up" } else { "down" }
+}
 
-  "Crept {direction} by {length_text(creep.rise)} from {since} to {month_text(creep.to)}, and then leveled off."
+fn past_creep_text(creep: Creep) -> Text {
+  "Crept {direction_of(creep)} by {length_text(creep.rise)} from {month_text(creep.from)} to {month_text(creep.to)}"
+}
+
+fn creep_text(creep: Creep) -> Text {
+  if not creep.is_ongoing { return "{past_creep_text(creep)}, and then leveled off." }
+  "Creeping {direction_of(creep)} by {length_text(creep.per_month())} a month since {month_text(creep.from)}."
 }
 
 fn spell_text(spell: Spell) -> Text {
@@ -130,6 +133,7 @@ pub fn job_story(series: Series) -> Text {
   trend = series.trend
     else return "It takes {fewest_for_trend} nights to show a trend, and this has {series.measures.size}."
   var story = trend.shifts.map(shift => shift_text(shift))
+  story.append(trend.earlier_creep.map(creep => "{past_creep_text(creep)}."))
   if trend.creep is some(creep) { story.push(creep_text(creep)) }
   if story.is_empty() and trend.has_changed() {
     story.push("It has gone {ends_text(trend)}.")

@@ -1,24 +1,16 @@
-// Finds slow creep, by fitting a ramp to what's left of a series once its steps are allowed for.
-// The ramp can begin and end partway, since a job that has crept since the autumn would otherwise
-// be hidden by its own quiet spring.
+// Finds slow creep, by fitting ramps to what's left of a series once its steps are allowed for.
+// A ramp can begin and end partway, since a job that has crept since the autumn would otherwise
+// be hidden by its own quiet spring. Creep that turns, or takes up again, gets a ramp for each
+// part.
+import ./ramps { Ramp, Stretch, best_ramps, progress, remeasured, shortest_ramp, spread, whole }
 import ./stats { are_all, median, noise_of, scatter }
-import ./steps { least_change, shortest_level, window }
+import ./steps { least_change, window }
 
-const shortest_ramp = 6
-const ramp_positions = 12
+const most_ramps = 3
 const refinements = 3
 
-// How many standard errors a rise has to be. It's high because many ramps are tried.
-const least_certainty = 5.0
-
-// `from` and `to` are the positions of the ramp's first and last nights.
-pub data Ramp { from: Int, to: Int, rise: Int }
-
-// `levels` has the fitted value for each night.
-pub data Fit { ramp: Ramp?, levels: List<Int> }
-
-// The nights between two steps. Each stretch has its own level, and they all share the ramp.
-data Stretch { days: List<Int>, values: List<F64> }
+// The ramps are in order, and don't overlap. `levels` has the fitted value for each night.
+pub data Fit { ramps: List<Ramp>, levels: List<Int> }
 
 // Pulls each freak night in toward its neighbors, so that it can't tilt the fit.
 fn tamed(values: [Int]) -> List<F64> {
@@ -39,80 +31,46 @@ fn tamed(values: [Int]) -> List<F64> {
   })
 }
 
-fn mean(values: [F64]) -> F64 { values.sum() / F64(values.size) }
-
-// Returns how far along the ramp each night is, from 0 to 1, less the stretch's average.
-fn Stretch.progress(self, first_day: Int, last_day: Int) -> List<F64> {
-  along =
-    @days.map(day => F64(day.clamp(first_day, last_day) - first_day) / F64(last_day - first_day))
-  average = mean(along)
-  along.map(fraction => fraction - average)
+fn Fit.new(ramps: [Ramp], stretches: [Stretch], days: [Int]) -> Fit {
+  Fit { ramps: ramps.list(), levels: stretches.flat_map(stretch => stretch.levels(ramps, days)) }
 }
 
-data Trial { ramp: Ramp, error: F64, certainty: F64 }
+fn Fit.is_ongoing(self) -> Bool { @ramps.last() is some(ramp) and ramp.to == @levels.size - 1 }
 
-// This is a least-squares fit. There's none if the stretches are too short to show a slope.
-fn try_ramp(stretches: [Stretch], days: [Int], from: Int, to: Int) -> Trial? {
-  var xx = 0.0, xy = 0.0, yy = 0.0
-  for stretch in stretches {
-    level = mean(stretch.values)
-    for i, x in stretch.progress(days[from], days[to]) {
-      y = stretch.values[i] - level
-      xx += x * x
-      xy += x * y
-      yy += y * y
-    }
+// Returns whether the creep that's still going on is upward, or none if there isn't any.
+fn Fit.is_rising(self) -> Bool? {
+  if @is_ongoing() { @ramps.last().map(ramp => ramp.rise > 0) } else { none }
+}
+
+fn Fit.misses_from(self, night: Int, values: [F64]) -> List<F64> {
+  List.filled_by(values.size - night, i => values[night + i] - F64(@levels[night + i]))
+}
+
+// A step that noise hid would pass for a short, steep ramp, and be carried forward.
+fn Fit.ends_in_a_step(self, days: [Int], values: [F64]) -> Bool {
+  ramp = @ramps.last() else return false
+  if not @is_ongoing() { return false }
+
+  // Going by the misses leaves out any step that was found.
+  misses = @misses_from(ramp.from, values)
+  along = progress(days[ramp.from..], days[ramp.from], days[ramp.to])
+  climb = List.filled_by(along.size, i => misses[i] + along[i] * F64(ramp.rise))
+  Stretch { days: days[ramp.from..].list(), values: climb }.is_like_a_step()
+}
+
+// More ramps are only worth telling of if they begin or end differently.
+fn Fit.corrects(self, simpler: Fit, values: [F64], level: Int) -> Bool {
+  // They can spend themselves on hidden steps, so only plainly level nights show that creep
+  // stopped.
+  if simpler.is_ongoing() and not @is_ongoing() {
+    stop = @ramps.last()?.to else return false
+    return 2.0 * spread(@misses_from(stop, values)) < spread(simpler.misses_from(stop, values))
   }
 
-  spare_nights = days.size - stretches.size - 1
-  if xx == 0.0 or spare_nights < 1 { return none }
-
-  // Times are whole seconds, so even a perfect fit is given an error of one second a night.
-  count = F64(days.size)
-  rise = xy / xx
-  error = max(yy - rise * xy, count)
-  certainty = rise.abs() * (xx * F64(spare_nights) / error).sqrt()
-
-  // A later start or an earlier end has to earn its place, and saying that creep has stopped is the
-  // more dangerous mistake.
-  start_cost = if from > 0 { 6.0 } else { 0.0 }
-  end_cost = if to < days.size - 1 { 12.0 } else { 0.0 }
-  Trial {
-    ramp: Ramp { from, to, rise: whole(rise) },
-    error: error * (1.0 + (start_cost + end_cost) / count),
-    certainty,
-  }
-}
-
-fn whole(seconds: F64) -> Int { seconds.round().to_int() else panic("a fit is finite") }
-
-// Creep isn't said to have stopped until enough nights have passed without it.
-fn is_worth_trying(from: Int, to: Int, nights: Int) -> Bool {
-  nights_after = nights - 1 - to
-  to - from + 1 >= shortest_ramp and (nights_after == 0 or nights_after >= shortest_level)
-}
-
-fn best_ramp(stretches: [Stretch], days: [Int], level: Int) -> Ramp? {
-  var trials = List<Trial>()
-  for start in 0..ramp_positions {
-    for end in start + 1..=ramp_positions {
-      from = (days.size - 1) * start / ramp_positions
-      to = (days.size - 1) * end / ramp_positions
-      if not is_worth_trying(from, to, days.size) { continue }
-      trials.push(try_ramp(stretches, days, from, to) else continue)
-    }
-  }
-
-  trials.sort_with((a, b) => a.error < b.error)
-  best = try trials.first()
-  if best.certainty < least_certainty or best.ramp.rise.abs() < least_change(level) { return none }
-  best.ramp
-}
-
-fn Stretch.levels(self, found: Ramp?, days: [Int]) -> List<Int> {
-  ramp = found else return List.filled(@days.size, median(@values.map(value => whole(value))))
-  level = mean(@values)
-  @progress(days[ramp.from], days[ramp.to]).map(x => whole(level + x * F64(ramp.rise)))
+  @is_rising() != simpler.is_rising()
+    or [0, @levels.size - 1].any(
+      end => (@levels[end] - simpler.levels[end]).abs() >= least_change(level) / 2
+    )
 }
 
 // A ramp can overshoot, and make the smallest change out of nights that are never that far from
@@ -127,16 +85,11 @@ fn is_flat(values: [F64]) -> Bool {
   values.all(value => max((value - first).abs(), (value - last).abs()) < least)
 }
 
-fn fit_once(days: [Int], values: [F64], cuts: [Int], level: Int) -> Fit {
-  claim if is_flat(values) { result.ramp is none }
-
-  stretches = List.filled_by(cuts.size - 1, i => Stretch {
+fn stretches_of(days: [Int], values: [F64], cuts: [Int]) -> List<Stretch> {
+  List.filled_by(cuts.size - 1, i => Stretch {
     days: days[cuts[i]..cuts[i + 1]].list(),
     values: values[cuts[i]..cuts[i + 1]].list(),
   })
-
-  ramp = if is_flat(values) { none } else { best_ramp(stretches, days, level) }
-  Fit { ramp, levels: stretches.flat_map(stretch => stretch.levels(ramp, days)) }
 }
 
 // In a short, steep series, a freak night can pass for normal until there's a line to hold it to.
@@ -146,8 +99,29 @@ fn pulled_toward(levels: [Int], values: [Int]) -> List<F64> {
   List.filled_by(values.size, i => F64(levels[i] + misses[i].clamp(-limit, limit)))
 }
 
-fn refined_fit(days: [Int], values: [Int], starts: [Int]) -> Fit {
-  claim if are_all(values, values[0]) { result.ramp is none }
+// A single ramp is sought afresh each time. Several are slow to search for, and keep their places.
+fn Fit.refined(self, days: [Int], values: [Int], cuts: [Int], level: Int) -> Fit {
+  var fit = self
+  for _ in 0..refinements {
+    if fit.ramps.is_empty() { break }
+    pulled = pulled_toward(fit.levels, values)
+    stretches = stretches_of(days, pulled, cuts)
+    ramps = if fit.ramps.size > 1 {
+      remeasured(fit.ramps, stretches, days)
+    } else if is_flat(pulled) {
+      []
+    } else {
+      best_ramps(stretches, days, level, 1).flatten()
+    }
+
+    fit = Fit(ramps, stretches, days)
+  }
+
+  fit
+}
+
+fn best_fit(days: [Int], values: [Int], starts: [Int]) -> Fit {
+  claim if are_all(values, values[0]) { result.ramps.is_empty() }
 
   cuts = [0] + starts.list() + [values.size]
   level = median(values)
@@ -156,17 +130,18 @@ fn refined_fit(days: [Int], values: [Int], starts: [Int]) -> Fit {
     every value in first_guess { identical(value, F64(values[0])) }
   }
 
-  var fit = fit_once(days, first_guess, cuts, level)
-  for _ in 0..refinements {
-    if fit.ramp is not none {
-      fit = fit_once(days, pulled_toward(fit.levels, values), cuts, level)
-    }
+  stretches = stretches_of(days, first_guess, cuts)
+  var fit = Fit([], stretches, days)
+  if is_flat(first_guess) { return fit }
+  for ramps in best_ramps(stretches, days, level, most_ramps) {
+    rough = Fit(ramps, stretches, days)
+    if ramps.size > 1 and rough.ends_in_a_step(days, first_guess) { continue }
+    closer = rough.refined(days, values, cuts, level)
+    if ramps.size == 1 or closer.corrects(fit, first_guess, level) { fit = closer }
   }
 
   fit
 }
-
-fn Fit.is_ongoing(self) -> Bool { @ramp is some(found) and found.to == @levels.size - 1 }
 
 // Returns the time of an end night, or the median of the three nearest if it's a freak. `beside`
 // has the nights next to it, nearest first.
@@ -179,7 +154,10 @@ fn unless_freak(seconds: Int, beside: [Int]) -> Int {
 }
 
 fn without_freak_ends(values: [Int]) -> List<Int> {
-  claim result.size == values.size and if are_all(values, values[0]) { result == values }
+  claim result.size == values.size
+  claim every level: Int {
+    if are_all(values, level) { result == values }
+  }
 
   var mended = values.list()
   if values.size < shortest_ramp { return mended }
@@ -191,13 +169,13 @@ fn without_freak_ends(values: [Int]) -> List<Int> {
 
 // `days` are day numbers in rising order, and the level is measured afresh from each of `starts`.
 pub fn fit_creep(days: [Int], values: [Int], starts: [Int]) -> Fit {
-  claim if are_all(values, values[0]) { result.ramp is none }
+  claim if are_all(values, values[0]) { result.ramps.is_empty() }
 
-  fit = refined_fit(days, values, starts)
+  fit = best_fit(days, values, starts)
   mended = without_freak_ends(values)
   if fit.is_ongoing() or mended == values { return fit }
 
   // A freak at either end pulls so hard on a line that it can hide creep, even once it's tamed.
-  second_look = refined_fit(days, mended, starts)
+  second_look = best_fit(days, mended, starts)
   if second_look.is_ongoing() { second_look } else { fit }
 }

@@ -64,6 +64,23 @@ pub fn doubt_between(first_count: Int, second_count: Int, noise: Int) -> Int {
   (6.0 * F64(noise) * spread).to_int() else panic("each side has nights")
 }
 
+// Solves the equations of a least-squares fit. Each row has a factor for each unknown, and then its
+// total. There's no answer if the data can't tell one unknown from the others.
+pub fn solve(take rows: List<List<F64>>) -> List<F64>? {
+  for i in 0..rows.size {
+    if rows[i][i] < 1e-9 { return none }
+    for j in 0..rows.size {
+      if j == i { continue }
+      share = rows[j][i] / rows[i][i]
+      for k in i..=rows.size { rows[j][k] -= share * rows[i][k] }
+    }
+  }
+
+  List.filled_by(rows.size, i => rows[i][rows.size] / rows[i][i])
+}
+
+expect solve([[2.0, 1.0, 4.0], [1.0, 1.0, 1.0]]) == [3.0, -2.0]
+expect solve([[1.0, 1.0, 4.0], [1.0, 1.0, 4.0]]) is none
 expect median([7]) == 7 and median([9, 1, 500]) == 9 and median([-4, 10, 1, -9]) == -2
 expect scatter([10, 12, 14, 15, 900]) == 2
 expect noise_of([0, 7, 14, 21, 500, 507]) == 5

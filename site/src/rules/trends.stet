@@ -2,8 +2,9 @@
 import time { Date }
 import ./calendar { Kind }
 import ./course { Course }
-import ./creep { Fit, Ramp, fit_creep }
+import ./creep { Fit, fit_creep }
 import ./lasting { is_level_until_a_step, now_after }
+import ./ramps { Ramp }
 import ./recent { RecentStep, find_recent_step }
 import ./shifts { is_for_good, settled_night, sort_out }
 import ./spells { Point, are_by_date, without_spells }
@@ -27,9 +28,11 @@ pub fn Creep.per_month(self) -> Int { @rise * 365 / (12 * time.days_between(@fro
 
 // `levels` has the underlying level on each night, without the noise, and ends at the level where
 // the series has settled. `doubt` is the gap that noise alone could put between its two ends.
+// `creep` is the latest, and `earlier_creep` has any that went at another pace before it.
 pub data Trend {
   shifts: List<Shift>,
   spells: List<Spell>,
+  earlier_creep: List<Creep>,
   creep: Creep?,
   recent: RecentStep?,
   levels: List<Int>,
@@ -63,8 +66,10 @@ fn positions(count: Int) -> List<Int> { List.filled_by(count, i => i) }
 // A stand-in says nothing about creep, so it's left out, and gets the level of the night before.
 fn fit_to(points: [Point], cuts: [Int]) -> Fit {
   claim result.levels.size == points.size
-  claim if result.ramp is some(ramp) { 0 <= ramp.to < points.size }
-  claim if are_all(points.map(point => point.seconds), points[0].seconds) { result.ramp is none }
+  claim every ramp in result.ramps { 0 <= ramp.to < points.size }
+  claim if are_all(points.map(point => point.seconds), points[0].seconds) {
+    result.ramps.is_empty()
+  }
 
   real = positions(points.size).filter(i => not points[i].is_stand_in)
   fit = fit_creep(
@@ -73,7 +78,7 @@ fn fit_to(points: [Point], cuts: [Int]) -> Fit {
     positions(real.size).filter(k => k > 0 and cuts.any(cut => real[k - 1] < cut <= real[k])),
   )
   Fit {
-    ramp: fit.ramp.map(ramp => Ramp { ..ramp, from: real[ramp.from], to: real[ramp.to] }),
+    ramps: fit.ramps.map(ramp => Ramp { ..ramp, from: real[ramp.from], to: real[ramp.to] }),
     levels: List.filled_by(points.size, i => fit.levels[real.partition_point(at => at <= i) - 1]),
   }
 }
@@ -126,6 +131,13 @@ fn estimate(points: [Point], recent: RecentStep?) -> Trend {
     none => settled_night(course, changes)
   }
 
+  creeps = fit.ramps.map(ramp => Creep {
+    from: points[ramp.from].date,
+    to: points[ramp.to].date,
+    rise: ramp.rise,
+    is_ongoing: ramp.to == points.size - 1,
+  })
+
   trend = Trend {
     shifts: changes.shifts.map(step => shift_at(step, points)),
     spells: changes.spells.map(spell => Spell {
@@ -135,12 +147,8 @@ fn estimate(points: [Point], recent: RecentStep?) -> Trend {
       had_stages: spell.stages.size > 1,
       went_back: spell.went_back,
     }),
-    creep: fit.ramp.map(ramp => Creep {
-      from: points[ramp.from].date,
-      to: points[ramp.to].date,
-      rise: ramp.rise,
-      is_ongoing: ramp.to == points.size - 1,
-    }),
+    earlier_creep: creeps[..max(0, creeps.size - 1)].list(),
+    creep: creeps.last(),
     recent,
     levels: levels[..values.size - 1].list() + [levels[settled]],
     doubt: course.doubt(0, settled),
@@ -172,6 +180,7 @@ fn Trend.creeps_like(self, other: Trend) -> Bool {
   (creep, others) = (@creep else return false, other.creep else return false)
   (creep.rise > 0, creep.is_ongoing) == (others.rise > 0, others.is_ongoing)
     and @shifts.size <= other.shifts.size
+    and @earlier_creep.size == other.earlier_creep.size
     and (@first_level() - other.first_level()).abs() <= other.doubt
     and (@last_level() - other.last_level()).abs() <= other.doubt
 }

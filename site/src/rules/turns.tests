@@ -4,7 +4,7 @@ import ./steps { least_change }
 import ./trends { Series, Trend, series_of }
 import ./year { finding_of }
 
-// A leg's pace is in seconds a night, or none if it's level.
+// A speed is in seconds a night.
 type Nights = Int where 50 <= it <= 100
 type Speed = Int where 20 <= it <= 60
 type Pace = level | up(Speed) | down(Speed)
@@ -31,10 +31,7 @@ fn times_of(legs: [Leg]) -> List<Int> {
 fn series(values: [Int]) -> Series { series_of(:ordinary, daily(values)) }
 fn trend(values: [Int]) -> Trend { series(values).trend else panic("there are enough nights") }
 
-test "whatever came before, a trend begins and ends where its nights do, and goes their way" (
-  legs: Legs,
-) {
-  set_time_limit(120s)
+fn expect_to_follow(legs: [Leg]) {
   times = times_of(legs)
   (found, first, last) = (trend(times), times[0], times[times.size - 1])
   expect (found.first_level() - first).abs() < least_change(first)
@@ -44,6 +41,29 @@ test "whatever came before, a trend begins and ends where its nights do, and goe
   if pace is not :level {
     expect found.ongoing_rate().map(rate => rate > 0) == (pace is :up(_))
   }
+}
+
+test "whatever came before, a trend begins and ends where its nights do, and goes their way" (
+  legs: Legs,
+) {
+  set_time_limit(120s)
+  expect_to_follow(legs)
+}
+
+fn leg_of(nights: Nights, pace: Pace) -> Leg { Leg { nights, pace } }
+
+test "that holds where a turn falls far from any twelfth" {
+  legs = each(
+    [leg_of(59, :level), leg_of(92, :up(46)), leg_of(50, :up(20))],
+    [leg_of(56, :level), leg_of(92, :up(40)), leg_of(60, :down(20))],
+    [leg_of(70, :up(21)), leg_of(60, :down(20)), leg_of(50, :level)],
+    [leg_of(90, :up(21)), leg_of(50, :down(29)), leg_of(50, :level)],
+    [leg_of(72, :up(20)), leg_of(66, :down(60)), leg_of(53, :up(20))],
+    [leg_of(85, :down(20)), leg_of(99, :up(56)), leg_of(52, :up(20))],
+    [leg_of(63, :down(23)), leg_of(99, :down(58)), leg_of(98, :level)],
+    [leg_of(88, :down(49)), leg_of(99, :up(59)), leg_of(50, :down(20))],
+  )
+  expect_to_follow(legs)
 }
 
 // Of 50 nights, one at each end can happen to jump, and make the whole dip pass for a spell.
