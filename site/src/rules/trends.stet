@@ -102,6 +102,15 @@ fn estimate(points: [Point], recent: RecentStep?) -> Trend {
     }
   }
 
+  // Nothing else is called a shift.
+  claim every shift in result.shifts {
+    any step: Step {
+      is_for_good(step, times)
+        and (shift.date, shift.before, shift.after)
+          == (points[step.at].date, step.before, step.after)
+    }
+  }
+
   claim if result.creep is some(creep) and are_by_date(points) {
     creep.is_ongoing == (creep.to == points.last()?.date)
   }
@@ -299,6 +308,7 @@ pub spec fn are_drawn_from(all_series: [Series], history: [Measure]) -> Bool {
 // Returns a series for each kind of night that `history` has.
 pub fn series_by_kind(history: [Measure]) -> List<Series> {
   claim are_drawn_from(result, history)
+  claim every series in result { series == series_of(series.kind, history) }
 
   Kind.all.map(kind => series_of(kind, history)).filter(series => not series.measures.is_empty())
 }

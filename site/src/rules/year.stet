@@ -6,7 +6,7 @@ import ./nights { Night, gather_nights }
 import ./reading { read_runs }
 import ./source { Source }
 import ./steps { is_a_change }
-import ./trends { Series, Trend, are_drawn_from, series_by_kind }
+import ./trends { Series, Trend, are_drawn_from, series_by_kind, series_of }
 import ./verdicts { Measure, Verdict, judge }
 
 // These are in the order that they need attention.
@@ -57,6 +57,7 @@ pub type Job {
   pub readonly retries: Int,
 }
   claim are_drawn_from(@series, @history)
+  claim every one in @series { one == held_to_its_nights(series_of(one.kind, @history)) }
 
   // "At first" and "Now" are never shorter than the shortest night of that kind, or longer than the
   // longest.
@@ -219,6 +220,7 @@ pub type Year {
   // Lengths and margins come from all the nights that finished, and from no others.
   claim @lengths == finished_lengths(@nights)
   claim are_drawn_from(@margins, finished_margins(@nights))
+  claim every one in @margins { one == series_of(one.kind, finished_margins(@nights)) }
 
   // Every job that ran is here, with just the nights on which it finished.
   claim every night in @nights {
