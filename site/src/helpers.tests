@@ -76,3 +76,15 @@ pub fn storied_runs() -> Text {
       Fees,2026-01-30 18:10,2026-01-30 18:20,failed
       """
 }
+
+// Returns the line of one attempt, which starts `hour` hours into `date` in UTC.
+pub fn attempt(job: Str, date: Date, hour: Int, minutes: Int, status: Str = "ok") -> Text {
+  start = date.start_of_day() + 1h * hour
+  "{job},{start},{start + 1m * minutes},{status}\n"
+}
+
+// Opens the page on a batch for each weekday from 1 January 2026 to `last`, at a bank in UTC.
+pub fn open_until(last: Str, batch: fn(Date) -> Text) -> BrowserTab {
+  dates = on("2026-01-01").through(on(last)).filter(date => date.weekday() <= 5)
+  open_with(dates.map(date => batch(date)).join(""), bank_zone: "UTC")
+}
