@@ -1,7 +1,9 @@
 // What the headline says when the latest nights were late, or much tighter than their trend.
 import test_tabs { BrowserTab, css }
-import ./helpers { attempt, open_until, table_rows }
+import ./helpers { attempt, open_until, open_with, table_rows }
 import ./rules/helpers as dates { on }
+import ./rules/source { Source }
+import ./rules/year { Year }
 
 with test_tabs
 
@@ -48,4 +50,92 @@ test "late nights count even if a small job failed in them" {
   expect headline(tab)[0] == "The last 96 ordinary nights were late."
   expect headline(tab)[1]
     .starts_with("The trend is out of date for ordinary nights (last finished ")
+}
+
+// Each of these ends a night that usually has 50 minutes to spare.
+table Ending    | spare_minutes: Int | status: Str {
+  late          | -1                 | "ok"
+  failed_late   | -90                | "failed"
+  on_the_stroke | 0                  | "ok"
+  tight         | 20                 | "ok"
+  nearly_tight  | 21                 | "ok"
+  usual         | 50                 | "ok"
+  failed_early  | 5                  | "failed"
+}
+
+// The nights of one kind run weekly. With `has_history`, they follow 20 usual ones.
+type Endings = List<Ending> where it.size <= 6
+data Weeks { has_history: Bool, endings: Endings }
+
+fn Weeks.all(self) -> List<Ending> {
+  List.filled(if @has_history { 20 } else { 1 }, Ending.usual) + @endings
+}
+
+fn Weeks.lines(self, first: Str) -> Text {
+  nights = @all()
+  List
+    .filled_by(nights.size, week => {
+      date = on(first).plus_days(7 * week) else panic("it's in 2026")
+      attempt("A", date, 22, 540 - nights[week].spare_minutes, nights[week].status)
+    })
+    .join("")
+}
+
+// Returns the minutes to spare on the nights that finished or were late, latest first.
+fn Weeks.told(self) -> List<Int> {
+  @all().filter(night => night != :failed_early).map(night => night.spare_minutes).reversed()
+}
+
+fn Weeks.late_in_a_row(self) -> Int {
+  @told().find_where(spare => spare >= 0) else panic("the first is on time")
+}
+
+fn Weeks.last_late_week(self) -> Int? { @all().find_last_where(night => night.spare_minutes < 0) }
+
+fn expect_the_facts(wednesdays: Weeks, saturdays: Weeks) {
+  runs = wednesdays.lines("2026-01-07") + saturdays.lines("2026-01-10")
+  year = Year.from_source(Source { runs }) else panic("it has runs")
+  tab = open_with(runs, bank_zone: "UTC")
+  kinds = [("ordinary nights", wednesdays), ("closed days", saturdays)]
+
+  // In the same week, Saturday is the later.
+  late = kinds.filter(kind => kind.1.late_in_a_row() >= 3)
+  if late.sorted_by(kind => kind.1.last_late_week() else 0).last() is some((name, weeks)) {
+    expect headline(tab)[0] == "The last {weeks.late_in_a_row()} {name} were late."
+    expect not tab.screen().contains("stands")
+  } else {
+    expect not headline(tab).join(" ").contains("late.")
+  }
+
+  tight = kinds.filter_map(((name, weeks)) => {
+    now = try year.margins.first_where(series => series.kind.plural == name)?.trend?.last_level()
+    most = try weeks.told().first_items(3).max()
+    if most < 0 or 60 * (most + 30) > now { return none }
+    "The last 3 {name} had at most {most} min to spare."
+  })
+
+  expect headline(tab).filter(line => line.contains("to spare")) == tight
+  tab.close()
+}
+
+test "the headline tells of any kind's last three nights just when they were late or tight" (
+  wednesdays: Weeks,
+  saturdays: Weeks,
+) {
+  set_time_limit(120s)
+  expect_the_facts(wednesdays, saturdays)
+}
+
+test "that holds at each limit, and where both kinds have something to tell" {
+  choices: List<Endings> = [
+    [:late, :late, :late],
+    [:late, :failed_early, :failed_late, :late, :late, :failed_early],
+    [:failed_late, :failed_late, :tight],
+    [:failed_late, :failed_late, :nearly_tight],
+    [:failed_late, :on_the_stroke, :failed_late],
+  ]
+  expect_the_facts(
+    Weeks { has_history: true, endings: choices[each(0..5)] },
+    Weeks { has_history: true, endings: choices[each(0..5)] },
+  )
 }
