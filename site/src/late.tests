@@ -2,8 +2,10 @@
 import test_tabs { BrowserTab, css }
 import ./helpers { attempt, open_until, open_with, table_rows }
 import ./rules/helpers as dates { on }
+import ./rules/news { news_of }
 import ./rules/source { Source }
 import ./rules/year { Year }
+import ./sentences
 
 with test_tabs
 
@@ -92,19 +94,20 @@ fn Weeks.late_in_a_row(self) -> Int {
 
 fn Weeks.last_late_week(self) -> Int? { @all().find_last_where(night => night.spare_minutes < 0) }
 
-fn expect_the_facts(wednesdays: Weeks, saturdays: Weeks) {
+// `tell` returns the headline for some runs, and then what's under it.
+fn expect_the_facts(wednesdays: Weeks, saturdays: Weeks, tell: fn(Str, Year) -> List<Text>) {
   runs = wednesdays.lines("2026-01-07") + saturdays.lines("2026-01-10")
   year = Year.from_source(Source { runs }) else panic("it has runs")
-  tab = open_with(runs, bank_zone: "UTC")
+  told = tell(runs, year)
   kinds = [("ordinary nights", wednesdays), ("closed days", saturdays)]
 
   // In the same week, Saturday is the later.
   late = kinds.filter(kind => kind.1.late_in_a_row() >= 3)
   if late.sorted_by(kind => kind.1.last_late_week() else 0).last() is some((name, weeks)) {
-    expect headline(tab)[0] == "The last {weeks.late_in_a_row()} {name} were late."
-    expect not tab.screen().contains("stands")
+    expect told[0] == "The last {weeks.late_in_a_row()} {name} were late."
+    expect not told.join(" ").contains("stands")
   } else {
-    expect not headline(tab).join(" ").contains("late.")
+    expect not told.join(" ").contains("late.")
   }
 
   tight = kinds.filter_map(((name, weeks)) => {
@@ -114,19 +117,22 @@ fn expect_the_facts(wednesdays: Weeks, saturdays: Weeks) {
     "The last 3 {name} had at most {most} min to spare."
   })
 
-  expect headline(tab).filter(line => line.contains("to spare")) == tight
-  tab.close()
+  expect told.filter(line => line.contains("to spare")) == tight
 }
 
 test "the headline tells of any kind's last three nights just when they were late or tight" (
   wednesdays: Weeks,
   saturdays: Weeks,
 ) {
-  set_time_limit(120s)
-  expect_the_facts(wednesdays, saturdays)
+  expect_the_facts(wednesdays, saturdays, (_, year) => {
+    news = news_of(year.margins, year.nights)
+    [sentences.headline(news)]
+      + sentences.standfirst(news, year.margins, year.nights)
+      + year.margins.filter_map(series => sentences.tight_text(series, year.nights))
+  })
 }
 
-test "that holds at each limit, and where both kinds have something to tell" {
+test "that holds on the page at each limit, and where both kinds have something to tell" {
   choices: List<Endings> = [
     [:late, :late, :late],
     [:late, :failed_early, :failed_late, :late, :late, :failed_early],
@@ -137,5 +143,6 @@ test "that holds at each limit, and where both kinds have something to tell" {
   expect_the_facts(
     Weeks { has_history: true, endings: choices[each(0..5)] },
     Weeks { has_history: true, endings: choices[each(0..5)] },
+    (runs, _) => headline(open_with(runs, bank_zone: "UTC")),
   )
 }

@@ -68,7 +68,9 @@ test "a calm headline doesn't speak for month ends that are too few to judge" {
 
 test "a batch that's always late has no margin" {
   tab = open_with(wednesdays("Ledger", 22, _ => 570))
-  expect headline(tab) == "There's no margin left on ordinary nights."
+  expect headline(tab) == "The last 25 ordinary nights were late."
+  expect tab.texts(css(".headline p"))
+    == ["There's no margin left on ordinary nights. It shows no lasting change."]
   expect table_rows(tab, ".margins")
     == ["Ordinary | 25 | −30 min | −30 min | – | −30 min | Already gone"]
 }

@@ -22,17 +22,19 @@ fn weekly(weekday: Int, first: Str, last: Str) -> List<Date> {
   on(first).through(on(last)).filter(date => date.weekday() == weekday)
 }
 
-test "a calm headline says so if it's from before the nights stopped finishing" {
+test "a headline says so if its trend is from before the nights stopped finishing" {
+  (minutes, late, title, story) = each(
+    (300, "0", "On ordinary nights, the margin stands at 4 h.", "It shows no lasting change. "),
+    (600, "11", "The last 11 ordinary nights were late.", ""),
+  )
   tab = open_with(
-    wednesdays("Ledger", 22, week => if week < 25 { 300 } else { 600 }, weeks: 36)
+    wednesdays("Ledger", 22, week => if week < 25 { 300 } else { minutes }, weeks: 36)
       + runs_on(weekly(3, "2026-07-01", "2026-09-09"), "Ping", "failed", _ => 1),
     bank_zone: "UTC",
   )
-  expect tab.texts(css(".headline dd"))[1] == "11"
-  expect headline(tab) == [
-    "On ordinary nights, the margin stands at 4 h.",
-    "It shows no lasting change. The trend is out of date for ordinary nights (last finished 24 Jun 2026).",
-  ]
+  expect tab.texts(css(".headline dd"))[1] == late
+  expect headline(tab)
+    == [title, "{story}The trend is out of date for ordinary nights (last finished 24 Jun 2026)."]
 }
 
 test "so does a forecast for a batch that was retired months ago" {

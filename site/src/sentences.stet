@@ -1,7 +1,8 @@
 // What the page says about nights, jobs and margins.
 import ./rules/calendar { Kind }
 import ./rules/hours { Hours }
-import ./rules/margins { Outlook, out_of_date_since, outlook_of }
+import ./rules/margins { Outlook, most_pressing, out_of_date_since }
+import ./rules/news { News, Prospect, nights_told, tight_margin }
 import ./rules/nights { Night }
 import ./rules/trends { Creep, Series, Shift, Spell, Trend, fewest_for_trend }
 import ./rules/verdicts { Pace, Verdict, fewest_peers }
@@ -56,22 +57,44 @@ pub fn outlook_text(outlook: Outlook) -> Text {
   }
 }
 
-pub fn headline(pressing: Series?) -> Text {
-  too_few = "There are too few like nights to show a trend."
-  series = pressing else return too_few
-  trend = series.trend else return too_few
-  nights = series.kind.plural
-  match outlook_of(series) {
-    :gone => "There's no margin left on {nights}."
-    :runs_out(date) => "At this pace, {nights} run out of margin in {month_text(date)}."
-    else => "On {nights}, the margin stands at {length_text(trend.last_level())}."
+fn prospect_text(prospect: Prospect) -> Text {
+  match prospect {
+    :too_few => "There are too few like nights to show a trend."
+    :gone(kind) => "There's no margin left on {kind.plural}."
+    :runs_out(kind, date) => "At this pace, {kind.plural} run out of margin in {month_text(date)}."
+    :stands(kind, margin) => "On {kind.plural}, the margin stands at {length_text(margin)}."
   }
+}
+
+pub fn headline(news: News) -> Text {
+  match news {
+    :late(run, _) => "The last {run.nights} {run.kind.plural} were late."
+    :ahead(prospect) => prospect_text(prospect)
+  }
+}
+
+// Returns the sentences that go under the headline, which may be none.
+pub fn standfirst(news: News, margins: [Series], nights: [Night]) -> List<Text> {
+  story = margin_story(most_pressing(margins))
+  told: List<Text> = match news {
+    :ahead(_) => [story]
+    :late(_, some(prospect)) => [prospect_text(prospect), story]
+    :late(_, none) => []
+  }
+
+  caveats = [out_of_date_text(margins, nights), unjudged_text(margins, nights)]
+  told + caveats.filter_map(caveat => caveat)
+}
+
+pub fn tight_text(margins: Series, nights: [Night]) -> Text? {
+  most = try tight_margin(margins, nights)
+  "The last {nights_told} {margins.kind.plural} had at most {length_text(most)} to spare."
 }
 
 fn move_text(from: Int, to: Int) -> Text { "from {signed_text(from)} to {signed_text(to)}" }
 fn ends_text(trend: Trend) -> Text { move_text(trend.first_level(), trend.last_level()) }
 
-pub fn margin_story(pressing: Series?) -> Text {
+fn margin_story(pressing: Series?) -> Text {
   trend = pressing?.trend else return "It takes {fewest_for_trend} finished nights of one kind."
   change = "The trend has gone {ends_text(trend)}"
   if trend.ongoing_rate() is some(rate) and rate < 0 {
@@ -85,14 +108,14 @@ pub fn margin_story(pressing: Series?) -> Text {
 
 // The headline can only speak for the kinds of night that have a trend, and the others may well be
 // tighter. This names them.
-pub fn unjudged_text(margins: [Series], nights: [Night]) -> Text? {
+fn unjudged_text(margins: [Series], nights: [Night]) -> Text? {
   judged = margins.filter(series => series.trend is not none).map(series => series.kind)
   others = Kind.all.filter(kind => nights.any(night => night.kind == kind) and not judged.has(kind))
   if others.is_empty() or judged.is_empty() { return none }
   "There are too few {others.map(kind => Text(kind.plural)).join(" or ")} to tell."
 }
 
-pub fn out_of_date_text(margins: [Series], nights: [Night]) -> Text? {
+fn out_of_date_text(margins: [Series], nights: [Night]) -> Text? {
   kinds = margins.filter_map(series => {
     last_finished = try out_of_date_since(series, nights)
     "{series.kind.plural} (last finished {date_text(last_finished)})"

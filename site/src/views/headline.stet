@@ -1,20 +1,20 @@
 // The one thing that an operator most needs to know, and the year's totals.
-import ../rules/margins { most_pressing }
-import ../sentences { headline, margin_story, out_of_date_text, unjudged_text }
+import ../rules/news { news_of }
+import ../sentences { headline, standfirst, tight_text }
 import ../state
 
 pub view Headline() {
-  live pressing = most_pressing(state.shown.margins)
+  live news = news_of(state.shown.margins, state.shown.nights)
+  live sentences = standfirst(@news, state.shown.margins, state.shown.nights)
   nights = state.shown.nights
 
   <section class="headline">
     <hgroup>
-      <h2>{headline(@pressing)}</h2>
-      <p>
-        {margin_story(@pressing)}
-        if out_of_date_text(state.shown.margins, nights) is some(caveat) { " {caveat}" }
-        if unjudged_text(state.shown.margins, nights) is some(caveat) { " {caveat}" }
-      </p>
+      <h2>{headline(@news)}</h2>
+      if not @sentences.is_empty() { <p>{@sentences.join(" ")}</p> }
+      for series in state.shown.margins {
+        if tight_text(series, nights) is some(line) { <p class="danger">{line}</p> }
+      }
     </hgroup>
     <dl>
       <Total label="Nights" count={nights.size}/>

@@ -1,0 +1,122 @@
+// Decides what the headline tells. A trend can lag behind the nights, and leaves out those that
+// didn't finish, so the latest nights also speak for themselves.
+import time { Date }
+import ./calendar { Kind }
+import ./margins { most_pressing, outlook_of }
+import ./nights { Night }
+import ./trends { Series }
+import ./verdicts { Measure }
+
+pub const nights_told = 3
+
+// This is how many seconds below its trend a night's margin has to be.
+const least_shortfall = 1800
+
+// A night that stopped unfinished before opening time might have been late or not, so it has no
+// say. Returns the margins of the others.
+fn known_margins(kind: Kind, nights: [Night]) -> List<Measure> {
+  claim result.size == known_nights(kind, nights).size
+  claim every i, night in known_nights(kind, nights) {
+    result[i].date == night.date and result[i].seconds == night.margin()
+  }
+
+  nights
+    .filter(night => night.kind == kind and (night.is_finished() or night.is_late()))
+    .map(night => Measure { date: night.date, kind, seconds: night.margin() })
+}
+
+spec fn known_nights(kind: Kind, nights: [Night]) -> [Night] {
+  nights.filter(night => night.kind == kind and (night.is_finished() or night.is_late()))
+}
+
+spec fn end_late(nights: [Night], count: Int) -> Bool {
+  count <= nights.size and every i in nights.size - count..nights.size { nights[i].is_late() }
+}
+
+// The last `nights` of this kind were late, and the latest of them is `last`.
+pub data LateRun { kind: Kind, nights: Int, last: Date }
+
+// It has three nights or more, and the one before it wasn't late.
+spec fn LateRun.is_true_of(self, nights: [Night]) -> Bool {
+  known = known_nights(@kind, nights)
+  @nights >= 3
+    and end_late(known, @nights)
+    and not end_late(known, @nights + 1)
+    and known.last()?.date == @last
+}
+
+fn late_run(kind: Kind, nights: [Night]) -> LateRun? {
+  claim (result is not none) == end_late(known_nights(kind, nights), 3)
+  claim if result is some(run) { run.kind == kind and run.is_true_of(nights) }
+
+  known = known_margins(kind, nights)
+  count = known.size - 1 - (known.find_last_where(margin => margin.seconds >= 0) else -1)
+  if count < nights_told { return none }
+  LateRun { kind, nights: count, last: known[known.size - 1].date }
+}
+
+// What the trend of the most pressing margin says.
+pub type Prospect = too_few | gone(Kind) | runs_out(Kind, Date) | stands(Kind, Int)
+
+fn prospect_of(margins: [Series]) -> Prospect {
+  series = most_pressing(margins) else return :too_few
+  trend = series.trend else return :too_few
+  match outlook_of(series) {
+    :gone => :gone(series.kind)
+    :runs_out(date) => :runs_out(series.kind, date)
+    else => :stands(series.kind, trend.last_level())
+  }
+}
+
+// Late nights lead, and the prospect may then follow them.
+pub type News = late(LateRun, Prospect?) | ahead(Prospect)
+
+// `nights` is the whole year, by date.
+pub fn news_of(margins: [Series], nights: [Night]) -> News {
+  claim (result is :late(_, _)) == any kind: Kind { end_late(known_nights(kind, nights), 3) }
+  claim if result is :late(run, _) {
+    run.is_true_of(nights) and every kind: Kind {
+      known = known_nights(kind, nights)
+      if end_late(known, 3) { known[known.size - 1].date <= run.last }
+    }
+  }
+
+  // Nobody is told where a margin stands while any kind's last three nights were late.
+  claim if result is :ahead(:stands(_, _)) | :late(_, some(:stands(_, _))) {
+    every kind: Kind { not end_late(known_nights(kind, nights), 3) }
+  }
+
+  // Any other prospect is still told.
+  claim prospect_of(margins) is :stands(_, _) or match result {
+    :late(_, told) => told == prospect_of(margins)
+    :ahead(told) => told == prospect_of(margins)
+  }
+
+  prospect = prospect_of(margins)
+  runs = Kind.all.filter_map(kind => late_run(kind, nights))
+  latest = runs.max_by(run => run.last) else return :ahead(prospect)
+  :late(latest, if prospect is :stands(_, _) { none } else { some(prospect) })
+}
+
+// If a kind's last three nights weren't all late, but were all much tighter than its trend, this
+// returns the most that any of them had to spare.
+pub fn tight_margin(margins: Series, nights: [Night]) -> Int? {
+  spec known = known_nights(margins.kind, nights)
+  spec last_three = known[max(0, known.size - 3)..]
+  claim (result is not none)
+    == (margins.trend is some(fitted)
+      and known.size >= 3
+      and not end_late(known, 3)
+      and every night in last_three { fitted.last_level() - night.margin() >= 30 * 60 })
+
+  claim if result is some(spare) {
+    (any night in last_three { night.margin() == spare })
+      and every night in last_three { night.margin() <= spare }
+  }
+
+  trend = try margins.trend
+  latest = known_margins(margins.kind, nights).last_items(nights_told).map(margin => margin.seconds)
+  most = try latest.max()
+  is_tight = latest.size == nights_told and 0 <= most <= trend.last_level() - least_shortfall
+  if is_tight { most } else { none }
+}
