@@ -80,6 +80,19 @@ pub fn Night.job_seconds(self, name: Str) -> Int? {
   @job(name)?.seconds()
 }
 
+spec fn Night.has_job(self, name: Str) -> Bool {
+  any job in @jobs { job.name == name }
+}
+
+// The latest night lacks this job, which ran on each of the five nights of its kind before it.
+pub spec fn is_missing_from_latest(name: Str, nights: [Night]) -> Bool {
+  latest = nights.last() else return false
+  alike = nights[..nights.size - 1].filter(night => night.kind == latest.kind)
+  alike.size >= 5
+    and not latest.has_job(name)
+    and every night in alike[alike.size - 5..] { night.has_job(name) }
+}
+
 spec fn Night.has_run(self, run: Run) -> Bool {
   any job in @jobs { job.name == run.job and job.attempts.has(run) }
 }

@@ -2,7 +2,7 @@
 import time { Date }
 import ./calendar { Calendar, read_calendar }
 import ./hours { Hours }
-import ./nights { Night, gather_nights }
+import ./nights { Night, gather_nights, is_missing_from_latest }
 import ./reading { read_runs }
 import ./source { Source }
 import ./steps { is_a_change }
@@ -216,6 +216,16 @@ pub type Year {
 } where not nights.is_empty()
   claim every night in @nights { night.is_measured_by(@calendar, @hours) }
   claim every i in 1..@nights.size { @nights[i - 1].date < @nights[i].date }
+
+  // A latest night that's cut off didn't finish, so it has no verdict, and it isn't in the margins.
+  claim every name: Text {
+    if is_missing_from_latest(name, @nights) {
+      latest = @nights[@nights.size - 1]
+      not latest.is_finished() and every one in @margins {
+        every margin in one.measures { margin.date != latest.date }
+      }
+    }
+  }
 
   // Lengths and margins come from all the nights that finished, and from no others.
   claim @lengths == finished_lengths(@nights)
