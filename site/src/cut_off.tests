@@ -20,7 +20,7 @@ fn open_cut_off(last: Str, status: Str = "ok") -> BrowserTab {
 
 test "a latest night that lacks a usual job didn't finish" {
   tab = open_cut_off("2026-03-12")
-  expect troubled(tab) == ["Thu 12 Mar 2026didn't finish"]
+  expect troubled(tab) == ["Thu 12 Mar 2026 didn't finish"]
   expect table_rows(tab, ".margins")[0] == "Ordinary | 38 | 4 h | 4 h | – | 4 h | Holding"
   tab.press_in("Night to magnify", "end")
   expect tab.texts(css(".figures dd")) == ["22:00–23:00", "1 h", "Unknown"]

@@ -91,12 +91,14 @@ test "a margin that has used up what a fix won is still said to be shrinking" {
     == ["The trend has gone from 4 h to 4 h, and is shrinking by 30 min a month."]
 }
 
-// The last month end then has only the jobs that were done by midnight, and hours to spare.
+// The last month end then has only the jobs that were done by midnight. As the latest night it's
+// left out, and the trend ends on November's bad one. Once a night follows, it has hours to spare.
 test "an export that stops at midnight on New Year's Eve doesn't hide the month ends' creep" {
+  (later, month) = each(("", "January"), ("Backup,2027-01-02 21:00,2027-01-02 21:44,ok", "March"))
   whole = sample_source()
   runs = whole.runs.lines().filter(line => not line.contains("2027-01-01")).join("\n")
   tab = open_tab("/")
-  tab.store(:local, "source", json.encode(Source { ..whole, runs }))
+  tab.store(:local, "source", json.encode(Source { ..whole, runs: "{runs}\n{later}" }))
   expect tab.has_text(css(".source"), "Your nights")
-  expect headline(tab) == "At this pace, month ends run out of margin in March 2027."
+  expect headline(tab) == "At this pace, month ends run out of margin in {month} 2027."
 }

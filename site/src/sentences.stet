@@ -20,12 +20,23 @@ pub table pace_label(pace: Pace?) -> Str {
   none         => "No verdict"
 }
 
-pub fn verdict_text(night: Night, judged: Verdict?) -> Text {
-  verdict = judged else {
-    failed = night.jobs.filter(job => not job.is_finished()).map(job => job.name)
-    return "{failed.join(" and ")} failed and never finished, so this night isn't compared with others."
+fn unfinished_text(night: Night) -> Text {
+  failed = night.jobs.filter(job => not job.is_finished()).map(job => job.name)
+  var reasons = List<Text>()
+  if not failed.is_empty() {
+    reasons.push("{failed.join(" and ")} failed and never finished")
   }
 
+  if not night.missing.is_empty() {
+    verb = if night.missing.size == 1 { "is" } else { "are" }
+    reasons.push("{night.missing.join(" and ")} {verb} missing")
+  }
+
+  "{reasons.join(", and ")}, so this night isn't compared with others."
+}
+
+pub fn verdict_text(night: Night, judged: Verdict?) -> Text {
+  verdict = judged else return unfinished_text(night)
   (count, peers) = (verdict.peers.size, night.kind.plural)
   comparison = verdict.comparison
     else return "It takes {fewest_peers} earlier {peers} to judge this one, and it has {count}."

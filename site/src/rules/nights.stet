@@ -5,6 +5,9 @@ import ./calendar { Calendar, Kind }
 import ./hours { Hours }
 import ./runs { Run, seconds_between }
 
+// A job is expected on the latest night if it ran on this many of that kind before it.
+const nights_to_expect = 5
+
 // All that one job did on one night, in the order that it started.
 pub data JobNight { key name: Text, attempts: List<Run> }
 
@@ -38,6 +41,9 @@ pub data Night {
   end: Moment,
   deadline: Moment,
   jobs: List<JobNight>,
+
+  // If an export cut this night off, these are the usual jobs that it lacks.
+  missing: List<Text> = [],
 }
 
 pub fn Night.seconds(self) -> Int {
@@ -58,11 +64,11 @@ pub fn Night.margin(self) -> Int {
 
 pub fn Night.is_late(self) -> Bool { @end > @deadline }
 
-// A batch that died halfway ends early, which mustn't be taken for a good night.
+// A batch that died or was cut off halfway ends early, which mustn't be taken for a good night.
 pub fn Night.is_finished(self) -> Bool {
-  claim result == every job in @jobs { job.ended_well() }
+  claim result == (@missing.is_empty() and every job in @jobs { job.ended_well() })
 
-  @jobs.all(job => job.is_finished())
+  @missing.is_empty() and @jobs.all(job => job.is_finished())
 }
 
 pub fn Night.job(self, name: Str) -> read JobNight? { @jobs.first_where(job => job.name == name) }
@@ -84,13 +90,48 @@ spec fn Night.has_job(self, name: Str) -> Bool {
   any job in @jobs { job.name == name }
 }
 
-// The latest night lacks this job, which ran on each of the five nights of its kind before it.
-pub spec fn is_missing_from_latest(name: Str, nights: [Night]) -> Bool {
-  latest = nights.last() else return false
-  alike = nights[..nights.size - 1].filter(night => night.kind == latest.kind)
+// The night lacks this job, which ran on each of the five nights of its kind before it.
+spec fn Night.lacks_usual(self, name: Str, earlier: [Night]) -> Bool {
+  alike = earlier.filter(night => night.kind == @kind)
   alike.size >= 5
-    and not latest.has_job(name)
+    and not @has_job(name)
     and every night in alike[alike.size - 5..] { night.has_job(name) }
+}
+
+pub spec fn is_missing_from_latest(name: Str, nights: [Night]) -> Bool {
+  nights.last() is some(latest) and latest.lacks_usual(name, nights[..nights.size - 1])
+}
+
+// Only the latest night can have been cut off. An earlier one may lack a job that was retired.
+pub spec fn miss_just_their_jobs(nights: [Night]) -> Bool {
+  every i, night in nights {
+    every name: Text {
+      night.missing.has(name) == (i == nights.size - 1 and is_missing_from_latest(name, nights))
+    }
+  }
+}
+
+fn usual_jobs_lacking(latest: Night, earlier: [Night]) -> List<Text> {
+  claim every name: Text { result.has(name) == latest.lacks_usual(name, earlier) }
+
+  alike = earlier.filter(night => night.kind == latest.kind).last_items(nights_to_expect)
+  if alike.size < nights_to_expect { return [] }
+  alike[nights_to_expect - 1].jobs
+    .map(job => job.name)
+    .filter(name => latest.job(name) is none and alike.all(night => night.job(name) is not none))
+}
+
+fn mark_cut_off(edit nights: List<Night>) {
+  proved require every night in nights { night.missing.is_empty() }
+  claim miss_just_their_jobs(nights)
+  claim nights.size == old nights.size and every i, night in nights {
+    identical(night, Night { ..(old nights)[i], missing: night.missing })
+  }
+
+  if nights.is_empty() { return }
+  last = nights.size - 1
+  nights[last].missing = usual_jobs_lacking(nights[last], nights[..last])
+  prove identical(nights[..last], (old nights)[..last])
 }
 
 spec fn Night.has_run(self, run: Run) -> Bool {
@@ -130,7 +171,7 @@ spec fn Night.is_made_from(self, batch: Batch) -> Bool {
 
 fn night_of(batch: Batch, calendar: Calendar, hours: Hours) -> Night {
   claim result.date == batch.date and result.kind == calendar.kind_of(batch.date)
-  claim result.is_made_from(batch)
+  claim result.is_made_from(batch) and result.missing.is_empty()
   claim result.is_measured_by(calendar, hours)
 
   // The margin is never flattered by a job that started early and ended last.
@@ -165,6 +206,7 @@ pub fn gather_nights(runs: [Run], calendar: Calendar, hours: Hours) -> List<Nigh
   claim result.size == batches.size and every i, night in result { night.is_made_from(batches[i]) }
   claim every night in result { night.is_measured_by(calendar, hours) }
   claim every i in 1..result.size { result[i - 1].date < result[i].date }
+  claim miss_just_their_jobs(result)
 
   // No run goes missing.
   claim every run in runs {
@@ -172,7 +214,8 @@ pub fn gather_nights(runs: [Run], calendar: Calendar, hours: Hours) -> List<Nigh
   }
 
   in_order = dated_in_order(runs, hours)
-  nights = gather_batches(in_order).map(batch => night_of(batch, calendar, hours))
+  var nights = gather_batches(in_order).map(batch => night_of(batch, calendar, hours))
+  mark_cut_off(edit nights)
 
   prove every i, batch in batches {
     every dated in batch.runs { nights[i].has_run(dated.run) }

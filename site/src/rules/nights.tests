@@ -1,5 +1,5 @@
 import random
-import ./helpers { london, on }
+import ./helpers { london, on, utc }
 import ./reading { read_runs }
 
 fn nights(text: Str) -> List<Night> {
@@ -85,4 +85,29 @@ test "a clock change alters neither a night's length nor its margin" {
 test "a batch that ends on the stroke of opening is not late" {
   expect not nights("A,2026-03-10 21:00,2026-03-11 07:00:00")[0].is_late()
   expect nights("A,2026-03-10 21:00,2026-03-11 07:00:01")[0].is_late()
+}
+
+// A runs on each of these Wednesdays, and B on those that are marked. B also runs on each Monday.
+test "a job is missing just when it ran on the five like nights before the latest" {
+  (pattern, missing) = each(
+    ("BBBBB-", "B"),
+    ("-BBFBB-", "B"),
+    ("BBBB-", ""),
+    ("B-BBBB-", ""),
+    ("BBBBB--", ""),
+    ("BBBBBB", ""),
+  )
+
+  var text = ""
+  for week, mark in pattern.bytes {
+    start = utc("2026-01-07 22:00") + 168h * week
+    text.add("A,{start},{start + 1h}\nB,{start - 48h},{start - 47h}\n")
+    if mark != '-' {
+      text.add("B,{start},{start + 1h},{if mark == 'F' { "failed" } else { "ok" }}\n")
+    }
+  }
+
+  found = nights(text)
+  expect found.flat_map(night => night.missing).join(" ") == missing
+  expect found.last()?.is_finished() == missing.is_empty()
 }

@@ -2,7 +2,7 @@
 import time { Date }
 import ./calendar { Calendar, read_calendar }
 import ./hours { Hours }
-import ./nights { Night, gather_nights, is_missing_from_latest }
+import ./nights { Night, gather_nights, is_missing_from_latest, miss_just_their_jobs }
 import ./reading { read_runs }
 import ./source { Source }
 import ./steps { is_a_change }
@@ -169,6 +169,23 @@ spec fn finished_margins(nights: [Night]) -> [Measure] {
     .map(night => Measure { date: night.date, kind: night.kind, seconds: night.margin() })
 }
 
+spec fn has_no_margin(night: Night, margins: [Series]) -> Bool {
+  every one in margins {
+    every margin in one.measures { margin.date != night.date }
+  }
+}
+
+proof fn unfinished_latest_has_no_margin(nights: [Night], margins: [Series]) {
+  require nights.size > 0 and every i in 1..nights.size { nights[i - 1].date < nights[i].date }
+  require are_drawn_from(margins, finished_margins(nights))
+  claim nights[nights.size - 1].is_finished() or has_no_margin(nights[nights.size - 1], margins)
+
+  spec latest = nights[nights.size - 1]
+  prove every i in 0..nights.size - 1 { nights[i].date < latest.date }
+  prove latest.is_finished()
+    or every margin in finished_margins(nights) { margin.date != latest.date }
+}
+
 fn job_named(name: Str, nights: [Night]) -> Job {
   claim result.name == name and result.history == times_of(name, nights)
 
@@ -216,14 +233,13 @@ pub type Year {
 } where not nights.is_empty()
   claim every night in @nights { night.is_measured_by(@calendar, @hours) }
   claim every i in 1..@nights.size { @nights[i - 1].date < @nights[i].date }
+  claim miss_just_their_jobs(@nights)
 
   // A latest night that's cut off didn't finish, so it has no verdict, and it isn't in the margins.
   claim every name: Text {
     if is_missing_from_latest(name, @nights) {
       latest = @nights[@nights.size - 1]
-      not latest.is_finished() and every one in @margins {
-        every margin in one.measures { margin.date != latest.date }
-      }
+      not latest.is_finished() and has_no_margin(latest, @margins)
     }
   }
 
@@ -261,10 +277,12 @@ pub fn Year.from_source(given: Source) -> Year? {
   all_nights = gather_nights(pasted.runs, business_days, bank_hours)
   if all_nights.is_empty() { return none }
   finished = all_nights.filter(night => night.is_finished())
+  by_kind = series_by_kind(finished.map(night => measure_of(night, night.margin())))
+  proof unfinished_latest_has_no_margin(all_nights, by_kind)
   Year {
     jobs: jobs_of(all_nights),
     lengths: finished.map(night => measure_of(night, night.seconds())),
-    margins: series_by_kind(finished.map(night => measure_of(night, night.margin()))),
+    margins: by_kind,
     lines_left_out: pasted.problems.size + bad_dates.size,
     hours: bank_hours,
     calendar: business_days,
