@@ -1,0 +1,41 @@
+// A batch that fails overnight, and is run again the next afternoon.
+import test_tabs { BrowserTab, css }
+import ./helpers { attempt, open_until, table_rows }
+import ./rules/helpers as dates { on }
+
+with test_tabs
+
+fn figures(tab: BrowserTab) -> List<Text> { tab.texts(css(".figures dd")) }
+fn lanes(tab: BrowserTab) -> List<Text> { tab.texts(css(".lane span")) }
+
+// A fails on Tuesday 10 March, and `between` runs before Wednesday's batch. That night is opened.
+fn open_wednesday(between: Str) -> BrowserTab {
+  tab = open_until("2026-03-11", date => if date == on("2026-03-10") {
+    "{attempt("A", date, 22, 10, "failed")}{between}\n"
+  } else {
+    attempt("A", date, 22, 60) + attempt("B", date, 25, 120)
+  })
+
+  tab.press_in("Night to magnify", "end")
+  tab
+}
+
+test "an afternoon rerun finishes the night that failed" {
+  tab = open_wednesday("A,2026-03-11 14:00,2026-03-11 15:00\nB,2026-03-11 15:00,2026-03-11 17:00")
+  expect figures(tab) == ["22:00–03:00", "5 h", "4 h to spare"]
+  expect tab.texts(css(".verdict .badge")) == ["Usual"]
+  expect table_rows(tab, ".night-panel") == ["A | 1 h | 1 h | Usual", "B | 2 h | 2 h | Usual"]
+
+  tab.click("Night above")
+  expect figures(tab) == ["22:00–17:00", "19 h", "10 h late"]
+  expect tab.texts(css(".lens header span")) == ["10 h late"]
+  expect lanes(tab) == ["A 1 h, after 1 failure", "B 2 h"]
+  expect tab.texts(css(".headline dd"))[1..3] == ["1", "1"]
+}
+
+test "a false start of the next batch is no rerun" {
+  tab = open_wednesday("A,2026-03-11 21:30,2026-03-11 21:40,failed")
+  expect figures(tab)[1] == "5 h 30 min" and lanes(tab) == ["A 1 h, after 1 failure", "B 2 h"]
+  tab.click("Night above")
+  expect tab.texts(css(".lens header span")) == ["didn't finish"]
+}
