@@ -138,6 +138,10 @@ spec fn Night.has_run(self, run: Run) -> Bool {
   any job in @jobs { job.name == run.job and job.attempts.has(run) }
 }
 
+pub spec fn nights_with(run: Run, nights: [Night]) -> Int {
+  nights.count(night => night.has_run(run))
+}
+
 // It starts as its first run starts, and ends as its last one ends.
 spec fn Night.spans_its_runs(self) -> Bool {
   (every job in @jobs {
@@ -190,8 +194,27 @@ fn night_of(batch: Batch, calendar: Calendar, hours: Hours) -> Night {
   }
 }
 
+proof fn nights_repeat_no_run(run: Run, nights: [Night], batches: [Batch]) {
+  require nights.size == batches.size
+  require every i, night in nights { night.is_made_from(batches[i]) }
+  claim nights_with(run, nights)
+    <= batches.flat_map(batch => batch.runs).count(dated => dated.run == run)
+
+  if nights.size > 0 {
+    spec last = nights.size - 1
+    nights_repeat_no_run(run, nights[..last], batches[..last])
+    prove if nights[last].has_run(run) { batches[last].runs.count(dated => dated.run == run) >= 1 }
+    prove batches.flat_map(batch => batch.runs)
+      == batches[..last].flat_map(batch => batch.runs) + batches[last].runs
+  }
+}
+
 fn dated_in_order(runs: [Run], hours: Hours) -> List<DatedRun> {
   claim is_permutation(result.map(dated => dated.run), runs)
+  claim every run in runs {
+    result.count(dated => dated.run == run) == runs.count(other => other == run)
+  }
+
   claim every dated in result { hours.is_during(dated.date, dated.run.start) }
   claim result.is_sorted_by(dated => (dated.date.day_number(), dated.run.start))
 
@@ -213,6 +236,11 @@ pub fn gather_nights(runs: [Run], calendar: Calendar, hours: Hours) -> List<Nigh
     any night in result { night.has_run(run) }
   }
 
+  // A run that's given once is in one night only.
+  claim every run in runs {
+    nights_with(run, result) <= runs.count(other => other == run)
+  }
+
   in_order = dated_in_order(runs, hours)
   var nights = gather_batches(in_order).map(batch => night_of(batch, calendar, hours))
   mark_cut_off(edit nights)
@@ -223,6 +251,12 @@ pub fn gather_nights(runs: [Run], calendar: Calendar, hours: Hours) -> List<Nigh
 
   prove every dated in in_order {
     any night in nights { night.has_run(dated.run) }
+  }
+
+  prove every run in runs {
+    nights_with(run, nights) <= in_order.count(dated => dated.run == run)
+  } by {
+    nights_repeat_no_run(run, nights, batches)
   }
 
   nights

@@ -111,3 +111,51 @@ test "a job is missing just when it ran on the five like nights before the lates
   expect found.flat_map(night => night.missing).join(" ") == missing
   expect found.last()?.is_finished() == missing.is_empty()
 }
+
+const failed_overnight = """
+  A,2026-03-10 21:00,2026-03-10 22:00
+  B,2026-03-10 22:00,2026-03-10 22:10,failed
+  """
+
+const next_batch = "A,2026-03-11 21:00,2026-03-11 22:00\nB,2026-03-11 22:00,2026-03-11 23:00"
+
+fn attempt_counts(between: Str) -> List<Int> {
+  nights("{failed_overnight}\n{between}\n{next_batch}")
+    .map(night => night.jobs.sum(job => job.attempts.size))
+}
+
+test "the two-hour rule goes on from a rerun" {
+  rerun = "B,2026-03-11 14:00,2026-03-11 15:00"
+  expect attempt_counts("{rerun}\nC,2026-03-11 17:00:00,2026-03-11 18:00") == [4, 2]
+  expect attempt_counts("{rerun}\nC,2026-03-11 17:00:01,2026-03-11 18:00") == [3, 3]
+}
+
+test "a job can be rerun more than once, however long each pause is" {
+  expect attempt_counts(
+    "B,2026-03-11 13:00,2026-03-11 13:05,failed\nB,2026-03-11 18:00,2026-03-11 19:00"
+  ) == [4, 2]
+}
+
+test "a rerun that the times can't settle is the next night's" {
+  between = each(
+    // The job never failed, or it had already succeeded.
+    "C,2026-03-11 14:00,2026-03-11 15:00\nC,2026-03-11 23:00,2026-03-11 23:30",
+    "A,2026-03-11 14:00,2026-03-11 15:00\nA,2026-03-11 15:00,2026-03-11 16:00",
+    // The next night has begun, or begins at the same instant.
+    "A,2026-03-11 13:00,2026-03-11 14:00\nB,2026-03-11 14:00,2026-03-11 15:00",
+    "A,2026-03-11 14:00,2026-03-11 15:00\nB,2026-03-11 14:00,2026-03-11 15:00",
+    // It only succeeds in the next batch.
+    "B,2026-03-11 14:00,2026-03-11 14:05,failed\nB,2026-03-11 15:00,2026-03-11 15:05,failed",
+  )
+  expect attempt_counts(between) == [2, 4]
+}
+
+test "so is one from two dates on, or one whose job only starts again on a later date" {
+  (rerun, again) = each(("12", "12"), ("11", "12"))
+  found = outline("""
+    {failed_overnight}
+    B,2026-03-{rerun} 14:00,2026-03-{rerun} 15:00
+    B,2026-03-{again} 22:00,2026-03-{again} 23:00
+    """)
+  expect found[1] == "2026-03-{rerun} B"
+}

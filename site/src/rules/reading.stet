@@ -192,6 +192,8 @@ pub fn read_runs(text: Str, bank_zone: Zone) -> Reading {
     }
   }
 
+  claim every run in result.runs { result.runs.count(other => other == run) == 1 }
+
   var reading = Reading {}, columns = Columns {}
   var first_lines = Map<(Text, Moment), Int>()
   for index, line in lines_of(text) {
@@ -202,6 +204,7 @@ pub fn read_runs(text: Str, bank_zone: Zone) -> Reading {
       any kept in reading.runs { kept.job == seen.0 and kept.start == seen.1 }
     }
 
+    invariant every kept in reading.runs { first_lines.has((kept.job, kept.start)) }
     invariant every i in 0..index {
       if is_meant_as_run(lines[i]) {
         accounts_for(reading.runs, reading.problems, i + 1, run_on_line(lines, i, bank_zone))

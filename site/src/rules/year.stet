@@ -2,7 +2,7 @@
 import time { Date }
 import ./calendar { Calendar, read_calendar }
 import ./hours { Hours }
-import ./nights { Night, gather_nights, is_missing_from_latest, miss_just_their_jobs }
+import ./nights { Night, gather_nights, is_missing_from_latest, miss_just_their_jobs, nights_with }
 import ./reading { read_runs }
 import ./source { Source }
 import ./steps { is_a_change }
@@ -269,6 +269,11 @@ pub fn Year.from_source(given: Source) -> Year? {
       and identical(year.calendar, dates_read.0)
       and year.nights == gather_nights(runs_read.runs, year.calendar, year.hours)
       and year.lines_left_out == runs_read.problems.size + dates_read.1.size
+  }
+
+  // Every attempt that's kept is in exactly one night.
+  claim if result is some(year) {
+    every run in read_runs(given.runs, year.hours.zone).runs { nights_with(run, year.nights) == 1 }
   }
 
   bank_hours = given.hours() catch _ { return none }

@@ -12,7 +12,8 @@ pub view Method() {
     <div class="method">
       <Rule title="A night keeps its date">
         "Runs before {cutover} belong to the night before, and so do the last jobs of a batch that's "
-        "still going then. Every night is due at {opens} the next morning, even before a weekend."
+        "still going then. So does a rerun of a job that failed, if it runs again for the next night. "
+        "Every night is due at {opens} the next morning, even before a weekend."
       </Rule>
       <Rule title="Like is compared with like">
         "A night is held against up to {most_peers} earlier nights of its own kind, so a month end only "
