@@ -218,8 +218,17 @@ fn dated_in_order(runs: [Run], hours: Hours) -> List<DatedRun> {
   claim every dated in result { hours.is_during(dated.date, dated.run.start) }
   claim result.is_sorted_by(dated => (dated.date.day_number(), dated.run.start))
 
+  // A failure that took no time comes before its retry.
+  claim every i, later in result {
+    every earlier in result[..i] {
+      if later.run.failed_at_once() and earlier.date == later.date and (earlier.run.job, earlier.run.start) == (later.run.job, later.run.start) {
+        earlier.run.failed_at_once()
+      }
+    }
+  }
+
   var dated = runs.map(run => DatedRun { run, date: hours.batch_date(run.start) })
-  dated.sort_by(it => (it.date.day_number(), it.run.start, it.run.job[..]))
+  dated.sort_by(it => (it.date.day_number(), it.run.start, it.run.job[..], not it.run.failed_at_once()))
   dated
 }
 

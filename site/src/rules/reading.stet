@@ -151,6 +151,8 @@ fn split_cells(line: Str) -> List<Text> fails Fault {
   split_at(line, present.max_by(separator => fit_of(line, separator)) else ',')
 }
 
+fn identity_of(run: Run) -> (Text, Moment, Bool) { (run.job, run.start, run.failed_at_once()) }
+
 // Every line is meant as a run, unless it's blank or a header.
 spec fn is_meant_as_run(line: Str) -> Bool {
   if split_cells(line) returns cells {
@@ -172,13 +174,18 @@ spec fn run_on_line(lines: [Text], index: Int, bank_zone: Zone) -> Run? {
   read_run(cells, columns_after(lines[..index]), bank_zone) catch _ { return none }
 }
 
-// A line that can be read is only left out if it repeats the job and the start of a run that's
-// kept.
+// They have one job and one start, and both or neither is a failure that ends as it starts.
+spec fn repeats(run: Run, other: Run) -> Bool {
+  run.job == other.job
+    and run.start == other.start
+    and (run.has_failed and run.start == run.end) == (other.has_failed and other.start == other.end)
+}
+
+// A line that can be read is only left out if it repeats a run that's kept.
 spec fn accounts_for(runs: [Run], problems: [Problem], line: Int, found: Run?) -> Bool {
   is_reported = any problem in problems { problem.line == line }
   run = found else return is_reported
-  runs.has(run)
-    or (is_reported and any kept in runs { kept.job == run.job and kept.start == run.start })
+  runs.has(run) or (is_reported and any kept in runs { repeats(run, kept) })
 }
 
 pub fn read_runs(text: Str, bank_zone: Zone) -> Reading {
@@ -193,18 +200,21 @@ pub fn read_runs(text: Str, bank_zone: Zone) -> Reading {
   }
 
   claim every run in result.runs { result.runs.count(other => other == run) == 1 }
+  claim every i, run in result.runs {
+    every j in 0..i { not repeats(run, result.runs[j]) }
+  }
 
   var reading = Reading {}, columns = Columns {}
-  var first_lines = Map<(Text, Moment), Int>()
+  var first_lines = Map<(Text, Moment, Bool), Int>()
   for index, line in lines_of(text) {
     invariant reading.runs.size + reading.problems.size
       == lines[..index].count(earlier => is_meant_as_run(earlier))
     invariant columns == columns_after(lines[..index])
     invariant every seen, _ in first_lines {
-      any kept in reading.runs { kept.job == seen.0 and kept.start == seen.1 }
+      any kept in reading.runs { identity_of(kept) == seen }
     }
 
-    invariant every kept in reading.runs { first_lines.has((kept.job, kept.start)) }
+    invariant every kept in reading.runs { first_lines.has(identity_of(kept)) }
     invariant every i in 0..index {
       if is_meant_as_run(lines[i]) {
         accounts_for(reading.runs, reading.problems, i + 1, run_on_line(lines, i, bank_zone))
@@ -222,8 +232,8 @@ pub fn read_runs(text: Str, bank_zone: Zone) -> Reading {
       }
 
       run = read_run(cells, columns, bank_zone)
-      if first_lines.get((run.job, run.start)) is some(first) { fail Fault.duplicate(first) }
-      first_lines[(run.job, run.start)] = index + 1
+      if first_lines.get(identity_of(run)) is some(first) { fail Fault.duplicate(first) }
+      first_lines[identity_of(run)] = index + 1
       if columns.status is none {
         reading.lacks_status = true
       } else if not run.has_failed and mentions_failure(cells, columns) {

@@ -166,3 +166,15 @@ test "a no-break space around a cell, as from a web page, doesn't make another j
     read("A\u{a0}\t2026-01-05 20:00\t2026-01-05 21:00\n\u{a0}A\t2026-01-06 20:00\t2026-01-06 21:00")
   expect reading.runs.map(run => run.job) == ["A", "A"]
 }
+
+test "any other lines with one job and one start are repeats" {
+  (first, second) = each(
+    ("20:00,failed", "20:00,abend"),
+    ("20:00,ok", "21:00,ok"),
+    ("20:00,ok", "21:00,failed"),
+    ("20:01,failed", "21:00,ok"),
+  )
+  start = "A,2026-01-05 20:00,2026-01-05"
+  expect faults("{start} {first}\n{start} {second}") == [:duplicate(1)]
+  expect faults("{start} {second}\n{start} {first}") == [:duplicate(1)]
+}

@@ -14,6 +14,9 @@ pub fn Run.seconds(self) -> Int {
   (@end - @start).seconds()
 }
 
+// In a log of whole minutes, such an attempt can share its start with its retry.
+pub fn Run.failed_at_once(self) -> Bool { @has_failed and @start == @end }
+
 pub type Unsettled = backward | ambiguous
 
 // A time in the hour that the clocks repeat could be either of two instants. This takes all that
