@@ -1,0 +1,29 @@
+// A job that's slow on most nights, but never on five like nights in a row.
+import test_tabs { BrowserTab, css }
+import ./helpers { attempt, open_until, table_rows }
+
+with test_tabs
+
+fn ordinary_story(tab: BrowserTab) -> Text { tab.texts(css(".stories dd"))[0] }
+
+// From July to `last_month`, it takes 2 h on every night but Thursdays.
+fn open_slowed(last: Str, last_month: Int) -> BrowserTab {
+  open_until(last, date => {
+    is_slow = 7 <= date.month <= last_month and date.weekday() != 4
+    attempt("A", date, 22, if is_slow { 120 } else { 60 })
+  })
+}
+
+test "slow nights that keep coming back are the job's time now" {
+  (last, nights) = each(("2026-12-17", 192), ("2026-12-18", 193))
+  tab = open_slowed(last, 12)
+  expect ordinary_story(tab) == "It has gone from 1 h to 2 h."
+  expect table_rows(tab, ".jobs") == ["A | Slower | 1 h | 2 h | 0"]
+  expect table_rows(tab, ".margins")[0] == "Ordinary | {nights} | 8 h | 7 h | – | 7 h | Holding"
+}
+
+test "once they've stopped, they leave nothing behind" {
+  tab = open_slowed("2026-12-18", 10)
+  expect table_rows(tab, ".jobs") == ["A | Steady | 1 h | 1 h | 0"]
+  expect table_rows(tab, ".margins")[0] == "Ordinary | 193 | 8 h | 8 h | – | 7 h | Holding"
+}
