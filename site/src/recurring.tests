@@ -27,3 +27,14 @@ test "once they've stopped, they leave nothing behind" {
   expect table_rows(tab, ".jobs") == ["A | Steady | 1 h | 1 h | 0"]
   expect table_rows(tab, ".margins")[0] == "Ordinary | 193 | 8 h | 8 h | – | 7 h | Holding"
 }
+
+test "an earlier shift is still told, and then the move from it" {
+  tab = open_until("2026-12-18", date => {
+    is_slow = date.month >= 7 and date.weekday() != 4
+    attempt("A", date, 22, if is_slow { 120 } else if date.month >= 4 { 60 } else { 40 })
+  })
+
+  expect ordinary_story(tab)
+    == "Shifted for good from 40 min to 1 h, first seen on 1 Apr 2026. It has gone from 1 h to 2 h."
+  expect table_rows(tab, ".jobs") == ["A | Slower | 40 min | 2 h | 0"]
+}

@@ -173,6 +173,8 @@ pub fn job_story(series: Series) -> Text {
     story.push("It has gone {ends_text(trend)}.")
   } else if trend.recent is some(step) and step.moved_to is some(now) {
     story.push("It has gone {move_text(step.level, now)}.")
+  } else if trend.between_spells is some(level) {
+    story.push("It has gone {move_text(level, trend.last_level())}.")
   }
 
   story.append(trend.spells.map(spell => spell_text(spell)))

@@ -28,7 +28,7 @@ fn keep_coming_back(marked: [Bool]) -> Bool {
   marked.last_items(20).count(is_away => is_away) >= 11 and marked.last_items(5).has(true)
 }
 
-test "a trend ends where most of its latest nights are, when their spells keep coming back" (
+test "a trend ends where most of its latest nights are, just when their spells keep coming back" (
   level: Level,
   is_up: Bool,
   extra: Extra,
@@ -41,6 +41,7 @@ test "a trend ends where most of its latest nights are, when their spells keep c
   marked = marks(held, relapses, open)
   values = marked.map(is_away => if is_away { moved } else { Int(level) })
   found = trend(values)
+  expect (found.between_spells is not none) == keep_coming_back(marked)
   if keep_coming_back(marked) {
     expect (found.first_level(), found.last_level()) == (level, moved)
     expect found.creep is none and found.spells.is_empty()
@@ -117,5 +118,13 @@ test "spells that keep coming back are seen through noise" {
     in_order = values.last_items(20).sorted()
     expect trend(values).last_level() == (in_order[9] + in_order[10]) / 2
     expect finding_of(series(values)) == :slower
+  }
+}
+
+test "the few nights between them don't make up a shift in a noisy, creeping job" {
+  for seed in 0..20 {
+    values = List.filled_by(190, i => 10 * i + if i >= 100 and i % 4 != 3 { 7200 } else { 3600 })
+    found = trend(noisy(values, 4, seed))
+    expect found.between_spells is not none and found.shifts.all(shift => shift.date < day(100))
   }
 }

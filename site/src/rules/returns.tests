@@ -190,11 +190,15 @@ test "nor does a long spell with another beside it" {
 }
 
 // Every brief spell has a night on each side, and every long one has three.
-test "nor does any run of spells" (pairs: Pairs, last: Gap) {
-  var values = List<Int>(), needed = 1
+fn expect_run_of_spells(pairs: [Pair], last: Int) {
+  var values = List<Int>(), needed = 1, in_brief = List<Int>()
   for pair in pairs {
     beside = if pair.away < 5 { 1 } else { 3 }
     values.append(levels([(max(pair.at_level, max(needed, beside)), 60), (pair.away, 180)]))
+    if pair.away < 5 {
+      in_brief.append(List.filled_by(pair.away, i => values.size - 1 - i))
+    }
+
     needed = beside
   }
 
@@ -203,8 +207,23 @@ test "nor does any run of spells" (pairs: Pairs, last: Gap) {
   // If the level never holds for long, many spells are just as well read as the level themselves.
   if pairs.size > 2 and last < 5 and pairs.all(pair => pair.at_level < 5) { return }
 
+  if in_brief.count(night => night >= values.size - 20) >= 11
+      and in_brief.any(night => night >= values.size - 5) {
+    expect trend(values).last_level() == 180 * 60
+    expect trend(margins(values)).last_level() == 360 * 60
+    return
+  }
+
   // Where most nights jump, that can't be told from noise.
   if values.size >= 10 and 4 * pairs.size < values.size { expect_nothing_lasted(values) }
+}
+
+test "nor does any run of spells, unless they keep coming back" (pairs: Pairs, last: Gap) {
+  expect_run_of_spells(pairs, last)
+}
+
+test "which they can do in under twenty nights" {
+  expect_run_of_spells([Pair { at_level: 5, away: 4 }, Pair { at_level: 1, away: 3 }, Pair { at_level: 1, away: 4 }], 1)
 }
 
 test "the nights between a brief spell and a later shift aren't taken for a long spell" {

@@ -6,9 +6,10 @@ import ./creep { Fit, fit_creep }
 import ./lasting { is_level_until_a_step, now_after }
 import ./ramps { Ramp }
 import ./recent { RecentStep, find_recent_step }
+import ./recurring { find_recurring }
 import ./shifts { is_for_good, settled_night, sort_out }
 import ./spells { Point, are_by_date, without_spells }
-import ./stats { are_all }
+import ./stats { are_all, median }
 import ./steps { Step, find_steps, is_a_change, least_change }
 import ./verdicts { Measure }
 
@@ -28,13 +29,16 @@ pub fn Creep.per_month(self) -> Int { @rise * 365 / (12 * time.days_between(@fro
 
 // `levels` has the underlying level on each night, without the noise, and ends at the level where
 // the series has settled. `doubt` is the gap that noise alone could put between its two ends.
-// `creep` is the latest, and `earlier_creep` has any that went at another pace before it.
+// `creep` is the latest, and `earlier_creep` has any that went at another pace before it. If
+// spells keep coming back, the levels end among them, all creep is earlier, and `between_spells` is
+// the level that they leave.
 pub data Trend {
   shifts: List<Shift>,
   spells: List<Spell>,
   earlier_creep: List<Creep>,
   creep: Creep?,
   recent: RecentStep?,
+  between_spells: Int? = none,
   levels: List<Int>,
   doubt: Int,
 } where not levels.is_empty()
@@ -221,43 +225,40 @@ fn recent_step_in(points: [Point], rest: [Point]) -> RecentStep? {
 // Spells are told from all the nights, and all else comes from those outside the spells that are
 // over. But creep that's the same either way is measured on all the nights. Shifts never are,
 // since a spell beside one can hide it.
-fn trend_of(measures: [Measure]) -> Trend {
-  spec nights = points_of(measures)
-  spec run_times = nights.map(night => night.seconds)
-  spec left = without_spells(nights)
-  spec outside_spells = estimate(left, recent_step_in(nights, left))
+fn trend_outside_spells(points: [Point], rest: [Point]) -> Trend {
+  proved require rest == without_spells(points)
+  spec run_times = points.map(night => night.seconds)
+  spec outside_spells = estimate(rest, recent_step_in(points, rest))
   claim result.shifts == outside_spells.shifts
   claim result.creep == outside_spells.creep or result.creeps_like(outside_spells)
 
   // Creep is still going on just when it lasts to the latest night.
-  claim if result.creep is some(creep) and are_by_date(nights) {
-    creep.is_ongoing == (creep.to == measures.last()?.date)
+  claim if result.creep is some(creep) and are_by_date(points) {
+    creep.is_ongoing == (creep.to == points.last()?.date)
   }
 
   // A recent step is never carried forward, and "Now" is where its nights put it.
-  claim result.recent == recent_step_in(nights, left)
+  claim result.recent == recent_step_in(points, rest)
   claim if result.recent is not none { not (result.creep is some(creep) and creep.is_ongoing) }
-  claim if result.recent?.moved_to is some(now) and are_by_date(nights) {
+  claim if result.recent?.moved_to is some(now) and are_by_date(points) {
     result.last_level() == now
   }
 
   // After level nights, a step is always seen, and there's no creep at all.
   claim every count in 1..=4 {
-    if is_level_until_a_step(run_times, left.map(night => night.seconds), count) {
+    if is_level_until_a_step(run_times, rest.map(night => night.seconds), count) {
       result.creep is none
         and result.recent is some(step)
-        and step.moved_to == now_after(left[0].seconds, run_times[run_times.size - count..])
+        and step.moved_to == now_after(rest[0].seconds, run_times[run_times.size - count..])
     }
   }
 
-  points = points_of(measures)
-  rest = without_spells(points)
   recent = recent_step_in(points, rest)
   as_run = estimate(points, recent)
   if rest == points { return as_run }
   lasting = estimate(rest, recent)
   prove every count in 1..=4 {
-    if is_level_until_a_step(run_times, left.map(night => night.seconds), count) {
+    if is_level_until_a_step(run_times, rest.map(night => night.seconds), count) {
       lasting.creep is none
     }
   }
@@ -280,6 +281,40 @@ fn trend_of(measures: [Measure]) -> Trend {
 
   prove if are_by_date(points) { levels[points.size - 1] == lasting.last_level() }
   Trend { ..lasting, spells: as_run.spells, levels }
+}
+
+// Spells that keep coming back outrank all that. The level between them has its own shifts and
+// creep, but the trend ends where most of the latest nights are.
+fn trend_of(measures: [Measure]) -> Trend {
+  spec nights = points_of(measures)
+  spec left = without_spells(nights)
+  claim if find_recurring(nights, left) is none {
+    result == trend_outside_spells(nights, left)
+  } else {
+    result.last_level() == median(measures[max(0, measures.size - 20)..].map(night => night.seconds))
+      and result.creep is none
+      and result.recent is none
+  }
+
+  points = points_of(measures)
+  rest = without_spells(points)
+  recurring = find_recurring(points, rest) else return trend_outside_spells(points, rest)
+  between = trend_outside_spells(recurring.calmed, without_spells(recurring.calmed))
+  first_spell = recurring.calmed.first_where(point => point.is_stand_in) else panic("it has spells")
+  levels = List.filled_by(points.size, i => if i < recurring.from { between.levels[i] } else { recurring.now })
+  prove points[max(0, points.size - 20)..].map(point => point.seconds)
+    == measures[max(0, measures.size - 20)..].map(night => night.seconds)
+
+  Trend {
+    ..between,
+    // Among the spells, too few nights are left at the level to date a shift in it.
+    shifts: between.shifts.filter(shift => shift.date < first_spell.date),
+    earlier_creep: between.earlier_creep + if between.creep is some(creep) { [creep] } else { [] },
+    creep: none,
+    recent: none,
+    between_spells: between.last_level(),
+    levels,
+  }
 }
 
 // `history` is in order of date, with no date twice.
