@@ -221,14 +221,18 @@ fn dated_in_order(runs: [Run], hours: Hours) -> List<DatedRun> {
   // A failure that took no time comes before its retry.
   claim every i, later in result {
     every earlier in result[..i] {
-      if later.run.failed_at_once() and earlier.date == later.date and (earlier.run.job, earlier.run.start) == (later.run.job, later.run.start) {
+      if later.run.failed_at_once()
+          and earlier.date == later.date
+          and (earlier.run.job, earlier.run.start) == (later.run.job, later.run.start) {
         earlier.run.failed_at_once()
       }
     }
   }
 
   var dated = runs.map(run => DatedRun { run, date: hours.batch_date(run.start) })
-  dated.sort_by(it => (it.date.day_number(), it.run.start, it.run.job[..], not it.run.failed_at_once()))
+  dated.sort_by(
+    it => (it.date.day_number(), it.run.start, it.run.job[..], not it.run.failed_at_once())
+  )
   dated
 }
 

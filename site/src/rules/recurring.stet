@@ -16,8 +16,8 @@ const nights_followed = 3
 // of the first of those among the latest 20 nights, and `now` is the median of the 20.
 pub data Recurring { calmed: List<Point>, from: Int, now: Int }
 
-// One reading of the nights, in which they're now at `level`. It goes back as far as `from`. If
-// they've stayed at the level for five nights more lately than away from it, `held` is one of those.
+// One reading of the nights, in which their level is now `level`. It goes back as far as `from`. If
+// the latest five in a row that were all at the level or all away were at it, `held` is the first.
 data Trace { level: Int, calmed: List<Point>, from: Int = 0, held: Date? = none }
 
 // Follows a level back from the last night, which may be in a spell that hasn't ended. Once it's
@@ -58,8 +58,13 @@ fn readings(points: [Point], rest: [Point], now: Int) -> List<Trace> {
   values = points.map(point => point.seconds)
   noise = low_noise_of(values)
 
+  // Most jobs have no night of late that's far enough from the others.
+  least = max(least_change(0), jump_factor * noise)
+  if values.last_items(nights_counted).all(value => (value - now).abs() < least) { return [] }
+
   // No brief spell has five nights, so one of the latest five is at the level.
-  traces = values.last_items(shortest_level).reversed().map(level => trace_back(points, level, noise))
+  latest = values.last_items(shortest_level).reversed()
+  traces = latest.map(level => trace_back(points, level, noise))
   sure = traces.filter(trace => rest.any(kept => kept.date == trace.held and not kept.is_stand_in))
   if not sure.is_empty() or rest.last_items(nights_counted) == points.last_items(nights_counted) {
     return sure
@@ -88,7 +93,8 @@ fn Trace.filled(self, now: Int, points: [Point]) -> List<Int> {
 // `rest` is `points` without the spells that are over.
 pub fn find_recurring(points: [Point], rest: [Point]) -> Recurring? {
   claim if result is some(found) {
-    found.from < points.size and found.now == median(points[max(0, points.size - 20)..].map(point => point.seconds))
+    found.from < points.size
+      and found.now == median(points[max(0, points.size - 20)..].map(point => point.seconds))
   }
 
   now = median(points.last_items(nights_counted).map(point => point.seconds))

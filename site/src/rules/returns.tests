@@ -223,7 +223,10 @@ test "nor does any run of spells, unless they keep coming back" (pairs: Pairs, l
 }
 
 test "which they can do in under twenty nights" {
-  expect_run_of_spells([Pair { at_level: 5, away: 4 }, Pair { at_level: 1, away: 3 }, Pair { at_level: 1, away: 4 }], 1)
+  expect_run_of_spells(
+    [Pair { at_level: 5, away: 4 }, Pair { at_level: 1, away: 3 }, Pair { at_level: 1, away: 4 }],
+    1,
+  )
 }
 
 test "the nights between a brief spell and a later shift aren't taken for a long spell" {

@@ -291,7 +291,8 @@ fn trend_of(measures: [Measure]) -> Trend {
   claim if find_recurring(nights, left) is none {
     result == trend_outside_spells(nights, left)
   } else {
-    result.last_level() == median(measures[max(0, measures.size - 20)..].map(night => night.seconds))
+    result.last_level()
+        == median(measures[max(0, measures.size - 20)..].map(night => night.seconds))
       and result.creep is none
       and result.recent is none
   }
@@ -301,7 +302,12 @@ fn trend_of(measures: [Measure]) -> Trend {
   recurring = find_recurring(points, rest) else return trend_outside_spells(points, rest)
   between = trend_outside_spells(recurring.calmed, without_spells(recurring.calmed))
   first_spell = recurring.calmed.first_where(point => point.is_stand_in) else panic("it has spells")
-  levels = List.filled_by(points.size, i => if i < recurring.from { between.levels[i] } else { recurring.now })
+  levels = List.filled_by(points.size, i => if i < recurring.from {
+    between.levels[i]
+  } else {
+    recurring.now
+  })
+
   prove points[max(0, points.size - 20)..].map(point => point.seconds)
     == measures[max(0, measures.size - 20)..].map(night => night.seconds)
 
