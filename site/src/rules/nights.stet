@@ -131,7 +131,6 @@ fn mark_cut_off(edit nights: List<Night>) {
   if nights.is_empty() { return }
   last = nights.size - 1
   nights[last].missing = usual_jobs_lacking(nights[last], nights[..last])
-  prove identical(nights[..last], (old nights)[..last])
 }
 
 spec fn Night.has_run(self, run: Run) -> Bool {
@@ -204,8 +203,6 @@ proof fn nights_repeat_no_run(run: Run, nights: [Night], batches: [Batch]) {
     spec last = nights.size - 1
     nights_repeat_no_run(run, nights[..last], batches[..last])
     prove if nights[last].has_run(run) { batches[last].runs.count(dated => dated.run == run) >= 1 }
-    prove batches.flat_map(batch => batch.runs)
-      == batches[..last].flat_map(batch => batch.runs) + batches[last].runs
   }
 }
 

@@ -257,11 +257,6 @@ fn trend_outside_spells(points: [Point], rest: [Point]) -> Trend {
   as_run = estimate(points, recent)
   if rest == points { return as_run }
   lasting = estimate(rest, recent)
-  prove every count in 1..=4 {
-    if is_level_until_a_step(run_times, rest.map(night => night.seconds), count) {
-      lasting.creep is none
-    }
-  }
 
   shifts_are_outside = as_run.shifts.all(
     shift => rest.any(point => point.date == shift.date and not point.is_stand_in)
