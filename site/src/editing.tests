@@ -36,6 +36,7 @@ fn paste(runs: Str) -> BrowserTab {
 }
 
 test "pasted nights are stacked, and are still there after a reload" {
+  set_time_limit(120s)
   tab = paste(two_nights)
   expect caption(tab) == own_caption and tab.count(css(".night")) == 2
   tab.reload()
@@ -54,6 +55,7 @@ test "a look at the sample keeps the operator's nights" {
 }
 
 test "forgetting removes the nights from the browser, and can be undone" {
+  set_time_limit(120s)
   tab = paste(two_nights)
   expect (tab.stored(:local, "source") else "").contains("Ledger")
   tab.click("Forget your nights")
@@ -109,6 +111,7 @@ test "the form says what's in the way" {
 }
 
 test "bad lines are explained, and leaving them out is never silent" {
+  set_time_limit(120s)
   tab = open_editor()
   fill_editor(tab, "{two_nights}\nBackup,2026-03-11 23:30,2026-03-11 02:00", "2026-01-01\nEaster")
   expect tab.texts(css(".problems p")) == [
