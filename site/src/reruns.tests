@@ -39,3 +39,18 @@ test "a false start of the next batch is no rerun" {
   tab.click("Night above")
   expect tab.texts(css(".lens header span")) == ["didn't finish"]
 }
+
+test "a Friday failure that's rerun on Monday stays Monday's" {
+  tab = open_until("2026-03-09", date => if date == on("2026-03-06") {
+    attempt("A", date, 22, 10, "failed")
+  } else if date == on("2026-03-09") {
+    attempt("A", date, 14, 60) + attempt("A", date, 22, 60)
+  } else {
+    attempt("A", date, 22, 60)
+  })
+
+  tab.press_in("Night to magnify", "end")
+  expect figures(tab) == ["14:00–23:00", "9 h", "8 h to spare"]
+  tab.click("Night above")
+  expect tab.texts(css(".lens header > *")) == ["Fri 6 Mar 2026", "didn't finish"]
+}
