@@ -20,9 +20,18 @@ pub data Recurring { calmed: List<Point>, from: Int, now: Int }
 // the latest five in a row that were all at the level or all away were at it, `held` is the first.
 data Trace { level: Int, calmed: List<Point>, from: Int = 0, held: Date? = none }
 
+// It has the same nights, and only a stand-in differs from the night as it ran.
+spec fn only_stands_in(calmed: [Point], points: [Point]) -> Bool {
+  calmed.size == points.size and every i, point in calmed {
+    point.date == points[i].date and (point.is_stand_in or point == points[i])
+  }
+}
+
 // Follows a level back from the last night, which may be in a spell that hasn't ended. Once it's
 // past the latest 20, it stops at five nights in a row that are all at the level, or all away.
 fn trace_back(points: [Point], latest_level: Int, noise: Int) -> Trace {
+  claim only_stands_in(result.calmed, points)
+
   var trace = Trace { level: latest_level, calmed: points.list() }
   var at_level: List<Int> = [latest_level], away = 0, held = 0, has_stayed = false
   for night, point in reverse points {
@@ -55,6 +64,8 @@ fn trace_back(points: [Point], latest_level: Int, noise: Int) -> Trace {
 // Either of two levels could be called the spell. The last to hold for five nights wins, unless
 // that was in a spell that's over. Otherwise it's the one that's left once the spells are out.
 fn readings(points: [Point], rest: [Point], now: Int) -> List<Trace> {
+  claim every trace in result { only_stands_in(trace.calmed, points) }
+
   values = points.map(point => point.seconds)
   noise = low_noise_of(values)
 
@@ -94,6 +105,7 @@ fn Trace.filled(self, now: Int, points: [Point]) -> List<Int> {
 pub fn find_recurring(points: [Point], rest: [Point]) -> Recurring? {
   claim if result is some(found) {
     found.from < points.size
+      and only_stands_in(found.calmed, points)
       and found.now == median(points[max(0, points.size - 20)..].map(point => point.seconds))
   }
 

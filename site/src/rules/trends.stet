@@ -96,6 +96,15 @@ spec fn Trend.tells_of(self, step: Step, points: [Point]) -> Bool {
   }) or any spell in @spells { spell.first <= first.date and eve.date <= spell.last }
 }
 
+spec fn Shift.is_for_good_in(self, points: [Point]) -> Bool {
+  opaque
+
+  any step: Step {
+    is_for_good(step, points.map(point => point.seconds))
+      and (@date, @before, @after) == (points[step.at].date, step.before, step.after)
+  }
+}
+
 // Steps and creep are sought in the nights before a `recent` step. Its own nights still count
 // toward whether an earlier step has lasted.
 fn estimate(points: [Point], recent: RecentStep?) -> Trend {
@@ -107,13 +116,7 @@ fn estimate(points: [Point], recent: RecentStep?) -> Trend {
   }
 
   // Nothing else is called a shift.
-  claim every shift in result.shifts {
-    any step: Step {
-      is_for_good(step, times)
-        and (shift.date, shift.before, shift.after)
-          == (points[step.at].date, step.before, step.after)
-    }
-  }
+  claim every shift in result.shifts { shift.is_for_good_in(points) }
 
   claim if result.creep is some(creep) and are_by_date(points) {
     creep.is_ongoing == (creep.to == points.last()?.date)
@@ -230,6 +233,7 @@ fn trend_outside_spells(points: [Point], rest: [Point]) -> Trend {
   spec run_times = points.map(night => night.seconds)
   spec outside_spells = estimate(rest, recent_step_in(points, rest))
   claim result.shifts == outside_spells.shifts
+  claim every shift in result.shifts { shift.is_for_good_in(rest) }
   claim result.creep == outside_spells.creep or result.creeps_like(outside_spells)
 
   // Creep is still going on just when it lasts to the latest night.
@@ -290,6 +294,12 @@ fn trend_of(measures: [Measure]) -> Trend {
         == median(measures[max(0, measures.size - 20)..].map(night => night.seconds))
       and result.creep is none
       and result.recent is none
+  }
+
+  // A shift that's dated meets the rule for shifts, among the nights between the spells.
+  claim if find_recurring(nights, left) is some(found) {
+    calm = without_spells(found.calmed)
+    every shift in result.shifts { shift.is_for_good_in(calm) }
   }
 
   points = points_of(measures)
