@@ -1,0 +1,114 @@
+// Compares chains with a slow, plain reading of their rules, on drawn nights.
+import ./calendar { Calendar }
+import ./helpers { london, on }
+import ./nights { JobNight, Night, gather_nights }
+import ./routines { routines_of, schedule_for }
+import ./runs { Run }
+
+// Times are in steps of five minutes, so that ties and gaps of just 15 minutes are common.
+type Steps = Int where 0 <= it <= 5
+type Name = a | b | c | d | e
+data Attempt { name: Name, after_last: Bool, delay: Steps, length: Steps, has_failed: Bool }
+type Batch = List<Attempt> where 1 <= it.size <= 8
+
+// Most nights run the usual batch, so that some orders hold on nine in ten and others just miss.
+type Position = Int where 0 <= it < 16
+data Upset { night: Position, batch: Batch, may_fail: Bool }
+type Upsets = List<Upset> where it.size <= 4
+
+fn runs_on(evening: Moment, batch: [Attempt], may_fail: Bool) -> List<Run> {
+  var runs = List<Run>()
+  for attempt in batch {
+    ready = if attempt.after_last { runs.last()?.end } else { runs.last()?.start }
+    start = (ready else evening) + 5m * attempt.delay
+    end = start + 5m * attempt.length
+    is_retried = batch[runs.size + 1..].any(later => later.name == attempt.name)
+    has_failed = attempt.has_failed and (is_retried or may_fail)
+    runs.push(Run { job: attempt.name.name, start, end, has_failed })
+  }
+
+  runs
+}
+
+// There are twelve ordinary nights and four after a weekend. Some end after opening time.
+fn drawn_nights(usual: Batch, upsets: Upsets) -> List<Night> {
+  dates = on("2026-01-05").through(on("2026-01-26")).filter(date => date.weekday() <= 5)
+  var runs = List<Run>()
+  for i, date in dates {
+    upset = upsets.first_where(other => other.night == i)
+    evening = date.start_of_day() + 29h + 30m * (i % 4)
+    runs.append(runs_on(evening, upset?.batch else usual, upset?.may_fail else false))
+  }
+
+  gather_nights(runs, Calendar {}, london())
+}
+
+fn start(job: JobNight) -> Moment { job.attempts.map(run => run.start).sorted()[0] }
+fn end(job: JobNight) -> Moment { job.attempts.map(run => run.end).sorted().reversed()[0] }
+fn came_first(a: JobNight, b: JobNight) -> Bool { start(a) < start(b) and end(a) <= start(b) }
+
+fn follows(b: JobNight, a: JobNight, alike: [Night]) -> Bool {
+  outcomes = alike.filter_map(night => came_first(try night.job(a.name), try night.job(b.name)))
+  came_first(a, b) and 10 * outcomes.count(it => it) >= 9 * outcomes.size
+}
+
+fn waits_for(b: JobNight, night: Night, alike: [Night]) -> List<JobNight> {
+  followed = night.jobs.filter(a => follows(b, a, alike))
+  if followed.any(a => start(b) - end(a) <= 15m) { followed } else { [] }
+}
+
+fn ended_last(jobs: [JobNight]) -> JobNight? {
+  latest = jobs.filter(job => jobs.all(other => end(other) <= end(job)))
+  earliest = latest.filter(job => latest.all(other => start(job) <= start(other)))
+  earliest.sorted_by(job => job.name).first()
+}
+
+fn plain_chain(night: Night, alike: [Night]) -> List<JobNight> {
+  var chain = List<JobNight>(), choices = copy night.jobs
+  while ended_last(choices) is some(job) {
+    choices = waits_for(job, night, alike)
+    chain.push(job)
+  }
+
+  chain.reversed()
+}
+
+// Looks at each five minutes in turn, and returns the seconds of work, failures and waiting.
+fn plain_split(chain: [JobNight]) -> (Int, Int, Int) {
+  var work = 0, failed = 0, waiting = 0, now = start(chain[0])
+  while now < end(chain[chain.size - 1]) {
+    running = chain.flat_map(job => job.attempts).filter(run => run.start <= now < run.end)
+    if running.is_empty() {
+      waiting += 300
+    } else if running.all(run => run.has_failed) {
+      failed += 300
+    } else {
+      work += 300
+    }
+
+    now += 5m
+  }
+
+  (work, failed, waiting)
+}
+
+fn finished_like(night: Night, nights: [Night]) -> List<Night> {
+  nights.filter(other => other.kind == night.kind and other.is_finished())
+}
+
+test "each finished night has the chain that the rules give, split as they say" (
+  usual: Batch,
+  upsets: Upsets,
+) {
+  nights = drawn_nights(usual, upsets)
+  routines = routines_of(nights)
+  for night in nights {
+    found = schedule_for(night, routines)
+    expect (found is not none) == night.is_finished()
+    schedule = found else continue
+    chain = plain_chain(night, finished_like(night, nights))
+    expect schedule.chain_names() == chain.map(job => job.name)
+    split = schedule.split(night)
+    expect (split.work, split.failed, split.waiting) == plain_split(chain)
+  }
+}
