@@ -66,6 +66,22 @@ html, body { background: var(--sky) }
 
 .legend li { display: flex; align-items: center; gap: 0.4rem; margin: 0 }
 
+/* A job's number on the chain is the same in the lens and in the panel beside it. */
+.on-chain > span::before, .chain li::before {
+  display: inline-block;
+  min-width: 15px;
+  margin-right: 0.3rem;
+  padding-inline: 3px;
+  border-radius: 8px;
+  background: var(--foreground);
+  color: var(--sky);
+  font-size: 10px;
+  font-weight: 700;
+  line-height: 15px;
+  text-align: center;
+  vertical-align: 1px;
+}
+
 .masthead {
   display: flex;
   flex-wrap: wrap;

@@ -88,3 +88,52 @@ pub fn open_until(last: Str, batch: fn(Date) -> Text) -> BrowserTab {
   dates = on("2026-01-01").through(on(last)).filter(date => date.weekday() <= 5)
   open_with(dates.map(date => batch(date)).join(""), bank_zone: "UTC")
 }
+
+// Returns the line of one attempt. Its two ends are in minutes from 22:00 UTC on `date`.
+pub fn between(job: Str, date: Date, from: Int, to: Int, status: Str = "ok") -> Text {
+  evening = date.start_of_day() + 22h
+  "{job},{evening + 1m * from},{evening + 1m * to},{status}\n"
+}
+
+// Load takes an hour, and then Interest and Fraud run side by side. Interest takes 2 h, and 4 h
+// from July. Fraud takes 2 h 30 min, and 3 h from July. Ledger starts 5 min after both, and takes 1
+// h.
+pub fn forked_batch(date: Date, delay: Int = 0, fraud_minutes: Int? = none) -> Text {
+  (interest, usual_fraud) = if date.month < 7 { (120, 150) } else { (240, 180) }
+  fraud = fraud_minutes else usual_fraud
+  (fork, join) = (delay + 60, delay + 60 + max(interest, fraud))
+  between("Load", date, delay, fork)
+    + between("Interest", date, fork, fork + interest)
+    + between("Fraud", date, fork, fork + fraud)
+    + between("Ledger", date, join + 5, join + 65)
+}
+
+// On 14 October, Load fails after 30 min. It's retried at 01:30, or else nothing more runs.
+pub fn open_with_failed_load(is_retried: Bool) -> BrowserTab {
+  open_until("2026-12-18", date => if date == on("2026-10-14") {
+    between("Load", date, 0, 30, "failed")
+      + if is_retried { forked_batch(date, delay: 210) } else { "" }
+  } else {
+    forked_batch(date)
+  })
+}
+
+// Backup starts this many minutes after 04:00 on every night, and takes 30.
+pub fn open_with_backup(minute: Int) -> BrowserTab {
+  open_until(
+    "2026-12-18",
+    date => forked_batch(date) + between("Backup", date, 360 + minute, 390 + minute),
+  )
+}
+
+// On month ends, Fraud takes 5 h all year.
+pub fn open_with_heavy_month_ends() -> BrowserTab {
+  heavy = month_end_dates()
+  open_until(
+    "2026-12-18",
+    date => forked_batch(date, fraud_minutes: if heavy.has(date) { some(300) } else { none }),
+  )
+}
+
+pub const clock_change_runs =
+  "A,2026-03-28 23:00,2026-03-29 00:55\nB,2026-03-29 02:05,2026-03-29 03:05"

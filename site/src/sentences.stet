@@ -1,12 +1,13 @@
 // What the page says about nights, jobs and margins.
 import ./rules/calendar { Kind }
+import ./rules/chains { Split }
 import ./rules/hours { Hours }
 import ./rules/margins { Outlook, most_pressing, out_of_date_since }
 import ./rules/news { News, Prospect, nights_told, tight_margin }
 import ./rules/nights { Night }
 import ./rules/trends { Creep, Series, Shift, Spell, Trend, fewest_for_trend }
 import ./rules/verdicts { Pace, Verdict, fewest_peers }
-import ./words { date_text, length_text, margin_text, month_text, signed_text }
+import ./words { date_text, exact_text, length_text, margin_text, month_text, signed_text }
 
 pub fn outcome_text(night: Night) -> Text {
   if night.is_finished() { return margin_text(night.margin()) }
@@ -47,6 +48,13 @@ pub fn verdict_text(night: Night, judged: Verdict?) -> Text {
     :short => "It took {difference} less than {usual}."
     :usual => "It was within {length_text(comparison.tolerance)} of {usual}."
   }
+}
+
+pub fn split_text(split: Split) -> Text {
+  failed = if split.has_failures { "{exact_text(split.failed)} of" } else { "no" }
+  waiting = if split.waiting > 0 { "{exact_text(split.waiting)} of" } else { "no" }
+  "It took {exact_text(split.total())}, with {exact_text(split.work)} of work, "
+    + "{failed} failed attempts and {waiting} waiting."
 }
 
 // Returns none unless the clocks changed between the batch's start and opening time.

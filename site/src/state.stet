@@ -3,6 +3,8 @@ import storage
 import time { Date }
 import ./drawing/bars { Tone, axis_of, tones_of }
 import ./drawing/rows { Lens, Order, lay_out, lens_height }
+import ./rules/chains { Schedule }
+import ./rules/routines { routines_of, schedule_for }
 import ./rules/source { Source }
 import ./rules/year { Job, Year }
 import ./sample { sample_source }
@@ -29,12 +31,19 @@ pub live spotlight: Job? = if @is_lined_up { @shown.job(@charted_name else "") }
 pub live tones = tones_of(@shown, @spotlight?.name)
 live usual_tones = tones_of(@shown, none)
 pub live axis = axis_of(@shown.nights)
+pub live routines = routines_of(@shown.nights)
 
 // Until a job is chosen, the chart shows the one that most needs attention.
 pub live charted: Job = @shown.job(@charted_name else "") else @shown.jobs[0]
 
 // This is the position of the night that's magnified.
 pub live open_night: Int? = @shown.nights.find_where(night => night.date == @open_date)
+
+pub live open_schedule: Schedule? = if @open_night is some(night) {
+  schedule_for(@shown.nights[night], @routines)
+} else {
+  none
+}
 
 live lens =
   @open_night.map(night => Lens { night, height: lens_height(@shown.nights[night].jobs.size) })

@@ -12,6 +12,12 @@ pub fn length_text(seconds: Int) -> Text {
   if minutes % 60 == 0 { "{minutes / 60} h" } else { "{minutes / 60} h {minutes % 60} min" }
 }
 
+// This is never rounded, for parts that have to add up.
+pub fn exact_text(seconds: Int) -> Text {
+  (whole_minutes, rest) = (length_text(seconds - seconds % 60), seconds % 60)
+  if rest == 0 or seconds < 60 { length_text(seconds) } else { "{whole_minutes} {rest} s" }
+}
+
 // This has a sign only if it's negative.
 pub fn signed_text(seconds: Int) -> Text {
   if seconds < 0 { "−{length_text(seconds)}" } else { length_text(seconds) }
@@ -39,6 +45,9 @@ expect [0, 45, 60, 200, 629, 630, 3569, 3570, 3900, 90_000].map(seconds => lengt
     "0 min", "45 s", "1 min", "3 min 20 s", "10 min", "11 min", "59 min", "1 h", "1 h 5 min",
     "25 h",
   ]
+
+expect [0, 45, 60, 629, 3599, 3601].map(seconds => exact_text(seconds))
+  == ["0 min", "45 s", "1 min", "10 min 29 s", "59 min 59 s", "1 h 1 s"]
 
 expect margin_text(-1) == "1 s late" and margin_text(0) == "0 min to spare"
 expect change_text(-120) == "−2 min" and change_text(120) == "+2 min"

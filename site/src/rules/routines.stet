@@ -26,7 +26,9 @@ pub fn routines_of(nights: [Night]) -> List<Routine> {
 
   Kind.all
     .filter(kind => nights.any(night => night.kind == kind))
-    .map(kind => routine_from(kind, nights.filter(night => night.kind == kind and night.is_finished())))
+    .map(
+      kind => routine_from(kind, nights.filter(night => night.kind == kind and night.is_finished()))
+    )
 }
 
 // `routines` are those of the night's year. Returns none for a night that didn't finish.

@@ -39,6 +39,11 @@ header span:not(.danger) { color: var(--dawn) }
 .lane span.first { text-align: right }
 .lane small { color: var(--muted-foreground); font-size: inherit }
 
+.on-chain i:not(:focus-visible) { outline: 1.5px solid #fff }
+.on-chain span { font-weight: 600 }
+.on-chain small { font-weight: 400 }
+.on-chain span::before { content: attr(data-link) }
+
 @media (max-width: 62rem) {
   .lens { scroll-margin-bottom: 39dvh }
 }

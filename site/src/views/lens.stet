@@ -12,12 +12,16 @@ fn percent_at(night: Night, instant: Moment) -> F64 {
 }
 
 pub view Lens(night: Night, row: Row) {
+  live chain = state.open_schedule?.chain_names() else []
+
   <div id="lens" class="lens" style.top="{row.top}px" style.height="{row.height}px">
     <header>
       <strong>{night_text(night.date)}</strong>
       <span class.danger={night.is_late() or not night.is_finished()}>{outcome_text(night)}</span>
     </header>
-    for job in night.jobs { <Lane night={night} job={job}/> }
+    for job in night.jobs {
+      <Lane night={night} job={job} link={@chain.find(job.name).map(at => at + 1)}/>
+    }
   </div>
 }
 
@@ -36,14 +40,15 @@ fn lane_note(job: JobNight) -> Text {
   }
 }
 
-view Lane(night: Night, job: JobNight) {
+// `link` is the job's place on the night's chain, counting from 1.
+view Lane(night: Night, job: JobNight, link: Int?) {
   left = percent_at(night, job.attempts.map(run => run.start).min() else night.start)
   right = percent_at(night, job.attempts.map(run => run.end).max() else night.end)
 
   // The label goes on whichever side of the bars has more room.
   is_label_first = left > 100.0 - right
 
-  <div class="lane tone-{state.tone(job.name).name}">
+  <div class="lane tone-{state.tone(job.name).name}" class.on-chain={link is not none}>
     for i, run in job.attempts key i {
       <i
         class.tone-failed={run.has_failed}
@@ -57,6 +62,7 @@ view Lane(night: Night, job: JobNight) {
     }
     <span
       class.first={is_label_first}
+      data-link={link}
       style.left="{if is_label_first { 0.0 } else { right }}%"
       style.right="{if is_label_first { 100.0 - left } else { 0.0 }}%"
     >

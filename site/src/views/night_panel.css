@@ -29,3 +29,19 @@ hgroup { margin-right: auto }
 .peers .dot { top: 50%; translate: -50% -50%; opacity: 0.75 }
 .peers b { inset-block: 0; width: 3px; border-radius: 2px; translate: -50%; background: #fff }
 figcaption { margin-top: 0.25rem; color: var(--muted-foreground); font-size: 0.75rem }
+
+.chain { display: grid; gap: 0.4rem }
+.chain h3 { margin: 0; font: 600 1.05rem var(--font-heading) }
+.chain p { margin: 0 }
+
+.chain ol {
+  display: flex;
+  flex-wrap: wrap;
+  gap: 0.15rem 0.8rem;
+  margin: 0;
+  padding: 0;
+  font-size: 0.85rem;
+}
+
+.chain li { margin: 0; list-style-type: ""; overflow-wrap: anywhere }
+.chain li::before { content: counter(list-item) }

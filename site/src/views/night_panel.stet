@@ -2,9 +2,10 @@
 import fields
 import icons { Icon }
 import extra/data_table
+import ../rules/chains { Schedule }
 import ../rules/nights { JobNight, Night }
 import ../rules/verdicts { Pace, Verdict }
-import ../sentences { clock_change_text, pace_label, verdict_text }
+import ../sentences { clock_change_text, pace_label, split_text, verdict_text }
 import ../state
 import ../words { length_text, margin_text, night_text }
 
@@ -50,6 +51,7 @@ pub view NightPanel(night: Night) {
     if @verdict is some(judged) and judged.comparison is not none {
       <Peers night={night} verdict={judged}/>
     }
+    if state.open_schedule is some(schedule) { <Chain night={night} schedule={schedule}/> }
     <JobTable night={night}/>
   </section>
 }
@@ -114,6 +116,16 @@ view Peers(night: Night, verdict: Verdict) {
       "The bar is this night. Dots are the earlier ones, and the band is what's usual."
     </figcaption>
   </figure>
+}
+
+view Chain(night: Night, schedule: Schedule) {
+  <div class="chain">
+    <h3>"The chain that held it up"</h3>
+    <ol>
+      for name in schedule.chain_names() { <li>{name}</li> }
+    </ol>
+    <p>{split_text(schedule.split(night))}</p>
+  </div>
 }
 
 data JobRow { name: Text, took: Int?, usual: Int?, pace: Pace? }
