@@ -1,5 +1,6 @@
-// Compares chains with a slow, plain reading of their rules, on drawn nights.
+// Compares chains and wins with a slow, plain reading of their rules, on drawn nights.
 import ./calendar { Calendar }
+import ./cuts { Cuts, night_win }
 import ./helpers { london, on }
 import ./nights { JobNight, Night, gather_nights }
 import ./routines { routines_of, schedule_for }
@@ -110,5 +111,55 @@ test "each finished night has the chain that the rules give, split as they say" 
     expect schedule.chain_names() == chain.map(job => job.name)
     split = schedule.split(night)
     expect (split.work, split.failed, split.waiting) == plain_split(chain)
+  }
+}
+
+// Replays the jobs one at a time, taking any whose turn has come, and returns the seconds won.
+fn plain_win(night: Night, alike: [Night], cuts: Cuts) -> Int {
+  var ends = Map<Text, Moment>()
+  while ends.size < night.jobs.size {
+    for job in night.jobs {
+      awaited = waits_for(job, night, alike)
+      if not awaited.all(other => ends.has(other.name)) { continue }
+      new_start = match ended_last(awaited) {
+        some(last) =>
+          latest_of(awaited.filter_map(other => ends.get(other.name))) + (start(job) - end(last))
+        none => start(job)
+      }
+
+      attempt = job.attempts[job.attempts.size - 1]
+      cut = min(1s * (cuts.get(job.name) else 0), attempt.end - attempt.start)
+      ends[job.name] = new_start + (end(job) - start(job)) - cut
+    }
+  }
+
+  (night.end - latest_of(ends.values())).seconds()
+}
+
+fn latest_of(ends: [Moment]) -> Moment { ends.sorted().reversed()[0] }
+
+type Minutes = Int where 0 <= it <= 30
+type Plan = List<(Name, Minutes)> where it.size <= 5
+
+test "nights and kinds win what the rules give, and as many late nights are on time" (
+  usual: Batch,
+  upsets: Upsets,
+  plan: Plan,
+) {
+  var cuts = Cuts()
+  for (job, minutes) in plan { cuts[job.name] = 60 * minutes }
+  nights = drawn_nights(usual, upsets)
+  routines = routines_of(nights)
+  for routine in routines {
+    own = nights.filter(night => night.kind == routine.kind and night.is_finished())
+    wins = own.map(night => plain_win(night, own, cuts))
+    expect own.map(
+      night => night_win(schedule_for(night, routines) else panic("it finished"), cuts)
+    ) == wins
+    if own.size >= 5 { expect routine.win(cuts) == wins.last_items(5).sorted()[2] }
+
+    late = List.filled_by(own.size, i => i).filter(i => own[i].end > own[i].deadline)
+    expect routine.late.size == late.size
+    expect routine.rescued(cuts) == late.count(i => own[i].end - 1s * wins[i] <= own[i].deadline)
   }
 }

@@ -1,15 +1,57 @@
 // How each kind of night runs, going by its own finished nights.
 import ./calendar { Kind }
 import ./chains { Schedule, schedule_of }
+import ./cuts { Cuts, night_win }
 import ./nights { Night }
+import ./stats { median }
 import ./waits { Habits, habits_of, spans_of }
 
-pub type Routine { pub readonly key kind: Kind, habits: Habits }
+pub const nights_replayed = 5
+
+// `overrun` is how many seconds late it was.
+pub data LateNight { schedule: Schedule, overrun: Int }
+
+// The nights that a plan replays are kept ready, so that typing one stays quick.
+pub type Routine {
+  pub readonly key kind: Kind,
+  habits: Habits,
+  pub readonly latest: List<Schedule>,
+  pub readonly late: List<LateNight>,
+}
 
 fn routine_from(kind: Kind, own: [Night]) -> Routine {
   claim result.kind == kind
+  claim result.latest.size == min(5, own.size) and every i, schedule in result.latest {
+    schedule == schedule_of(spans_of(own[own.size - result.latest.size + i]), result.habits)
+  }
 
-  Routine { kind, habits: habits_of(own.map(night => spans_of(night))) }
+  spec were_late = own.filter(night => night.is_late())
+  claim result.late.size == were_late.size and every i, night in were_late {
+    result.late[i].overrun == -night.margin()
+      and result.late[i].schedule == schedule_of(spans_of(night), result.habits)
+  }
+
+  habits = habits_of(own.map(night => spans_of(night)))
+  latest = own.last_items(nights_replayed).map(night => schedule_of(spans_of(night), habits))
+  late = own.filter(night => night.is_late()).map(night => LateNight {
+    schedule: schedule_of(spans_of(night), habits),
+    overrun: -night.margin(),
+  })
+
+  Routine { kind, habits, latest, late }
+}
+
+pub fn Routine.win(self, cuts: Cuts) -> Int {
+  require not @latest.is_empty()
+  claim result == median(@latest.map(schedule => night_win(schedule, cuts)))
+  claim 0 <= result <= cuts.values().sum()
+
+  median(@latest.map(schedule => night_win(schedule, cuts)))
+}
+
+// Returns how many of its late nights would have been on time.
+pub fn Routine.rescued(self, cuts: Cuts) -> Int {
+  @late.count(night => night_win(night.schedule, cuts) >= night.overrun)
 }
 
 // Returns one for each kind that has a night. `nights` is the whole year, by date.
