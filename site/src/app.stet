@@ -10,6 +10,7 @@ import ./views/masthead { Masthead }
 import ./views/method { Method }
 import ./views/night_panel { NightPanel }
 import ./views/stack { Stack }
+import ./views/winning_chapter { Winning }
 
 view Page() {
   <div class="page dark" on.keydown.escape={state.close()}>
@@ -25,6 +26,8 @@ view Page() {
         }
       </div>
       <Margins/>
+      // The key starts the section afresh when other nights are shown.
+      <Winning key={state.shown_source}/>
       <Jobs/>
       <Method/>
     </main>

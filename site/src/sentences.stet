@@ -192,3 +192,19 @@ pub fn job_story(series: Series) -> Text {
     story.join(" ")
   }
 }
+
+pub fn win_text(win: Int?) -> Text {
+  seconds = win else return "No verdict"
+  if seconds == 0 { "Nothing" } else { length_text(seconds) }
+}
+
+// Ends the list of the jobs that are worse on a kind, given what cutting all their growth wins.
+pub fn remedies_text(kind: Kind, jobs: Int, win: Int?) -> Text {
+  if win is none {
+    lead = if jobs == 0 { "No job is known to be worse, and there's" } else { "There's" }
+    return "{lead} no verdict, since it takes {fewest_for_trend} finished {kind.plural}."
+  }
+
+  if jobs == 0 { return "No job is worse on {kind.plural}." }
+  "Cutting all this growth together would win {win_text(win).lower_ascii()} on {kind.plural}."
+}

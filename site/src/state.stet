@@ -26,6 +26,9 @@ live sample_year = Year.from_source(sample_source()) else panic("the sample has 
 pub live is_sample = @prefers_sample.value or @own_year is none
 pub live shown: Year = if not @is_sample and @own_year is some(own) { own } else { @sample_year }
 
+// This is none for the sample.
+pub live shown_source: Source? = if @is_sample { none } else { @own_source }
+
 // This is the job that the stack is lined up on, if any.
 pub live spotlight: Job? = if @is_lined_up { @shown.job(@charted_name else "") } else { none }
 pub live tones = tones_of(@shown, @spotlight?.name)
