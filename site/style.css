@@ -126,6 +126,21 @@ html, body { background: var(--sky) }
 .panel th { background: var(--panel) }
 .compact :is(th, td) { height: auto; padding: 0.25rem 0.4rem; font-size: 0.85rem }
 
+.winning .panel + .panel { margin-top: 1.25rem }
+.winning h3 { margin: 0; font: 600 1.35rem/1.3 var(--font-heading) }
+.winning .wraps { min-width: 5.2rem; white-space: normal; overflow-wrap: anywhere }
+.winning .outcome { margin: 0; font-weight: 600 }
+
+.winning header {
+  display: flex;
+  flex-wrap: wrap;
+  align-items: center;
+  justify-content: space-between;
+  gap: 0.5rem 1rem;
+}
+
+.winning header label { display: flex; align-items: center; gap: 0.6rem; white-space: nowrap }
+
 @media (min-width: 62.01rem) {
   .workbench > .panel {
     position: sticky;

@@ -208,3 +208,8 @@ pub fn remedies_text(kind: Kind, jobs: Int, win: Int?) -> Text {
   if jobs == 0 { return "No job is worse on {kind.plural}." }
   "Cutting all this growth together would win {win_text(win).lower_ascii()} on {kind.plural}."
 }
+
+pub fn rescued_text(rescued: Int, late: Int) -> Text {
+  if late == 0 { return "No night that finished was late." }
+  "Of the {late.with_noun("late night", "late nights")} that finished, {rescued.with_commas()} would have been on time."
+}

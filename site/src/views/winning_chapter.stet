@@ -7,6 +7,7 @@ import ../rules/routines { Routine, nights_replayed }
 import ../sentences { remedies_text, win_text }
 import ../state
 import ../words { length_text }
+import ./planner { Planner }
 
 pub view Winning() {
   var kind: Kind = most_pressing(state.shown.margins)?.kind else state.routines[0].kind
@@ -34,16 +35,17 @@ pub view Winning() {
       </header>
       for routine in state.routines if routine.kind == @kind { <Remedies routine={routine}/> }
     </div>
+    <Planner/>
   </section>
 }
 
 view Remedies(routine: Routine) {
   live rows = remedies_for(routine, state.shown)
   live columns = [
-    data_table.column("job", "Job"),
-    data_table.column("growth", "Grown by", numeric: true),
-    data_table.column("chains", "Latest chains", numeric: true),
-    data_table.column("win", "Would win", numeric: true),
+    data_table.column("job", "Job", sortable: false, cell_class: "wraps"),
+    data_table.column("growth", "Grown by", sortable: false, numeric: true),
+    data_table.column("chains", "On chains", sortable: false, numeric: true),
+    data_table.column("win", "Would win", sortable: false, numeric: true),
   ]
   live table = data_table.table(@rows, row => row.job, @columns)
 

@@ -1,0 +1,209 @@
+// Typing a plan of cuts, and reading back what it would win.
+import json
+import test_tabs { BrowserTab, css, open_tab }
+import ./helpers {
+  between, clock_change_runs, forked_batch, open_until, open_with, open_with_backup,
+  open_with_failed_load, open_with_heavy_month_ends, table_rows,
+}
+import ./rules/helpers as dates { on }
+import ./rules/source { Source }
+
+with test_tabs
+
+fn forecasts(tab: BrowserTab) -> List<Text> { table_rows(tab, ".planner") }
+fn wins(tab: BrowserTab) -> List<Text> { tab.texts(css(".planner tbody tr > :nth-child(2)")) }
+fn late_nights(tab: BrowserTab) -> Text { tab.texts(css(".planner .outcome")).join("") }
+
+// With no holidays or weekend batches, a year has these three kinds.
+fn on_every_kind(cells: Str) -> List<Text> {
+  ["Ordinary | {cells}", "After a weekend | {cells}", "Month end | {cells}"]
+}
+
+fn open_forked() -> BrowserTab { open_until("2026-12-18", date => forked_batch(date)) }
+
+test "cuts along the chain add up, until the plan is cleared" {
+  tab = open_forked()
+  expect forecasts(tab) == on_every_kind("Nothing | 2 h 55 min | Holding")
+  tab.type("Cut Interest", "20")
+  tab.type("Cut Load", "15")
+  expect forecasts(tab) == on_every_kind("35 min | 3 h 30 min | Holding")
+  expect late_nights(tab) == "No night that finished was late."
+
+  tab.click("Clear the plan")
+  expect forecasts(tab) == on_every_kind("Nothing | 2 h 55 min | Holding")
+  expect tab.value("Cut Interest") == "" and tab.value("Cut Load") == ""
+
+  // Ledger only takes an hour.
+  tab.type("Cut Ledger", "90")
+  expect forecasts(tab) == on_every_kind("1 h | 3 h 55 min | Holding")
+}
+
+test "anything but whole minutes is explained beside its field, and is no cut" {
+  tab = open_forked()
+  explained = css(".cuts label:has([aria-invalid='true'])")
+  for wrong in ["-5", "1.5", "1441", "ten"] {
+    tab.type("Cut Load", "1440")
+    expect wins(tab) == ["1 h", "1 h", "1 h"] and tab.count(explained) == 0
+    tab.type("Cut Load", wrong)
+    expect wins(tab) == ["Nothing", "Nothing", "Nothing"] and tab.value("Cut Load") == wrong
+    expect tab.texts(explained) == ["Load No cut. Type whole minutes from 0 to 1,440."]
+  }
+
+  tab.type("Cut Ledger", "5")
+  expect wins(tab) == ["5 min", "5 min", "5 min"] and tab.count(explained) == 1
+  tab.type("Cut Load", " ")
+  expect wins(tab) == ["5 min", "5 min", "5 min"] and tab.count(explained) == 0
+}
+
+test "each kind wins by its own nights" {
+  tab = open_with_heavy_month_ends()
+  tab.type("Cut Interest", "120")
+  expect forecasts(tab) == [
+    "Ordinary | 1 h | 3 h 55 min | Holding",
+    "After a weekend | 1 h | 3 h 55 min | Holding",
+    "Month end | Nothing | 1 h 55 min | Holding",
+  ]
+}
+
+test "a late night is on time once it has won all that it was late by" {
+  tab = open_with_failed_load(true)
+  tab.type("Cut Interest", "34")
+  expect late_nights(tab) == "Of the 1 late night that finished, 0 would have been on time."
+  tab.type("Cut Interest", "35")
+  expect late_nights(tab) == "Of the 1 late night that finished, 1 would have been on time."
+  expect tab.texts(css(".findings .troubled")) == ["Wed 14 Oct 2026 35 min late"]
+  expect tab.texts(css(".headline dd"))[1] == "1"
+}
+
+test "a late night counts though its kind has no verdict, but not if it didn't finish" {
+  tab = open_until("2026-01-02", date => {
+    between("A", date, 0, 550, if date.day == 1 { "ok" } else { "failed" })
+  })
+
+  tab.type("Cut A", "10")
+  expect tab.texts(css(".headline dd"))[1] == "2"
+  expect late_nights(tab) == "Of the 1 late night that finished, 1 would have been on time."
+}
+
+test "a night that didn't finish changes no win" {
+  tab = open_with_failed_load(false)
+  tab.type("Cut Interest", "20")
+  tab.type("Cut Load", "15")
+  expect forecasts(tab) == on_every_kind("35 min | 3 h 30 min | Holding")
+}
+
+test "nothing before a job that starts by the clock wins anything" {
+  tab = open_with_backup(21)
+  tab.type("Cut Interest", "120")
+  expect wins(tab) == ["Nothing", "Nothing", "Nothing"]
+  tab.type("Cut Interest", "")
+  tab.type("Cut Backup", "10")
+  expect wins(tab) == ["10 min", "10 min", "10 min"]
+}
+
+test "a job that waits keeps its gap" {
+  tab = open_with_backup(20)
+  tab.type("Cut Interest", "120")
+  expect wins(tab) == ["1 h", "1 h", "1 h"]
+}
+
+test "a job doesn't wait for one that it overlapped for half the year" {
+  tab = open_until("2026-12-18", date => {
+    took = if date.month < 7 { 60 } else { 180 }
+    between("A", date, 0, took) + between("B", date, took, took + 120) + between("X", date, 0, 170)
+  })
+
+  tab.type("Cut A", "120")
+  expect wins(tab) == ["2 h", "2 h", "2 h"]
+  tab.type("Cut A", "180")
+  expect wins(tab) == ["2 h 10 min", "2 h 10 min", "2 h 10 min"]
+  tab.click("Clear the plan")
+  tab.type("Cut X", "60")
+  expect wins(tab) == ["Nothing", "Nothing", "Nothing"]
+}
+
+test "creep goes on at the same pace from the new margin" {
+  tab = open_until("2026-12-18", date => {
+    start = date.start_of_day() + 22h
+    "A,{start},{start + 7h + 10s * (date.day_of_year() - 1)}\n"
+  })
+
+  outlooks = css(".planner tbody tr > :last-child")
+  expect tab.texts(outlooks) == List.filled(3, "Runs out in December 2027")
+  tab.type("Cut A", "30")
+  expect wins(tab) == ["30 min", "30 min", "30 min"]
+  expect tab.texts(outlooks) == List.filled(3, "Runs out in June 2028")
+  tab.type("Cut A", "90")
+  expect tab.texts(outlooks) == List.filled(3, "Lasts over two years")
+  expect tab.has_text(css(".headline h2"), "run out of margin in December 2027.")
+  expect tab.texts(css(".margins tbody tr > :last-child"))
+    == List.filled(3, "Runs out in December 2027")
+}
+
+test "a margin that has gone can be won back" {
+  tab = open_until("2026-01-29", date => between("A", date, 0, 560))
+  tab.type("Cut A", "20")
+  expect forecasts(tab)[0] == "Ordinary | 20 min | 0 min | Already gone"
+  tab.type("Cut A", "21")
+  expect forecasts(tab)[0] == "Ordinary | 21 min | 1 min | Holding"
+}
+
+test "one night gives no verdict, with or without a plan" {
+  tab = open_with(clock_change_runs)
+  expect forecasts(tab) == ["Closed day | – | – | No verdict"]
+  tab.type("Cut A", "30")
+  expect forecasts(tab) == ["Closed day | – | – | No verdict"]
+}
+
+test "a plan for the sample changes nothing outside its section" {
+  tab = open_tab("/")
+  tab.press_in("Night to magnify", "end")
+  elsewhere = css(".masthead, main > :not(.winning), .remedies")
+  before = tab.texts(elsewhere)
+  tab.type("Cut Interest accrual", "30")
+  expect wins(tab) == ["30 min", "30 min", "–", "30 min", "Nothing"]
+  expect forecasts(tab)[2] == "After a holiday | – | – | No verdict"
+  expect late_nights(tab) == "Of the 2 late nights that finished, 1 would have been on time."
+  expect before.size == 7 and tab.texts(elsewhere) == before
+}
+
+test "a plan lasts through other choices, but isn't saved" {
+  tab = open_forked()
+  saved = tab.stored(:local, "source")
+  tab.type("Cut Load", "15")
+  tab.type(css(".remedies header select"), "Month end")
+  tab.click("Like with like")
+  tab.press_in("Night to magnify", "end")
+  expect tab.value("Cut Load") == "15" and tab.stored(:local, "source") == saved
+  tab.reload()
+  expect tab.value("Cut Load") == ""
+}
+
+test "it goes when other nights are shown, even if they have the same job" {
+  tab = open_until("2026-02-27", date => between("Backup", date, 0, 60))
+  tab.type("Cut Backup", "15")
+  tab.click("See the sample")
+  expect tab.value("Cut Backup") == "" and tab.value(css(".remedies header select")) == "month_end"
+  tab.type("Cut Backup", "15")
+  tab.click("Back to your nights")
+  expect tab.value("Cut Backup") == "" and tab.value(css(".remedies header select")) == "ordinary"
+
+  // Another tab pastes these.
+  tab.type("Cut Backup", "15")
+  tab.store(:local, "source", json.encode(Source {
+    runs: between("Backup", on("2026-01-03"), 0, 60),
+  }))
+
+  expect tab.value("Cut Backup") == "" and tab.value(css(".remedies header select")) == "closed"
+}
+
+test "on a phone, no figure is cut off, and the wins are in view with the fields" {
+  tab = open_tab("/")
+  tab.resize(360, 740)
+  tab.type("Cut Interest accrual", "100")
+  for cell in tab.bounding_boxes(css(".winning :is(td, th, input)")) {
+    expect cell.x >= 12.0 and cell.x + cell.width <= 348.0
+  }
+
+  expect tab.bounding_box(css(".planner")).height < 740.0
+}
