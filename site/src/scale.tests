@@ -1,7 +1,8 @@
 import test_tabs { css }
 import time { Date }
 import zone
-import ./helpers { open_with }
+import ./helpers { between, open_with }
+import ./rules/helpers as dates { on }
 
 with test_tabs
 
@@ -29,4 +30,23 @@ test "a hundred jobs a night for a year" {
   expect tab.count(css(".lane")) == 100
   tab.click("Edit your nights")
   expect tab.texts(css("dialog footer p")) == ["36,500 runs read."]
+}
+
+// This is the most work for a plan, since each job waits for all before it, and every night is
+// late.
+test "a plan for a hundred jobs in turn, on a year of nights that were an hour late" {
+  set_time_limit(120s)
+  lines = on("2026-01-01")
+    .through(on("2026-12-31"))
+    .flat_map(date => List.filled_by(100, job => between("Job {job}", date, 6 * job, 6 * job + 6)))
+  tab = open_with(lines.join(""), bank_zone: "UTC")
+  for job in 0..10 {
+    expect tab.texts(css(".planner .outcome"))
+      == ["Of the 365 late nights that finished, 0 would have been on time."]
+    tab.type("Cut Job {11 * job}", "10")
+  }
+
+  expect tab.texts(css(".planner tbody tr > :nth-child(2)")) == ["1 h", "1 h", "1 h", "1 h"]
+  expect tab.texts(css(".planner .outcome"))
+    == ["Of the 365 late nights that finished, 365 would have been on time."]
 }
