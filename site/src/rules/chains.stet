@@ -1,7 +1,7 @@
 // A finished night's chain, which is the jobs that held it up, and where the chain's time went.
 import ./nights { Night }
 import ./runs { Run }
-import ./waits { Habits, Span, Wait, last_to_end }
+import ./waits { Habits, Span, Wait, have_no_job_twice, last_to_end }
 
 // `waits` has what each of `spans` waits for, and `chain` has positions in them, first to last.
 pub type Schedule {
@@ -9,6 +9,7 @@ pub type Schedule {
   pub readonly waits: List<Wait?>,
   pub readonly chain: List<Int>,
 }
+  claim have_no_job_twice(@spans)
   claim @waits.size == @spans.size and look_back(@waits, @spans)
   claim leads_to_the_end(@chain, @waits, @spans) and @waits[@chain[0]] is none
 
@@ -16,7 +17,7 @@ pub type Schedule {
 spec fn look_back(waits: [Wait?], spans: [Span]) -> Bool {
   every i, entry in waits {
     if entry is some(wait) {
-      wait.jobs.has(wait.last) and every at in wait.jobs {
+      0 <= wait.last < i and wait.jobs.has(wait.last) and every at in wait.jobs {
         0 <= at < i and spans[at].end <= spans[wait.last].end <= spans[i].start
       }
     }
@@ -33,11 +34,16 @@ spec fn leads_to_the_end(chain: [Int], waits: [Wait?], spans: [Span]) -> Bool {
 
 // `habits` are those of the night's kind.
 pub fn schedule_of(spans: [Span], habits: Habits) -> Schedule {
-  require spans.is_sorted_by(span => span.start)
+  proved require spans.is_sorted_by(span => span.start) and have_no_job_twice(spans)
   claim result.spans == spans
   claim every i, span in spans { result.waits[i] == habits.wait_of(span, spans) }
 
   waits = spans.map(span => habits.wait_of(span, spans))
+  prove every i, span in spans {
+    every at in 0..spans.size { spans[at].start >= span.start or at < i }
+  }
+
+  prove look_back(waits, spans)
   last = last_to_end(List.filled_by(spans.size, at => at), spans) else panic("a night has a job")
   var chain: List<Int> = [last]
   while waits[chain[0]] is some(wait) { chain.insert(0, wait.last) }

@@ -159,6 +159,12 @@ pub spec fn Night.is_measured_by(self, calendar: Calendar, hours: Hours) -> Bool
   @kind == calendar.kind_of(@date) and @deadline == hours.deadline(@date) and @spans_its_runs()
 }
 
+pub spec fn Night.has_no_job_twice(self) -> Bool {
+  every i, job in @jobs {
+    every j in 0..i { @jobs[j].name != job.name }
+  }
+}
+
 // Each of the batch's jobs is there once, with just its own attempts, in the batch's order.
 spec fn Night.is_made_from(self, batch: Batch) -> Bool {
   runs = batch.runs.map(dated => dated.run)
@@ -167,9 +173,7 @@ spec fn Night.is_made_from(self, batch: Batch) -> Bool {
     and (every job in @jobs {
       job.attempts.size > 0 and job.attempts == runs.filter(run => run.job == job.name)
     })
-    and every i, job in @jobs {
-      every j in 0..i { @jobs[j].name != job.name }
-    }
+    and @has_no_job_twice()
 }
 
 fn night_of(batch: Batch, calendar: Calendar, hours: Hours) -> Night {
@@ -238,6 +242,7 @@ pub fn gather_nights(runs: [Run], calendar: Calendar, hours: Hours) -> List<Nigh
   spec batches = gather_batches(dated_in_order(runs, hours))
   claim result.size == batches.size and every i, night in result { night.is_made_from(batches[i]) }
   claim every night in result { night.is_measured_by(calendar, hours) }
+  claim every night in result { night.has_no_job_twice() }
   claim every i in 1..result.size { result[i - 1].date < result[i].date }
   claim miss_just_their_jobs(result)
 

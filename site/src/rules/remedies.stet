@@ -48,6 +48,9 @@ pub data Remedy { job: Text, growth: Size, chains: Int, win: Int? }
 pub Remedy is fields.Fields
 
 fn remedy_for(job: Job, routine: Routine, year: Year) -> Remedy? {
+  claim result?.growth == growth_of(job, routine.kind)
+  claim if result is some(remedy) { remedy.job == job.name }
+
   growth = try growth_of(job, routine.kind)
   var alone = Cuts()
   alone[job.name] = growth
@@ -61,6 +64,12 @@ fn remedy_for(job: Job, routine: Routine, year: Year) -> Remedy? {
 
 // They're in order of largest win, and then of name.
 pub fn remedies_for(routine: Routine, year: Year) -> List<Remedy> {
+  claim is_permutation(result, year.jobs.filter_map(job => remedy_for(job, routine, year)))
+  claim every i in 1..result.size {
+    (above, below) = (result[i - 1].win else 0, result[i].win else 0)
+    above > below or (above == below and result[i - 1].job <= result[i].job)
+  }
+
   year.jobs
     .filter_map(job => remedy_for(job, routine, year))
     .sorted_by(remedy => (-(remedy.win else 0), remedy.job[..]))

@@ -20,7 +20,8 @@ pub type Routine {
 }
 
 fn routine_from(kind: Kind, own: [Night]) -> Routine {
-  claim result.kind == kind
+  proved require every night in own { night.has_no_job_twice() }
+  claim result.kind == kind and result.habits.are_from(own.map(night => spans_of(night)))
   claim result.latest.size == min(5, own.size) and every i, schedule in result.latest {
     schedule == schedule_of(spans_of(own[own.size - result.latest.size + i]), result.habits)
   }
@@ -51,11 +52,14 @@ pub fn Routine.win(self, cuts: Cuts) -> Int {
 
 // Returns how many of its late nights would have been on time.
 pub fn Routine.rescued(self, cuts: Cuts) -> Int {
+  claim result == @late.count(night => night_win(night.schedule, cuts) - night.overrun >= 0)
+
   @late.count(night => night_win(night.schedule, cuts) >= night.overrun)
 }
 
 // Returns one for each kind that has a night. `nights` is the whole year, by date.
 pub fn routines_of(nights: [Night]) -> List<Routine> {
+  proved require every night in nights { night.has_no_job_twice() }
   claim every night in nights {
     any routine in result { routine.kind == night.kind }
   }
@@ -75,6 +79,7 @@ pub fn routines_of(nights: [Night]) -> List<Routine> {
 
 // `routines` are those of the night's year. Returns none for a night that didn't finish.
 pub fn schedule_for(night: Night, routines: [Routine]) -> Schedule? {
+  proved require night.has_no_job_twice()
   claim (result is not none) == night.is_finished()
   claim if result is some(found) {
     any routine in routines {

@@ -232,6 +232,7 @@ pub type Year {
   pub readonly lines_left_out: Int,
 } where not nights.is_empty()
   claim every night in @nights { night.is_measured_by(@calendar, @hours) }
+  claim every night in @nights { night.has_no_job_twice() }
   claim every i in 1..@nights.size { @nights[i - 1].date < @nights[i].date }
   claim miss_just_their_jobs(@nights)
 
