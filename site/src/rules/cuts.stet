@@ -85,8 +85,6 @@ proof fn chain_limits_the_gain(link: Int, ends: [Int], schedule: Schedule, cuts:
   claim schedule.spans[schedule.chain[link]].end - ends[schedule.chain[link]]
     <= cuts_on(schedule.chain[..link + 1], schedule, cuts)
 
-  prove is_replayed_to(ends[schedule.chain[link]], schedule.chain[link], ends, schedule, cuts)
-
   if link > 0 { chain_limits_the_gain(link - 1, ends, schedule, cuts) }
 }
 

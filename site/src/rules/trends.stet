@@ -170,6 +170,7 @@ fn estimate(points: [Point], recent: RecentStep?) -> Trend {
     doubt: course.doubt(0, settled),
   }
 
+  // Each step that lasted is told by `changes`, and so by the trend that gives those their dates.
   prove course.steps == find_steps(times[..times.size - (recent?.nights else 0)])
   prove every step in course.steps {
     if is_for_good(step, times) { changes.tells_of(step) }
