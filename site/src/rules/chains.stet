@@ -36,9 +36,9 @@ spec fn leads_to_the_end(chain: [Int], waits: [Wait?], spans: [Span]) -> Bool {
 pub fn schedule_of(spans: [Span], habits: Habits) -> Schedule {
   proved require spans.is_sorted_by(span => span.start) and have_no_job_twice(spans)
   claim result.spans == spans
-  claim every i, span in spans { result.waits[i] == habits.wait_of(span, spans) }
+  claim every i, span in spans { habits.explain(span, result.waits[i], spans) }
 
-  waits = spans.map(span => habits.wait_of(span, spans))
+  waits = habits.waits_in(spans)
   prove every i, span in spans {
     every at in 0..spans.size { spans[at].start >= span.start or at < i }
   }

@@ -87,96 +87,136 @@ spec fn nights_in_turn(first: Str, second: Str, nights: [List<Span>]) -> Int {
   })
 }
 
-spec fn are_scores_against(name: Str, scores: Map<Text, Int>, nights: [List<Span>]) -> Bool {
-  every other: Text {
-    (scores.get(other) else 0)
-      == 10 * nights_in_turn(other, name, nights) - 9 * nights_shared(other, name, nights)
+// Gives each job a number, since a night can have thousands, and every pair of them is compared.
+type Roster { numbers: Map<Text, Int> = Map() }
+  claim every name, number in @numbers {
+    0 <= number < @numbers.size and every other, its in @numbers { its != number or other == name }
+  }
+
+fn Roster.add(edit self, name: Str) {
+  if not @numbers.has(name) { @numbers[name] = @numbers.size }
+}
+
+spec fn Roster.has_numbered(self, spans: [Span], numbers: [Int]) -> Bool {
+  numbers.size == spans.size and every at, span in spans { @numbers.get(span.name) == numbers[at] }
+}
+
+fn Roster.number(self, spans: [Span]) -> List<Int> {
+  claim @has_numbered(spans, result)
+
+  spans.map(span => @numbers.get(span.name) else panic("the night's jobs are on the roster"))
+}
+
+// `leads` says for each job, by its number, whether it usually comes before this one.
+spec fn Roster.tells_leaders(self, name: Str, leads: [Bool], nights: [List<Span>]) -> Bool {
+  every other, number in @numbers {
+    leads.get(number)
+      == (10 * nights_in_turn(other, name, nights) >= 9 * nights_shared(other, name, nights))
   }
 }
 
 // Each night that has both jobs adds 1 if the other came first, and takes off 9 if it didn't. So
 // the other's score is zero or more just when it came first on nine nights in ten.
-fn scores_against(name: Str, nights: [List<Span>]) -> Map<Text, Int> {
-  claim are_scores_against(name, result, nights)
+fn Roster.leaders_of(self, name: Str, nights: [List<Span>], numbered: [List<Int>]) -> List<Bool> {
+  proved require numbered.size == nights.size
+    and every i, spans in nights { @has_numbered(spans, numbered[i]) }
+  claim @tells_leaders(name, result, nights)
 
-  var scores = Map<Text, Int>()
+  var scores = List.filled(@numbers.size, 0)
   for done, spans in nights {
-    invariant are_scores_against(name, scores, nights[..done])
+    invariant scores.size == @numbers.size and every job, number in @numbers {
+      scores[number]
+        == 10 * nights_in_turn(job, name, nights[..done])
+          - 9 * nights_shared(job, name, nights[..done])
+    }
 
     later = spans.first_where(span => span.name == name) else continue
     spec before = scores
     for at, other in spans {
-      invariant every job: Text {
-        (scores.get(job) else 0)
-          == (before.get(job) else 0)
+      invariant scores.size == @numbers.size and every job, number in @numbers {
+        scores[number]
+          == before[number]
             + 10 * spans[..at].count(
               a => a.name == job and a.start < later.start and a.end <= later.start
             )
             - 9 * spans[..at].count(a => a.name == job)
       }
 
-      scores.get_or_insert(other.name, 0) += if other.precedes(later) { 1 } else { -9 }
+      scores[numbered[done][at]] += if other.precedes(later) { 1 } else { -9 }
     }
   }
 
-  scores
+  scores.map(score => score >= 0)
 }
 
-// For each job, this has the scores of the others that it has shared a night with.
-pub type Habits { scores: Map<Text, Map<Text, Int>> }
+// Which jobs usually come before each one, on the nights of one kind.
+pub type Habits { roster: Roster, leaders: Map<Text, List<Bool>> }
 
 pub spec fn Habits.are_from(self, nights: [List<Span>]) -> Bool {
-  every name, against in @scores { are_scores_against(name, against, nights) }
+  every name, leads in @leaders { @roster.tells_leaders(name, leads, nights) }
 }
 
 pub fn habits_of(nights: [List<Span>]) -> Habits {
   claim result.are_from(nights)
 
-  var scores = Map<Text, Map<Text, Int>>()
+  var roster = Roster {}
   for spans in nights {
-    for span in spans {
-      if not scores.has(span.name) { scores[span.name] = scores_against(span.name, nights) }
-    }
+    for span in spans { roster.add(span.name) }
   }
 
-  Habits { scores }
+  numbered = nights.map(spans => roster.number(spans))
+  var leaders = Map<Text, List<Bool>>()
+  for name, _ in roster.numbers { leaders[name] = roster.leaders_of(name, nights, numbered) }
+
+  Habits { roster, leaders }
 }
 
 spec fn Habits.follows(self, later: Span, earlier: Span) -> Bool {
   earlier.start < later.start
     and earlier.end <= later.start
-    and @scores.get(later.name) is some(against)
-    and (against.get(earlier.name) else 0) >= 0
-}
-
-// Returns the positions of the jobs that this one follows.
-fn Habits.followed_by(self, job: Span, spans: [Span]) -> List<Int> {
-  claim every at: Int {
-    result.has(at) == (0 <= at < spans.size and @follows(job, spans[at]))
-  }
-
-  scores = @scores.get(job.name) else panic("the night is one of those that the habits are from")
-  List
-    .filled_by(spans.size, at => at)
-    .filter(at => spans[at].precedes(job) and (scores.get(spans[at].name) else 0) >= 0)
+    and @leaders.get(later.name) is some(leads)
+    and @roster.numbers.get(earlier.name) is some(number)
+    and leads.get(number) == true
 }
 
 // These are positions in the night. `last` is the one of `jobs` that ended last.
 pub data Wait { jobs: List<Int>, last: Int }
 
-// Returns none for a job that starts by the clock.
-pub fn Habits.wait_of(self, job: Span, spans: [Span]) -> Wait? {
-  claim (result is not none)
-    == any other in spans { @follows(job, other) and job.start - other.end <= 15 * 60 }
-  claim if result is some(wait) {
-    (every at: Int {
+// The job waits for just those that it follows, unless none ended within 15 minutes of its start.
+pub spec fn Habits.explain(self, job: Span, entry: Wait?, spans: [Span]) -> Bool {
+  is_close = any other in spans { @follows(job, other) and job.start - other.end <= 15 * 60 }
+  wait = entry else return not is_close
+  is_close
+    and (every at: Int {
       wait.jobs.has(at) == (0 <= at < spans.size and @follows(job, spans[at]))
     })
-      and wait.jobs.has(wait.last)
-      and every at in wait.jobs { not spans[at].outlasts(spans[wait.last]) }
+    and wait.jobs.has(wait.last)
+    and every at in wait.jobs { not spans[at].outlasts(spans[wait.last]) }
+}
+
+fn Habits.wait_of(self, job: Span, spans: [Span], numbers: [Int]) -> Wait? {
+  proved require @roster.has_numbered(spans, numbers)
+  claim @explain(job, result, spans)
+
+  leads = @leaders.get(job.name) else panic("the night's jobs are on the roster")
+  var jobs = List<Int>()
+  for done, other in spans {
+    invariant every at: Int {
+      jobs.has(at) == (0 <= at < done and @follows(job, spans[at]))
+    }
+
+    if other.precedes(job) and leads[numbers[done]] { jobs.push(done) }
   }
 
-  jobs = @followed_by(job, spans)
   last = try last_to_end(jobs, spans)
   if job.start - spans[last].end > longest_gap { none } else { Wait { jobs, last } }
+}
+
+// Returns what each job waits for, which is none if it starts by the clock. The night is one of
+// those that the habits are from.
+pub fn Habits.waits_in(self, spans: [Span]) -> List<Wait?> {
+  claim result.size == spans.size and every i, job in spans { @explain(job, result[i], spans) }
+
+  numbers = @roster.number(spans)
+  spans.map(job => @wait_of(job, spans, numbers))
 }

@@ -6,7 +6,7 @@ fn night(jobs: [(Str, Int, Int)]) -> List<Span> {
 // Names those that the last job of the last night waits for, and then the one that ended last.
 fn awaited(nights: [List<Span>]) -> Text {
   spans = nights[nights.size - 1]
-  wait = habits_of(nights).wait_of(spans[spans.size - 1], spans) else return "the clock"
+  wait = habits_of(nights).waits_in(spans)[spans.size - 1] else return "the clock"
   "{wait.jobs.map(at => spans[at].name).join("")}, then {spans[wait.last].name}"
 }
 
