@@ -14,16 +14,32 @@ pub type Pace = short | usual | long
 
 pub data Comparison { usual: Int, tolerance: Int, pace: Pace }
 
+// Which earlier nights may be a night's peers. A weekday only narrows its kind, so that a month end
+// never meets an ordinary night.
+pub type Likeness = same_kind | same_kind_and_weekday
+
+spec fn earlier_alike(night: Measure, history: [Measure], likeness: Likeness) -> [Measure] {
+  history.filter(
+    other => other.kind == night.kind
+      and other.date < night.date
+      and (likeness == :same_kind or other.date.weekday() == night.date.weekday())
+  )
+}
+
 // A night's peers are all in its past, so its verdict doesn't change when later nights are added.
 // `history` is in order of date.
-pub fn peers_of(night: Measure, history: [Measure]) -> List<Measure> {
-  spec alike = history.filter(other => other.kind == night.kind and other.date < night.date)
+pub fn peers_of(night: Measure, history: [Measure], likeness: Likeness) -> List<Measure> {
+  spec alike = earlier_alike(night, history, likeness)
   claim result == alike[max(0, alike.size - 20)..]
 
-  // A month end is only compared with month ends, and no night is compared with itself.
-  claim every peer in result { peer.kind == night.kind and peer.date != night.date }
+  // A month end is only compared with month ends, and no night with itself or a later one.
+  claim every peer in result { peer.kind == night.kind and peer.date < night.date }
 
-  earlier = history.filter(other => other.kind == night.kind and other.date < night.date)
+  var earlier = history.filter(other => other.kind == night.kind and other.date < night.date)
+  if likeness == :same_kind_and_weekday {
+    earlier.retain(other => other.date.weekday() == night.date.weekday())
+  }
+
   earlier.last_items(most_peers).list()
 }
 
@@ -72,14 +88,13 @@ fn compare(seconds: Int, peers: [Int]) -> Comparison? {
 // There's no comparison if there are too few peers.
 pub data Verdict { peers: List<Measure>, comparison: Comparison? }
 
-pub fn judge(night: Measure, history: [Measure]) -> Verdict {
-  spec alike = history.count(other => other.kind == night.kind and other.date < night.date)
-  claim (result.comparison is none) == (alike < 5)
+pub fn judge(night: Measure, history: [Measure], likeness: Likeness = :same_kind) -> Verdict {
+  claim (result.comparison is none) == (earlier_alike(night, history, likeness).size < 5)
   claim every peer in result.peers { peer.kind == night.kind }
-  claim result.peers == peers_of(night, history)
+  claim result.peers == peers_of(night, history, likeness)
   claim result.comparison == compare(night.seconds, result.peers.map(peer => peer.seconds))
 
-  peers = peers_of(night, history)
+  peers = peers_of(night, history, likeness)
   Verdict { comparison: compare(night.seconds, peers.map(peer => peer.seconds)), peers }
 }
 
@@ -91,8 +106,9 @@ pub proof fn other_kinds_have_no_say(
   after: [Measure],
   with_other: [Measure],
   without: [Measure],
+  likeness: Likeness,
 ) {
   require other.kind != night.kind
   require with_other == before + [other] + after and without == before + after
-  claim judge(night, with_other) == judge(night, without)
+  claim judge(night, with_other, likeness: likeness) == judge(night, without, likeness: likeness)
 }

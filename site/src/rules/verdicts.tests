@@ -1,3 +1,5 @@
+import random
+
 fn measure(day: Int, kind: Kind, minutes: Int) -> Measure {
   Measure { date: Date.from_day_number(20_000 + day), kind, seconds: minutes * 60 }
 }
@@ -42,4 +44,38 @@ test "the tolerance grows with the peers' scatter, but not with one disaster" {
 test "creep among the peers doesn't excuse more of it" {
   creeping = List.filled_by(11, month => 25_000 + 700 * month)
   expect compare(32_700, creeping) == Comparison { usual: 28_500, tolerance: 2500, pace: :long }
+}
+
+// Day 1 is a Saturday, and so are the month ends on days 29 and 99.
+fn weekday_peers(day: Int, kind: Kind) -> List<Int> {
+  judge(measure(day, kind, 300), history(400), likeness: :same_kind_and_weekday).peers
+    .map(peer => peer.date.day_number() - 20_000)
+}
+
+test "a weekday narrows a kind, and never lets another kind in" {
+  expect weekday_peers(43, :ordinary) == [1, 8, 15, 22, 36]
+  expect weekday_peers(169, :month_end) == [29, 99]
+  expect weekday_peers(1, :ordinary) == []
+}
+
+// Most nights are ordinary, so that some have over twenty peers on their weekday.
+test "peers are what a walk back through the days finds" (seed: u32, likeness: Likeness) {
+  var rng = random.new(seed), nights = List<Measure>()
+  for day in 0..300 {
+    kind = if rng.chance(0.8) { Kind.ordinary } else { Kind.all[rng.below(Kind.all.size)] }
+    if rng.chance(0.9) { nights.push(measure(day, kind, 60 + rng.below(60))) }
+  }
+
+  stride = if likeness == :same_kind { 1 } else { 7 }
+  by_day = Map.of(nights, night => (night.date.day_number(), night))
+  for night in nights {
+    var found = List<Measure>(), day = night.date.day_number() - stride
+    while day >= 20_000 and found.size < 20 {
+      if by_day.get(day) is some(other) and other.kind == night.kind { found.insert(0, other) }
+      day -= stride
+    }
+
+    verdict = judge(night, nights, likeness: likeness)
+    expect verdict.peers == found and (verdict.comparison is none) == (found.size < 5)
+  }
 }

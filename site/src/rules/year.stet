@@ -7,7 +7,7 @@ import ./reading { read_runs }
 import ./source { Source }
 import ./steps { is_a_change }
 import ./trends { Series, Trend, are_drawn_from, series_by_kind, series_of }
-import ./verdicts { Measure, Verdict, judge }
+import ./verdicts { Likeness, Measure, Verdict, judge }
 
 // These are in the order that they need attention.
 pub table Finding | label: Str {
@@ -301,15 +301,18 @@ pub fn Year.last_date(self) -> Date { @nights[@nights.size - 1].date }
 pub fn Year.job(self, name: Str) -> read Job? { @jobs.first_where(job => job.name == name) }
 
 // Returns none for a night that didn't finish.
-pub fn Year.verdict(self, night: Night) -> Verdict? {
+pub fn Year.verdict(self, night: Night, likeness: Likeness = :same_kind) -> Verdict? {
   claim if result is some(verdict) {
-    every peer in verdict.peers { peer.kind == night.kind }
+    every peer in verdict.peers { peer.kind == night.kind and peer.date < night.date }
   }
 
   claim (result is not none) == night.is_finished()
   claim if result is some(verdict) {
-    verdict
-      == judge(Measure { date: night.date, kind: night.kind, seconds: night.seconds() }, @lengths)
+    verdict == judge(
+      Measure { date: night.date, kind: night.kind, seconds: night.seconds() },
+      @lengths,
+      likeness: likeness,
+    )
   }
 
   // A batch that died halfway never sets the standard for another night.
@@ -320,24 +323,32 @@ pub fn Year.verdict(self, night: Night) -> Verdict? {
   }
 
   if not night.is_finished() { return none }
-  judge(measure_of(night, night.seconds()), @lengths)
+  judge(measure_of(night, night.seconds()), @lengths, likeness: likeness)
 }
 
 // Returns none if the job didn't finish that night.
-pub fn Year.job_verdict(self, night: Night, name: Str) -> Verdict? {
+pub fn Year.job_verdict(
+  self,
+  night: Night,
+  name: Str,
+  likeness: Likeness = :same_kind,
+) -> Verdict? {
   claim if result is some(verdict) {
-    every peer in verdict.peers { peer.kind == night.kind }
+    every peer in verdict.peers { peer.kind == night.kind and peer.date < night.date }
   }
 
   claim if @nights.has(night) { (result is none) == (night.job_seconds(name) is none) }
   claim if result is some(verdict) {
     night.job_seconds(name) is some(took) and any job in @jobs {
       job.name == name
-        and verdict
-          == judge(Measure { date: night.date, kind: night.kind, seconds: took }, job.history)
+        and verdict == judge(
+          Measure { date: night.date, kind: night.kind, seconds: took },
+          job.history,
+          likeness: likeness,
+        )
     }
   }
 
   seconds = try night.job_seconds(name)
-  judge(measure_of(night, seconds), (try @job(name)).history)
+  judge(measure_of(night, seconds), (try @job(name)).history, likeness: likeness)
 }
