@@ -6,8 +6,8 @@ import ./rules/margins { Outlook, most_pressing, out_of_date_since }
 import ./rules/news { News, Prospect, nights_told, tight_margin }
 import ./rules/nights { Night }
 import ./rules/trends { Creep, Series, Shift, Spell, Trend, fewest_for_trend }
-import ./rules/verdicts { Pace, Verdict, fewest_peers }
-import ./words { date_text, exact_text, length_text, margin_text, month_text, signed_text }
+import ./rules/verdicts { Likeness, Pace, Verdict, fewest_peers }
+import ./words { date_text, exact_text, length_text, margin_text, month_text, signed_text, weekday_text }
 
 pub fn outcome_text(night: Night) -> Text {
   if night.is_finished() { return margin_text(night.margin()) }
@@ -36,9 +36,21 @@ fn unfinished_text(night: Night) -> Text {
   "{reasons.join(", and ")}, so this night isn't compared with others."
 }
 
-pub fn verdict_text(night: Night, judged: Verdict?) -> Text {
+// The rarer kinds are named, since most nights on their weekday aren't among the peers.
+fn peers_text(night: Night, likeness: Likeness) -> Text {
+  if likeness == :same_kind { return night.kind.plural }
+  weekday = weekday_text(night.date)
+  match night.kind {
+    :ordinary | :after_weekend => "{weekday}s"
+    :after_holiday => "{weekday}s after a holiday"
+    :month_end => "{weekday} month ends"
+    :closed => "closed {weekday}s"
+  }
+}
+
+pub fn verdict_text(night: Night, judged: Verdict?, likeness: Likeness) -> Text {
   verdict = judged else return unfinished_text(night)
-  (count, peers) = (verdict.peers.size, night.kind.plural)
+  (count, peers) = (verdict.peers.size, peers_text(night, likeness))
   comparison = verdict.comparison
     else return "It takes {fewest_peers} earlier {peers} to judge this one, and it has {count}."
   difference = length_text(night.seconds() - comparison.usual)

@@ -6,10 +6,12 @@ import ./drawing/rows { Lens, Order, lay_out, lens_height }
 import ./rules/chains { Schedule }
 import ./rules/routines { routines_of, schedule_for }
 import ./rules/source { Source }
+import ./rules/verdicts { Likeness }
 import ./rules/year { Job, Year }
 import ./sample { sample_source }
 
 pub var order = Order.by_date
+pub var likeness = Likeness.same_kind
 var open_date: Date? = none
 var charted_name: Text? = none
 var is_lined_up = false
@@ -56,6 +58,7 @@ pub live layout = lay_out(@shown.nights.map(night => night.kind), @order, @lens)
 pub fn tone(job: Str) -> Tone { @usual_tones.get(job) else :cool_1 }
 pub fn chart(job: Str) { (@charted_name, @is_lined_up) = (some(job), false) }
 pub fn set_order(chosen: Order) { @order = chosen }
+pub fn set_likeness(chosen: Likeness) { @likeness = chosen }
 
 pub fn show_sample(is_wanted: Bool) {
   @prefers_sample.set(is_wanted)

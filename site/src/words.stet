@@ -33,6 +33,7 @@ pub fn margin_text(seconds: Int) -> Text {
 
 pub fn date_text(date: Date) -> Text { zone.format("%-d %b %Y", date.start_of_day()) }
 pub fn night_text(date: Date) -> Text { zone.format("%a %-d %b %Y", date.start_of_day()) }
+pub fn weekday_text(date: Date) -> Text { zone.format("%A", date.start_of_day()) }
 pub fn month_text(date: Date) -> Text { zone.format("%B %Y", date.start_of_day()) }
 pub fn short_month_text(date: Date) -> Text { zone.format("%b", date.start_of_day()) }
 

@@ -17,7 +17,9 @@ pub view Method() {
       </Rule>
       <Rule title="Like is compared with like">
         "A night is held against up to {most_peers} earlier nights of its own kind, so a month end only "
-        "meets month ends. With fewer than {fewest_peers} there's no verdict, and a trend takes {fewest_for_trend}."
+        "meets month ends. With fewer than {fewest_peers} there's no verdict, and a trend takes {fewest_for_trend}. "
+        "Tick “Same weekday” to hold the open night and its jobs against just the nights of that kind "
+        "that fell on its weekday."
       </Rule>
       <Rule title="A shift has to last">
         "It has to stand out from the noise, and hold on four in five of the nights since. A step "

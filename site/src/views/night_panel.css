@@ -13,6 +13,14 @@ hgroup { margin-right: auto }
 .figures dt { color: var(--muted-foreground); font-size: 0.8rem }
 .figures dd { margin: 0; font-size: 1.05rem; font-weight: 600; font-variant-numeric: tabular-nums }
 
+.weekday {
+  display: flex;
+  flex-wrap: wrap;
+  align-items: baseline;
+  gap: 0 0.75rem;
+  margin-bottom: -0.4rem;
+}
+
 .verdict { margin: 0 }
 
 .clock-change {

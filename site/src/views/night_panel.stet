@@ -2,6 +2,7 @@
 import fields
 import icons { Icon }
 import extra/data_table
+import ../rules/calendar { Kind }
 import ../rules/chains { Schedule }
 import ../rules/nights { JobNight, Night }
 import ../rules/verdicts { Pace, Verdict }
@@ -10,7 +11,7 @@ import ../state
 import ../words { length_text, margin_text, night_text }
 
 pub view NightPanel(night: Night) {
-  live verdict = state.shown.verdict(night)
+  live verdict = state.shown.verdict(night, likeness: state.likeness)
   bank_zone = state.shown.hours.zone
 
   <section class="panel night-panel" aria-label="The open night">
@@ -45,8 +46,9 @@ pub view NightPanel(night: Night) {
     if clock_change_text(night, state.shown.hours) is some(note) {
       <p class="clock-change">{note}</p>
     }
+    <WeekdayBox kind={night.kind}/>
     <p class="verdict">
-      <PaceBadge pace={@verdict?.comparison?.pace}/>" {verdict_text(night, @verdict)}"
+      <PaceBadge pace={@verdict?.comparison?.pace}/>" {verdict_text(night, @verdict, state.likeness)}"
     </p>
     if @verdict is some(judged) and judged.comparison is not none {
       <Peers night={night} verdict={judged}/>
@@ -79,6 +81,23 @@ view Controls() {
   <button class="ghost icon" aria-label="Close this night" on.click={state.close()}>
     <Icon name={icons.x}/>
   </button>
+}
+
+// This goes above the verdict, so that it stays put when the sentence changes length.
+view WeekdayBox(kind: Kind) {
+  live is_ticked = state.likeness == :same_kind_and_weekday
+
+  <div class="weekday">
+    <label>
+      <input
+        type="checkbox"
+        checked={@is_ticked}
+        on.change={state.set_likeness(if checked { :same_kind_and_weekday } else { :same_kind })}
+      />
+      "Same weekday"
+    </label>
+    if @is_ticked { <small class="muted">"Only {kind.plural} count."</small> }
+  </div>
 }
 
 view PaceBadge(pace: Pace?) {
@@ -132,7 +151,7 @@ data JobRow { name: Text, took: Int?, usual: Int?, pace: Pace? }
 JobRow is fields.Fields
 
 fn row_for(night: Night, job: JobNight) -> JobRow {
-  comparison = state.shown.job_verdict(night, job.name)?.comparison
+  comparison = state.shown.job_verdict(night, job.name, likeness: state.likeness)?.comparison
   JobRow { name: job.name, took: job.seconds(), usual: comparison?.usual, pace: comparison?.pace }
 }
 
