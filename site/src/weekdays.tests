@@ -1,6 +1,6 @@
 import test_tabs { BrowserTab, css, open_tab }
 import time { Date }
-import ./helpers { between, open_with, table_rows }
+import ./helpers { between, month_end_dates, open_with, table_rows }
 import ./rules/helpers as dates { on }
 import ./words { night_text }
 
@@ -186,4 +186,43 @@ test "in the sample, the box changes the open night's verdicts and nothing else"
   expect tab.has_text(css(".verdict"), "the 6 Wednesdays before it, which is 6 h 14 min.")
   tab.click("Close this night")
   expect tab.texts(css(".findings")) == findings and findings.size == 1
+}
+
+// Five of 2026's month ends are Fridays, the last on 30 October, and A takes 4 h on a month end.
+// Fridays 14 August and 9 October follow holidays, and the batch runs on those holidays too.
+fn open_mixed_fridays() -> BrowserTab {
+  heavy = month_end_dates()
+  open_weekdays(
+    "2026-01-01",
+    "2026-11-06",
+    date => weekly_batch(date, a_minutes: if heavy.has(date) { some(240) } else { none }),
+    holidays: "2026-08-13 Summer\n2026-10-08 Autumn",
+  )
+}
+
+test "a month end is never judged against ordinary nights on its weekday" {
+  tab = open_mixed_fridays()
+  go_to(tab, "2026-10-30")
+  expect verdict(tab)
+    == "Usual It was within 18 min of the median of the 9 month ends before it, which is 6 h."
+  tab.click("Same weekday")
+  expect verdict(tab)
+    == "No verdict It takes 5 earlier Friday month ends to judge this one, and it has 4."
+  expect jobs(tab) == ["A | 4 h | – | No verdict", "B | 2 h | – | No verdict"]
+  expect tab.texts(css(".weekday small")) == ["Only month ends count."]
+}
+
+test "an ordinary Friday only meets ordinary Fridays, and the other kinds are named" {
+  tab = open_mixed_fridays()
+  go_to(tab, "2026-11-06")
+  tab.click("Same weekday")
+  expect dots(tab) == 20
+  expect tab.attribute(css(".peers i:first-of-type"), "data-tip") == "Fri 15 May 2026: 3 h 30 min"
+  expect tab.attribute(css(".peers i:last-of-type"), "data-tip") == "Fri 23 Oct 2026: 3 h 30 min"
+  go_to(tab, "2026-10-09")
+  expect verdict(tab)
+    == "No verdict It takes 5 earlier Fridays after a holiday to judge this one, and it has 1."
+  tab.click("Night above")
+  expect verdict(tab)
+    == "No verdict It takes 5 earlier closed Thursdays to judge this one, and it has 1."
 }
