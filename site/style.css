@@ -164,6 +164,12 @@ html, body { background: var(--sky) }
   }
 }
 
+/* A narrow table of jobs has no room for retries. A column's class wouldn't reach its heading. */
+@media (max-width: 48rem) {
+  .jobs :is(th, td):nth-child(5) { display: none }
+  .jobs .row-link { overflow-wrap: anywhere }
+}
+
 @media (max-width: 36rem) {
   .panel { padding-inline: 0.6rem }
   .masthead .end { margin-left: 0 }

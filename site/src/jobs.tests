@@ -92,3 +92,29 @@ test "a level that's fitted below zero is held to the shortest night" {
   tab = open_with(wednesdays("Ledger", 20, week => minutes[week]))
   expect table_rows(tab, ".jobs") == ["Ledger | Slower | 10 min | 40 min | 0"]
 }
+
+// Returns the headings that show, once it's sure that each is whole and has its column under it.
+fn whole_headings(tab: BrowserTab) -> Int {
+  headings = tab.bounding_boxes(css(".jobs th"))
+  cells = tab.bounding_boxes(css(".jobs tbody tr:first-child > *"))
+  expect headings.map(box => (box.x, box.width)) == cells.map(box => (box.x, box.width))
+  expect not tab.overflows_horizontally(css(".jobs .compact"))
+  headings.size
+}
+
+test "on a phone, the heading for retries goes with its column" {
+  tab = test_tabs.open_tab("/")
+  for (width, headings) in [(390, 4), (768, 4), (769, 5), (1280, 5)] {
+    tab.resize(width, 800)
+    expect whole_headings(tab) == headings
+  }
+}
+
+test "on a phone, a long name doesn't push a heading out of sight" {
+  tab = open_with(
+    wednesdays("GL_POSTING_EXTRACT_OVERNIGHT_EMEA", 20, _ => 645)
+      + "Fees,2026-01-30 18:10,2026-01-30 18:20"
+  )
+  tab.resize(390, 800)
+  expect whole_headings(tab) == 4
+}

@@ -62,7 +62,7 @@ view JobTable(has_search: Bool) {
     data_table.column("finding", "Finding"),
     data_table.column("first", "At first", numeric: true),
     data_table.column("latest", "Now", numeric: true),
-    data_table.column("retries", "Retries", numeric: true, cell_class: "wide-only"),
+    data_table.column("retries", "Retries", numeric: true),
   ]
   live table = data_table.table(@rows, row => row.name, @columns)
 
