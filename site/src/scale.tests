@@ -28,6 +28,9 @@ test "a hundred jobs a night for a year" {
   expect tab.has_text(css(".findings"), "first seen on 1\u{a0}Jul\u{a0}2026")
   tab.press_in("Night to magnify", "end")
   expect tab.count(css(".lane")) == 100
+  tab.click("Same weekday")
+  tab.click("Night above")
+  expect tab.has_text(css(".verdict"), "the 20 Wednesdays before it")
   tab.click("Edit your nights")
   expect tab.texts(css("dialog footer p")) == ["36,500 runs read."]
 }
