@@ -7,7 +7,9 @@ import ./rules/news { News, Prospect, nights_told, tight_margin }
 import ./rules/nights { Night }
 import ./rules/trends { Creep, Series, Shift, Spell, Trend, fewest_for_trend }
 import ./rules/verdicts { Likeness, Pace, Verdict, fewest_peers }
-import ./words { date_text, exact_text, length_text, margin_text, month_text, signed_text, weekday_text }
+import ./words {
+  date_text, exact_text, length_text, margin_text, month_text, signed_text, weekday_text,
+}
 
 pub fn outcome_text(night: Night) -> Text {
   if night.is_finished() { return margin_text(night.margin()) }

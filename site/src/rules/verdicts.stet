@@ -35,11 +35,16 @@ pub fn peers_of(night: Measure, history: [Measure], likeness: Likeness) -> List<
   // A month end is only compared with month ends, and no night with itself or a later one.
   claim every peer in result { peer.kind == night.kind and peer.date < night.date }
 
-  var earlier = history.filter(other => other.kind == night.kind and other.date < night.date)
-  if likeness == :same_kind_and_weekday {
-    earlier.retain(other => other.date.weekday() == night.date.weekday())
+  // Judged by its weekday, a night only meets those that are a whole number of weeks away.
+  claim if likeness == :same_kind_and_weekday {
+    every peer in result { (night.date.day_number() - peer.date.day_number()) % 7 == 0 }
   }
 
+  earlier = history.filter(
+    other => other.kind == night.kind
+      and other.date < night.date
+      and (likeness == :same_kind or other.date.weekday() == night.date.weekday())
+  )
   earlier.last_items(most_peers).list()
 }
 
@@ -90,7 +95,7 @@ pub data Verdict { peers: List<Measure>, comparison: Comparison? }
 
 pub fn judge(night: Measure, history: [Measure], likeness: Likeness = :same_kind) -> Verdict {
   claim (result.comparison is none) == (earlier_alike(night, history, likeness).size < 5)
-  claim every peer in result.peers { peer.kind == night.kind }
+  claim every peer in result.peers { peer.kind == night.kind and history.has(peer) }
   claim result.peers == peers_of(night, history, likeness)
   claim result.comparison == compare(night.seconds, result.peers.map(peer => peer.seconds))
 

@@ -48,7 +48,8 @@ pub view NightPanel(night: Night) {
     }
     <WeekdayBox kind={night.kind}/>
     <p class="verdict">
-      <PaceBadge pace={@verdict?.comparison?.pace}/>" {verdict_text(night, @verdict, state.likeness)}"
+      <PaceBadge pace={@verdict?.comparison?.pace}/>
+      " {verdict_text(night, @verdict, state.likeness)}"
     </p>
     if @verdict is some(judged) and judged.comparison is not none {
       <Peers night={night} verdict={judged}/>
