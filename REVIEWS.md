@@ -118,3 +118,94 @@ These follow README.md, or it leaves them open, but each could mislead. All were
 - **One daytime run makes a night late.** A report at 09:00 made the night before 2 h 10 min late.
 - **A win can be imaginary.** B starts at midnight by the clock, and A has grown to end at 23:50.
   Cutting A's 50 min is said to win all 50. The page does say to check this against the scheduler.
+
+## 9 January 2027, second review, at d6acc06
+
+**Tried,** on the built page in Chromium, where the first review didn't look:
+
+- Creep that starts late, is mended, ends in a jump or is reset each quarter. Also gaps in an export,
+  heavy quarter ends, and several years in one paste.
+- Steady jobs with noise, for false alarms. There were none in 40 jobs that varied by 2% or 10%, one
+  in 20 at 30%, and two in 20 where slow nights came in runs.
+- Two tabs, replacing saved nights, typing the hours and zone, Escape after the focus is lost, touch,
+  and sorting a table while moving between nights.
+- Byte order marks, 24:00, odd offsets, a half-hour clock change, and names such as `__proto__`.
+- 300 noisy jobs for a year, ten years of 20 jobs, one job run 280 times a night, and 20,000
+  failures of one job. Each stacked in 6 s or less. Nothing panicked.
+
+Inputs are as in the first review: one run at 22:00 UTC on each weekday from 1 January to
+18 December 2026, unless it says otherwise. None of these has a weekly pattern.
+
+### Bugs, worst first
+
+**7. A job that has grown every night for two weeks is taken for one shift, so the headline misses
+that the batch is about to be late.**
+
+- Input: A takes 7 h, and 3 min more for each day since 4 December.
+- Right: Creeping by about 1 h 30 min a month, with no shift, and out of margin in mid-January. Each
+  of the last eight ordinary nights is longer than the one before, and they've gained 42 min.
+  README.md says that a part of creep takes six nights and the smallest change.
+- Seen: "On ordinary nights, the margin stands at 1 h 27 min. The trend has gone from 2 h to
+  1 h 27 min, and isn't creeping down now." The outlook is Holding. A has "Shifted for good from 7 h
+  to 7 h 35 min, first seen on 10 Dec 2026", a night that took 3 min more than the one before.
+- At 5 min a day, the batch is late on 29 December. The headline says June 2027, at 12 min a month
+  in place of 2 h 32 min. It does say December 2026 if the nights before November are left out. With
+  2 min of noise, 8 years in 20 said "isn't creeping down now", and none gave a date before February.
+- A longer history hides older creep too. A takes 6 h, and 1 min more for each day since 1 October,
+  so it runs out at the end of March 2027. The headline says so, but with the same steady nights
+  back to 2022, it says December 2027, at 11 min a month.
+
+**8. Creep that ended in a jump is still going on, however level the nights since.**
+
+- Input: A takes 1 h, and 1 min more for each day since 1 January. It's mended on 3 December, and
+  takes exactly 1 h from then on.
+- Right: on ordinary nights, it crept until December and is now 1 h, with the margin Holding. Ten of
+  them have taken 1 h, so this is no recent step. The page says just that of a mend on 1 December.
+- Seen: it dates the shift to 1 h, and then says "Creeping up by 30 min a month since January 2026."
+  "Now" is 1 h 7 min, and the ordinary margin is losing 30 min a month and "Runs out in April 2028".
+  It was the same for each mend from 3 to 11 December.
+- It happens after a jump up too. A takes 2 h and grows in the same way, and then takes exactly 8 h
+  from 2 November. Six nights after a weekend have had just 1 h to spare, but the headline is "At
+  this pace, nights after a weekend run out of margin in February 2027."
+
+**9. Steady creep gets a dated shift that never happened, if the export lacks a month.**
+
+- Input: A takes 1 h, and 1 min more for each day since 1 January. July's lines are missing.
+- Right: creep alone, as when three weeks are missing. Every night is on one straight line.
+- Seen: beside the creep, "Shifted for good from 3 h 48 min to 4 h 44 min, first seen on 4 Aug
+  2026." That sends an operator looking for a change that wasn't made. Without July and August, and
+  with 2% of noise, 20 jobs in 20 got such a shift.
+- Weekly nights need no gap. A takes 6 h, and 1 min more for each day since 1 October. Nights after
+  a weekend have "Shifted for good from 6 h to 6 h 46 min, first seen on 26 Oct 2026". That night
+  took 6 h 25 min, which is 7 min more than the Monday before, like each Monday after it.
+
+### For the owner to decide
+
+These follow README.md, or it leaves them open, but each could mislead. All were seen.
+
+- **A job that runs both first and last hides every win.** Backup takes 10 min before Ledger and
+  10 min after it, and Ledger has grown by 5 h 51 min. The chain is Backup alone, with "6 h 50 min
+  of waiting", and mending Ledger would win "Nothing". README.md's warnings about wins don't name
+  this.
+- **Opening a file replaces the saved year, with no warning or Undo.** In "Edit your nights", open a
+  file of one new night and stack it, and that night is all that's left. Before it's stacked,
+  neither Ctrl+Z nor Close brings the old lines back to the editor.
+- **An editor left open in a second tab overwrites newer nights.** One tab saved nights to December.
+  The other then stacked its older draft with a holiday added, and both ended in February.
+- **Quarter ends that are all late never reach the headline.** Month ends take 2 h, but quarter ends
+  are 20 min late in March, and an hour later each quarter. The headline is "On month ends, the
+  margin stands at 7 h. It shows no lasting change." The job is Steady.
+- **A mended job stays Creeping for weeks, by its rarer nights.** Mend the A of bug 8 on 3 November.
+  It's Creeping, with a "Now" of 6 h 2 min, and month ends run out in May 2027. Every night since,
+  including a month end, took 1 h.
+- **A jump after a fall can be Steady.** Twelve month ends fall from 6 h 40 min by 20 min a month,
+  and the last three take 8 h 20 min. It's "No lasting change. It takes about 5 h 50 min." The
+  margin "stands at 3 h 10 min", above a line that says the last three had at most 40 min.
+- **Two exports that overlap can count a run twice.** One has `22:00` to `23:00`, and the other
+  `22:00:12` to `23:00:40`. The job took 2 h, in a night of 1 h 1 min, with no warning.
+- **A failure with a message of two lines is left out,** and its night counts as finished. The page
+  only says that lines were left out. Under `state,result`, a run that's `completed,timeout` is a
+  success, with no warning at all.
+- **Times in whole minutes can make a short, steady job Slower.** It happened to 2 in 20 jobs of 1
+  to 10 min. One had "Shifted for good from 9 min to 10 min".
+- **Only the first bad calendar line is explained.** With three, the other two are only counted.
