@@ -1,5 +1,6 @@
 // What the headline says when the latest nights were late, or much tighter than their trend.
 import test_tabs { BrowserTab, css }
+import time { Date }
 import ./helpers { attempt, open_until, open_with, table_rows }
 import ./rules/helpers as dates { on }
 import ./rules/news { news_of }
@@ -52,6 +53,68 @@ test "late nights count even if a small job failed in them" {
   expect headline(tab)[0] == "The last 96 ordinary nights were late."
   expect headline(tab)[1]
     .starts_with("The trend is out of date for ordinary nights (last finished ")
+}
+
+// The job takes 1 h, or else runs 20 minutes past opening time.
+fn open_late_on(last: Str, is_late: fn(Date) -> Bool) -> BrowserTab {
+  open_until(last, date => attempt("A", date, 22, if is_late(date) { 560 } else { 60 }))
+}
+
+fn is_friday_from_july(date: Date) -> Bool { date.weekday() == 5 and date.month >= 7 }
+
+test "late Fridays take the headline, and move no trend or finding" {
+  tab = open_late_on("2026-12-18", is_friday_from_july)
+
+  // Two more were month ends.
+  expect headline(tab) == ["The last 23 ordinary Fridays were late."]
+  expect tab.texts(css(".headline dd")) == ["252", "25", "0", "0"]
+  expect table_rows(tab, ".margins")[0] == "Ordinary | 193 | 8 h | 8 h | – | −20 min | Holding"
+  expect table_rows(tab, ".jobs") == ["A | Steady | 1 h | 1 h | 0"]
+  expect headline(open_late_on("2026-12-17", is_friday_from_july))
+    == ["The last 22 ordinary Fridays were late."]
+}
+
+test "a kind's own late nights outrank them" {
+  tab = open_late_on("2026-12-18", date => is_friday_from_july(date) or date >= on("2026-12-16"))
+  expect headline(tab)[0] == "The last 3 ordinary nights were late."
+}
+
+test "it takes three, and the weekday that was late last wins" {
+  (days, title) = each(
+    ("4 11 18", "The last 3 ordinary Fridays were late."),
+    ("3 4 10 11 17 18", "The last 3 ordinary Fridays were late."),
+    ("3 10 17", "The last 3 ordinary Thursdays were late."),
+    ("11 18", "On ordinary nights, the margin stands at 8 h."),
+  )
+  tab = open_late_on("2026-12-18", date => date.month == 12 and " {days} ".contains(" {date.day} "))
+  expect headline(tab)[0] == title
+}
+
+// The last Friday is 23 October, which is 45 days before 7 December.
+test "late Fridays are ignored once none has run for over 45 days" {
+  (last, title) = each(
+    ("2026-12-07", "The last 16 ordinary Fridays were late."),
+    ("2026-12-08", "On ordinary nights, the margin stands at 8 h."),
+  )
+  tab = open_until(last, date => if not is_friday_from_july(date) {
+    attempt("A", date, 22, 60)
+  } else if date <= on("2026-10-23") {
+    attempt("A", date, 22, 560)
+  } else {
+    ""
+  })
+
+  expect headline(tab)[0] == title
+}
+
+test "a margin that's running out is still told under late Fridays" {
+  tab = open_until("2026-12-18", date => {
+    is_late = date.weekday() == 5 and date >= on("2026-12-04")
+    attempt("A", date, 22, if is_late { 560 } else { 60 + date.day_of_year() })
+  })
+
+  expect headline(tab)[0] == "The last 3 ordinary Fridays were late."
+  expect headline(tab)[1].starts_with("At this pace, ") and headline(tab)[1].contains("April 2027.")
 }
 
 // Each of these ends a night that usually has 50 minutes to spare.
