@@ -33,6 +33,18 @@ spec fn end_late(nights: [Night], count: Int) -> Bool {
   count <= nights.size and every i in nights.size - count..nights.size { nights[i].is_late() }
 }
 
+spec fn known_on(weekday: Int, nights: [Night]) -> [Night] {
+  known_nights(:ordinary, nights.filter(night => night.date.weekday() == weekday))
+}
+
+// Its last three ordinary nights were late, and the last of those is within 45 days of the latest
+// night.
+spec fn is_late_weekly(weekday: Int, nights: [Night]) -> Bool {
+  known = known_on(weekday, nights)
+  end_late(known, 3)
+    and nights[nights.size - 1].date.day_number() - known[known.size - 1].date.day_number() <= 45
+}
+
 // The last `nights` of this kind were late, and the latest of them is `last`.
 pub data LateRun { kind: Kind, nights: Int, last: Date }
 
@@ -84,6 +96,11 @@ pub fn news_of(margins: [Series], nights: [Night]) -> News {
   // Nobody is told where a margin stands while any kind's last three nights were late.
   claim if result is :ahead(:stands(_, _)) | :late(_, some(:stands(_, _))) {
     every kind: Kind { not end_late(known_nights(kind, nights), 3) }
+  }
+
+  // Nor while the batch is late week after week.
+  claim if result is :ahead(:stands(_, _)) | :late(_, some(:stands(_, _))) {
+    every weekday in 1..=7 { not is_late_weekly(weekday, nights) }
   }
 
   // Any other prospect is still told.
