@@ -101,6 +101,8 @@ fn prospect_text(prospect: Prospect) -> Text {
 
 pub fn headline(news: News) -> Text {
   match news {
+    :late(run, _) if run.is_weekly =>
+      "The last {run.nights} ordinary {weekday_text(run.last)}s were late."
     :late(run, _) => "The last {run.nights} {run.kind.plural} were late."
     :ahead(prospect) => prospect_text(prospect)
   }

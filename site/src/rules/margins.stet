@@ -7,7 +7,7 @@ import ./trends { Creep, Series, Trend }
 const horizon_days = 730
 
 // Month ends are at most five weeks apart, and three nights are enough to move a trend.
-const longest_silence_days = 45
+pub const longest_silence_days = 45
 const fewest_unfinished = 3
 
 pub type Outlook = too_few | holding | shrinking | runs_out(Date) | gone

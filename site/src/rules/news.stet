@@ -2,7 +2,7 @@
 // didn't finish, so the latest nights also speak for themselves.
 import time { Date }
 import ./calendar { Kind }
-import ./margins { most_pressing, outlook_of }
+import ./margins { longest_silence_days, most_pressing, outlook_of }
 import ./nights { Night }
 import ./trends { Series }
 import ./verdicts { Measure }
@@ -45,13 +45,15 @@ spec fn is_late_weekly(weekday: Int, nights: [Night]) -> Bool {
     and nights[nights.size - 1].date.day_number() - known[known.size - 1].date.day_number() <= 45
 }
 
-// The last `nights` of this kind were late, and the latest of them is `last`.
-pub data LateRun { kind: Kind, nights: Int, last: Date }
+// The last `nights` of this kind were late, and the latest of them is `last`. If it `is_weekly`,
+// only the nights on that one's weekday are counted.
+pub data LateRun { kind: Kind, nights: Int, last: Date, is_weekly: Bool = false }
 
 // It has three nights or more, and the one before it wasn't late.
 spec fn LateRun.is_true_of(self, nights: [Night]) -> Bool {
-  known = known_nights(@kind, nights)
+  known = if @is_weekly { known_on(@last.weekday(), nights) } else { known_nights(@kind, nights) }
   @nights >= 3
+    and (@kind == :ordinary or not @is_weekly)
     and end_late(known, @nights)
     and not end_late(known, @nights + 1)
     and known.last()?.date == @last
@@ -59,12 +61,26 @@ spec fn LateRun.is_true_of(self, nights: [Night]) -> Bool {
 
 fn late_run(kind: Kind, nights: [Night]) -> LateRun? {
   claim (result is not none) == end_late(known_nights(kind, nights), 3)
-  claim if result is some(run) { run.kind == kind and run.is_true_of(nights) }
+  claim if result is some(run) { run.kind == kind and not run.is_weekly and run.is_true_of(nights) }
 
   known = known_margins(kind, nights)
   count = known.size - 1 - (known.find_last_where(margin => margin.seconds >= 0) else -1)
   if count < nights_told { return none }
   LateRun { kind, nights: count, last: known[known.size - 1].date }
+}
+
+fn weekly_late_run(weekday: Int, nights: [Night]) -> LateRun? {
+  claim (result is not none) == is_late_weekly(weekday, nights)
+  claim if result is some(run) {
+    run.is_weekly and run.last.weekday() == weekday and run.is_true_of(nights)
+  }
+
+  run = try late_run(:ordinary, nights.filter(night => night.date.weekday() == weekday))
+  if time.days_between(run.last, nights[nights.size - 1].date) > longest_silence_days {
+    return none
+  }
+
+  LateRun { ..run, is_weekly: true }
 }
 
 // What the trend of the most pressing margin says.
@@ -85,11 +101,21 @@ pub type News = late(LateRun, Prospect?) | ahead(Prospect)
 
 // `nights` is the whole year, by date.
 pub fn news_of(margins: [Series], nights: [Night]) -> News {
-  claim (result is :late(_, _)) == any kind: Kind { end_late(known_nights(kind, nights), 3) }
+  spec has_late_kind = any kind: Kind { end_late(known_nights(kind, nights), 3) }
+  claim (result is :late(_, _))
+    == (has_late_kind or any weekday in 1..=7 { is_late_weekly(weekday, nights) })
+
   claim if result is :late(run, _) {
     run.is_true_of(nights) and every kind: Kind {
       known = known_nights(kind, nights)
-      if end_late(known, 3) { known[known.size - 1].date <= run.last }
+      if end_late(known, 3) { not run.is_weekly and known[known.size - 1].date <= run.last }
+    }
+  }
+
+  claim if result is :late(run, _) and run.is_weekly {
+    is_late_weekly(run.last.weekday(), nights) and every weekday in 1..=7 {
+      known = known_on(weekday, nights)
+      if is_late_weekly(weekday, nights) { known[known.size - 1].date <= run.last }
     }
   }
 
@@ -110,7 +136,9 @@ pub fn news_of(margins: [Series], nights: [Night]) -> News {
   }
 
   prospect = prospect_of(margins)
-  runs = Kind.all.filter_map(kind => late_run(kind, nights))
+  of_kinds = Kind.all.filter_map(kind => late_run(kind, nights))
+  of_weekdays = [1, 2, 3, 4, 5, 6, 7].filter_map(weekday => weekly_late_run(weekday, nights))
+  runs = if of_kinds.is_empty() { of_weekdays } else { of_kinds }
   latest = runs.max_by(run => run.last) else return :ahead(prospect)
   :late(latest, if prospect is :stands(_, _) { none } else { some(prospect) })
 }
