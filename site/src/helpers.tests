@@ -89,6 +89,23 @@ pub fn open_until(last: Str, batch: fn(Date) -> Text) -> BrowserTab {
   open_with(dates.map(date => batch(date)).join(""), bank_zone: "UTC")
 }
 
+// Opens the page on one job, A, which starts at 22:00 UTC on each of these weekdays.
+pub fn open_timed(
+  seconds: fn(Date) -> Int,
+  first: Str = "2026-01-01",
+  last: Str = "2026-12-18",
+) -> BrowserTab {
+  lines = on(first).through(on(last)).filter(date => date.weekday() <= 5).map(date => {
+    start = date.start_of_day() + 22h
+    "A,{start},{start + 1s * seconds(date)}\n"
+  })
+
+  open_with(lines.join(""), bank_zone: "UTC")
+}
+
+// This is 0 up to that date.
+pub fn days_since(text: Str, date: Date) -> Int { max(0, time.days_between(on(text), date)) }
+
 // Returns the line of one attempt. Its two ends are in minutes from 22:00 UTC on `date`.
 pub fn between(job: Str, date: Date, from: Int, to: Int, status: Str = "ok") -> Text {
   evening = date.start_of_day() + 22h
