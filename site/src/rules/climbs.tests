@@ -1,0 +1,98 @@
+// Draws jobs and margins that hold a level, and then climb or fall to the latest night.
+import ./helpers { day }
+import ./trends { Series, Trend, series_of }
+import ./verdicts { Measure }
+
+// Ordinary nights come four in a row, and the other kinds a week or a month apart.
+type Rhythm = nightly | four_a_week | weekly | monthly
+
+fn Rhythm.day_of(self, night: Int) -> Int {
+  match self {
+    :nightly => night
+    :four_a_week => 7 * (night / 4) + night % 4
+    :weekly => 7 * night
+    :monthly => 30 * night
+  }
+}
+
+fn Rhythm.series(self, values: [Int]) -> Series {
+  series_of(:ordinary, List.filled_by(values.size, i => Measure {
+    date: day(@day_of(i)),
+    kind: :ordinary,
+    seconds: values[i],
+  }))
+}
+
+fn Rhythm.trend(self, values: [Int]) -> Trend {
+  @series(values).trend else panic("there are enough nights")
+}
+
+// A margin's level can be below zero.
+type Level = Int where -3600 <= it <= 30_000
+type Held = Int where 1 <= it <= 400
+type Climbing = Int where 5 <= it <= 60
+type Extra = Int where 0 <= it <= 600
+
+// It starts up to `delay` days after the level's last night, and gains `extra` seconds a day more
+// than it needs to make the smallest change.
+data Ascent { rhythm: Rhythm, nights: Climbing, delay: u8, extra: Extra, is_up: Bool }
+
+fn smallest_change(level: Int) -> Int { max(60, min(level.abs() / 10, 600)) }
+
+// Returns the nights with the climb added, and its pace in seconds a day.
+fn Ascent.after(self, earlier: [Int]) -> (List<Int>, Int) {
+  (level, eve) = (earlier[earlier.size - 1], @rhythm.day_of(earlier.size - 1))
+  knee = eve + Int(@delay) % (@rhythm.day_of(earlier.size) - eve)
+  days = List.filled_by(@nights, i => @rhythm.day_of(earlier.size + i) - knee)
+  speed = smallest_change(level).ceil_div(days[@nights - 1]) + @extra
+  pace = if @is_up { speed } else { -speed }
+  (earlier.list() + days.map(since => level + pace * since), pace)
+}
+
+fn expect_creep(earlier: [Int], ascent: Ascent, shifts: [Int]) {
+  (values, pace) = ascent.after(earlier)
+  found = ascent.rhythm.trend(values)
+  expect found.shifts.map(shift => shift.date) == shifts.map(at => day(ascent.rhythm.day_of(at)))
+  expect found.ongoing_rate() is some(rate) and 100 * (rate - pace * 365 / 12).abs() <= rate.abs()
+  expect (found.first_level() - values[0]).abs() <= 1
+  expect (found.last_level() - values[values.size - 1]).abs() <= 1
+}
+
+test "a steady climb from a level is creep at its own pace, with no shift" (
+  level: Level,
+  held: Held,
+  ascent: Ascent,
+) {
+  set_time_limit(120s)
+  if held + ascent.nights >= 10 { expect_creep(List.filled(held, Int(level)), ascent, []) }
+}
+
+type Stage = Int where 5 <= it <= 40
+
+test "a shift before the level keeps its date" (
+  level: Level,
+  before: Stage,
+  extra: Extra,
+  held: Stage,
+  ascent: Ascent,
+) {
+  set_time_limit(120s)
+
+  // A climb back toward the first level could end a spell.
+  jump = (smallest_change(level) + extra) * if ascent.is_up { 1 } else { -1 }
+  expect_creep(List.filled(before, Int(level)) + List.filled(held, level + jump), ascent, [before])
+}
+
+test "and a spell before it leaves nothing behind" (
+  level: Level,
+  before: Stage,
+  away: Stage,
+  held: Stage,
+  ascent: Ascent,
+) {
+  set_time_limit(120s)
+
+  // A climb that takes up much of the history counts as noise in the search for spells.
+  spell = List.filled(before + 3 * ascent.nights, Int(level)) + List.filled(away - 4, level + 7200)
+  expect_creep(spell + List.filled(held, Int(level)), ascent, [])
+}
