@@ -1,5 +1,5 @@
 // Draws jobs and margins that hold a level, and then climb or fall to the latest night.
-import ./helpers { day }
+import ./helpers { day, noisy }
 import ./trends { Series, Trend, series_of }
 import ./verdicts { Measure }
 
@@ -95,4 +95,53 @@ test "and a spell before it leaves nothing behind" (
   // A climb that takes up much of the history counts as noise in the search for spells.
   spell = List.filled(before + 3 * ascent.nights, Int(level)) + List.filled(away - 4, level + 7200)
   expect_creep(spell + List.filled(held, Int(level)), ascent, [])
+}
+
+// A year of nights at 7 h ends with eight that gain 3 min a day.
+fn fortnight() -> List<Int> {
+  List.filled(192, 25_200) + [4, 5, 6, 7, 11, 12, 13, 14].map(days => 25_200 + 180 * days)
+}
+
+fn has_its_pace(values: [Int]) -> Bool {
+  found = Rhythm.four_a_week.trend(values)
+  found.shifts.is_empty() and found.ongoing_rate() is some(rate) and 4 * (rate - 5475).abs() <= 5475
+}
+
+test "one freak night on the way doesn't hide a climb" {
+  var values = fortnight()
+  values[each(188..199)] += each(-3600, 3600)
+  expect has_its_pace(values)
+}
+
+test "nor does a little noise, as a rule" {
+  expect List.filled_by(50, seed => noisy(fortnight(), 1, seed)).count(has_its_pace) >= 40
+}
+
+test "it may grow only on the nights that it runs" {
+  values = List.filled(192, 25_200) + [2, 3, 4, 5, 7, 8, 9, 10].map(runs => 25_200 + 252 * runs)
+  expect has_its_pace(values)
+}
+
+test "or be given in whole minutes" {
+  rising = List.filled_by(40, i => 20 * (Rhythm.four_a_week.day_of(i) + 4))
+  found = Rhythm.four_a_week.trend(
+    List.filled(800, 3600) + rising.map(gain => 3600 + (gain + 30) / 60 * 60)
+  )
+  expect found.shifts.is_empty() and found.ongoing_rate() is some(rate) and 590 < rate < 630
+}
+
+test "two steps are no climb, however close they come" {
+  (rhythm, first, second) = (each(Rhythm.all), each(3..=6), each(3..=6))
+  values = List.filled(100, 25_200) + List.filled(first, 26_100) + List.filled(second, 27_000)
+  expect find_climb(List.filled_by(values.size, i => Point {
+    date: day(rhythm.day_of(i)),
+    seconds: values[i],
+  })) is none
+}
+
+test "a fall that's a second short of the smallest change isn't creep" {
+  for (drop, is_creep) in [(599, false), (600, true)] {
+    values = List.filled(100, 25_200) + List.filled_by(10, i => 25_200 - drop * (i + 1) / 10)
+    expect (Rhythm.nightly.trend(values).creep is not none) == is_creep
+  }
 }

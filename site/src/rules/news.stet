@@ -61,7 +61,9 @@ spec fn LateRun.is_true_of(self, nights: [Night]) -> Bool {
 
 fn late_run(kind: Kind, nights: [Night]) -> LateRun? {
   claim (result is not none) == end_late(known_nights(kind, nights), 3)
-  claim if result is some(run) { run.kind == kind and not run.is_weekly and run.is_true_of(nights) }
+  claim if result is some(run) {
+    run.kind == kind and not run.is_weekly and run.is_true_of(nights)
+  }
 
   known = known_margins(kind, nights)
   count = known.size - 1 - (known.find_last_where(margin => margin.seconds >= 0) else -1)

@@ -6,7 +6,7 @@ pub const shortest_ramp = 6
 const ramp_positions = 12
 
 // How many standard errors a rise has to be. It's high because many ramps are tried.
-const least_certainty = 5.0
+pub const least_certainty = 5.0
 
 // A third ramp is slow to search for, so that's only done if a second shows this much promise.
 const least_promise = 3.0

@@ -1,6 +1,7 @@
 // What happened to one duration over the nights of one kind.
 import time { Date }
 import ./calendar { Kind }
+import ./climbs { Climb, find_climb }
 import ./course { Course }
 import ./creep { Fit, fit_creep }
 import ./lasting { is_level_until_a_step, now_after }
@@ -10,7 +11,7 @@ import ./recurring { find_recurring }
 import ./shifts { is_for_good, settled_night, sort_out }
 import ./spells { Point, are_by_date, without_spells }
 import ./stats { are_all, median }
-import ./steps { Step, find_steps, is_a_change, least_change }
+import ./steps { Step, find_steps, is_a_change, least_change, shortest_level }
 import ./verdicts { Measure }
 
 pub const fewest_for_trend = 10
@@ -105,12 +106,20 @@ spec fn Shift.is_for_good_in(self, points: [Point]) -> Bool {
   }
 }
 
-// Steps and creep are sought in the nights before a `recent` step. Its own nights still count
-// toward whether an earlier step has lasted.
-fn estimate(points: [Point], recent: RecentStep?) -> Trend {
+// Returns how many nights come before a recent step or a climb.
+fn nights_before(points: [Point], recent: RecentStep?, climb: Climb?) -> Int {
+  if climb is some(found) { return points.count(point => point.date <= found.from) }
+  points.size - (recent?.nights else 0)
+}
+
+// Steps and creep are sought in the nights before a `recent` step or a `climb`. Its own nights
+// still count toward whether an earlier step has lasted.
+fn estimate(points: [Point], recent: RecentStep?, climb: Climb?) -> Trend {
+  proved require recent is none or climb is none
   spec times = points.map(point => point.seconds)
+  spec searched = times[..nights_before(points, recent, climb)]
   claim if are_by_date(points) {
-    every step in find_steps(times[..times.size - (recent?.nights else 0)]) {
+    every step in find_steps(searched) {
       if is_for_good(step, times) { result.tells_of(step, points) }
     }
   }
@@ -132,27 +141,36 @@ fn estimate(points: [Point], recent: RecentStep?) -> Trend {
       and if step.moved_to is some(now) { result.last_level() == now }
   }
 
-  claim if are_all(times[..times.size - (recent?.nights else 0)], times[0]) { result.creep is none }
+  claim if climb is none and are_all(searched, times[0]) { result.creep is none }
 
   values = points.map(point => point.seconds)
-  end = values.size - (recent?.nights else 0)
+  end = nights_before(points, recent, climb)
   found = find_steps(values[..end])
   cuts = positions(end).filter(i => points[i].starts_afresh or found.any(step => step.at == i))
   fit = fit_to(points[..end], cuts)
-  levels = fit.levels + List.filled(values.size - end, recent?.moved_to else fit.levels[end - 1])
+  levels = fit.levels + points[end..].map(point => match climb {
+    some(line) => line.level_on(point.date)
+    none => recent?.moved_to else fit.levels[end - 1]
+  })
+
   course = Course { values, steps: found, cuts: cuts + [end], levels }
   changes = sort_out(course)
   settled = match recent {
     some(step) => if step.moved_to is none { end - 1 } else { end }
-    none => settled_night(course, changes)
+    none => if climb is none { settled_night(course, changes) } else { values.size - 1 }
   }
 
-  creeps = fit.ramps.map(ramp => Creep {
+  var creeps = fit.ramps.map(ramp => Creep {
     from: points[ramp.from].date,
     to: points[ramp.to].date,
     rise: ramp.rise,
     is_ongoing: ramp.to == points.size - 1,
   })
+
+  if climb is some(line) {
+    to = points[points.size - 1].date
+    creeps.push(Creep { from: line.from, to, rise: line.rise, is_ongoing: true })
+  }
 
   trend = Trend {
     shifts: changes.shifts.map(step => shift_at(step, points)),
@@ -171,7 +189,7 @@ fn estimate(points: [Point], recent: RecentStep?) -> Trend {
   }
 
   // Each step that lasted is told by `changes`, and so by the trend that gives those their dates.
-  prove course.steps == find_steps(times[..times.size - (recent?.nights else 0)])
+  prove course.steps == find_steps(searched)
   prove every step in course.steps {
     if is_for_good(step, times) { changes.tells_of(step) }
   }
@@ -190,6 +208,19 @@ fn estimate(points: [Point], recent: RecentStep?) -> Trend {
   }
 
   trend
+}
+
+// A climb is only measured by itself where the fit to all the nights would get it wrong.
+fn best_estimate(points: [Point], recent: RecentStep?) -> Trend {
+  overall = estimate(points, recent, none)
+  if recent is not none { return overall }
+  climb = find_climb(points) else return overall
+  is_better = climb.is_better_than(
+    overall.shifts.count(shift => shift.date > climb.from),
+    date => overall.levels[points.partition_point(point => point.date < date)],
+  )
+
+  if is_better { estimate(points, none, climb) } else { overall }
 }
 
 // Returns whether this shows the other's creep, as near as noise can tell, and no more shifts.
@@ -222,7 +253,12 @@ fn recent_step_in(points: [Point], rest: [Point]) -> RecentStep? {
   }
 
   step = try find_recent_step(points.map(point => point.seconds), rest.map(point => point.seconds))
-  earlier = estimate(rest[..rest.size - step.nights], none)
+  before = rest[..rest.size - step.nights]
+
+  // Over a weekend, a steady climb can gain enough to pass for a jump.
+  held = before.last_items(shortest_level)
+  if find_climb(rest) is some(climb) and climb.had_left(step.level, held) { return none }
+  earlier = estimate(before, none, none)
   if earlier.creep is some(creep) and creep.is_ongoing { none } else { step }
 }
 
@@ -232,7 +268,7 @@ fn recent_step_in(points: [Point], rest: [Point]) -> RecentStep? {
 fn trend_outside_spells(points: [Point], rest: [Point]) -> Trend {
   proved require rest == without_spells(points)
   spec run_times = points.map(night => night.seconds)
-  spec outside_spells = estimate(rest, recent_step_in(points, rest))
+  spec outside_spells = best_estimate(rest, recent_step_in(points, rest))
   claim result.shifts == outside_spells.shifts
   claim every shift in result.shifts { shift.is_for_good_in(rest) }
   claim result.creep == outside_spells.creep or result.creeps_like(outside_spells)
@@ -259,9 +295,9 @@ fn trend_outside_spells(points: [Point], rest: [Point]) -> Trend {
   }
 
   recent = recent_step_in(points, rest)
-  as_run = estimate(points, recent)
+  as_run = best_estimate(points, recent)
   if rest == points { return as_run }
-  lasting = estimate(rest, recent)
+  lasting = best_estimate(rest, recent)
 
   shifts_are_outside = as_run.shifts.all(
     shift => rest.any(point => point.date == shift.date and not point.is_stand_in)
