@@ -1,5 +1,6 @@
 // Draws jobs and margins that hold a level, and then climb or fall to the latest night.
 import ./helpers { day, noisy }
+import ./margins { outlook_of }
 import ./trends { Series, Trend, series_of }
 import ./verdicts { Measure }
 
@@ -143,5 +144,26 @@ test "a fall that's a second short of the smallest change isn't creep" {
   for (drop, is_creep) in [(599, false), (600, true)] {
     values = List.filled(100, 25_200) + List.filled_by(10, i => 25_200 - drop * (i + 1) / 10)
     expect (Rhythm.nightly.trend(values).creep is not none) == is_creep
+  }
+}
+
+type Side = Int where 1 <= it <= 60
+
+test "a plain step never gets a date for running out" (
+  rhythm: Rhythm,
+  before: Level,
+  after: Level,
+  earlier: Side,
+  later: Side,
+) {
+  values = List.filled(earlier, Int(before)) + List.filled(later, Int(after))
+  expect outlook_of(rhythm.series(values)) is not :runs_out(_)
+}
+
+test "wherever it falls in a short history" {
+  (rhythm, nights, drop) = (each(Rhythm.all), each(10..=16), each(300, 660, 1200, 3600, 7000))
+  for at in 1..nights {
+    values = List.filled(at, 7200) + List.filled(nights - at, 7200 - drop)
+    expect rhythm.trend(values).ongoing_rate() is none
   }
 }
