@@ -167,11 +167,22 @@ fn without_freak_ends(values: [Int]) -> List<Int> {
   mended
 }
 
+fn is_a_plain_step(values: [Int]) -> Bool {
+  at = values.find_where(value => value != values[0]) else return false
+  values[at..].all(value => value == values[at])
+}
+
 // `days` are day numbers in rising order, and the level is measured afresh from each of `starts`.
 pub fn fit_creep(days: [Int], values: [Int], starts: [Int]) -> Fit {
   claim if are_all(values, values[0]) { result.ramps.is_empty() }
 
   fit = best_fit(days, values, starts)
+
+  // A step that's too early to be found can pass for a line, if a weekend falls beside it.
+  if fit.is_ongoing() and is_a_plain_step(values) {
+    return Fit { ramps: [], levels: values.list() }
+  }
+
   mended = without_freak_ends(values)
   if fit.is_ongoing() or mended == values { return fit }
 
