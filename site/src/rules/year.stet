@@ -236,6 +236,9 @@ pub type Year {
   claim every i in 1..@nights.size { @nights[i - 1].date < @nights[i].date }
   claim miss_just_their_jobs(@nights)
 
+  // The page works out and draws something for every job, and can't load with many more.
+  claim @jobs.size <= 5000
+
   // A latest night that's cut off didn't finish, so it has no verdict, and it isn't in the margins.
   claim every name: Text {
     if is_missing_from_latest(name, @nights) {
