@@ -4,11 +4,13 @@ import time { Date }
 import ./drawing/bars { Tone, axis_of, tones_of }
 import ./drawing/rows { Lens, Order, lay_out, lens_height }
 import ./rules/chains { Schedule }
+import ./rules/reading { read_runs }
 import ./rules/routines { routines_of, schedule_for }
 import ./rules/source { Source }
 import ./rules/verdicts { Likeness }
 import ./rules/year { Job, Year }
 import ./sample { sample_source }
+import ./sentences { refusal_text }
 
 pub var order = Order.by_date
 pub var likeness = Likeness.same_kind
@@ -24,6 +26,10 @@ pub live own_source: Source = @saved.value
 pub live has_own = not @own_source.runs.is_empty()
 
 live own_year = Year.from_source(@own_source)
+
+// The editor refuses runs with too many jobs, but an earlier version of the page saved them.
+pub live own_refusal: Text? = if @own_year is none { refusal_of(@own_source) } else { none }
+
 live sample_year = Year.from_source(sample_source()) else panic("the sample has runs")
 pub live is_sample = @prefers_sample.value or @own_year is none
 pub live shown: Year = if not @is_sample and @own_year is some(own) { own } else { @sample_year }
@@ -54,6 +60,11 @@ live lens =
   @open_night.map(night => Lens { night, height: lens_height(@shown.nights[night].jobs.size) })
 
 pub live layout = lay_out(@shown.nights.map(night => night.kind), @order, @lens)
+
+fn refusal_of(given: Source) -> Text? {
+  hours = given.hours() catch _ { return none }
+  refusal_text(read_runs(given.runs, hours.zone))
+}
 
 pub fn tone(job: Str) -> Tone { @usual_tones.get(job) else :cool_1 }
 pub fn chart(job: Str) { (@charted_name, @is_lined_up) = (some(job), false) }

@@ -150,6 +150,10 @@ pub fn gather_batches(runs: [DatedRun]) -> List<Batch> {
     any batch in result { batch.runs.has(dated) }
   }
 
+  claim every batch in result {
+    every dated in batch.runs { runs.has(dated) }
+  }
+
   claim every batch in result { is_well_dated(batch) }
 
   // No date has two batches, so midnight can't cut one in half.

@@ -180,6 +180,9 @@ fn night_of(batch: Batch, calendar: Calendar, hours: Hours) -> Night {
   claim result.date == batch.date and result.kind == calendar.kind_of(batch.date)
   claim result.is_made_from(batch) and result.missing.is_empty()
   claim result.is_measured_by(calendar, hours)
+  claim every job in result.jobs {
+    any dated in batch.runs { dated.run.job == job.name }
+  }
 
   // The margin is never flattered by a job that started early and ended last.
   claim every dated in batch.runs {
@@ -216,6 +219,7 @@ fn dated_in_order(runs: [Run], hours: Hours) -> List<DatedRun> {
     result.count(dated => dated.run == run) == runs.count(other => other == run)
   }
 
+  claim every dated in result { runs.has(dated.run) }
   claim every dated in result { hours.is_during(dated.date, dated.run.start) }
   claim result.is_sorted_by(dated => (dated.date.day_number(), dated.run.start))
 
@@ -251,6 +255,13 @@ pub fn gather_nights(runs: [Run], calendar: Calendar, hours: Hours) -> List<Nigh
     any night in result { night.has_run(run) }
   }
 
+  // No job is made up.
+  claim every night in result {
+    every job in night.jobs {
+      any run in runs { run.job == job.name }
+    }
+  }
+
   // A run that's given once is in one night only.
   claim every run in runs {
     nights_with(run, result) <= runs.count(other => other == run)
@@ -266,6 +277,16 @@ pub fn gather_nights(runs: [Run], calendar: Calendar, hours: Hours) -> List<Nigh
 
   prove every dated in in_order {
     any night in nights { night.has_run(dated.run) }
+  }
+
+  prove every i, night in nights {
+    every job in night.jobs {
+      any dated in batches[i].runs { dated.run.job == job.name }
+    }
+  }
+
+  prove every batch in batches {
+    every dated in batch.runs { runs.has(dated.run) }
   }
 
   prove every run in runs {

@@ -7,6 +7,8 @@ import ./runs { Run, settle }
 // Anything longer is far likelier to be a mistyped date than an overnight job.
 const longest_run = 48h
 
+pub const most_jobs = 5000
+
 const separators: List<csv.Separator> = [',', '\t', ';', '|']
 
 pub type Fault =
@@ -32,6 +34,16 @@ pub data Reading {
 
   // These lines count as successes by their status, though another of their columns says otherwise.
   disputed_lines: List<Int> = [],
+}
+
+// Returns each name once.
+pub fn Reading.job_names(self) -> List<Text> {
+  claim result.all_distinct(name => name)
+  claim every name: Text {
+    result.has(name) == any run in @runs { run.job == name }
+  }
+
+  Set.of(@runs.map(run => run.job)).keys()
 }
 
 pub fn Fault.explanation(self) -> Text {

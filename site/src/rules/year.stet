@@ -3,7 +3,7 @@ import time { Date }
 import ./calendar { Calendar, read_calendar }
 import ./hours { Hours }
 import ./nights { Night, gather_nights, is_missing_from_latest, miss_just_their_jobs, nights_with }
-import ./reading { read_runs }
+import ./reading { most_jobs, read_runs }
 import ./source { Source }
 import ./steps { is_a_change }
 import ./trends { Series, Trend, are_drawn_from, series_by_kind, series_of }
@@ -195,6 +195,12 @@ fn job_named(name: Str, nights: [Night]) -> Job {
   Job { name, series, history, retries }
 }
 
+spec fn has_run(name: Str, nights: [Night]) -> Bool {
+  any night in nights {
+    any ran in night.jobs { ran.name == name }
+  }
+}
+
 // The jobs that need attention come first, and the rest are in the order that they were first run.
 fn jobs_of(nights: [Night]) -> List<Job> {
   claim every job in result { job.history == times_of(job.name, nights) }
@@ -204,11 +210,15 @@ fn jobs_of(nights: [Night]) -> List<Job> {
     }
   }
 
+  claim result.all_distinct(job => job.name) and every job in result { has_run(job.name, nights) }
+
   var names = Set<Text>()
   for done, night in nights {
     invariant every earlier in nights[..done] {
       every ran in earlier.jobs { names.has(ran.name) }
     }
+
+    invariant every name in names { has_run(name, nights) }
 
     for job in night.jobs { names.add(job.name) }
   }
@@ -260,10 +270,12 @@ pub type Year {
   }
   claim every job in @jobs { job.history == times_of(job.name, @nights) }
 
-// Returns none if the source's hours are wrong, or if it has no run that can be read.
+// Returns none if the source's hours are wrong, if it has no run that can be read, or if it has too
+// many jobs.
 pub fn Year.from_source(given: Source) -> Year? {
   claim if given.hours() returns known {
-    (result is none) == read_runs(given.runs, known.zone).runs.is_empty()
+    found = read_runs(given.runs, known.zone)
+    (result is none) == (found.runs.is_empty() or found.job_names().size > 5000)
   }
 
   claim if result is some(year) {
@@ -283,13 +295,17 @@ pub fn Year.from_source(given: Source) -> Year? {
   bank_hours = given.hours() catch _ { return none }
   (business_days, bad_dates) = read_calendar(given.calendar, given.workdays)
   pasted = read_runs(given.runs, bank_hours.zone)
+  names = pasted.job_names()
+  if names.size > most_jobs { return none }
   all_nights = gather_nights(pasted.runs, business_days, bank_hours)
   if all_nights.is_empty() { return none }
   finished = all_nights.filter(night => night.is_finished())
   by_kind = series_by_kind(finished.map(night => measure_of(night, night.margin())))
   proof unfinished_latest_has_no_margin(all_nights, by_kind)
+  all_jobs = jobs_of(all_nights)
+  proof pigeonhole(all_jobs, job => job.name, names)
   Year {
-    jobs: jobs_of(all_nights),
+    jobs: all_jobs,
     lengths: finished.map(night => measure_of(night, night.seconds())),
     margins: by_kind,
     lines_left_out: pasted.problems.size + bad_dates.size,

@@ -30,9 +30,11 @@ pub view Masthead() {
     </p>
     <div class="row end">
       if state.has_own {
-        <button class="ghost" on.click={state.show_sample(not state.is_sample)}>
-          if state.is_sample { "Back to your nights" } else { "See the sample" }
-        </button>
+        if state.own_refusal is none {
+          <button class="ghost" on.click={state.show_sample(not state.is_sample)}>
+            if state.is_sample { "Back to your nights" } else { "See the sample" }
+          </button>
+        }
         <button class="ghost" on.click={forget()}>"Forget your nights"</button>
       }
       <button class="primary" on.click={editor.open()}>
@@ -41,6 +43,11 @@ pub view Masthead() {
       </button>
     </div>
   </header>
+  if state.own_refusal is some(reason) {
+    <p class="alert warning">
+      "Your nights can't be shown, so this is the sample. {reason} Edit your nights, or forget them."
+    </p>
+  }
   if state.shown.lines_left_out > 0 {
     <p class="alert warning">
       "{state.shown.lines_left_out.with_noun("line was", "lines were")} left out, so some nights may look "
