@@ -1,0 +1,85 @@
+// Jobs that no longer run.
+import test_tabs { BrowserTab, css }
+import time { Date }
+import ./helpers { between, open_until, table_rows }
+import ./rules/helpers as dates { on }
+
+with test_tabs
+
+// Ledger takes 1 h all year. Old feed grows by a minute a day, until its last run.
+fn retiring(date: Date, last: Str) -> Text {
+  between("Ledger", date, 0, 60)
+    + if date <= on(last) { between("Old feed", date, 0, 30 + date.day_of_year()) } else { "" }
+}
+
+fn open_retired(last: Str) -> BrowserTab { open_until("2026-12-18", date => retiring(date, last)) }
+fn jobs_worse(tab: BrowserTab) -> Text { tab.texts(css(".headline dd"))[3] }
+fn choose(tab: BrowserTab, job: Str) { tab.click(css(".jobs button", text: job)) }
+
+fn expect_nothing_to_mend(tab: BrowserTab) {
+  expect jobs_worse(tab) == "0" and tab.count(css(".findings .job")) == 0
+  for kind in ["Ordinary", "After a weekend", "Month end"] {
+    tab.type(css(".remedies header select"), kind)
+    expect tab.count(css(".remedies table")) == 0
+  }
+}
+
+test "a job that was retired in April is Stopped, and its creep is past" {
+  tab = open_retired("2026-04-30")
+  expect table_rows(tab, ".jobs")
+    == ["Ledger | Steady | 1 h | 1 h | 0", "Old feed | Stopped | 31 min | 2 h 29 min | 0"]
+  expect_nothing_to_mend(tab)
+  expect tab.count(css("#job-detail > p")) == 0
+  choose(tab, "Old feed")
+  expect tab.texts(css("#job-detail > p")) == ["Stopped. Its last night was 30 Apr 2026."]
+  expect tab.texts(css(".stories dd")) == [
+    "Crept up by 1 h 58 min from January 2026 to April 2026.",
+    "Crept up by 1 h 52 min from January 2026 to April 2026.",
+    "It takes 10 nights to show a trend, and this has 4.",
+  ]
+  expect not tab.screen().contains("Creeping")
+}
+
+test "it takes 40 nights without it, of whatever kinds" {
+  stopped = open_retired("2026-10-23")
+  expect table_rows(stopped, ".jobs")[1].starts_with("Old feed | Stopped | ")
+  expect_nothing_to_mend(stopped)
+
+  running = open_retired("2026-10-26")
+  expect table_rows(running, ".jobs")[0].starts_with("Old feed | Creeping | ")
+  expect jobs_worse(running) == "1" and running.screen().contains("Creeping up by 30 min a month")
+  running.type(css(".remedies header select"), "Ordinary")
+  expect table_rows(running, ".remedies")[0].starts_with("Old feed | ")
+}
+
+test "a failed attempt counts, both to keep a job running and as its last night" {
+  (failed_on, finding, told) = each(
+    ("2026-10-23", "Stopped", "Stopped. Its last night was 23 Oct 2026."),
+    ("2026-10-26", "Creeping", ""),
+  )
+  tab = open_until("2026-12-18", date => {
+    failure = if date == on(failed_on) { between("Old feed", date, 0, 5, "failed") } else { "" }
+    retiring(date, "2026-04-30") + failure
+  })
+
+  choose(tab, "Old feed")
+  expect table_rows(tab, ".jobs").any(row => row.starts_with("Old feed | {finding} | "))
+  expect tab.texts(css("#job-detail > p")).join("") == told
+}
+
+test "any job with a verdict can stop, but one with none still has none" {
+  tab = open_until(
+    "2026-12-18",
+    date => between("Ledger", date, 0, 60)
+      + if date.month > 4 {
+        ""
+      } else {
+        between("Level", date, 0, 20)
+          + between("Tuned", date, 0, if date.month < 3 { 40 } else { 20 })
+          + if date.day == 7 { between("Rare", date, 0, 5) } else { "" }
+      },
+  )
+
+  expect tab.texts(css(".jobs td .badge")) == ["Steady", "Stopped", "Stopped", "No verdict"]
+  expect_nothing_to_mend(tab)
+}
