@@ -4,7 +4,7 @@ import ./calendar { Kind }
 import ./cuts { Cuts }
 import ./routines { Routine }
 import ./trends { Series }
-import ./year { Job, Year, finding_of }
+import ./year { Job, Year, finding_of, still_runs }
 
 // Returns none unless the kind's margin has a trend.
 pub fn trending_margin(kind: Kind, year: Year) -> read Series? {
@@ -65,6 +65,10 @@ fn remedy_for(job: Job, routine: Routine, year: Year) -> Remedy? {
 // They're in order of largest win, and then of name.
 pub fn remedies_for(routine: Routine, year: Year) -> List<Remedy> {
   claim is_permutation(result, year.jobs.filter_map(job => remedy_for(job, routine, year)))
+
+  // Nobody is told to mend a job that no longer runs.
+  claim every remedy in result { still_runs(remedy.job, year.nights) }
+
   claim every i in 1..result.size {
     (above, below) = (result[i - 1].win else 0, result[i].win else 0)
     above > below or (above == below and result[i - 1].job <= result[i].job)

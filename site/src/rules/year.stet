@@ -201,6 +201,11 @@ spec fn has_run(name: Str, nights: [Night]) -> Bool {
   }
 }
 
+// It has an attempt in the latest 40 nights.
+pub spec fn still_runs(name: Str, nights: [Night]) -> Bool {
+  has_run(name, nights[max(0, nights.size - 40)..])
+}
+
 // The jobs that need attention come first, and the rest are in the order that they were first run.
 fn jobs_of(nights: [Night]) -> List<Job> {
   claim every job in result { job.history == times_of(job.name, nights) }
@@ -269,6 +274,11 @@ pub type Year {
     }
   }
   claim every job in @jobs { job.history == times_of(job.name, @nights) }
+
+  // No job is said to be changing, for better or worse, once it no longer runs.
+  claim every job in @jobs {
+    if job.finding() is :creeping | :slower | :faster { still_runs(job.name, @nights) }
+  }
 
 // Returns none if the source's hours are wrong, if it has no run that can be read, or if it has too
 // many jobs.
