@@ -182,8 +182,9 @@ fn past_creep_text(creep: Creep) -> Text {
   "Crept {direction_of(creep)} by {length_text(creep.rise)} from {month_text(creep.from)} to {month_text(creep.to)}"
 }
 
-fn creep_text(creep: Creep) -> Text {
+fn creep_text(creep: Creep, has_stopped: Bool) -> Text {
   if not creep.is_ongoing { return "{past_creep_text(creep)}, and then leveled off." }
+  if has_stopped { return "{past_creep_text(creep)}." }
   "Creeping {direction_of(creep)} by {length_text(creep.per_month())} a month since {month_text(creep.from)}."
 }
 
@@ -196,12 +197,12 @@ fn spell_text(spell: Spell) -> Text {
 }
 
 // Tells what happened to a job on one kind of night.
-pub fn job_story(series: Series) -> Text {
+pub fn job_story(series: Series, has_stopped: Bool = false) -> Text {
   trend = series.trend
     else return "It takes {fewest_for_trend} nights to show a trend, and this has {series.measures.size}."
   var story = trend.shifts.map(shift => shift_text(shift))
   story.append(trend.earlier_creep.map(creep => "{past_creep_text(creep)}."))
-  if trend.creep is some(creep) { story.push(creep_text(creep)) }
+  if trend.creep is some(creep) { story.push(creep_text(creep, has_stopped)) }
   if story.is_empty() and trend.has_changed() {
     story.push("It has gone {ends_text(trend)}.")
   } else if trend.recent is some(step) and step.moved_to is some(now) {

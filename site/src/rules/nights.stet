@@ -86,7 +86,7 @@ pub fn Night.job_seconds(self, name: Str) -> Int? {
   @job(name)?.seconds()
 }
 
-spec fn Night.has_job(self, name: Str) -> Bool {
+pub spec fn Night.has_job(self, name: Str) -> Bool {
   any job in @jobs { job.name == name }
 }
 

@@ -24,11 +24,12 @@ pub fn kind_win(routine: Routine, cuts: Cuts, year: Year) -> Int? {
   if trending_margin(routine.kind, year) is none { none } else { routine.win(cuts) }
 }
 
-// Returns none unless the job is Creeping or Slower on this kind. One that's Creeping may still be
-// quicker than at first, and then has no growth.
+// Returns none unless the job still runs, and is Creeping or Slower on this kind. One that's
+// Creeping may still be quicker than at first, and then has no growth.
 fn growth_of(job: Job, kind: Kind) -> Size? {
   claim (result is not none)
-    == any one in job.series { one.kind == kind and finding_of(one) is :creeping | :slower }
+    == (job.stopped_on is none
+      and any one in job.series { one.kind == kind and finding_of(one) is :creeping | :slower })
 
   claim if result is some(growth) {
     any one in job.series {
@@ -38,6 +39,7 @@ fn growth_of(job: Job, kind: Kind) -> Size? {
     }
   }
 
+  if job.stopped_on is not none { return none }
   worse = try job.series.first_where(one => one.kind == kind and finding_of(one).is_worse())
   max(0, (worse.trend else panic("a finding takes a trend")).lasting_change())
 }

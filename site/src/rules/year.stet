@@ -9,19 +9,23 @@ import ./steps { is_a_change }
 import ./trends { Series, Trend, are_drawn_from, series_by_kind, series_of }
 import ./verdicts { Likeness, Measure, Verdict, judge }
 
+// A job has stopped once it has missed this many nights, which is more than a month of them.
+const nights_to_stop = 40
+
 // These are in the order that they need attention.
 pub table Finding | label: Str {
   creeping        | "Creeping"
   slower          | "Slower"
   faster          | "Faster"
   steady          | "Steady"
+  stopped         | "Stopped"
   too_few         | "No verdict"
 }
 
 pub fn Finding.is_worse(self) -> Bool { self is :creeping | :slower }
 
 pub fn finding_of(series: Series) -> Finding {
-  claim (result == :too_few) == (series.trend is none)
+  claim (result == :too_few) == (series.trend is none) and result != :stopped
   claim (result == :creeping)
     == (series.trend?.creep is some(found) and found.is_ongoing and found.rise > 0)
 
@@ -49,12 +53,14 @@ pub fn finding_of(series: Series) -> Finding {
   if trend.lasting_change() > 0 { :slower } else { :faster }
 }
 
-// `history` has each night on which the job finished, and `series` has the same nights by kind.
+// `history` has each night on which the job finished, and `series` has the same nights by kind. If
+// it no longer runs, `stopped_on` is the night of its last attempt.
 pub type Job {
   pub readonly key name: Text,
   pub readonly history: List<Measure>,
   pub readonly series: List<Series>,
   pub readonly retries: Int,
+  pub readonly stopped_on: Date?,
 }
   claim are_drawn_from(@series, @history)
   claim every one in @series { one == held_to_its_nights(series_of(one.kind, @history)) }
@@ -78,7 +84,7 @@ spec fn concern(series: Series) -> Int {
     :creeping | :slower => 3
     :faster => 2
     :steady => 1
-    :too_few => 0
+    :stopped | :too_few => 0
   }
 }
 
@@ -100,11 +106,12 @@ pub fn Job.main_series(self) -> read Series? {
 }
 
 pub fn Job.finding(self) -> Finding {
-  claim if @main_series() is some(chosen) { result == finding_of(chosen) }
+  claim (result == :stopped) == (@stopped_on is not none and result != :too_few)
+  claim if @main_series() is some(chosen) and result != :stopped { result == finding_of(chosen) }
 
-  // A job that got worse on one kind of night can't hide behind the others.
+  // A job that still runs, and got worse on one kind of night, can't hide behind the others.
   claim (result is :creeping | :slower)
-    == any one in @series { finding_of(one) is :creeping | :slower }
+    == (@stopped_on is none and any one in @series { finding_of(one) is :creeping | :slower })
 
   // It has no verdict just when it never finished on ten nights of one kind.
   claim (result == :too_few)
@@ -118,7 +125,8 @@ pub fn Job.finding(self) -> Finding {
     }
   }
 
-  finding_of(@main_series() else return :too_few)
+  finding = finding_of(@main_series() else return :too_few)
+  if @stopped_on is none or finding == :too_few { finding } else { :stopped }
 }
 
 pub fn Job.change(self) -> Int? {
@@ -186,13 +194,28 @@ proof fn unfinished_latest_has_no_margin(nights: [Night], margins: [Series]) {
     or every margin in finished_margins(nights) { margin.date != latest.date }
 }
 
+spec fn is_last_night(date: Date, name: Str, nights: [Night]) -> Bool {
+  any i, night in nights {
+    night.date == date and night.has_job(name) and not has_run(name, nights[i + 1..])
+  }
+}
+
+fn night_stopped(name: Str, nights: [Night]) -> Date? {
+  claim (result is not none) == (has_run(name, nights) and not still_runs(name, nights))
+  claim if result is some(date) { is_last_night(date, name, nights) }
+
+  last = try nights.find_last_where(night => night.job(name) is not none)
+  if last < nights.size - nights_to_stop { nights[last].date } else { none }
+}
+
 fn job_named(name: Str, nights: [Night]) -> Job {
   claim result.name == name and result.history == times_of(name, nights)
+  claim result.stopped_on == night_stopped(name, nights)
 
   history = nights.filter_map(night => measure_of(night, try night.job_seconds(name)))
   retries = nights.sum(night => night.job(name)?.retries() else 0)
   series = series_by_kind(history).map(one => held_to_its_nights(one))
-  Job { name, series, history, retries }
+  Job { name, series, history, retries, stopped_on: night_stopped(name, nights) }
 }
 
 spec fn has_run(name: Str, nights: [Night]) -> Bool {
@@ -209,6 +232,7 @@ pub spec fn still_runs(name: Str, nights: [Night]) -> Bool {
 // The jobs that need attention come first, and the rest are in the order that they were first run.
 fn jobs_of(nights: [Night]) -> List<Job> {
   claim every job in result { job.history == times_of(job.name, nights) }
+  claim every job in result { job.stopped_on == night_stopped(job.name, nights) }
   claim every night in nights {
     every ran in night.jobs {
       any job in result { job.name == ran.name }
@@ -275,9 +299,17 @@ pub type Year {
   }
   claim every job in @jobs { job.history == times_of(job.name, @nights) }
 
+  // A job has stopped just when the latest 40 nights lack it, and it's then given its last.
+  claim every job in @jobs {
+    (job.stopped_on is none) == still_runs(job.name, @nights)
+      and if job.stopped_on is some(date) { is_last_night(date, job.name, @nights) }
+  }
+
   // No job is said to be changing, for better or worse, once it no longer runs.
   claim every job in @jobs {
-    if job.finding() is :creeping | :slower | :faster { still_runs(job.name, @nights) }
+    if job.finding() returns finding and finding is :creeping | :slower | :faster {
+      still_runs(job.name, @nights)
+    }
   }
 
 // Returns none if the source's hours are wrong, if it has no run that can be read, or if it has too

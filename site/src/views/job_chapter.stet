@@ -92,9 +92,13 @@ view JobTable(has_search: Bool) {
 view JobDetail(job: Job) {
   live frame = frame_for(job.history, 0)
   live shifts = job.main_series()?.trend?.shifts else []
+  has_stopped = job.finding() == :stopped
 
   <div id="job-detail" class="panel">
     <h3>{job.name}</h3>
+    if has_stopped and job.stopped_on is some(last) {
+      <p>"Stopped. Its last night was {date_text(last)}."</p>
+    }
     if job.history.is_empty() {
       <p class="muted">"This job never finished, so it has no times to show."</p>
     } else {
@@ -111,7 +115,9 @@ view JobDetail(job: Job) {
         <dt>
           <span class="named"><i class="dot kind-{series.kind.name}"></i>{series.kind.label}</span>
         </dt>
-        <dd class.muted={finding_of(series) is :steady | :too_few}>{job_story(series)}</dd>
+        <dd class.muted={finding_of(series) is :steady | :too_few}>
+          {job_story(series, has_stopped: has_stopped)}
+        </dd>
       }
     </dl>
   </div>
