@@ -1,0 +1,51 @@
+// Jobs that are heavier on some weekdays all year, as the page tells of them.
+import test_tabs { BrowserTab, css }
+import time { Date }
+import ./helpers { days_since, open_timed, table_rows }
+
+with test_tabs
+
+fn ordinary_story(tab: BrowserTab) -> Text { tab.texts(css(".stories dd"))[0] }
+
+// Returns the trend at first, the trend now and the creep, and then the outlook.
+fn ordinary_margin(tab: BrowserTab) -> List<Text> {
+  cells = tab.texts(css(".margins tbody tr:first-child > *"))
+  cells[2..5].list() + [cells[6]]
+}
+
+// It takes 30 min more on the `heavy` weekdays, and 20 min more from 1 July.
+fn stepped(date: Date, minutes: Int, heavy: [Int]) -> Int {
+  extra = if heavy.has(date.weekday()) { 30 } else { 0 }
+  60 * (minutes + extra + if date.month >= 7 { 20 } else { 0 })
+}
+
+test "heavy Fridays don't move a shift's date" {
+  tab = open_timed(date => stepped(date, 60, [5]), last: each("2026-12-17", "2026-12-18"))
+  expect ordinary_story(tab) == "Shifted for good from 1 h to 1 h 20 min, first seen on 1 Jul 2026."
+  expect table_rows(tab, ".jobs") == ["A | Slower | 1 h | 1 h 20 min | 0"]
+  expect ordinary_margin(tab) == ["8 h", "7 h 40 min", "–", "Holding"]
+}
+
+test "with heavy Thursdays too, the job is given at its shorter level, and the margin at its tighter" {
+  tab = open_timed(date => stepped(date, 60, [4, 5]), last: each("2026-12-17", "2026-12-18"))
+  expect ordinary_story(tab) == "Shifted for good from 1 h to 1 h 20 min, first seen on 1 Jul 2026."
+  expect table_rows(tab, ".jobs") == ["A | Slower | 1 h | 1 h 20 min | 0"]
+  expect ordinary_margin(tab) == ["7 h 30 min", "7 h 10 min", "–", "Holding"]
+}
+
+test "heavy Wednesdays and Fridays don't turn a step into creep" {
+  tab = open_timed(date => stepped(date, 480, [3, 5]), last: each("2026-12-17", "2026-12-18"))
+  expect ordinary_story(tab) == "Shifted for good from 8 h to 8 h 20 min, first seen on 1 Jul 2026."
+  expect table_rows(tab, ".jobs") == ["A | Slower | 8 h | 8 h 20 min | 0"]
+  expect ordinary_margin(tab) == ["30 min", "10 min", "–", "Holding"]
+}
+
+test "heavy Fridays don't give creep a shift, or another pace" {
+  tab = open_timed(
+    date => 30 * days_since("2026-09-01", date) + if date.weekday() == 5 { 5400 } else { 3600 },
+    last: each("2026-12-17", "2026-12-18"),
+  )
+  expect ordinary_story(tab) == "Creeping up by 15 min a month since September 2026."
+  expect table_rows(tab, ".jobs") == ["A | Creeping | 1 h | 1 h 54 min | 0"]
+  expect ordinary_margin(tab)[2] == "−15 min"
+}
