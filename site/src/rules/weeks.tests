@@ -1,0 +1,67 @@
+// Draws years of ordinary nights, and expects the same story whichever weekdays are heavy or light.
+import time { Date }
+import ./calendar { Calendar }
+import ./helpers { on }
+import ./trends { Trend, series_of }
+import ./verdicts { Measure }
+
+// The nights run from Tuesday to Friday, and lack the month ends.
+fn ordinary_dates(days: Int) -> List<Date> {
+  first = on("2026-01-01")
+  first.through(Date.from_day_number(first.day_number() + days))
+    .filter(date => Calendar {}.kind_of(date) == :ordinary)
+}
+
+fn trend(dates: [Date], seconds: [Int]) -> Trend {
+  measures = List.filled_by(dates.size, i => Measure {
+    date: dates[i],
+    kind: :ordinary,
+    seconds: seconds[i],
+  })
+
+  series_of(:ordinary, measures).trend else panic("there are enough nights")
+}
+
+// Each story is told from a day, and goes up or down by `size` seconds, or a hundredth of it a day.
+type Day = Int where 0 <= it <= 365
+type Length = Int where 1 <= it <= 60
+type Amount = Int where -3600 <= it <= 3600
+type Plot = step | spell(Length) | climb | climb_for(Length)
+data Story { plot: Plot, from: Day, size: Amount }
+
+fn Story.seconds_on(self, date: Date, days: Int) -> Int {
+  since = date.day_of_year() - @from % days
+  if since < 0 { return 0 }
+  match @plot {
+    :step => @size
+    :spell(length) => if since < length { @size } else { 0 }
+    :climb => @size / 100 * since
+    :climb_for(length) => @size / 100 * min(since, length)
+  }
+}
+
+// This is all that a trend says, apart from the level that it's given at.
+fn told(found: Trend) -> Text {
+  shifts = found.shifts.map(shift => "{shift.date} by {shift.after - shift.before}")
+  spells = found.spells.map(spell => "{spell.first} to {spell.last} by {spell.excess}")
+  creeps = (found.earlier_creep + [found.creep].filter_map(last => last)).map(
+    creep => "{creep.from} to {creep.to} by {creep.rise}"
+  )
+  "shifts {shifts.join(", ")}; spells {spells.join(", ")}; creep {creeps.join(", ")}; change {found.lasting_change()}"
+}
+
+type Days = Int where 90 <= it <= 364
+
+test "weekdays that are heavier or lighter throughout make no difference" (
+  story: Story,
+  days: Days,
+  extras: [Amount; 4],
+) {
+  set_time_limit(120s)
+
+  // At this level, the smallest change is ten minutes on every weekday.
+  dates = ordinary_dates(days)
+  plain = dates.map(date => 30_000 + story.seconds_on(date, days))
+  weekly = List.filled_by(dates.size, i => plain[i] + extras[dates[i].weekday() - 2])
+  expect told(trend(dates, weekly)) == told(trend(dates, plain))
+}
