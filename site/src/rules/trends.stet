@@ -13,6 +13,7 @@ import ./spells { Point, are_by_date, without_spells }
 import ./stats { are_all, median }
 import ./steps { Step, find_steps, is_a_change, least_change, shortest_level }
 import ./verdicts { Measure }
+import ./weeks { evened }
 
 pub const fewest_for_trend = 10
 
@@ -369,10 +370,13 @@ fn trend_of(measures: [Measure]) -> Trend {
 pub fn series_of(kind: Kind, history: [Measure]) -> Series {
   claim result.kind == kind and result.measures == history.filter(measure => measure.kind == kind)
   claim (result.trend is none) == (history.count(measure => measure.kind == kind) < 10)
-  claim if result.trend is some(found) { found == trend_of(result.measures) }
+  claim if result.trend is some(found) {
+    found == trend_of(if kind == :ordinary { evened(result.measures) } else { result.measures })
+  }
 
   measures = history.filter(measure => measure.kind == kind)
-  trend = if measures.size < fewest_for_trend { none } else { some(trend_of(measures)) }
+  if measures.size < fewest_for_trend { return Series { kind, measures, trend: none } }
+  trend = trend_of(if kind == :ordinary { evened(measures) } else { measures })
   Series { kind, measures, trend }
 }
 

@@ -1,7 +1,7 @@
 // Draws years of ordinary nights, and expects the same story whichever weekdays are heavy or light.
 import time { Date }
 import ./calendar { Calendar }
-import ./helpers { on }
+import ./helpers { noisy, on }
 import ./trends { Trend, series_of }
 import ./verdicts { Measure }
 
@@ -64,4 +64,65 @@ test "weekdays that are heavier or lighter throughout make no difference" (
   plain = dates.map(date => 30_000 + story.seconds_on(date, days))
   weekly = List.filled_by(dates.size, i => plain[i] + extras[dates[i].weekday() - 2])
   expect told(trend(dates, weekly)) == told(trend(dates, plain))
+}
+
+fn year_of(seconds: fn(Date) -> Int) -> List<Measure> {
+  ordinary_dates(351).map(date => Measure { date, kind: :ordinary, seconds: seconds(date) })
+}
+
+test "a weekday that changes partway is left as it ran" {
+  (weekday, month, is_mended) = (each(2..=5), each(3..=11), each(true, false))
+  nights = year_of(date => {
+    if date.weekday() == weekday and (date.month < month) == is_mended { 9000 } else { 3600 }
+  })
+
+  expect evened(nights) == nights
+}
+
+test "so is one that grows every week, though a heavy one beside it is evened" {
+  nights = year_of(date => 3600 + if date.weekday() == 5 { 85 * date.day_of_year() } else { 0 })
+  with_heavy = nights.map(night => Measure {
+    ..night,
+    seconds: night.seconds + if night.date.weekday() == 3 { 1800 } else { 0 },
+  })
+
+  expect evened(nights) == nights and evened(with_heavy) == nights
+}
+
+test "and so are slow nights that came in January, and have kept coming back" {
+  nights =
+    year_of(date => if date >= on("2026-01-19") and date.weekday() != 4 { 7200 } else { 3600 })
+  expect evened(nights) == nights
+}
+
+test "a run of equal steps isn't taken for a weekly pattern" {
+  days = each(8..=20)
+  nights = year_of(date => 3600 + 600 * (date.day_of_year() / days))
+  expect evened(nights) == nights
+}
+
+test "noise alone is seldom taken for one" {
+  dates = ordinary_dates(351)
+  years = List.filled_by(50, seed => {
+    seconds = noisy(List.filled(dates.size, 3600), 4, seed)
+    List.filled_by(dates.size, i => Measure {
+      date: dates[i],
+      kind: :ordinary,
+      seconds: seconds[i],
+    })
+  })
+
+  expect years.count(nights => evened(nights) == nights) >= 47
+}
+
+test "a shift is dated through both noise and heavy weekdays" {
+  (dates, first_heavy) = (ordinary_dates(351), each(3, 4, 5))
+  seconds = dates.map(date => {
+    3600
+      + (if date.weekday() >= first_heavy { 1800 } else { 0 })
+      + if date.month >= 7 { 1200 } else { 0 }
+  })
+
+  found = trend(dates, noisy(seconds, 2, each(0..10)))
+  expect found.shifts.map(shift => shift.date) == [on("2026-07-01")] and found.creep is none
 }
