@@ -57,6 +57,12 @@ test "a step of much the same size is still a shift, and gives no date" {
   expect table_rows(tab, ".margins").all(row => row.ends_with(" | Holding"))
 }
 
+test "a job that was tuned in June, and has grown back to its old time, is still creeping" {
+  tab = open_timed(date => fortnight(date, 3) + if date.month < 6 { 35 * 60 } else { 0 })
+  expect stories(tab)[0] == "Creeping up by 1 h 31 min a month since December 2026."
+  expect headline(tab) == "At this pace, ordinary nights run out of margin in January 2027."
+}
+
 test "an earlier shift is still told, and so is a climb that starts between two Mondays" {
   tab = open_timed(date => {
     60 * (days_since("2026-10-01", date) + if date.month < 4 { 300 } else { 360 })

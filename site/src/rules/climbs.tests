@@ -98,6 +98,20 @@ test "and a spell before it leaves nothing behind" (
   expect_creep(spell + List.filled(held, Int(level)), ascent, [])
 }
 
+test "a climb back through an old level isn't taken for the end of a spell" (
+  level: Level,
+  before: Stage,
+  held: Stage,
+  ascent: Ascent,
+) {
+  set_time_limit(120s)
+  (values, pace) = ascent.after(List.filled(before + held, Int(level)))
+  old_level = values[values.size - 2]
+  found = ascent.rhythm.trend(List.filled(before, old_level) + values[before..].list())
+  expect found.ongoing_rate() is some(rate) and 100 * (rate - pace * 365 / 12).abs() <= rate.abs()
+  expect found.spells.is_empty() and (found.last_level() - values[values.size - 1]).abs() <= 1
+}
+
 // A year of nights at 7 h ends with eight that gain 3 min a day.
 fn fortnight() -> List<Int> {
   List.filled(192, 25_200) + [4, 5, 6, 7, 11, 12, 13, 14].map(days => 25_200 + 180 * days)
