@@ -4,7 +4,7 @@ import ./calendar { Kind }
 import ./climbs { Climb, find_climb }
 import ./course { Course }
 import ./creep { Fit, fit_creep }
-import ./lasting { is_level_until_a_step, now_after }
+import ./lasting { is_cut_from, is_level_until_a_step, now_after }
 import ./ramps { Ramp }
 import ./recent { RecentStep, find_recent_step }
 import ./recurring { find_recurring }
@@ -238,6 +238,25 @@ fn points_of(measures: [Measure]) -> List<Point> {
   measures.map(measure => Point { date: measure.date, seconds: measure.seconds })
 }
 
+// Returns the nights outside the spells that are over. A climb that passes through an old level is
+// no jump back to it, so the level that it left isn't a spell.
+fn lasting_nights(points: [Point]) -> List<Point> {
+  claim is_cut_from(result, points)
+  claim if are_by_date(points) { are_by_date(result) }
+  claim result == without_spells(points)
+    or (find_climb(points) is some(found) and {
+      at = nights_before(points, none, found)
+      result == without_spells(points[..at]) + points[at..]
+    })
+
+  rest = without_spells(points)
+  if rest.size == points.size { return rest }
+  climb = find_climb(points) else return rest
+  end = nights_before(points, none, climb)
+  if rest.any(kept => kept.date == points[end - 1].date) { return rest }
+  without_spells(points[..end]) + points[end..].list()
+}
+
 // There's none on top of creep, since the nights can't show how much of the jump is a step.
 fn recent_step_in(points: [Point], rest: [Point]) -> RecentStep? {
   spec run_times = points.map(point => point.seconds)
@@ -267,7 +286,7 @@ fn recent_step_in(points: [Point], rest: [Point]) -> RecentStep? {
 // over. But creep that's the same either way is measured on all the nights. Shifts never are,
 // since a spell beside one can hide it.
 fn trend_outside_spells(points: [Point], rest: [Point]) -> Trend {
-  proved require rest == without_spells(points)
+  proved require rest == lasting_nights(points)
   spec run_times = points.map(night => night.seconds)
   spec outside_spells = best_estimate(rest, recent_step_in(points, rest))
   claim result.shifts == outside_spells.shifts
@@ -324,7 +343,7 @@ fn trend_outside_spells(points: [Point], rest: [Point]) -> Trend {
 // creep, but the trend ends where most of the latest nights are.
 fn trend_of(measures: [Measure]) -> Trend {
   spec nights = points_of(measures)
-  spec left = without_spells(nights)
+  spec left = lasting_nights(nights)
   claim if find_recurring(nights, left) is none {
     result == trend_outside_spells(nights, left)
   } else {
@@ -336,14 +355,14 @@ fn trend_of(measures: [Measure]) -> Trend {
 
   // A shift that's dated meets the rule for shifts, among the nights between the spells.
   claim if find_recurring(nights, left) is some(found) {
-    calm = without_spells(found.calmed)
+    calm = lasting_nights(found.calmed)
     every shift in result.shifts { shift.is_for_good_in(calm) }
   }
 
   points = points_of(measures)
-  rest = without_spells(points)
+  rest = lasting_nights(points)
   recurring = find_recurring(points, rest) else return trend_outside_spells(points, rest)
-  between = trend_outside_spells(recurring.calmed, without_spells(recurring.calmed))
+  between = trend_outside_spells(recurring.calmed, lasting_nights(recurring.calmed))
   first_spell = recurring.calmed.first_where(point => point.is_stand_in) else panic("it has spells")
   levels = List.filled_by(points.size, i => if i < recurring.from {
     between.levels[i]
