@@ -1,5 +1,8 @@
 # Reviews
 
+Bugs 1 to 4 and 7 have been fixed since, and late weekdays now take the headline. Bug 9's inputs
+without noise now get creep alone. Bugs 5, 6 and 8 are still open.
+
 ## 9 January 2027, at 386a5c8
 
 **Tried,** on the built page in Chromium:
