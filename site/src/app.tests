@@ -1,5 +1,6 @@
 import test_tabs { BrowserTab, css, open_blank_tab, open_tab, wait }
-import ./helpers { open_with, storied_runs }
+import ./testing/examples { storied_runs }
+import ./testing/tabs { open_with }
 
 with test_tabs
 

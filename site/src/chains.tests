@@ -1,9 +1,11 @@
 // The open night's chain, as it's named in the panel and marked in the lens.
 import test_tabs { BrowserTab, css }
-import ./helpers {
-  between, clock_change_runs, forked_batch, open_until, open_with, open_with_backup,
-  open_with_failed_load, open_with_heavy_month_ends,
+import ./testing/examples {
+  clock_change_runs, forked_batch, open_with_backup, open_with_failed_load,
+  open_with_heavy_month_ends,
 }
+import ./testing/pastes { attempt, weekdays }
+import ./testing/tabs { open_nights, open_with }
 
 with test_tabs
 
@@ -18,7 +20,7 @@ fn open_back(tab: BrowserTab, nights: Int, date: Str) {
 }
 
 test "the chain goes through whichever of two jobs ended last" {
-  tab = open_until("2026-12-18", date => forked_batch(date))
+  tab = open_nights(weekdays(), date => forked_batch(date))
   open_back(tab, 0, "Fri 18 Dec 2026")
   expect chain(tab) == "Load, Interest, Ledger"
   expect split(tab)
@@ -91,8 +93,10 @@ test "the parts add up as they're shown, to the second" {
 }
 
 test "attempts that overlap count once" {
-  tab = open_until("2026-01-01", date => {
-    between("A", date, 0, 60, "failed") + between("A", date, 20, 90) + between("A", date, 30, 40)
+  tab = open_nights(weekdays(last: "2026-01-01"), date => {
+    attempt("A", date, 1h, status: "failed")
+      + attempt("A", date, 70m, delay: 20m)
+      + attempt("A", date, 10m, delay: 30m)
   })
 
   open_back(tab, 0, "Thu 1 Jan 2026")
@@ -101,9 +105,9 @@ test "attempts that overlap count once" {
 }
 
 test "a failure that took no time is still told" {
-  tab = open_until(
-    "2026-01-01",
-    date => between("A", date, 0, 0, "failed") + between("A", date, 0, 60),
+  tab = open_nights(
+    weekdays(last: "2026-01-01"),
+    date => attempt("A", date, 0s, status: "failed") + attempt("A", date, 1h),
   )
   open_back(tab, 0, "Thu 1 Jan 2026")
   expect split(tab) == "It took 1 h, with 1 h of work, 0 min of failed attempts and no waiting."

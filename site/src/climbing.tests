@@ -1,8 +1,8 @@
 // A job that held its level, and has grown every night of late, as the page tells of it.
 import test_tabs { BrowserTab, css }
 import time { Date }
-import ./helpers { days_since, open_timed, table_rows }
-import ./rules/helpers as dates { on }
+import ./testing/pastes { days_since, on, weekdays }
+import ./testing/tabs { open_one_job, table_rows }
 
 with test_tabs
 
@@ -12,12 +12,12 @@ fn headline(tab: BrowserTab) -> Text { tab.texts(css(".headline h2")).join("") }
 fn stories(tab: BrowserTab) -> List<Text> { tab.texts(css(".stories dd")) }
 
 // It takes 7 h, and `minutes` more for each day since 4 December.
-fn fortnight(date: Date, minutes: Int) -> Int {
-  60 * (420 + minutes * days_since("2026-12-04", date))
+fn fortnight(date: Date, minutes: Int) -> Duration {
+  1m * (420 + minutes * days_since("2026-12-04", date))
 }
 
 test "a fortnight's growth is creep, and uses up the margin in January" {
-  tab = open_timed(date => fortnight(date, 3))
+  tab = open_one_job(weekdays(), date => fortnight(date, 3))
   expect stories(tab)[0] == "Creeping up by 1 h 31 min a month since December 2026."
   expect table_rows(tab, ".jobs") == ["A | Creeping | 7 h | 7 h 42 min | 0"]
   expect table_rows(tab, ".margins")[0]
@@ -26,47 +26,51 @@ test "a fortnight's growth is creep, and uses up the margin in January" {
 }
 
 test "that holds however long the level held" {
-  tab = open_timed(date => fortnight(date, 3), first: each("2022-01-01", "2026-11-30"))
+  tab = open_one_job(weekdays(first: each("2022-01-01", "2026-11-30")), date => fortnight(date, 3))
   expect stories(tab)[0] == "Creeping up by 1 h 31 min a month since December 2026."
   expect headline(tab) == "At this pace, ordinary nights run out of margin in January 2027."
 }
 
 test "and if a minute is added and taken off on alternate nights" {
   odd = each(0, 1)
-  tab = open_timed(date => fortnight(date, 3) + if date.day_number() % 2 == odd { 60 } else { -60 })
+  tab = open_one_job(
+    weekdays(),
+    date => fortnight(date, 3) + if date.day_number() % 2 == odd { 1m } else { -1m },
+  )
   expect stories(tab)[0].starts_with("Creeping up by 1 h ")
   expect headline(tab) == "At this pace, ordinary nights run out of margin in January 2027."
 }
 
 test "at five minutes a day, the margin goes in December" {
-  tab = open_timed(date => fortnight(date, 5))
+  tab = open_one_job(weekdays(), date => fortnight(date, 5))
   expect stories(tab)[0] == "Creeping up by 2 h 32 min a month since December 2026."
   expect headline(tab) == "At this pace, ordinary nights run out of margin in December 2026."
 }
 
 test "a fortnight's fall is creep too" {
-  tab = open_timed(date => fortnight(date, -3))
+  tab = open_one_job(weekdays(), date => fortnight(date, -3))
   expect stories(tab)[0] == "Creeping down by 1 h 31 min a month since December 2026."
   expect table_rows(tab, ".jobs") == ["A | Faster | 7 h | 6 h 18 min | 0"]
 }
 
 test "a step of much the same size is still a shift, and gives no date" {
-  tab = open_timed(date => 60 * if date < on("2026-12-10") { 420 } else { 455 })
+  tab = open_one_job(weekdays(), date => if date < on("2026-12-10") { 7h } else { 455m })
   expect stories(tab)[0] == "Shifted for good from 7 h to 7 h 35 min, first seen on 10 Dec 2026."
   expect table_rows(tab, ".jobs") == ["A | Slower | 7 h | 7 h 35 min | 0"]
   expect table_rows(tab, ".margins").all(row => row.ends_with(" | Holding"))
 }
 
 test "a job that was tuned in June, and has grown back to its old time, is still creeping" {
-  tab = open_timed(date => fortnight(date, 3) + if date.month < 6 { 35 * 60 } else { 0 })
+  tab = open_one_job(weekdays(), date => fortnight(date, 3) + if date.month < 6 { 35m } else { 0s })
   expect stories(tab)[0] == "Creeping up by 1 h 31 min a month since December 2026."
   expect headline(tab) == "At this pace, ordinary nights run out of margin in January 2027."
 }
 
 test "an earlier shift is still told, and so is a climb that starts between two Mondays" {
-  tab = open_timed(date => {
-    60 * (days_since("2026-10-01", date) + if date.month < 4 { 300 } else { 360 })
-  })
+  tab = open_one_job(
+    weekdays(),
+    date => 1m * (days_since("2026-10-01", date) + if date.month < 4 { 300 } else { 360 }),
+  )
 
   expect stories(tab)[..2] == ["1 Apr", "6 Apr"].map(
     day => "Shifted for good from 5 h to 6 h, first seen on {day} 2026. "

@@ -1,8 +1,8 @@
 // An export that was taken while the latest batch was still running.
 import test_tabs { BrowserTab, css }
 import time { Date }
-import ./helpers { attempt, open_until, table_rows }
-import ./rules/helpers as dates { on }
+import ./testing/pastes { attempt, on, weekdays }
+import ./testing/tabs { open_nights, table_rows }
 
 with test_tabs
 
@@ -11,10 +11,10 @@ fn troubled(tab: BrowserTab) -> List<Text> { tab.texts(css(".troubled")) }
 
 // Only A has run on Thursday 12 March.
 fn open_cut_off(last: Str, status: Str = "ok") -> BrowserTab {
-  open_until(last, date => if date == on("2026-03-12") {
-    attempt("A", date, 22, 60, status)
+  open_nights(weekdays(last: last), date => if date == on("2026-03-12") {
+    attempt("A", date, 1h, status: status)
   } else {
-    attempt("A", date, 22, 60) + attempt("B", date, 25, 120)
+    attempt("A", date, 1h) + attempt("B", date, 2h, delay: 3h)
   })
 }
 
@@ -36,9 +36,9 @@ test "a job that failed in it is told apart from one that's missing" {
 }
 
 test "every missing job is named" {
-  tab = open_until("2026-03-12", date => {
+  tab = open_nights(weekdays(last: "2026-03-12"), date => {
     jobs: List<Text> = if date == on("2026-03-12") { ["A"] } else { ["A", "B", "C"] }
-    jobs.map(job => attempt(job, date, 22, 60)).join("")
+    jobs.map(job => attempt(job, date, 1h)).join("")
   })
 
   tab.press_in("Night to magnify", "end")

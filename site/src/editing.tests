@@ -1,5 +1,5 @@
 import test_tabs { BrowserTab, css, open_tab }
-import ./helpers { open_with }
+import ./testing/tabs { open_with }
 
 with test_tabs
 

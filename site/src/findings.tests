@@ -1,5 +1,7 @@
 import test_tabs { BrowserTab, css, wait }
-import ./helpers { open_with, storied_runs, wednesdays }
+import ./testing/examples { storied_runs }
+import ./testing/pastes { wednesdays }
+import ./testing/tabs { open_with }
 
 with test_tabs
 

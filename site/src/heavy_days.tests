@@ -1,7 +1,8 @@
 // Jobs that are heavier on some weekdays all year, as the page tells of them.
 import test_tabs { BrowserTab, css }
 import time { Date }
-import ./helpers { days_since, open_timed, table_rows }
+import ./testing/pastes { days_since, weekdays }
+import ./testing/tabs { open_one_job, table_rows }
 
 with test_tabs
 
@@ -14,36 +15,42 @@ fn ordinary_margin(tab: BrowserTab) -> List<Text> {
 }
 
 // It takes 30 min more on the `heavy` weekdays, and 20 min more from 1 July.
-fn stepped(date: Date, minutes: Int, heavy: [Int]) -> Int {
+fn stepped(date: Date, minutes: Int, heavy: [Int]) -> Duration {
   extra = if heavy.has(date.weekday()) { 30 } else { 0 }
-  60 * (minutes + extra + if date.month >= 7 { 20 } else { 0 })
+  1m * (minutes + extra + if date.month >= 7 { 20 } else { 0 })
 }
 
 test "heavy Fridays don't move a shift's date" {
-  tab = open_timed(date => stepped(date, 60, [5]), last: each("2026-12-17", "2026-12-18"))
+  tab = open_one_job(weekdays(last: each("2026-12-17", "2026-12-18")), date => stepped(date, 60, [
+    5,
+  ]))
   expect ordinary_story(tab) == "Shifted for good from 1 h to 1 h 20 min, first seen on 1 Jul 2026."
   expect table_rows(tab, ".jobs") == ["A | Slower | 1 h | 1 h 20 min | 0"]
   expect ordinary_margin(tab) == ["8 h", "7 h 40 min", "–", "Holding"]
 }
 
 test "with heavy Thursdays too, the job is given at its shorter level, and the margin at its tighter" {
-  tab = open_timed(date => stepped(date, 60, [4, 5]), last: each("2026-12-17", "2026-12-18"))
+  tab = open_one_job(weekdays(last: each("2026-12-17", "2026-12-18")), date => stepped(date, 60, [
+    4, 5,
+  ]))
   expect ordinary_story(tab) == "Shifted for good from 1 h to 1 h 20 min, first seen on 1 Jul 2026."
   expect table_rows(tab, ".jobs") == ["A | Slower | 1 h | 1 h 20 min | 0"]
   expect ordinary_margin(tab) == ["7 h 30 min", "7 h 10 min", "–", "Holding"]
 }
 
 test "heavy Wednesdays and Fridays don't turn a step into creep" {
-  tab = open_timed(date => stepped(date, 480, [3, 5]), last: each("2026-12-17", "2026-12-18"))
+  tab = open_one_job(weekdays(last: each("2026-12-17", "2026-12-18")), date => stepped(date, 480, [
+    3, 5,
+  ]))
   expect ordinary_story(tab) == "Shifted for good from 8 h to 8 h 20 min, first seen on 1 Jul 2026."
   expect table_rows(tab, ".jobs") == ["A | Slower | 8 h | 8 h 20 min | 0"]
   expect ordinary_margin(tab) == ["30 min", "10 min", "–", "Holding"]
 }
 
 test "heavy Fridays don't give creep a shift, or another pace" {
-  tab = open_timed(
-    date => 30 * days_since("2026-09-01", date) + if date.weekday() == 5 { 5400 } else { 3600 },
-    last: each("2026-12-17", "2026-12-18"),
+  tab = open_one_job(
+    weekdays(last: each("2026-12-17", "2026-12-18")),
+    date => 30s * days_since("2026-09-01", date) + if date.weekday() == 5 { 90m } else { 1h },
   )
   expect ordinary_story(tab) == "Creeping up by 15 min a month since September 2026."
   expect table_rows(tab, ".jobs") == ["A | Creeping | 1 h | 1 h 54 min | 0"]

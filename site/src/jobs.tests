@@ -1,7 +1,9 @@
 import json
 import test_tabs { BrowserTab, css }
-import ./helpers { open_with, storied_runs, table_rows, wednesdays }
 import ./rules/source { Source }
+import ./testing/examples { storied_runs }
+import ./testing/pastes { wednesdays }
+import ./testing/tabs { open_with, table_rows }
 
 with test_tabs
 

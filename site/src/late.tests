@@ -1,12 +1,12 @@
 // What the headline says when the latest nights were late, or much tighter than their trend.
 import test_tabs { BrowserTab, css }
 import time { Date }
-import ./helpers { attempt, open_until, open_with, table_rows }
-import ./rules/helpers as dates { on }
 import ./rules/news { news_of }
 import ./rules/source { Source }
 import ./rules/year { Year }
 import ./sentences
+import ./testing/pastes { attempt, on, weekdays }
+import ./testing/tabs { open_nights, open_one_job, open_with, table_rows }
 
 with test_tabs
 
@@ -14,14 +14,10 @@ fn headline(tab: BrowserTab) -> List<Text> { tab.texts(css(".headline hgroup > *
 
 // The job creeps from 6 h to 6 h 55 min, and then takes `minutes` from Monday 14 December.
 fn open_jumped(last: Str, minutes: Int) -> BrowserTab {
-  open_until(last, date => {
-    attempt(
-      "A",
-      date,
-      22,
-      if date < on("2026-12-14") { 355 + 5 * Int(date.month) } else { minutes },
-    )
-  })
+  open_one_job(
+    weekdays(last: last),
+    date => 1m * if date < on("2026-12-14") { 355 + 5 * Int(date.month) } else { minutes },
+  )
 }
 
 test "a week of late nights takes the headline, and leaves the trend alone" {
@@ -44,10 +40,10 @@ test "a week that was only just in time is told under the headline" {
 }
 
 test "late nights count even if a small job failed in them" {
-  tab = open_until("2026-12-18", date => if date.month < 7 {
-    attempt("A", date, 22, 300) + attempt("B", date, 22, 5)
+  tab = open_nights(weekdays(), date => if date.month < 7 {
+    attempt("A", date, 5h) + attempt("B", date, 5m)
   } else {
-    attempt("A", date, 22, 560) + attempt("B", date, 22, 5, "failed")
+    attempt("A", date, 560m) + attempt("B", date, 5m, status: "failed")
   })
 
   expect headline(tab)[0] == "The last 96 ordinary nights were late."
@@ -57,7 +53,7 @@ test "late nights count even if a small job failed in them" {
 
 // The job takes 1 h, or else runs 20 minutes past opening time.
 fn open_late_on(last: Str, is_late: fn(Date) -> Bool) -> BrowserTab {
-  open_until(last, date => attempt("A", date, 22, if is_late(date) { 560 } else { 60 }))
+  open_one_job(weekdays(last: last), date => if is_late(date) { 560m } else { 1h })
 }
 
 fn is_friday_from_july(date: Date) -> Bool { date.weekday() == 5 and date.month >= 7 }
@@ -96,10 +92,10 @@ test "late Fridays are ignored once none has run for over 45 days" {
     ("2026-12-07", "The last 16 ordinary Fridays were late."),
     ("2026-12-08", "On ordinary nights, the margin stands at 8 h."),
   )
-  tab = open_until(last, date => if not is_friday_from_july(date) {
-    attempt("A", date, 22, 60)
+  tab = open_nights(weekdays(last: last), date => if not is_friday_from_july(date) {
+    attempt("A", date, 1h)
   } else if date <= on("2026-10-23") {
-    attempt("A", date, 22, 560)
+    attempt("A", date, 560m)
   } else {
     ""
   })
@@ -108,9 +104,9 @@ test "late Fridays are ignored once none has run for over 45 days" {
 }
 
 test "a margin that's running out is still told under late Fridays" {
-  tab = open_until("2026-12-18", date => {
+  tab = open_one_job(weekdays(), date => {
     is_late = date.weekday() == 5 and date >= on("2026-12-04")
-    attempt("A", date, 22, if is_late { 560 } else { 60 + date.day_of_year() })
+    1m * if is_late { 560 } else { 60 + date.day_of_year() }
   })
 
   expect headline(tab)[0] == "The last 3 ordinary Fridays were late."
@@ -141,7 +137,7 @@ fn Weeks.lines(self, first: Str) -> Text {
   List
     .filled_by(nights.size, week => {
       date = on(first).plus_days(7 * week) else panic("it's in 2026")
-      attempt("A", date, 22, 540 - nights[week].spare_minutes, nights[week].status)
+      attempt("A", date, 1m * (540 - nights[week].spare_minutes), status: nights[week].status)
     })
     .join("")
 }

@@ -1,8 +1,9 @@
 import json
 import test_tabs { BrowserTab, css, open_tab }
-import ./helpers { open_with, table_rows, wednesdays }
 import ./rules/source { Source }
 import ./sample { sample_source }
+import ./testing/pastes { wednesdays }
+import ./testing/tabs { open_with, table_rows }
 
 with test_tabs
 

@@ -3,8 +3,8 @@ import json
 import test_tabs { BrowserTab, css }
 import time { Date }
 import zone
-import ./helpers { between, open_with }
-import ./rules/helpers as dates { on }
+import ./testing/pastes { attempt, on, weekdays }
+import ./testing/tabs { open_with }
 
 with test_tabs
 
@@ -14,11 +14,12 @@ const sample_caption = "Sample: an invented London bank, 2 Jan 2026 to 31 Dec 20
 
 // Returns the first `count` runs of a year in which 150 jobs run in turn on each weekday.
 fn dated_runs(count: Int) -> Text {
-  days = on("2026-01-01").through(on("2026-12-31")).filter(date => date.weekday() <= 5)
+  days = weekdays(last: "2026-12-31")
   List
     .filled_by(count, i => {
       (date, job) = (days[i / 150], i % 150)
-      between("J{job}_{zone.format("%Y%m%d", date.start_of_day())}", date, 3 * job, 3 * job + 3)
+      name = "J{job}_{zone.format("%Y%m%d", date.start_of_day())}"
+      attempt(name, date, 3m, delay: 3m * job)
     })
     .join("")
 }
@@ -51,7 +52,7 @@ test "the editor refuses too many names, and the saved nights stay" {
 
 test "5,000 names stack, however many runs they have" {
   set_time_limit(120s)
-  tab = edit_with(dated_runs(5000) + between("J0_20260101", on("2026-01-02"), 0, 3))
+  tab = edit_with(dated_runs(5000) + attempt("J0_20260101", on("2026-01-02"), 3m))
   expect status(tab) == "5,001 runs read."
   tab.click("Stack the nights")
   expect caption(tab) == "Your nights, 1 Jan 2026 to 17 Feb 2026"

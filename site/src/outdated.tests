@@ -1,35 +1,22 @@
 // What the headline says when some kind of night has stopped running, or has stopped finishing.
 import test_tabs { BrowserTab, css }
 import time { Date }
-import ./helpers { open_with, wednesdays }
-import ./rules/helpers as dates { on }
+import ./testing/pastes { attempt, runs_on, wednesdays, weekly }
+import ./testing/tabs { open_with }
 
 with test_tabs
 
 fn headline(tab: BrowserTab) -> List<Text> { tab.texts(css(".headline hgroup > *")) }
-
-// Returns a line for each of these dates. The job starts at 22:00 UTC.
-fn runs_on(days: [Date], job: Str, status: Str, minutes: fn(Date) -> Int) -> Text {
-  days
-    .map(date => {
-      start = date.start_of_day() + 22h
-      "{job},{start},{start + 1m * minutes(date)},{status}\n"
-    })
-    .join("")
-}
-
-fn weekly(weekday: Int, first: Str, last: Str) -> List<Date> {
-  on(first).through(on(last)).filter(date => date.weekday() == weekday)
-}
 
 test "a headline says so if its trend is from before the nights stopped finishing" {
   (minutes, late, title, story) = each(
     (300, "0", "On ordinary nights, the margin stands at 4 h.", "It shows no lasting change. "),
     (600, "11", "The last 11 ordinary nights were late.", ""),
   )
+  failing = weekly(3, "2026-07-01", "2026-09-09")
   tab = open_with(
     wednesdays("Ledger", 22, week => if week < 25 { 300 } else { minutes }, weeks: 36)
-      + runs_on(weekly(3, "2026-07-01", "2026-09-09"), "Ping", "failed", _ => 1),
+      + runs_on(failing, date => attempt("Ping", date, 1m, status: "failed")),
     bank_zone: "UTC",
   )
   expect tab.texts(css(".headline dd"))[1] == late
@@ -41,7 +28,7 @@ test "so does a forecast for a batch that was retired months ago" {
   saturdays = weekly(6, "2026-01-01", "2026-04-30")
   tab = open_with(
     wednesdays("Ledger", 22, _ => 60, weeks: 36)
-      + runs_on(saturdays, "Archive", "ok", date => 360 + date.day_of_year()),
+      + runs_on(saturdays, date => attempt("Archive", date, 1m * (360 + date.day_of_year()))),
     bank_zone: "UTC",
   )
   expect headline(tab)[0] == "At this pace, closed days run out of margin in June 2026."
@@ -63,8 +50,12 @@ test "a kind of night is named just when it has no trend, or one that's out of d
   (good, lost) = (saturdays[..36 - weeks_lost], saturdays[36 - weeks_lost..])
   tab = open_with(
     wednesdays("Ledger", 22, _ => 300, weeks: 36)
-      + runs_on(good, "Archive", "ok", _ => 60)
-      + if goes_on_failing { runs_on(lost, "Archive", "failed", _ => 600) } else { "" },
+      + runs_on(good, date => attempt("Archive", date, 1h))
+      + if goes_on_failing {
+        runs_on(lost, date => attempt("Archive", date, 10h, status: "failed"))
+      } else {
+        ""
+      },
     bank_zone: "UTC",
   )
 

@@ -1,12 +1,13 @@
 // Typing a plan of cuts, and reading back what it would win.
 import json
 import test_tabs { BrowserTab, css, open_tab }
-import ./helpers {
-  between, clock_change_runs, forked_batch, open_until, open_with, open_with_backup,
-  open_with_failed_load, open_with_heavy_month_ends, table_rows,
-}
-import ./rules/helpers as dates { on }
 import ./rules/source { Source }
+import ./testing/examples {
+  clock_change_runs, forked_batch, open_with_backup, open_with_failed_load,
+  open_with_heavy_month_ends,
+}
+import ./testing/pastes { attempt, on, weekdays }
+import ./testing/tabs { open_nights, open_one_job, open_with, table_rows }
 
 with test_tabs
 
@@ -19,7 +20,7 @@ fn on_every_kind(cells: Str) -> List<Text> {
   ["Ordinary | {cells}", "After a weekend | {cells}", "Month end | {cells}"]
 }
 
-fn open_forked() -> BrowserTab { open_until("2026-12-18", date => forked_batch(date)) }
+fn open_forked() -> BrowserTab { open_nights(weekdays(), date => forked_batch(date)) }
 
 test "cuts along the chain add up, until the plan is cleared" {
   tab = open_forked()
@@ -76,8 +77,8 @@ test "a late night is on time once it has won all that it was late by" {
 }
 
 test "a late night counts though its kind has no verdict, but not if it didn't finish" {
-  tab = open_until("2026-01-02", date => {
-    between("A", date, 0, 550, if date.day == 1 { "ok" } else { "failed" })
+  tab = open_nights(weekdays(last: "2026-01-02"), date => {
+    attempt("A", date, 550m, status: if date.day == 1 { "ok" } else { "failed" })
   })
 
   tab.type("Cut A", "10")
@@ -108,9 +109,11 @@ test "a job that waits keeps its gap" {
 }
 
 test "a job doesn't wait for one that it overlapped for half the year" {
-  tab = open_until("2026-12-18", date => {
+  tab = open_nights(weekdays(), date => {
     took = if date.month < 7 { 60 } else { 180 }
-    between("A", date, 0, took) + between("B", date, took, took + 120) + between("X", date, 0, 170)
+    attempt("A", date, 1m * took)
+      + attempt("B", date, 2h, delay: 1m * took)
+      + attempt("X", date, 170m)
   })
 
   tab.type("Cut A", "120")
@@ -123,10 +126,7 @@ test "a job doesn't wait for one that it overlapped for half the year" {
 }
 
 test "creep goes on at the same pace from the new margin" {
-  tab = open_until("2026-12-18", date => {
-    start = date.start_of_day() + 22h
-    "A,{start},{start + 7h + 10s * (date.day_of_year() - 1)}\n"
-  })
+  tab = open_one_job(weekdays(), date => 7h + 10s * (date.day_of_year() - 1))
 
   outlooks = css(".planner tbody tr > :last-child")
   expect tab.texts(outlooks) == List.filled(3, "Runs out in December 2027")
@@ -141,7 +141,7 @@ test "creep goes on at the same pace from the new margin" {
 }
 
 test "a margin that has gone can be won back" {
-  tab = open_until("2026-01-29", date => between("A", date, 0, 560))
+  tab = open_nights(weekdays(last: "2026-01-29"), date => attempt("A", date, 560m))
   tab.type("Cut A", "20")
   expect forecasts(tab)[0] == "Ordinary | 20 min | 0 min | Already gone"
   tab.type("Cut A", "21")
@@ -180,7 +180,7 @@ test "a plan lasts through other choices, but isn't saved" {
 }
 
 test "it goes when other nights are shown, even if they have the same job" {
-  tab = open_until("2026-02-27", date => between("Backup", date, 0, 60))
+  tab = open_nights(weekdays(last: "2026-02-27"), date => attempt("Backup", date, 1h))
   tab.type("Cut Backup", "15")
   tab.click("See the sample")
   expect tab.value("Cut Backup") == "" and tab.value(css(".remedies header select")) == "month_end"
@@ -190,9 +190,7 @@ test "it goes when other nights are shown, even if they have the same job" {
 
   // Another tab pastes these.
   tab.type("Cut Backup", "15")
-  tab.store(:local, "source", json.encode(Source {
-    runs: between("Backup", on("2026-01-03"), 0, 60),
-  }))
+  tab.store(:local, "source", json.encode(Source { runs: attempt("Backup", on("2026-01-03"), 1h) }))
 
   expect tab.value("Cut Backup") == "" and tab.value(css(".remedies header select")) == "closed"
 }

@@ -1,17 +1,14 @@
 // Jobs whose time jumped late in the year, as the page tells of them.
 import test_tabs { BrowserTab, css, open_tab }
 import time { Date }
-import ./helpers { month_end_dates, month_ends, open_with, table_rows, wednesdays, weekdays }
-import ./rules/helpers as dates { on }
+import ./testing/examples { open_year }
+import ./testing/pastes { month_end_dates, wednesdays }
+import ./testing/tabs { open_one_job, open_with, table_rows }
 
 with test_tabs
 
-fn open_year(minutes: fn(Date) -> Int) -> BrowserTab {
-  open_with(weekdays("Ledger", minutes), bank_zone: "UTC")
-}
-
 fn open_month_ends(minutes: [Int]) -> BrowserTab {
-  open_with(month_ends("Ledger", minutes), bank_zone: "UTC")
+  open_one_job(month_end_dates(), date => 1m * minutes[date.month - 1], job: "Ledger")
 }
 
 // The kinds come in the order of ordinary nights, nights after a weekend and month ends.

@@ -1,6 +1,7 @@
 // A job that's slow on most nights, but never on five like nights in a row.
 import test_tabs { BrowserTab, css }
-import ./helpers { attempt, open_until, table_rows }
+import ./testing/pastes { weekdays }
+import ./testing/tabs { open_one_job, table_rows }
 
 with test_tabs
 
@@ -8,9 +9,9 @@ fn ordinary_story(tab: BrowserTab) -> Text { tab.texts(css(".stories dd"))[0] }
 
 // From July to `last_month`, it takes 2 h on every night but Thursdays.
 fn open_slowed(last: Str, last_month: Int) -> BrowserTab {
-  open_until(last, date => {
+  open_one_job(weekdays(last: last), date => {
     is_slow = 7 <= date.month <= last_month and date.weekday() != 4
-    attempt("A", date, 22, if is_slow { 120 } else { 60 })
+    if is_slow { 2h } else { 1h }
   })
 }
 
@@ -29,9 +30,9 @@ test "once they've stopped, they leave nothing behind" {
 }
 
 test "an earlier shift is still told, and then the move from it" {
-  tab = open_until("2026-12-18", date => {
+  tab = open_one_job(weekdays(), date => {
     is_slow = date.month >= 7 and date.weekday() != 4
-    attempt("A", date, 22, if is_slow { 120 } else if date.month >= 4 { 60 } else { 40 })
+    1m * if is_slow { 120 } else if date.month >= 4 { 60 } else { 40 }
   })
 
   expect ordinary_story(tab)

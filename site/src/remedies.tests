@@ -1,9 +1,10 @@
 // The list of jobs that got worse, and what mending them would win.
 import test_tabs { BrowserTab, css, open_tab }
-import ./helpers {
-  between, clock_change_runs, forked_batch, open_until, open_with, open_with_failed_load,
-  open_with_heavy_month_ends, table_rows, wednesdays,
+import ./testing/examples {
+  clock_change_runs, forked_batch, open_with_failed_load, open_with_heavy_month_ends,
 }
+import ./testing/pastes { attempt, wednesdays, weekdays }
+import ./testing/tabs { open_nights, open_with, table_rows }
 
 with test_tabs
 
@@ -22,7 +23,7 @@ const forked_list: List<Text> = [
 ]
 
 test "a job wins until another holds the night up, and together they win more" {
-  tab = open_until("2026-12-18", date => forked_batch(date))
+  tab = open_nights(weekdays(), date => forked_batch(date))
   expect tab.texts(css(".chapter h2"))[..3]
     == ["The margin before opening", "Winning it back", "Job by job"]
   expect tab.texts(css(".remedies header option")) == ["Ordinary", "After a weekend", "Month end"]
@@ -98,9 +99,10 @@ test "one night gives no verdict" {
 
 test "a job can be worse on a kind that has too few finished nights for a win" {
   last_good_day = each(0, 8)
-  tab = open_until("2026-03-27", date => {
+  tab = open_nights(weekdays(last: "2026-03-27"), date => {
     status = if date.day_of_year() <= last_good_day { "ok" } else { "failed" }
-    between("A", date, 0, if date.month == 1 { 60 } else { 90 }) + between("B", date, 0, 5, status)
+    attempt("A", date, if date.month == 1 { 1h } else { 90m })
+      + attempt("B", date, 5m, status: status)
   })
 
   choose(tab, "Ordinary")

@@ -1,7 +1,7 @@
 // A batch that fails overnight, and is run again the next afternoon.
 import test_tabs { BrowserTab, css }
-import ./helpers { attempt, open_until, table_rows }
-import ./rules/helpers as dates { on }
+import ./testing/pastes { attempt, on, weekdays }
+import ./testing/tabs { open_nights, table_rows }
 
 with test_tabs
 
@@ -10,10 +10,10 @@ fn lanes(tab: BrowserTab) -> List<Text> { tab.texts(css(".lane span")) }
 
 // A fails on Tuesday 10 March, and `between` runs before Wednesday's batch. That night is opened.
 fn open_wednesday(between: Str) -> BrowserTab {
-  tab = open_until("2026-03-11", date => if date == on("2026-03-10") {
-    "{attempt("A", date, 22, 10, "failed")}{between}\n"
+  tab = open_nights(weekdays(last: "2026-03-11"), date => if date == on("2026-03-10") {
+    "{attempt("A", date, 10m, status: "failed")}{between}\n"
   } else {
-    attempt("A", date, 22, 60) + attempt("B", date, 25, 120)
+    attempt("A", date, 1h) + attempt("B", date, 2h, delay: 3h)
   })
 
   tab.press_in("Night to magnify", "end")
@@ -41,12 +41,12 @@ test "a false start of the next batch is no rerun" {
 }
 
 test "a Friday failure that's rerun on Monday stays Monday's" {
-  tab = open_until("2026-03-09", date => if date == on("2026-03-06") {
-    attempt("A", date, 22, 10, "failed")
+  tab = open_nights(weekdays(last: "2026-03-09"), date => if date == on("2026-03-06") {
+    attempt("A", date, 10m, status: "failed")
   } else if date == on("2026-03-09") {
-    attempt("A", date, 14, 60) + attempt("A", date, 22, 60)
+    attempt("A", date, 1h, delay: -8h) + attempt("A", date, 1h)
   } else {
-    attempt("A", date, 22, 60)
+    attempt("A", date, 1h)
   })
 
   tab.press_in("Night to magnify", "end")

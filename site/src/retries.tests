@@ -1,16 +1,16 @@
 // A scheduler that logs whole minutes, and retries a job in the minute that it failed.
 import test_tabs { css }
-import ./helpers { attempt, open_until }
-import ./rules/helpers as dates { on }
+import ./testing/pastes { attempt, on, weekdays }
+import ./testing/tabs { open_nights }
 
 with test_tabs
 
 test "a retry in the same minute as its failure is kept, in either order" {
   (is_failure_first, copies) = (each(true, false), each(1, 2))
-  tab = open_until("2026-03-10", date => {
-    usual = attempt("A", date, 22, 60) + attempt("B", date, 25, 120)
+  tab = open_nights(weekdays(last: "2026-03-10"), date => {
+    usual = attempt("A", date, 1h) + attempt("B", date, 2h, delay: 3h)
     if date != on("2026-03-10") { return usual }
-    failure = attempt("A", date, 22, 0, "failed")
+    failure = attempt("A", date, 0s, status: "failed")
     (if is_failure_first { failure + usual } else { usual + failure }).repeat(copies)
   })
 

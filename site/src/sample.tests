@@ -1,6 +1,6 @@
-import ./rules/helpers { on }
 import ./rules/margins { most_pressing, outlook_of }
 import ./rules/year { Year }
+import ./testing/pastes { on }
 
 fn sample_year() -> Year {
   Year.from_source(sample_source()) else panic("the sample has runs")

@@ -1,8 +1,8 @@
 import test_tabs { css }
 import time { Date }
 import zone
-import ./helpers { between, open_with }
-import ./rules/helpers as dates { on }
+import ./testing/pastes { attempt, on }
+import ./testing/tabs { open_with }
 
 with test_tabs
 
@@ -41,7 +41,7 @@ test "a plan for a hundred jobs in turn, on a year of nights that were an hour l
   set_time_limit(120s)
   lines = on("2026-01-01")
     .through(on("2026-12-31"))
-    .flat_map(date => List.filled_by(100, job => between("Job {job}", date, 6 * job, 6 * job + 6)))
+    .flat_map(date => List.filled_by(100, job => attempt("Job {job}", date, 6m, delay: 6m * job)))
   tab = open_with(lines.join(""), bank_zone: "UTC")
   for job in 0..10 {
     expect tab.texts(css(".planner .outcome"))

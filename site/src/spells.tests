@@ -1,14 +1,14 @@
 // Jobs whose time jumped for a while and then went back, as the page tells of them.
 import test_tabs { BrowserTab, css, open_tab }
-import ./helpers { open_with, table_rows, wednesdays, weekdays }
-import ./rules/helpers as dates { on }
+import ./testing/examples { open_year }
+import ./testing/pastes { on, wednesdays }
+import ./testing/tabs { open_with, table_rows }
 
 with test_tabs
 
 // The job takes `during` minutes from `first` to `last`, including both.
 fn open_spell(first: Str, last: Str, during: Int, usual: Int = 60) -> BrowserTab {
-  runs = weekdays("Ledger", date => if on(first) <= date <= on(last) { during } else { usual })
-  open_with(runs, bank_zone: "UTC")
+  open_year(date => if on(first) <= date <= on(last) { during } else { usual })
 }
 
 // The kinds come in the order of ordinary nights, nights after a weekend and month ends.
@@ -84,13 +84,12 @@ test "a spell after the year's fourth Monday doesn't make the job worse" {
 }
 
 test "a spell that left the job slower still has its shifts dated" {
-  runs = weekdays("Ledger", date => match date.month {
+  tab = open_year(date => match date.month {
     1 => 60
     2 | 3 => 180
     else => 85
   })
 
-  tab = open_with(runs, bank_zone: "UTC")
   expect tab.texts(css(".findings .job .title > :not(i)")) == ["Ledger", "Slower", "+25 min"]
   expect stories(tab)[0]
     == "Shifted for good from 1 h to 3 h, first seen on 3 Feb 2026. "
@@ -99,8 +98,7 @@ test "a spell that left the job slower still has its shifts dated" {
 
 test "month ends that climb and don't come back are still creeping" {
   month_ends = ["2026-09-30", "2026-10-30", "2026-11-30", "2026-12-31"].map(date => on(date))
-  runs = weekdays("Ledger", date => month_ends.find(date).map(i => 90 + 30 * i) else 60)
-  tab = open_with(runs, bank_zone: "UTC")
+  tab = open_year(date => month_ends.find(date).map(i => 90 + 30 * i) else 60)
   expect table_rows(tab, ".jobs") == ["Ledger | Creeping | 1 h | 2 h 42 min | 0"]
   expect headline(tab) == "At this pace, month ends run out of margin in July 2028."
 }

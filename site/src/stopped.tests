@@ -1,18 +1,18 @@
 // Jobs that no longer run.
 import test_tabs { BrowserTab, css }
 import time { Date }
-import ./helpers { between, open_until, table_rows }
-import ./rules/helpers as dates { on }
+import ./testing/pastes { attempt, on, weekdays }
+import ./testing/tabs { open_nights, table_rows }
 
 with test_tabs
 
 // Ledger takes 1 h all year. Old feed grows by a minute a day, until its last run.
 fn retiring(date: Date, last: Str) -> Text {
-  between("Ledger", date, 0, 60)
-    + if date <= on(last) { between("Old feed", date, 0, 30 + date.day_of_year()) } else { "" }
+  attempt("Ledger", date, 1h)
+    + if date <= on(last) { attempt("Old feed", date, 1m * (30 + date.day_of_year())) } else { "" }
 }
 
-fn open_retired(last: Str) -> BrowserTab { open_until("2026-12-18", date => retiring(date, last)) }
+fn open_retired(last: Str) -> BrowserTab { open_nights(weekdays(), date => retiring(date, last)) }
 fn jobs_worse(tab: BrowserTab) -> Text { tab.texts(css(".headline dd"))[3] }
 fn choose(tab: BrowserTab, job: Str) { tab.click(css(".jobs button", text: job)) }
 
@@ -57,8 +57,13 @@ test "a failed attempt counts, both to keep a job running and as its last night"
     ("2026-10-23", "Stopped", "Stopped. Its last night was 23 Oct 2026."),
     ("2026-10-26", "Creeping", ""),
   )
-  tab = open_until("2026-12-18", date => {
-    failure = if date == on(failed_on) { between("Old feed", date, 0, 5, "failed") } else { "" }
+  tab = open_nights(weekdays(), date => {
+    failure = if date == on(failed_on) {
+      attempt("Old feed", date, 5m, status: "failed")
+    } else {
+      ""
+    }
+
     retiring(date, "2026-04-30") + failure
   })
 
@@ -68,15 +73,15 @@ test "a failed attempt counts, both to keep a job running and as its last night"
 }
 
 test "any job with a verdict can stop, but one with none still has none" {
-  tab = open_until(
-    "2026-12-18",
-    date => between("Ledger", date, 0, 60)
+  tab = open_nights(
+    weekdays(),
+    date => attempt("Ledger", date, 1h)
       + if date.month > 4 {
         ""
       } else {
-        between("Level", date, 0, 20)
-          + between("Tuned", date, 0, if date.month < 3 { 40 } else { 20 })
-          + if date.day == 7 { between("Rare", date, 0, 5) } else { "" }
+        attempt("Level", date, 20m)
+          + attempt("Tuned", date, if date.month < 3 { 40m } else { 20m })
+          + if date.day == 7 { attempt("Rare", date, 5m) } else { "" }
       },
   )
 

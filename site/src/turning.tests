@@ -1,6 +1,7 @@
 // Jobs whose creep turned or took up again, as the page tells of them.
 import test_tabs { BrowserTab, css }
-import ./helpers { open_with, table_rows, wednesdays }
+import ./testing/pastes { wednesdays }
+import ./testing/tabs { open_with, table_rows }
 
 with test_tabs
 

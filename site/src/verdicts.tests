@@ -1,5 +1,5 @@
 import test_tabs { BrowserTab, css, role, wait }
-import ./helpers { open_with, table_rows }
+import ./testing/tabs { open_with, table_rows }
 
 with test_tabs
 

@@ -1,28 +1,29 @@
 import test_tabs { BrowserTab, css, open_tab }
 import time { Date }
-import ./helpers { between, month_end_dates, open_with, table_rows }
-import ./rules/helpers as dates { on }
+import ./testing/pastes { attempt, month_end_dates, on, weekdays }
+import ./testing/tabs { open_nights, open_one_job, table_rows }
 import ./words { night_text }
 
 with test_tabs
 
 // A takes 1 h, but 90 min on Fridays. B starts as A ends, and takes 2 h.
-fn weekly_batch(date: Date, a_minutes: Int? = none, delay: Int = 0, b_status: Str = "ok") -> Text {
-  handover = delay + (a_minutes else if date.weekday() == 5 { 90 } else { 60 })
-  between("A", date, delay, handover) + between("B", date, handover, handover + 120, b_status)
-}
-
-fn open_weekdays(first: Str, last: Str, batch: fn(Date) -> Text, holidays: Str = "") -> BrowserTab {
-  days = on(first).through(on(last)).filter(date => date.weekday() <= 5)
-  open_with(days.map(date => batch(date)).join(""), holidays, bank_zone: "UTC")
+fn weekly_batch(
+  date: Date,
+  a_minutes: Int? = none,
+  delay: Duration = 0s,
+  b_status: Str = "ok",
+) -> Text {
+  took = 1m * (a_minutes else if date.weekday() == 5 { 90 } else { 60 })
+  attempt("A", date, took, delay: delay)
+    + attempt("B", date, 2h, delay: delay + took, status: b_status)
 }
 
 fn open_autumn() -> BrowserTab {
-  open_weekdays("2026-08-03", "2026-10-29", date => weekly_batch(date))
+  open_nights(weekdays(first: "2026-08-03", last: "2026-10-29"), date => weekly_batch(date))
 }
 
 fn open_autumn_but(odd_date: Str, odd_batch: fn(Date) -> Text) -> BrowserTab {
-  open_weekdays("2026-08-03", "2026-10-29", date => if date == on(odd_date) {
+  open_nights(weekdays(first: "2026-08-03", last: "2026-10-29"), date => if date == on(odd_date) {
     odd_batch(date)
   } else {
     weekly_batch(date)
@@ -147,7 +148,7 @@ test "a job's Fridays are those on which it finished, even if the night didn't" 
 }
 
 test "a Friday's batch that starts after midnight is still a Friday's" {
-  tab = open_autumn_but("2026-10-16", date => weekly_batch(date, delay: 150))
+  tab = open_autumn_but("2026-10-16", date => weekly_batch(date, delay: 150m))
   go_to(tab, "2026-10-16")
   tab.click("Same weekday")
   expect verdict(tab)
@@ -157,9 +158,9 @@ test "a Friday's batch that starts after midnight is still a Friday's" {
 }
 
 test "only the latest twenty Tuesdays count" {
-  tab = open_weekdays("2026-07-06", "2026-12-29", date => {
+  tab = open_one_job(weekdays(first: "2026-07-06", last: "2026-12-29"), date => {
     weeks = (date.day_number() - on("2026-07-07").day_number()) / 7
-    between("A", date, 0, if date.weekday() == 2 { 60 + 2 * weeks } else { 30 })
+    1m * if date.weekday() == 2 { 60 + 2 * weeks } else { 30 }
   })
 
   go_to(tab, "2026-12-29")
@@ -192,9 +193,8 @@ test "in the sample, the box changes the open night's verdicts and nothing else"
 // Fridays 14 August and 9 October follow holidays, and the batch runs on those holidays too.
 fn open_mixed_fridays() -> BrowserTab {
   heavy = month_end_dates()
-  open_weekdays(
-    "2026-01-01",
-    "2026-11-06",
+  open_nights(
+    weekdays(last: "2026-11-06"),
     date => weekly_batch(date, a_minutes: if heavy.has(date) { some(240) } else { none }),
     holidays: "2026-08-13 Summer\n2026-10-08 Autumn",
   )

@@ -1,7 +1,7 @@
 // Draws one job's attempts in whole minutes, and pastes them in any order and any number of times.
 import random
+import ../testing/pastes { london, utc }
 import ./calendar { Calendar }
-import ./helpers { london, utc }
 import ./nights { gather_nights }
 import ./reading { read_runs }
 import ./runs { Run }

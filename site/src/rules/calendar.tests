@@ -1,4 +1,4 @@
-import ./helpers { on }
+import ../testing/pastes { on }
 
 fn kind(date: Str, lines: Str = "", workdays: [Int] = [1, 2, 3, 4, 5]) -> Kind {
   read_calendar(lines, workdays).0.kind_of(on(date))

@@ -1,5 +1,5 @@
 // Draws jobs and margins that hold a level, and then climb or fall to the latest night.
-import ./helpers { day, noisy }
+import ../testing/histories { day, noisy }
 import ./margins { outlook_of }
 import ./trends { Series, Trend, series_of }
 import ./verdicts { Measure }

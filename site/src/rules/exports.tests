@@ -1,6 +1,6 @@
 // Draws runs, writes them out as different programs would, and expects to read them all back.
 import zone
-import ./helpers { london, utc }
+import ../testing/pastes { london, utc }
 import ./reading { read_runs }
 import ./runs { Run }
 

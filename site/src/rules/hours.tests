@@ -1,5 +1,5 @@
 import tzdata
-import ./helpers { london, on, utc }
+import ../testing/pastes { london, on, utc }
 
 test "the business date turns at the cutover, by the bank's own clock" {
   expect london().batch_date(utc("2026-01-06 00:30")) == on("2026-01-05")

@@ -1,5 +1,5 @@
 // Draws jobs that change for good, and expects each change to be reported on its very night.
-import ./helpers { daily, day, noisy }
+import ../testing/histories { daily, day, noisy }
 import ./trends { series_of }
 import ./year { Finding, finding_of }
 

@@ -1,5 +1,6 @@
+import ../testing/histories { levels }
+import ../testing/pastes { on }
 import ./calendar { Kind }
-import ./helpers { levels, on }
 import ./trends { series_of }
 import ./verdicts { Measure }
 

@@ -1,5 +1,5 @@
 import random
-import ./helpers { london, on, utc }
+import ../testing/pastes { london, on, utc }
 import ./reading { read_runs }
 
 fn nights(text: Str) -> List<Night> {

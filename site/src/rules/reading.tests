@@ -1,4 +1,4 @@
-import ./helpers { london, utc }
+import ../testing/pastes { london, utc }
 
 fn read(text: Str) -> Reading { read_runs(text, london().zone) }
 fn minutes(line: Str) -> List<Int> { read(line).runs.map(run => run.seconds() / 60) }

@@ -1,8 +1,8 @@
 // Draws a batch that fails and is picked up the next day, and knows which night each attempt is
 // for.
 import random
+import ../testing/pastes { london, utc }
 import ./calendar { Calendar }
-import ./helpers { london, utc }
 import ./nights { Night, gather_nights }
 import ./runs { Run }
 

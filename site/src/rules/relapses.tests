@@ -1,5 +1,5 @@
 // Draws jobs and margins that hold a level, and then keep leaving it for under five nights.
-import ./helpers { daily, day, levels, noisy }
+import ../testing/histories { daily, day, levels, noisy }
 import ./margins { outlook_of }
 import ./trends { Series, Trend, series_of }
 import ./year { Finding, finding_of }

@@ -1,7 +1,7 @@
 // Compares chains and wins with a slow, plain reading of their rules, on drawn nights.
+import ../testing/pastes { london, weekdays }
 import ./calendar { Calendar }
 import ./cuts { Cuts, night_win }
-import ./helpers { london, on }
 import ./nights { JobNight, Night, gather_nights }
 import ./routines { routines_of, schedule_for }
 import ./runs { Run }
@@ -17,7 +17,7 @@ type Position = Int where 0 <= it < 16
 data Upset { night: Position, batch: Batch, may_fail: Bool }
 type Upsets = List<Upset> where it.size <= 4
 
-fn runs_on(evening: Moment, batch: [Attempt], may_fail: Bool) -> List<Run> {
+fn runs_from(evening: Moment, batch: [Attempt], may_fail: Bool) -> List<Run> {
   var runs = List<Run>()
   for attempt in batch {
     ready = if attempt.after_last { runs.last()?.end } else { runs.last()?.start }
@@ -33,12 +33,12 @@ fn runs_on(evening: Moment, batch: [Attempt], may_fail: Bool) -> List<Run> {
 
 // There are twelve ordinary nights and four after a weekend. Some end after opening time.
 fn drawn_nights(usual: Batch, upsets: Upsets) -> List<Night> {
-  dates = on("2026-01-05").through(on("2026-01-26")).filter(date => date.weekday() <= 5)
+  dates = weekdays(first: "2026-01-05", last: "2026-01-26")
   var runs = List<Run>()
   for i, date in dates {
     upset = upsets.first_where(other => other.night == i)
     evening = date.start_of_day() + 29h + 30m * (i % 4)
-    runs.append(runs_on(evening, upset?.batch else usual, upset?.may_fail else false))
+    runs.append(runs_from(evening, upset?.batch else usual, upset?.may_fail else false))
   }
 
   gather_nights(runs, Calendar {}, london())

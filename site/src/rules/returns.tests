@@ -1,5 +1,5 @@
 // Draws jobs that jump away from a level and back, and holds what's found to that level.
-import ./helpers { daily, day, levels, noisy }
+import ../testing/histories { daily, day, levels, noisy }
 import ./margins { outlook_of }
 import ./trends { Series, Trend, series_of }
 import ./year { finding_of }

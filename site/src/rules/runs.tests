@@ -1,4 +1,4 @@
-import ./helpers { utc }
+import ../testing/pastes { utc }
 
 // London's clocks showed 01:00 to 02:00 twice on this night.
 fn repeated(minute: Int) -> List<Moment> {

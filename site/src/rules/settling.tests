@@ -1,7 +1,7 @@
 // Draws jobs that pass through several levels, and holds what's found to those levels.
 import time { Date }
 import ../sentences { job_story }
-import ./helpers { daily, day, levels, noisy }
+import ../testing/histories { daily, day, levels, noisy }
 import ./steps { shortest_level }
 import ./trends { Series, Trend, series_of }
 import ./year { Finding, finding_of }

@@ -1,5 +1,5 @@
+import ../testing/histories { levels, noisy }
 import ./creep { fit_creep }
-import ./helpers { levels, noisy }
 import ./steps { find_steps }
 
 fn changes_in(values: [Int]) -> Changes {

@@ -1,4 +1,4 @@
-import ./helpers { daily, day, levels, noisy }
+import ../testing/histories { daily, day, levels, noisy }
 
 fn trend(values: [Int]) -> Trend { trend_of(daily(values)) }
 fn creep_in(values: [Int]) -> Creep { trend(values).creep else panic("there's creep") }

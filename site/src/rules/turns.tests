@@ -1,5 +1,5 @@
 // Draws years of up to three legs, each of which creeps up, creeps down or holds its level.
-import ./helpers { daily, levels, noisy }
+import ../testing/histories { daily, levels, noisy }
 import ./steps { least_change }
 import ./trends { Series, Trend, series_of }
 import ./year { finding_of }

@@ -1,7 +1,8 @@
 // Draws years of ordinary nights, and expects the same story whichever weekdays are heavy or light.
 import time { Date }
+import ../testing/histories { noisy }
+import ../testing/pastes { on }
 import ./calendar { Calendar }
-import ./helpers { noisy, on }
 import ./trends { Trend, series_of }
 import ./verdicts { Measure }
 

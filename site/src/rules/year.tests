@@ -1,14 +1,9 @@
-import ./helpers { on }
+import ../testing/pastes { attempt, on, runs_on }
 
 // Returns the lines of a job that starts at 20:00 on each date in the first half of 2026.
 fn nightly(job: Str, minutes: fn(Date) -> Int) -> Text {
-  on("2026-01-01")
-    .through(on("2026-06-30"))
-    .map(date => {
-      start = date.start_of_day() + 20h
-      "{job},{start},{start + 1m * minutes(date)}\n"
-    })
-    .join("")
+  dates = on("2026-01-01").through(on("2026-06-30"))
+  runs_on(dates, date => attempt(job, date, 1m * minutes(date), delay: -2h))
 }
 
 fn year_of(runs: Str) -> Year { Year.from_source(Source { runs }) else panic("it has runs") }
