@@ -1,6 +1,6 @@
 import test_tabs { BrowserTab, css, open_blank_tab, open_tab, wait }
 import ./testing/examples { storied_runs }
-import ./testing/tabs { open_with }
+import ./testing/tabs { magnified, open_with }
 
 with test_tabs
 
@@ -16,19 +16,17 @@ test "the sample year is stacked by date, or like with like" {
     == ["189 nights", "46 nights", "6 nights", "12 nights", "52 nights"]
 }
 
-fn open_date(tab: BrowserTab) -> List<Text> { tab.texts(css(".lens strong")) }
-
 // By date, each of the sample's rows is two pixels high.
 test "a night is named under the pointer, and magnified by a press" {
   tab = open_tab("/")
   tab.point_at(css(".scrubber"), 100.0, 5.0)
   expect tab.has_text(css(".hovered"), "Mon 5 Jan 2026 · After a weekend")
-  expect open_date(tab) == []
+  expect magnified(tab) == []
   tab.pointer_down()
   tab.pointer_up()
-  expect open_date(tab) == ["Mon 5 Jan 2026"] and tab.count(css(".lane")) == 10
+  expect magnified(tab) == ["Mon 5 Jan 2026"] and tab.count(css(".lane")) == 10
   tab.press("escape")
-  expect open_date(tab) == []
+  expect magnified(tab) == []
 }
 
 test "a drag moves the lens a night for each row, until it's let go" {
@@ -36,10 +34,10 @@ test "a drag moves the lens a night for each row, until it's let go" {
   tab.point_at(css(".scrubber"), 100.0, 5.0)
   tab.pointer_down()
   tab.point_at(css(".scrubber"), 100.0, 17.0)
-  expect open_date(tab) == ["Mon 12 Jan 2026"]
+  expect magnified(tab) == ["Mon 12 Jan 2026"]
   tab.pointer_up()
   tab.point_at(css(".scrubber"), 100.0, 400.0)
-  expect open_date(tab) == ["Mon 12 Jan 2026"]
+  expect magnified(tab) == ["Mon 12 Jan 2026"]
 }
 
 test "a tap opens a night, and a touch that turns into a scroll doesn't" {
@@ -48,25 +46,25 @@ test "a tap opens a night, and a touch that turns into a scroll doesn't" {
   tab.visit("/")
   tab.finger_down(css(".scrubber"), 100.0, 5.0)
   tab.cancel_touch()
-  expect open_date(tab) == []
+  expect magnified(tab) == []
   tab.finger_down(css(".scrubber"), 100.0, 5.0)
   tab.finger_up()
-  expect open_date(tab) == ["Mon 5 Jan 2026"]
+  expect magnified(tab) == ["Mon 5 Jan 2026"]
 }
 
 test "the keys follow the order that the nights are drawn in" {
   tab = open_tab("/")
   tab.press_in("Night to magnify", "up")
-  expect open_date(tab) == ["Thu 31 Dec 2026"]
+  expect magnified(tab) == ["Thu 31 Dec 2026"]
   tab.press("down")
-  expect open_date(tab) == ["Thu 31 Dec 2026"]
+  expect magnified(tab) == ["Thu 31 Dec 2026"]
   tab.click("Like with like")
   tab.press_in("Night to magnify", "up")
-  expect open_date(tab) == ["Mon 30 Nov 2026"]
+  expect magnified(tab) == ["Mon 30 Nov 2026"]
   tab.press("home")
-  expect open_date(tab) == ["Tue 6 Jan 2026"]
+  expect magnified(tab) == ["Tue 6 Jan 2026"]
   tab.press("end")
-  expect open_date(tab) == ["Sat 26 Dec 2026"]
+  expect magnified(tab) == ["Sat 26 Dec 2026"]
 }
 
 test "on a phone, the page fits, and the open night's controls are in view with it" {

@@ -5,7 +5,7 @@ import ./testing/examples {
   open_with_heavy_month_ends,
 }
 import ./testing/pastes { attempt, weekdays }
-import ./testing/tabs { open_nights, open_with }
+import ./testing/tabs { magnified, open_nights, open_with }
 
 with test_tabs
 
@@ -16,7 +16,7 @@ fn split(tab: BrowserTab) -> Text { tab.texts(css(".chain p")).join("") }
 fn open_back(tab: BrowserTab, nights: Int, date: Str) {
   tab.press_in("Night to magnify", "end")
   for _ in 0..nights { tab.press("up") }
-  expect tab.texts(css(".lens strong")) == [date]
+  expect magnified(tab) == [date]
 }
 
 test "the chain goes through whichever of two jobs ended last" {
@@ -31,7 +31,7 @@ test "the chain goes through whichever of two jobs ended last" {
 
   tab.press("home")
   for _ in 0..49 { tab.press("down") }
-  expect tab.texts(css(".lens strong")) == ["Wed 11 Mar 2026"]
+  expect magnified(tab) == ["Wed 11 Mar 2026"]
   expect chain(tab) == "Load, Fraud, Ledger"
   expect tab.texts(css(".lane [data-link='2']")) == ["Fraud 2 h 30 min"]
 }

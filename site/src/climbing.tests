@@ -2,14 +2,9 @@
 import test_tabs { BrowserTab, css }
 import time { Date }
 import ./testing/pastes { days_since, on, weekdays }
-import ./testing/tabs { open_one_job, table_rows }
+import ./testing/tabs { headline, open_one_job, stories, table_rows }
 
 with test_tabs
-
-fn headline(tab: BrowserTab) -> Text { tab.texts(css(".headline h2")).join("") }
-
-// The kinds come in the order of ordinary nights, nights after a weekend and month ends.
-fn stories(tab: BrowserTab) -> List<Text> { tab.texts(css(".stories dd")) }
 
 // It takes 7 h, and `minutes` more for each day since 4 December.
 fn fortnight(date: Date, minutes: Int) -> Duration {

@@ -2,12 +2,9 @@
 import test_tabs { BrowserTab, css }
 import time { Date }
 import ./testing/pastes { attempt, on, weekdays }
-import ./testing/tabs { open_nights, table_rows }
+import ./testing/tabs { figures, open_nights, table_rows, troubled, verdict }
 
 with test_tabs
-
-fn verdict(tab: BrowserTab) -> Text { tab.texts(css(".verdict")).join("") }
-fn troubled(tab: BrowserTab) -> List<Text> { tab.texts(css(".troubled")) }
 
 // Only A has run on Thursday 12 March.
 fn open_cut_off(last: Str, status: Str = "ok") -> BrowserTab {
@@ -23,7 +20,7 @@ test "a latest night that lacks a usual job didn't finish" {
   expect troubled(tab) == ["Thu 12 Mar 2026 didn't finish"]
   expect table_rows(tab, ".margins")[0] == "Ordinary | 38 | 4 h | 4 h | – | 4 h | Holding"
   tab.press_in("Night to magnify", "end")
-  expect tab.texts(css(".figures dd")) == ["22:00–23:00", "1 h", "Unknown"]
+  expect figures(tab) == ["22:00–23:00", "1 h", "Unknown"]
   expect verdict(tab) == "No verdict B is missing, so this night isn't compared with others."
   expect table_rows(tab, ".night-panel") == ["A | 1 h | 1 h | Usual"]
 }
@@ -50,6 +47,6 @@ test "once another night follows, it's finished and short" {
   expect troubled(tab) == []
   tab.press_in("Night to magnify", "end")
   tab.click("Night above")
-  expect tab.texts(css(".figures dd")) == ["22:00–23:00", "1 h", "8 h to spare"]
+  expect figures(tab) == ["22:00–23:00", "1 h", "8 h to spare"]
   expect verdict(tab).starts_with("Short It took 4 h less")
 }

@@ -1,5 +1,5 @@
 import test_tabs { BrowserTab, css, open_tab }
-import ./testing/tabs { open_with }
+import ./testing/tabs { caption, editor_status, open_with, sample_caption }
 
 with test_tabs
 
@@ -11,10 +11,6 @@ const two_nights = """
   """
 
 const own_caption = "Your nights, 10 Mar 2026 to 11 Mar 2026"
-const sample_caption = "Sample: an invented London bank, 2 Jan 2026 to 31 Dec 2026"
-
-fn caption(tab: BrowserTab) -> Text { tab.texts(css(".source")).join("") }
-fn status(tab: BrowserTab) -> Text { tab.texts(css("dialog footer p")).join("") }
 
 fn open_editor() -> BrowserTab {
   tab = open_tab("/")
@@ -42,7 +38,7 @@ test "pasted nights are stacked, and are still there after a reload" {
   tab.reload()
   expect caption(tab) == own_caption
   tab.click("Edit your nights")
-  expect tab.value("Run times") == two_nights and status(tab) == "3 runs read."
+  expect tab.value("Run times") == two_nights and editor_status(tab) == "3 runs read."
 }
 
 test "a look at the sample keeps the operator's nights" {
@@ -90,19 +86,22 @@ test "a half-filled form survives being closed, and changes nothing" {
 test "the form says what's in the way" {
   set_time_limit(120s)
   tab = open_editor()
-  expect status(tab) == "Paste some run times to begin." and tab.is_disabled("Stack the nights")
+  expect editor_status(tab) == "Paste some run times to begin."
+    and tab.is_disabled("Stack the nights")
   fill_editor(tab, "hello")
-  expect status(tab) == "None of those lines could be read as a run."
+  expect editor_status(tab) == "None of those lines could be read as a run."
   tab.type("Run times", two_nights)
   tab.type("Time zone", "Narnia")
-  expect status(tab) == "Choose a time zone from the list, such as Europe/London."
+  expect editor_status(tab) == "Choose a time zone from the list, such as Europe/London."
   tab.type("Time zone", "new york")
   tab.click(test_tabs.role(:option, "America/New_York"))
   tab.type("The bank opens at", "13:00")
-  expect status(tab) == "The bank has to open earlier in the day than a new business date starts."
+  expect editor_status(tab)
+    == "The bank has to open earlier in the day than a new business date starts."
   tab.type("A new date starts at", "16:00")
   for day in ["Mon", "Tue", "Wed", "Thu", "Fri"] { tab.click(day) }
-  expect status(tab) == "Tick at least one business day." and tab.is_disabled("Stack the nights")
+  expect editor_status(tab) == "Tick at least one business day."
+    and tab.is_disabled("Stack the nights")
   tab.click("Wed")
   tab.click("Stack the nights")
   tab.click("Like with like")
@@ -128,10 +127,10 @@ test "files can be dropped, and one that isn't text leaves the paste alone" {
   tab.add_file("april.csv", "text/csv", "job,start,end\nA,2026-04-01 22:00,2026-04-01 23:00".bytes)
   tab.add_file("book.xlsx", "application/zip", [0x50, 0xff, 0xfe])
   tab.drop_files(css(".drop-zone"), ["march.csv", "april.csv"])
-  expect status(tab) == "4 runs read."
+  expect editor_status(tab) == "4 runs read."
   tab.drop_files(css(".drop-zone"), ["book.xlsx"])
   expect tab.is_visible("That file isn't UTF-8 text. Save it as CSV, and try again.")
-  expect status(tab) == "4 runs read."
+  expect editor_status(tab) == "4 runs read."
 }
 
 test "nights that are too large to save are still shown" {
@@ -159,7 +158,7 @@ test "a file whose lines end in a lone carriage return is read to its end" {
   tab.add_file("march.csv", "text/csv", two_nights.replace("\n", "\r").bytes)
   tab.add_file("april.csv", "text/csv", "{first}\r{second},ok\r".bytes)
   tab.drop_files(css(".drop-zone"), ["april.csv"])
-  expect status(tab) == "2 runs read."
+  expect editor_status(tab) == "2 runs read."
   tab.drop_files(css(".drop-zone"), ["april.csv", "march.csv"])
-  expect status(tab) == "5 runs read."
+  expect editor_status(tab) == "5 runs read."
 }

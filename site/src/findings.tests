@@ -1,7 +1,7 @@
 import test_tabs { BrowserTab, css, wait }
 import ./testing/examples { storied_runs }
 import ./testing/pastes { wednesdays }
-import ./testing/tabs { open_with }
+import ./testing/tabs { choose_job, magnified, open_with, totals, what_changed }
 
 with test_tabs
 
@@ -12,7 +12,7 @@ fn pick(tab: BrowserTab, job: Str) {
 
 test "the jobs that changed are listed, and a passing spell isn't" {
   tab = open_with(storied_runs())
-  expect tab.texts(css(".findings .job .title > :not(i)")) == [
+  expect what_changed(tab) == [
     "Interest", "Creeping", "+2 h 48 min", "Cards", "Slower", "+20 min", "Fraud", "Faster",
     "−15 min",
   ]
@@ -23,9 +23,9 @@ test "the jobs that changed are listed, and a passing spell isn't" {
 test "a late or unfinished night is listed, and opens in the stack" {
   tab = open_with(storied_runs() + "\nLedger,2026-02-03 22:00,2026-02-04 07:05")
   expect tab.texts(css(".findings .troubled .change")) == ["5 min late", "didn't finish"]
-  expect tab.texts(css(".headline dd")) == ["27", "1", "1", "2"]
+  expect totals(tab) == ["27", "1", "1", "2"]
   tab.click(css(".findings .change", text: "5 min late"))
-  expect tab.texts(css(".lens strong")) == ["Tue 3 Feb 2026"] and tab.is_focused("Night to magnify")
+  expect magnified(tab) == ["Tue 3 Feb 2026"] and tab.is_focused("Night to magnify")
 }
 
 test "a quiet year says so" {
@@ -76,7 +76,7 @@ test "each way out of a line-up goes back to clock time" {
     1 => tab.click("Back to clock time")
     2 => tab.press("escape")
     3 => tab.press_in("Night to magnify", "down")
-    else => tab.click(css(".jobs button", text: "Backup"))
+    else => choose_job(tab, "Backup")
   }
 
   expect tab.texts(css(".opening")) == ["Opens 07:00"] and tab.count(css(".tone-dim")) == 0

@@ -2,11 +2,9 @@
 import test_tabs { BrowserTab, css }
 import time { Date }
 import ./testing/pastes { days_since, weekdays }
-import ./testing/tabs { open_one_job, table_rows }
+import ./testing/tabs { open_one_job, stories, table_rows }
 
 with test_tabs
-
-fn ordinary_story(tab: BrowserTab) -> Text { tab.texts(css(".stories dd"))[0] }
 
 // Returns the trend at first, the trend now and the creep, and then the outlook.
 fn ordinary_margin(tab: BrowserTab) -> List<Text> {
@@ -24,7 +22,7 @@ test "heavy Fridays don't move a shift's date" {
   tab = open_one_job(weekdays(last: each("2026-12-17", "2026-12-18")), date => stepped(date, 60, [
     5,
   ]))
-  expect ordinary_story(tab) == "Shifted for good from 1 h to 1 h 20 min, first seen on 1 Jul 2026."
+  expect stories(tab)[0] == "Shifted for good from 1 h to 1 h 20 min, first seen on 1 Jul 2026."
   expect table_rows(tab, ".jobs") == ["A | Slower | 1 h | 1 h 20 min | 0"]
   expect ordinary_margin(tab) == ["8 h", "7 h 40 min", "–", "Holding"]
 }
@@ -33,7 +31,7 @@ test "with heavy Thursdays too, the job is given at its shorter level, and the m
   tab = open_one_job(weekdays(last: each("2026-12-17", "2026-12-18")), date => stepped(date, 60, [
     4, 5,
   ]))
-  expect ordinary_story(tab) == "Shifted for good from 1 h to 1 h 20 min, first seen on 1 Jul 2026."
+  expect stories(tab)[0] == "Shifted for good from 1 h to 1 h 20 min, first seen on 1 Jul 2026."
   expect table_rows(tab, ".jobs") == ["A | Slower | 1 h | 1 h 20 min | 0"]
   expect ordinary_margin(tab) == ["7 h 30 min", "7 h 10 min", "–", "Holding"]
 }
@@ -42,7 +40,7 @@ test "heavy Wednesdays and Fridays don't turn a step into creep" {
   tab = open_one_job(weekdays(last: each("2026-12-17", "2026-12-18")), date => stepped(date, 480, [
     3, 5,
   ]))
-  expect ordinary_story(tab) == "Shifted for good from 8 h to 8 h 20 min, first seen on 1 Jul 2026."
+  expect stories(tab)[0] == "Shifted for good from 8 h to 8 h 20 min, first seen on 1 Jul 2026."
   expect table_rows(tab, ".jobs") == ["A | Slower | 8 h | 8 h 20 min | 0"]
   expect ordinary_margin(tab) == ["30 min", "10 min", "–", "Holding"]
 }
@@ -52,7 +50,7 @@ test "heavy Fridays don't give creep a shift, or another pace" {
     weekdays(last: each("2026-12-17", "2026-12-18")),
     date => 30s * days_since("2026-09-01", date) + if date.weekday() == 5 { 90m } else { 1h },
   )
-  expect ordinary_story(tab) == "Creeping up by 15 min a month since September 2026."
+  expect stories(tab)[0] == "Creeping up by 15 min a month since September 2026."
   expect table_rows(tab, ".jobs") == ["A | Creeping | 1 h | 1 h 54 min | 0"]
   expect ordinary_margin(tab)[2] == "−15 min"
 }

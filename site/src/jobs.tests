@@ -3,12 +3,9 @@ import test_tabs { BrowserTab, css }
 import ./rules/source { Source }
 import ./testing/examples { storied_runs }
 import ./testing/pastes { wednesdays }
-import ./testing/tabs { open_with, table_rows }
+import ./testing/tabs { choose_job, open_with, stories, table_rows }
 
 with test_tabs
-
-fn stories(tab: BrowserTab) -> List<Text> { tab.texts(css(".stories dd")) }
-fn choose(tab: BrowserTab, job: Str) { tab.click(css(".jobs button", text: job)) }
 
 test "each job has its finding, with the worst first" {
   expect table_rows(open_with(storied_runs()), ".jobs") == [
@@ -24,7 +21,7 @@ test "each job has its finding, with the worst first" {
 test "a chosen job's story is told for each kind of night" {
   tab = open_with(storied_runs())
   expect stories(tab) == ["Creeping up by 30 min a month since January 2026."]
-  choose(tab, "Cards")
+  choose_job(tab, "Cards")
   expect tab.texts(css(".stories dt")) == ["Ordinary", "Month end"]
   expect stories(tab) == [
     "Shifted for good from 40 min to 1 h, first seen on 1 Apr 2026.",
@@ -39,12 +36,12 @@ test "a chosen job's story is told for each kind of night" {
   plot = tab.bounding_box(css(".jobs .plot"))
   expect (tab.bounding_box(css(".jobs .shift")).x - plot.x - plot.width / 2.0).abs() < 1.0
 
-  choose(tab, "Payments")
+  choose_job(tab, "Payments")
   expect stories(tab) == ["Ran 25 min longer from 18 Mar 2026 to 6 May 2026, and then went back."]
   expect tab.count(css(".jobs .shift")) == 0
-  choose(tab, "Backup")
+  choose_job(tab, "Backup")
   expect stories(tab) == ["No lasting change. It takes about 20 min."]
-  choose(tab, "Fees")
+  choose_job(tab, "Fees")
   expect tab.is_visible("This job never finished, so it has no times to show.")
 }
 

@@ -6,11 +6,11 @@ import ./rules/source { Source }
 import ./rules/year { Year }
 import ./sentences
 import ./testing/pastes { attempt, on, weekdays }
-import ./testing/tabs { open_nights, open_one_job, open_with, table_rows }
+import ./testing/tabs {
+  headline, open_nights, open_one_job, open_with, table_rows, totals, under_headline,
+}
 
 with test_tabs
-
-fn headline(tab: BrowserTab) -> List<Text> { tab.texts(css(".headline hgroup > *")) }
 
 // The job creeps from 6 h to 6 h 55 min, and then takes `minutes` from Monday 14 December.
 fn open_jumped(last: Str, minutes: Int) -> BrowserTab {
@@ -22,21 +22,21 @@ fn open_jumped(last: Str, minutes: Int) -> BrowserTab {
 
 test "a week of late nights takes the headline, and leaves the trend alone" {
   tab = open_jumped("2026-12-18", 560)
-  expect headline(tab) == ["The last 4 ordinary nights were late."]
+  expect headline(tab) == "The last 4 ordinary nights were late." and under_headline(tab) == []
   expect not tab.screen().contains("stands")
   expect table_rows(tab, ".margins")[0].contains(" | 2 h 4 min | ")
 }
 
 test "two late nights don't" {
   tab = open_jumped("2026-12-16", 560)
-  expect headline(tab).size == 2
-  expect headline(tab)[0] == "On ordinary nights, the margin stands at 2 h 5 min."
+  expect under_headline(tab).size == 1
+  expect headline(tab) == "On ordinary nights, the margin stands at 2 h 5 min."
 }
 
 test "a week that was only just in time is told under the headline" {
   tab = open_jumped("2026-12-18", 535)
-  expect headline(tab)[0] == "On ordinary nights, the margin stands at 2 h 4 min."
-  expect headline(tab)[2..] == ["The last 3 ordinary nights had at most 5 min to spare."]
+  expect headline(tab) == "On ordinary nights, the margin stands at 2 h 4 min."
+  expect under_headline(tab)[1..] == ["The last 3 ordinary nights had at most 5 min to spare."]
 }
 
 test "late nights count even if a small job failed in them" {
@@ -46,8 +46,8 @@ test "late nights count even if a small job failed in them" {
     attempt("A", date, 560m) + attempt("B", date, 5m, status: "failed")
   })
 
-  expect headline(tab)[0] == "The last 96 ordinary nights were late."
-  expect headline(tab)[1]
+  expect headline(tab) == "The last 96 ordinary nights were late."
+  expect under_headline(tab)[0]
     .starts_with("The trend is out of date for ordinary nights (last finished ")
 }
 
@@ -62,17 +62,19 @@ test "late Fridays take the headline, and move no trend or finding" {
   tab = open_late_on("2026-12-18", is_friday_from_july)
 
   // Two more were month ends.
-  expect headline(tab) == ["The last 23 ordinary Fridays were late."]
-  expect tab.texts(css(".headline dd")) == ["252", "25", "0", "0"]
+  expect headline(tab) == "The last 23 ordinary Fridays were late." and under_headline(tab) == []
+  expect totals(tab) == ["252", "25", "0", "0"]
   expect table_rows(tab, ".margins")[0] == "Ordinary | 193 | 8 h | 8 h | – | −20 min | Holding"
   expect table_rows(tab, ".jobs") == ["A | Steady | 1 h | 1 h | 0"]
-  expect headline(open_late_on("2026-12-17", is_friday_from_july))
-    == ["The last 22 ordinary Fridays were late."]
+
+  sooner = open_late_on("2026-12-17", is_friday_from_july)
+  expect headline(sooner) == "The last 22 ordinary Fridays were late."
+  expect under_headline(sooner) == []
 }
 
 test "a kind's own late nights outrank them" {
   tab = open_late_on("2026-12-18", date => is_friday_from_july(date) or date >= on("2026-12-16"))
-  expect headline(tab)[0] == "The last 3 ordinary nights were late."
+  expect headline(tab) == "The last 3 ordinary nights were late."
 }
 
 test "it takes three, and the weekday that was late last wins" {
@@ -83,7 +85,7 @@ test "it takes three, and the weekday that was late last wins" {
     ("11 18", "On ordinary nights, the margin stands at 8 h."),
   )
   tab = open_late_on("2026-12-18", date => date.month == 12 and " {days} ".contains(" {date.day} "))
-  expect headline(tab)[0] == title
+  expect headline(tab) == title
 }
 
 // The last Friday is 23 October, which is 45 days before 7 December.
@@ -100,7 +102,7 @@ test "late Fridays are ignored once none has run for over 45 days" {
     ""
   })
 
-  expect headline(tab)[0] == title
+  expect headline(tab) == title
 }
 
 test "a margin that's running out is still told under late Fridays" {
@@ -109,8 +111,9 @@ test "a margin that's running out is still told under late Fridays" {
     1m * if is_late { 560 } else { 60 + date.day_of_year() }
   })
 
-  expect headline(tab)[0] == "The last 3 ordinary Fridays were late."
-  expect headline(tab)[1].starts_with("At this pace, ") and headline(tab)[1].contains("April 2027.")
+  expect headline(tab) == "The last 3 ordinary Fridays were late."
+  expect under_headline(tab)[0].starts_with("At this pace, ")
+    and under_headline(tab)[0].contains("April 2027.")
 }
 
 // Each of these ends a night that usually has 50 minutes to spare.
@@ -202,6 +205,9 @@ test "that holds on the page at each limit, and where both kinds have something 
   expect_the_facts(
     Weeks { has_history: true, endings: choices[each(0..5)] },
     Weeks { has_history: true, endings: choices[each(0..5)] },
-    (runs, _) => headline(open_with(runs, bank_zone: "UTC")),
+    (runs, _) => {
+      tab = open_with(runs, bank_zone: "UTC")
+      [headline(tab)] + under_headline(tab)
+    },
   )
 }

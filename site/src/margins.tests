@@ -3,11 +3,9 @@ import test_tabs { BrowserTab, css, open_tab }
 import ./rules/source { Source }
 import ./sample { sample_source }
 import ./testing/pastes { wednesdays }
-import ./testing/tabs { open_with, table_rows }
+import ./testing/tabs { headline, magnified, open_with, table_rows, totals, under_headline }
 
 with test_tabs
-
-fn headline(tab: BrowserTab) -> Text { tab.texts(css(".headline h2")).join("") }
 
 // The margin starts at four hours and loses seven minutes a week, which is a minute a day. On 24
 // June, 72 minutes are left. The one month end is late, after a retry.
@@ -27,7 +25,7 @@ test "a shrinking margin is measured, and carried forward" {
     css(".headline p"),
     "from 4 h to 1 h 12 min, and is shrinking by 30 min a month.",
   )
-  expect tab.texts(css(".headline dd")) == ["26", "1", "1", "1"]
+  expect totals(tab) == ["26", "1", "1", "1"]
   expect table_rows(tab, ".margins") == [
     "Ordinary | 25 | 4 h | 1 h 12 min | −30 min | 1 h 12 min | Runs out in September 2026",
     "Month end | 1 | – | – | – | −20 min | No verdict",
@@ -50,7 +48,7 @@ test "the chart draws the margins where the table says they are, and a dot opens
   expect tab.texts(css(".readout")) == ["Tue 31 Mar 2026 · Month end · −20 min"]
   tab.pointer_down()
   tab.pointer_up()
-  expect tab.texts(css(".lens strong")) == ["Tue 31 Mar 2026"]
+  expect magnified(tab) == ["Tue 31 Mar 2026"]
 }
 
 test "a margin that dropped once is not said to be running out" {
@@ -63,14 +61,14 @@ test "a margin that dropped once is not said to be running out" {
 test "a calm headline doesn't speak for month ends that are too few to judge" {
   tab = open_with(wednesdays("Ledger", 22, _ => 60) + "Ledger,2026-03-31 22:00,2026-04-01 06:55")
   expect headline(tab) == "On ordinary nights, the margin stands at 8 h."
-  expect tab.texts(css(".headline p"))
+  expect under_headline(tab)
     == ["It shows no lasting change. There are too few month ends to tell."]
 }
 
 test "a batch that's always late has no margin" {
   tab = open_with(wednesdays("Ledger", 22, _ => 570))
   expect headline(tab) == "The last 25 ordinary nights were late."
-  expect tab.texts(css(".headline p"))
+  expect under_headline(tab)
     == ["There's no margin left on ordinary nights. It shows no lasting change."]
   expect table_rows(tab, ".margins")
     == ["Ordinary | 25 | −30 min | −30 min | – | −30 min | Already gone"]
@@ -88,7 +86,7 @@ test "a margin that has used up what a fix won is still said to be shrinking" {
     wednesdays("Ledger", 22, week => 300 + 7 * week - if week < 18 { 0 } else { 245 }, weeks: 36),
     bank_zone: "UTC",
   )
-  expect tab.texts(css(".headline p"))
+  expect under_headline(tab)
     == ["The trend has gone from 4 h to 4 h, and is shrinking by 30 min a month."]
 }
 

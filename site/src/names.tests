@@ -4,13 +4,12 @@ import test_tabs { BrowserTab, css }
 import time { Date }
 import zone
 import ./testing/pastes { attempt, on, weekdays }
-import ./testing/tabs { open_with }
+import ./testing/tabs { caption, editor_status, open_with, sample_caption }
 
 with test_tabs
 
 const own_runs = "Ledger,2026-03-10 22:00,2026-03-11 01:00"
 const own_caption = "Your nights, 10 Mar 2026 to 10 Mar 2026"
-const sample_caption = "Sample: an invented London bank, 2 Jan 2026 to 31 Dec 2026"
 
 // Returns the first `count` runs of a year in which 150 jobs run in turn on each weekday.
 fn dated_runs(count: Int) -> Text {
@@ -29,9 +28,6 @@ fn refusal(count: Int) -> Text {
     + "A date in a name makes each run a new job."
 }
 
-fn caption(tab: BrowserTab) -> Text { tab.texts(css(".source")).join("") }
-fn status(tab: BrowserTab) -> Text { tab.texts(css("dialog footer p")).join("") }
-
 fn edit_with(runs: Str) -> BrowserTab {
   tab = open_with(own_runs, bank_zone: "UTC")
   tab.click("Edit your nights")
@@ -44,7 +40,7 @@ test "the editor refuses too many names, and the saved nights stay" {
   set_time_limit(120s)
   count = each(5001, 39_150)
   tab = edit_with(dated_runs(count))
-  expect status(tab) == refusal(count) and tab.is_disabled("Stack the nights")
+  expect editor_status(tab) == refusal(count) and tab.is_disabled("Stack the nights")
   tab.press_in("The bank opens at", "enter")
   tab.reload()
   expect caption(tab) == own_caption
@@ -53,7 +49,7 @@ test "the editor refuses too many names, and the saved nights stay" {
 test "5,000 names stack, however many runs they have" {
   set_time_limit(120s)
   tab = edit_with(dated_runs(5000) + attempt("J0_20260101", on("2026-01-02"), 3m))
-  expect status(tab) == "5,001 runs read."
+  expect editor_status(tab) == "5,001 runs read."
   tab.click("Stack the nights")
   expect caption(tab) == "Your nights, 1 Jan 2026 to 17 Feb 2026"
 }
@@ -77,7 +73,7 @@ test "or edited" {
   set_time_limit(120s)
   tab = open_with(dated_runs(5001), bank_zone: "UTC")
   tab.click("Edit your nights")
-  expect status(tab) == refusal(5001)
+  expect editor_status(tab) == refusal(5001)
   tab.type("Run times", own_runs)
   tab.click("Stack the nights")
   expect caption(tab) == own_caption and tab.count(css(".alert")) == 0

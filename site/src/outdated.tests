@@ -2,11 +2,9 @@
 import test_tabs { BrowserTab, css }
 import time { Date }
 import ./testing/pastes { attempt, runs_on, wednesdays, weekly }
-import ./testing/tabs { open_with }
+import ./testing/tabs { headline, open_with, total, under_headline }
 
 with test_tabs
-
-fn headline(tab: BrowserTab) -> List<Text> { tab.texts(css(".headline hgroup > *")) }
 
 test "a headline says so if its trend is from before the nights stopped finishing" {
   (minutes, late, title, story) = each(
@@ -19,9 +17,10 @@ test "a headline says so if its trend is from before the nights stopped finishin
       + runs_on(failing, date => attempt("Ping", date, 1m, status: "failed")),
     bank_zone: "UTC",
   )
-  expect tab.texts(css(".headline dd"))[1] == late
-  expect headline(tab)
-    == [title, "{story}The trend is out of date for ordinary nights (last finished 24 Jun 2026)."]
+  expect total(tab, "Late") == late
+  expect headline(tab) == title
+  expect under_headline(tab)
+    == ["{story}The trend is out of date for ordinary nights (last finished 24 Jun 2026)."]
 }
 
 test "so does a forecast for a batch that was retired months ago" {
@@ -31,8 +30,8 @@ test "so does a forecast for a batch that was retired months ago" {
       + runs_on(saturdays, date => attempt("Archive", date, 1m * (360 + date.day_of_year()))),
     bank_zone: "UTC",
   )
-  expect headline(tab)[0] == "At this pace, closed days run out of margin in June 2026."
-  expect headline(tab)[1]
+  expect headline(tab) == "At this pace, closed days run out of margin in June 2026."
+  expect under_headline(tab)[0]
     .ends_with("a month. The trend is out of date for closed days (last finished 25 Apr 2026).")
 }
 
@@ -40,7 +39,8 @@ test "a kind of night that never finished is named too" {
   tab = open_with(
     wednesdays("Ledger", 22, _ => 60) + "Ledger,2026-03-31 22:00,2026-04-01 09:00,failed"
   )
-  expect headline(tab)[1] == "It shows no lasting change. There are too few month ends to tell."
+  expect under_headline(tab)[0]
+    == "It shows no lasting change. There are too few month ends to tell."
 }
 
 // Wednesdays run to 9 September. The last of the 36 Saturdays fail, or else are not run.
@@ -61,6 +61,6 @@ test "a kind of night is named just when it has no trend, or one that's out of d
 
   // With five weeks lost, the last good night is 39 days before the end, and with six it's 46.
   is_in_doubt = if goes_on_failing { weeks_lost >= 3 } else { 6 <= weeks_lost < 36 }
-  expect headline(tab)[1].contains("closed days") == is_in_doubt
-  expect not headline(tab)[1].contains("ordinary nights")
+  expect under_headline(tab)[0].contains("closed days") == is_in_doubt
+  expect not under_headline(tab)[0].contains("ordinary nights")
 }

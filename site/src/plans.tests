@@ -7,7 +7,9 @@ import ./testing/examples {
   open_with_heavy_month_ends,
 }
 import ./testing/pastes { attempt, on, weekdays }
-import ./testing/tabs { open_nights, open_one_job, open_with, table_rows }
+import ./testing/tabs {
+  choose_kind, chosen_kind, open_nights, open_one_job, open_with, table_rows, total, troubled,
+}
 
 with test_tabs
 
@@ -72,8 +74,8 @@ test "a late night is on time once it has won all that it was late by" {
   expect late_nights(tab) == "Of the 1 late night that finished, 0 would have been on time."
   tab.type("Cut Interest", "35")
   expect late_nights(tab) == "Of the 1 late night that finished, 1 would have been on time."
-  expect tab.texts(css(".findings .troubled")) == ["Wed 14 Oct 2026 35 min late"]
-  expect tab.texts(css(".headline dd"))[1] == "1"
+  expect troubled(tab) == ["Wed 14 Oct 2026 35 min late"]
+  expect total(tab, "Late") == "1"
 }
 
 test "a late night counts though its kind has no verdict, but not if it didn't finish" {
@@ -82,7 +84,7 @@ test "a late night counts though its kind has no verdict, but not if it didn't f
   })
 
   tab.type("Cut A", "10")
-  expect tab.texts(css(".headline dd"))[1] == "2"
+  expect total(tab, "Late") == "2"
   expect late_nights(tab) == "Of the 1 late night that finished, 1 would have been on time."
 }
 
@@ -171,7 +173,7 @@ test "a plan lasts through other choices, but isn't saved" {
   tab = open_forked()
   saved = tab.stored(:local, "source")
   tab.type("Cut Load", "15")
-  tab.type(css(".remedies header select"), "Month end")
+  choose_kind(tab, "Month end")
   tab.click("Like with like")
   tab.press_in("Night to magnify", "end")
   expect tab.value("Cut Load") == "15" and tab.stored(:local, "source") == saved
@@ -183,16 +185,16 @@ test "it goes when other nights are shown, even if they have the same job" {
   tab = open_nights(weekdays(last: "2026-02-27"), date => attempt("Backup", date, 1h))
   tab.type("Cut Backup", "15")
   tab.click("See the sample")
-  expect tab.value("Cut Backup") == "" and tab.value(css(".remedies header select")) == "month_end"
+  expect tab.value("Cut Backup") == "" and chosen_kind(tab) == "month_end"
   tab.type("Cut Backup", "15")
   tab.click("Back to your nights")
-  expect tab.value("Cut Backup") == "" and tab.value(css(".remedies header select")) == "ordinary"
+  expect tab.value("Cut Backup") == "" and chosen_kind(tab) == "ordinary"
 
   // Another tab pastes these.
   tab.type("Cut Backup", "15")
   tab.store(:local, "source", json.encode(Source { runs: attempt("Backup", on("2026-01-03"), 1h) }))
 
-  expect tab.value("Cut Backup") == "" and tab.value(css(".remedies header select")) == "closed"
+  expect tab.value("Cut Backup") == "" and chosen_kind(tab) == "closed"
 }
 
 test "on a phone, no figure is cut off, and the wins are in view with the fields" {

@@ -3,19 +3,15 @@ import test_tabs { BrowserTab, css, open_tab }
 import time { Date }
 import ./testing/examples { open_year }
 import ./testing/pastes { month_end_dates, wednesdays }
-import ./testing/tabs { open_one_job, open_with, table_rows }
+import ./testing/tabs {
+  choose_job, headline, open_one_job, open_with, stories, table_rows, what_changed,
+}
 
 with test_tabs
 
 fn open_month_ends(minutes: [Int]) -> BrowserTab {
   open_one_job(month_end_dates(), date => 1m * minutes[date.month - 1], job: "Ledger")
 }
-
-// The kinds come in the order of ordinary nights, nights after a weekend and month ends.
-fn stories(tab: BrowserTab) -> List<Text> { tab.texts(css(".stories dd")) }
-
-fn headline(tab: BrowserTab) -> Text { tab.texts(css(".headline h2")).join("") }
-fn findings(tab: BrowserTab) -> List<Text> { tab.texts(css(".findings .job .title > :not(i)")) }
 
 test "a step on the last four month ends doesn't use up their margin" {
   tab = open_year(date => if date.month < 9 { 420 } else { 480 })
@@ -24,7 +20,7 @@ test "a step on the last four month ends doesn't use up their margin" {
     == ["Ordinary | 199", "After a weekend | 50", "Month end | 12"].map(
       kind => "{kind} | 2 h | 1 h | – | 1 h | Holding"
     )
-  expect findings(tab) == ["Ledger", "Slower", "+1 h"]
+  expect what_changed(tab) == ["Ledger", "Slower", "+1 h"]
   expect stories(tab) == [
     "Shifted for good from 7 h to 8 h, first seen on 1 Sep 2026.",
     "Shifted for good from 7 h to 8 h, first seen on 7 Sep 2026.",
@@ -59,7 +55,7 @@ test "a step in December moves the margin of four Mondays, but not that of one m
     "After a weekend | 50 | 2 h | 1 h 30 min | – | 1 h 30 min | Holding",
     "Month end | 12 | 2 h | 2 h | – | 1 h 30 min | Holding",
   ]
-  expect findings(tab) == ["Ledger", "Slower", "+30 min"]
+  expect what_changed(tab) == ["Ledger", "Slower", "+30 min"]
 }
 
 test "a job that only runs on month ends is slower after a recent step up" {
@@ -70,7 +66,7 @@ test "a job that only runs on month ends is slower after a recent step up" {
 
 test "and faster after one down" {
   tab = open_month_ends(List.filled(9, 90) + [60, 60, 60])
-  expect findings(tab) == ["Ledger", "Faster", "−30 min"]
+  expect what_changed(tab) == ["Ledger", "Faster", "−30 min"]
   expect stories(tab) == ["It has gone from 1 h 30 min to 1 h."]
 }
 
@@ -86,7 +82,7 @@ test "a job that was mended in December raises no alarm" {
     == ["Ordinary | 199", "After a weekend | 50", "Month end | 12"].map(
       kind => "{kind} | 8 h | 7 h 35 min | – | 6 h | Holding"
     )
-  expect findings(tab) == ["Ledger", "Slower", "+25 min"]
+  expect what_changed(tab) == ["Ledger", "Slower", "+25 min"]
   expect stories(tab) == [
     "Shifted for good from 1 h to 3 h, first seen on 1 Oct 2026. "
       + "Shifted for good from 3 h to 1 h 25 min, first seen on 1 Dec 2026.",
@@ -108,16 +104,16 @@ test "three nights move a job's level, and two are too few" {
 
 test "month ends that really creep still run out of margin" {
   gradual = open_month_ends(List.filled_by(12, month => 420 + 5 * month))
-  expect findings(gradual)[1] == "Creeping"
+  expect what_changed(gradual)[1] == "Creeping"
   expect headline(gradual) == "At this pace, month ends run out of margin in January 2028."
 
   steep = open_month_ends(List.filled(8, 60) + [90, 120, 150, 180])
-  expect findings(steep)[1] == "Creeping"
+  expect what_changed(steep)[1] == "Creeping"
   expect headline(steep) == "At this pace, month ends run out of margin in July 2028."
 }
 
 fn month_end_story(tab: BrowserTab, job: Str) -> Text {
-  tab.click(css(".jobs button", text: job))
+  choose_job(tab, job)
   stories(tab).last() else panic("the job has stories")
 }
 

@@ -1,11 +1,9 @@
 // A job that's slow on most nights, but never on five like nights in a row.
 import test_tabs { BrowserTab, css }
 import ./testing/pastes { weekdays }
-import ./testing/tabs { open_one_job, table_rows }
+import ./testing/tabs { open_one_job, stories, table_rows }
 
 with test_tabs
-
-fn ordinary_story(tab: BrowserTab) -> Text { tab.texts(css(".stories dd"))[0] }
 
 // From July to `last_month`, it takes 2 h on every night but Thursdays.
 fn open_slowed(last: Str, last_month: Int) -> BrowserTab {
@@ -18,7 +16,7 @@ fn open_slowed(last: Str, last_month: Int) -> BrowserTab {
 test "slow nights that keep coming back are the job's time now" {
   (last, nights) = each(("2026-12-17", 192), ("2026-12-18", 193))
   tab = open_slowed(last, 12)
-  expect ordinary_story(tab) == "It has gone from 1 h to 2 h."
+  expect stories(tab)[0] == "It has gone from 1 h to 2 h."
   expect table_rows(tab, ".jobs") == ["A | Slower | 1 h | 2 h | 0"]
   expect table_rows(tab, ".margins")[0] == "Ordinary | {nights} | 8 h | 7 h | – | 7 h | Holding"
 }
@@ -35,7 +33,7 @@ test "an earlier shift is still told, and then the move from it" {
     1m * if is_slow { 120 } else if date.month >= 4 { 60 } else { 40 }
   })
 
-  expect ordinary_story(tab)
+  expect stories(tab)[0]
     == "Shifted for good from 40 min to 1 h, first seen on 1 Apr 2026. It has gone from 1 h to 2 h."
   expect table_rows(tab, ".jobs") == ["A | Slower | 40 min | 2 h | 0"]
 }

@@ -4,7 +4,7 @@ import ./testing/examples {
   clock_change_runs, forked_batch, open_with_failed_load, open_with_heavy_month_ends,
 }
 import ./testing/pastes { attempt, wednesdays, weekdays }
-import ./testing/tabs { open_nights, open_with, table_rows }
+import ./testing/tabs { choose_kind, chosen_kind, open_nights, open_with, table_rows }
 
 with test_tabs
 
@@ -13,8 +13,6 @@ fn listed(tab: BrowserTab) -> List<Text> {
   has_rows = tab.count(css(".remedies table")) > 0
   (if has_rows { table_rows(tab, ".remedies") } else { [] }) + tab.texts(css(".remedies .outcome"))
 }
-
-fn choose(tab: BrowserTab, kind: Str) { tab.type(css(".remedies header select"), kind) }
 
 const forked_list: List<Text> = [
   "Interest | 2 h | 5 of 5 | 1 h",
@@ -27,32 +25,32 @@ test "a job wins until another holds the night up, and together they win more" {
   expect tab.texts(css(".chapter h2"))[..3]
     == ["The margin before opening", "Winning it back", "Job by job"]
   expect tab.texts(css(".remedies header option")) == ["Ordinary", "After a weekend", "Month end"]
-  choose(tab, "Ordinary")
+  choose_kind(tab, "Ordinary")
   expect listed(tab) == forked_list
 }
 
 test "a night that didn't finish changes none of that" {
   tab = open_with_failed_load(false)
-  choose(tab, "Ordinary")
+  choose_kind(tab, "Ordinary")
   expect listed(tab) == forked_list
 }
 
 test "it starts on the most pressing kind, and lists what's worse on that kind alone" {
   tab = open_with_heavy_month_ends()
-  expect tab.value(css(".remedies header select")) == "month_end"
+  expect chosen_kind(tab) == "month_end"
   expect listed(tab) == [
     "Interest | 2 h | 0 of 5 | Nothing",
     "Cutting all this growth together would win nothing on month ends.",
   ]
 
-  choose(tab, "Ordinary")
+  choose_kind(tab, "Ordinary")
   expect listed(tab) == forked_list
 }
 
 test "in the sample, Regulatory returns isn't worth mending" {
   tab = open_tab("/")
-  expect tab.value(css(".remedies header select")) == "month_end"
-  choose(tab, "Ordinary")
+  expect chosen_kind(tab) == "month_end"
+  choose_kind(tab, "Ordinary")
 
   // It ended after Statements on 22 and 30 December, but by under four minutes.
   expect listed(tab) == [
@@ -63,7 +61,7 @@ test "in the sample, Regulatory returns isn't worth mending" {
     "Cutting all this growth together would win 1 h 39 min on ordinary nights.",
   ]
 
-  choose(tab, "Closed day")
+  choose_kind(tab, "Closed day")
   expect listed(tab) == ["No job is worse on closed days."]
 }
 
@@ -105,7 +103,7 @@ test "a job can be worse on a kind that has too few finished nights for a win" {
       + attempt("B", date, 5m, status: status)
   })
 
-  choose(tab, "Ordinary")
+  choose_kind(tab, "Ordinary")
   chains = if last_good_day == 0 { 0 } else { 5 }
   expect listed(tab) == [
     "A | 30 min | {chains} of {chains} | No verdict",

@@ -1,12 +1,9 @@
 // A batch that fails overnight, and is run again the next afternoon.
 import test_tabs { BrowserTab, css }
 import ./testing/pastes { attempt, on, weekdays }
-import ./testing/tabs { open_nights, table_rows }
+import ./testing/tabs { figures, lanes, open_nights, table_rows, totals }
 
 with test_tabs
-
-fn figures(tab: BrowserTab) -> List<Text> { tab.texts(css(".figures dd")) }
-fn lanes(tab: BrowserTab) -> List<Text> { tab.texts(css(".lane span")) }
 
 // A fails on Tuesday 10 March, and `between` runs before Wednesday's batch. That night is opened.
 fn open_wednesday(between: Str) -> BrowserTab {
@@ -30,7 +27,7 @@ test "an afternoon rerun finishes the night that failed" {
   expect figures(tab) == ["22:00–17:00", "19 h", "10 h late"]
   expect tab.texts(css(".lens header span")) == ["10 h late"]
   expect lanes(tab) == ["A 1 h, after 1 failure", "B 2 h"]
-  expect tab.texts(css(".headline dd"))[1..3] == ["1", "1"]
+  expect totals(tab)[1..3] == ["1", "1"]
 }
 
 test "a false start of the next batch is no rerun" {

@@ -1,7 +1,7 @@
 // A scheduler that logs whole minutes, and retries a job in the minute that it failed.
 import test_tabs { css }
 import ./testing/pastes { attempt, on, weekdays }
-import ./testing/tabs { open_nights }
+import ./testing/tabs { lanes, open_nights, total }
 
 with test_tabs
 
@@ -16,8 +16,8 @@ test "a retry in the same minute as its failure is kept, in either order" {
 
   expect tab.count(css(".alert")) == copies - 1
   if copies == 2 { expect tab.has_text(css(".alert"), "3 lines were left out") }
-  expect tab.texts(css(".headline dd"))[2] == "1"
+  expect total(tab, "Retries") == "1"
   tab.press_in("Night to magnify", "end")
   expect tab.texts(css(".lens header span")) == ["4 h to spare"]
-  expect tab.texts(css(".lane span")) == ["A 1 h, after 1 failure", "B 2 h"]
+  expect lanes(tab) == ["A 1 h, after 1 failure", "B 2 h"]
 }

@@ -2,7 +2,7 @@ import test_tabs { css }
 import time { Date }
 import zone
 import ./testing/pastes { attempt, on }
-import ./testing/tabs { open_with }
+import ./testing/tabs { editor_status, open_with, totals }
 
 with test_tabs
 
@@ -24,7 +24,7 @@ fn busy_year(jobs: Int) -> Text {
 test "a hundred jobs a night for a year" {
   set_time_limit(120s)
   tab = open_with(busy_year(100))
-  expect tab.texts(css(".headline dd")) == ["365", "0", "0", "1"]
+  expect totals(tab) == ["365", "0", "0", "1"]
   expect tab.has_text(css(".findings"), "first seen on 1\u{a0}Jul\u{a0}2026")
   tab.press_in("Night to magnify", "end")
   expect tab.count(css(".lane")) == 100
@@ -32,7 +32,7 @@ test "a hundred jobs a night for a year" {
   tab.click("Night above")
   expect tab.has_text(css(".verdict"), "the 20 Wednesdays before it")
   tab.click("Edit your nights")
-  expect tab.texts(css("dialog footer p")) == ["36,500 runs read."]
+  expect editor_status(tab) == "36,500 runs read."
 }
 
 // This is the most work for a plan, since each job waits for all before it, and every night is

@@ -2,7 +2,9 @@
 import test_tabs { BrowserTab, css, open_tab }
 import ./testing/examples { open_year }
 import ./testing/pastes { on, wednesdays }
-import ./testing/tabs { open_with, table_rows }
+import ./testing/tabs {
+  headline, open_with, stories, table_rows, total, under_headline, what_changed,
+}
 
 with test_tabs
 
@@ -11,12 +13,7 @@ fn open_spell(first: Str, last: Str, during: Int, usual: Int = 60) -> BrowserTab
   open_year(date => if on(first) <= date <= on(last) { during } else { usual })
 }
 
-// The kinds come in the order of ordinary nights, nights after a weekend and month ends.
-fn stories(tab: BrowserTab) -> List<Text> { tab.texts(css(".stories dd")) }
-
 fn tells_of_change(story: Str) -> Bool { story.contains("Cre") or story.contains("Shifted") }
-fn headline(tab: BrowserTab) -> Text { tab.texts(css(".headline h2")).join("") }
-fn jobs_worse(tab: BrowserTab) -> Text { tab.texts(css(".headline dd"))[3] }
 
 const steady_story = "No lasting change. It takes about 1 h."
 
@@ -58,7 +55,8 @@ test "a job whose spell is over is steady on every kind of night" {
     ("2026-10-01", "2026-11-30", 20, "40 min shorter from 1 Oct 2026 to 27 Nov 2026"),
   )
   tab = open_spell(first, last, during)
-  expect table_rows(tab, ".jobs") == ["Ledger | Steady | 1 h | 1 h | 0"] and jobs_worse(tab) == "0"
+  expect table_rows(tab, ".jobs") == ["Ledger | Steady | 1 h | 1 h | 0"]
+    and total(tab, "Jobs worse") == "0"
   expect stories(tab) == ["Ran {told}, and then went back.", steady_story, steady_story]
   tightest = if during == 180 { "6 h" } else { "8 h" }
   expect table_rows(tab, ".margins")
@@ -75,12 +73,12 @@ test "three nights on each side are enough to show that a long spell is over" {
   tab = open_with(runs, bank_zone: "UTC")
   expect table_rows(tab, ".jobs") == ["Ledger | Steady | 1 h | 1 h | 0"]
   expect stories(tab) == [steady_story]
-  expect tab.texts(css(".headline p")) == ["It shows no lasting change."]
+  expect under_headline(tab) == ["It shows no lasting change."]
 }
 
 test "a spell after the year's fourth Monday doesn't make the job worse" {
   tab = open_spell("2026-01-29", "2026-03-11", 300, usual: 10)
-  expect jobs_worse(tab) == "0" and not tells_of_change(stories(tab)[1])
+  expect total(tab, "Jobs worse") == "0" and not tells_of_change(stories(tab)[1])
 }
 
 test "a spell that left the job slower still has its shifts dated" {
@@ -90,7 +88,7 @@ test "a spell that left the job slower still has its shifts dated" {
     else => 85
   })
 
-  expect tab.texts(css(".findings .job .title > :not(i)")) == ["Ledger", "Slower", "+25 min"]
+  expect what_changed(tab) == ["Ledger", "Slower", "+25 min"]
   expect stories(tab)[0]
     == "Shifted for good from 1 h to 3 h, first seen on 3 Feb 2026. "
       + "Shifted for good from 3 h to 1 h 25 min, first seen on 1 Apr 2026."

@@ -1,7 +1,7 @@
 // Jobs that passed through several levels, as the page tells of them.
 import test_tabs { BrowserTab, css }
 import ./testing/pastes { wednesdays }
-import ./testing/tabs { open_with, table_rows }
+import ./testing/tabs { open_with, stories, table_rows, total, under_headline, what_changed }
 
 with test_tabs
 
@@ -12,16 +12,12 @@ fn open_stages(minutes: [Int]) -> BrowserTab {
   open_with(runs, bank_zone: "UTC")
 }
 
-fn what_changed(tab: BrowserTab) -> List<Text> { tab.texts(css(".findings .job .title > :not(i)")) }
-fn jobs_worse(tab: BrowserTab) -> Text { tab.texts(css(".headline dd"))[3] }
-fn story(tab: BrowserTab) -> Text { tab.texts(css(".stories dd")).join("") }
-fn margin(tab: BrowserTab) -> Text { tab.texts(css(".headline p")).join("") }
-
 test "a job that was partly mended is slower by what it never won back" {
   tab = open_stages([60, 180, 85])
   expect table_rows(tab, ".jobs") == ["Ledger | Slower | 1 h | 1 h 25 min | 0"]
-  expect what_changed(tab) == ["Ledger", "Slower", "+25 min"] and jobs_worse(tab) == "1"
-  expect margin(tab) == "The trend has gone from 8 h to 7 h 35 min, and isn't creeping down now."
+  expect what_changed(tab) == ["Ledger", "Slower", "+25 min"] and total(tab, "Jobs worse") == "1"
+  expect under_headline(tab)
+    == ["The trend has gone from 8 h to 7 h 35 min, and isn't creeping down now."]
 }
 
 test "a tenth of the first level is the smallest change that counts" {
@@ -38,8 +34,8 @@ test "a job that overshot is measured from where it began" {
 test "a job that ended where it began is steady" {
   tab = open_stages(each([60, 120, 90, 60], [60, 30, 45, 60], [60, 90, 120, 60]))
   expect table_rows(tab, ".jobs") == ["Ledger | Steady | 1 h | 1 h | 0"]
-  expect what_changed(tab).is_empty() and jobs_worse(tab) == "0"
-  expect margin(tab) == "It shows no lasting change."
+  expect what_changed(tab).is_empty() and total(tab, "Jobs worse") == "0"
+  expect under_headline(tab) == ["It shows no lasting change."]
 }
 
 test "a change with no shift to date it is still told" {
@@ -63,12 +59,12 @@ test "a job that settled elsewhere has its shifts dated, and didn't go back" {
     ([60, 120, 50], "Shifted for good from 2 h to 50 min, first seen on 24 Jun 2026."),
     ([60, 20, 90], "Shifted for good from 20 min to 1 h 30 min, first seen on 24 Jun 2026."),
   )
-  expect story(open_stages(minutes)) == told
+  expect stories(open_stages(minutes)) == [told]
 }
 
 test "a job that came back to within the smallest change went back" {
-  expect story(open_stages([60, 120, 65]))
-    == "Ran 1 h longer from 1 Apr 2026 to 17 Jun 2026, and then went back."
+  expect stories(open_stages([60, 120, 65]))
+    == ["Ran 1 h longer from 1 Apr 2026 to 17 Jun 2026, and then went back."]
 }
 
 test "a spell in stages is one spell, and none of them is a shift" {
@@ -78,7 +74,7 @@ test "a spell in stages is one spell, and none of them is a shift" {
     ([60, 90, 120, 60], "1 h longer"),
   )
   tab = open_stages(minutes)
-  expect story(tab) == "Ran up to {excess} from 11 Mar 2026 to 8 Jul 2026, and then went back."
+  expect stories(tab) == ["Ran up to {excess} from 11 Mar 2026 to 8 Jul 2026, and then went back."]
   expect tab.count(css(".jobs .shift")) == 0
 }
 
@@ -87,9 +83,10 @@ test "where noise hides what a spell left, the job is steady but isn't said to h
   minutes = List.filled_by(36, week => [60, 120, 68][week / 12] + [-5, 0, 5][week % 3])
   tab = open_stages(minutes)
   expect table_rows(tab, ".jobs") == ["Ledger | Steady | 1 h | 1 h 8 min | 0"]
-  expect story(tab)
-    == "Ran 1 h longer from 1 Apr 2026 to 17 Jun 2026. "
-      + "The nights vary too much to tell whether a change is left."
+  expect stories(tab) == [
+    "Ran 1 h longer from 1 Apr 2026 to 17 Jun 2026. "
+      + "The nights vary too much to tell whether a change is left.",
+  ]
 }
 
 test "a bad release that lasted six nights doesn't hide what it left behind" {

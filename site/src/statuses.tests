@@ -1,5 +1,6 @@
 // What becomes of failed attempts, under each kind of header.
 import test_tabs { BrowserTab, css, open_tab }
+import ./testing/tabs { editor_status, total, troubled }
 
 with test_tabs
 
@@ -18,7 +19,6 @@ fn editor_with(runs: Str) -> BrowserTab {
 }
 
 fn notices(tab: BrowserTab) -> List<Text> { tab.texts(css("dialog .notice")) }
-fn retries(tab: BrowserTab) -> Text { tab.texts(css(".headline dd"))[2] }
 
 fn ledger_on_first_night(tab: BrowserTab) -> Text {
   tab.press_in("Night to magnify", "home")
@@ -31,8 +31,8 @@ test "a column whose name ends in status is the status" {
   tab = editor_with("{header}\n{attempts}")
   expect notices(tab).is_empty()
   tab.click("Stack the nights")
-  expect retries(tab) == "1"
-  expect tab.texts(css(".findings .troubled")) == ["Wed 11 Mar 2026 didn't finish"]
+  expect total(tab, "Retries") == "1"
+  expect troubled(tab) == ["Wed 11 Mar 2026 didn't finish"]
   expect ledger_on_first_night(tab) == "1 h, after 1 failure"
 }
 
@@ -41,9 +41,9 @@ test "with no status column, the editor says that the lines count as successes" 
   tab = editor_with("job,start,end,remark\n{attempts}")
   expect notices(tab)
     == ["Found no status column in a header, so the lines under it all count as successes."]
-  expect tab.texts(css("dialog footer p")) == ["3 runs read."]
+  expect editor_status(tab) == "3 runs read."
   tab.click("Stack the nights")
-  expect retries(tab) == "0" and tab.count(css(".alert")) == 0
+  expect total(tab, "Retries") == "0" and tab.count(css(".alert")) == 0
   expect ledger_on_first_night(tab) == "1 h 20 min"
 }
 

@@ -2,7 +2,7 @@
 import test_tabs { BrowserTab, css }
 import time { Date }
 import ./testing/pastes { attempt, on, weekdays }
-import ./testing/tabs { open_nights, table_rows }
+import ./testing/tabs { choose_job, choose_kind, open_nights, stories, table_rows, total }
 
 with test_tabs
 
@@ -13,13 +13,11 @@ fn retiring(date: Date, last: Str) -> Text {
 }
 
 fn open_retired(last: Str) -> BrowserTab { open_nights(weekdays(), date => retiring(date, last)) }
-fn jobs_worse(tab: BrowserTab) -> Text { tab.texts(css(".headline dd"))[3] }
-fn choose(tab: BrowserTab, job: Str) { tab.click(css(".jobs button", text: job)) }
 
 fn expect_nothing_to_mend(tab: BrowserTab) {
-  expect jobs_worse(tab) == "0" and tab.count(css(".findings .job")) == 0
+  expect total(tab, "Jobs worse") == "0" and tab.count(css(".findings .job")) == 0
   for kind in ["Ordinary", "After a weekend", "Month end"] {
-    tab.type(css(".remedies header select"), kind)
+    choose_kind(tab, kind)
     expect tab.count(css(".remedies table")) == 0
   }
 }
@@ -30,9 +28,9 @@ test "a job that was retired in April is Stopped, and its creep is past" {
     == ["Ledger | Steady | 1 h | 1 h | 0", "Old feed | Stopped | 31 min | 2 h 29 min | 0"]
   expect_nothing_to_mend(tab)
   expect tab.count(css("#job-detail > p")) == 0
-  choose(tab, "Old feed")
+  choose_job(tab, "Old feed")
   expect tab.texts(css("#job-detail > p")) == ["Stopped. Its last night was 30 Apr 2026."]
-  expect tab.texts(css(".stories dd")) == [
+  expect stories(tab) == [
     "Crept up by 1 h 58 min from January 2026 to April 2026.",
     "Crept up by 1 h 52 min from January 2026 to April 2026.",
     "It takes 10 nights to show a trend, and this has 4.",
@@ -47,8 +45,9 @@ test "it takes 40 nights without it, of whatever kinds" {
 
   running = open_retired("2026-10-26")
   expect table_rows(running, ".jobs")[0].starts_with("Old feed | Creeping | ")
-  expect jobs_worse(running) == "1" and running.screen().contains("Creeping up by 30 min a month")
-  running.type(css(".remedies header select"), "Ordinary")
+  expect total(running, "Jobs worse") == "1"
+    and running.screen().contains("Creeping up by 30 min a month")
+  choose_kind(running, "Ordinary")
   expect table_rows(running, ".remedies")[0].starts_with("Old feed | ")
 }
 
@@ -67,7 +66,7 @@ test "a failed attempt counts, both to keep a job running and as its last night"
     retiring(date, "2026-04-30") + failure
   })
 
-  choose(tab, "Old feed")
+  choose_job(tab, "Old feed")
   expect table_rows(tab, ".jobs").any(row => row.starts_with("Old feed | {finding} | "))
   expect tab.texts(css("#job-detail > p")).join("") == told
 }

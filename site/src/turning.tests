@@ -1,7 +1,7 @@
 // Jobs whose creep turned or took up again, as the page tells of them.
 import test_tabs { BrowserTab, css }
 import ./testing/pastes { wednesdays }
-import ./testing/tabs { open_with, table_rows }
+import ./testing/tabs { headline, open_with, stories, table_rows }
 
 with test_tabs
 
@@ -9,8 +9,6 @@ with test_tabs
 fn open_weeks(minutes: fn(Int) -> Int) -> BrowserTab {
   open_with(wednesdays("Ledger", 22, minutes, weeks: 37), bank_zone: "UTC")
 }
-
-fn stories(tab: BrowserTab) -> List<Text> { tab.texts(css(".stories dd")) }
 
 // It ends with 54 minutes to spare, and is losing four a week.
 test "a job that was tuned in the spring and has crept up since is creeping" {
@@ -20,8 +18,7 @@ test "a job that was tuned in the spring and has crept up since is creeping" {
     "Crept down by 2 h 6 min from January 2026 to May 2026. "
       + "Creeping up by 17 min a month since May 2026.",
   ]
-  expect tab.texts(css(".headline h2"))
-    == ["At this pace, ordinary nights run out of margin in December 2026."]
+  expect headline(tab) == "At this pace, ordinary nights run out of margin in December 2026."
 }
 
 test "creep that paused and took up again hasn't leveled off" {

@@ -1,5 +1,5 @@
 import test_tabs { BrowserTab, css, role, wait }
-import ./testing/tabs { open_with, table_rows }
+import ./testing/tabs { figures, lanes, open_with, table_rows, verdict }
 
 with test_tabs
 
@@ -27,8 +27,6 @@ fn open_last(text: Str, holidays: Str = "") -> BrowserTab {
 }
 
 fn heading(tab: BrowserTab) -> List<Text> { tab.texts(css(".night-panel hgroup > *")) }
-fn figures(tab: BrowserTab) -> List<Text> { tab.texts(css(".figures dd")) }
-fn verdict(tab: BrowserTab) -> Text { tab.texts(css(".verdict")).join("") }
 
 test "five hours is usual at month end, long on an ordinary night, and unjudged too early" {
   tab = open_last(runs)
@@ -74,7 +72,7 @@ test "a late night shows each attempt where it ran" {
   )
   expect heading(tab) == ["Mon 6 Apr 2026", "Closed day · Easter Monday"]
   expect figures(tab) == ["23:00–07:30", "8 h 30 min", "30 min late"]
-  expect tab.texts(css(".lane span")) == ["Cards 2 h, after 1 failure", "Backup 4 h 30 min"]
+  expect lanes(tab) == ["Cards 2 h, after 1 failure", "Backup 4 h 30 min"]
   expect tab.attribute(css(".lane .tone-failed"), "aria-label")
     == "23:00:00 BST to 00:00:00 BST, failed after 1 h"
 

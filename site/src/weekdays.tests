@@ -1,7 +1,7 @@
 import test_tabs { BrowserTab, css, open_tab }
 import time { Date }
 import ./testing/pastes { attempt, month_end_dates, on, weekdays }
-import ./testing/tabs { open_nights, open_one_job, table_rows }
+import ./testing/tabs { open_nights, open_one_job, table_rows, verdict }
 import ./words { night_text }
 
 with test_tabs
@@ -31,7 +31,6 @@ fn open_autumn_but(odd_date: Str, odd_batch: fn(Date) -> Text) -> BrowserTab {
 }
 
 fn open_date(tab: BrowserTab) -> Text { tab.texts(css(".night-panel h2")).join("") }
-fn verdict(tab: BrowserTab) -> Text { tab.texts(css(".verdict")).join("") }
 fn jobs(tab: BrowserTab) -> List<Text> { table_rows(tab, ".night-panel") }
 fn dots(tab: BrowserTab) -> Int { tab.count(css(".peers .dot")) }
 

@@ -30,3 +30,40 @@ pub fn table_rows(tab: BrowserTab, parent: Str) -> List<Text> {
   width = tab.count(css("{parent} thead th"))
   tab.texts(css("{parent} tbody :is(td, th)")).chunks(width).list().map(cells => cells.join(" | "))
 }
+
+pub fn choose_job(tab: BrowserTab, job: Str) { tab.click(css(".jobs button", text: job)) }
+pub fn choose_kind(tab: BrowserTab, kind: Str) { tab.type(css(".remedies header select"), kind) }
+pub fn chosen_kind(tab: BrowserTab) -> Text { tab.value(css(".remedies header select")) }
+
+pub const sample_caption = "Sample: an invented London bank, 2 Jan 2026 to 31 Dec 2026"
+
+pub fn caption(tab: BrowserTab) -> Text { tab.texts(css(".source")).join("") }
+pub fn editor_status(tab: BrowserTab) -> Text { tab.texts(css("dialog footer p")).join("") }
+
+pub fn headline(tab: BrowserTab) -> Text { tab.texts(css(".headline h2")).join("") }
+pub fn under_headline(tab: BrowserTab) -> List<Text> { tab.texts(css(".headline p")) }
+
+// These are "Nights", "Late", "Retries" and "Jobs worse".
+pub fn totals(tab: BrowserTab) -> List<Text> { tab.texts(css(".headline dd")) }
+
+pub fn total(tab: BrowserTab, label: Str) -> Text {
+  totals(tab)[tab.texts(css(".headline dt")).find(label) else panic("there's no total of {label}")]
+}
+
+// Returns each listed job's name, finding and change, one after another.
+pub fn what_changed(tab: BrowserTab) -> List<Text> {
+  tab.texts(css(".findings .job .title > :not(i)"))
+}
+
+pub fn troubled(tab: BrowserTab) -> List<Text> { tab.texts(css(".findings .troubled")) }
+
+// Returns the chosen job's story on each kind of night. With no holidays or weekend batches, those
+// are ordinary nights, nights after a weekend and month ends.
+pub fn stories(tab: BrowserTab) -> List<Text> { tab.texts(css(".stories dd")) }
+
+// Returns the open night's date, or nothing if none is open.
+pub fn magnified(tab: BrowserTab) -> List<Text> { tab.texts(css(".lens strong")) }
+
+pub fn lanes(tab: BrowserTab) -> List<Text> { tab.texts(css(".lane span")) }
+pub fn figures(tab: BrowserTab) -> List<Text> { tab.texts(css(".figures dd")) }
+pub fn verdict(tab: BrowserTab) -> Text { tab.texts(css(".verdict")).join("") }
