@@ -1,44 +1,14 @@
 // Draws jobs and margins that hold a level, and then climb or fall to the latest night.
-import ../testing/histories { day, noisy }
+import ../testing/histories { AnyLevel, Rhythm, day, noisy, series, smallest_change, trend }
 import ./margins { outlook_of }
-import ./trends { Series, Trend, series_of }
-import ./verdicts { Measure }
 
-// Ordinary nights come four in a row, and the other kinds a week or a month apart.
-type Rhythm = nightly | four_a_week | weekly | monthly
-
-fn Rhythm.day_of(self, night: Int) -> Int {
-  match self {
-    :nightly => night
-    :four_a_week => 7 * (night / 4) + night % 4
-    :weekly => 7 * night
-    :monthly => 30 * night
-  }
-}
-
-fn Rhythm.series(self, values: [Int]) -> Series {
-  series_of(:ordinary, List.filled_by(values.size, i => Measure {
-    date: day(@day_of(i)),
-    kind: :ordinary,
-    seconds: values[i],
-  }))
-}
-
-fn Rhythm.trend(self, values: [Int]) -> Trend {
-  @series(values).trend else panic("there are enough nights")
-}
-
-// A margin's level can be below zero.
-type Level = Int where -3600 <= it <= 30_000
 type Held = Int where 1 <= it <= 400
 type Climbing = Int where 5 <= it <= 60
-type Extra = Int where 0 <= it <= 600
+type Gain = Int where 0 <= it <= 600
 
 // It starts up to `delay` days after the level's last night, and gains `extra` seconds a day more
 // than it needs to make the smallest change.
-data Ascent { rhythm: Rhythm, nights: Climbing, delay: u8, extra: Extra, is_up: Bool }
-
-fn smallest_change(level: Int) -> Int { max(60, min(level.abs() / 10, 600)) }
+data Ascent { rhythm: Rhythm, nights: Climbing, delay: u8, extra: Gain, is_up: Bool }
 
 // Returns the nights with the climb added, and its pace in seconds a day.
 fn Ascent.after(self, earlier: [Int]) -> (List<Int>, Int) {
@@ -52,7 +22,7 @@ fn Ascent.after(self, earlier: [Int]) -> (List<Int>, Int) {
 
 fn expect_creep(earlier: [Int], ascent: Ascent, shifts: [Int]) {
   (values, pace) = ascent.after(earlier)
-  found = ascent.rhythm.trend(values)
+  found = trend(values, ascent.rhythm)
   expect found.shifts.map(shift => shift.date) == shifts.map(at => day(ascent.rhythm.day_of(at)))
   expect found.ongoing_rate() is some(rate) and 100 * (rate - pace * 365 / 12).abs() <= rate.abs()
   expect (found.first_level() - values[0]).abs() <= 1
@@ -60,7 +30,7 @@ fn expect_creep(earlier: [Int], ascent: Ascent, shifts: [Int]) {
 }
 
 test "a steady climb from a level is creep at its own pace, with no shift" (
-  level: Level,
+  level: AnyLevel,
   held: Held,
   ascent: Ascent,
 ) {
@@ -71,9 +41,9 @@ test "a steady climb from a level is creep at its own pace, with no shift" (
 type Stage = Int where 5 <= it <= 40
 
 test "a shift before the level keeps its date" (
-  level: Level,
+  level: AnyLevel,
   before: Stage,
-  extra: Extra,
+  extra: Gain,
   held: Stage,
   ascent: Ascent,
 ) {
@@ -85,7 +55,7 @@ test "a shift before the level keeps its date" (
 }
 
 test "and a spell before it leaves nothing behind" (
-  level: Level,
+  level: AnyLevel,
   before: Stage,
   away: Stage,
   held: Stage,
@@ -99,7 +69,7 @@ test "and a spell before it leaves nothing behind" (
 }
 
 test "a climb back through an old level isn't taken for the end of a spell" (
-  level: Level,
+  level: AnyLevel,
   before: Stage,
   held: Stage,
   ascent: Ascent,
@@ -107,7 +77,7 @@ test "a climb back through an old level isn't taken for the end of a spell" (
   set_time_limit(120s)
   (values, pace) = ascent.after(List.filled(before + held, Int(level)))
   old_level = values[values.size - 2]
-  found = ascent.rhythm.trend(List.filled(before, old_level) + values[before..].list())
+  found = trend(List.filled(before, old_level) + values[before..].list(), ascent.rhythm)
   expect found.ongoing_rate() is some(rate) and 100 * (rate - pace * 365 / 12).abs() <= rate.abs()
   expect found.spells.is_empty() and (found.last_level() - values[values.size - 1]).abs() <= 1
 }
@@ -118,7 +88,7 @@ fn fortnight() -> List<Int> {
 }
 
 fn has_its_pace(values: [Int]) -> Bool {
-  found = Rhythm.four_a_week.trend(values)
+  found = trend(values, :four_a_week)
   found.shifts.is_empty() and found.ongoing_rate() is some(rate) and 4 * (rate - 5475).abs() <= 5475
 }
 
@@ -139,9 +109,8 @@ test "it may grow only on the nights that it runs" {
 
 test "or be given in whole minutes" {
   rising = List.filled_by(40, i => 20 * (Rhythm.four_a_week.day_of(i) + 4))
-  found = Rhythm.four_a_week.trend(
-    List.filled(800, 3600) + rising.map(gain => 3600 + (gain + 30) / 60 * 60)
-  )
+  found =
+    trend(List.filled(800, 3600) + rising.map(gain => 3600 + (gain + 30) / 60 * 60), :four_a_week)
   expect found.shifts.is_empty() and found.ongoing_rate() is some(rate) and 590 < rate < 630
 }
 
@@ -157,7 +126,7 @@ test "two steps are no climb, however close they come" {
 test "a fall that's a second short of the smallest change isn't creep" {
   for (drop, is_creep) in [(599, false), (600, true)] {
     values = List.filled(100, 25_200) + List.filled_by(10, i => 25_200 - drop * (i + 1) / 10)
-    expect (Rhythm.nightly.trend(values).creep is not none) == is_creep
+    expect (trend(values).creep is not none) == is_creep
   }
 }
 
@@ -165,19 +134,19 @@ type Side = Int where 1 <= it <= 60
 
 test "a plain step never gets a date for running out" (
   rhythm: Rhythm,
-  before: Level,
-  after: Level,
+  before: AnyLevel,
+  after: AnyLevel,
   earlier: Side,
   later: Side,
 ) {
   values = List.filled(earlier, Int(before)) + List.filled(later, Int(after))
-  expect outlook_of(rhythm.series(values)) is not :runs_out(_)
+  expect outlook_of(series(values, rhythm)) is not :runs_out(_)
 }
 
 test "wherever it falls in a short history" {
   (rhythm, nights, drop) = (each(Rhythm.all), each(10..=16), each(300, 660, 1200, 3600, 7000))
   for at in 1..nights {
     values = List.filled(at, 7200) + List.filled(nights - at, 7200 - drop)
-    expect rhythm.trend(values).ongoing_rate() is none
+    expect trend(values, rhythm).ongoing_rate() is none
   }
 }

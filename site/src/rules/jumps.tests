@@ -1,27 +1,12 @@
 // Draws jobs and margins that hold a level and then jump, under five nights from the end.
-import ../testing/histories { daily, day, levels, noisy }
+import ../testing/histories {
+  AnyLevel, Extra, Move, day, levels, noisy, series, smallest_change, trend,
+}
 import ./margins { outlook_of }
-import ./trends { Series, Trend, series_of }
 import ./year { Finding, finding_of }
 
-// A margin's level can be below zero.
-type Level = Int where -3600 <= it <= 30_000
 type Held = Int where 5 <= it <= 40
-
-// `extra` is how far a change goes past the smallest one.
-type Extra = Int where 0 <= it <= 7200
-data Move { is_up: Bool, extra: Extra }
 type Moves = List<Move> where 1 <= it.size <= 4
-
-fn smallest_change(level: Int) -> Int { max(60, min(level.abs() / 10, 600)) }
-
-fn Move.applied_to(self, level: Int) -> Int {
-  gap = smallest_change(level) + @extra
-  if @is_up { level + gap } else { level - gap }
-}
-
-fn series(values: [Int]) -> Series { series_of(:ordinary, daily(values, every_days: 7)) }
-fn trend(values: [Int]) -> Trend { series(values).trend else panic("there are enough nights") }
 
 fn is_a_climb(level: Int, latest: [Int]) -> Bool {
   nights = [level] + latest.list()
@@ -46,11 +31,11 @@ fn expect_recent_step(earlier: [Int], moves: [Move]) {
   values = earlier.list() + latest
   if values.size < 10 or is_a_climb(level, latest) { return }
 
-  (found, first, now) = (trend(values), earlier[0], level_now(level, latest))
+  (found, first, now) = (trend(values, :weekly), earlier[0], level_now(level, latest))
   expect found.creep is none and found.shifts.all(shift => shift.date < day(7 * earlier.size))
   expect (found.first_level(), found.last_level()) == (first, now)
-  expect outlook_of(series(values)) == if now > 0 { :holding } else { :gone }
-  expect finding_of(series(values))
+  expect outlook_of(series(values, :weekly)) == if now > 0 { :holding } else { :gone }
+  expect finding_of(series(values, :weekly))
     == if (now - first).abs() < smallest_change(first) {
       Finding.steady
     } else if now > first {
@@ -61,7 +46,7 @@ fn expect_recent_step(earlier: [Int], moves: [Move]) {
 }
 
 test "a recent step is neither creep nor a shift, and three nights of it move the level" (
-  level: Level,
+  level: AnyLevel,
   held: Held,
   moves: Moves,
 ) {
@@ -69,7 +54,7 @@ test "a recent step is neither creep nor a shift, and three nights of it move th
 }
 
 test "that holds after a shift" (
-  level: Level,
+  level: AnyLevel,
   before: Held,
   shift: Move,
   held: Held,
@@ -85,7 +70,7 @@ type Length = Int where 1 <= it <= 12
 type Back = Int where 3 <= it <= 8
 
 test "and after a spell" (
-  level: Level,
+  level: AnyLevel,
   before: Held,
   spell: Move,
   length: Length,
@@ -101,13 +86,14 @@ test "and after a spell" (
 }
 
 test "a margin that has held a lower level for its last nights is shown at it" (
-  level: Level,
+  level: AnyLevel,
   held: Held,
   extra: Extra,
 ) {
   lower = Move { is_up: false, extra }.applied_to(level)
   for nights in max(3, 10 - held)..=6 {
-    expect trend(List.filled(held, Int(level)) + List.filled(nights, lower)).last_level() == lower
+    expect trend(List.filled(held, Int(level)) + List.filled(nights, lower), :weekly).last_level()
+      == lower
   }
 }
 
@@ -115,19 +101,19 @@ type Percent = Int where 1 <= it <= 99
 
 // A change that's a step for a short job can be under the smallest one for its margin.
 test "even if the night before had gone part of the way" (
-  level: Level,
+  level: AnyLevel,
   held: Held,
   part: Percent,
   extra: Extra,
 ) {
   earlier = List.filled(held + 1, Int(level)) + [level - smallest_change(level) * part / 100]
   lower = Move { is_up: false, extra }.applied_to(level)
-  found = trend(earlier + List.filled(each(3, 4), lower))
+  found = trend(earlier + List.filled(each(3, 4), lower), :weekly)
   expect found.creep is none and (found.first_level(), found.last_level()) == (level, lower)
 }
 
 test "a recent step counts against the one that it undoes, which isn't then for good" {
-  found = trend(levels([(20, 60), (6, 180), (2, 60)]))
+  found = trend(levels([(20, 60), (6, 180), (2, 60)]), :weekly)
   expect found.shifts.is_empty() and found.creep is none and found.last_level() == 180 * 60
 }
 
@@ -135,7 +121,7 @@ test "a recent step is seen through noise" {
   (held, nights, minutes) = (each(9, 46, 196), each(1..=4), each(20, 120))
   for seed in 0..10 {
     values = noisy(levels([(held, 60), (nights, minutes)]), 2, seed)
-    found = trend(values)
+    found = trend(values, :weekly)
     expect found.creep is none and found.shifts.is_empty() and found.has_changed() == (nights >= 3)
     expect found.last_level() == level_now(found.first_level(), values[held..])
   }
@@ -148,17 +134,20 @@ fn late_creep(nights: Int, slope: Int) -> List<Int> {
 
 test "late creep at an even pace is never taken for a step" {
   (nights, slope) = (each(4, 5, 6), each(120, 240, 359, 360, 361, 420, 1800))
-  expect finding_of(series(late_creep(nights, slope))) == :creeping
+  expect finding_of(series(late_creep(nights, slope), :weekly)) == :creeping
 }
 
 test "nor is it often, where noise makes its pace uneven" {
   (nights, slope) = each((5, 180), (5, 360), (4, 900))
-  found = List.filled_by(50, seed => finding_of(series(noisy(late_creep(nights, slope), 2, seed))))
+  found = List.filled_by(
+    50,
+    seed => finding_of(series(noisy(late_creep(nights, slope), 2, seed), :weekly)),
+  )
   expect found.count(finding => finding == :creeping) >= 45
 }
 
 test "a bad last night or two doesn't hide the creep under them" {
   (size, bad) = (each(12, 50, 200), each(1, 2))
   values = List.filled_by(size, i => 3600 + 1200 * i / size + if i < size - bad { 0 } else { 3000 })
-  expect finding_of(series(values)) == :creeping
+  expect finding_of(series(values, :weekly)) == :creeping
 }

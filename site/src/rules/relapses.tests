@@ -1,12 +1,10 @@
 // Draws jobs and margins that hold a level, and then keep leaving it for under five nights.
-import ../testing/histories { daily, day, levels, noisy }
+import ../testing/histories { Extra, day, levels, noisy, series, smallest_change, trend }
 import ./margins { outlook_of }
-import ./trends { Series, Trend, series_of }
 import ./year { Finding, finding_of }
 
-type Level = Int where 1200 <= it <= 30_000
+type HighLevel = Int where 1200 <= it <= 30_000
 type Held = Int where 20 <= it <= 60
-type Extra = Int where 0 <= it <= 7200
 type Away = Int where 1 <= it <= 4
 type Back = Int where 1 <= it <= 4
 data Relapse { away: Away, back: Back }
@@ -14,9 +12,6 @@ type Relapses = List<Relapse> where 1 <= it.size <= 4
 
 // The last spell may still be going on, for `open` nights.
 type Open = Int where 0 <= it <= 4
-
-fn series(values: [Int]) -> Series { series_of(:ordinary, daily(values)) }
-fn trend(values: [Int]) -> Trend { series(values).trend else panic("there are enough nights") }
 
 // Returns whether each night is in a spell. The relapses go round three times.
 fn marks(held: Int, relapses: [Relapse], open: Int) -> List<Bool> {
@@ -29,14 +24,14 @@ fn keep_coming_back(marked: [Bool]) -> Bool {
 }
 
 test "a trend ends where most of its latest nights are, just when their spells keep coming back" (
-  level: Level,
+  level: HighLevel,
   is_up: Bool,
   extra: Extra,
   held: Held,
   relapses: Relapses,
   open: Open,
 ) {
-  gap = min(level / 10, 600) + extra
+  gap = smallest_change(level) + extra
   moved = if is_up { level + gap } else { level - gap }
   marked = marks(held, relapses, open)
   values = marked.map(is_away => if is_away { moved } else { Int(level) })

@@ -1,10 +1,8 @@
 // Draws jobs that jump away from a level and back, and holds what's found to that level.
-import ../testing/histories { daily, day, levels, noisy }
+import ../testing/histories { JobLevel, day, levels, noisy, series, smallest_change, trend }
 import ./margins { outlook_of }
-import ./trends { Series, Trend, series_of }
 import ./year { finding_of }
 
-type Level = Int where 120 <= it <= 18_000
 type Seconds = Int where 1 <= it <= 28_800
 type Beside = Int where 1 <= it <= 30
 type Brief = List<Seconds> where 1 <= it.size <= 4
@@ -18,17 +16,12 @@ type Gap = Int where 1 <= it <= 12
 data Pair { at_level: Gap, away: Gap }
 type Pairs = List<Pair> where 1 <= it.size <= 5
 
-fn smallest_change(level: Int) -> Int { max(60, min(level / 10, 600)) }
-
 // A time that's too near the level is moved just far enough to be a change.
 fn away_from(level: Int, seconds: Int) -> Int {
   least = smallest_change(level)
   if (seconds - level).abs() >= least { return seconds }
   if seconds < level { level - least } else { level + least }
 }
-
-fn series(values: [Int]) -> Series { series_of(:ordinary, daily(values)) }
-fn trend(values: [Int]) -> Trend { series(values).trend else panic("there are enough nights") }
 
 // The job starts nine hours before opening time.
 fn margins(values: [Int]) -> List<Int> { values.map(seconds => 32_400 - seconds) }
@@ -62,7 +55,7 @@ fn quiet_years(stretches: [(Int, Int)]) -> Int {
 }
 
 test "a spell of under five nights leaves nothing behind" (
-  level: Level,
+  level: JobLevel,
   before: Beside,
   during: Brief,
   after: Beside,
@@ -153,7 +146,7 @@ test "a brief spell is seen through noise" {
 }
 
 test "a longer spell, in any stages, leaves nothing behind" (
-  level: Level,
+  level: JobLevel,
   before: BesideLong,
   during: Stages,
   after: BesideLong,

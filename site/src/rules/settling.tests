@@ -1,9 +1,8 @@
 // Draws jobs that pass through several levels, and holds what's found to those levels.
 import time { Date }
 import ../sentences { job_story }
-import ../testing/histories { daily, day, levels, noisy }
+import ../testing/histories { day, levels, noisy, series, smallest_change, trend }
 import ./steps { shortest_level }
-import ./trends { Series, Trend, series_of }
 import ./year { Finding, finding_of }
 
 type Nights = Int where 8 <= it <= 20
@@ -19,7 +18,7 @@ table Scale | seconds: Int {
 }
 
 fn is_apart(earlier: Int, later: Int) -> Bool {
-  (later - earlier).abs() >= max(60, min(earlier / 10, 600))
+  (later - earlier).abs() >= smallest_change(earlier)
 }
 
 // A stage that's too near the one before to be a step only prolongs it.
@@ -32,9 +31,6 @@ fn values_of(stages: Stages, scale: Scale) -> List<Int> {
 
   values
 }
-
-fn series(values: [Int]) -> Series { series_of(:ordinary, daily(values)) }
-fn trend(values: [Int]) -> Trend { series(values).trend else panic("there are enough nights") }
 
 fn night_of(date: Date) -> Int { Int(date.day_number()) - Int(day(0).day_number()) }
 

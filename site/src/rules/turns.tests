@@ -1,7 +1,5 @@
 // Draws years of up to three legs, each of which creeps up, creeps down or holds its level.
-import ../testing/histories { daily, levels, noisy }
-import ./steps { least_change }
-import ./trends { Series, Trend, series_of }
+import ../testing/histories { levels, noisy, series, smallest_change, trend }
 import ./year { finding_of }
 
 // A speed is in seconds a night.
@@ -28,14 +26,11 @@ fn times_of(legs: [Leg]) -> List<Int> {
   times
 }
 
-fn series(values: [Int]) -> Series { series_of(:ordinary, daily(values)) }
-fn trend(values: [Int]) -> Trend { series(values).trend else panic("there are enough nights") }
-
 fn expect_to_follow(legs: [Leg]) {
   times = times_of(legs)
   (found, first, last) = (trend(times), times[0], times[times.size - 1])
-  expect (found.first_level() - first).abs() < least_change(first)
-  expect (found.last_level() - last).abs() < least_change(last)
+  expect (found.first_level() - first).abs() < smallest_change(first)
+  expect (found.last_level() - last).abs() < smallest_change(last)
 
   pace = legs[legs.size - 1].pace
   if pace is not :level {

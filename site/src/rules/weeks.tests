@@ -4,7 +4,6 @@ import ../testing/histories { noisy }
 import ../testing/pastes { on }
 import ./calendar { Calendar }
 import ./trends { Trend, series_of }
-import ./verdicts { Measure }
 
 // The nights run from Tuesday to Friday, and lack the month ends.
 fn ordinary_dates(days: Int) -> List<Date> {
@@ -13,14 +12,12 @@ fn ordinary_dates(days: Int) -> List<Date> {
     .filter(date => Calendar {}.kind_of(date) == :ordinary)
 }
 
-fn trend(dates: [Date], seconds: [Int]) -> Trend {
-  measures = List.filled_by(dates.size, i => Measure {
-    date: dates[i],
-    kind: :ordinary,
-    seconds: seconds[i],
-  })
+fn measured_on(dates: [Date], seconds: [Int]) -> List<Measure> {
+  List.filled_by(dates.size, i => Measure { date: dates[i], kind: :ordinary, seconds: seconds[i] })
+}
 
-  series_of(:ordinary, measures).trend else panic("there are enough nights")
+fn trend_on(dates: [Date], seconds: [Int]) -> Trend {
+  series_of(:ordinary, measured_on(dates, seconds)).trend else panic("there are enough nights")
 }
 
 // Each story is told from a day, and goes up or down by `size` seconds, or a hundredth of it a day.
@@ -64,7 +61,7 @@ test "weekdays that are heavier or lighter throughout make no difference" (
   dates = ordinary_dates(days)
   plain = dates.map(date => 30_000 + story.seconds_on(date, days))
   weekly = List.filled_by(dates.size, i => plain[i] + extras[dates[i].weekday() - 2])
-  expect told(trend(dates, weekly)) == told(trend(dates, plain))
+  expect told(trend_on(dates, weekly)) == told(trend_on(dates, plain))
 }
 
 fn year_of(seconds: fn(Date) -> Int) -> List<Measure> {
@@ -104,15 +101,8 @@ test "a run of equal steps isn't taken for a weekly pattern" {
 
 test "noise alone is seldom taken for one" {
   dates = ordinary_dates(351)
-  years = List.filled_by(50, seed => {
-    seconds = noisy(List.filled(dates.size, 3600), 4, seed)
-    List.filled_by(dates.size, i => Measure {
-      date: dates[i],
-      kind: :ordinary,
-      seconds: seconds[i],
-    })
-  })
-
+  years =
+    List.filled_by(50, seed => measured_on(dates, noisy(List.filled(dates.size, 3600), 4, seed)))
   expect years.count(nights => evened(nights) == nights) >= 47
 }
 
@@ -124,6 +114,6 @@ test "a shift is dated through both noise and heavy weekdays" {
       + if date.month >= 7 { 1200 } else { 0 }
   })
 
-  found = trend(dates, noisy(seconds, 2, each(0..10)))
+  found = trend_on(dates, noisy(seconds, 2, each(0..10)))
   expect found.shifts.map(shift => shift.date) == [on("2026-07-01")] and found.creep is none
 }

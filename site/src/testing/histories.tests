@@ -1,6 +1,7 @@
 // Series of durations, for the tests of trends.
 import random
 import time { Date }
+import ../rules/trends { Series, Trend, series_of }
 import ../rules/verdicts { Measure }
 
 // Adds normal noise, whose deviation is `percent` of each value.
@@ -22,10 +23,47 @@ pub fn levels(stretches: [(Int, Int)]) -> List<Int> {
 
 pub fn day(number: Int) -> Date { Date.from_day_number(20_000 + number) }
 
-pub fn daily(values: [Int], every_days: Int = 1) -> List<Measure> {
+// Ordinary nights come four in a row, and the other kinds a week or a month apart.
+pub type Rhythm = nightly | four_a_week | weekly | monthly
+
+pub fn Rhythm.day_of(self, night: Int) -> Int {
+  match self {
+    :nightly => night
+    :four_a_week => 7 * (night / 4) + night % 4
+    :weekly => 7 * night
+    :monthly => 30 * night
+  }
+}
+
+pub fn measures(values: [Int], rhythm: Rhythm = :nightly) -> List<Measure> {
   List.filled_by(values.size, i => Measure {
-    date: day(i * every_days),
+    date: day(rhythm.day_of(i)),
     kind: :ordinary,
     seconds: values[i],
   })
+}
+
+pub fn series(values: [Int], rhythm: Rhythm = :nightly) -> Series {
+  series_of(:ordinary, measures(values, rhythm))
+}
+
+pub fn trend(values: [Int], rhythm: Rhythm = :nightly) -> Trend {
+  series(values, rhythm).trend else panic("there are enough nights")
+}
+
+// This is the tests' own reading of the rule. It mustn't call `least_change`, which it checks.
+pub fn smallest_change(level: Int) -> Int { max(60, min(level.abs() / 10, 600)) }
+
+pub type JobLevel = Int where 120 <= it <= 18_000
+
+// A margin's level can be below zero.
+pub type AnyLevel = Int where -3600 <= it <= 30_000
+
+// `extra` is how far a change goes past the smallest one.
+pub type Extra = Int where 0 <= it <= 7200
+pub data Move { is_up: Bool, extra: Extra }
+
+pub fn Move.applied_to(self, level: Int) -> Int {
+  gap = smallest_change(level) + @extra
+  if @is_up { level + gap } else { level - gap }
 }
