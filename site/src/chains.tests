@@ -68,13 +68,13 @@ test "a job that starts over 15 minutes after the others starts by the clock" {
   expect split(tab) == "It took 30 min, with 30 min of work, no failed attempts and no waiting."
 }
 
-test "and one that starts 15 minutes after them waits" {
+test "a job that starts 15 minutes after the others waits for them" {
   tab = open_with_backup(20)
   open_back(tab, 0, "Fri 18 Dec 2026")
   expect chain(tab) == "Load, Interest, Ledger, Backup"
 }
 
-test "a gap is the time that passed, though the clocks went forward in it" {
+test "a gap in a chain is the time that passed, though the clocks went forward in it" {
   tab = open_with(clock_change_runs)
   open_back(tab, 0, "Sat 28 Mar 2026")
   expect chain(tab) == "A, B"
@@ -82,7 +82,7 @@ test "a gap is the time that passed, though the clocks went forward in it" {
     == "It took 3 h 5 min, with 2 h 55 min of work, no failed attempts and 10 min of waiting."
 }
 
-test "the parts add up as they're shown, to the second" {
+test "a chain's work, failures and waiting add up as they're shown, to the second" {
   tab = open_with("""
     A,2026-01-06 22:00:00,2026-01-06 22:10:29,failed
     A,2026-01-06 22:20:58,2026-01-06 22:31:27
@@ -92,7 +92,7 @@ test "the parts add up as they're shown, to the second" {
     == "It took 31 min 27 s, with 10 min 29 s of work, 10 min 29 s of failed attempts and 10 min 29 s of waiting."
 }
 
-test "attempts that overlap count once" {
+test "attempts that overlap count once in a chain's time" {
   tab = open_nights(weekdays(last: "2026-01-01"), date => {
     attempt("A", date, 1h, status: "failed")
       + attempt("A", date, 70m, delay: 20m)
@@ -104,7 +104,7 @@ test "attempts that overlap count once" {
     == "It took 1 h 30 min, with 1 h 10 min of work, 20 min of failed attempts and no waiting."
 }
 
-test "a failure that took no time is still told" {
+test "a failure that took no time is still told in a chain's time" {
   tab = open_nights(
     weekdays(last: "2026-01-01"),
     date => attempt("A", date, 0s, status: "failed") + attempt("A", date, 1h),

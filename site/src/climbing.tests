@@ -20,13 +20,13 @@ test "a fortnight's growth is creep, and uses up the margin in January" {
   expect headline(tab) == "At this pace, ordinary nights run out of margin in January 2027."
 }
 
-test "that holds however long the level held" {
+test "a fortnight's growth is creep however long the level held before it" {
   tab = open_one_job(weekdays(first: each("2022-01-01", "2026-11-30")), date => fortnight(date, 3))
   expect stories(tab)[0] == "Creeping up by 1 h 31 min a month since December 2026."
   expect headline(tab) == "At this pace, ordinary nights run out of margin in January 2027."
 }
 
-test "and if a minute is added and taken off on alternate nights" {
+test "a fortnight's growth is creep though a minute is added and taken off on alternate nights" {
   odd = each(0, 1)
   tab = open_one_job(
     weekdays(),
@@ -36,19 +36,19 @@ test "and if a minute is added and taken off on alternate nights" {
   expect headline(tab) == "At this pace, ordinary nights run out of margin in January 2027."
 }
 
-test "at five minutes a day, the margin goes in December" {
+test "a fortnight's growth at five minutes a day uses up the margin in December" {
   tab = open_one_job(weekdays(), date => fortnight(date, 5))
   expect stories(tab)[0] == "Creeping up by 2 h 32 min a month since December 2026."
   expect headline(tab) == "At this pace, ordinary nights run out of margin in December 2026."
 }
 
-test "a fortnight's fall is creep too" {
+test "a fortnight's fall is creep" {
   tab = open_one_job(weekdays(), date => fortnight(date, -3))
   expect stories(tab)[0] == "Creeping down by 1 h 31 min a month since December 2026."
   expect table_rows(tab, ".jobs") == ["A | Faster | 7 h | 6 h 18 min | 0"]
 }
 
-test "a step of much the same size is still a shift, and gives no date" {
+test "a step as large as a fortnight's growth is a shift, and gives no date for running out" {
   tab = open_one_job(weekdays(), date => if date < on("2026-12-10") { 7h } else { 455m })
   expect stories(tab)[0] == "Shifted for good from 7 h to 7 h 35 min, first seen on 10 Dec 2026."
   expect table_rows(tab, ".jobs") == ["A | Slower | 7 h | 7 h 35 min | 0"]
@@ -61,7 +61,7 @@ test "a job that was tuned in June, and has grown back to its old time, is still
   expect headline(tab) == "At this pace, ordinary nights run out of margin in January 2027."
 }
 
-test "an earlier shift is still told, and so is a climb that starts between two Mondays" {
+test "a shift before a climb is told, and so is a climb that starts between two Mondays" {
   tab = open_one_job(
     weekdays(),
     date => 1m * (days_since("2026-10-01", date) + if date.month < 4 { 300 } else { 360 }),

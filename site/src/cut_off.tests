@@ -25,14 +25,14 @@ test "a latest night that lacks a usual job didn't finish" {
   expect table_rows(tab, ".night-panel") == ["A | 1 h | 1 h | Usual"]
 }
 
-test "a job that failed in it is told apart from one that's missing" {
+test "a job that failed in a cut-off night is told apart from one that's missing" {
   tab = open_cut_off("2026-03-12", "failed")
   tab.press_in("Night to magnify", "end")
   expect verdict(tab)
     == "No verdict A failed and never finished, and B is missing, so this night isn't compared with others."
 }
 
-test "every missing job is named" {
+test "every job that's missing from a cut-off night is named" {
   tab = open_nights(weekdays(last: "2026-03-12"), date => {
     jobs: List<Text> = if date == on("2026-03-12") { ["A"] } else { ["A", "B", "C"] }
     jobs.map(job => attempt(job, date, 1h)).join("")
@@ -42,7 +42,7 @@ test "every missing job is named" {
   expect verdict(tab) == "No verdict B and C are missing, so this night isn't compared with others."
 }
 
-test "once another night follows, it's finished and short" {
+test "a night that lacks a usual job is finished and short once another follows" {
   tab = open_cut_off("2026-03-13")
   expect troubled(tab) == []
   tab.press_in("Night to magnify", "end")

@@ -28,7 +28,7 @@ test "a late or unfinished night is listed, and opens in the stack" {
   expect magnified(tab) == ["Tue 3 Feb 2026"] and tab.is_focused("Night to magnify")
 }
 
-test "a quiet year says so" {
+test "a year with no change and no late night says so" {
   tab = open_with(wednesdays("Ledger", 22, _ => 60))
   expect tab.is_visible("No job shows a lasting change.")
   expect tab.is_visible("Every night finished before opening time.")

@@ -27,7 +27,7 @@ test "heavy Fridays don't move a shift's date" {
   expect ordinary_margin(tab) == ["8 h", "7 h 40 min", "–", "Holding"]
 }
 
-test "with heavy Thursdays too, the job is given at its shorter level, and the margin at its tighter" {
+test "with two heavy weekdays, a job is given at its shorter level, and a margin at its tighter" {
   tab = open_one_job(weekdays(last: each("2026-12-17", "2026-12-18")), date => stepped(date, 60, [
     4, 5,
   ]))

@@ -27,7 +27,7 @@ test "a week of late nights takes the headline, and leaves the trend alone" {
   expect table_rows(tab, ".margins")[0].contains(" | 2 h 4 min | ")
 }
 
-test "two late nights don't" {
+test "two late nights don't take the headline" {
   tab = open_jumped("2026-12-16", 560)
   expect under_headline(tab).size == 1
   expect headline(tab) == "On ordinary nights, the margin stands at 2 h 5 min."
@@ -72,12 +72,12 @@ test "late Fridays take the headline, and move no trend or finding" {
   expect under_headline(sooner) == []
 }
 
-test "a kind's own late nights outrank them" {
+test "a kind's own late nights outrank late Fridays" {
   tab = open_late_on("2026-12-18", date => is_friday_from_july(date) or date >= on("2026-12-16"))
   expect headline(tab) == "The last 3 ordinary nights were late."
 }
 
-test "it takes three, and the weekday that was late last wins" {
+test "a weekday takes the headline with three late nights, and the one that was late last wins" {
   (days, title) = each(
     ("4 11 18", "The last 3 ordinary Fridays were late."),
     ("3 4 10 11 17 18", "The last 3 ordinary Fridays were late."),
@@ -194,7 +194,7 @@ test "the headline tells of any kind's last three nights just when they were lat
   })
 }
 
-test "that holds on the page at each limit, and where both kinds have something to tell" {
+test "the page tells of late or tight nights at each limit, and where two kinds have them" {
   choices: List<Endings> = [
     [:late, :late, :late],
     [:late, :failed_early, :failed_late, :late, :late, :failed_early],

@@ -36,7 +36,7 @@ fn edit_with(runs: Str) -> BrowserTab {
   tab
 }
 
-test "the editor refuses too many names, and the saved nights stay" {
+test "the editor refuses too many job names, and the saved nights stay" {
   set_time_limit(120s)
   count = each(5001, 39_150)
   tab = edit_with(dated_runs(count))
@@ -46,7 +46,7 @@ test "the editor refuses too many names, and the saved nights stay" {
   expect caption(tab) == own_caption
 }
 
-test "5,000 names stack, however many runs they have" {
+test "5,000 job names stack, however many runs they have" {
   set_time_limit(120s)
   tab = edit_with(dated_runs(5000) + attempt("J0_20260101", on("2026-01-02"), 3m))
   expect editor_status(tab) == "5,001 runs read."
@@ -54,7 +54,7 @@ test "5,000 names stack, however many runs they have" {
   expect caption(tab) == "Your nights, 1 Jan 2026 to 17 Feb 2026"
 }
 
-test "too many that are already saved open on the sample, and can be forgotten" {
+test "saved runs with too many job names open on the sample, and can be forgotten" {
   set_time_limit(120s)
   count = each(5001, 39_150)
   tab = open_with(dated_runs(count), bank_zone: "UTC")
@@ -69,7 +69,7 @@ test "too many that are already saved open on the sample, and can be forgotten" 
     and not (tab.stored(:local, "source") else "").contains("J7_")
 }
 
-test "or edited" {
+test "saved runs with too many job names can be edited" {
   set_time_limit(120s)
   tab = open_with(dated_runs(5001), bank_zone: "UTC")
   tab.click("Edit your nights")

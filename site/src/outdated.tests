@@ -23,7 +23,7 @@ test "a headline says so if its trend is from before the nights stopped finishin
     == ["{story}The trend is out of date for ordinary nights (last finished 24 Jun 2026)."]
 }
 
-test "so does a forecast for a batch that was retired months ago" {
+test "a forecast for a batch that was retired months ago is said to be out of date" {
   saturdays = weekly(6, "2026-01-01", "2026-04-30")
   tab = open_with(
     wednesdays("Ledger", 22, _ => 60, weeks: 36)
@@ -35,7 +35,7 @@ test "so does a forecast for a batch that was retired months ago" {
     .ends_with("a month. The trend is out of date for closed days (last finished 25 Apr 2026).")
 }
 
-test "a kind of night that never finished is named too" {
+test "a kind of night that never finished is named under the headline" {
   tab = open_with(
     wednesdays("Ledger", 22, _ => 60) + "Ledger,2026-03-31 22:00,2026-04-01 09:00,failed"
   )

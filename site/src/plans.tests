@@ -104,7 +104,7 @@ test "nothing before a job that starts by the clock wins anything" {
   expect wins(tab) == ["10 min", "10 min", "10 min"]
 }
 
-test "a job that waits keeps its gap" {
+test "a job that waits keeps its gap when a plan is replayed" {
   tab = open_with_backup(20)
   tab.type("Cut Interest", "120")
   expect wins(tab) == ["1 h", "1 h", "1 h"]
@@ -127,7 +127,7 @@ test "a job doesn't wait for one that it overlapped for half the year" {
   expect wins(tab) == ["Nothing", "Nothing", "Nothing"]
 }
 
-test "creep goes on at the same pace from the new margin" {
+test "creep goes on at the same pace from the margin that a plan gives" {
   tab = open_one_job(weekdays(), date => 7h + 10s * (date.day_of_year() - 1))
 
   outlooks = css(".planner tbody tr > :last-child")
@@ -181,7 +181,7 @@ test "a plan lasts through other choices, but isn't saved" {
   expect tab.value("Cut Load") == ""
 }
 
-test "it goes when other nights are shown, even if they have the same job" {
+test "a plan goes when other nights are shown, even if they have the same job" {
   tab = open_nights(weekdays(last: "2026-02-27"), date => attempt("Backup", date, 1h))
   tab.type("Cut Backup", "15")
   tab.click("See the sample")

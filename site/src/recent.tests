@@ -28,7 +28,7 @@ test "a step on the last four month ends doesn't use up their margin" {
   ]
 }
 
-test "a step on the last three is measured from the other month ends" {
+test "a step on the last three month ends is measured from the other month ends" {
   tab = open_year(date => {
     usual = if month_end_dates().has(date) { 480 } else { 420 }
     usual + if date.month < 10 { 0 } else { 30 }
@@ -64,7 +64,7 @@ test "a job that only runs on month ends is slower after a recent step up" {
   expect stories(tab) == ["It has gone from 1 h to 1 h 30 min."]
 }
 
-test "and faster after one down" {
+test "a job that only runs on month ends is faster after a recent step down" {
   tab = open_month_ends(List.filled(9, 90) + [60, 60, 60])
   expect what_changed(tab) == ["Ledger", "Faster", "−30 min"]
   expect stories(tab) == ["It has gone from 1 h 30 min to 1 h."]
@@ -92,7 +92,7 @@ test "a job that was mended in December raises no alarm" {
   ]
 }
 
-test "three nights move a job's level, and two are too few" {
+test "three nights of a recent step move a job's level, and two are too few" {
   (before, row, story) = each(
     (33, "Ledger | Slower | 1 h | 1 h 30 min | 0", "It has gone from 1 h to 1 h 30 min."),
     (34, "Ledger | Steady | 1 h | 1 h | 0", "No lasting change. It takes about 1 h."),
@@ -124,7 +124,7 @@ test "the sample's general ledger stepped up on month ends, while two other jobs
   expect month_end_story(tab, "Interest accrual").starts_with("Creeping up")
 }
 
-test "the sample's figures don't depend on that step" {
+test "the sample's changed jobs and its margins have these figures" {
   tab = open_tab("/")
   expect table_rows(tab, ".jobs")[..5] == [
     "Interest accrual | Creeping | 56 min | 1 h 58 min | 2",

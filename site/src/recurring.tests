@@ -21,13 +21,13 @@ test "slow nights that keep coming back are the job's time now" {
   expect table_rows(tab, ".margins")[0] == "Ordinary | {nights} | 8 h | 7 h | – | 7 h | Holding"
 }
 
-test "once they've stopped, they leave nothing behind" {
+test "slow nights that have stopped coming back leave nothing behind" {
   tab = open_slowed("2026-12-18", 10)
   expect table_rows(tab, ".jobs") == ["A | Steady | 1 h | 1 h | 0"]
   expect table_rows(tab, ".margins")[0] == "Ordinary | 193 | 8 h | 8 h | – | 7 h | Holding"
 }
 
-test "an earlier shift is still told, and then the move from it" {
+test "a shift before spells that keep coming back is told, and then the move from it" {
   tab = open_one_job(weekdays(), date => {
     is_slow = date.month >= 7 and date.weekday() != 4
     1m * if is_slow { 120 } else if date.month >= 4 { 60 } else { 40 }

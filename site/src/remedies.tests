@@ -29,13 +29,13 @@ test "a job wins until another holds the night up, and together they win more" {
   expect listed(tab) == forked_list
 }
 
-test "a night that didn't finish changes none of that" {
+test "a night that didn't finish doesn't change the list of jobs to mend" {
   tab = open_with_failed_load(false)
   choose_kind(tab, "Ordinary")
   expect listed(tab) == forked_list
 }
 
-test "it starts on the most pressing kind, and lists what's worse on that kind alone" {
+test "the jobs to mend start on the most pressing kind, and are those worse on that kind alone" {
   tab = open_with_heavy_month_ends()
   expect chosen_kind(tab) == "month_end"
   expect listed(tab) == [
@@ -89,7 +89,7 @@ test "a job that's creeping, but quicker than at first, has no growth to cut" {
   expect listed(tab)[0] == "A | – | 5 of 5 | Nothing"
 }
 
-test "one night gives no verdict" {
+test "one night gives no verdict on what to mend" {
   expect listed(open_with(clock_change_runs)) == [
     "No job is known to be worse, and there's no verdict, since it takes 10 finished closed days.",
   ]

@@ -38,7 +38,7 @@ test "a job that was retired in April is Stopped, and its creep is past" {
   expect not tab.screen().contains("Creeping")
 }
 
-test "it takes 40 nights without it, of whatever kinds" {
+test "a job is Stopped after 40 nights without it, of whatever kinds" {
   stopped = open_retired("2026-10-23")
   expect table_rows(stopped, ".jobs")[1].starts_with("Old feed | Stopped | ")
   expect_nothing_to_mend(stopped)

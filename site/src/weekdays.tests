@@ -74,7 +74,7 @@ test "a Friday that's long for an ordinary night is usual for a Friday" {
   expect not tab.is_checked("Same weekday") and dots(tab) == 20
 }
 
-test "the box is worked by the keys, and keeps its setting when the night is closed" {
+test "Same weekday is worked by the keys, and keeps its setting when the night is closed" {
   tab = open_autumn()
   go_to(tab, "2026-10-23")
   tab.press_in("Close this night", "tab")
@@ -92,7 +92,7 @@ test "the box is worked by the keys, and keeps its setting when the night is clo
     == "Usual It was within 9 min of the median of the 11 nights after a weekend before it, which is 3 h."
 }
 
-test "a Friday that really went wrong is still long" {
+test "a Friday that really went wrong is long even for a Friday" {
   tab = open_autumn_but("2026-10-23", date => weekly_batch(date, a_minutes: 130))
   go_to(tab, "2026-10-23")
   expect verdict(tab)
@@ -103,7 +103,7 @@ test "a Friday that really went wrong is still long" {
   expect jobs(tab)[0] == "A | 2 h 10 min | 1 h 30 min | Long"
 }
 
-test "a Friday without its weekly work is short" {
+test "a Friday without its weekly work is short for a Friday" {
   tab = open_autumn_but("2026-10-23", date => weekly_batch(date, a_minutes: 60))
   go_to(tab, "2026-10-23")
   expect verdict(tab)
@@ -114,7 +114,7 @@ test "a Friday without its weekly work is short" {
   expect jobs(tab)[0] == "A | 1 h | 1 h 30 min | Short"
 }
 
-test "it takes five earlier Fridays, however many come later" {
+test "Same weekday takes five earlier Fridays, however many come later" {
   tab = open_autumn()
   go_to(tab, "2026-09-04")
   expect verdict(tab).starts_with("Long ")
@@ -156,7 +156,7 @@ test "a Friday's batch that starts after midnight is still a Friday's" {
   expect tab.has_text(css(".verdict"), "the 11 Fridays before it")
 }
 
-test "only the latest twenty Tuesdays count" {
+test "only the latest twenty Tuesdays count toward a Tuesday's verdict" {
   tab = open_one_job(weekdays(first: "2026-07-06", last: "2026-12-29"), date => {
     weeks = (date.day_number() - on("2026-07-07").day_number()) / 7
     1m * if date.weekday() == 2 { 60 + 2 * weeks } else { 30 }
@@ -174,7 +174,7 @@ fn the_rest(tab: BrowserTab) -> List<Text> {
   tab.texts(css(".headline, .lens, .figures, .chain, .chapter"))
 }
 
-test "in the sample, the box changes the open night's verdicts and nothing else" {
+test "in the sample, Same weekday changes the open night's verdicts and nothing else" {
   tab = open_tab("/")
   findings = tab.texts(css(".findings"))
   go_to(tab, "2026-09-23", pages: 4)

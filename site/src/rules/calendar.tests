@@ -4,7 +4,7 @@ fn kind(date: Str, lines: Str = "", workdays: [Int] = [1, 2, 3, 4, 5]) -> Kind {
   read_calendar(lines, workdays).0.kind_of(on(date))
 }
 
-test "a plain week" {
+test "a plain week has a night after a weekend, ordinary nights and closed days" {
   expect kind("2026-03-09") == :after_weekend
   expect kind("2026-03-10") == :ordinary and kind("2026-03-13") == :ordinary
   expect kind("2026-03-14") == :closed and kind("2026-03-15") == :closed

@@ -40,7 +40,7 @@ test "a steady climb from a level is creep at its own pace, with no shift" (
 
 type Stage = Int where 5 <= it <= 40
 
-test "a shift before the level keeps its date" (
+test "a shift before a climb keeps its date" (
   level: AnyLevel,
   before: Stage,
   extra: Gain,
@@ -54,7 +54,7 @@ test "a shift before the level keeps its date" (
   expect_creep(List.filled(before, Int(level)) + List.filled(held, level + jump), ascent, [before])
 }
 
-test "and a spell before it leaves nothing behind" (
+test "a spell before a climb leaves nothing behind" (
   level: AnyLevel,
   before: Stage,
   away: Stage,
@@ -98,16 +98,16 @@ test "one freak night on the way doesn't hide a climb" {
   expect has_its_pace(values)
 }
 
-test "nor does a little noise, as a rule" {
+test "a little noise seldom hides a climb" {
   expect List.filled_by(50, seed => noisy(fortnight(), 1, seed)).count(has_its_pace) >= 40
 }
 
-test "it may grow only on the nights that it runs" {
+test "a climb is found in a job that grows only on the nights that it runs" {
   values = List.filled(192, 25_200) + [2, 3, 4, 5, 7, 8, 9, 10].map(runs => 25_200 + 252 * runs)
   expect has_its_pace(values)
 }
 
-test "or be given in whole minutes" {
+test "a climb is found in times that are given in whole minutes" {
   rising = List.filled_by(40, i => 20 * (Rhythm.four_a_week.day_of(i) + 4))
   found =
     trend(List.filled(800, 3600) + rising.map(gain => 3600 + (gain + 30) / 60 * 60), :four_a_week)
@@ -143,7 +143,7 @@ test "a plain step never gets a date for running out" (
   expect outlook_of(series(values, rhythm)) is not :runs_out(_)
 }
 
-test "wherever it falls in a short history" {
+test "a plain step is never ongoing creep, wherever it falls in a short history" {
   (rhythm, nights, drop) = (each(Rhythm.all), each(10..=16), each(300, 660, 1200, 3600, 7000))
   for at in 1..nights {
     values = List.filled(at, 7200) + List.filled(nights - at, 7200 - drop)

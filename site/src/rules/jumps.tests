@@ -53,7 +53,7 @@ test "a recent step is neither creep nor a shift, and three nights of it move th
   expect_recent_step(List.filled(held, Int(level)), moves)
 }
 
-test "that holds after a shift" (
+test "a recent step follows its rule after a shift" (
   level: AnyLevel,
   before: Held,
   shift: Move,
@@ -69,7 +69,7 @@ test "that holds after a shift" (
 type Length = Int where 1 <= it <= 12
 type Back = Int where 3 <= it <= 8
 
-test "and after a spell" (
+test "a recent step follows its rule after a spell" (
   level: AnyLevel,
   before: Held,
   spell: Move,
@@ -100,7 +100,7 @@ test "a margin that has held a lower level for its last nights is shown at it" (
 type Percent = Int where 1 <= it <= 99
 
 // A change that's a step for a short job can be under the smallest one for its margin.
-test "even if the night before had gone part of the way" (
+test "a margin is shown at a recent step's level even if the night before had gone part of the way" (
   level: AnyLevel,
   held: Held,
   part: Percent,
@@ -137,7 +137,7 @@ test "late creep at an even pace is never taken for a step" {
   expect finding_of(series(late_creep(nights, slope), :weekly)) == :creeping
 }
 
-test "nor is it often, where noise makes its pace uneven" {
+test "late creep is seldom taken for a step where noise makes its pace uneven" {
   (nights, slope) = each((5, 180), (5, 360), (4, 900))
   found = List.filled_by(
     50,

@@ -15,7 +15,7 @@ fn expect_shift(values: [Int], night: Int, before: Int, after: Int) {
   expect finding_of(series(values)) == if after > before { Finding.slower } else { Finding.faster }
 }
 
-test "a step that lasted is reported" (
+test "a step that lasted is reported as a shift" (
   level: JobLevel,
   change: Move,
   before: Nights,
@@ -25,7 +25,7 @@ test "a step that lasted is reported" (
   expect_shift(List.filled(before, Int(level)) + List.filled(after, moved), before, level, moved)
 }
 
-test "one that's a second short of the smallest change is not" (
+test "a step that's a second short of the smallest change isn't reported" (
   level: JobLevel,
   is_up: Bool,
   before: Nights,
@@ -62,7 +62,12 @@ test "a step that lasted isn't lost with a spell before it" (
 }
 
 // The spell goes further the same way, since one that went back could be read as the step's end.
-test "or with one after it" (level: JobLevel, before: Nights, extra: Extra, spell: Detour) {
+test "a step that lasted isn't lost with a spell after it" (
+  level: JobLevel,
+  before: Nights,
+  extra: Extra,
+  spell: Detour,
+) {
   change = Move { is_up: spell.change.is_up, extra }
   moved = job_after(change, level)
 

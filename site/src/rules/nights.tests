@@ -29,7 +29,7 @@ test "the margin runs from the job that ends last, and not the one that starts l
   expect night.margin() == 2 * 3600 and night.seconds() == 8 * 3600
 }
 
-test "the order of the lines doesn't matter" (seed: u8) {
+test "the order of the pasted lines doesn't change the nights" (seed: u8) {
   var lines = turn_of_month.lines().map(line => Text(line)), rng = random.new(seed)
   rng.shuffle(edit lines)
   expect nights(lines.join("\n")) == nights(turn_of_month)
@@ -150,7 +150,7 @@ test "a rerun that the times can't settle is the next night's" {
   expect attempt_counts(between) == [2, 4]
 }
 
-test "so is one from two dates on, or one whose job only starts again on a later date" {
+test "a rerun keeps its own date if it's two dates on, or its job only starts again on a later date" {
   (rerun, again) = each(("12", "12"), ("11", "12"))
   found = outline("""
     {failed_overnight}

@@ -20,7 +20,7 @@ const hour = "A,2026-01-05 20:00,2026-01-05 21:00"
 
 fn failures(text: Str) -> List<Bool> { read(text).runs.map(run => run.has_failed) }
 
-test "a known name is the status, or else the first name whose last word is status" {
+test "the status column has a known name, or else the first name whose last word is status" {
   name = each("Job Status", "RUN_STATUS", "last-exit-status", "Job  Status_")
   expect failures("job,start,end,{name},Other Status\n{hour},failed,ok") == [true]
   expect failures("job,start,end,{name},Result\n{hour},ok,failed") == [true]
@@ -167,7 +167,7 @@ test "a no-break space around a cell, as from a web page, doesn't make another j
   expect reading.runs.map(run => run.job) == ["A", "A"]
 }
 
-test "any other lines with one job and one start are repeats" {
+test "lines with one job and one start are repeats, unless just one failed as it started" {
   (first, second) = each(
     ("20:00,failed", "20:00,abend"),
     ("20:00,ok", "21:00,ok"),

@@ -57,7 +57,7 @@ fn minutes_now(nights: Str) -> Int {
   trend(levels([(40, 60)]) + nights.bytes.map(mark => 60 * minutes_of(mark))).last_level() / 60
 }
 
-test "it takes eleven of the latest twenty nights, to one side" {
+test "spells keep coming back only if they fill eleven of the latest twenty nights, to one side" {
   expect minutes_now("###...####...####...") == 120
   expect minutes_now("##....####...####...") == 60
   expect minutes_now("###...####...####....") == 60
@@ -65,22 +65,22 @@ test "it takes eleven of the latest twenty nights, to one side" {
   expect minutes_now("###...____...####...") == 60
 }
 
-test "and one of the latest five" {
+test "spells keep coming back only if they fill one of the latest five nights" {
   expect minutes_now("####.####.####.####....") == 120
   expect minutes_now("####.####.####.####.....") == 60
 }
 
-test "a spell of five nights doesn't count, or hide the level from those that do" {
+test "a spell of five nights doesn't count as coming back, or hide the level from those that do" {
   expect minutes_now("#####...###...###...") == 60
   expect minutes_now("######...###.###.###.###.###.") == 120
 }
 
-test "it outranks a recent step" {
+test "spells that keep coming back outrank a recent step" {
   expect minutes_now("####.####.####.....^^^") == 120
   expect minutes_now("####.####.####.....#") == 120
 }
 
-test "creep under such spells isn't carried forward" {
+test "creep under spells that keep coming back isn't carried forward" {
   values = List.filled_by(100, i => 3600 + 20 * i + if i >= 60 and i % 4 != 3 { 3600 } else { 0 })
   found = trend(values)
 
@@ -116,7 +116,7 @@ test "spells that keep coming back are seen through noise" {
   }
 }
 
-test "the few nights between them don't make up a shift in a noisy, creeping job" {
+test "the few nights between recurring spells don't make up a shift in a noisy, creeping job" {
   for seed in 0..20 {
     values = List.filled_by(190, i => 10 * i + if i >= 100 and i % 4 != 3 { 7200 } else { 3600 })
     found = trend(noisy(values, 4, seed))

@@ -65,25 +65,25 @@ test "a spell of under five nights leaves nothing behind" (
   if values.size >= 10 { expect_nothing_lasted(values) }
 }
 
-test "nor does one that's a change for the job, but partly too small for its margin" {
+test "a brief spell that's partly too small a change for its margin leaves nothing behind" {
   expect_nothing_lasted(levels([(5, 2)]) + [356, 403, 1003, 1, 120])
   expect_nothing_lasted(List.filled(14, 601) + [1201, 2, 1, 601, 601])
   expect_nothing_lasted(List.filled(5, 601) + [2, 1, 901, 601, 601])
   expect_nothing_lasted([601, 1201, 2, 1, 2] + List.filled(7, 601))
 }
 
-test "nor does one with a stage that the job is also back from" {
+test "a brief spell with a stage that the job is also back from leaves nothing behind" {
   expect_nothing_lasted([550, 610, 1] + List.filled(8, 550))
 }
 
-test "nor does it anywhere in a year of month ends" {
+test "a brief spell anywhere in a year of month ends leaves nothing behind" {
   (length, minutes) = (each(1..=4), each(20, 54, 66, 180))
   for before in 1..12 - length {
     expect_nothing_lasted(levels([(before, 60), (length, minutes), (12 - before - length, 60)]))
   }
 }
 
-test "nor do two of them, however few nights are between" {
+test "two brief spells leave nothing behind, however few nights are between" {
   (first, second, minutes) = (each(1..=4), each(1..=4), each(20, 180))
   for before in 1..11 - first - second {
     for between in 1..12 - first - second - before {
@@ -145,7 +145,7 @@ test "a brief spell is seen through noise" {
   expect quiet_years([(before, 60), (length, each(20, 180)), (12 - before - length, 60)]) >= 48
 }
 
-test "a longer spell, in any stages, leaves nothing behind" (
+test "a long spell, in any stages, leaves nothing behind" (
   level: JobLevel,
   before: BesideLong,
   during: Stages,
@@ -155,7 +155,7 @@ test "a longer spell, in any stages, leaves nothing behind" (
   expect_nothing_lasted(List.filled(before, Int(level)) + away + List.filled(after, Int(level)))
 }
 
-test "nor does one whose stages are each too small a change for its margin" {
+test "a long spell whose stages are each too small a change for its margin leaves nothing behind" {
   expect_nothing_lasted(levels([(each(3, 30), 60), (6, 68), (6, 76), (3, 60)]))
   expect_nothing_lasted(levels([(3, 60), (5, 68), (5, 58), (3, 60)]))
   expect_nothing_lasted(levels([(3, 60), (5, 58), (7, 68), (5, 63), (3, 60)]))
@@ -164,20 +164,20 @@ test "nor does one whose stages are each too small a change for its margin" {
   )
 }
 
-test "nor does it with three or four nights on a side" {
+test "a long spell with three or four nights on a side leaves nothing behind" {
   (before, after, minutes) = (each(3, 4, 23), each(3, 4, 23), each(20, 51, 66, 180))
   for length in [5, 6, 10, 33] {
     expect_nothing_lasted(levels([(before, 60), (length, minutes), (after, 60)]))
   }
 }
 
-test "nor does one that crept while it lasted" {
+test "a long spell that crept while it lasted leaves nothing behind" {
   (beside, slope) = (each(3, 20), each(-120, 120))
   away = List.filled_by(20, i => 10_800 + slope * i)
   expect_nothing_lasted(levels([(beside, 60)]) + away + levels([(beside, 60)]))
 }
 
-test "nor does a long spell with another beside it" {
+test "a long spell with another beside it leaves nothing behind" {
   (first, between, second) = (each(2, 10), each(1, 3, 4, 20), each(1, 4, 10))
   expect_nothing_lasted(levels([(3, 60), (first, 180), (between, 60), (second, 180), (3, 60)]))
 }
@@ -211,11 +211,14 @@ fn expect_run_of_spells(pairs: [Pair], last: Int) {
   if values.size >= 10 and 4 * pairs.size < values.size { expect_nothing_lasted(values) }
 }
 
-test "nor does any run of spells, unless they keep coming back" (pairs: Pairs, last: Gap) {
+test "any run of spells leaves nothing behind, unless they keep coming back" (
+  pairs: Pairs,
+  last: Gap,
+) {
   expect_run_of_spells(pairs, last)
 }
 
-test "which they can do in under twenty nights" {
+test "spells can keep coming back in a history of under twenty nights" {
   expect_run_of_spells(
     [Pair { at_level: 5, away: 4 }, Pair { at_level: 1, away: 3 }, Pair { at_level: 1, away: 4 }],
     1,

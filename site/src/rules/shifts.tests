@@ -45,7 +45,7 @@ test "a step that faded back to just above its old level is not for good" {
   expect shifts_in(levels([(50, 30), (20, 50)]) + fading + levels([(30, 31)])) == []
 }
 
-test "it takes five nights on each side" {
+test "a shift takes five nights on each side" {
   expect shifts_in(levels([(5, 30), (5, 60)])) == [5]
   expect shifts_in(levels([(4, 30), (5, 60)])) == []
 }

@@ -39,7 +39,7 @@ test "one freak night, wherever it is, doesn't hide steady creep" (growth: Growt
   expect trend_of(measures(values)).ongoing_rate() is some(rate) and rate > 0
 }
 
-test "nor does it often hide that of twelve month ends which vary a little" {
+test "one freak night seldom hides the creep of twelve month ends which vary a little" {
   (night, freak) = (each(0..12), each(600, 14_400))
   var seen = 0
   for seed in 0..20 {

@@ -47,7 +47,7 @@ test "whatever came before, a trend begins and ends where its nights do, and goe
 
 fn leg_of(nights: Nights, pace: Pace) -> Leg { Leg { nights, pace } }
 
-test "that holds where a turn falls far from any twelfth" {
+test "a trend follows its nights where a turn falls far from any twelfth of them" {
   legs = each(
     [leg_of(59, :level), leg_of(92, :up(46)), leg_of(50, :up(20))],
     [leg_of(56, :level), leg_of(92, :up(40)), leg_of(60, :down(20))],

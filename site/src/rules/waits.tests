@@ -23,7 +23,7 @@ test "a job follows another on nine in ten of the nights that have both" {
   expect awaited(apart + [side_by_side] + [in_turn].repeat(8)) == "the clock"
 }
 
-test "and only if it did on this night too" {
+test "a job follows another only if it came after it on this night too" {
   expect awaited([in_turn].repeat(30) + [side_by_side]) == "the clock"
 }
 
@@ -32,7 +32,7 @@ test "a job that took no time isn't followed by one that starts with it" {
   expect awaited([night([("A", 5, 5), ("B", 6, 6)])]) == "A, then A"
 }
 
-test "it waits for all that it follows, unless the last ended over 15 minutes before" {
+test "a job waits for all that it follows, unless the last ended over 15 minutes before" {
   earlier = night([("A", 0, 10), ("B", 0, 60)])
   start = 75 * 60
   expect awaited([earlier + [Span { name: "C", start, end: 9000, last_attempt: 0 }]])
@@ -41,7 +41,7 @@ test "it waits for all that it follows, unless the last ended over 15 minutes be
     == "the clock"
 }
 
-test "ties go to the earlier start, and then the first name" {
+test "a tie for the last to end goes to the earlier start, and then the first name" {
   expect awaited([night([("B", 0, 60), ("A", 1, 60), ("C", 60, 70)])]) == "BA, then B"
   expect awaited([night([("B", 0, 60), ("A", 0, 60), ("C", 60, 70)])]) == "BA, then A"
 }

@@ -50,7 +50,7 @@ fn told(found: Trend) -> Text {
 
 type Days = Int where 90 <= it <= 364
 
-test "weekdays that are heavier or lighter throughout make no difference" (
+test "weekdays that are heavier or lighter throughout make no difference to a trend" (
   story: Story,
   days: Days,
   extras: [Amount; 4],
@@ -77,7 +77,7 @@ test "a weekday that changes partway is left as it ran" {
   expect evened(nights) == nights
 }
 
-test "so is one that grows every week, though a heavy one beside it is evened" {
+test "a weekday that grows every week is left as it ran, though a heavy one beside it is evened" {
   nights = year_of(date => 3600 + if date.weekday() == 5 { 85 * date.day_of_year() } else { 0 })
   with_heavy = nights.map(night => Measure {
     ..night,
@@ -87,7 +87,7 @@ test "so is one that grows every week, though a heavy one beside it is evened" {
   expect evened(nights) == nights and evened(with_heavy) == nights
 }
 
-test "and so are slow nights that came in January, and have kept coming back" {
+test "slow nights that came in January, and have kept coming back, are left as they ran" {
   nights =
     year_of(date => if date >= on("2026-01-19") and date.weekday() != 4 { 7200 } else { 3600 })
   expect evened(nights) == nights
@@ -99,7 +99,7 @@ test "a run of equal steps isn't taken for a weekly pattern" {
   expect evened(nights) == nights
 }
 
-test "noise alone is seldom taken for one" {
+test "noise alone is seldom taken for a weekly pattern" {
   dates = ordinary_dates(351)
   years =
     List.filled_by(50, seed => measured_on(dates, noisy(List.filled(dates.size, 3600), 4, seed)))
