@@ -67,3 +67,7 @@ pub fn Move.applied_to(self, level: Int) -> Int {
   gap = smallest_change(level) + @extra
   if @is_up { level + gap } else { level - gap }
 }
+
+pub fn rising(nights: Int, from: Int, by: Int) -> List<Int> {
+  List.filled_by(nights, i => from + by * i)
+}

@@ -2,7 +2,10 @@
 import time { Date, TimeOfDay }
 import tzdata
 import zone
+import ../rules/calendar { Calendar }
 import ../rules/hours { Hours }
+import ../rules/nights { Night, gather_nights }
+import ../rules/reading { read_runs }
 
 pub fn on(text: Str) -> Date { Date.parse(text) else panic("the test's date is real") }
 
@@ -64,4 +67,16 @@ pub fn wednesdays(job: Str, hour: Int, minutes: fn(Int) -> Int, weeks: Int = 25)
       "{job},{zone.format("%F %R", start)},{zone.format("%F %R", start + 1m * minutes(week))}\n"
     })
     .join("")
+}
+
+// The bank is `london()`, and every line has to be one that can be read.
+pub fn nights_in(text: Str) -> List<Night> {
+  reading = read_runs(text, london().zone)
+  expect reading.problems.is_empty()
+  gather_nights(reading.runs, Calendar {}, london())
+}
+
+// Returns each night's date, and then its jobs.
+pub fn outline(text: Str) -> List<Text> {
+  nights_in(text).map(night => "{night.date} {night.jobs.map(job => job.name).join(" ")}")
 }

@@ -1,6 +1,62 @@
-// Draws years of up to three legs, each of which creeps up, creeps down or holds its level.
-import ../testing/histories { levels, noisy, series, smallest_change, trend }
+import ../testing/histories { day, levels, noisy, rising, series, smallest_change, trend }
+import ./trends { Creep }
 import ./year { finding_of }
+
+fn creep_in(values: [Int]) -> Creep { trend(values).creep else panic("there's creep") }
+
+test "steady creep is measured exactly" {
+  found = trend(rising(101, 3000, 12))
+  expect found.creep == Creep { from: day(0), to: day(100), rise: 1200, is_ongoing: true }
+  expect found.levels == rising(101, 3000, 12) and found.shifts.is_empty()
+  expect found.creep?.per_month() == 365
+}
+
+test "creep is found under noise and freak nights" {
+  var values = noisy(rising(200, 3000, 6), 5, each(0..20))
+  (values[3], values[198]) = (20_000, 0)
+  found = creep_in(values)
+  expect 1050 < found.rise < 1350 and found.is_ongoing
+}
+
+test "a year of month ends is enough to show creep" {
+  found = trend(noisy(rising(12, 6000, 300), 3, each(0..20)), :monthly).creep
+  expect found is some(creeping) and creeping.is_ongoing and 250 < creeping.per_month() < 400
+}
+
+test "one disaster among twelve month ends doesn't drag the latest level with it" {
+  margins = [117, 100, 105, 90, 86, 68, 35, 50, 29, 29, -82, 25].map(minutes => minutes * 60)
+  expect 0 < trend(margins, :monthly).last_level() < 25 * 60
+}
+
+type Growth = Int where 1200 <= it <= 3600
+
+test "one freak night, wherever it is, doesn't hide steady creep" (growth: Growth, position: u8) {
+  (nights, freak) = (each(12, 25, 50), each(600, 14_400))
+  var values = rising(nights, 3600, growth / nights)
+  values[Int(position) % nights] = freak
+  expect trend(values).ongoing_rate() is some(rate) and rate > 0
+}
+
+test "one freak night seldom hides the creep of twelve month ends which vary a little" {
+  (night, freak) = (each(0..12), each(600, 14_400))
+  var seen = 0
+  for seed in 0..20 {
+    var values = noisy(rising(12, 3600, 120), 2, seed)
+    values[night] = freak
+    if (trend(values).ongoing_rate() else 0) > 0 { seen += 1 }
+  }
+
+  expect seen >= 18
+}
+
+test "creep that began late, or that stopped, is dated" {
+  late = creep_in(levels([(90, 50)]) + rising(31, 3000, 30))
+  expect late == Creep { from: day(90), to: day(120), rise: 900, is_ongoing: true }
+  stopped = creep_in(rising(60, 3000, 10) + levels([(61, 60)]))
+  expect stopped == Creep { from: day(0), to: day(60), rise: 600, is_ongoing: false }
+}
+
+// The rest draw years of up to three legs, each of which creeps up, creeps down or holds its level.
 
 // A speed is in seconds a night.
 type Nights = Int where 50 <= it <= 100

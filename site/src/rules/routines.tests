@@ -1,9 +1,7 @@
 // Compares chains and wins with a slow, plain reading of their rules, on drawn nights.
 import ../testing/pastes { london, weekdays }
 import ./calendar { Calendar }
-import ./cuts { Cuts, night_win }
-import ./nights { JobNight, Night, gather_nights }
-import ./routines { routines_of, schedule_for }
+import ./nights { JobNight, gather_nights }
 import ./runs { Run }
 
 // Times are in steps of five minutes, so that ties and gaps of just 15 minutes are common.

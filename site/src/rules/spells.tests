@@ -8,8 +8,8 @@ type Beside = Int where 1 <= it <= 30
 type Brief = List<Seconds> where 1 <= it.size <= 4
 
 type BesideLong = Int where 3 <= it <= 30
-type Nights = Int where 5 <= it <= 20
-data Stage { nights: Nights, seconds: Seconds }
+type StageNights = Int where 5 <= it <= 20
+data Stage { nights: StageNights, seconds: Seconds }
 type Stages = List<Stage> where 1 <= it.size <= 3
 
 type Gap = Int where 1 <= it <= 12
