@@ -1,6 +1,6 @@
 // Opens the page on some runs, and reads back what it shows.
 import json
-import test_tabs { BrowserTab, css, open_blank_tab }
+import test_tabs { BrowserTab, css, open_blank_tab, open_tab }
 import time { Date }
 import ../rules/source { Source }
 import ./pastes { attempt, runs_on }
@@ -67,3 +67,9 @@ pub fn magnified(tab: BrowserTab) -> List<Text> { tab.texts(css(".lens strong"))
 pub fn lanes(tab: BrowserTab) -> List<Text> { tab.texts(css(".lane span")) }
 pub fn figures(tab: BrowserTab) -> List<Text> { tab.texts(css(".figures dd")) }
 pub fn verdict(tab: BrowserTab) -> Text { tab.texts(css(".verdict")).join("") }
+
+pub fn open_editor() -> BrowserTab {
+  tab = open_tab("/")
+  tab.click("Paste your own nights")
+  tab
+}

@@ -1,11 +1,9 @@
 // Jobs whose time jumped late in the year, as the page tells of them.
-import test_tabs { BrowserTab, css, open_tab }
+import test_tabs { BrowserTab }
 import time { Date }
-import ./testing/examples { open_year }
-import ./testing/pastes { month_end_dates, wednesdays }
-import ./testing/tabs {
-  choose_job, headline, open_one_job, open_with, stories, table_rows, what_changed,
-}
+import ../../testing/examples { open_year }
+import ../../testing/pastes { month_end_dates, wednesdays }
+import ../../testing/tabs { headline, open_one_job, open_with, stories, table_rows, what_changed }
 
 with test_tabs
 
@@ -110,33 +108,4 @@ test "month ends that really creep still run out of margin" {
   steep = open_month_ends(List.filled(8, 60) + [90, 120, 150, 180])
   expect what_changed(steep)[1] == "Creeping"
   expect headline(steep) == "At this pace, month ends run out of margin in July 2028."
-}
-
-fn month_end_story(tab: BrowserTab, job: Str) -> Text {
-  choose_job(tab, job)
-  stories(tab).last() else panic("the job has stories")
-}
-
-test "the sample's general ledger stepped up on month ends, while two other jobs crept" {
-  tab = open_tab("/")
-  expect month_end_story(tab, "General ledger") == "It has gone from 58 min to 1 h 11 min."
-  expect month_end_story(tab, "Regulatory returns").starts_with("Creeping up")
-  expect month_end_story(tab, "Interest accrual").starts_with("Creeping up")
-}
-
-test "the sample's changed jobs and its margins have these figures" {
-  tab = open_tab("/")
-  expect table_rows(tab, ".jobs")[..5] == [
-    "Interest accrual | Creeping | 56 min | 1 h 58 min | 2",
-    "Regulatory returns | Creeping | 22 min | 37 min | 1",
-    "Card settlement | Slower | 42 min | 1 h 3 min | 4",
-    "General ledger | Slower | 48 min | 1 h 4 min | 3",
-    "Fraud scoring | Faster | 50 min | 31 min | 1",
-  ]
-  expect table_rows(tab, ".margins")[..4] == [
-    "Ordinary | 188 | 3 h 44 min | 2 h 7 min | −5 min | 3 min 48 s | Lasts over two years",
-    "After a weekend | 46 | 3 h 21 min | 1 h 25 min | −10 min | 1 h 31 min | Runs out in September 2027",
-    "After a holiday | 6 | – | – | – | −25 min | No verdict",
-    "Month end | 12 | 2 h 18 min | 23 min | −10 min | −1 h 2 min | Runs out in March 2027",
-  ]
 }

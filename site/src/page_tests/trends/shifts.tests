@@ -1,7 +1,7 @@
 // Jobs that passed through several levels, as the page tells of them.
 import test_tabs { BrowserTab, css }
-import ./testing/pastes { wednesdays }
-import ./testing/tabs { open_with, stories, table_rows, total, under_headline, what_changed }
+import ../../testing/pastes { wednesdays }
+import ../../testing/tabs { open_with, stories, table_rows, total, under_headline, what_changed }
 
 with test_tabs
 

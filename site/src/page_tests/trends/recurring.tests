@@ -1,7 +1,7 @@
 // A job that's slow on most nights, but never on five like nights in a row.
-import test_tabs { BrowserTab, css }
-import ./testing/pastes { weekdays }
-import ./testing/tabs { open_one_job, stories, table_rows }
+import test_tabs { BrowserTab }
+import ../../testing/pastes { weekdays }
+import ../../testing/tabs { open_one_job, stories, table_rows }
 
 with test_tabs
 

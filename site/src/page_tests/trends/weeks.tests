@@ -1,8 +1,8 @@
 // Jobs that are heavier on some weekdays all year, as the page tells of them.
 import test_tabs { BrowserTab, css }
 import time { Date }
-import ./testing/pastes { days_since, weekdays }
-import ./testing/tabs { open_one_job, stories, table_rows }
+import ../../testing/pastes { days_since, weekdays }
+import ../../testing/tabs { open_one_job, stories, table_rows }
 
 with test_tabs
 

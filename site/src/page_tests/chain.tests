@@ -1,11 +1,11 @@
 // The open night's chain, as it's named in the panel and marked in the lens.
 import test_tabs { BrowserTab, css }
-import ./testing/examples {
+import ../testing/examples {
   clock_change_runs, forked_batch, open_with_backup, open_with_failed_load,
   open_with_heavy_month_ends,
 }
-import ./testing/pastes { attempt, weekdays }
-import ./testing/tabs { magnified, open_nights, open_with }
+import ../testing/pastes { attempt, weekdays }
+import ../testing/tabs { magnified, open_nights, open_with }
 
 with test_tabs
 

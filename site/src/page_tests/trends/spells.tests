@@ -1,8 +1,8 @@
 // Jobs whose time jumped for a while and then went back, as the page tells of them.
-import test_tabs { BrowserTab, css, open_tab }
-import ./testing/examples { open_year }
-import ./testing/pastes { on, wednesdays }
-import ./testing/tabs {
+import test_tabs { BrowserTab, css }
+import ../../testing/examples { open_year }
+import ../../testing/pastes { on, wednesdays }
+import ../../testing/tabs {
   headline, open_with, stories, table_rows, total, under_headline, what_changed,
 }
 
@@ -101,8 +101,7 @@ test "month ends that climb and don't come back are still creeping" {
   expect headline(tab) == "At this pace, month ends run out of margin in July 2028."
 }
 
-test "the sample's one bad month end doesn't move its headline" {
-  tab = open_tab("/")
-  expect headline(tab) == "At this pace, month ends run out of margin in March 2027."
-  expect tab.has_text(css(".headline p"), "from 2 h 18 min to 23 min, and is shrinking by 10 min")
+test "a spell in stages of five nights isn't taken for steep creep" {
+  tab = open_with(wednesdays("Ledger", 20, week => [2, 120, 60, 45, 2][week / 5]))
+  expect table_rows(tab, ".jobs") == ["Ledger | Steady | 2 min | 2 min | 0"]
 }

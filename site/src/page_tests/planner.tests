@@ -1,13 +1,13 @@
 // Typing a plan of cuts, and reading back what it would win.
 import json
 import test_tabs { BrowserTab, css, open_tab }
-import ./rules/source { Source }
-import ./testing/examples {
+import ../rules/source { Source }
+import ../testing/examples {
   clock_change_runs, forked_batch, open_with_backup, open_with_failed_load,
   open_with_heavy_month_ends,
 }
-import ./testing/pastes { attempt, on, weekdays }
-import ./testing/tabs {
+import ../testing/pastes { attempt, on, weekdays }
+import ../testing/tabs {
   choose_kind, chosen_kind, open_nights, open_one_job, open_with, table_rows, total, troubled,
 }
 

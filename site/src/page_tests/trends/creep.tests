@@ -1,7 +1,7 @@
-// Jobs whose creep turned or took up again, as the page tells of them.
-import test_tabs { BrowserTab, css }
-import ./testing/pastes { wednesdays }
-import ./testing/tabs { headline, open_with, stories, table_rows }
+// Jobs whose creep stopped, turned or took up again, as the page tells of them.
+import test_tabs { BrowserTab }
+import ../../testing/pastes { wednesdays }
+import ../../testing/tabs { headline, open_with, stories, table_rows }
 
 with test_tabs
 
@@ -33,4 +33,11 @@ test "creep that paused and took up again hasn't leveled off" {
 test "a job that crept up and back down is steady" {
   tab = open_weeks(week => 420 - 7 * (week - 18).abs())
   expect table_rows(tab, ".jobs") == ["Ledger | Steady | 4 h 54 min | 4 h 54 min | 0"]
+}
+
+test "creep that has stopped is not called creeping" {
+  tab = open_with(wednesdays("Ledger", 20, week => 60 + 3 * min(week, 12)))
+  expect stories(tab)
+    == ["Crept up by 36 min from January 2026 to April 2026, and then leveled off."]
+  expect table_rows(tab, ".jobs") == ["Ledger | Slower | 1 h | 1 h 36 min | 0"]
 }

@@ -1,5 +1,12 @@
+// Pasting, saving and forgetting the operator's own nights.
+import json
 import test_tabs { BrowserTab, css, open_tab }
-import ./testing/tabs { caption, editor_status, open_with, sample_caption }
+import time { Date }
+import zone
+import ../testing/pastes { attempt, on, weekdays }
+import ../testing/tabs {
+  caption, editor_status, open_editor, open_with, sample_caption, total, troubled,
+}
 
 with test_tabs
 
@@ -11,12 +18,6 @@ const two_nights = """
   """
 
 const own_caption = "Your nights, 10 Mar 2026 to 11 Mar 2026"
-
-fn open_editor() -> BrowserTab {
-  tab = open_tab("/")
-  tab.click("Paste your own nights")
-  tab
-}
 
 fn fill_editor(tab: BrowserTab, runs: Str, holidays: Str = "") {
   tab.type("Time zone", "Europe/London")
@@ -161,4 +162,130 @@ test "a file whose lines end in a lone carriage return is read to its end" {
   expect editor_status(tab) == "2 runs read."
   tab.drop_files(css(".drop-zone"), ["april.csv", "march.csv"])
   expect editor_status(tab) == "5 runs read."
+}
+
+// The next tests see what becomes of failed attempts, under each kind of header.
+
+const attempts = """
+  Ledger,2026-03-10 21:00,2026-03-10 21:20,failed
+  Ledger,2026-03-10 21:30,2026-03-10 22:30,ok
+  Ledger,2026-03-11 21:00,2026-03-11 21:05,failed
+  """
+
+fn editor_with(runs: Str) -> BrowserTab {
+  tab = open_editor()
+  tab.type("Time zone", "UTC")
+  tab.type("Run times", runs)
+  tab
+}
+
+fn notices(tab: BrowserTab) -> List<Text> { tab.texts(css("dialog .notice")) }
+
+fn ledger_on_first_night(tab: BrowserTab) -> Text {
+  tab.press_in("Night to magnify", "home")
+  tab.texts(css(".lane small")).join("")
+}
+
+test "a column whose name ends in status is the status" {
+  set_time_limit(120s)
+  header = each("Job Name,Start Time,End Time,Job Status", "job,start,end,RUN_STATUS")
+  tab = editor_with("{header}\n{attempts}")
+  expect notices(tab).is_empty()
+  tab.click("Stack the nights")
+  expect total(tab, "Retries") == "1"
+  expect troubled(tab) == ["Wed 11 Mar 2026 didn't finish"]
+  expect ledger_on_first_night(tab) == "1 h, after 1 failure"
+}
+
+test "with no status column, the editor says that the lines count as successes" {
+  set_time_limit(120s)
+  tab = editor_with("job,start,end,remark\n{attempts}")
+  expect notices(tab)
+    == ["Found no status column in a header, so the lines under it all count as successes."]
+  expect editor_status(tab) == "3 runs read."
+  tab.click("Stack the nights")
+  expect total(tab, "Retries") == "0" and tab.count(css(".alert")) == 0
+  expect ledger_on_first_night(tab) == "1 h 20 min"
+}
+
+test "a failure outside the status column isn't passed over in silence" {
+  set_time_limit(120s)
+  tab = editor_with("job,start,end,Result,Exit Status\n{attempts.replace(",failed", ",,failed")}")
+  expect notices(tab) == [
+    "Line 2 counts as a success by its status, though another column says that it failed. So does 1 more.",
+  ]
+  expect not tab.is_disabled("Stack the nights")
+}
+
+// The rest paste runs with too many job names, as when each name has its date in it.
+
+const one_night = "Ledger,2026-03-10 22:00,2026-03-11 01:00"
+const one_night_caption = "Your nights, 10 Mar 2026 to 10 Mar 2026"
+
+// Returns the first `count` runs of a year in which 150 jobs run in turn on each weekday.
+fn dated_runs(count: Int) -> Text {
+  days = weekdays(last: "2026-12-31")
+  List
+    .filled_by(count, i => {
+      (date, job) = (days[i / 150], i % 150)
+      name = "J{job}_{zone.format("%Y%m%d", date.start_of_day())}"
+      attempt(name, date, 3m, delay: 3m * job)
+    })
+    .join("")
+}
+
+fn refusal(count: Int) -> Text {
+  "There are {count.with_commas()} different job names, and the limit is 5,000. "
+    + "A date in a name makes each run a new job."
+}
+
+fn edit_with(runs: Str) -> BrowserTab {
+  tab = open_with(one_night, bank_zone: "UTC")
+  tab.click("Edit your nights")
+  tab.add_file("year.csv", "text/csv", runs.bytes)
+  tab.drop_files(css(".drop-zone"), ["year.csv"])
+  tab
+}
+
+test "the editor refuses too many job names, and the saved nights stay" {
+  set_time_limit(120s)
+  count = each(5001, 39_150)
+  tab = edit_with(dated_runs(count))
+  expect editor_status(tab) == refusal(count) and tab.is_disabled("Stack the nights")
+  tab.press_in("The bank opens at", "enter")
+  tab.reload()
+  expect caption(tab) == one_night_caption
+}
+
+test "5,000 job names stack, however many runs they have" {
+  set_time_limit(120s)
+  tab = edit_with(dated_runs(5000) + attempt("J0_20260101", on("2026-01-02"), 3m))
+  expect editor_status(tab) == "5,001 runs read."
+  tab.click("Stack the nights")
+  expect caption(tab) == "Your nights, 1 Jan 2026 to 17 Feb 2026"
+}
+
+test "saved runs with too many job names open on the sample, and can be forgotten" {
+  set_time_limit(120s)
+  count = each(5001, 39_150)
+  tab = open_with(dated_runs(count), bank_zone: "UTC")
+  expect caption(tab) == sample_caption
+  expect tab.texts(css(".alert")) == [
+    "Your nights can't be shown, so this is the sample. {refusal(count)} Edit your nights, or forget them.",
+  ]
+  expect tab.texts(css(".masthead button")) == ["Forget your nights", "Edit your nights"]
+  tab.click("Forget your nights")
+  tab.reload()
+  expect tab.count(css(".alert")) == 0
+    and not (tab.stored(:local, "source") else "").contains("J7_")
+}
+
+test "saved runs with too many job names can be edited" {
+  set_time_limit(120s)
+  tab = open_with(dated_runs(5001), bank_zone: "UTC")
+  tab.click("Edit your nights")
+  expect editor_status(tab) == refusal(5001)
+  tab.type("Run times", one_night)
+  tab.click("Stack the nights")
+  expect caption(tab) == one_night_caption and tab.count(css(".alert")) == 0
 }

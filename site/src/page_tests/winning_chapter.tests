@@ -1,10 +1,10 @@
 // The list of jobs that got worse, and what mending them would win.
 import test_tabs { BrowserTab, css, open_tab }
-import ./testing/examples {
+import ../testing/examples {
   clock_change_runs, forked_batch, open_with_failed_load, open_with_heavy_month_ends,
 }
-import ./testing/pastes { attempt, wednesdays, weekdays }
-import ./testing/tabs { choose_kind, chosen_kind, open_nights, open_with, table_rows }
+import ../testing/pastes { attempt, wednesdays, weekdays }
+import ../testing/tabs { choose_kind, chosen_kind, open_nights, open_with, table_rows }
 
 with test_tabs
 

@@ -1,5 +1,10 @@
+// The open night's figures, verdicts and attempts.
 import test_tabs { BrowserTab, css, role, wait }
-import ./testing/tabs { figures, lanes, open_with, table_rows, verdict }
+import time { Date }
+import ../testing/pastes { attempt, on, weekdays }
+import ../testing/tabs {
+  figures, lanes, open_nights, open_with, table_rows, total, totals, troubled, verdict,
+}
 
 with test_tabs
 
@@ -123,4 +128,118 @@ test "the keys alone show when each attempt ran" {
     wait(1s)
     expect tab.texts(role(:tooltip)) == [times]
   }
+}
+
+// The next tests open an export that was taken while the latest batch was still running.
+
+// Only A has run on Thursday 12 March.
+fn open_cut_off(last: Str, status: Str = "ok") -> BrowserTab {
+  open_nights(weekdays(last: last), date => if date == on("2026-03-12") {
+    attempt("A", date, 1h, status: status)
+  } else {
+    attempt("A", date, 1h) + attempt("B", date, 2h, delay: 3h)
+  })
+}
+
+test "a latest night that lacks a usual job didn't finish" {
+  tab = open_cut_off("2026-03-12")
+  expect troubled(tab) == ["Thu 12 Mar 2026 didn't finish"]
+  expect table_rows(tab, ".margins")[0] == "Ordinary | 38 | 4 h | 4 h | – | 4 h | Holding"
+  tab.press_in("Night to magnify", "end")
+  expect figures(tab) == ["22:00–23:00", "1 h", "Unknown"]
+  expect verdict(tab) == "No verdict B is missing, so this night isn't compared with others."
+  expect table_rows(tab, ".night-panel") == ["A | 1 h | 1 h | Usual"]
+}
+
+test "a job that failed in a cut-off night is told apart from one that's missing" {
+  tab = open_cut_off("2026-03-12", "failed")
+  tab.press_in("Night to magnify", "end")
+  expect verdict(tab)
+    == "No verdict A failed and never finished, and B is missing, so this night isn't compared with others."
+}
+
+test "every job that's missing from a cut-off night is named" {
+  tab = open_nights(weekdays(last: "2026-03-12"), date => {
+    jobs: List<Text> = if date == on("2026-03-12") { ["A"] } else { ["A", "B", "C"] }
+    jobs.map(job => attempt(job, date, 1h)).join("")
+  })
+
+  tab.press_in("Night to magnify", "end")
+  expect verdict(tab) == "No verdict B and C are missing, so this night isn't compared with others."
+}
+
+test "a night that lacks a usual job is finished and short once another follows" {
+  tab = open_cut_off("2026-03-13")
+  expect troubled(tab) == []
+  tab.press_in("Night to magnify", "end")
+  tab.click("Night above")
+  expect figures(tab) == ["22:00–23:00", "1 h", "8 h to spare"]
+  expect verdict(tab).starts_with("Short It took 4 h less")
+}
+
+// In the rest, a job fails and is run again.
+
+// A fails on Tuesday 10 March, and `between` runs before Wednesday's batch. That night is opened.
+fn open_wednesday(between: Str) -> BrowserTab {
+  tab = open_nights(weekdays(last: "2026-03-11"), date => if date == on("2026-03-10") {
+    "{attempt("A", date, 10m, status: "failed")}{between}\n"
+  } else {
+    attempt("A", date, 1h) + attempt("B", date, 2h, delay: 3h)
+  })
+
+  tab.press_in("Night to magnify", "end")
+  tab
+}
+
+test "an afternoon rerun finishes the night that failed" {
+  tab = open_wednesday("A,2026-03-11 14:00,2026-03-11 15:00\nB,2026-03-11 15:00,2026-03-11 17:00")
+  expect figures(tab) == ["22:00–03:00", "5 h", "4 h to spare"]
+  expect tab.texts(css(".verdict .badge")) == ["Usual"]
+  expect table_rows(tab, ".night-panel") == ["A | 1 h | 1 h | Usual", "B | 2 h | 2 h | Usual"]
+
+  tab.click("Night above")
+  expect figures(tab) == ["22:00–17:00", "19 h", "10 h late"]
+  expect tab.texts(css(".lens header span")) == ["10 h late"]
+  expect lanes(tab) == ["A 1 h, after 1 failure", "B 2 h"]
+  expect totals(tab)[1..3] == ["1", "1"]
+}
+
+test "a false start of the next batch is no rerun" {
+  tab = open_wednesday("A,2026-03-11 21:30,2026-03-11 21:40,failed")
+  expect figures(tab)[1] == "5 h 30 min" and lanes(tab) == ["A 1 h, after 1 failure", "B 2 h"]
+  tab.click("Night above")
+  expect tab.texts(css(".lens header span")) == ["didn't finish"]
+}
+
+test "a Friday failure that's rerun on Monday stays Monday's" {
+  tab = open_nights(weekdays(last: "2026-03-09"), date => if date == on("2026-03-06") {
+    attempt("A", date, 10m, status: "failed")
+  } else if date == on("2026-03-09") {
+    attempt("A", date, 1h, delay: -8h) + attempt("A", date, 1h)
+  } else {
+    attempt("A", date, 1h)
+  })
+
+  tab.press_in("Night to magnify", "end")
+  expect figures(tab) == ["14:00–23:00", "9 h", "8 h to spare"]
+  tab.click("Night above")
+  expect tab.texts(css(".lens header > *")) == ["Fri 6 Mar 2026", "didn't finish"]
+}
+
+// This scheduler logs whole minutes.
+test "a retry in the same minute as its failure is kept, in either order" {
+  (is_failure_first, copies) = (each(true, false), each(1, 2))
+  tab = open_nights(weekdays(last: "2026-03-10"), date => {
+    usual = attempt("A", date, 1h) + attempt("B", date, 2h, delay: 3h)
+    if date != on("2026-03-10") { return usual }
+    failure = attempt("A", date, 0s, status: "failed")
+    (if is_failure_first { failure + usual } else { usual + failure }).repeat(copies)
+  })
+
+  expect tab.count(css(".alert")) == copies - 1
+  if copies == 2 { expect tab.has_text(css(".alert"), "3 lines were left out") }
+  expect total(tab, "Retries") == "1"
+  tab.press_in("Night to magnify", "end")
+  expect tab.texts(css(".lens header span")) == ["4 h to spare"]
+  expect lanes(tab) == ["A 1 h, after 1 failure", "B 2 h"]
 }

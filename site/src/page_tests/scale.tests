@@ -1,8 +1,9 @@
+// Years of 36,500 runs.
 import test_tabs { css }
 import time { Date }
 import zone
-import ./testing/pastes { attempt, on }
-import ./testing/tabs { editor_status, open_with, totals }
+import ../testing/pastes { attempt, on }
+import ../testing/tabs { editor_status, open_with, totals }
 
 with test_tabs
 

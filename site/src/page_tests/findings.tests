@@ -1,7 +1,8 @@
+// The lists beside the stack, and lining the nights up on a job.
 import test_tabs { BrowserTab, css, wait }
-import ./testing/examples { storied_runs }
-import ./testing/pastes { wednesdays }
-import ./testing/tabs { choose_job, magnified, open_with, totals, what_changed }
+import ../testing/examples { storied_runs }
+import ../testing/pastes { wednesdays }
+import ../testing/tabs { choose_job, magnified, open_with, totals, what_changed }
 
 with test_tabs
 

@@ -1,9 +1,10 @@
+// The table and the chart of margins, and the headline that they lead to.
 import json
 import test_tabs { BrowserTab, css, open_tab }
-import ./rules/source { Source }
-import ./sample { sample_source }
-import ./testing/pastes { wednesdays }
-import ./testing/tabs { headline, magnified, open_with, table_rows, totals, under_headline }
+import ../rules/source { Source }
+import ../sample { sample_source }
+import ../testing/pastes { wednesdays }
+import ../testing/tabs { headline, magnified, open_with, table_rows, totals, under_headline }
 
 with test_tabs
 

@@ -1,9 +1,13 @@
+// The table of jobs, and the chosen job's stories.
 import json
 import test_tabs { BrowserTab, css }
-import ./rules/source { Source }
-import ./testing/examples { storied_runs }
-import ./testing/pastes { wednesdays }
-import ./testing/tabs { choose_job, open_with, stories, table_rows }
+import time { Date }
+import ../rules/source { Source }
+import ../testing/examples { storied_runs }
+import ../testing/pastes { attempt, on, wednesdays, weekdays }
+import ../testing/tabs {
+  choose_job, choose_kind, open_nights, open_with, stories, table_rows, total,
+}
 
 with test_tabs
 
@@ -45,13 +49,6 @@ test "a chosen job's story is told for each kind of night" {
   expect tab.is_visible("This job never finished, so it has no times to show.")
 }
 
-test "creep that has stopped is not called creeping" {
-  tab = open_with(wednesdays("Ledger", 20, week => 60 + 3 * min(week, 12)))
-  expect stories(tab)
-    == ["Crept up by 36 min from January 2026 to April 2026, and then leveled off."]
-  expect table_rows(tab, ".jobs") == ["Ledger | Slower | 1 h | 1 h 36 min | 0"]
-}
-
 fn numbered_jobs(count: Int) -> Text {
   List.filled_by(count, n => "Job {n},2026-03-10 22:00,2026-03-10 22:30").join("\n")
 }
@@ -78,11 +75,6 @@ test "whatever nights take their place, jobs are only hidden by a search that's 
   tab.store(:local, "source", json.encode(Source { runs: numbered_jobs(count) }))
   is_searching = tab.is_visible("Find a job") and tab.value("Find a job") == "9"
   expect tab.count(css(".jobs td button")) == if is_searching { count / 10 } else { min(count, 25) }
-}
-
-test "a spell in stages of five nights isn't taken for steep creep" {
-  tab = open_with(wednesdays("Ledger", 20, week => [2, 120, 60, 45, 2][week / 5]))
-  expect table_rows(tab, ".jobs") == ["Ledger | Steady | 2 min | 2 min | 0"]
 }
 
 // This spell left a change behind, and its early start is taken for creep, whose line overshoots.
@@ -116,4 +108,88 @@ test "on a phone, a long name doesn't push a heading out of sight" {
   )
   tab.resize(390, 800)
   expect whole_headings(tab) == 4
+}
+
+// The rest have jobs that no longer run.
+
+// Ledger takes 1 h all year. Old feed grows by a minute a day, until its last run.
+fn retiring(date: Date, last: Str) -> Text {
+  attempt("Ledger", date, 1h)
+    + if date <= on(last) { attempt("Old feed", date, 1m * (30 + date.day_of_year())) } else { "" }
+}
+
+fn open_retired(last: Str) -> BrowserTab { open_nights(weekdays(), date => retiring(date, last)) }
+
+fn expect_nothing_to_mend(tab: BrowserTab) {
+  expect total(tab, "Jobs worse") == "0" and tab.count(css(".findings .job")) == 0
+  for kind in ["Ordinary", "After a weekend", "Month end"] {
+    choose_kind(tab, kind)
+    expect tab.count(css(".remedies table")) == 0
+  }
+}
+
+test "a job that was retired in April is Stopped, and its creep is past" {
+  tab = open_retired("2026-04-30")
+  expect table_rows(tab, ".jobs")
+    == ["Ledger | Steady | 1 h | 1 h | 0", "Old feed | Stopped | 31 min | 2 h 29 min | 0"]
+  expect_nothing_to_mend(tab)
+  expect tab.count(css("#job-detail > p")) == 0
+  choose_job(tab, "Old feed")
+  expect tab.texts(css("#job-detail > p")) == ["Stopped. Its last night was 30 Apr 2026."]
+  expect stories(tab) == [
+    "Crept up by 1 h 58 min from January 2026 to April 2026.",
+    "Crept up by 1 h 52 min from January 2026 to April 2026.",
+    "It takes 10 nights to show a trend, and this has 4.",
+  ]
+  expect not tab.screen().contains("Creeping")
+}
+
+test "a job is Stopped after 40 nights without it, of whatever kinds" {
+  stopped = open_retired("2026-10-23")
+  expect table_rows(stopped, ".jobs")[1].starts_with("Old feed | Stopped | ")
+  expect_nothing_to_mend(stopped)
+
+  running = open_retired("2026-10-26")
+  expect table_rows(running, ".jobs")[0].starts_with("Old feed | Creeping | ")
+  expect total(running, "Jobs worse") == "1"
+    and running.screen().contains("Creeping up by 30 min a month")
+  choose_kind(running, "Ordinary")
+  expect table_rows(running, ".remedies")[0].starts_with("Old feed | ")
+}
+
+test "a failed attempt counts, both to keep a job running and as its last night" {
+  (failed_on, finding, told) = each(
+    ("2026-10-23", "Stopped", "Stopped. Its last night was 23 Oct 2026."),
+    ("2026-10-26", "Creeping", ""),
+  )
+  tab = open_nights(weekdays(), date => {
+    failure = if date == on(failed_on) {
+      attempt("Old feed", date, 5m, status: "failed")
+    } else {
+      ""
+    }
+
+    retiring(date, "2026-04-30") + failure
+  })
+
+  choose_job(tab, "Old feed")
+  expect table_rows(tab, ".jobs").any(row => row.starts_with("Old feed | {finding} | "))
+  expect tab.texts(css("#job-detail > p")).join("") == told
+}
+
+test "any job with a verdict can stop, but one with none still has none" {
+  tab = open_nights(
+    weekdays(),
+    date => attempt("Ledger", date, 1h)
+      + if date.month > 4 {
+        ""
+      } else {
+        attempt("Level", date, 20m)
+          + attempt("Tuned", date, if date.month < 3 { 40m } else { 20m })
+          + if date.day == 7 { attempt("Rare", date, 5m) } else { "" }
+      },
+  )
+
+  expect tab.texts(css(".jobs td .badge")) == ["Steady", "Stopped", "Stopped", "No verdict"]
+  expect_nothing_to_mend(tab)
 }

@@ -1,8 +1,9 @@
+// Judging the open night against its own weekday.
 import test_tabs { BrowserTab, css, open_tab }
 import time { Date }
-import ./testing/pastes { attempt, month_end_dates, on, weekdays }
-import ./testing/tabs { open_nights, open_one_job, table_rows, verdict }
-import ./words { night_text }
+import ../testing/pastes { attempt, month_end_dates, on, weekdays }
+import ../testing/tabs { open_nights, open_one_job, table_rows, verdict }
+import ../words { night_text }
 
 with test_tabs
 

@@ -1,8 +1,8 @@
 // A job that held its level, and has grown every night of late, as the page tells of it.
-import test_tabs { BrowserTab, css }
+import test_tabs
 import time { Date }
-import ./testing/pastes { days_since, on, weekdays }
-import ./testing/tabs { headline, open_one_job, stories, table_rows }
+import ../../testing/pastes { days_since, on, weekdays }
+import ../../testing/tabs { headline, open_one_job, stories, table_rows }
 
 with test_tabs
 
