@@ -5,7 +5,7 @@ import time { Date }
 import zone
 import ../testing/pastes { attempt, on, weekdays }
 import ../testing/tabs {
-  caption, editor_status, open_editor, open_with, sample_caption, total, troubled,
+  caption, editor_status, headline, open_editor, open_with, sample_caption, total, totals, troubled,
 }
 
 with test_tabs
@@ -120,6 +120,47 @@ test "bad lines are explained, and leaving them out is never silent" {
   ]
   tab.click("Stack without 2 lines")
   expect tab.has_text(css(".alert"), "2 lines were left out")
+}
+
+test "the first five bad lines are explained, and the rest are counted" {
+  set_time_limit(120s)
+  tab = open_editor()
+  tab.type("Time zone", "UTC")
+  tab.type("Run times", "A,2026-03-10 22:00,2026-03-10 23:00" + "\nB,soon,later".repeat(7))
+  expect tab.texts(css(".problems p"))
+    == List.filled_by(5, i => "Line {i + 2}: “soon” isn't a time like 2026-03-09 22:15.")
+      + ["And 2 more."]
+  expect editor_status(tab) == "1 run read."
+  tab.click("Stack without 7 lines")
+  expect tab.texts(css(".alert")) == [
+    "7 lines were left out, so some nights may look shorter than they were. Edit your nights to see why.",
+  ]
+}
+
+test "the sample can be filled in, and stacked as the operator's own nights" {
+  set_time_limit(120s)
+  tab = open_editor()
+  tab.click("Fill in the sample")
+  expect tab.value("Time zone") == "Europe/London" and tab.value("The bank opens at") == "06:00"
+  expect not tab.is_visible("Fill in the sample") and editor_status(tab) == "2,724 runs read."
+  tab.click("Stack the nights")
+  expect caption(tab) == "Your nights, 2 Jan 2026 to 31 Dec 2026"
+  expect headline(tab) == "At this pace, month ends run out of margin in March 2027."
+  expect totals(tab) == ["305", "2", "29", "4"]
+}
+
+test "the chosen time zone and hours date a night, and are told under How it decides" {
+  set_time_limit(120s)
+  tab = open_editor()
+  tab.type("Time zone", "Asia/Tokyo")
+  tab.type("The bank opens at", "08:30")
+  tab.type("A new date starts at", "15:00")
+  tab.type("Run times", "A,2026-03-11 14:00,2026-03-11 14:30")
+  tab.click("Stack the nights")
+  expect troubled(tab) == ["Tue 10 Mar 2026 6 h late"]
+  expect tab.has_text(css(".method"), "Runs before 15:00 belong to the night before")
+  expect tab.has_text(css(".method"), "Every night is due at 08:30 the next morning")
+  expect tab.has_text(css(".method"), "Clock times are read in Asia/Tokyo.")
 }
 
 test "files can be dropped, and one that isn't text leaves the paste alone" {

@@ -1,8 +1,12 @@
 // The lists beside the stack, and lining the nights up on a job.
 import test_tabs { BrowserTab, css, wait }
+import time { Date }
 import ../testing/examples { storied_runs }
-import ../testing/pastes { wednesdays }
-import ../testing/tabs { choose_job, magnified, open_with, totals, what_changed }
+import ../testing/pastes { attempt, on, wednesdays, weekdays }
+import ../testing/tabs {
+  choose_job, choose_kind, headline, magnified, open_nights, open_one_job, open_with, total, totals,
+  troubled, what_changed,
+}
 
 with test_tabs
 
@@ -27,6 +31,51 @@ test "a late or unfinished night is listed, and opens in the stack" {
   expect totals(tab) == ["27", "1", "1", "2"]
   tab.click(css(".findings .change", text: "5 min late"))
   expect magnified(tab) == ["Tue 3 Feb 2026"] and tab.is_focused("Night to magnify")
+}
+
+// Ten jobs take 1 h. From July, J1 takes 10 min more, J2 20 min more, and so on.
+fn ten_slower_jobs(date: Date) -> Text {
+  step = if date.month < 7 { 0s } else { 10m }
+  List.filled_by(10, i => attempt("J{i + 1}", date, 1h + step * (i + 1))).join("")
+}
+
+test "eight changed jobs are listed and the rest are counted, but all are there to mend" {
+  tab = open_nights(weekdays(), ten_slower_jobs)
+  expect total(tab, "Jobs worse") == "10"
+  expect what_changed(tab).chunks(3).list().map(cells => cells.join(" | ")) == [
+    "J10 | Slower | +1 h 40 min",
+    "J9 | Slower | +1 h 30 min",
+    "J8 | Slower | +1 h 20 min",
+    "J7 | Slower | +1 h 10 min",
+    "J6 | Slower | +1 h",
+    "J5 | Slower | +50 min",
+    "J4 | Slower | +40 min",
+    "J3 | Slower | +30 min",
+  ]
+  expect tab.texts(css(".findings ul + p")) == ["2 more are under “Job by job”."]
+
+  choose_kind(tab, "Ordinary")
+  expect tab.texts(css(".remedies tbody tr > :first-child"))
+    == ["J10"] + List.filled_by(9, i => "J{i + 1}")
+  expect tab.texts(css(".remedies tbody tr > :last-child"))
+    == ["10 min"] + List<Text>.filled(9, "Nothing")
+  expect tab.texts(css(".remedies .outcome"))
+    == ["Cutting all this growth together would win 1 h 40 min on ordinary nights."]
+}
+
+test "the latest five of eight late Mondays are listed, and their job's story names its kind" {
+  tab = open_one_job(weekdays(), date => {
+    if date.weekday() == 1 and date >= on("2026-10-26") { 560m } else { 1h }
+  })
+
+  // 30 November was a month end.
+  expect headline(tab) == "The last 7 nights after a weekend were late."
+  expect troubled(tab)
+    == ["14 Dec", "7 Dec", "30 Nov", "23 Nov", "16 Nov"].map(day => "Mon {day} 2026 20 min late")
+  expect tab.texts(css(".findings ul + p")) == ["Those are the latest of 8."]
+  expect tab.texts(css(".findings .job small")) == [
+    "On nights after a weekend: Shifted for good from 1 h to 9 h 20 min, first seen on 26 Oct 2026.",
+  ]
 }
 
 test "a year with no change and no late night says so" {

@@ -4,7 +4,7 @@ import test_tabs { BrowserTab, css }
 import time { Date }
 import ../rules/source { Source }
 import ../testing/examples { storied_runs }
-import ../testing/pastes { attempt, on, wednesdays, weekdays }
+import ../testing/pastes { attempt, days_since, on, wednesdays, weekdays }
 import ../testing/tabs {
   choose_job, choose_kind, open_nights, open_with, stories, table_rows, total,
 }
@@ -192,4 +192,32 @@ test "any job with a verdict can stop, but one with none still has none" {
 
   expect tab.texts(css(".jobs td .badge")) == ["Steady", "Stopped", "Stopped", "No verdict"]
   expect_nothing_to_mend(tab)
+}
+
+// Both kinds have a trend. Only its Mondays were creeping up, from far below where they began.
+fn tuned_then_retired(date: Date) -> Duration {
+  if date.weekday() != 1 { return 30m }
+  if date.month < 3 { 5h } else { 1h + 1m * days_since("2026-03-01", date) }
+}
+
+test "a Stopped job is summed up by the kind on which it was creeping up, though that got faster" {
+  tab = open_nights(weekdays(), date => {
+    old_feed = attempt("Old feed", date, tuned_then_retired(date))
+    attempt("Ledger", date, 1h) + if date.month <= 6 { old_feed } else { "" }
+  })
+
+  expect table_rows(tab, ".jobs")[1] == "Old feed | Stopped | 5 h | 3 h | 0"
+}
+
+test "a Stopped job's creep isn't played down, though it only got back to where it began" {
+  tab = open_nights(weekdays(), date => {
+    minutes = if date.month < 3 { 180 } else { 59 + days_since("2026-03-01", date) }
+    attempt("Ledger", date, 1h)
+      + if date.month <= 6 { attempt("Old feed", date, 1m * minutes) } else { "" }
+  })
+
+  choose_job(tab, "Old feed")
+  expect table_rows(tab, ".jobs")[1] == "Old feed | Stopped | 3 h | 2 h 56 min | 0"
+  expect tab.texts(css(".stories .muted"))
+    == ["It takes 10 nights to show a trend, and this has 6."]
 }

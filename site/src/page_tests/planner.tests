@@ -88,6 +88,25 @@ test "a late night counts though its kind has no verdict, but not if it didn't f
   expect late_nights(tab) == "Of the 1 late night that finished, 1 would have been on time."
 }
 
+test "a plan can cut a Stopped job, which saves its late nights but wins nothing now" {
+  tab = open_nights(
+    weekdays(),
+    date => attempt("Ledger", date, 1h) + match date.month {
+      1..=3 => attempt("Old feed", date, 30m)
+      4 => attempt("Old feed", date, 560m)
+      else => ""
+    },
+  )
+
+  expect table_rows(tab, ".jobs")[1].starts_with("Old feed | Stopped | ")
+  expect total(tab, "Late") == "22" and total(tab, "Jobs worse") == "0"
+  tab.type("Cut Old feed", "19")
+  expect late_nights(tab) == "Of the 22 late nights that finished, 0 would have been on time."
+  tab.type("Cut Old feed", "20")
+  expect late_nights(tab) == "Of the 22 late nights that finished, 22 would have been on time."
+  expect wins(tab) == ["Nothing", "Nothing", "Nothing"]
+}
+
 test "a night that didn't finish changes no win" {
   tab = open_with_failed_load(false)
   tab.type("Cut Interest", "20")

@@ -36,6 +36,16 @@ test "a fortnight's growth is creep though a minute is added and taken off on al
   expect headline(tab) == "At this pace, ordinary nights run out of margin in January 2027."
 }
 
+test "a fortnight's growth keeps its pace though Wednesdays are always light" {
+  tab = open_one_job(weekdays(), date => {
+    fortnight(date, 3) - if date.weekday() == 3 { 20m } else { 0s }
+  })
+
+  expect table_rows(tab, ".jobs") == ["A | Creeping | 7 h | 7 h 42 min | 0"]
+  expect stories(tab)[0] == "Creeping up by 1 h 31 min a month since December 2026."
+  expect headline(tab) == "At this pace, ordinary nights run out of margin in January 2027."
+}
+
 test "a fortnight's growth at five minutes a day uses up the margin in December" {
   tab = open_one_job(weekdays(), date => fortnight(date, 5))
   expect stories(tab)[0] == "Creeping up by 2 h 32 min a month since December 2026."
