@@ -1,11 +1,11 @@
 // A finished night's chain, which is the jobs that held it up, and where the chain's time went.
 import ./nights { Night }
 import ./runs { Run }
-import ./waits { Habits, Span, Wait, have_no_job_twice, last_to_end }
+import ./waits { Habits, JobSpan, Wait, have_no_job_twice, last_to_end }
 
 // `waits` has what each of `spans` waits for, and `chain` has positions in them, first to last.
 pub type Schedule {
-  pub readonly spans: List<Span>,
+  pub readonly spans: List<JobSpan>,
   pub readonly waits: List<Wait?>,
   pub readonly chain: List<Int>,
 }
@@ -14,7 +14,7 @@ pub type Schedule {
   claim leads_to_the_end(@chain, @waits, @spans) and @waits[@chain[0]] is none
 
 // A job only waits for earlier ones, and the last of them had ended by its start.
-spec fn look_back(waits: [Wait?], spans: [Span]) -> Bool {
+spec fn look_back(waits: [Wait?], spans: [JobSpan]) -> Bool {
   every i, entry in waits {
     if entry is some(wait) {
       0 <= wait.last < i and wait.jobs.has(wait.last) and every at in wait.jobs {
@@ -25,7 +25,7 @@ spec fn look_back(waits: [Wait?], spans: [Span]) -> Bool {
 }
 
 // It ends with the job that ended last, and before each job comes the last of those it waits for.
-spec fn leads_to_the_end(chain: [Int], waits: [Wait?], spans: [Span]) -> Bool {
+spec fn leads_to_the_end(chain: [Int], waits: [Wait?], spans: [JobSpan]) -> Bool {
   chain.size > 0
     and (every at in chain { 0 <= at < spans.size })
     and (every span in spans { not span.outlasts(spans[chain[chain.size - 1]]) })
@@ -33,7 +33,7 @@ spec fn leads_to_the_end(chain: [Int], waits: [Wait?], spans: [Span]) -> Bool {
 }
 
 // `habits` are those of the night's kind.
-pub fn schedule_of(spans: [Span], habits: Habits) -> Schedule {
+pub fn schedule_of(spans: [JobSpan], habits: Habits) -> Schedule {
   proved require spans.is_sorted_by(span => span.start) and have_no_job_twice(spans)
   claim result.spans == spans
   claim every i, span in spans { habits.explain(span, result.waits[i], spans) }

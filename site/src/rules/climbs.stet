@@ -1,8 +1,9 @@
 // Finds a steady climb, or fall, that leaves a level and lasts to the latest night. The other
 // searches weigh all the nights alike, so a long level drowns such a climb, or cuts it into steps.
 import time { Date }
+import ./points { Point }
 import ./ramps { least_certainty, shortest_ramp, whole }
-import ./spells { Point, jump_factor }
+import ./spells { jump_factor }
 import ./stats { low_noise_of, noise_of }
 import ./steps { least_change, shortest_level }
 

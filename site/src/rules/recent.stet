@@ -1,5 +1,5 @@
 // Finds a jump that's too recent for the search for steps, which needs five nights at each level.
-import ./lasting { is_level_until_a_step, now_after, step_from }
+import ./definitions { is_level_until_a_step, now_after, step_from }
 import ./spells { jump_factor, stray_factor }
 import ./stats { are_all, low_noise_of, median }
 import ./steps { least_change, shortest_level, window }

@@ -2,7 +2,8 @@
 // the latest nights. The search for spells can't be relied on for these, since it takes nights that
 // mostly jump for noise, and a run of spells for one long one.
 import time { Date }
-import ./spells { Point, jump_factor }
+import ./points { Point }
+import ./spells { jump_factor }
 import ./stats { low_noise_of, median }
 import ./steps { least_change, shortest_level, window }
 

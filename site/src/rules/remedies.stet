@@ -41,7 +41,7 @@ fn growth_of(job: Job, kind: Kind) -> Size? {
 
   if job.stopped_on is not none { return none }
   worse = try job.series.first_where(one => one.kind == kind and finding_of(one).is_worse())
-  max(0, (worse.trend else panic("a finding takes a trend")).lasting_change())
+  max(0, (worse.trend else panic("a finding takes a trend")).net_change())
 }
 
 // `chains` is how many of the kind's latest chains the job is on, and `win` is what cutting its

@@ -1,23 +1,23 @@
-// Tells the steps that lasted from those that were undone.
+// Tells the steps that were for good from those that were undone.
 import ./course { Course }
 import ./stats { median }
 import ./steps { Step, is_a_change, least_change, shortest_level }
 
-// A stretch at other levels, each of which begins with one of `stages`. It ends where the series
+// The steps that make up a spell. Each of `stages` begins another level, and after `end` the series
 // can't be told from its level before. If noise leaves room for doubt, `went_back` is false.
-pub data Spell { stages: List<Step>, end: Step, went_back: Bool } where not stages.is_empty()
+pub data SpellSteps { stages: List<Step>, end: Step, went_back: Bool } where not stages.is_empty()
 
-pub fn Spell.start(self) -> Step { @stages[0] }
+pub fn SpellSteps.start(self) -> Step { @stages[0] }
 
 // Returns the furthest that it got from the level before.
-pub fn Spell.excess(self) -> Int {
+pub fn SpellSteps.excess(self) -> Int {
   @stages.map(step => step.after - @start().before).max_by(gap => gap.abs()) else 0
 }
 
-pub data Changes { shifts: List<Step> = [], spells: List<Spell> = [] }
+pub data Changes { shifts: List<Step> = [], spells: List<SpellSteps> = [] }
 
 // Returns the spell that the first of `steps` begins, or none if the series never came back.
-fn spell_from(steps: [Step], course: Course) -> Spell? {
+fn spell_from(steps: [Step], course: Course) -> SpellSteps? {
   claim if result is some(spell) {
     spell.stages.size < steps.size
       and spell.stages == steps[..spell.stages.size]
@@ -29,7 +29,7 @@ fn spell_from(steps: [Step], course: Course) -> Spell? {
   for i in 1..steps.size {
     remainder = (course.levels[steps[i].at] - course.levels[eve]).abs()
     if remainder < max(least, course.doubt(eve, steps[i].at)) {
-      return Spell { stages: steps[..i].list(), end: steps[i], went_back: remainder < least }
+      return SpellSteps { stages: steps[..i].list(), end: steps[i], went_back: remainder < least }
     }
   }
 
@@ -42,7 +42,7 @@ fn is_clear_of_old_level(step: Step, value: Int) -> Bool {
 }
 
 // The search only proposes a step. This decides whether it was for good.
-fn has_lasted(step: Step, values: [Int]) -> Bool {
+fn holds_for_good(step: Step, values: [Int]) -> Bool {
   claim result == is_for_good(step, values)
 
   if not (shortest_level <= step.at <= values.size - shortest_level) { return false }
@@ -70,7 +70,7 @@ spec fn count_moved(step: Step, values: [Int]) -> Int {
   })
 }
 
-spec fn is_back(spell: Spell, levels: [Int]) -> Bool {
+spec fn is_back(spell: SpellSteps, levels: [Int]) -> Bool {
   before = levels.get(spell.stages[0].at - 1) else return false
   after = levels.get(spell.end.at) else return false
   not is_a_change(before, (after - before).abs())
@@ -93,7 +93,7 @@ pub fn sort_out(course: Course) -> Changes {
   claim every shift in result.shifts { is_for_good(shift, course.values) }
   claim every spell in result.spells { spell.went_back == is_back(spell, course.levels) }
 
-  // A step that lasted is a shift, unless it's part of a spell. Only a return makes a spell.
+  // A step that's for good is a shift, unless it's part of a spell. Only a return makes a spell.
   claim every step in course.steps {
     if is_for_good(step, course.values) { result.tells_of(step) }
   }
@@ -110,7 +110,7 @@ pub fn sort_out(course: Course) -> Changes {
       i += spell.stages.size + 1
       changes.spells.push(spell)
     } else {
-      if has_lasted(course.steps[i], course.values) { changes.shifts.push(course.steps[i]) }
+      if holds_for_good(course.steps[i], course.values) { changes.shifts.push(course.steps[i]) }
       i += 1
     }
   }

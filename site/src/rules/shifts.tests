@@ -201,7 +201,7 @@ test "the finding depends only on the first level and the last" (stages: Stages,
   (first, last) = (values[0], values[values.size - 1])
   if is_apart(first, last) {
     expect finding_of(series(values)) == if last > first { Finding.slower } else { :faster }
-    expect trend(values).lasting_change() == last - first
+    expect trend(values).net_change() == last - first
   } else {
     expect finding_of(series(values)) == :steady
   }
@@ -256,7 +256,7 @@ test "a slow week that has only just ended doesn't count toward the change" {
   seed = each(0..10)
   expect not trend(noisy(levels([(50, 30), (8, 50), (3, 30)]), 4, seed)).has_changed()
   slower = trend(noisy(levels([(50, 60), (50, 90), (8, 180), (3, 90)]), 4, seed))
-  expect 25 * 60 < slower.lasting_change() < 35 * 60
+  expect 25 * 60 < slower.net_change() < 35 * 60
 }
 
 test "no level in between, however briefly it held, hides a change" (during: Units, after: Units) {

@@ -1,10 +1,11 @@
 // Finds the spells that are over, by the jumps at their two ends, so that a trend can leave them
-// out. The search for steps misses many of them, since it needs five nights at each level.
-import time { Date }
-import ./lasting {
-  Change, are_alike, is_a_jump, is_a_spell, is_at, is_cut_from, is_in_a_spell, is_level_before,
+// out. The search for steps misses many of them, since it needs five nights at each level. The ones
+// that it does see are the ones that are told, and come from shifts.stet.
+import ./definitions {
+  CleanChange, are_alike, is_a_jump, is_a_spell, is_at, is_cut_from, is_in_a_spell, is_level_before,
   is_on_its_side, is_over, loses_only_spells, times,
 }
+import ./points { Point, are_by_date }
 import ./stats { doubt_between, extent, low_noise_of, median }
 import ./steps { least_change, shortest_level, window }
 
@@ -19,25 +20,18 @@ pub const jump_factor = 6
 // A night can be this many times the noise from a level, and still be at it.
 pub const stray_factor = 10
 
-// One night, as a trend sees it. A stand-in takes the place of a night in a brief spell, so that
-// the night still counts toward how long its level has held.
-pub data Point { date: Date, seconds: Int, is_stand_in: Bool = false, starts_afresh: Bool = false }
+// Where a spell lies. `from` is the position of its first night, and `to` that of the first night
+// back. `noise` is that of the nights around it.
+data SpellBounds { from: Int, to: Int, noise: Int }
 
-pub spec fn are_by_date(points: [Point]) -> Bool {
-  every later in 0..points.size {
-    every earlier in 0..later { points[earlier].date < points[later].date }
-  }
+fn SpellBounds.size(self) -> Int { @to - @from }
+fn SpellBounds.covers(self, other: SpellBounds) -> Bool { @from <= other.from and other.to <= @to }
+
+fn SpellBounds.is_clear_of(self, other: SpellBounds) -> Bool {
+  other.to < @from or @to < other.from
 }
 
-// `from` is the position of a spell's first night, and `to` that of the first night back. `noise`
-// is that of the nights around it.
-data Span { from: Int, to: Int, noise: Int }
-
-fn Span.size(self) -> Int { @to - @from }
-fn Span.covers(self, other: Span) -> Bool { @from <= other.from and other.to <= @to }
-fn Span.is_clear_of(self, other: Span) -> Bool { other.to < @from or @to < other.from }
-
-fn Span.stands_out(self, gap: Int, least: Int) -> Bool {
+fn SpellBounds.stands_out(self, gap: Int, least: Int) -> Bool {
   gap.abs() >= max(least, jump_factor * @noise)
 }
 
@@ -81,14 +75,14 @@ fn Nights.run_from(self, night: Int) -> [Int] {
 }
 
 // A job varies more once it has grown, so the noise beside a spell can be far above the year's.
-fn Nights.span(self, from: Int, to: Int) -> Span {
+fn Nights.bounds(self, from: Int, to: Int) -> SpellBounds {
   (earlier, later) = (@values[..from].last_items(window), @values[to..].first_items(window))
   var noise = max(@noise, low_noise_of(earlier.list() + later.list()))
   for side in [earlier, later] {
     if side.size == window { noise = max(noise, low_noise_of(side)) }
   }
 
-  Span { from, to, noise }
+  SpellBounds { from, to, noise }
 }
 
 // The level that the nights jump away from at `from`. A night is at it if it's less than `reach`
@@ -108,8 +102,8 @@ spec fn Nights.leave(self, level: Level) -> Bool {
     and is_at(level.seconds, level.seconds + level.reach - 1, @values[level.from], @noise)
 }
 
-// The spell is over, and no lasting change falls inside it.
-spec fn Nights.have_spell(self, spell: Span) -> Bool {
+// The spell is over, and no clean change falls inside it.
+spec fn Nights.have_spell(self, spell: SpellBounds) -> Bool {
   0 < spell.from < spell.to < @values.size
     and is_a_spell(@values, spell.from, spell.to, @noise)
     and is_on_its_side(@values, spell.from - 1, @values[spell.to], @noise)
@@ -127,7 +121,7 @@ fn Nights.level_left_at(self, from: Int) -> Level? {
 }
 
 // Returns the spell that ends on this night, if the nights jump back to the level there.
-fn Nights.spell_to(self, level: Level, to: Int) -> Span? {
+fn Nights.spell_to(self, level: Level, to: Int) -> SpellBounds? {
   claim if result is some(found) {
     found.from == level.from
       and found.to == to
@@ -136,18 +130,18 @@ fn Nights.spell_to(self, level: Level, to: Int) -> Span? {
   }
 
   if not level.holds(@values[to]) { return none }
-  spell = @span(level.from, to)
+  spell = @bounds(level.from, to)
   jumps = [@values[level.from] - level.seconds, @values[to] - @values[to - 1]]
   if jumps.all(jump => spell.stands_out(jump, @least_jump(level.seconds))) { spell } else { none }
 }
 
 // A spell can pass close by its level on the way, so it ends at the return that comes nearest.
 // Among those that noise can't tell apart, that's the first.
-fn Nights.brief_spell_from(self, from: Int) -> Span? {
+fn Nights.brief_spell_from(self, from: Int) -> SpellBounds? {
   claim if result is some(found) { found.from == from and @have_spell(found) }
 
   level = try @level_left_at(from)
-  var spells = List<Span>()
+  var spells = List<SpellBounds>()
   for to in from + 1..min(from + shortest_level, @values.size) {
     invariant every spell in spells {
       spell.from == from and is_over(@values, from, spell.to, level.seconds, @noise)
@@ -165,7 +159,7 @@ fn Nights.brief_spell_from(self, from: Int) -> Span? {
 
 // Returns how sure the level is that a chain of spells left. One that held for five nights is sure.
 // Otherwise every night that the chain covers counts, and those at the level a little more.
-fn Nights.weight(self, chain: [Span]) -> Int {
+fn Nights.weight(self, chain: [SpellBounds]) -> Int {
   runs = chain.map(spell => max(@run_before(spell.from).size, @run_from(spell.to).size))
   if runs.any(nights => nights >= shortest_level) { return 5 * @values.size }
   (from, to) = (chain[0].from, chain[chain.size - 1].to)
@@ -176,10 +170,10 @@ fn Nights.weight(self, chain: [Span]) -> Int {
 // The nights between two spells look like a spell themselves, from the other level. So spells are
 // chained by their level, and the surest level has the first pick. In a tie, the shorter spell
 // does.
-fn Nights.brief_spells(self) -> List<Span> {
+fn Nights.brief_spells(self) -> List<SpellBounds> {
   claim every spell in result { @have_spell(spell) }
 
-  var chains = List<List<Span>>()
+  var chains = List<List<SpellBounds>>()
   for night in 1..@values.size {
     invariant every chain in chains {
       every link in chain { @have_spell(link) }
@@ -198,7 +192,7 @@ fn Nights.brief_spells(self) -> List<Span> {
     chain.map(spell => (weight, spell))
   })
 
-  var found = List<Span>()
+  var found = List<SpellBounds>()
   for (_, spell) in weighed.sorted_by(((weight, spell)) => (-weight, spell.size())) {
     if found.all(other => spell.is_clear_of(other) or spell.covers(other)) {
       found.retain(other => not spell.covers(other))
@@ -209,7 +203,7 @@ fn Nights.brief_spells(self) -> List<Span> {
   found
 }
 
-fn put_stand_ins(edit points: List<Point>, spell: Span, level: Int) {
+fn put_stand_ins(edit points: List<Point>, spell: SpellBounds, level: Int) {
   claim points.size == old points.size and every i, was in old points {
     points[i]
       == if spell.from <= i < spell.to {
@@ -229,8 +223,8 @@ fn replace_brief_spells(take points: List<Point>, noise: Int) -> List<Point> {
   claim loses_only_spells(old points, result, noise)
   claim is_cut_from(result, old points)
   claim if are_by_date(old points) { are_by_date(result) }
-  claim every change: Change {
-    if change.lasts_in(old points, noise) { change.lasts_in(result, noise) }
+  claim every change: CleanChange {
+    if change.is_in(old points, noise) { change.is_in(result, noise) }
   }
 
   nights = Nights(points, noise, :brief)
@@ -238,7 +232,7 @@ fn replace_brief_spells(take points: List<Point>, noise: Int) -> List<Point> {
     invariant points.size == nights.values.size
     invariant every i in 0..points.size { points[i].date == (old points)[i].date }
 
-    // A stand-in stays on its night's side of a lasting change, and never takes its first night.
+    // A stand-in stays on its night's side of a clean change, and never takes its first night.
     invariant every i in 0..points.size {
       is_on_its_side(nights.values, i, points[i].seconds, noise)
     }
@@ -273,7 +267,7 @@ fn replace_brief_spells(take points: List<Point>, noise: Int) -> List<Point> {
 }
 
 // It ends at the first jump back that holds for long enough. There's none if the nights drift back.
-fn Nights.long_spell_from(self, from: Int) -> Span? {
+fn Nights.long_spell_from(self, from: Int) -> SpellBounds? {
   claim if result is some(found) { found.from == from and @have_spell(found) }
 
   if not (nights_beside <= from < @values.size - 1) { return none }
@@ -304,7 +298,7 @@ data Sides { before: Int, after: Int, doubt: Int, are_settled: Bool }
 
 // Creep pulls a median away from the spell's edge, so this takes only as many nights as bring the
 // doubt down to half the smallest change.
-fn Nights.sides_of(self, spell: Span) -> Sides {
+fn Nights.sides_of(self, spell: SpellBounds) -> Sides {
   (earlier, later) = (@run_before(spell.from), @run_from(spell.to))
   least = least_change(@values[spell.from - 1])
   enough = max(nights_beside, 2 * (12 * spell.noise / least).pow(2))
@@ -325,11 +319,11 @@ fn Sides.are_level(self) -> Bool {
 }
 
 // The jump back from one spell never begins another, so this steps over the brief ones too.
-fn Nights.long_spells(self) -> List<Span> {
+fn Nights.long_spells(self) -> List<SpellBounds> {
   claim every spell in result { @have_spell(spell) }
   claim every i in 1..result.size { result[i - 1].to < result[i].from }
 
-  var found = List<Span>(), night = 1
+  var found = List<SpellBounds>(), night = 1
   while night < @values.size {
     invariant every earlier in found { @have_spell(earlier) and earlier.to < night }
 
@@ -346,7 +340,7 @@ fn Nights.long_spells(self) -> List<Span> {
   found
 }
 
-fn cut_out(edit points: List<Point>, spell: Span, starts_afresh: Bool) {
+fn cut_out(edit points: List<Point>, spell: SpellBounds, starts_afresh: Bool) {
   spec gone = spell.to - spell.from
   claim 0 <= spell.from <= spell.to <= old points.size and points.size == old points.size - gone
   claim every i, kept in points {
@@ -355,11 +349,10 @@ fn cut_out(edit points: List<Point>, spell: Span, starts_afresh: Bool) {
 
   claim every i in spell.to..old points.size { are_alike(points[i - gone], (old points)[i]) }
 
-  claim every change: Change {
+  claim every change: CleanChange {
     every noise: Int {
-      if change.lasts_in(old points, noise)
-          and change.is_outside(old points, spell.from, spell.to) {
-        change.lasts_in(points, noise)
+      if change.is_in(old points, noise) and change.is_outside(old points, spell.from, spell.to) {
+        change.is_in(points, noise)
       }
     }
   }
@@ -372,8 +365,8 @@ fn drop_long_spells(take points: List<Point>, noise: Int) -> List<Point> {
   claim loses_only_spells(old points, result, noise)
   claim is_cut_from(result, old points)
   claim if are_by_date(old points) { are_by_date(result) }
-  claim every change: Change {
-    if change.lasts_in(old points, noise) { change.lasts_in(result, noise) }
+  claim every change: CleanChange {
+    if change.is_in(old points, noise) { change.is_in(result, noise) }
   }
 
   nights = Nights(points, noise, :long)
@@ -417,9 +410,9 @@ pub fn without_spells(points: [Point]) -> List<Point> {
   claim is_cut_from(result, points)
   claim if are_by_date(points) { are_by_date(result) }
 
-  // A lasting change is never dropped with a spell, or moved to another date.
-  claim every change: Change {
-    if change.lasts_in(points, typical) { change.lasts_in(result, typical) }
+  // A clean change is never dropped with a spell, or moved to another date.
+  claim every change: CleanChange {
+    if change.is_in(points, typical) { change.is_in(result, typical) }
   }
 
   noise = low_noise_of(points.map(point => point.seconds))

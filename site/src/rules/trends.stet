@@ -4,12 +4,13 @@ import ./calendar { Kind }
 import ./climbs { Climb, find_climb }
 import ./course { Course }
 import ./creep { Fit, fit_creep }
-import ./lasting { is_cut_from, is_level_until_a_step, now_after }
+import ./definitions { is_cut_from, is_level_until_a_step, now_after }
+import ./points { Point, are_by_date }
 import ./ramps { Ramp }
 import ./recent { RecentStep, find_recent_step }
 import ./recurring { find_recurring }
 import ./shifts { is_for_good, settled_night, sort_out }
-import ./spells { Point, are_by_date, without_spells }
+import ./spells { without_spells }
 import ./stats { are_all, median }
 import ./steps { Step, find_steps, is_a_change, least_change, shortest_level }
 import ./verdicts { Measure }
@@ -47,10 +48,10 @@ pub data Trend {
 
 pub fn Trend.first_level(self) -> Int { @levels[0] }
 pub fn Trend.last_level(self) -> Int { @levels[@levels.size - 1] }
-pub fn Trend.lasting_change(self) -> Int { @last_level() - @first_level() }
+pub fn Trend.net_change(self) -> Int { @last_level() - @first_level() }
 
 pub fn Trend.has_changed(self) -> Bool {
-  @lasting_change().abs() >= max(least_change(@first_level()), @doubt)
+  @net_change().abs() >= max(least_change(@first_level()), @doubt)
 }
 
 // Returns the seconds that the level moves each month, or none if it isn't creeping any more.
@@ -114,7 +115,7 @@ fn nights_before(points: [Point], recent: RecentStep?, climb: Climb?) -> Int {
 }
 
 // Steps and creep are sought in the nights before a `recent` step or a `climb`. Its own nights
-// still count toward whether an earlier step has lasted.
+// still count toward whether an earlier step was for good.
 fn estimate(points: [Point], recent: RecentStep?, climb: Climb?) -> Trend {
   proved require recent is none or climb is none
   spec times = points.map(point => point.seconds)
@@ -189,7 +190,8 @@ fn estimate(points: [Point], recent: RecentStep?, climb: Climb?) -> Trend {
     doubt: course.doubt(0, settled),
   }
 
-  // Each step that lasted is told by `changes`, and so by the trend that gives those their dates.
+  // Each step that was for good is told by `changes`, and so by the trend that gives those their
+  // dates.
   prove course.steps == find_steps(searched)
   prove every step in course.steps {
     if is_for_good(step, times) { changes.tells_of(step) }
@@ -240,7 +242,7 @@ fn points_of(measures: [Measure]) -> List<Point> {
 
 // Returns the nights outside the spells that are over. A climb that passes through an old level is
 // no jump back to it, so the level that it left isn't a spell.
-fn lasting_nights(points: [Point]) -> List<Point> {
+fn nights_outside_spells(points: [Point]) -> List<Point> {
   claim is_cut_from(result, points)
   claim if are_by_date(points) { are_by_date(result) }
   claim result == without_spells(points)
@@ -286,7 +288,7 @@ fn recent_step_in(points: [Point], rest: [Point]) -> RecentStep? {
 // over. But creep that's the same either way is measured on all the nights. Shifts never are,
 // since a spell beside one can hide it.
 fn trend_outside_spells(points: [Point], rest: [Point]) -> Trend {
-  proved require rest == lasting_nights(points)
+  proved require rest == nights_outside_spells(points)
   spec run_times = points.map(night => night.seconds)
   spec outside_spells = best_estimate(rest, recent_step_in(points, rest))
   claim result.shifts == outside_spells.shifts
@@ -317,13 +319,13 @@ fn trend_outside_spells(points: [Point], rest: [Point]) -> Trend {
   recent = recent_step_in(points, rest)
   as_run = best_estimate(points, recent)
   if rest == points { return as_run }
-  lasting = best_estimate(rest, recent)
+  outside = best_estimate(rest, recent)
 
   shifts_are_outside = as_run.shifts.all(
     shift => rest.any(point => point.date == shift.date and not point.is_stand_in)
   )
-  if shifts_are_outside and as_run.creeps_like(lasting) {
-    return Trend { ..as_run, shifts: lasting.shifts }
+  if shifts_are_outside and as_run.creeps_like(outside) {
+    return Trend { ..as_run, shifts: outside.shifts }
   }
 
   levels = List.filled_by(points.size, i => {
@@ -331,19 +333,19 @@ fn trend_outside_spells(points: [Point], rest: [Point]) -> Trend {
     if as_run.spells.any(spell => spell.first <= date <= spell.last) {
       as_run.levels[i]
     } else {
-      lasting.levels[rest.partition_point(point => point.date <= date) - 1]
+      outside.levels[rest.partition_point(point => point.date <= date) - 1]
     }
   })
 
-  prove if are_by_date(points) { levels[points.size - 1] == lasting.last_level() }
-  Trend { ..lasting, spells: as_run.spells, levels }
+  prove if are_by_date(points) { levels[points.size - 1] == outside.last_level() }
+  Trend { ..outside, spells: as_run.spells, levels }
 }
 
 // Spells that keep coming back outrank all that. The level between them has its own shifts and
 // creep, but the trend ends where most of the latest nights are.
 fn trend_of(measures: [Measure]) -> Trend {
   spec nights = points_of(measures)
-  spec left = lasting_nights(nights)
+  spec left = nights_outside_spells(nights)
   claim if find_recurring(nights, left) is none {
     result == trend_outside_spells(nights, left)
   } else {
@@ -355,14 +357,14 @@ fn trend_of(measures: [Measure]) -> Trend {
 
   // A shift that's dated meets the rule for shifts, among the nights between the spells.
   claim if find_recurring(nights, left) is some(found) {
-    calm = lasting_nights(found.calmed)
+    calm = nights_outside_spells(found.calmed)
     every shift in result.shifts { shift.is_for_good_in(calm) }
   }
 
   points = points_of(measures)
-  rest = lasting_nights(points)
+  rest = nights_outside_spells(points)
   recurring = find_recurring(points, rest) else return trend_outside_spells(points, rest)
-  between = trend_outside_spells(recurring.calmed, lasting_nights(recurring.calmed))
+  between = trend_outside_spells(recurring.calmed, nights_outside_spells(recurring.calmed))
   first_spell = recurring.calmed.first_where(point => point.is_stand_in) else panic("it has spells")
   levels = List.filled_by(points.size, i => if i < recurring.from {
     between.levels[i]

@@ -6,10 +6,10 @@ const longest_gap = 900
 
 // A job's night, from its first start to its last end, in seconds since 1970. `last_attempt` is
 // how long that one took.
-pub data Span { name: Text, start: Int, end: Int, last_attempt: Int }
+pub data JobSpan { name: Text, start: Int, end: Int, last_attempt: Int }
   where 0 <= last_attempt <= end - start
 
-pub spec fn Span.is_of(self, job: JobNight) -> Bool {
+pub spec fn JobSpan.is_of(self, job: JobNight) -> Bool {
   @name == job.name
     and (every run in job.attempts { @start <= run.start.seconds() and run.end.seconds() <= @end })
     and (any run in job.attempts { run.start.seconds() == @start })
@@ -18,11 +18,11 @@ pub spec fn Span.is_of(self, job: JobNight) -> Bool {
     and @last_attempt == last.end.seconds() - last.start.seconds()
 }
 
-fn span_of(job: JobNight) -> Span {
+fn span_of(job: JobNight) -> JobSpan {
   claim result.is_of(job)
 
   last = job.attempts.last() else panic("a job has an attempt")
-  Span {
+  JobSpan {
     name: job.name,
     start: job.attempts.map(run => run.start.seconds()).min() else panic("a job has an attempt"),
     end: job.attempts.map(run => run.end.seconds()).max() else panic("a job has an attempt"),
@@ -30,14 +30,14 @@ fn span_of(job: JobNight) -> Span {
   }
 }
 
-pub spec fn have_no_job_twice(spans: [Span]) -> Bool {
+pub spec fn have_no_job_twice(spans: [JobSpan]) -> Bool {
   every i, span in spans {
     every j in 0..i { spans[j].name != span.name }
   }
 }
 
 // They're in order of start, so a job comes after all that it could wait for.
-pub fn spans_of(night: Night) -> List<Span> {
+pub fn spans_of(night: Night) -> List<JobSpan> {
   claim result.size == night.jobs.size and result.is_sorted_by(span => span.start)
   claim if night.has_no_job_twice() { have_no_job_twice(result) }
   claim every job in night.jobs {
@@ -51,17 +51,17 @@ pub fn spans_of(night: Night) -> List<Span> {
   night.jobs.map(job => span_of(job)).sorted_by(span => span.start)
 }
 
-fn Span.precedes(self, later: Span) -> Bool { @start < later.start and @end <= later.start }
+fn JobSpan.precedes(self, later: JobSpan) -> Bool { @start < later.start and @end <= later.start }
 
 // It ended later than the other, or as late and wins the tie.
-pub spec fn Span.outlasts(self, other: Span) -> Bool {
+pub spec fn JobSpan.outlasts(self, other: JobSpan) -> Bool {
   @end > other.end
     or (@end == other.end and @start < other.start)
     or (@end == other.end and @start == other.start and @name < other.name)
 }
 
 // Returns whichever of these positions has the job that ended last.
-pub fn last_to_end(positions: [Int], spans: [Span]) -> Int? {
+pub fn last_to_end(positions: [Int], spans: [JobSpan]) -> Int? {
   claim (result is none) == positions.is_empty()
   claim if result is some(last) {
     positions.has(last) and every other in positions { not spans[other].outlasts(spans[last]) }
@@ -72,7 +72,7 @@ pub fn last_to_end(positions: [Int], spans: [Span]) -> Int? {
 
 // These count the nights that have both jobs, and those of them on which `first` came first. No
 // night has a job twice.
-spec fn nights_shared(first: Str, second: Str, nights: [List<Span>]) -> Int {
+spec fn nights_shared(first: Str, second: Str, nights: [List<JobSpan>]) -> Int {
   nights.sum(spans => if spans.any(span => span.name == second) {
     spans.count(span => span.name == first)
   } else {
@@ -80,7 +80,7 @@ spec fn nights_shared(first: Str, second: Str, nights: [List<Span>]) -> Int {
   })
 }
 
-spec fn nights_in_turn(first: Str, second: Str, nights: [List<Span>]) -> Int {
+spec fn nights_in_turn(first: Str, second: Str, nights: [List<JobSpan>]) -> Int {
   nights.sum(spans => match spans.first_where(span => span.name == second) {
     some(b) => spans.count(a => a.name == first and a.start < b.start and a.end <= b.start)
     none => 0
@@ -97,18 +97,18 @@ fn Roster.add(edit self, name: Str) {
   if not @numbers.has(name) { @numbers[name] = @numbers.size }
 }
 
-spec fn Roster.has_numbered(self, spans: [Span], numbers: [Int]) -> Bool {
+spec fn Roster.has_numbered(self, spans: [JobSpan], numbers: [Int]) -> Bool {
   numbers.size == spans.size and every at, span in spans { @numbers.get(span.name) == numbers[at] }
 }
 
-fn Roster.number(self, spans: [Span]) -> List<Int> {
+fn Roster.number(self, spans: [JobSpan]) -> List<Int> {
   claim @has_numbered(spans, result)
 
   spans.map(span => @numbers.get(span.name) else panic("the night's jobs are on the roster"))
 }
 
 // `leads` says for each job, by its number, whether it usually comes before this one.
-spec fn Roster.tells_leaders(self, name: Str, leads: [Bool], nights: [List<Span>]) -> Bool {
+spec fn Roster.tells_leaders(self, name: Str, leads: [Bool], nights: [List<JobSpan>]) -> Bool {
   every other, number in @numbers {
     leads.get(number)
       == (10 * nights_in_turn(other, name, nights) >= 9 * nights_shared(other, name, nights))
@@ -117,7 +117,12 @@ spec fn Roster.tells_leaders(self, name: Str, leads: [Bool], nights: [List<Span>
 
 // Each night that has both jobs adds 1 if the other came first, and takes off 9 if it didn't. So
 // the other's score is zero or more just when it came first on nine nights in ten.
-fn Roster.leaders_of(self, name: Str, nights: [List<Span>], numbered: [List<Int>]) -> List<Bool> {
+fn Roster.leaders_of(
+  self,
+  name: Str,
+  nights: [List<JobSpan>],
+  numbered: [List<Int>],
+) -> List<Bool> {
   proved require numbered.size == nights.size
     and every i, spans in nights { @has_numbered(spans, numbered[i]) }
   claim @tells_leaders(name, result, nights)
@@ -152,11 +157,11 @@ fn Roster.leaders_of(self, name: Str, nights: [List<Span>], numbered: [List<Int>
 // Which jobs usually come before each one, on the nights of one kind.
 pub type Habits { roster: Roster, leaders: Map<Text, List<Bool>> }
 
-pub spec fn Habits.are_from(self, nights: [List<Span>]) -> Bool {
+pub spec fn Habits.are_from(self, nights: [List<JobSpan>]) -> Bool {
   every name, leads in @leaders { @roster.tells_leaders(name, leads, nights) }
 }
 
-pub fn habits_of(nights: [List<Span>]) -> Habits {
+pub fn habits_of(nights: [List<JobSpan>]) -> Habits {
   claim result.are_from(nights)
 
   var roster = Roster {}
@@ -171,7 +176,7 @@ pub fn habits_of(nights: [List<Span>]) -> Habits {
   Habits { roster, leaders }
 }
 
-spec fn Habits.follows(self, later: Span, earlier: Span) -> Bool {
+spec fn Habits.follows(self, later: JobSpan, earlier: JobSpan) -> Bool {
   earlier.start < later.start
     and earlier.end <= later.start
     and @leaders.get(later.name) is some(leads)
@@ -183,7 +188,7 @@ spec fn Habits.follows(self, later: Span, earlier: Span) -> Bool {
 pub data Wait { jobs: List<Int>, last: Int }
 
 // The job waits for just those that it follows, unless none ended within 15 minutes of its start.
-pub spec fn Habits.explain(self, job: Span, entry: Wait?, spans: [Span]) -> Bool {
+pub spec fn Habits.explain(self, job: JobSpan, entry: Wait?, spans: [JobSpan]) -> Bool {
   is_close = any other in spans { @follows(job, other) and job.start - other.end <= 15 * 60 }
   wait = entry else return not is_close
   is_close
@@ -194,7 +199,7 @@ pub spec fn Habits.explain(self, job: Span, entry: Wait?, spans: [Span]) -> Bool
     and every at in wait.jobs { not spans[at].outlasts(spans[wait.last]) }
 }
 
-fn Habits.wait_of(self, job: Span, spans: [Span], numbers: [Int]) -> Wait? {
+fn Habits.wait_of(self, job: JobSpan, spans: [JobSpan], numbers: [Int]) -> Wait? {
   proved require @roster.has_numbered(spans, numbers)
   claim @explain(job, result, spans)
 
@@ -214,7 +219,7 @@ fn Habits.wait_of(self, job: Span, spans: [Span], numbers: [Int]) -> Wait? {
 
 // Returns what each job waits for, which is none if it starts by the clock. The night is one of
 // those that the habits are from.
-pub fn Habits.waits_in(self, spans: [Span]) -> List<Wait?> {
+pub fn Habits.waits_in(self, spans: [JobSpan]) -> List<Wait?> {
   claim result.size == spans.size and every i, job in spans { @explain(job, result[i], spans) }
 
   numbers = @roster.number(spans)

@@ -1,10 +1,15 @@
 // Each job is its name, and the minutes at which it starts and ends.
-fn night(jobs: [(Str, Int, Int)]) -> List<Span> {
-  jobs.map(((name, start, end)) => Span { name, start: 60 * start, end: 60 * end, last_attempt: 0 })
+fn night(jobs: [(Str, Int, Int)]) -> List<JobSpan> {
+  jobs.map(((name, start, end)) => JobSpan {
+    name,
+    start: 60 * start,
+    end: 60 * end,
+    last_attempt: 0,
+  })
 }
 
 // Names those that the last job of the last night waits for, and then the one that ended last.
-fn awaited(nights: [List<Span>]) -> Text {
+fn awaited(nights: [List<JobSpan>]) -> Text {
   spans = nights[nights.size - 1]
   wait = habits_of(nights).waits_in(spans)[spans.size - 1] else return "the clock"
   "{wait.jobs.map(at => spans[at].name).join("")}, then {spans[wait.last].name}"
@@ -35,9 +40,9 @@ test "a job that took no time isn't followed by one that starts with it" {
 test "a job waits for all that it follows, unless the last ended over 15 minutes before" {
   earlier = night([("A", 0, 10), ("B", 0, 60)])
   start = 75 * 60
-  expect awaited([earlier + [Span { name: "C", start, end: 9000, last_attempt: 0 }]])
+  expect awaited([earlier + [JobSpan { name: "C", start, end: 9000, last_attempt: 0 }]])
     == "AB, then B"
-  expect awaited([earlier + [Span { name: "C", start: start + 1, end: 9000, last_attempt: 0 }]])
+  expect awaited([earlier + [JobSpan { name: "C", start: start + 1, end: 9000, last_attempt: 0 }]])
     == "the clock"
 }
 

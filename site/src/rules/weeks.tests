@@ -45,7 +45,7 @@ fn told(found: Trend) -> Text {
   creeps = (found.earlier_creep + [found.creep].filter_map(last => last)).map(
     creep => "{creep.from} to {creep.to} by {creep.rise}"
   )
-  "shifts {shifts.join(", ")}; spells {spells.join(", ")}; creep {creeps.join(", ")}; change {found.lasting_change()}"
+  "shifts {shifts.join(", ")}; spells {spells.join(", ")}; creep {creeps.join(", ")}; change {found.net_change()}"
 }
 
 type Days = Int where 90 <= it <= 364

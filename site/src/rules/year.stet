@@ -50,7 +50,7 @@ pub fn finding_of(series: Series) -> Finding {
   trend = series.trend else return :too_few
   if trend.creep is some(creep) and creep.is_ongoing and creep.rise > 0 { return :creeping }
   if not trend.has_changed() { return :steady }
-  if trend.lasting_change() > 0 { :slower } else { :faster }
+  if trend.net_change() > 0 { :slower } else { :faster }
 }
 
 // `history` has each night on which the job finished, and `series` has the same nights by kind. If
@@ -135,7 +135,7 @@ pub fn Job.change(self) -> Int? {
     none => result is none
   }
 
-  @main_series()?.trend?.lasting_change()
+  @main_series()?.trend?.net_change()
 }
 
 fn measure_of(night: Night, seconds: Int) -> Measure {

@@ -1,7 +1,7 @@
-// What claims mean by a spell that's over, a change that lasts and a recent step. None of this is
+// What claims mean by a spell that's over, a clean change and a recent step. None of this is
 // shared with the code that looks for them.
 import time { Date }
-import ./spells { Point }
+import ./points { Point }
 import ./stats { median }
 import ./steps { is_a_change }
 
@@ -70,11 +70,11 @@ pub spec fn is_cut_from(rest: [Point], points: [Point]) -> Bool {
     }
 }
 
-// A gap between two times, which the nights cross on `date`.
-pub data Change { date: Date, before: Int, after: Int }
+// A gap between two times, which the nights cross on `date` and never cross back.
+pub data CleanChange { date: Date, before: Int, after: Int }
 pub type Side = before | between | after
 
-pub spec fn Change.side_of(self, seconds: Int) -> Side {
+pub spec fn CleanChange.side_of(self, seconds: Int) -> Side {
   if @before < @after {
     if seconds <= @before { :before } else if seconds >= @after { :after } else { :between }
   } else {
@@ -84,7 +84,7 @@ pub spec fn Change.side_of(self, seconds: Int) -> Side {
 
 // The gap is at least the smallest change and ten times the noise. No night is inside it, and none
 // crosses back. On either side, the nights may do anything.
-pub spec fn Change.divides(self, values: [Int], noise: Int) -> Bool {
+pub spec fn CleanChange.divides(self, values: [Int], noise: Int) -> Bool {
   gap = (@after - @before).abs()
   is_a_change(@before, gap)
     and gap >= 10 * noise
@@ -97,11 +97,11 @@ pub spec fn Change.divides(self, values: [Int], noise: Int) -> Bool {
 }
 
 // The nights cross the gap once, on its date, and that night is no stand-in.
-pub spec fn Change.lasts_in(self, points: [Point], noise: Int) -> Bool {
+pub spec fn CleanChange.is_in(self, points: [Point], noise: Int) -> Bool {
   @divides(times(points), noise) and any night in 1..points.size { @is_crossed_at(points, night) }
 }
 
-pub spec fn Change.is_crossed_at(self, points: [Point], night: Int) -> Bool {
+pub spec fn CleanChange.is_crossed_at(self, points: [Point], night: Int) -> Bool {
   0 < night < points.size
     and @side_of(points[night - 1].seconds) == :before
     and @side_of(points[night].seconds) == :after
@@ -109,15 +109,15 @@ pub spec fn Change.is_crossed_at(self, points: [Point], night: Int) -> Bool {
     and not points[night].is_stand_in
 }
 
-// No lasting change comes between this night's time and `seconds`.
+// No clean change comes between this night's time and `seconds`.
 pub spec fn is_on_its_side(values: [Int], night: Int, seconds: Int, noise: Int) -> Bool {
-  0 <= night < values.size and every change: Change {
+  0 <= night < values.size and every change: CleanChange {
     if change.divides(values, noise) { change.side_of(seconds) == change.side_of(values[night]) }
   }
 }
 
 // The nights just before and after this stretch are on the same side of the gap.
-pub spec fn Change.is_outside(self, points: [Point], from: Int, to: Int) -> Bool {
+pub spec fn CleanChange.is_outside(self, points: [Point], from: Int, to: Int) -> Bool {
   0 < from <= to < points.size
     and @side_of(points[from - 1].seconds) == @side_of(points[to].seconds)
 }
