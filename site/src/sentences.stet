@@ -174,18 +174,14 @@ fn shift_text(shift: Shift) -> Text {
   "Shifted for good from {before} to {after}, first seen on {unbroken_date}."
 }
 
-fn direction_of(creep: Creep) -> Str {
-  if creep.rise > 0 { "up" } else { "down" }
-}
+fn creep_text(creep: Creep) -> Text {
+  (direction, from) = (if creep.rise > 0 { "up" } else { "down" }, month_text(creep.from))
+  if creep.fate == :ongoing {
+    return "Creeping {direction} by {length_text(creep.per_month())} a month since {from}."
+  }
 
-fn past_creep_text(creep: Creep) -> Text {
-  "Crept {direction_of(creep)} by {length_text(creep.rise)} from {month_text(creep.from)} to {month_text(creep.to)}"
-}
-
-fn creep_text(creep: Creep, has_stopped: Bool) -> Text {
-  if not creep.is_ongoing { return "{past_creep_text(creep)}, and then leveled off." }
-  if has_stopped { return "{past_creep_text(creep)}." }
-  "Creeping {direction_of(creep)} by {length_text(creep.per_month())} a month since {month_text(creep.from)}."
+  crept = "Crept {direction} by {length_text(creep.rise)} from {from} to {month_text(creep.to)}"
+  if creep.fate == :leveled_off { "{crept}, and then leveled off." } else { "{crept}." }
 }
 
 fn spell_text(spell: Spell) -> Text {
@@ -197,12 +193,11 @@ fn spell_text(spell: Spell) -> Text {
 }
 
 // Tells what happened to a job on one kind of night.
-pub fn job_story(series: Series, has_stopped: Bool = false) -> Text {
+pub fn job_story(series: Series) -> Text {
   trend = series.trend
     else return "It takes {fewest_for_trend} nights to show a trend, and this has {series.measures.size}."
   var story = trend.shifts.map(shift => shift_text(shift))
-  story.append(trend.earlier_creep.map(creep => "{past_creep_text(creep)}."))
-  if trend.creep is some(creep) { story.push(creep_text(creep, has_stopped)) }
+  story.append(trend.creeps.map(creep => creep_text(creep)))
   if story.is_empty() and trend.has_changed() {
     story.push("It has gone {ends_text(trend)}.")
   } else if trend.recent is some(step) and step.moved_to is some(now) {

@@ -126,7 +126,7 @@ test "two steps are no climb, however close they come" {
 test "a fall that's a second short of the smallest change isn't creep" {
   for (drop, is_creep) in [(599, false), (600, true)] {
     values = List.filled(100, 25_200) + List.filled_by(10, i => 25_200 - drop * (i + 1) / 10)
-    expect (trend(values).creep is not none) == is_creep
+    expect trend(values).creeps.is_empty() != is_creep
   }
 }
 

@@ -2,25 +2,25 @@ import ../testing/histories { day, levels, noisy, rising, series, smallest_chang
 import ./trends { Creep }
 import ./year { finding_of }
 
-fn creep_in(values: [Int]) -> Creep { trend(values).creep else panic("there's creep") }
+fn creep_in(values: [Int]) -> Creep { trend(values).creeps.last() else panic("there's creep") }
 
 test "steady creep is measured exactly" {
   found = trend(rising(101, 3000, 12))
-  expect found.creep == Creep { from: day(0), to: day(100), rise: 1200, is_ongoing: true }
+  expect found.creeps == [Creep { from: day(0), to: day(100), rise: 1200, fate: :ongoing }]
   expect found.levels == rising(101, 3000, 12) and found.shifts.is_empty()
-  expect found.creep?.per_month() == 365
+  expect found.creeps.last()?.per_month() == 365
 }
 
 test "creep is found under noise and freak nights" {
   var values = noisy(rising(200, 3000, 6), 5, each(0..20))
   (values[3], values[198]) = (20_000, 0)
   found = creep_in(values)
-  expect 1050 < found.rise < 1350 and found.is_ongoing
+  expect 1050 < found.rise < 1350 and found.fate == :ongoing
 }
 
 test "a year of month ends is enough to show creep" {
-  found = trend(noisy(rising(12, 6000, 300), 3, each(0..20)), :monthly).creep
-  expect found is some(creeping) and creeping.is_ongoing and 250 < creeping.per_month() < 400
+  found = trend(noisy(rising(12, 6000, 300), 3, each(0..20)), :monthly).creeps.last()
+  expect found is some(creeping) and creeping.fate == :ongoing and 250 < creeping.per_month() < 400
 }
 
 test "one disaster among twelve month ends doesn't drag the latest level with it" {
@@ -51,9 +51,9 @@ test "one freak night seldom hides the creep of twelve month ends which vary a l
 
 test "creep that began late, or that stopped, is dated" {
   late = creep_in(levels([(90, 50)]) + rising(31, 3000, 30))
-  expect late == Creep { from: day(90), to: day(120), rise: 900, is_ongoing: true }
+  expect late == Creep { from: day(90), to: day(120), rise: 900, fate: :ongoing }
   stopped = creep_in(rising(60, 3000, 10) + levels([(61, 60)]))
-  expect stopped == Creep { from: day(0), to: day(60), rise: 600, is_ongoing: false }
+  expect stopped == Creep { from: day(0), to: day(60), rise: 600, fate: :leveled_off }
 }
 
 // The rest draw years of up to three legs, each of which creeps up, creeps down or holds its level.

@@ -29,7 +29,7 @@ spec fn is_overdrawn(margin: Int, creep: Creep, days_on: Int) -> Bool {
 }
 
 spec fn is_falling(trend: Trend) -> Bool {
-  trend.creep is some(creep) and creep.is_ongoing and creep.rise < 0
+  trend.creeps.last() is some(creep) and creep.fate == :ongoing and creep.rise < 0
 }
 
 // Only creep that's still going on is carried forward. A shift happened once, and is already in
@@ -44,7 +44,7 @@ pub fn outlook_of(margins: Series) -> Outlook {
   // The date is the last that the margin lasts to, and is two years ahead at most.
   claim if result is :runs_out(last_day)
       and margins.trend is some(known)
-      and known.creep is some(fall) {
+      and known.creeps.last() is some(fall) {
     days_on = last_day.day_number() - fall.to.day_number()
     0 <= days_on <= 730
       and not is_overdrawn(known.last_level(), fall, days_on)
@@ -52,14 +52,16 @@ pub fn outlook_of(margins: Series) -> Outlook {
   }
 
   // Nobody is told that a margin lasts over two years if it won't. No run is read from after 2999.
-  claim if result == :shrinking and margins.trend is some(known) and known.creep is some(fall) {
+  claim if result == :shrinking
+      and margins.trend is some(known)
+      and known.creeps.last() is some(fall) {
     fall.to.year > 9990 or not is_overdrawn(known.last_level(), fall, 731)
   }
 
   trend = margins.trend else return :too_few
   if trend.last_level() <= 0 { return :gone }
-  creep = trend.creep else return :holding
-  if not creep.is_ongoing or creep.rise >= 0 { return :holding }
+  creep = trend.ongoing_creep() else return :holding
+  if creep.rise >= 0 { return :holding }
   days = days_left(trend.last_level(), -creep.rise, time.days_between(creep.from, creep.to))
   if days <= horizon_days and creep.to.plus_days(days) is some(date) { return :runs_out(date) }
   :shrinking

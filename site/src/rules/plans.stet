@@ -45,7 +45,7 @@ fn lifted(margins: Series, win: Int) -> Series {
   claim if margins.trend is some(before) {
     result.trend is some(after)
       and after.last_level() == before.last_level() + win
-      and after.creep == before.creep
+      and after.creeps == before.creeps
   }
 
   trend = margins.trend else return margins

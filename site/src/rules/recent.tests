@@ -32,7 +32,7 @@ fn expect_recent_step(earlier: [Int], moves: [Move]) {
   if values.size < 10 or is_a_climb(level, latest) { return }
 
   (found, first, now) = (trend(values, :weekly), earlier[0], level_now(level, latest))
-  expect found.creep is none and found.shifts.all(shift => shift.date < day(7 * earlier.size))
+  expect found.creeps.is_empty() and found.shifts.all(shift => shift.date < day(7 * earlier.size))
   expect (found.first_level(), found.last_level()) == (first, now)
   expect outlook_of(series(values, :weekly)) == if now > 0 { :holding } else { :gone }
   expect finding_of(series(values, :weekly))
@@ -109,12 +109,12 @@ test "a margin is shown at a recent step's level even if the night before had go
   earlier = List.filled(held + 1, Int(level)) + [level - smallest_change(level) * part / 100]
   lower = Move { is_up: false, extra }.applied_to(level)
   found = trend(earlier + List.filled(each(3, 4), lower), :weekly)
-  expect found.creep is none and (found.first_level(), found.last_level()) == (level, lower)
+  expect found.creeps.is_empty() and (found.first_level(), found.last_level()) == (level, lower)
 }
 
 test "a recent step counts against the one that it undoes, which isn't then for good" {
   found = trend(levels([(20, 60), (6, 180), (2, 60)]), :weekly)
-  expect found.shifts.is_empty() and found.creep is none and found.last_level() == 180 * 60
+  expect found.shifts.is_empty() and found.creeps.is_empty() and found.last_level() == 180 * 60
 }
 
 test "a recent step is seen through noise" {
@@ -122,7 +122,9 @@ test "a recent step is seen through noise" {
   for seed in 0..10 {
     values = noisy(levels([(held, 60), (nights, minutes)]), 2, seed)
     found = trend(values, :weekly)
-    expect found.creep is none and found.shifts.is_empty() and found.has_changed() == (nights >= 3)
+    expect found.creeps.is_empty()
+      and found.shifts.is_empty()
+      and found.has_changed() == (nights >= 3)
     expect found.last_level() == level_now(found.first_level(), values[held..])
   }
 }

@@ -39,7 +39,7 @@ test "a trend ends where most of its latest nights are, just when their spells k
   expect (found.between_spells is not none) == keep_coming_back(marked)
   if keep_coming_back(marked) {
     expect (found.first_level(), found.last_level()) == (level, moved)
-    expect found.creep is none and found.spells.is_empty()
+    expect found.creeps.is_empty() and found.spells.is_empty()
     expect finding_of(series(values)) == if is_up { Finding.slower } else { Finding.faster }
     expect outlook_of(series(values)) == if moved > 0 { :holding } else { :gone }
   }

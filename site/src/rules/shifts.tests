@@ -84,7 +84,7 @@ fn expect_shift(values: [Int], night: Int, before: Int, after: Int) {
   found = trend(values)
   expect found.shifts.map(shift => (shift.date, shift.before, shift.after))
     == [(day(night), before, after)]
-  expect (found.first_level(), found.last_level()) == (before, after) and found.creep is none
+  expect (found.first_level(), found.last_level()) == (before, after) and found.creeps.is_empty()
   expect finding_of(series(values)) == if after > before { Finding.slower } else { Finding.faster }
 }
 
@@ -112,7 +112,7 @@ test "a step that's a second short of the smallest change isn't reported" (
 
 test "a drop is held to a tenth of the level that it left, and not of the one that it reached" {
   values = List.filled(20, 6000) + List.filled(40, each(5410, 5430))
-  expect finding_of(series(values)) == :steady and trend(values).creep is none
+  expect finding_of(series(values)) == :steady and trend(values).creeps.is_empty()
 }
 
 type Length = Int where 1 <= it <= 15

@@ -28,7 +28,7 @@ fn margins(values: [Int]) -> List<Int> { values.map(seconds => 32_400 - seconds)
 
 fn expect_level(nights: [Int]) {
   found = trend(nights)
-  expect found.creep is none and found.shifts.is_empty() and not found.has_changed()
+  expect found.creeps.is_empty() and found.shifts.is_empty() and not found.has_changed()
 
   // A night that's off the level by less than the smallest change is blended into it.
   (first, last) = (nights[0], nights[nights.size - 1])
@@ -51,7 +51,7 @@ fn expect_nothing_lasted(values: [Int]) {
 fn quiet_years(stretches: [(Int, Int)]) -> Int {
   List
     .filled_by(50, seed => trend(noisy(levels(stretches), 4, seed)))
-    .count(found => found.creep is none and found.shifts.is_empty() and not found.has_changed())
+    .count(found => found.creeps.is_empty() and found.shifts.is_empty() and not found.has_changed())
 }
 
 test "a spell of under five nights leaves nothing behind" (
@@ -117,7 +117,7 @@ test "the nights between slow ones aren't taken for the spells" {
 
 test "a brief spell doesn't hide a shift, or move it" {
   found = trend(levels([(6, 60), (3, 90), (2, each(30, 180)), (1, 90)]))
-  expect found.shifts.map(shift => shift.date) == [day(6)] and found.creep is none
+  expect found.shifts.map(shift => shift.date) == [day(6)] and found.creeps.is_empty()
   expect (found.first_level(), found.last_level()) == (3600, 5400)
 }
 
@@ -239,7 +239,7 @@ test "a long spell is over if it ends less than the smallest change from its lev
 
 test "a long spell is over even if the latest night is slow again" {
   found = trend(levels([(each(3, 20), 60), (30, 180), (3, 60), (1, 180)]))
-  expect found.shifts.is_empty() and found.creep is none and not found.has_changed()
+  expect found.shifts.is_empty() and found.creeps.is_empty() and not found.has_changed()
 }
 
 test "a slow night among the three after a long spell doesn't keep it open" {
@@ -249,7 +249,7 @@ test "a slow night among the three after a long spell doesn't keep it open" {
 test "a long spell doesn't hide a later shift, or move it" {
   found = trend(levels([(3, 60), (10, 180), (3, 60), (20, 90)]))
   expect found.shifts.map(shift => (shift.date, shift.before)) == [(day(16), 3600)]
-  expect found.creep is none and (found.first_level(), found.last_level()) == (3600, 5400)
+  expect found.creeps.is_empty() and (found.first_level(), found.last_level()) == (3600, 5400)
 }
 
 test "a long spell doesn't hide creep, or steepen it" {
@@ -263,7 +263,7 @@ test "a long spell doesn't hide creep, or steepen it" {
 test "creep that was mended is still creep, since it never jumped away" {
   slope = each(120, 240)
   rising = List.filled_by(30, i => 3600 + slope * i)
-  expect trend(levels([(10, 60)]) + rising + levels([(10, 60)])).creep is not none
+  expect not trend(levels([(10, 60)]) + rising + levels([(10, 60)])).creeps.is_empty()
 }
 
 test "a long spell is seen through noise" {
@@ -273,7 +273,7 @@ test "a long spell is seen through noise" {
 
 test "the wider swings of a job that has grown aren't taken for spells" {
   found = trend(noisy(levels([(120, 10), (80, 300)]), each(4, 10), each(0..15)))
-  expect found.creep is none and found.shifts.map(shift => shift.date) == [day(120)]
+  expect found.creeps.is_empty() and found.shifts.map(shift => shift.date) == [day(120)]
 }
 
 test "times that flicker by a minute, since they were rounded, aren't taken for spells" {

@@ -120,8 +120,8 @@ fn mirrors(step: Step, other: Step) -> Bool {
   (step.jump() > 0) != (other.jump() > 0) and 2 * step.jump().abs() >= other.jump().abs()
 }
 
-// If noise hid one edge of a spell, the other would pass for a lasting shift. So the nights on each
-// side of a step get a second look, for a jump in the opposite direction.
+// If noise hid one edge of a spell, the other would pass for a shift. So the nights on each side
+// of a step get a second look, for a jump in the opposite direction.
 fn other_edges(steps: [Step], values: [Int]) -> List<Step> {
   if steps.is_empty() { return [] }
   cuts = cuts_at(steps, values)

@@ -26,20 +26,22 @@ pub type Shift { pub readonly key date: Date, pub readonly before: Int, pub read
 // before. If `went_back` is false, it ended near that level, but noise hides how near.
 pub data Spell { key first: Date, last: Date, excess: Int, had_stages: Bool, went_back: Bool }
 
-pub data Creep { from: Date, to: Date, rise: Int, is_ongoing: Bool }
+// What became of one part of creep. It's `:overtaken` if a later part took over from it, or spells
+// that keep coming back did.
+pub type Fate = ongoing | leveled_off | overtaken | job_stopped
+
+pub data Creep { from: Date, to: Date, rise: Int, fate: Fate }
 
 pub fn Creep.per_month(self) -> Int { @rise * 365 / (12 * time.days_between(@from, @to)) }
 
 // `levels` has the underlying level on each night, without the noise, and ends at the level where
 // the series has settled. `doubt` is the gap that noise alone could put between its two ends.
-// `creep` is the latest, and `earlier_creep` has any that went at another pace before it. If
-// spells keep coming back, the levels end among them, all creep is earlier, and `between_spells` is
-// the level that they leave.
+// `creeps` has each part of its creep, in order. If spells keep coming back, the levels end among
+// them, and `between_spells` is the level that they leave.
 pub data Trend {
   shifts: List<Shift>,
   spells: List<Spell>,
-  earlier_creep: List<Creep>,
-  creep: Creep?,
+  creeps: List<Creep>,
   recent: RecentStep?,
   between_spells: Int? = none,
   levels: List<Int>,
@@ -54,10 +56,13 @@ pub fn Trend.has_changed(self) -> Bool {
   @net_change().abs() >= max(least_change(@first_level()), @doubt)
 }
 
-// Returns the seconds that the level moves each month, or none if it isn't creeping any more.
-pub fn Trend.ongoing_rate(self) -> Int? {
-  if @creep is some(found) and found.is_ongoing { found.per_month() } else { none }
+// Returns the creep that's still going on, which can only be the last part.
+pub fn Trend.ongoing_creep(self) -> Creep? {
+  if @creeps.last() is some(last) and last.fate == :ongoing { last } else { none }
 }
+
+// Returns the seconds that the level moves each month, or none if it isn't creeping any more.
+pub fn Trend.ongoing_rate(self) -> Int? { @ongoing_creep()?.per_month() }
 
 // There's no trend if there are too few nights.
 pub data Series { key kind: Kind, measures: List<Measure>, trend: Trend? }
@@ -129,8 +134,8 @@ fn estimate(points: [Point], recent: RecentStep?, climb: Climb?) -> Trend {
   // Nothing else is called a shift.
   claim every shift in result.shifts { shift.is_for_good_in(points) }
 
-  claim if result.creep is some(creep) and are_by_date(points) {
-    creep.is_ongoing == (creep.to == points.last()?.date)
+  claim if result.creeps.last() is some(creep) and are_by_date(points) {
+    (creep.fate == :ongoing) == (creep.to == points.last()?.date)
   }
 
   claim if are_by_date(points) {
@@ -139,11 +144,10 @@ fn estimate(points: [Point], recent: RecentStep?, climb: Climb?) -> Trend {
 
   claim result.recent == recent and result.levels.size == points.size
   claim if recent is some(step) and step.nights > 0 {
-    not (result.creep is some(creep) and creep.is_ongoing)
-      and if step.moved_to is some(now) { result.last_level() == now }
+    result.ongoing_creep() is none and if step.moved_to is some(now) { result.last_level() == now }
   }
 
-  claim if climb is none and are_all(searched, times[0]) { result.creep is none }
+  claim if climb is none and are_all(searched, times[0]) { result.creeps.is_empty() }
 
   values = points.map(point => point.seconds)
   end = nights_before(points, recent, climb)
@@ -166,12 +170,18 @@ fn estimate(points: [Point], recent: RecentStep?, climb: Climb?) -> Trend {
     from: points[ramp.from].date,
     to: points[ramp.to].date,
     rise: ramp.rise,
-    is_ongoing: ramp.to == points.size - 1,
+    fate: if climb is not none or ramp != fit.ramps.last() {
+      :overtaken
+    } else if ramp.to == points.size - 1 {
+      :ongoing
+    } else {
+      :leveled_off
+    },
   })
 
   if climb is some(line) {
     to = points[points.size - 1].date
-    creeps.push(Creep { from: line.from, to, rise: line.rise, is_ongoing: true })
+    creeps.push(Creep { from: line.from, to, rise: line.rise, fate: :ongoing })
   }
 
   trend = Trend {
@@ -183,8 +193,7 @@ fn estimate(points: [Point], recent: RecentStep?, climb: Climb?) -> Trend {
       had_stages: spell.stages.size > 1,
       went_back: spell.went_back,
     }),
-    earlier_creep: creeps[..max(0, creeps.size - 1)].list(),
-    creep: creeps.last(),
+    creeps,
     recent,
     levels: levels[..values.size - 1].list() + [levels[settled]],
     doubt: course.doubt(0, settled),
@@ -228,10 +237,10 @@ fn best_estimate(points: [Point], recent: RecentStep?) -> Trend {
 
 // Returns whether this shows the other's creep, as near as noise can tell, and no more shifts.
 fn Trend.creeps_like(self, other: Trend) -> Bool {
-  (creep, others) = (@creep else return false, other.creep else return false)
-  (creep.rise > 0, creep.is_ongoing) == (others.rise > 0, others.is_ongoing)
+  (creep, others) = (@creeps.last() else return false, other.creeps.last() else return false)
+  (creep.rise > 0, creep.fate) == (others.rise > 0, others.fate)
     and @shifts.size <= other.shifts.size
-    and @earlier_creep.size == other.earlier_creep.size
+    and @creeps.size == other.creeps.size
     and (@first_level() - other.first_level()).abs() <= other.doubt
     and (@last_level() - other.last_level()).abs() <= other.doubt
 }
@@ -281,7 +290,7 @@ fn recent_step_in(points: [Point], rest: [Point]) -> RecentStep? {
   held = before.last_items(shortest_level)
   if find_climb(rest) is some(climb) and climb.had_left(step.level, held) { return none }
   earlier = estimate(before, none, none)
-  if earlier.creep is some(creep) and creep.is_ongoing { none } else { step }
+  if earlier.ongoing_creep() is none { step } else { none }
 }
 
 // Spells are told from all the nights, and all else comes from those outside the spells that are
@@ -293,16 +302,16 @@ fn trend_outside_spells(points: [Point], rest: [Point]) -> Trend {
   spec outside_spells = best_estimate(rest, recent_step_in(points, rest))
   claim result.shifts == outside_spells.shifts
   claim every shift in result.shifts { shift.is_for_good_in(rest) }
-  claim result.creep == outside_spells.creep or result.creeps_like(outside_spells)
+  claim result.creeps == outside_spells.creeps or result.creeps_like(outside_spells)
 
   // Creep is still going on just when it lasts to the latest night.
-  claim if result.creep is some(creep) and are_by_date(points) {
-    creep.is_ongoing == (creep.to == points.last()?.date)
+  claim if result.creeps.last() is some(creep) and are_by_date(points) {
+    (creep.fate == :ongoing) == (creep.to == points.last()?.date)
   }
 
   // A recent step is never carried forward, and "Now" is where its nights put it.
   claim result.recent == recent_step_in(points, rest)
-  claim if result.recent is not none { not (result.creep is some(creep) and creep.is_ongoing) }
+  claim if result.recent is not none { result.ongoing_creep() is none }
   claim if result.recent?.moved_to is some(now) and are_by_date(points) {
     result.last_level() == now
   }
@@ -310,7 +319,7 @@ fn trend_outside_spells(points: [Point], rest: [Point]) -> Trend {
   // After level nights, a step is always seen, and there's no creep at all.
   claim every count in 1..=4 {
     if is_level_until_a_step(run_times, rest.map(night => night.seconds), count) {
-      result.creep is none
+      result.creeps.is_empty()
         and result.recent is some(step)
         and step.moved_to == now_after(rest[0].seconds, run_times[run_times.size - count..])
     }
@@ -351,7 +360,7 @@ fn trend_of(measures: [Measure]) -> Trend {
   } else {
     result.last_level()
         == median(measures[max(0, measures.size - 20)..].map(night => night.seconds))
-      and result.creep is none
+      and (every creep in result.creeps { creep.fate == :overtaken })
       and result.recent is none
   }
 
@@ -379,8 +388,7 @@ fn trend_of(measures: [Measure]) -> Trend {
     ..between,
     // Among the spells, too few nights are left at the level to date a shift in it.
     shifts: between.shifts.filter(shift => shift.date < first_spell.date),
-    earlier_creep: between.earlier_creep + if between.creep is some(creep) { [creep] } else { [] },
-    creep: none,
+    creeps: between.creeps.map(creep => Creep { ..creep, fate: :overtaken }),
     recent: none,
     between_spells: between.last_level(),
     levels,

@@ -3,12 +3,12 @@ import ../testing/histories { day, levels, measures, noisy, rising }
 test "a shift is not counted again as creep" {
   found = trend_of(measures(levels([(40, 30), (60, 45)])))
   expect found.shifts == [Shift { date: day(40), before: 1800, after: 2700 }]
-  expect found.creep is none and (found.first_level(), found.last_level()) == (1800, 2700)
+  expect found.creeps.is_empty() and (found.first_level(), found.last_level()) == (1800, 2700)
 }
 
 test "a shift on top of creep leaves both" {
   found = trend_of(measures(rising(60, 3000, 10) + rising(61, 5400, 10)))
-  expect found.shifts.map(shift => shift.date) == [day(60)] and found.creep?.rise == 1200
+  expect found.shifts.map(shift => shift.date) == [day(60)] and found.creeps.last()?.rise == 1200
 }
 
 test "a spell is dated by its first and last nights" {

@@ -42,9 +42,7 @@ fn Story.seconds_on(self, date: Date, days: Int) -> Int {
 fn told(found: Trend) -> Text {
   shifts = found.shifts.map(shift => "{shift.date} by {shift.after - shift.before}")
   spells = found.spells.map(spell => "{spell.first} to {spell.last} by {spell.excess}")
-  creeps = (found.earlier_creep + [found.creep].filter_map(last => last)).map(
-    creep => "{creep.from} to {creep.to} by {creep.rise}"
-  )
+  creeps = found.creeps.map(creep => "{creep.from} to {creep.to} by {creep.rise}")
   "shifts {shifts.join(", ")}; spells {spells.join(", ")}; creep {creeps.join(", ")}; change {found.net_change()}"
 }
 
@@ -115,5 +113,5 @@ test "a shift is dated through both noise and heavy weekdays" {
   })
 
   found = trend_on(dates, noisy(seconds, 2, each(0..10)))
-  expect found.shifts.map(shift => shift.date) == [on("2026-07-01")] and found.creep is none
+  expect found.shifts.map(shift => shift.date) == [on("2026-07-01")] and found.creeps.is_empty()
 }

@@ -6,7 +6,7 @@ import ./nights { Night, gather_nights, is_missing_from_latest, miss_just_their_
 import ./reading { most_jobs, read_runs }
 import ./source { Source }
 import ./steps { is_a_change }
-import ./trends { Series, Trend, are_drawn_from, series_by_kind, series_of }
+import ./trends { Creep, Fate, Series, Trend, are_drawn_from, series_by_kind, series_of }
 import ./verdicts { Likeness, Measure, Verdict, judge }
 
 // A job has stopped once it has missed this many nights, which is more than a month of them.
@@ -27,7 +27,7 @@ pub fn Finding.is_worse(self) -> Bool { self is :creeping | :slower }
 pub fn finding_of(series: Series) -> Finding {
   claim (result == :too_few) == (series.trend is none) and result != :stopped
   claim (result == :creeping)
-    == (series.trend?.creep is some(found) and found.is_ongoing and found.rise > 0)
+    == (series.trend?.creeps.last() is some(found) and found.fate == :ongoing and found.rise > 0)
 
   // Noise alone never makes it Slower or Faster.
   claim if series.trend is some(known) and result is :slower | :faster {
@@ -48,9 +48,26 @@ pub fn finding_of(series: Series) -> Finding {
   }
 
   trend = series.trend else return :too_few
-  if trend.creep is some(creep) and creep.is_ongoing and creep.rise > 0 { return :creeping }
+  if trend.ongoing_creep() is some(creep) and creep.rise > 0 { return :creeping }
   if not trend.has_changed() { return :steady }
   if trend.net_change() > 0 { :slower } else { :faster }
+}
+
+// Which way a job had gone on one kind of night when it last ran, from least pressing to most.
+pub type Drift = unknown | level | better | worse
+
+pub fn drift_of(series: Series) -> Drift {
+  // A job that was creeping up when it stopped isn't Creeping now, but that's still its story.
+  if series.trend?.creeps.last() is some(creep) and creep.fate == :job_stopped and creep.rise > 0 {
+    return :worse
+  }
+
+  match finding_of(series) {
+    :creeping | :slower => :worse
+    :faster => :better
+    :steady => :level
+    :stopped | :too_few => :unknown
+  }
 }
 
 // `history` has each night on which the job finished, and `series` has the same nights by kind. If
@@ -63,7 +80,17 @@ pub type Job {
   pub readonly stopped_on: Date?,
 }
   claim are_drawn_from(@series, @history)
-  claim every one in @series { one == held_to_its_nights(series_of(one.kind, @history)) }
+  claim every one in @series {
+    as_it_ran = held_to_its_nights(series_of(one.kind, @history))
+    one == if @stopped_on is none { as_it_ran } else { after_stopping(as_it_ran) }
+  }
+
+  // No creep goes on once its job has stopped, and none is said to have stopped with one that runs.
+  claim every one in @series {
+    if one.trend?.creeps.last() is some(creep) {
+      creep.fate != if @stopped_on is none { Fate.job_stopped } else { Fate.ongoing }
+    }
+  }
 
   // "At first" and "Now" are never shorter than the shortest night of that kind, or longer than the
   // longest.
@@ -80,6 +107,8 @@ spec fn is_among(level: Int, nights: [Measure]) -> Bool {
 
 // The higher this is, the more a kind of night needs attention.
 spec fn concern(series: Series) -> Int {
+  last = series.trend?.creeps.last()
+  if last is some(creep) and creep.fate == :job_stopped and creep.rise > 0 { return 3 }
   match finding_of(series) {
     :creeping | :slower => 3
     :faster => 2
@@ -99,10 +128,7 @@ pub fn Job.main_series(self) -> read Series? {
     }
   }
 
-  @series.max_by(series => {
-    finding = finding_of(series)
-    (finding.is_worse(), finding == :faster, series.measures.size)
-  })
+  @series.max_by(series => (Int(drift_of(series)), series.measures.size))
 }
 
 pub fn Job.finding(self) -> Finding {
@@ -208,14 +234,28 @@ fn night_stopped(name: Str, nights: [Night]) -> Date? {
   if last < nights.size - nights_to_stop { nights[last].date } else { none }
 }
 
+// Creep that lasted to a job's last night ended there.
+fn after_stopping(series: Series) -> Series {
+  trend = series.trend else return series
+  creeps = trend.creeps.map(creep => if creep.fate == :ongoing {
+    Creep { ..creep, fate: :job_stopped }
+  } else {
+    creep
+  })
+
+  Series { ..series, trend: Trend { ..trend, creeps } }
+}
+
 fn job_named(name: Str, nights: [Night]) -> Job {
   claim result.name == name and result.history == times_of(name, nights)
   claim result.stopped_on == night_stopped(name, nights)
 
   history = nights.filter_map(night => measure_of(night, try night.job_seconds(name)))
   retries = nights.sum(night => night.job(name)?.retries() else 0)
-  series = series_by_kind(history).map(one => held_to_its_nights(one))
-  Job { name, series, history, retries, stopped_on: night_stopped(name, nights) }
+  stopped_on = night_stopped(name, nights)
+  as_it_ran = series_by_kind(history).map(one => held_to_its_nights(one))
+  series = if stopped_on is none { as_it_ran } else { as_it_ran.map(one => after_stopping(one)) }
+  Job { name, series, history, retries, stopped_on }
 }
 
 spec fn has_run(name: Str, nights: [Night]) -> Bool {

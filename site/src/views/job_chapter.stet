@@ -2,7 +2,7 @@
 import fields
 import extra/data_table
 import ../drawing/plot { frame_for }
-import ../rules/year { Finding, Job, finding_of }
+import ../rules/year { Finding, Job, drift_of }
 import ../sentences { job_story }
 import ../state
 import ../words { date_text, signed_text }
@@ -92,11 +92,10 @@ view JobTable(has_search: Bool) {
 view JobDetail(job: Job) {
   live frame = frame_for(job.history, 0)
   live shifts = job.main_series()?.trend?.shifts else []
-  has_stopped = job.finding() == :stopped
 
   <div id="job-detail" class="panel">
     <h3>{job.name}</h3>
-    if has_stopped and job.stopped_on is some(last) {
+    if job.finding() == :stopped and job.stopped_on is some(last) {
       <p>"Stopped. Its last night was {date_text(last)}."</p>
     }
     if job.history.is_empty() {
@@ -115,9 +114,7 @@ view JobDetail(job: Job) {
         <dt>
           <span class="named"><i class="dot kind-{series.kind.name}"></i>{series.kind.label}</span>
         </dt>
-        <dd class.muted={finding_of(series) is :steady | :too_few}>
-          {job_story(series, has_stopped: has_stopped)}
-        </dd>
+        <dd class.muted={drift_of(series) is :level | :unknown}>{job_story(series)}</dd>
       }
     </dl>
   </div>
