@@ -143,6 +143,11 @@ pub type Climb {
   variance: F64,
 }
 
+// Returns how many of these nights came before it, including its last at the level.
+pub fn Climb.nights_before(self, points: [Point]) -> Int {
+  points.count(point => point.date <= @from)
+}
+
 pub fn Climb.level_on(self, date: Date) -> Int { whole(@line.at(date)) }
 
 // Returns whether this is a better account of its nights than another, which gives them the levels

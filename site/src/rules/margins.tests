@@ -1,7 +1,7 @@
 import ../testing/histories { levels }
 import ../testing/pastes { on }
+import ./analysis { series_of }
 import ./calendar { Kind }
-import ./trends { series_of }
 import ./verdicts { Measure }
 
 // The first night is the first of January, 2026.

@@ -2,8 +2,9 @@
 import time { Date }
 import ../testing/histories { noisy }
 import ../testing/pastes { on }
+import ./analysis { series_of }
 import ./calendar { Calendar }
-import ./trends { Trend, series_of }
+import ./trends { Trend }
 
 // The nights run from Tuesday to Friday, and lack the month ends.
 fn ordinary_dates(days: Int) -> List<Date> {

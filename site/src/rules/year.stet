@@ -1,12 +1,13 @@
 // Puts the rules together, and works out everything that the page shows about a source.
 import time { Date }
+import ./analysis { are_drawn_from, series_by_kind, series_of }
 import ./calendar { Calendar, read_calendar }
 import ./hours { Hours }
 import ./nights { Night, gather_nights, is_missing_from_latest, miss_just_their_jobs, nights_with }
 import ./reading { most_jobs, read_runs }
 import ./source { Source }
 import ./steps { is_a_change }
-import ./trends { Creep, Fate, Series, Trend, are_drawn_from, series_by_kind, series_of }
+import ./trends { Creep, Fate, Series, Trend }
 import ./verdicts { Likeness, Measure, Verdict, judge }
 
 // A job has stopped once it has missed this many nights, which is more than a month of them.

@@ -1,7 +1,8 @@
 // Series of durations, for the tests of trends.
 import random
 import time { Date }
-import ../rules/trends { Series, Trend, series_of }
+import ../rules/analysis { series_of }
+import ../rules/trends { Series, Trend }
 import ../rules/verdicts { Measure }
 
 // Adds normal noise, whose deviation is `percent` of each value.

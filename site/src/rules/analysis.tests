@@ -1,8 +1,10 @@
 import ../testing/histories { day, levels, measures, noisy, rising }
+import ./trends { Spell }
 
 test "a shift is not counted again as creep" {
   found = trend_of(measures(levels([(40, 30), (60, 45)])))
-  expect found.shifts == [Shift { date: day(40), before: 1800, after: 2700 }]
+  expect found.shifts.map(shift => (shift.date, shift.before, shift.after))
+    == [(day(40), 1800, 2700)]
   expect found.creeps.is_empty() and (found.first_level(), found.last_level()) == (1800, 2700)
 }
 
