@@ -60,19 +60,21 @@ table noise_factor(search: Search, has_full_window: Bool) -> Int {
 // `gain` is how much closer two levels come to the nights than one level does.
 data Candidate { step: Step, gain: Int }
 
-// Returns how many of a window's nights to measure a jump over, given the nearest first. A window
-// that's split evenly between two levels has its median at neither, so it gives up a night.
-fn reach(nights: [Int]) -> Int {
-  if nights.size < window { return nights.size }
+// Returns how many of a window's nights to measure a jump over, given the nearest first, and their
+// median. A window that's split evenly between two levels has its median at neither, so it gives up
+// a night.
+fn reach(nights: [Int]) -> (Int, Int) {
+  level = median(nights)
+  if nights.size < window { return (nights.size, level) }
   nearer = median(nights[..window - 1])
-  if (median(nights) - nearer).abs() < least_change(nearer) { window } else { window - 1 }
+  if (level - nearer).abs() < least_change(nearer) { (window, level) } else { (window - 1, nearer) }
 }
 
 fn candidate_at(values: [Int], at: Int, noise: Int, search: Search) -> Candidate? {
-  earlier = values[..at].last_items(reach(values[..at].last_items(window).reversed()))
-  later = values[at..].first_items(reach(values[at..].first_items(window)))
-  around = values[at - earlier.size..at + later.size]
-  (before, after) = (median(earlier), median(later))
+  (back, before) = reach(values[..at].last_items(window).reversed())
+  (ahead, after) = reach(values[at..].first_items(window))
+  (earlier, later) = (values[at - back..at], values[at..at + ahead])
+  around = values[at - back..at + ahead]
   jump = (after - before).abs()
   if jump < least_change(before) or best_cut(around, before, after) != earlier.size { return none }
 
