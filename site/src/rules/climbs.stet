@@ -1,9 +1,9 @@
 // Finds a steady climb, or fall, that leaves a level and lasts to the latest night. The other
 // searches weigh all the nights alike, so a long level drowns such a climb, or cuts it into steps.
 import time { Date }
+import ./freaks { without_freaks }
 import ./points { Point }
 import ./ramps { least_certainty, shortest_ramp, whole }
-import ./spells { jump_factor }
 import ./stats { low_noise_of, noise_of }
 import ./steps { least_change, shortest_level }
 
@@ -112,25 +112,6 @@ fn Line.is_kept_to(self, nights: [Point]) -> Bool {
   [misses.first_items(shortest_level), misses[..], misses.last_items(shortest_level)].all(
     part => part.sum(miss => miss * miss) <= part.size * limit * limit
   )
-}
-
-// A freak is far beyond both its neighbors. On a climb they differ, so it may not count as a spell.
-fn without_freaks(points: [Point]) -> List<Point> {
-  noise = noise_of(points.map(point => point.seconds))
-  var nights = List<Point>()
-  for i, point in points {
-    if 0 < i < points.size - 1 {
-      (before, after) = (points[i - 1].seconds, points[i + 1].seconds)
-      nearest = point.seconds.clamp(min(before, after), max(before, after))
-      if (point.seconds - nearest).abs() >= max(least_change(nearest), jump_factor * noise) {
-        continue
-      }
-    }
-
-    if not point.is_stand_in { nights.push(point) }
-  }
-
-  nights
 }
 
 // It left its level on `from`, and has gained `rise` since. `nights` are those that it was fitted

@@ -2,34 +2,16 @@
 // A ramp can begin and end partway, since a job that has crept since the autumn would otherwise
 // be hidden by its own quiet spring. Creep that turns, or takes up again, gets a ramp for each
 // part.
-import ./ramps { Ramp, Stretch, best_ramps, progress, remeasured, shortest_ramp, spread, whole }
-import ./stats { are_all, median, noise_of, scatter }
-import ./steps { least_change, window }
+import ./freaks { pulled_to_fit, pulled_to_neighbors, without_freak_ends }
+import ./ramps { Ramp, Stretch, best_ramps, progress, remeasured, spread, whole }
+import ./stats { are_all, median }
+import ./steps { least_change }
 
 const most_ramps = 3
 const refinements = 3
 
 // The ramps are in order, and don't overlap. `levels` has the fitted value for each night.
 pub data Fit { ramps: List<Ramp>, levels: List<Int> }
-
-// Pulls each freak night in toward its neighbors, so that it can't tilt the fit.
-fn tamed(values: [Int]) -> List<F64> {
-  claim every level: Int {
-    if are_all(values, level) {
-      every value in result { identical(value, F64(level)) }
-    }
-  }
-
-  if values.size < 3 { return values.map(value => F64(value)) }
-  noise = noise_of(values)
-  width = 2 * (values.size / 8).clamp(1, 4) + 1
-  List.filled_by(values.size, i => {
-    first = (i - width / 2).clamp(0, values.size - width)
-    nearby = median(values[first..first + width])
-    limit = max(6 * noise, least_change(nearby))
-    F64(values[i].clamp(nearby - limit, nearby + limit))
-  })
-}
 
 fn Fit.new(ramps: [Ramp], stretches: [Stretch], days: [Int]) -> Fit {
   Fit { ramps: ramps.list(), levels: stretches.flat_map(stretch => stretch.levels(ramps, days)) }
@@ -92,19 +74,12 @@ fn stretches_of(days: [Int], values: [F64], cuts: [Int]) -> List<Stretch> {
   })
 }
 
-// In a short, steep series, a freak night can pass for normal until there's a line to hold it to.
-fn pulled_toward(levels: [Int], values: [Int]) -> List<F64> {
-  misses = List.filled_by(values.size, i => values[i] - levels[i])
-  limit = max(3 * scatter(misses), 60)
-  List.filled_by(values.size, i => F64(levels[i] + misses[i].clamp(-limit, limit)))
-}
-
 // A single ramp is sought afresh each time. Several are slow to search for, and keep their places.
 fn Fit.refined(self, days: [Int], values: [Int], cuts: [Int], level: Int) -> Fit {
   var fit = self
   for _ in 0..refinements {
     if fit.ramps.is_empty() { break }
-    pulled = pulled_toward(fit.levels, values)
+    pulled = pulled_to_fit(fit.levels, values)
     stretches = stretches_of(days, pulled, cuts)
     ramps = if fit.ramps.size > 1 {
       remeasured(fit.ramps, stretches, days)
@@ -125,7 +100,8 @@ fn best_fit(days: [Int], values: [Int], starts: [Int]) -> Fit {
 
   cuts = [0] + starts.list() + [values.size]
   level = median(values)
-  first_guess = List.filled_by(cuts.size - 1, i => tamed(values[cuts[i]..cuts[i + 1]])).flatten()
+  first_guess =
+    List.filled_by(cuts.size - 1, i => pulled_to_neighbors(values[cuts[i]..cuts[i + 1]])).flatten()
   prove if are_all(values, values[0]) {
     every value in first_guess { identical(value, F64(values[0])) }
   }
@@ -141,30 +117,6 @@ fn best_fit(days: [Int], values: [Int], starts: [Int]) -> Fit {
   }
 
   fit
-}
-
-// Returns the time of an end night, or the median of the three nearest if it's a freak. `beside`
-// has the nights next to it, nearest first.
-fn unless_freak(seconds: Int, beside: [Int]) -> Int {
-  claim if are_all(beside, seconds) { result == seconds }
-
-  nearby = median(beside.first_items(3))
-  noise = max(noise_of(beside), noise_of(beside.first_items(window)))
-  if (seconds - nearby).abs() > max(6 * noise, least_change(nearby)) { nearby } else { seconds }
-}
-
-fn without_freak_ends(values: [Int]) -> List<Int> {
-  claim result.size == values.size
-  claim every level: Int {
-    if are_all(values, level) { result == values }
-  }
-
-  var mended = values.list()
-  if values.size < shortest_ramp { return mended }
-  last = values.size - 1
-  mended[0] = unless_freak(values[0], values[1..])
-  mended[last] = unless_freak(values[last], values[..last].reversed())
-  mended
 }
 
 fn is_a_plain_step(values: [Int]) -> Bool {
@@ -186,7 +138,7 @@ pub fn fit_creep(days: [Int], values: [Int], starts: [Int]) -> Fit {
   mended = without_freak_ends(values)
   if fit.is_ongoing() or mended == values { return fit }
 
-  // A freak at either end pulls so hard on a line that it can hide creep, even once it's tamed.
+  // A freak at either end may have hidden the creep.
   second_look = best_fit(days, mended, starts)
   if second_look.is_ongoing() { second_look } else { fit }
 }

@@ -1,7 +1,6 @@
 // Finds a jump that's too recent for the search for steps, which needs five nights at each level.
 import ./definitions { is_level_until_a_step, now_after, step_from }
-import ./spells { jump_factor, stray_factor }
-import ./stats { are_all, low_noise_of, median }
+import ./stats { are_all, jump_factor, low_noise_of, median, stray_factor }
 import ./steps { least_change, shortest_level, window }
 
 // One or two nights may be freaks, and are too few to move "Now".

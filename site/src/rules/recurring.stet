@@ -3,9 +3,8 @@
 // mostly jump for noise, and a run of spells for one long one.
 import time { Date }
 import ./points { Point }
-import ./spells { jump_factor }
-import ./stats { low_noise_of, median }
-import ./steps { least_change, shortest_level, window }
+import ./stats { jump_factor, low_noise_of, median }
+import ./steps { clear_gap, least_change, shortest_level, window }
 
 const nights_counted = 20
 const fewest_filled = 11
@@ -37,7 +36,7 @@ fn trace_back(points: [Point], latest_level: Int, noise: Int) -> Trace {
   var at_level: List<Int> = [latest_level], away = 0, held = 0, has_stayed = false
   for night, point in reverse points {
     level = median(at_level.last_items(nights_followed))
-    if (point.seconds - level).abs() >= max(least_change(level), jump_factor * noise) {
+    if (point.seconds - level).abs() >= clear_gap(level, noise) {
       (away, held) = (away + 1, 0)
     } else {
       if away < shortest_level {
@@ -71,7 +70,7 @@ fn readings(points: [Point], rest: [Point], now: Int) -> List<Trace> {
   noise = low_noise_of(values)
 
   // Most jobs have no night of late that's far enough from the others.
-  least = max(least_change(0), jump_factor * noise)
+  least = clear_gap(0, noise)
   if values.last_items(nights_counted).all(value => (value - now).abs() < least) { return [] }
 
   // No brief spell has five nights, so one of the latest five is at the level.

@@ -6,19 +6,13 @@ import ./definitions {
   is_on_its_side, is_over, loses_only_spells, times,
 }
 import ./points { Point, are_by_date }
-import ./stats { doubt_between, extent, low_noise_of, median }
+import ./stats { doubt_between, extent, jump_factor, low_noise_of, median, stray_factor }
 import ./steps { least_change, shortest_level, window }
 
 // A spell is brief if it lasts under five nights, and then one night on each side shows that it's
 // over. A long one takes `nights_beside`.
 type Length = brief | long
 const nights_beside = 3
-
-// This is how many times the noise a jump has to be.
-pub const jump_factor = 6
-
-// A night can be this many times the noise from a level, and still be at it.
-pub const stray_factor = 10
 
 // Where a spell lies. `from` is the position of its first night, and `to` that of the first night
 // back. `noise` is that of the nights around it.

@@ -1,4 +1,16 @@
-// Medians are used throughout, so that one terrible night can't move what counts as usual.
+// Measures of a series' level and its noise. They go by medians, so that one terrible night can't
+// move them. Creep and climbs are fitted by least squares instead, which `solve` is for, and rely
+// on freaks.stet for that protection.
+
+// This is how many times the noise a jump has to be.
+pub const jump_factor = 6
+
+// A night can be this many times the noise from a level, and still be at it.
+pub const stray_factor = 10
+
+// The standard error of a median is about twice the noise, over the square root of its nights. This
+// is three of those.
+pub const doubt_factor = 6
 
 // For an even count, this is halfway between the middle two, rounded down.
 pub fn median(values: [Int]) -> Int {
@@ -61,7 +73,7 @@ pub fn low_noise_of(values: [Int]) -> Int {
 // about three standard errors.
 pub fn doubt_between(first_count: Int, second_count: Int, noise: Int) -> Int {
   spread = (1.0 / F64(first_count) + 1.0 / F64(second_count)).sqrt()
-  (6.0 * F64(noise) * spread).to_int() else panic("each side has nights")
+  (F64(doubt_factor) * F64(noise) * spread).to_int() else panic("each side has nights")
 }
 
 // Solves the equations of a least-squares fit. Each row has a factor for each unknown, and then its

@@ -1,5 +1,5 @@
 // Finds the places where a series of durations jumps from one level to another.
-import ./stats { median, noise_of }
+import ./stats { jump_factor, median, noise_of }
 
 // A level has to hold for this many nights to be a level at all.
 pub const shortest_level = 5
@@ -25,6 +25,9 @@ pub fn least_change(level: Int) -> Int {
 pub spec fn is_a_change(level: Int, gap: Int) -> Bool {
   gap >= 60 and (gap >= 600 or gap >= level.abs() / 10)
 }
+
+// A night that's this far from a level is plainly away from it, whatever the noise did.
+pub fn clear_gap(level: Int, noise: Int) -> Int { max(least_change(level), jump_factor * noise) }
 
 fn distances(values: [Int], level: Int) -> List<Int> { values.map(value => (value - level).abs()) }
 
