@@ -1,5 +1,8 @@
 // Finds a steady climb, or fall, that leaves a level and lasts to the latest night. The other
 // searches weigh all the nights alike, so a long level drowns such a climb, or cuts it into steps.
+//
+// This shares no fitting with ramps.stet. That tries a few places for several ramps, among levels
+// that steps have parted. This tries every night for one knee, which may fall between two nights.
 import time { Date }
 import ./freaks { without_freaks }
 import ./points { Point }
@@ -48,10 +51,10 @@ fn Sums.spread_before(self, later: Sums) -> F64 {
 
 // A line through the nights from position `first` on. `explained` and `left` are the squared misses
 // that it removes and that remain, and `variance` is one night's worth of what's left.
-data Trial { first: Int, line: Line, explained: F64, left: F64, variance: F64 }
+data ClimbTrial { first: Int, line: Line, explained: F64, left: F64, variance: F64 }
 
 // The nights are level from `first` to `eve`, and the climb begins before the next one.
-fn try_climb(first: Int, eve: Int, nights: [Point], sums: [Sums]) -> Trial {
+fn try_climb(first: Int, eve: Int, nights: [Point], sums: [Sums]) -> ClimbTrial {
   (all, up, today) = (sums[first], sums[eve + 1], day_of(nights[nights.size - 1].date))
   (earliest, latest) = (day_of(nights[eve].date) - today, day_of(nights[eve + 1].date) - today)
 
@@ -67,7 +70,7 @@ fn try_climb(first: Int, eve: Int, nights: [Point], sums: [Sums]) -> Trial {
   xy = up.xy - knee * up.y - x * all.y / all.n
   pace = xy / xx
   left = all.spread_before(Sums {}) - pace * xy
-  Trial {
+  ClimbTrial {
     first,
     line: Line { level: (all.y - pace * x) / all.n, knee: today + knee, pace },
     explained: pace * xy,
@@ -80,7 +83,7 @@ fn try_climb(first: Int, eve: Int, nights: [Point], sums: [Sums]) -> Trial {
 
 // Only five nights of the level are looked at, so it makes no difference how long that held, or
 // what came before it.
-fn best_trial(nights: [Point], sums: [Sums]) -> Trial? {
+fn best_climb_trial(nights: [Point], sums: [Sums]) -> ClimbTrial? {
   eves = List.filled_by(nights.size - 2, eve => eve)
   clearest = try eves.max_by(eve => {
     trial = try_climb(max(0, eve + 1 - shortest_level), eve, nights, sums)
@@ -92,8 +95,9 @@ fn best_trial(nights: [Point], sums: [Sums]) -> Trial? {
   eves[clearest..].map(eve => try_climb(first, eve, nights, sums)).min_by(trial => trial.left)
 }
 
-// A step that noise hid would pass for a steep climb, and be carried forward.
-fn Trial.beats_a_step(self, sums: [Sums]) -> Bool {
+// Returns whether the line fits plainly better than any two levels. This goes by the running sums,
+// since a climb can be years long, while ramps.stet's `is_like_a_step` adds up each split afresh.
+fn ClimbTrial.beats_a_step(self, sums: [Sums]) -> Bool {
   every at in @first + 1..sums.size - 1 {
     sums[@first].spread_before(sums[at]) + sums[at].spread_before(Sums {})
       > @left + plain_lead * @variance
@@ -154,7 +158,7 @@ pub fn find_climb(points: [Point]) -> Climb? {
   nights = without_freaks(points)
   if nights.size < shortest_ramp { return none }
   sums = sums_from(nights)
-  trial = try best_trial(nights, sums)
+  trial = try best_climb_trial(nights, sums)
   (line, last) = (trial.line, nights[nights.size - 1].date)
   from = Date.from_day_number(whole(line.knee))
 

@@ -2,6 +2,16 @@
 // A ramp can begin and end partway, since a job that has crept since the autumn would otherwise
 // be hidden by its own quiet spring. Creep that turns, or takes up again, gets a ramp for each
 // part.
+//
+// A step that wasn't found can pass for creep, and would be carried forward. There are three tests
+// for that, since each sort of fit can afford a different amount of doubt.
+//
+// - A single ramp is all that shows the creep in twelve noisy month ends, where two levels often
+//   fit as well. So it only gives way if the nights are exactly a step, by `is_a_plain_step`.
+// - Several ramps have a simpler fit to fall back on. They give way if two levels fit the last
+//   ramp's nights as well as it does, by `ends_in_a_step`.
+// - A climb overrules shifts and recent steps, so it has to fit plainly better than two levels, by
+//   `beats_a_step` in climbs.stet.
 import ./freaks { pulled_to_fit, pulled_to_neighbors, without_freak_ends }
 import ./ramps { Ramp, Stretch, best_ramps, progress, remeasured, spread, whole }
 import ./stats { are_all, median }
@@ -17,21 +27,21 @@ fn Fit.new(ramps: [Ramp], stretches: [Stretch], days: [Int]) -> Fit {
   Fit { ramps: ramps.list(), levels: stretches.flat_map(stretch => stretch.levels(ramps, days)) }
 }
 
-fn Fit.is_ongoing(self) -> Bool { @ramps.last() is some(ramp) and ramp.to == @levels.size - 1 }
+fn Fit.reaches_the_end(self) -> Bool { @ramps.last() is some(ramp) and ramp.to == @levels.size - 1 }
 
 // Returns whether the creep that's still going on is upward, or none if there isn't any.
 fn Fit.is_rising(self) -> Bool? {
-  if @is_ongoing() { @ramps.last().map(ramp => ramp.rise > 0) } else { none }
+  if @reaches_the_end() { @ramps.last().map(ramp => ramp.rise > 0) } else { none }
 }
 
 fn Fit.misses_from(self, night: Int, values: [F64]) -> List<F64> {
   List.filled_by(values.size - night, i => values[night + i] - F64(@levels[night + i]))
 }
 
-// A step that noise hid would pass for a short, steep ramp, and be carried forward.
+// Returns whether the last ramp may only be a step that noise hid.
 fn Fit.ends_in_a_step(self, days: [Int], values: [F64]) -> Bool {
   ramp = @ramps.last() else return false
-  if not @is_ongoing() { return false }
+  if not @reaches_the_end() { return false }
 
   // Going by the misses leaves out any step that was found.
   misses = @misses_from(ramp.from, values)
@@ -44,7 +54,7 @@ fn Fit.ends_in_a_step(self, days: [Int], values: [F64]) -> Bool {
 fn Fit.corrects(self, simpler: Fit, values: [F64], level: Int) -> Bool {
   // They can spend themselves on hidden steps, so only plainly level nights show that creep
   // stopped.
-  if simpler.is_ongoing() and not @is_ongoing() {
+  if simpler.reaches_the_end() and not @reaches_the_end() {
     stop = @ramps.last()?.to else return false
     return 2.0 * spread(@misses_from(stop, values)) < spread(simpler.misses_from(stop, values))
   }
@@ -131,14 +141,14 @@ pub fn fit_creep(days: [Int], values: [Int], starts: [Int]) -> Fit {
   fit = best_fit(days, values, starts)
 
   // A step that's too early to be found can pass for a line, if a weekend falls beside it.
-  if fit.is_ongoing() and is_a_plain_step(values) {
+  if fit.reaches_the_end() and is_a_plain_step(values) {
     return Fit { ramps: [], levels: values.list() }
   }
 
   mended = without_freak_ends(values)
-  if fit.is_ongoing() or mended == values { return fit }
+  if fit.reaches_the_end() or mended == values { return fit }
 
   // A freak at either end may have hidden the creep.
   second_look = best_fit(days, mended, starts)
-  if second_look.is_ongoing() { second_look } else { fit }
+  if second_look.reaches_the_end() { second_look } else { fit }
 }

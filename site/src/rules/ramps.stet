@@ -11,6 +11,13 @@ pub const least_certainty = 5.0
 // A third ramp is slow to search for, so that's only done if a second shows this much promise.
 const least_promise = 3.0
 
+// Some level stretch can always be found that fits the noise a little better, so each has to earn
+// its place. One before a ramp has to cut the squared misses by this many nights' worth. One after
+// the last ramp takes twice that, since saying that creep has stopped is the more dangerous
+// mistake.
+const late_start_cost = 6.0
+const early_end_cost = 12.0
+
 // `from` and `to` are the positions of the ramp's first and last nights.
 pub data Ramp { from: Int, to: Int, rise: Int }
 
@@ -64,23 +71,25 @@ fn Place.times(self, other: Place, stretches: [Stretch]) -> F64 {
 
 // `explained` and `left` are the squared misses that the ramps remove and that remain. `error` adds
 // the cost of their shape to what's left.
-data Trial { ramps: List<Ramp>, explained: F64, left: F64, error: F64 }
+data RampTrial { ramps: List<Ramp>, explained: F64, left: F64, error: F64 }
 
-fn Trial.turns(self) -> List<Int> { @ramps.flat_map(ramp => [ramp.from, ramp.to]) }
+fn RampTrial.turns(self) -> List<Int> { @ramps.flat_map(ramp => [ramp.from, ramp.to]) }
 
-fn Trial.has_slight_ramp(self, level: Int) -> Bool {
+fn RampTrial.has_slight_ramp(self, level: Int) -> Bool {
   @ramps.any(ramp => ramp.rise.abs() < least_change(level))
 }
 
 // Several ramps can make up for a misplaced turn with a slight one, or by stopping just short of
 // the end, and neither would be real.
-fn Trial.may_be_misfit(self, level: Int, nights: Int) -> Bool {
+fn RampTrial.may_be_misfit(self, level: Int, nights: Int) -> Bool {
   nights_after = nights - 1 - @ramps[@ramps.size - 1].to
   @has_slight_ramp(level) or 0 < nights_after < nights / 8
 }
 
-// This is a least-squares fit. There's none if the stretches are too short to show these slopes.
-fn try_ramps(places: [Frozen<Place>], stretches: [Stretch], nights: Int, yy: F64) -> Trial? {
+// This is a least-squares fit, and `yy` is the squared misses with no ramp. There's none if the
+// stretches are too short to show these slopes.
+fn try_ramps(places: [Frozen<Place>], stretches: [Stretch], nights: Int, yy: F64) -> RampTrial? {
+  // Each stretch's level and each ramp's rise uses up a night, and one has to be left to judge by.
   if nights - stretches.size - places.size < 1 { return none }
   rises =
     try solve(places.map(place => places.map(other => place.times(other, stretches)) + [place.xy]))
@@ -89,16 +98,14 @@ fn try_ramps(places: [Frozen<Place>], stretches: [Stretch], nights: Int, yy: F64
   // Times are whole seconds, so even a perfect fit is given an error of one second a night.
   left = max(yy - explained, F64(nights))
 
-  // A later start or an earlier end has to earn its place, and saying that creep has stopped is the
-  // more dangerous mistake.
   var cost = 0.0, end = 0
   for place in places {
-    if place.from > end { cost += 6.0 }
+    if place.from > end { cost += late_start_cost }
     end = place.to
   }
 
-  if end < nights - 1 { cost += 12.0 }
-  Trial {
+  if end < nights - 1 { cost += early_end_cost }
+  RampTrial {
     ramps: List.filled_by(places.size, i => Ramp {
       from: places[i].from,
       to: places[i].to,
@@ -139,7 +146,13 @@ fn total_spread(stretches: [Stretch]) -> F64 {
 }
 
 // Returns the `count` ramps that fit best, of those that begin and end on `turns`.
-fn best_trial(count: Int, turns: [Int], stretches: [Stretch], days: [Int], level: Int) -> Trial? {
+fn best_ramp_trial(
+  count: Int,
+  turns: [Int],
+  stretches: [Stretch],
+  days: [Int],
+  level: Int,
+) -> RampTrial? {
   places = places_between(turns, stretches, days)
   var choices: List<List<Frozen<Place>>> = [[]]
   for _ in 0..count {
@@ -150,7 +163,7 @@ fn best_trial(count: Int, turns: [Int], stretches: [Stretch], days: [Int], level
   }
 
   yy = total_spread(stretches)
-  var best: Trial? = none
+  var best: RampTrial? = none
   for choice in choices {
     trial = try_ramps(choice, stretches, days.size, yy) else continue
     if count > 1 and trial.may_be_misfit(level, days.size) { continue }
@@ -162,7 +175,7 @@ fn best_trial(count: Int, turns: [Int], stretches: [Stretch], days: [Int], level
 }
 
 // Returns none unless the ramps are in order, and each is worth trying.
-fn trial_at(ramps: [Ramp], stretches: [Stretch], days: [Int]) -> Trial? {
+fn trial_at(ramps: [Ramp], stretches: [Stretch], days: [Int]) -> RampTrial? {
   for i, ramp in ramps {
     free_from = if i == 0 { 0 } else { ramps[i - 1].to }
     if ramp.from < free_from or not is_worth_trying(ramp.from, ramp.to, days.size) { return none }
@@ -181,7 +194,7 @@ fn Ramp.with_turn_moved(self, turn: Int, by: Int) -> Ramp {
 }
 
 // Moves each turn toward the night that fits best, in ever smaller strides.
-fn Trial.sharpened(self, stretches: [Stretch], days: [Int]) -> Trial {
+fn RampTrial.sharpened(self, stretches: [Stretch], days: [Int]) -> RampTrial {
   var best = self, stride = days.size / ramp_positions / 2
   while stride > 0 {
     for turn in best.turns() {
@@ -206,7 +219,7 @@ pub fn best_ramps(stretches: [Stretch], days: [Int], level: Int, most: Int) -> L
   var turns = List.filled_by(ramp_positions + 1, i => (days.size - 1) * i / ramp_positions)
   var found = List<List<Ramp>>(), explained = 0.0
   for count in 1..=most {
-    rough = best_trial(count, turns, stretches, days, level) else break
+    rough = best_ramp_trial(count, turns, stretches, days, level) else break
     sharp = if most > 1 { rough.sharpened(stretches, days) } else { copy rough }
 
     // A single ramp is close enough as it is, since its pace doesn't hang on another's turn.

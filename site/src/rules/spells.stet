@@ -6,7 +6,9 @@ import ./definitions {
   is_on_its_side, is_over, loses_only_spells, times,
 }
 import ./points { Point, are_by_date }
-import ./stats { doubt_between, extent, jump_factor, low_noise_of, median, stray_factor }
+import ./stats {
+  doubt_between, doubt_factor, extent, jump_factor, low_noise_of, median, stray_factor,
+}
 import ./steps { least_change, shortest_level, window }
 
 // A spell is brief if it lasts under five nights, and then one night on each side shows that it's
@@ -151,14 +153,20 @@ fn Nights.brief_spell_from(self, from: Int) -> SpellBounds? {
   spells.min_by(spell => (@values[spell.to] - level.seconds).abs() / (jump_factor * @noise + 1))
 }
 
-// Returns how sure the level is that a chain of spells left. One that held for five nights is sure.
-// Otherwise every night that the chain covers counts, and those at the level a little more.
+// A level is backed by each night that its chain of spells covers. Those at the level count a
+// little more than those in a spell, which decides between two levels that cover the same nights.
+const level_night_weight = 5
+const spell_night_weight = 4
+
+// Returns how sure the level is that a chain of spells left. One that held for five nights is as
+// sure as if every night had been at it.
 fn Nights.weight(self, chain: [SpellBounds]) -> Int {
   runs = chain.map(spell => max(@run_before(spell.from).size, @run_from(spell.to).size))
-  if runs.any(nights => nights >= shortest_level) { return 5 * @values.size }
+  if runs.any(nights => nights >= shortest_level) { return level_night_weight * @values.size }
   (from, to) = (chain[0].from, chain[chain.size - 1].to)
   covered = @run_before(from).size + (to - from) + @run_from(to).size
-  5 * covered - chain.sum(spell => spell.size())
+  away = chain.sum(spell => spell.size())
+  level_night_weight * (covered - away) + spell_night_weight * away
 }
 
 // The nights between two spells look like a spell themselves, from the other level. So spells are
@@ -295,7 +303,10 @@ data Sides { before: Int, after: Int, doubt: Int, are_settled: Bool }
 fn Nights.sides_of(self, spell: SpellBounds) -> Sides {
   (earlier, later) = (@run_before(spell.from), @run_from(spell.to))
   least = least_change(@values[spell.from - 1])
-  enough = max(nights_beside, 2 * (12 * spell.noise / least).pow(2))
+
+  // With n nights on each side, the doubt is doubt_factor × noise × √(2 / n). This is the n at
+  // which that comes to least / 2.
+  enough = max(nights_beside, 2 * (2 * doubt_factor * spell.noise / least).pow(2))
   (before, after) = (earlier.last_items(enough), later.first_items(enough))
   Sides {
     before: median(before),
