@@ -4,11 +4,12 @@ import time { Date }
 import ./drawing/bars { Tone, axis_of, tones_of }
 import ./drawing/rows { Lens, Order, lay_out, lens_height }
 import ./rules/chains { Schedule }
+import ./rules/jobs { Job }
 import ./rules/reading { read_runs }
 import ./rules/routines { routines_of, schedule_for }
 import ./rules/source { Source }
 import ./rules/verdicts { Likeness }
-import ./rules/year { Job, Year }
+import ./rules/year { Year }
 import ./sample { sample_source }
 import ./sentences { refusal_text }
 

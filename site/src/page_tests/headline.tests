@@ -2,10 +2,9 @@
 import test_tabs { BrowserTab }
 import time { Date }
 import ../rules/news { news_of }
-import ../rules/source { Source }
 import ../rules/year { Year }
 import ../sentences
-import ../testing/pastes { attempt, on, runs_on, wednesdays, weekdays, weekly }
+import ../testing/pastes { attempt, on, runs_on, wednesdays, weekdays, weekly, year_of }
 import ../testing/tabs {
   headline, open_nights, open_one_job, open_with, table_rows, total, totals, under_headline,
 }
@@ -159,7 +158,7 @@ fn Weeks.last_late_week(self) -> Int? { @all().find_last_where(night => night.sp
 // `tell` returns the headline for some runs, and then what's under it.
 fn expect_the_facts(wednesdays: Weeks, saturdays: Weeks, tell: fn(Str, Year) -> List<Text>) {
   runs = wednesdays.lines("2026-01-07") + saturdays.lines("2026-01-10")
-  year = Year.from_source(Source { runs }) else panic("it has runs")
+  year = year_of(runs)
   told = tell(runs, year)
   kinds = [("ordinary nights", wednesdays), ("closed days", saturdays)]
 

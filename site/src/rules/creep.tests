@@ -1,6 +1,6 @@
 import ../testing/histories { day, levels, noisy, rising, series, smallest_change, trend }
+import ./findings { finding_of }
 import ./trends { Creep }
-import ./year { finding_of }
 
 fn creep_in(values: [Int]) -> Creep { trend(values).creeps.last() else panic("there's creep") }
 

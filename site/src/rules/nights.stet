@@ -4,6 +4,7 @@ import ./batches { Batch, DatedRun, gather_batches }
 import ./calendar { Calendar, Kind }
 import ./hours { Hours }
 import ./runs { Run, seconds_between }
+import ./verdicts { Measure }
 
 // A job is expected on the latest night if it ran on this many of that kind before it.
 const nights_to_expect = 5
@@ -71,6 +72,10 @@ pub fn Night.is_finished(self) -> Bool {
   @missing.is_empty() and @jobs.all(job => job.is_finished())
 }
 
+pub fn Night.measure(self, seconds: Int) -> Measure {
+  Measure { date: @date, kind: @kind, seconds }
+}
+
 pub fn Night.job(self, name: Str) -> read JobNight? { @jobs.first_where(job => job.name == name) }
 
 // Returns none if the job didn't run that night, or didn't finish.
@@ -133,12 +138,12 @@ fn mark_cut_off(edit nights: List<Night>) {
   nights[last].missing = usual_jobs_lacking(nights[last], nights[..last])
 }
 
-spec fn Night.has_run(self, run: Run) -> Bool {
+spec fn Night.has_attempt(self, run: Run) -> Bool {
   any job in @jobs { job.name == run.job and job.attempts.has(run) }
 }
 
 pub spec fn nights_with(run: Run, nights: [Night]) -> Int {
-  nights.count(night => night.has_run(run))
+  nights.count(night => night.has_attempt(run))
 }
 
 // It starts as its first run starts, and ends as its last one ends.
@@ -169,7 +174,7 @@ pub spec fn Night.has_no_job_twice(self) -> Bool {
 spec fn Night.is_made_from(self, batch: Batch) -> Bool {
   runs = batch.runs.map(dated => dated.run)
   @date == batch.date
-    and (every run in runs { @has_run(run) })
+    and (every run in runs { @has_attempt(run) })
     and (every job in @jobs {
       job.attempts.size > 0 and job.attempts == runs.filter(run => run.job == job.name)
     })
@@ -209,7 +214,9 @@ proof fn nights_repeat_no_run(run: Run, nights: [Night], batches: [Batch]) {
   if nights.size > 0 {
     spec last = nights.size - 1
     nights_repeat_no_run(run, nights[..last], batches[..last])
-    prove if nights[last].has_run(run) { batches[last].runs.count(dated => dated.run == run) >= 1 }
+    prove if nights[last].has_attempt(run) {
+      batches[last].runs.count(dated => dated.run == run) >= 1
+    }
   }
 }
 
@@ -252,7 +259,7 @@ pub fn gather_nights(runs: [Run], calendar: Calendar, hours: Hours) -> List<Nigh
 
   // No run goes missing.
   claim every run in runs {
-    any night in result { night.has_run(run) }
+    any night in result { night.has_attempt(run) }
   }
 
   // No job is made up.
@@ -272,11 +279,11 @@ pub fn gather_nights(runs: [Run], calendar: Calendar, hours: Hours) -> List<Nigh
   mark_cut_off(edit nights)
 
   prove every i, batch in batches {
-    every dated in batch.runs { nights[i].has_run(dated.run) }
+    every dated in batch.runs { nights[i].has_attempt(dated.run) }
   }
 
   prove every dated in in_order {
-    any night in nights { night.has_run(dated.run) }
+    any night in nights { night.has_attempt(dated.run) }
   }
 
   prove every i, night in nights {

@@ -2,8 +2,8 @@
 import ../testing/histories {
   AnyLevel, Extra, Move, day, levels, noisy, series, smallest_change, trend,
 }
+import ./findings { Finding, finding_of }
 import ./margins { outlook_of }
-import ./year { Finding, finding_of }
 
 type Held = Int where 5 <= it <= 40
 type Moves = List<Move> where 1 <= it.size <= 4

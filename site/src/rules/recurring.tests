@@ -1,7 +1,7 @@
 // Draws jobs and margins that hold a level, and then keep leaving it for under five nights.
 import ../testing/histories { Extra, day, levels, noisy, series, smallest_change, trend }
+import ./findings { Finding, finding_of }
 import ./margins { outlook_of }
-import ./year { Finding, finding_of }
 
 type HighLevel = Int where 1200 <= it <= 30_000
 type Held = Int where 20 <= it <= 60

@@ -2,9 +2,12 @@
 import fields
 import ./calendar { Kind }
 import ./cuts { Cuts }
+import ./findings { finding_of }
+import ./jobs { Job }
 import ./routines { Routine }
+import ./stopping { still_runs }
 import ./trends { Series }
-import ./year { Job, Year, finding_of, still_runs }
+import ./year { Year }
 
 // Returns none unless the kind's margin has a trend.
 pub fn trending_margin(kind: Kind, year: Year) -> read Series? {

@@ -4,8 +4,8 @@ import ../testing/histories {
   Extra, JobLevel, Move, day, levels, noisy, series, smallest_change, trend,
 }
 import ./creep { fit_creep }
+import ./findings { Finding, finding_of }
 import ./steps { find_steps }
-import ./year { Finding, finding_of }
 
 fn changes_in(values: [Int]) -> Changes {
   steps = find_steps(values)

@@ -1,7 +1,7 @@
 // Draws jobs that jump away from a level and back, and holds what's found to that level.
 import ../testing/histories { JobLevel, day, levels, noisy, series, smallest_change, trend }
+import ./findings { finding_of }
 import ./margins { outlook_of }
-import ./year { finding_of }
 
 type Seconds = Int where 1 <= it <= 28_800
 type Beside = Int where 1 <= it <= 30

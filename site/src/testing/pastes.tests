@@ -6,6 +6,8 @@ import ../rules/calendar { Calendar }
 import ../rules/hours { Hours }
 import ../rules/nights { Night, gather_nights }
 import ../rules/reading { read_runs }
+import ../rules/source { Source }
+import ../rules/year { Year }
 
 pub fn on(text: Str) -> Date { Date.parse(text) else panic("the test's date is real") }
 
@@ -79,4 +81,12 @@ pub fn nights_in(text: Str) -> List<Night> {
 // Returns each night's date, and then its jobs.
 pub fn outline(text: Str) -> List<Text> {
   nights_in(text).map(night => "{night.date} {night.jobs.map(job => job.name).join(" ")}")
+}
+
+pub fn year_of(runs: Str) -> Year { Year.from_source(Source { runs }) else panic("it has runs") }
+
+// Returns the lines of a job that starts at 20:00 on each date in the first half of 2026.
+pub fn nightly(job: Str, minutes: fn(Date) -> Int) -> Text {
+  dates = on("2026-01-01").through(on("2026-06-30"))
+  runs_on(dates, date => attempt(job, date, 1m * minutes(date), delay: -2h))
 }

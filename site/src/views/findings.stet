@@ -1,6 +1,6 @@
 // The jobs that changed and the nights that went wrong, each of which leads into the stack.
+import ../rules/jobs { Job }
 import ../rules/nights { Night }
-import ../rules/year { Job }
 import ../sentences { job_story, outcome_text }
 import ../state
 import ../words { change_text, night_text }

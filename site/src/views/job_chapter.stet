@@ -2,7 +2,8 @@
 import fields
 import extra/data_table
 import ../drawing/plot { frame_for }
-import ../rules/year { Finding, Job, drift_of }
+import ../rules/findings { Finding, drift_of }
+import ../rules/jobs { Job }
 import ../sentences { job_story }
 import ../state
 import ../words { date_text, signed_text }
