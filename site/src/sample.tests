@@ -4,9 +4,7 @@ import ./rules/year { Year }
 import ./testing/pastes { on }
 import ./testing/tabs { choose_job, headline, stories, table_rows, under_headline }
 
-fn sample_year() -> Year {
-  Year.from_source(sample_source()) else panic("the sample has runs")
-}
+fn sample_year() -> Year { Year.from_source(sample_source()) }
 
 test "every line of the sample is read" {
   year = sample_year()

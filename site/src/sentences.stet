@@ -5,17 +5,14 @@ import ./rules/hours { Hours }
 import ./rules/margins { Outlook, most_pressing, out_of_date_since }
 import ./rules/news { News, Prospect, nights_told, tight_margin }
 import ./rules/nights { Night }
-import ./rules/reading { Reading, most_jobs }
+import ./rules/reading { most_jobs }
 import ./rules/trends { Creep, Series, Shift, Spell, Trend, fewest_for_trend }
 import ./rules/verdicts { Likeness, Pace, Verdict, fewest_peers }
 import ./words {
   date_text, exact_text, length_text, margin_text, month_text, signed_text, weekday_text,
 }
 
-// Returns none unless the runs have too many jobs to be shown.
-pub fn refusal_text(found: Reading) -> Text? {
-  count = found.job_names().size
-  if count <= most_jobs { return none }
+pub fn too_many_jobs_text(count: Int) -> Text {
   "There are {count.with_commas()} different job names, and the limit is {most_jobs.with_commas()}. "
     + "A date in a name makes each run a new job."
 }

@@ -5,13 +5,14 @@ import ./drawing/bars { Tone, axis_of, tones_of }
 import ./drawing/rows { Lens, Order, lay_out, lens_height }
 import ./rules/chains { Schedule }
 import ./rules/jobs { Job }
-import ./rules/reading { read_runs }
 import ./rules/routines { routines_of, schedule_for }
 import ./rules/source { Source }
 import ./rules/verdicts { Likeness }
-import ./rules/year { Year }
+import ./rules/year { NoYear, Year }
 import ./sample { sample_source }
-import ./sentences { refusal_text }
+import ./sentences { too_many_jobs_text }
+
+type Outcome = loaded(Year) | refused(NoYear)
 
 pub var order = Order.by_date
 pub var likeness = Likeness.same_kind
@@ -26,14 +27,17 @@ live prefers_sample = storage.slot("prefers_sample", false)
 pub live own_source: Source = @saved.value
 pub live has_own = not @own_source.runs.is_empty()
 
-live own_year = Year.from_source(@own_source)
+live own = load(@own_source)
 
 // The editor refuses runs with too many jobs, but an earlier version of the page saved them.
-pub live own_refusal: Text? = if @own_year is none { refusal_of(@own_source) } else { none }
+pub live own_refusal: Text? = match @own {
+  :refused(:too_many_jobs(count)) => too_many_jobs_text(count)
+  else => none
+}
 
-live sample_year = Year.from_source(sample_source()) else panic("the sample has runs")
-pub live is_sample = @prefers_sample.value or @own_year is none
-pub live shown: Year = if not @is_sample and @own_year is some(own) { own } else { @sample_year }
+live sample_year = Year.from_source(sample_source()) catch _ { panic("the sample has runs") }
+pub live is_sample = @prefers_sample.value or @own is :refused(_)
+pub live shown: Year = if not @is_sample and @own is :loaded(found) { found } else { @sample_year }
 
 // This is none for the sample.
 pub live shown_source: Source? = if @is_sample { none } else { @own_source }
@@ -62,9 +66,8 @@ live lens =
 
 pub live layout = lay_out(@shown.nights.map(night => night.kind), @order, @lens)
 
-fn refusal_of(given: Source) -> Text? {
-  hours = given.hours() catch _ { return none }
-  refusal_text(read_runs(given.runs, hours.zone))
+fn load(given: Source) -> Outcome {
+  :loaded(Year.from_source(given) catch reason { return :refused(reason) })
 }
 
 pub fn tone(job: Str) -> Tone { @usual_tones.get(job) else :cool_1 }

@@ -46,6 +46,12 @@ pub fn Reading.job_names(self) -> List<Text> {
   Set.of(@runs.map(run => run.job)).keys()
 }
 
+// Returns the number of job names if that's over the limit, and otherwise none.
+pub fn Reading.too_many_jobs(self) -> Int? {
+  count = @job_names().size
+  if count > most_jobs { count } else { none }
+}
+
 pub fn Fault.explanation(self) -> Text {
   match self {
     :bad_quotes => "Its quotation marks don't pair up."

@@ -5,7 +5,7 @@ import ./calendar { Calendar, read_calendar }
 import ./hours { Hours }
 import ./jobs { Job, jobs_of, times_of }
 import ./nights { Night, gather_nights, is_missing_from_latest, miss_just_their_jobs, nights_with }
-import ./reading { most_jobs, read_runs }
+import ./reading { read_runs }
 import ./source { Source }
 import ./stopping { is_last_night, still_runs }
 import ./trends { Series }
@@ -91,40 +91,42 @@ proof fn unfinished_latest_has_no_margin(nights: [Night], margins: [Series]) {
     or every margin in finished_margins(nights) { margin.date != latest.date }
 }
 
-// Returns none if the source's hours are wrong, if it has no run that can be read, or if it has too
-// many jobs.
-pub fn Year.from_source(given: Source) -> Year? {
+// Why a source gives no year.
+pub type NoYear = bad_hours | no_runs | too_many_jobs(count: Int)
+
+pub fn Year.from_source(given: Source) -> Year fails NoYear {
   claim if given.hours() returns known {
     found = read_runs(given.runs, known.zone)
-    (result is none) == (found.runs.is_empty() or found.job_names().size > 5000)
+    fails == (found.runs.is_empty() or found.job_names().size > 5000)
   }
 
-  claim if result is some(year) {
-    runs_read = read_runs(given.runs, year.hours.zone)
+  claim if succeeds {
+    runs_read = read_runs(given.runs, result.hours.zone)
     dates_read = read_calendar(given.calendar, given.workdays)
-    identical(year.hours, given.hours())
-      and identical(year.calendar, dates_read.0)
-      and year.nights == gather_nights(runs_read.runs, year.calendar, year.hours)
-      and year.lines_left_out == runs_read.problems.size + dates_read.1.size
+    identical(result.hours, given.hours())
+      and identical(result.calendar, dates_read.0)
+      and result.nights == gather_nights(runs_read.runs, result.calendar, result.hours)
+      and result.lines_left_out == runs_read.problems.size + dates_read.1.size
   }
 
   // Every attempt that's kept is in exactly one night.
-  claim if result is some(year) {
-    every run in read_runs(given.runs, year.hours.zone).runs { nights_with(run, year.nights) == 1 }
+  claim if succeeds {
+    every run in read_runs(given.runs, result.hours.zone).runs {
+      nights_with(run, result.nights) == 1
+    }
   }
 
-  bank_hours = given.hours() catch _ { return none }
+  bank_hours = given.hours() catch _ { fail NoYear.bad_hours }
   (business_days, bad_dates) = read_calendar(given.calendar, given.workdays)
   pasted = read_runs(given.runs, bank_hours.zone)
-  names = pasted.job_names()
-  if names.size > most_jobs { return none }
+  if pasted.too_many_jobs() is some(count) { fail NoYear.too_many_jobs(count) }
   all_nights = gather_nights(pasted.runs, business_days, bank_hours)
-  if all_nights.is_empty() { return none }
+  if all_nights.is_empty() { fail NoYear.no_runs }
   finished = all_nights.filter(night => night.is_finished())
   by_kind = series_by_kind(finished.map(night => night.measure(night.margin())))
   proof unfinished_latest_has_no_margin(all_nights, by_kind)
   all_jobs = jobs_of(all_nights)
-  proof pigeonhole(all_jobs, job => job.name, names)
+  proof pigeonhole(all_jobs, job => job.name, pasted.job_names())
   Year {
     jobs: all_jobs,
     lengths: finished.map(night => night.measure(night.seconds())),

@@ -24,7 +24,12 @@ test "a job's peers leave out the nights when it failed, but not those when anot
 
 test "there's no year without a run, or with hours that make no sense" {
   runs = "A,2026-01-05 20:00,2026-01-05 20:10"
-  expect Year.from_source(Source { runs: "job,start,end" }) is none
-  expect Year.from_source(Source { runs, zone: "Mars/Olympus" }) is none
-  expect Year.from_source(Source { runs, opens: source.at_hour(12) }) is none
+  expect Year.from_source(Source { runs: "job,start,end" }) fails NoYear.no_runs
+  expect Year.from_source(Source { runs, zone: "Mars/Olympus" }) fails NoYear.bad_hours
+  expect Year.from_source(Source { runs, opens: source.at_hour(12) }) fails NoYear.bad_hours
+}
+
+test "too many job names give no year, and are counted" {
+  runs = List.filled_by(5001, job => "J{job},2026-01-05 20:00,2026-01-05 20:10").join("\n")
+  expect Year.from_source(Source { runs }) fails NoYear.too_many_jobs(5001)
 }

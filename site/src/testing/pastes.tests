@@ -83,7 +83,7 @@ pub fn outline(text: Str) -> List<Text> {
   nights_in(text).map(night => "{night.date} {night.jobs.map(job => job.name).join(" ")}")
 }
 
-pub fn year_of(runs: Str) -> Year { Year.from_source(Source { runs }) else panic("it has runs") }
+pub fn year_of(runs: Str) -> Year { Year.from_source(Source { runs }) }
 
 // Returns the lines of a job that starts at 20:00 on each date in the first half of 2026.
 pub fn nightly(job: Str, minutes: fn(Date) -> Int) -> Text {

@@ -10,7 +10,7 @@ import ../rules/calendar { read_calendar }
 import ../rules/reading { Reading, lines_of, read_runs }
 import ../rules/source { Source }
 import ../sample { sample_source }
-import ../sentences { refusal_text }
+import ../sentences { too_many_jobs_text }
 import ../state
 
 const problems_listed = 5
@@ -43,7 +43,7 @@ fn obstacle_in(given: Source, found: Reading) -> Text? {
   if given.workdays.is_empty() { return "Tick at least one business day." }
   if given.runs.is_blank() { return "Paste some run times to begin." }
   if found.runs.is_empty() { return "None of those lines could be read as a run." }
-  refusal_text(found)
+  too_many_jobs_text(try found.too_many_jobs())
 }
 
 pub fn open() {
