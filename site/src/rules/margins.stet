@@ -12,6 +12,8 @@ const fewest_unfinished = 3
 
 pub type Outlook = too_few | holding | shrinking | runs_out(Date) | gone
 
+pub fn Outlook.is_urgent(self) -> Bool { self is :gone | :runs_out(_) }
+
 // Returns the number of days until `margin` is used up, if `loss` of it goes every `days`.
 fn days_left(margin: Int, loss: Int, days: Int) -> Int {
   require margin > 0 and loss > 0 and days > 0

@@ -12,8 +12,7 @@ pub const nights_told = 3
 // This is how many seconds below its trend a night's margin has to be.
 const least_shortfall = 1800
 
-// A night that stopped unfinished before opening time might have been late or not, so it has no
-// say. Returns the margins of the others.
+// Only the nights whose margin is known have a say.
 fn known_margins(kind: Kind, nights: [Night]) -> List<Measure> {
   claim result.size == known_nights(kind, nights).size
   claim every i, night in known_nights(kind, nights) {
@@ -21,8 +20,8 @@ fn known_margins(kind: Kind, nights: [Night]) -> List<Measure> {
   }
 
   nights
-    .filter(night => night.kind == kind and (night.is_finished() or night.is_late()))
-    .map(night => Measure { date: night.date, kind, seconds: night.margin() })
+    .filter(night => night.kind == kind and night.has_known_margin())
+    .map(night => night.measure(night.margin()))
 }
 
 spec fn known_nights(kind: Kind, nights: [Night]) -> [Night] {

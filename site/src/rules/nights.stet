@@ -72,6 +72,11 @@ pub fn Night.is_finished(self) -> Bool {
   @missing.is_empty() and @jobs.all(job => job.is_finished())
 }
 
+pub fn Night.is_troubled(self) -> Bool { @is_late() or not @is_finished() }
+
+// A night that stopped unfinished before opening time might have been late or not.
+pub fn Night.has_known_margin(self) -> Bool { @is_finished() or @is_late() }
+
 pub fn Night.measure(self, seconds: Int) -> Measure {
   Measure { date: @date, kind: @kind, seconds }
 }

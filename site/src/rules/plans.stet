@@ -1,4 +1,5 @@
 // A plan of cuts as it's typed, and where it would leave each kind's margin.
+import fields
 import unicode
 import ./calendar { Kind }
 import ./cuts { Cuts }
@@ -54,6 +55,7 @@ fn lifted(margins: Series, win: Int) -> Series {
 
 // `now` is "Trend now" with the win added. Both are none if there's no verdict.
 pub data Forecast { kind: Kind, win: Int?, now: Int?, outlook: Outlook }
+pub Forecast is fields.Fields
 
 // `routine` is one of the year's.
 pub fn forecast_for(routine: Routine, cuts: Cuts, year: Year) -> Forecast {

@@ -12,7 +12,7 @@ const nights_listed = 5
 pub view Findings() {
   live changed = state.shown.jobs.filter(job => job.finding() is :creeping | :slower | :faster)
   live unjudged = state.shown.jobs.count(job => job.finding() == :too_few)
-  live troubled = state.shown.nights.filter(night => night.is_late() or not night.is_finished())
+  live troubled = state.shown.nights.filter(night => night.is_troubled())
 
   <section class="panel findings" aria-label="Findings">
     <hgroup>

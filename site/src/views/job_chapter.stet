@@ -6,7 +6,8 @@ import ../rules/findings { Finding, drift_of }
 import ../rules/jobs { Job }
 import ../sentences { job_story }
 import ../state
-import ../words { date_text, signed_text }
+import ../words { date_text }
+import ./cells { time_cell }
 import ./chart { Chart }
 
 pub view Jobs() {
@@ -49,8 +50,6 @@ fn row_for(job: Job) -> JobRow {
   }
 }
 
-fn length_cell(seconds: Int?) -> Text { signed_text(seconds else return "–") }
-
 fn choose(job: Str) {
   state.chart(job)
   Window.scroll_into_view("job-detail")
@@ -81,8 +80,8 @@ view JobTable(has_search: Bool) {
           </button>
         }
         "finding" => <FindingBadge finding={row.finding}/>
-        "first" => "{length_cell(row.first)}"
-        "latest" => "{length_cell(row.latest)}"
+        "first" => "{time_cell(row.first)}"
+        "latest" => "{time_cell(row.latest)}"
         else => "{row.retries}"
       }
     }

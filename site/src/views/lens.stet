@@ -17,7 +17,7 @@ pub view Lens(night: Night, row: Row) {
   <div id="lens" class="lens" style.top="{row.top}px" style.height="{row.height}px">
     <header>
       <strong>{night_text(night.date)}</strong>
-      <span class.danger={night.is_late() or not night.is_finished()}>{outcome_text(night)}</span>
+      <span class.danger={night.is_troubled()}>{outcome_text(night)}</span>
     </header>
     for job in night.jobs {
       <Lane night={night} job={job} link={@chain.find(job.name).map(at => at + 1)}/>

@@ -4,11 +4,11 @@ import time { Date }
 import extra/data_table
 import ../drawing/plot { Frame, frame_for }
 import ../rules/calendar { Kind }
-import ../rules/margins { outlook_of }
+import ../rules/margins { Outlook, outlook_of }
 import ../rules/trends { Series, fewest_for_trend }
-import ../sentences { outlook_text }
 import ../state
-import ../words { change_text, signed_text }
+import ../words { change_text }
+import ./cells { OutlookCell, or_dash, time_cell }
 import ./chart { Chart }
 
 fn run_out_date(series: Series) -> Date? {
@@ -67,14 +67,12 @@ data MarginRow {
   latest: Int?,
   rate: Int?,
   tightest: Int?,
-  outlook: Text,
-  is_urgent: Bool,
+  outlook: Outlook,
 }
 
 MarginRow is fields.Fields
 
 fn row_for(series: Series) -> MarginRow {
-  outlook = outlook_of(series)
   MarginRow {
     kind: series.kind,
     nights: series.measures.size,
@@ -82,12 +80,9 @@ fn row_for(series: Series) -> MarginRow {
     latest: series.trend?.last_level(),
     rate: series.trend?.ongoing_rate(),
     tightest: series.measures.map(measure => measure.seconds).min(),
-    outlook: outlook_text(outlook),
-    is_urgent: outlook is :gone | :runs_out(_),
+    outlook: outlook_of(series),
   }
 }
-
-fn margin_cell(seconds: Int?) -> Text { signed_text(seconds else return "–") }
 
 view MarginTable() {
   live rows = state.shown.margins.map(series => row_for(series))
@@ -113,11 +108,11 @@ view MarginTable() {
           <i class="dot kind-{row.kind.name}"></i>{row.kind.label}
         </span>
         "nights" => "{row.nights}"
-        "first" => "{margin_cell(row.first)}"
-        "latest" => "{margin_cell(row.latest)}"
-        "rate" => if row.rate is some(rate) { "{change_text(rate)}" } else { "–" }
-        "tightest" => "{margin_cell(row.tightest)}"
-        else => <span class.danger={row.is_urgent}>{row.outlook}</span>
+        "first" => "{time_cell(row.first)}"
+        "latest" => "{time_cell(row.latest)}"
+        "rate" => "{or_dash(row.rate.map(change_text))}"
+        "tightest" => "{time_cell(row.tightest)}"
+        else => <OutlookCell outlook={row.outlook}/>
       }
     }
   </data_table.Table>

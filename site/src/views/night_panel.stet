@@ -9,6 +9,7 @@ import ../rules/verdicts { Pace, Verdict }
 import ../sentences { clock_change_text, pace_label, split_text, verdict_text }
 import ../state
 import ../words { length_text, margin_text, night_text }
+import ./cells { time_cell }
 
 pub view NightPanel(night: Night) {
   live verdict = state.shown.verdict(night, likeness: state.likeness)
@@ -35,11 +36,7 @@ pub view NightPanel(night: Night) {
       <div>
         <dt>"Margin"</dt>
         <dd class.danger={night.is_late()}>
-          if night.is_finished() or night.is_late() {
-            {margin_text(night.margin())}
-          } else {
-            "Unknown"
-          }
+          if night.has_known_margin() { {margin_text(night.margin())} } else { "Unknown" }
         </dd>
       </div>
     </dl>
@@ -170,7 +167,7 @@ view JobTable(night: Night) {
     view cell(row, field) {
       match field {
         "took" => if row.took is some(seconds) { "{length_text(seconds)}" } else { "Failed" }
-        "usual" => if row.usual is some(seconds) { "{length_text(seconds)}" } else { "–" }
+        "usual" => "{time_cell(row.usual)}"
         "pace" => if row.pace is some(:long | :short) {
           <PaceBadge pace={row.pace}/>
         } else {

@@ -1,12 +1,10 @@
 // A field for each job's cut, and what the plan would win. Nothing else can see the plan.
-import fields
 import page
 import extra/data_table
-import ../rules/calendar { Kind }
 import ../rules/plans { Forecast, cuts_of, forecast_for, longest_cut, read_cut }
-import ../sentences { outlook_text, rescued_text, win_text }
+import ../sentences { rescued_text, win_text }
 import ../state
-import ../words { signed_text }
+import ./cells { OutlookCell, or_dash, time_cell }
 
 pub view Planner() {
   var typed = Map<Text, Text>()
@@ -65,28 +63,14 @@ view CutField(job: Str, text: Str, on.type: Text) {
   </label>
 }
 
-data ForecastRow { kind: Kind, win: Int?, now: Int?, outlook: Text, is_urgent: Bool }
-ForecastRow is fields.Fields
-
-fn row_for(forecast: Forecast) -> ForecastRow {
-  ForecastRow {
-    kind: forecast.kind,
-    win: forecast.win,
-    now: forecast.now,
-    outlook: outlook_text(forecast.outlook),
-    is_urgent: forecast.outlook is :gone | :runs_out(_),
-  }
-}
-
 view ForecastTable(forecasts: List<Forecast>) {
-  live rows = forecasts.map(forecast => row_for(forecast))
   live columns = [
     data_table.column("kind", "Kind of night", sortable: false, cell_class: "wraps"),
     data_table.column("win", "Wins", sortable: false, numeric: true),
     data_table.column("now", "Trend now", sortable: false, numeric: true),
     data_table.column("outlook", "Outlook", sortable: false, cell_class: "wraps"),
   ]
-  live table = data_table.table(@rows, row => row.kind.name, @columns)
+  live table = data_table.table(forecasts, row => row.kind.name, @columns)
 
   <data_table.Table table={@table} label="Margins with the plan" cards={false} class="compact">
     view cell(row, field) {
@@ -94,9 +78,9 @@ view ForecastTable(forecasts: List<Forecast>) {
         "kind" => <span class="named">
           <i class="dot kind-{row.kind.name}"></i>{row.kind.label}
         </span>
-        "win" => if row.win is none { "–" } else { "{win_text(row.win)}" }
-        "now" => if row.now is some(now) { "{signed_text(now)}" } else { "–" }
-        else => <span class.danger={row.is_urgent}>{row.outlook}</span>
+        "win" => "{or_dash(row.win.map(win => win_text(win)))}"
+        "now" => "{time_cell(row.now)}"
+        else => <OutlookCell outlook={row.outlook}/>
       }
     }
   </data_table.Table>

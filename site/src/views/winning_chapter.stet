@@ -6,7 +6,7 @@ import ../rules/remedies { joint_win, remedies_for }
 import ../rules/routines { Routine, nights_replayed }
 import ../sentences { remedies_text, win_text }
 import ../state
-import ../words { length_text }
+import ./cells { time_cell }
 import ./planner { Planner }
 
 pub view Winning() {
@@ -53,7 +53,7 @@ view Remedies(routine: Routine) {
     <data_table.Table table={@table} label="Jobs that got worse" cards={false} class="compact">
       view cell(row, field) {
         match field {
-          "growth" => if row.growth > 0 { "{length_text(row.growth)}" } else { "–" }
+          "growth" => "{time_cell(if row.growth > 0 { row.growth } else { none })}"
           "chains" => "{row.chains} of {routine.latest.size}"
           "win" => "{win_text(row.win)}"
           else => "{row.job}"
