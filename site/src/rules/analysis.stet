@@ -1,20 +1,17 @@
-// Works out a trend from the nights of one kind. These are the stages, in order. Each is handed the
-// nights that the ones above it leave, and so outranks the ones below.
+// Works out a trend from the nights of one kind. These are the stages, in order.
 //
 // 1. On ordinary nights, the weekly pattern is taken off (weeks.stet).
 // 2. The spells that are over are set aside (spells.stet).
-// 3. Spells that keep coming back (recurring.stet) decide where the trend ends. The stages below
-//    then only see the level between them.
-// 4. A recent step (recent.stet) takes the last few nights.
-// 5. Failing that, a steady climb (climbs.stet) takes its nights, if it tells them better than the
-//    next stage would.
-// 6. The other nights are searched for shifts and creep (estimates.stet).
+// 3. If spells keep coming back (recurring.stet), they decide where the trend ends, and the other
+//    stages follow only the level between them.
+// 4. A recent step (recent.stet) takes the last few nights as its tail.
+// 5. Failing that, a steady climb (climbs.stet) does, if it fits them better than stage 6 would.
+// 6. The nights before any tail are searched for shifts and creep (estimates.stet).
+// 7. Stages 5 and 6 are run both with the spells that are over and without, and the two are merged.
 //
-// There are two exceptions to that order. A climb overrules stages 2 and 4 where they would take
-// its own nights for a jump, and creep that's still going on overrules stage 4.
-//
-// Stages 5 and 6 run twice, with the spells that are over and without them, and `combined` says
-// which run gives which part of the trend.
+// Where two stages could explain the same nights, stage 3 outranks all the others, and otherwise
+// the earlier one wins. There are two exceptions. A climb overrules stage 2 or 4 if that took one
+// of its own gains for a jump, and creep that's still going on overrules stage 4.
 import ./calendar { Kind }
 import ./climbs { Climb, find_climb }
 import ./definitions { is_cut_from, is_level_until_a_step, now_after }
@@ -80,7 +77,7 @@ fn trend_of(measures: [Measure]) -> Trend {
   spec nights = Track(points_of(measures))
   spec left = nights.outside_spells()
   claim if find_recurring(nights.points, left) is none {
-    result == trend_of_level(nights, left)
+    result == underlying_trend(nights, left)
   } else {
     result.last_level()
         == median(measures[max(0, measures.size - 20)..].map(night => night.seconds))
@@ -99,13 +96,13 @@ fn trend_of(measures: [Measure]) -> Trend {
 
   all = Track(points_of(measures))
   kept = all.outside_spells()
-  recurring = find_recurring(all.points, kept) else return trend_of_level(all, kept)
+  recurring = find_recurring(all.points, kept) else return underlying_trend(all, kept)
 
   prove all.points[max(0, all.points.size - 20)..].map(point => point.seconds)
     == measures[max(0, measures.size - 20)..].map(night => night.seconds)
 
   calmed = Track(recurring.calmed)
-  trend_ending_in(recurring, trend_of_level(calmed, calmed.outside_spells()))
+  trend_among_spells(recurring, underlying_trend(calmed, calmed.outside_spells()))
 }
 
 // Stage 2. A climb that passes through an old level is no jump back to it, so the level that the
@@ -128,7 +125,7 @@ fn Track.outside_spells(self) -> List<Point> {
 
 // Stage 3. `between` is the trend of the level between the spells. That keeps its own story, but
 // this one ends where most of the latest nights are.
-fn trend_ending_in(recurring: Recurring, between: Trend) -> Trend {
+fn trend_among_spells(recurring: Recurring, between: Trend) -> Trend {
   first_spell = recurring.calmed.first_where(point => point.is_stand_in) else panic("it has spells")
   Trend {
     // Among the spells, too few nights are left at the level to date a shift in it.
@@ -146,13 +143,14 @@ fn trend_ending_in(recurring: Recurring, between: Trend) -> Trend {
   }
 }
 
-// Stages 4 to 6, which follow the level that the nights come back to after any spell.
-fn trend_of_level(all: Track, kept: [Point]) -> Trend {
+// Stages 4 to 7, which follow the level that the nights come back to after any spell.
+fn underlying_trend(all: Track, kept: [Point]) -> Trend {
   proved require kept == all.outside_spells()
   spec run_times = all.points.map(night => night.seconds)
-  spec step_found = recent_step_in(all.points, Track(kept.list()))
-  spec with_spells = all.best_estimate(step_found)
-  spec without = Track(kept.list()).best_estimate(step_found)
+  spec left = if kept == all.points { all } else { Track(kept.list()) }
+  spec step_found = recent_step_in(all.points, left)
+  spec with_spells = all.estimate_with_best_tail(step_found)
+  spec without = left.estimate_with_best_tail(step_found)
   claim result.shifts == without.shifts
   claim every shift in result.shifts { is_a_shift_in(shift, kept) }
   claim result.creeps == without.creeps
@@ -187,13 +185,19 @@ fn trend_of_level(all: Track, kept: [Point]) -> Trend {
   // With no spell to set aside, one run serves for both.
   if kept == all.points {
     recent = recent_step_in(all.points, all)
-    only = all.best_estimate(recent)
-    return combined(only, only, recent, all.points, kept)
+    only = all.estimate_with_best_tail(recent)
+    return merge_estimates(only, only, recent, all.points, kept)
   }
 
   rest = Track(kept.list())
   recent = recent_step_in(all.points, rest)
-  combined(all.best_estimate(recent), rest.best_estimate(recent), recent, all.points, kept)
+  merge_estimates(
+    all.estimate_with_best_tail(recent),
+    rest.estimate_with_best_tail(recent),
+    recent,
+    all.points,
+    kept,
+  )
 }
 
 // Stage 4. `points` has all the nights, and `rest` those outside the spells that are over.
@@ -228,7 +232,7 @@ fn recent_step_in(points: [Point], rest: Track) -> RecentStep? {
 
 // Stages 5 and 6. A climb is only measured by itself where a search of all the nights would get it
 // wrong.
-fn Track.best_estimate(self, recent: RecentStep?) -> Estimate {
+fn Track.estimate_with_best_tail(self, recent: RecentStep?) -> Estimate {
   if recent is some(step) { return estimate(@points, :step(step)) }
   overall = estimate(@points, :nothing)
   climb = @climb else return overall
@@ -240,11 +244,10 @@ fn Track.best_estimate(self, recent: RecentStep?) -> Estimate {
   if is_better { estimate(@points, :climb(climb)) } else { overall }
 }
 
-// `as_run` is the estimate from all the `points`, and `outside` that from the ones that were
+// Stage 7. `as_run` is the estimate from all the `points`, and `outside` is from those that were
 // `kept`. Only the first can tell of spells. Shifts come from the second, since a spell beside one
-// can hide it. So does the rest, unless the creep is the same either way, and more nights measure
-// it better.
-fn combined(
+// can hide it. So does creep, unless it's the same either way, when more nights measure it better.
+fn merge_estimates(
   as_run: Estimate,
   outside: Estimate,
   recent: RecentStep?,
@@ -264,14 +267,18 @@ fn combined(
     creeps: measured.creeps,
     recent,
     between_spells: none,
-    levels: if is_same_either_way { as_run.levels } else { bridged(as_run, outside, points, kept) },
+    levels: if is_same_either_way {
+      as_run.levels
+    } else {
+      merge_levels(as_run, outside, points, kept)
+    },
     doubt: measured.doubt,
   }
 }
 
 // Returns a level for each of `points`. It follows the spells that are told, and passes over the
 // others.
-fn bridged(as_run: Estimate, outside: Estimate, points: [Point], kept: [Point]) -> List<Int> {
+fn merge_levels(as_run: Estimate, outside: Estimate, points: [Point], kept: [Point]) -> List<Int> {
   List.filled_by(points.size, i => {
     date = points[i].date
     if as_run.spells.any(spell => spell.first <= date <= spell.last) {

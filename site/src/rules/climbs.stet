@@ -148,6 +148,8 @@ pub fn Climb.is_better_than(self, shifts: Int, level_on: fn(Date) -> Int) -> Boo
 
 // Returns whether these nights are closer to this than to `level`, and so had begun to climb.
 pub fn Climb.had_left(self, level: Int, nights: [Point]) -> Bool {
+  claim if every night in nights { night.seconds == level } { not result }
+
   nights.sum(night => (night.seconds - @level_on(night.date)).abs())
     < nights.sum(night => (night.seconds - level).abs())
 }
