@@ -22,7 +22,7 @@ import ./recurring { Recurring, find_recurring }
 import ./spells { without_spells }
 import ./stats { median }
 import ./steps { shortest_level }
-import ./trends { Creep, Series, Trend, fewest_for_trend, ongoing_part }
+import ./trends { Creep, Series, Trend, are_in_turn, fewest_for_trend, ongoing_part }
 import ./verdicts { Measure }
 import ./weeks { evened }
 
@@ -92,7 +92,7 @@ fn trend_of(measures: [Measure]) -> Trend {
   }
 
   // Its own nights can't show that a job has stopped.
-  claim result.creeps.last()?.fate != :job_stopped
+  claim are_in_turn(result.creeps) and result.creeps.last()?.fate != :job_stopped
 
   all = Track(points_of(measures))
   kept = all.outside_spells()
@@ -159,6 +159,7 @@ fn underlying_trend(all: Track, kept: [Point]) -> Trend {
       and result.levels == with_spells.levels)
 
   // Creep is still going on just when it lasts to the latest night.
+  claim are_in_turn(result.creeps)
   claim if result.creeps.last() is some(creep) {
     creep.fate is :ongoing | :leveled_off
       and if are_by_date(all.points) {

@@ -10,7 +10,7 @@ import ./recent { RecentStep }
 import ./shifts { is_for_good, settled_night, sort_out }
 import ./stats { are_all }
 import ./steps { Step, find_steps }
-import ./trends { Creep, Shift, Spell, shift_at }
+import ./trends { Creep, Shift, Spell, are_in_turn, shift_at }
 
 // The latest nights may follow a rule of their own, and are then left out of the search.
 pub type Tail = nothing | step(RecentStep) | climb(Climb)
@@ -137,6 +137,7 @@ pub fn estimate(points: [Point], tail: Tail) -> Estimate {
     every spell in result.spells { spell.last < points[points.size - 1].date }
   }
 
+  claim are_in_turn(result.creeps)
   claim if result.creeps.last() is some(creep) {
     creep.fate is :ongoing | :leveled_off
       and if are_by_date(points) {

@@ -30,7 +30,12 @@ pub data Creep { from: Date, to: Date, rise: Int, fate: Fate }
 
 pub fn Creep.per_month(self) -> Int { @rise * 365 / (12 * time.days_between(@from, @to)) }
 
-// Returns the creep that's still going on, which can only be the last part.
+// Each part gave way to the next, so only the last can still be going on.
+pub spec fn are_in_turn(creeps: [Creep]) -> Bool {
+  every i in 0..creeps.size - 1 { creeps[i].fate == :overtaken }
+}
+
+// Returns the creep that's still going on, if any is.
 pub fn ongoing_part(creeps: [Creep]) -> Creep? {
   if creeps.last() is some(last) and last.fate == :ongoing { last } else { none }
 }
