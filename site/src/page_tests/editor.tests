@@ -6,6 +6,7 @@ import zone
 import ../testing/pastes { attempt, on, weekdays }
 import ../testing/tabs {
   caption, editor_status, headline, open_editor, open_with, sample_caption, total, totals, troubled,
+  what_changed,
 }
 
 with test_tabs
@@ -40,6 +41,32 @@ test "pasted nights are stacked, and are still there after a reload" {
   expect caption(tab) == own_caption
   tab.click("Edit your nights")
   expect tab.value("Run times") == two_nights and editor_status(tab) == "3 runs read."
+}
+
+const readme_example = """
+  job,start,end
+  Ledger,2026-01-07 22:00,2026-01-08 04:00
+  Ledger,2026-01-14 22:00,2026-01-15 04:10
+  Ledger,2026-01-21 22:00,2026-01-22 04:20
+  Ledger,2026-01-28 22:00,2026-01-29 04:30
+  Ledger,2026-02-04 22:00,2026-02-05 04:40
+  Ledger,2026-02-11 22:00,2026-02-12 04:50
+  Ledger,2026-02-18 22:00,2026-02-19 05:00
+  Ledger,2026-02-25 22:00,2026-02-26 05:10
+  Ledger,2026-03-04 22:00,2026-03-05 05:20
+  Ledger,2026-03-11 22:00,2026-03-12 05:30
+  """
+
+test "README.md's example gives the headline and the finding that it shows" {
+  set_time_limit(120s)
+  tab = open_editor()
+  tab.type("Run times", readme_example)
+  tab.type("Time zone", "UTC")
+  tab.click("Stack the nights")
+  expect headline(tab) == "At this pace, ordinary nights run out of margin in May 2026."
+  expect what_changed(tab) == ["Ledger", "Creeping", "+1 h 30 min"]
+  expect tab.texts(css(".findings .job small"))
+    == ["Creeping up by 43 min a month since January 2026."]
 }
 
 test "a look at the sample keeps the operator's nights" {
