@@ -34,6 +34,16 @@ pub fn night_stopped(name: Str, nights: [Night]) -> Date? {
 
 // Creep that lasted to a job's last night ended there.
 pub fn after_stopping(series: Series) -> Series {
+  claim if series.trend is some(before) {
+    result.trend is some(after)
+      and after == Trend { ..before, creeps: after.creeps }
+      and after.creeps.size == before.creeps.size
+      and every i, creep in before.creeps {
+        after.creeps[i]
+          == Creep { ..creep, fate: if creep.fate == :ongoing { :job_stopped } else { creep.fate } }
+      }
+  }
+
   trend = series.trend else return series
   creeps = trend.creeps.map(creep => if creep.fate == :ongoing {
     Creep { ..creep, fate: :job_stopped }
